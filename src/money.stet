@@ -1,0 +1,20 @@
+// Exact amounts and percentages.
+
+pub type Money = Decimal(2)
+
+// 12.5 means 12.5%.
+pub type Percent = Decimal(4)
+
+const units_in_100_percent = 1_000_000
+
+// Rounds to the nearest cent, with a half cent going away from zero. Returns none if the share is
+// too large to be Money.
+pub fn share(amount: Money, rate: Percent) -> Money? {
+  amount.mul_div(rate.units, units_in_100_percent, :half_up)
+}
+
+expect share(200, 12.5) == 25
+expect share(0.01, 50) == 0.01 and share(-0.01, 50) == -0.01
+expect share(0.01, 49.9999) == 0
+expect share(Money.units(Int.max_value()), 100) == Money.units(Int.max_value())
+expect share(Money.units(Int.max_value()), 100.0001) is none
