@@ -1,0 +1,56 @@
+const sample = """
+  # A formula may come before its inputs.
+  total parks.cost = parks.wages + payroll.pension - 2% of parks.fees
+  city.surplus = -parks.cost
+  payroll.pension = payroll.rate of parks.wages
+  payroll.rate = 12.5%  # of wages
+  parks.wages = 1000
+  parks.fees = -50.25
+
+  edit parks.wages = 2000.08, payroll.rate = 10%
+  """
+
+fn problem(text: Str) -> Text {
+  _ = parse(text) catch e { return e.message }
+  "none"
+}
+
+test "a file gives a model and a round of edits for each revision" {
+  budget = parse(sample)
+  expect budget.model.calculate(budget.rounds)
+    == [[:amount(1126.01), :amount(-1126.01)], [:amount(2201.10), :amount(-2201.10)]]
+}
+
+test "a mistake is reported with its line" {
+  start = "a.x = 1\na.rate = 5%\na.sum = a.x\n"
+  for (line, message) in [
+    ("wages = 1", "expected a name such as parks.wages"),
+    ("a.x = 2", "a.x is defined twice"),
+    ("a.y = a.z", "a.z isn't defined"),
+    ("a.y = a.x +", "expected a name such as parks.wages"),
+    ("a.y = a.rate", "a.rate is a percentage, not an amount"),
+    ("a.y = a.x of a.x", "a.x is an amount, not a percentage"),
+    ("a.y = 5% a.x", "expected `of`"),
+    ("a.y = a.x + 5", "an amount in a formula needs a name and a line of its own"),
+    ("a.y = 0.001", "expected an amount in range, with at most 2 decimal places"),
+    ("a.y = 92233720368547758.08", "expected an amount in range, with at most 2 decimal places"),
+    ("a.y = 0.00001%", "expected a percentage in range, with at most 4 decimal places"),
+    ("total a.y = 1", "only a formula can be a total"),
+    ("edit a.sum = 1", "a.sum is a formula, and only assumptions can be edited"),
+    ("edit a.x = 1%", "a.x is an amount, not a percentage"),
+    ("edit a.x = 1, a.x = 2", "a.x is edited twice in one revision"),
+  ] {
+    expect problem(start + line) == "line 4: {message}"
+  }
+}
+
+expect problem("") == "the model has no formulas"
+expect problem("a.x = a.y\na.y = a.x") == "these formulas read each other in a circle: a.x, a.y"
+
+test "a damaged file is refused or calculated, without a panic" (position: u16, new_byte: u8?) {
+  var damaged = copy sample.bytes
+  index = Int(position) % damaged.size
+  if new_byte is some(byte) { damaged[index] = byte } else { damaged.truncate(index) }
+  budget = parse(damaged.utf8_lossy()) catch _ { return }
+  expect budget.model.calculate(budget.rounds).size == budget.rounds.size
+}
