@@ -31,25 +31,28 @@ pub type Model {
   inputs_first: List<CellId>,
 }
 
-// A formula that nothing reads is a total even if it isn't marked, so every formula feeds a total.
 pub fn Model.new(take cells: List<Cell>) -> Model {
   inputs = cells.map(cell => cell.inputs().map(input => Int(input)))
   order = graph.Graph.of_lists(inputs).reverse_toposort() catch cycle {
     fail Circular { names: cycle.nodes.map(at => cells[at].name) }
   }
 
-  var readers = List.filled(cells.size, List<CellId>()), totals = List<CellId>()
+  var readers = List.filled(cells.size, List<CellId>())
   for at, cell in cells {
     for input in cell.inputs() { readers[Int(input)].push(CellId(at)) }
   }
 
-  for at, cell in cells {
-    is_shown = cell.is_marked_total or readers[at].is_empty()
-    if cell.definition is :formula(_) and is_shown { totals.push(CellId(at)) }
-  }
+  var model = Model { cells, totals: [], readers, inputs_first: order.map(at => CellId(Int(at))) }
+  model.totals = model.ids().filter(id => model.is_total(id))
+  model
+}
 
-  inputs_first = order.map(at => CellId(Int(at)))
-  Model { cells, totals, readers, inputs_first }
+pub fn Model.ids(self) -> List<CellId> { List.filled_by(@cells.size, at => CellId(at)) }
+
+// A formula that nothing reads is a total even if it isn't marked, so every formula feeds a total.
+pub fn Model.is_total(self, id: CellId) -> Bool {
+  cell = @cell(id)
+  cell.definition is :formula(_) and (cell.is_marked_total or @readers_of(id).is_empty())
 }
 
 pub fn Model.cell(self, id: CellId) -> read Cell { @cells[Int(id)] }
