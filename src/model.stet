@@ -60,6 +60,14 @@ pub fn Model.cell(self, id: CellId) -> read Cell { @cells[Int(id)] }
 // Returns the formulas that read this cell.
 pub fn Model.readers_of(self, cell: CellId) -> [CellId] { @readers[Int(cell)] }
 
+// Returns the edited cells, and every formula that depends on one of them.
+pub fn Model.touched_by(self, edits: [Edit]) -> Set<CellId> {
+  graph.reachable(edits.map(change => change.cell), cell => copy @readers_of(cell))
+}
+
+// In the order that they first appear.
+pub fn Model.departments(self) -> Set<Text> { Set.of(@cells.map(cell => Text(cell.department()))) }
+
 // Returns the edits that make revision 0, which set every assumption.
 pub fn Model.opening_edits(self) -> List<Edit> {
   var edits = List<Edit>()
@@ -91,6 +99,8 @@ pub fn Model.calculate(self, rounds: [List<Edit>]) -> List<List<Value>> {
 fn known(values: [Value?], cell: CellId) -> Value {
   values[Int(cell)] else panic("the first round sets every assumption, and inputs come first")
 }
+
+pub fn Cell.department(self) -> Str { @name.cut('.').0 }
 
 // Returns the cells that this one reads, each once.
 pub fn Cell.inputs(self) -> List<CellId> {
