@@ -2,11 +2,13 @@ import cli
 import io
 import system
 import ./budget { Budget }
+import ./city
 import ./report
 
 // Recalculates a budget model on simulated nodes, which move formulas toward their inputs.
 type Command =
   | calculate(file: cli.FileOrDash)  // show each revision's totals, worked out on one machine
+  | city(city.Plan)                  // print a made-up city's budget file
 
 Command is cli.Cli
 
@@ -22,6 +24,7 @@ fn read_budget(file: cli.FileOrDash) -> Budget {
 
 fn output_of(command: Command) -> Text {
   match command {
+    :city(plan) => city.generate(plan)
     :calculate(file) => {
       Budget { model, rounds } = read_budget(file)
       report.totals(model, model.calculate(rounds))

@@ -38,3 +38,10 @@ test "a missing or mistaken file is refused" with scenarios {
     expect run_command("calculate -", input: "a.b = a.c") == refused("line 1: a.c isn't defined")
   })
 }
+
+test "city prints a budget that the other commands read" with scenarios {
+  with_tool(() => {
+    file = run_command("city --departments 2 --programs 2 --revisions 3").stdout
+    expect run_command("calculate -", input: file).stdout.lines().size == 5
+  })
+}
