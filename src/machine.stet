@@ -6,6 +6,7 @@ import ./letters { Address, Letter }
 import ./link { Receiver, Sender }
 import ./model { Edit }
 import ./node { Node }
+import ./tally { Tally }
 
 // Simulated time, in milliseconds.
 pub type Time = Int
@@ -18,6 +19,7 @@ pub type Event = arrived(Packet) | submitted(List<Edit>)
 // All that has to survive a crash.
 type State {
   role: Role,
+  tally: Tally = Tally.new(),
   senders: Map<Address, Sender<Frozen<Letter>>> = Map(),
   receivers: Map<Address, Receiver<Frozen<Letter>>> = Map(),
 }
@@ -43,6 +45,7 @@ fn State.apply(edit self, event: Event) -> List<LetterId> {
 
   var ids = List<LetterId>()
   for letter in take written {
+    @tally.count(letter)
     to = letter.to
     number = @senders.get_or_insert_by(to, () => Sender.new()).add(Frozen.of(letter))
     ids.push(LetterId { to, number })
@@ -83,6 +86,8 @@ pub fn Machine.new(take role: Role, settings: Settings) -> Machine {
 
 // Returns none while the machine is down.
 pub fn Machine.role(self) -> read Role? { (try @memory).state.role }
+
+pub fn Machine.tally(self) -> read Tally? { (try @memory).state.tally }
 
 // Returns whether it's up, and every letter that it wrote has been acknowledged.
 pub fn Machine.is_idle(self) -> Bool {

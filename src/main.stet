@@ -3,14 +3,35 @@ import io
 import system
 import ./budget { Budget }
 import ./city
+import ./directory { Directory }
+import ./model { Model }
+import ./network { Chance, Delay, Faults }
 import ./report
+import ./simulation { CrashCount, Outcome, Pace, Scenario }
 
 // Recalculates a budget model on simulated nodes, which move formulas toward their inputs.
 type Command =
-  | calculate(file: cli.FileOrDash)  // show each revision's totals, worked out on one machine
-  | city(city.Plan)                  // print a made-up city's budget file
+  | run(file: cli.FileOrDash, Options)  // show each revision's totals, worked out on the nodes
+  | calculate(file: cli.FileOrDash)     // show each revision's totals, worked out on one machine
+  | city(city.Plan)                     // print a made-up city's budget file
 
 Command is cli.Cli
+
+const usual_node_count = 6
+
+type NodeCount = Int where it >= 1
+
+data Options {
+  nodes: NodeCount?,  // at most one for each department (6 by default, if there are that many)
+  loss: Chance = 5,  // percent of packets that are lost
+  repeats: Chance = 2,  // percent of packets that arrive twice
+  delay: Delay = 10,  // the most milliseconds that a packet takes
+  crashes: CrashCount = 10,  // how many times some machine crashes
+  pace: Pace = 20,  // milliseconds between rounds of edits
+  seed: Int = 1,  // chooses the faults
+}
+
+Options is cli.Cli
 
 type Failure { exit_code: u8, message: Text }
 
@@ -22,8 +43,38 @@ fn read_budget(file: cli.FileOrDash) -> Budget {
   budget.parse(text) catch e { fail refusal(e.message) }
 }
 
+fn scenario_for(model: Model, options: Options) -> Scenario {
+  departments = model.departments().size
+  node_count = options.nodes else min(usual_node_count, departments)
+  if node_count > departments {
+    fail refusal("--nodes can't be above {departments}, the number of departments")
+  }
+
+  Scenario {
+    directory: Directory.new(model, node_count),
+    faults: Faults { loss: options.loss, repeats: options.repeats, max_delay: options.delay },
+    crashes: options.crashes,
+    pace: options.pace,
+    seed: options.seed,
+  }
+}
+
+// Only a bug in the nodes' rules can make the check fail, and then no totals are printed.
+fn checked_run(given: Budget, scenario: Scenario) -> Outcome {
+  outcome = simulation.run(given, scenario)
+  if outcome.revisions.map(shown => shown.totals) != given.model.calculate(given.rounds) {
+    panic("the nodes' totals equal the single-machine calculation")
+  }
+
+  outcome
+}
+
 fn output_of(command: Command) -> Text {
   match command {
+    :run(file, options) => {
+      given = read_budget(file)
+      report.run(given.model, checked_run(given, scenario_for(given.model, options)))
+    }
     :city(plan) => city.generate(plan)
     :calculate(file) => {
       Budget { model, rounds } = read_budget(file)

@@ -45,3 +45,27 @@ test "city prints a budget that the other commands read" with scenarios {
     expect run_command("calculate -", input: file).stdout.lines().size == 5
   })
 }
+
+// There's a notice to each node, and the wages, the pension and the total each cross the network.
+test "run shows the same totals, and counts a message once whatever the faults" with scenarios {
+  expected = """
+    revision  parks.cost  messages
+           0    1,125.00         5
+           1    2,250.00         5
+           2    overflow         5
+
+    """
+  faults = each("--loss 0 --crashes 0", "--loss 60 --repeats 60 --crashes 40")
+  with_tool(() => {
+    expect run_command("run small {faults}") == CommandResult { stdout: expected }
+  })
+}
+
+test "impossible options are refused" with scenarios {
+  with_tool(() => {
+    expect run_command("run small --nodes 3")
+      == refused("--nodes can't be above 2, the number of departments")
+    expect run_command("run small --nodes 0").exit_code == 2
+    expect run_command("run small --loss 100").exit_code == 2
+  })
+}

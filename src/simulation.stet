@@ -9,6 +9,7 @@ import ./machine { Machine, Settings, Time }
 import ./model { Value }
 import ./network { Faults, Network }
 import ./node { Node }
+import ./tally { Activity }
 
 pub type Pace = Int where 0 <= it <= 1000
 pub type CrashCount = Int where 0 <= it <= 100_000
@@ -24,13 +25,18 @@ pub data Scenario {
 // A revision as the analysts saw it. `wait` is how long after their edits that was.
 pub data Shown { totals: List<Value>, wait: Time }
 
-pub data Outcome { revisions: List<Shown>, packets_sent: Int, packets_lost: Int }
+pub data Outcome {
+  revisions: List<Shown>,
+  activity: List<Activity>,  // for each revision
+  packets_sent: Int,
+  packets_lost: Int,
+}
 
 type Crash { at: Time, machine: Size, downtime: Time }
 
 const max_downtime: Time = 50
 
-pub type World {
+type World {
   machines: List<Machine>,  // the desk, and then the nodes
   network: Network,
   now: Time = 0,
@@ -45,8 +51,12 @@ pub fn run(budget: Budget, scenario: Scenario) -> Outcome {
   while not world.is_quiet(budget) { world.step(budget, scenario.pace) }
   if world.shown.size != budget.rounds.size { panic("the nodes never stall") }
 
+  tallies = world.machines.map(machine => machine.tally() else panic("a quiet machine is up"))
   Outcome {
     revisions: world.shown,
+    activity: List.filled_by(budget.rounds.size, revision => {
+      tally.combined(tallies.map(each => each.of_revision(revision)))
+    }),
     packets_sent: world.network.sent,
     packets_lost: world.network.lost,
   }
