@@ -1,0 +1,122 @@
+// Decides which formulas a node should send to another, by asking how many messages the recent
+// reports would have taken if those formulas had already been there.
+import graph
+import ./directory { NodeId }
+import ./model { CellId }
+
+// One cell's recent reports, as this node saw them. If the cell is on another node, this node
+// doesn't know where else they went, so a prediction assumes that the destination doesn't get them
+// yet.
+pub data Flow {
+  source: CellId,
+  home: NodeId,
+  reports: u32,
+  readers_here: List<CellId>,
+  other_nodes: Set<NodeId> = Set(),  // with readers
+}
+
+pub data Survey { here: NodeId, node_count: Size, flows: List<Flow>, movable: Set<CellId> }
+
+// Only `plan` can make one, so a function that takes a Move can't be asked for an unchecked one.
+pub check Move { pub to: NodeId, pub cluster: Set<CellId> }
+
+// Returns a move that's predicted to save more than it costs, and fits in the room.
+pub fn Survey.plan(self, to: NodeId, room: Size) -> Move? {
+  cluster = @propose(to, room)
+  if cluster.size <= room and @saving(to, cluster) > @price(cluster) {
+    Move { to, cluster }
+  } else {
+    none
+  }
+}
+
+// A move takes a request, a grant, the handoff, and word to each other node.
+const messages_before_arrival = 3
+
+// Formulas are bulky and use up room, so each has to earn its place.
+const price_per_formula = 1
+
+fn Survey.price(self, cluster: Set<CellId>) -> Int {
+  messages_before_arrival + (@node_count - 1) + price_per_formula * cluster.size
+}
+
+fn Survey.saving(self, to: NodeId, cluster: Set<CellId>) -> Int {
+  @messages(to, Set()) - @messages(to, cluster)
+}
+
+// Each report takes one message to each node that has a reader, apart from its own.
+fn Survey.messages(self, to: NodeId, cluster: Set<CellId>) -> Int {
+  @flows.sum(flow => {
+    var nodes = copy flow.other_nodes
+    if flow.readers_here.any(reader => cluster.has(reader)) { nodes.add(to) }
+    if flow.readers_here.any(reader => not cluster.has(reader)) { nodes.add(@here) }
+    nodes.swap_remove(if cluster.has(flow.source) { to } else { flow.home })
+    Int(flow.reports) * nodes.size
+  })
+}
+
+// If the best cluster doesn't fit, this settles for the best part of its busiest formulas.
+fn Survey.propose(self, to: NodeId, room: Size) -> Set<CellId> {
+  best = @best_cluster(to, @fed_by(to))
+  if best.size <= room { best } else { @best_cluster(to, Set.of(best.keys()[..room])) }
+}
+
+// Returns the movable formulas that depend on that node's reports, starting with the busiest
+// report's. No others are considered, so formulas only move toward their inputs.
+fn Survey.fed_by(self, node: NodeId) -> Set<CellId> {
+  flow_of = Map.of(@flows, flow => (flow.source, flow))
+  var found = Set<CellId>()
+  for first in @flows.filter(flow => flow.home == node).sorted_by(flow => -Int(flow.reports)) {
+    var pending = copy first.readers_here
+    while pending.pop() is some(cell) {
+      if @movable.has(cell) and found.add(cell) and flow_of.get(cell) is some(flow) {
+        pending.extend(flow.readers_here)
+      }
+    }
+  }
+
+  found
+}
+
+// The vertices of the cut. The candidates come next, and then two for each flow.
+const there_vertex = 0
+const here_vertex = 1
+const first_candidate_vertex = 2
+
+// Returns the candidates whose move gains most after their price, in the order given.
+//
+// Apart from a constant, a flow costs its reports if its ends are split between the two nodes, and
+// nothing if they aren't. So the best cluster is a minimum cut. Each flow is one edge of that
+// weight, which all of its ends lead into and out of.
+fn Survey.best_cluster(self, to: NodeId, candidates: Set<CellId>) -> Set<CellId> {
+  var edges = List<(Int, Int)>(), weights = List<u32>()
+  for at in 0..candidates.size {
+    edges.push((first_candidate_vertex + at, here_vertex))
+    weights.push(price_per_formula)
+  }
+
+  var vertex_count = first_candidate_vertex + candidates.size
+  for flow in @flows {
+    var ends = flow.readers_here.map(reader => vertex_of(reader, candidates))
+    if flow.home == @here { ends.push(vertex_of(flow.source, candidates)) }
+    if flow.home == to or flow.other_nodes.has(to) { ends.push(there_vertex) }
+    if ends.all(end => end < first_candidate_vertex) { continue }
+
+    (entry, exit) = (vertex_count, vertex_count + 1)
+    vertex_count += 2
+    edges.push((entry, exit))
+    weights.push(flow.reports)
+    for end in ends { edges.extend([(end, entry), (exit, end)]) }
+    weights.grow_to(edges.size, u32.max_value())
+  }
+
+  network =
+    graph.Network.from_edges(vertex_count, edges) else panic("every edge joins two vertices")
+  is_moved = network.max_flow(there_vertex, here_vertex, weights).is_source_side
+  candidates.filter(cell => is_moved[vertex_of(cell, candidates)])
+}
+
+// A cell that isn't a candidate stays here.
+fn vertex_of(cell: CellId, candidates: Set<CellId>) -> Int {
+  if candidates.position(cell) is some(at) { first_candidate_vertex + at } else { here_vertex }
+}
