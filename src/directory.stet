@@ -1,9 +1,16 @@
-// Where each cell lives.
+// Where each cell lives, as far as one machine knows.
 import ./model { CellId, Model }
 
 pub type NodeId = distinct Int
 
-pub type Directory { pub readonly node_count: Size, first_homes: Frozen<List<NodeId>> }
+// `moves` counts the cell's moves so far, so that news of an old move can't undo a newer one.
+pub data Location { cell: CellId, node: NodeId, moves: Int }
+
+pub type Directory {
+  pub readonly node_count: Size,
+  first_homes: Frozen<List<NodeId>>,
+  moved: Map<CellId, Location> = Map(),
+}
 
 // Each cell starts on its department's node. Departments are dealt to the nodes in turn.
 pub fn Directory.new(model: Model, node_count: Size) -> Directory {
@@ -20,4 +27,19 @@ pub fn Directory.new(model: Model, node_count: Size) -> Directory {
 
 pub fn Directory.nodes(self) -> List<NodeId> { List.filled_by(@node_count, at => NodeId(at)) }
 
-pub fn Directory.home(self, cell: CellId) -> NodeId { @first_homes[Int(cell)] }
+pub fn Directory.home(self, cell: CellId) -> NodeId { @location(cell).node }
+
+fn Directory.location(self, cell: CellId) -> Location {
+  @moved.get(cell) else Location { cell, node: @first_homes[Int(cell)], moves: 0 }
+}
+
+// Only the node that holds a cell may move it, since only that one is sure of its count.
+pub fn Directory.move(edit self, cell: CellId, to: NodeId) -> Location {
+  location = Location { cell, node: to, moves: @location(cell).moves + 1 }
+  @learn(location)
+  location
+}
+
+pub fn Directory.learn(edit self, location: Location) {
+  if location.moves > @location(location.cell).moves { @moved[location.cell] = location }
+}

@@ -1,0 +1,39 @@
+// Measures a node's traffic, a window of revisions at a time.
+import ./inputs { Report }
+import ./model { CellId }
+
+type Window { reports: Map<CellId, u32> = Map(), arrivals: Set<CellId> = Set() }
+
+pub type Meter { current: Window = Window {}, last: Window = Window {} }
+
+pub fn Meter.new() -> Meter { Meter {} }
+
+// Revision 0 sets every cell once, and predicts nothing.
+pub fn Meter.count(edit self, report: Report) {
+  if report.revision > 0 { @current.reports.get_or_insert(report.cell, 0) += 1 }
+}
+
+pub fn Meter.note_arrival(edit self, formula: CellId) { @current.arrivals.add(formula) }
+
+pub fn Meter.end_window(edit self) { @last = replace(edit @current, Window {}) }
+
+// Returns how often each cell reported in the last whole window.
+pub fn Meter.recent(self) -> read Map<CellId, u32> { @last.reports }
+
+// Returns whether a formula that's here was here for all of that window. One that wasn't has
+// traffic that nobody counted, so it has to stay. This also keeps formulas from bouncing between
+// nodes.
+pub fn Meter.has_measured(self, formula: CellId) -> Bool {
+  not @current.arrivals.has(formula) and not @last.arrivals.has(formula)
+}
+
+test "only the last whole window is recent, and a newcomer isn't measured until it's had one" {
+  var meter = Meter.new()
+  for revision in 0..3 { meter.count(Report { cell: 7, revision, news: :unchanged }) }
+  meter.note_arrival(7)
+  expect meter.recent().is_empty() and not meter.has_measured(7)
+  meter.end_window()
+  expect meter.recent().get(7) == 2 and not meter.has_measured(7)
+  meter.end_window()
+  expect meter.recent().is_empty() and meter.has_measured(7)
+}

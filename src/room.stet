@@ -1,0 +1,43 @@
+// The formulas that a node holds. Space is promised before a move and kept until it ends, so that
+// two senders can't both count on the last place.
+import ./cells { Formula }
+import ./directory { NodeId }
+import ./model { CellId }
+
+pub type Room {
+  pub readonly capacity: Size,
+  pub readonly formulas: Map<CellId, Formula>,
+  pub readonly promised: Map<NodeId, Size> = Map(),
+}
+
+pub fn Room.new(capacity: Size, take formulas: Map<CellId, Formula>) -> Room {
+  require formulas.size <= capacity
+
+  Room { capacity, formulas }
+}
+
+pub fn Room.formula(self, cell: CellId) -> edit Formula? { @formulas.get(cell) }
+
+// Returns how many of the wanted places are now kept for that node.
+pub fn Room.promise(edit self, sender: NodeId, wanted: Size) -> Size {
+  if @promised.has(sender) {
+    panic("a node asks again only after its last move has ended")
+  }
+
+  granted = min(wanted, @capacity - @formulas.size - @promised.values().sum())
+  if granted > 0 { @promised[sender] = granted }
+  granted
+}
+
+// Ends the sender's move, and frees any places that it didn't use.
+pub fn Room.move_in(edit self, sender: NodeId, take arrivals: List<Formula>) {
+  granted = @promised.swap_remove(sender) else panic("a move is granted first")
+  if arrivals.size > granted { panic("a move keeps within its grant") }
+  for formula in take arrivals {
+    if @formulas.put(formula.id, formula) is not none { panic("a formula has one home") }
+  }
+}
+
+pub fn Room.move_out(edit self, cell: CellId) -> Formula {
+  @formulas.swap_remove(cell) else panic("only a node's own formulas leave it")
+}
