@@ -25,7 +25,13 @@ pub fn Desk.submit(edit self, edits: [Edit]) -> List<Letter> {
 
   @directory.nodes().map(node => {
     own_edits = edits.filter(change => @directory.home(change.cell) == node)
-    notice = Notice { revision: @latest, touched, edits: own_edits }
+    notice = Notice {
+      revision: @latest,
+      touched,
+      edits: own_edits,
+      first_unpublished: @published.size,
+    }
+
     Letter { from: :desk, to: :node(node), as_of, message: :notice(notice) }
   })
 }

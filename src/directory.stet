@@ -29,6 +29,21 @@ pub fn Directory.nodes(self) -> List<NodeId> { List.filled_by(@node_count, at =>
 
 pub fn Directory.home(self, cell: CellId) -> NodeId { @location(cell).node }
 
+// Returns how many formulas each node holds.
+pub fn Directory.loads(self, model: Model) -> List<Size> {
+  var loads = List<Size>.filled(@node_count, 0)
+  for cell in model.ids() {
+    if model.cell(cell).definition is :formula(_) { loads[Int(@home(cell))] += 1 }
+  }
+
+  loads
+}
+
+// Returns the most formulas on any one node.
+pub fn Directory.peak_load(self, model: Model) -> Size {
+  @loads(model).max() else panic("there's at least one node")
+}
+
 fn Directory.location(self, cell: CellId) -> Location {
   @moved.get(cell) else Location { cell, node: @first_homes[Int(cell)], moves: 0 }
 }

@@ -1,7 +1,7 @@
 // What the desk and the nodes say to each other. Their rules take for granted that the letters from
 // one machine to another arrive once each, and in order. Different senders' letters can overtake.
-import ./cells { Subscriber }
-import ./directory { NodeId }
+import ./cells { Formula, Subscriber }
+import ./directory { Location, NodeId }
 import ./inputs { Report }
 import ./model { CellId, Edit, Revision }
 
@@ -13,9 +13,17 @@ pub data Notice {
   revision: Revision,
   touched: Frozen<Set<CellId>>,
   edits: List<Edit>,  // only those to the receiver's own assumptions
+  first_unpublished: Revision,
 }
 
-pub type Message = notice(Notice) | report(Report, List<Subscriber>)
+pub type Message =
+  | notice(Notice)
+  | report(Report, List<Subscriber>)
+  | request_room(Size)
+  | grant_room(Size)
+  | release_room  // in place of a handoff
+  | handoff(List<Formula>, List<Location>)
+  | moved(List<Location>)
 
 // `as_of` is the last revision that the sender had heard of. A node reads a letter only once it has
 // heard of that revision too.

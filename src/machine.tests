@@ -1,5 +1,6 @@
 import ./budget
 import ./directory { Directory }
+import ./node { Policy }
 
 // Returns a node's machine, and the desk's packet that gives it revision 0 to work out.
 fn node_and_notice(events_per_checkpoint: Int) -> (Machine, Packet) {
@@ -8,7 +9,8 @@ fn node_and_notice(events_per_checkpoint: Int) -> (Machine, Packet) {
   settings = Settings { resend_after: 10, events_per_checkpoint }
   var desk = Machine.new(:desk(Desk.new(Frozen.of(given.model), directory)), settings)
   desk.handle(:submitted(given.rounds[0]))
-  (Machine.new(:node(Node.new(0, given.model, directory)), settings), desk.flush(0)[0])
+  policy = Policy { capacity: 1, window: none }
+  (Machine.new(:node(Node.new(0, given.model, directory, policy)), settings), desk.flush(0)[0])
 }
 
 fn letters_in(packets: [Packet]) -> List<Packet> {

@@ -6,6 +6,7 @@ import ./city
 import ./directory { Directory }
 import ./model { Model }
 import ./network { Chance, Delay, Faults }
+import ./node { Policy, Window }
 import ./report
 import ./simulation { CrashCount, Outcome, Pace, Scenario }
 
@@ -23,12 +24,15 @@ type NodeCount = Int where it >= 1
 
 data Options {
   nodes: NodeCount?,  // at most one for each department (6 by default, if there are that many)
-  loss: Chance = 5,  // percent of packets that are lost
-  repeats: Chance = 2,  // percent of packets that arrive twice
-  delay: Delay = 10,  // the most milliseconds that a packet takes
+  // formulas that a node can hold (by default, a quarter more than the fullest has)
+  capacity: Size?,
+  window: Window = 16,       // how many revisions' traffic a move is based on
+  loss: Chance = 5,          // percent of packets that are lost
+  repeats: Chance = 2,       // percent of packets that arrive twice
+  delay: Delay = 10,         // the most milliseconds that a packet takes
   crashes: CrashCount = 10,  // how many times some machine crashes
-  pace: Pace = 20,  // milliseconds between rounds of edits
-  seed: Int = 1,  // chooses the faults
+  pace: Pace = 20,           // milliseconds between rounds of edits
+  seed: Int = 1,             // chooses the faults
 }
 
 Options is cli.Cli
@@ -50,8 +54,18 @@ fn scenario_for(model: Model, options: Options) -> Scenario {
     fail refusal("--nodes can't be above {departments}, the number of departments")
   }
 
+  directory = Directory.new(model, node_count)
+  fullest = directory.peak_load(model)
+  capacity = options.capacity else (fullest + fullest.ceil_div(4))
+  if capacity < fullest {
+    fail refusal(
+      "--capacity can't be below {fullest}, the number of formulas that a node starts with"
+    )
+  }
+
   Scenario {
-    directory: Directory.new(model, node_count),
+    directory,
+    policy: Policy { capacity, window: options.window },
     faults: Faults { loss: options.loss, repeats: options.repeats, max_delay: options.delay },
     crashes: options.crashes,
     pace: options.pace,

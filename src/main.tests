@@ -65,6 +65,8 @@ test "impossible options are refused" with scenarios {
   with_tool(() => {
     expect run_command("run small --nodes 3")
       == refused("--nodes can't be above 2, the number of departments")
+    expect run_command("run small --capacity 0")
+      == refused("--capacity can't be below 1, the number of formulas that a node starts with")
     expect run_command("run small --nodes 0").exit_code == 2
     expect run_command("run small --loss 100").exit_code == 2
   })

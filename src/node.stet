@@ -1,25 +1,45 @@
 // The rules that each node follows. A node only reacts to letters, and the same letters in the same
 // order always get the same replies.
+part moves
+
 import ./cells { Formula, Output, Subscriber }
-import ./directory { Directory, NodeId }
+import ./directory { Directory, Location, NodeId }
 import ./inputs { Report }
 import ./letters { Address, Letter, Message, Notice, before_revisions }
+import ./meter { Meter }
 import ./model { CellId, Model, Revision }
+import ./planner { Flow, Move, Survey }
+import ./room { Room }
+
+pub type Window = Int where 1 <= it <= 100_000
+
+pub data Policy {
+  capacity: Size,   // the most formulas that a node may hold
+  window: Window?,  // how many revisions count as recent. With none, formulas never move.
+}
 
 pub type Node {
   pub readonly id: NodeId,
-  pub readonly formulas: Map<CellId, Formula>,
+  pub readonly room: Room,
   assumptions: Map<CellId, Output>,
   directory: Directory,
   latest: Revision = before_revisions,
   early: List<Letter> = [],  // from senders who had heard of a later revision
+
+  policy: Policy,
+  meter: Meter = Meter.new(),
+  requests: Map<NodeId, Request> = Map(),
+
+  // For formulas that were on their way here. Every formula feeds a total, so a revision that
+  // touches one can't be published until it has arrived.
+  unpublished: Deque<Notice> = Deque(),
 
   // These two are empty between letters.
   due: Deque<(CellId, Report)> = Deque(),  // reports for this node's own formulas
   outgoing: List<Letter> = [],
 }
 
-pub fn Node.new(id: NodeId, model: Model, directory: Directory) -> Node {
+pub fn Node.new(id: NodeId, model: Model, directory: Directory, policy: Policy) -> Node {
   var formulas = Map<CellId, Formula>(), assumptions = Map<CellId, Output>()
   for cell in model.ids().filter(each => directory.home(each) == id) {
     match model.cell(cell).definition {
@@ -28,7 +48,7 @@ pub fn Node.new(id: NodeId, model: Model, directory: Directory) -> Node {
     }
   }
 
-  Node { id, formulas, assumptions, directory }
+  Node { id, room: Room.new(policy.capacity, formulas), assumptions, directory, policy }
 }
 
 // Returns the letters to send.
@@ -39,6 +59,7 @@ pub fn Node.receive(edit self, take letter: Letter) -> List<Letter> {
   // A sender's `as_of` never goes down, so holding letters back keeps each sender's in order.
   if @latest != was_latest {
     for held in replace(edit @early, []) { @read_or_hold(held) }
+    @review_if_due()
   }
 
   replace(edit @outgoing, [])
@@ -50,15 +71,32 @@ fn Node.read_or_hold(edit self, take letter: Letter) {
   match take letter.message {
     :notice(notice) => @open_revision(notice)
     :report(report, subscribers) => @deliver(report, subscribers)
+    :request_room(wanted) =>
+      @send(letter.from, :grant_room(@room.promise(node_at(letter.from), wanted)))
+    :grant_room(granted) => @use_grant(node_at(letter.from), granted)
+    :release_room => @room.move_in(node_at(letter.from), [])
+    :handoff(formulas, locations) =>
+      @take_over(node_at(letter.from), letter.as_of, formulas, locations)
+    :moved(locations) => for location in locations { @directory.learn(location) }
   }
 
   @recalculate()
 }
 
+fn node_at(address: Address) -> NodeId {
+  :node(id) = address else panic("the desk takes no part in moves")
+  id
+}
+
 fn Node.open_revision(edit self, notice: Notice) {
   @latest = notice.revision
+  @unpublished.push_back(notice)
+  while @unpublished.first() is some(oldest) and oldest.revision < notice.first_unpublished {
+    @unpublished.pop_front()
+  }
+
   for cell in notice.touched.value {
-    if edit @formulas.get(cell) is some(formula) { formula.open(notice.revision, notice.touched) }
+    if edit @room.formula(cell) is some(formula) { formula.open(notice.revision, notice.touched) }
   }
 
   for change in notice.edits {
@@ -71,19 +109,25 @@ fn Node.open_revision(edit self, notice: Notice) {
 // Works out all that can be worked out on this node.
 fn Node.recalculate(edit self) {
   while @due.pop_front() is some((cell, heard)) {
-    @formulas[cell].hear(heard)
-    while @formulas[cell].recalculate() is some(report) {
-      @deliver(report, @formulas[cell].output.subscribers)
+    @formula(cell).hear(heard)
+    while @formula(cell).recalculate() is some(report) {
+      @deliver(report, @formula(cell).output.subscribers)
     }
   }
 }
 
-// Another machine gets one letter, however many of the subscribers it has.
+fn Node.formula(self, cell: CellId) -> edit Formula {
+  @room.formula(cell) else panic("no formula leaves while a report is due to it")
+}
+
+// Another machine gets one letter, however many of the subscribers it has. This also forwards a
+// report for a formula that has left. Each node on the way knows of a later move, so it catches up.
 fn Node.deliver(edit self, report: Report, subscribers: [Subscriber]) {
+  @meter.count(report)
   var elsewhere = Map<Address, List<Subscriber>>()
   for subscriber in subscribers {
     match subscriber {
-      :formula(cell) if @formulas.has(cell) => @due.push_back((cell, report))
+      :formula(cell) if @room.formulas.has(cell) => @due.push_back((cell, report))
       :formula(cell) => elsewhere.get_or_insert(:node(@directory.home(cell)), []).push(subscriber)
       :desk => elsewhere[:desk] = [subscriber]
     }

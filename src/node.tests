@@ -1,6 +1,8 @@
 import random
 import ./budget { Budget }
 import ./desk { Desk }
+import ./model { Edit }
+import ./money { Money }
 import ./samples
 
 // The desk and the nodes, with a queue of letters from each machine to each other. A test chooses
@@ -11,11 +13,12 @@ type Office {
   queues: Map<(Address, Address), Deque<Letter>> = Map(),
 }
 
-fn Office.new(model: Model, node_count: Size) -> Office {
+fn Office.new(model: Model, node_count: Size, spare: Size = 0, window: Window? = none) -> Office {
   directory = Directory.new(model, node_count)
+  policy = Policy { capacity: directory.peak_load(model) + spare, window }
   Office {
     desk: Desk.new(Frozen.of(model), directory),
-    nodes: directory.nodes().map(id => Node.new(id, model, directory)),
+    nodes: directory.nodes().map(id => Node.new(id, model, directory, policy)),
   }
 }
 
@@ -74,4 +77,111 @@ test "a node gets one report for all of its readers, and none from an untouched 
   sent = office.nodes[0].receive(office.desk.submit(given.rounds[1])[0])
   report = Report { cell: 0, revision: 1, news: :changed(:amount(5)) }
   expect sent.map(letter => letter.message) == [:report(report, [:formula(2), :formula(3)])]
+}
+
+// Returns each formula that's on a node or in a letter.
+fn Office.formulas(self) -> List<Formula> {
+  var formulas = @nodes.flat_map(node => node.room.formulas.values())
+  for _, queue in @queues {
+    for letter in queue { formulas.extend(carried(letter)) }
+  }
+
+  formulas + @nodes.flat_map(node => node.early.flat_map(carried))
+}
+
+fn carried(letter: Letter) -> List<Formula> {
+  if letter.message is :handoff(formulas, _) { formulas } else { [] }
+}
+
+type Spare = Int where 0 <= it <= 8
+type ShortWindow = Int where 1 <= it <= 8
+
+test "while formulas move, none is lost or doubled, no node is overfull, and totals are exact" (
+  seed: Int,
+  order: Int,
+  spare: Spare,
+  window: ShortWindow,
+) {
+  sample = samples.sample(seed)
+  given = budget.parse(sample.text)
+  model = given.model
+  var office = Office.new(model, sample.departments, spare, window)
+  capacity = office.nodes.map(node => node.room.formulas.size + spare).max()
+  subscriptions = subscriptions_in(office)
+  office.play(given, order, now => {
+    expect subscriptions_in(now) == subscriptions and now.formulas().size == subscriptions.size
+    expect now.nodes.all(node => capacity is some(most) and node.room.formulas.size <= most)
+  })
+
+  expect office.desk.published == sample.totals
+  for node in office.nodes {
+    expect node.room.promised.is_empty() and node.early.is_empty()
+    expect node.room.formulas.all((_, formula) => not formula.inputs.is_waiting())
+    expect office.nodes.all(
+      other => node.room.formulas.all((id, _) => other.directory.home(id) == node.id)
+    )
+  }
+}
+
+fn subscriptions_in(office: Office) -> Map<CellId, List<Subscriber>> {
+  Map.of(office.formulas(), formula => (formula.id, formula.output.subscribers))
+}
+
+// Node 1 has a formula that reads node 0's assumptions, and reports back to a total there.
+fn round_trip(edit_line: fn(Int) -> Text) -> Budget {
+  model =
+    "a.x = 0\na.y = 0\na.other = 0\nb.sum = a.x + a.y + b.own\na.all = b.sum + a.other\nb.own = 0\n"
+  budget.parse(model + List.filled_by(12, at => "edit {edit_line(at + 1)}\n").join(""))
+}
+
+const sum = CellId(3)
+
+// Passes on letters until none are left, apart from those on the route that's blocked.
+fn Office.settle(edit self, blocked: (Address, Address)? = none) {
+  while @queues.keys().first_where(route => blocked != route) is some(route) { @pass_on(route) }
+}
+
+fn Office.enter(edit self, rounds: [List<Edit>], blocked: (Address, Address)? = none) {
+  for edits in rounds {
+    @post(@desk.submit(edits))
+    @settle(blocked)
+  }
+}
+
+test "a formula moves to its inputs only if they're busy and there's room" {
+  edited = each("a.x", "a.other")
+  spare = each(0, 1)
+  given = round_trip(revision => "{edited} = {revision}")
+  var office = Office.new(given.model, 2, spare, window: 8)
+  office.enter(given.rounds)
+  expect office.nodes[0].room.formulas.has(sum) == (edited == "a.x" and spare == 1)
+}
+
+test "a formula moves with a half-finished revision, and catches up on those that it missed" {
+  given = round_trip(revision => {
+    "a.x = {revision}, a.y = {revision * 100}{if revision == 6 { ", b.own = 5000" } else { "" }}"
+  })
+
+  var office = Office.new(given.model, 2, spare: 1, window: 8)
+  there = (Address.node(0), Address.node(1))
+  back = (Address.node(1), Address.node(0))
+
+  // Node 1 asks for room in revision 4. Until the grant comes, it hears only its own part of
+  // revision 6.
+  office.enter(given.rounds[..4])
+  office.enter(given.rounds[4..6], blocked: back)
+  office.settle(blocked: there)
+  office.enter(given.rounds[6..7], blocked: there)
+  office.settle(blocked: back)
+  office.enter(given.rounds[7..], blocked: back)
+
+  [moving] = office.queues[back].map(carried).join([]) else panic("one formula is on its way")
+  expect moving.inputs.is_waiting() and moving.inputs.saved.get(0) == :amount(5)
+  expect office.desk.published.size == 6
+
+  office.settle()
+  expect office.desk.published.size == 13
+  for revision, totals in office.desk.published {
+    expect totals == [:amount(Money(revision * 101 + if revision >= 6 { 5000 } else { 0 }))]
+  }
 }

@@ -30,14 +30,14 @@ pub fn Survey.plan(self, to: NodeId, room: Size) -> Move? {
   }
 }
 
-// A move takes a request, a grant, the handoff, and word to each other node.
+// A move takes a request, a grant and the handoff, and then word to each node but those two.
 const messages_before_arrival = 3
 
 // Formulas are bulky and use up room, so each has to earn its place.
 const price_per_formula = 1
 
 fn Survey.price(self, cluster: Set<CellId>) -> Int {
-  messages_before_arrival + (@node_count - 1) + price_per_formula * cluster.size
+  messages_before_arrival + (@node_count - 2) + price_per_formula * cluster.size
 }
 
 fn Survey.saving(self, to: NodeId, cluster: Set<CellId>) -> Int {

@@ -31,10 +31,10 @@ test "formulas move as a cluster, though neither would save anything alone" {
 }
 
 test "a saving has to exceed the price of the move" {
-  // Two formulas among three nodes cost 7.
+  // Two formulas among three nodes cost 6.
   expect planned(survey_of(round_trip(0, 3)), 9) == []
   expect planned(survey_of(round_trip(0, 4)), 9) == [1, 2]
-  expect planned(Survey { ..survey_of(round_trip(0, 4)), node_count: 4 }, 9) == []
+  expect planned(Survey { ..survey_of(round_trip(0, 4)), node_count: 5 }, 9) == []
 }
 
 test "scarce room goes to the busiest cluster" {

@@ -8,7 +8,7 @@ import ./letters { Address }
 import ./machine { Machine, Settings, Time }
 import ./model { Value }
 import ./network { Faults, Network }
-import ./node { Node }
+import ./node { Node, Policy }
 import ./tally { Activity }
 
 pub type Pace = Int where 0 <= it <= 1000
@@ -16,6 +16,7 @@ pub type CrashCount = Int where 0 <= it <= 100_000
 
 pub data Scenario {
   directory: Directory,
+  policy: Policy,
   faults: Faults,
   crashes: CrashCount,
   pace: Pace,  // the time from one round of edits to the next
@@ -71,7 +72,9 @@ fn World.new(budget: Budget, scenario: Scenario) -> World {
     Machine.new(:desk(Desk.new(Frozen.of(budget.model), directory)), settings),
   ]
   for id in directory.nodes() {
-    machines.push(Machine.new(:node(Node.new(id, budget.model, directory)), settings))
+    machines.push(
+      Machine.new(:node(Node.new(id, budget.model, directory, scenario.policy)), settings)
+    )
   }
 
   World {

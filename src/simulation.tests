@@ -15,7 +15,8 @@ fn totals_shown(
 ) -> List<List<Value>> {
   given = budgets.parse(sample.text)
   directory = Directory.new(given.model, sample.departments)
-  run(given, Scenario { directory, faults, crashes, pace, seed }).revisions
+  policy = Policy { capacity: directory.peak_load(given.model) + 4, window: 6 }
+  run(given, Scenario { directory, policy, faults, crashes, pace, seed }).revisions
     .map(shown => shown.totals)
 }
 

@@ -13,6 +13,7 @@ pub fn Tally.count(edit self, letter: Letter) {
   revision = match letter.message {
     :notice(notice) => notice.revision
     :report(report, _) => report.revision
+    :request_room(_) | :grant_room(_) | :release_room | :handoff(_, _) | :moved(_) => letter.as_of
   }
 
   edit activity = @by_revision.get_or_insert(revision, Activity {})

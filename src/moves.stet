@@ -1,0 +1,108 @@
+// How a cluster of formulas moves. The sender asks for room, and its formulas keep working until
+// that's granted. It then hands them over in one letter, and forwards any reports that still come
+// for them. The receiver tells every other node where they now live.
+part of node
+
+// A request for room that's still open, or that led to nothing.
+type Request = open | failed(retry_from: Revision)
+
+// So that a full node isn't asked at every review.
+const windows_between_retries = 4
+
+// Nodes take turns through the window, so that two seldom swap formulas with each other at once.
+fn Node.review_if_due(edit self) {
+  window = @policy.window else return
+  if @latest % window != Int(@id) * window / @directory.node_count { return }
+
+  @meter.end_window()
+  survey = @survey()
+  for to in @directory.nodes().filter(other => @may_ask(other)) {
+    move = survey.plan(to, @policy.capacity) else continue
+    @requests[to] = :open
+    @send(:node(to), :request_room(move.cluster.size))
+  }
+}
+
+fn Node.may_ask(self, other: NodeId) -> Bool {
+  match @requests.get(other) {
+    none => other != @id
+    some(:open) => false
+    some(:failed(retry_from)) => @latest >= retry_from
+  }
+}
+
+fn Node.survey(self) -> Survey {
+  recent = @meter.recent()
+  var readers_here = Map<CellId, List<CellId>>(), movable = Set<CellId>()
+  for id, formula in @room.formulas {
+    for input in formula.reads {
+      if not recent.has(input) { continue }
+      readers_here.get_or_insert(input, []).push(id)
+      if @meter.has_measured(id) { movable.add(id) }
+    }
+  }
+
+  flows = recent.map((source, reports) => Flow {
+    source,
+    home: @directory.home(source),
+    reports,
+    readers_here: readers_here.get(source) else [],
+    other_nodes: @other_nodes_reading(source),
+  })
+
+  Survey { here: @id, node_count: @directory.node_count, flows, movable }
+}
+
+// Only a cell's own node knows its subscribers.
+fn Node.other_nodes_reading(self, cell: CellId) -> Set<NodeId> {
+  output = @assumptions.get(cell) else @room.formula(cell)?.output else return Set()
+  var nodes = Set<NodeId>()
+  for subscriber in output.subscribers {
+    if subscriber is :formula(reader) { nodes.add(@directory.home(reader)) }
+  }
+
+  nodes.swap_remove(@id)
+  nodes
+}
+
+// The traffic and the cells' homes may have changed since the request, so this plans afresh.
+fn Node.use_grant(edit self, from: NodeId, granted: Size) {
+  if @survey().plan(from, granted) is some(move) {
+    @requests.swap_remove(from)
+    return @hand_off(move)
+  }
+
+  window = @policy.window else panic("only a node that reviews its traffic asks for room")
+  @requests[from] = :failed(@latest + windows_between_retries * window)
+  if granted > 0 { @send(:node(from), :release_room) }
+}
+
+fn Node.hand_off(edit self, move: Move) {
+  formulas = move.cluster.map(cell => @room.move_out(cell))
+  locations = move.cluster.map(cell => @directory.move(cell, move.to))
+  @send(:node(move.to), :handoff(formulas, locations))
+}
+
+// The formulas left as of the sender's latest revision, so they've missed any notices since.
+fn Node.take_over(
+  edit self,
+  from: NodeId,
+  as_of: Revision,
+  take formulas: List<Formula>,
+  locations: [Location],
+) {
+  for edit formula in formulas {
+    @meter.note_arrival(formula.id)
+    for notice in @unpublished {
+      if notice.revision > as_of and notice.touched.has(formula.id) {
+        formula.open(notice.revision, notice.touched)
+      }
+    }
+  }
+
+  @room.move_in(from, formulas)
+  for location in locations { @directory.learn(location) }
+  for other in @directory.nodes() {
+    if other != @id and other != from { @send(:node(other), :moved(copy locations)) }
+  }
+}
