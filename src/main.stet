@@ -3,12 +3,13 @@ import io
 import system
 import ./budget { Budget }
 import ./city
+import ./comparison
 import ./directory { Directory }
 import ./model { Model }
 import ./network { Chance, Delay, Faults }
 import ./node { Policy, Window }
 import ./report
-import ./simulation { CrashCount, Outcome, Pace, Scenario }
+import ./simulation { CrashCount, Pace, Scenario }
 
 // Recalculates a budget model on simulated nodes, which move formulas toward their inputs.
 type Command =
@@ -33,6 +34,7 @@ data Options {
   crashes: CrashCount = 10,  // how many times some machine crashes
   pace: Pace = 20,           // milliseconds between rounds of edits
   seed: Int = 1,             // chooses the faults
+  list_moves: Bool,          // name the formulas in each move
 }
 
 Options is cli.Cli
@@ -73,21 +75,13 @@ fn scenario_for(model: Model, options: Options) -> Scenario {
   }
 }
 
-// Only a bug in the nodes' rules can make the check fail, and then no totals are printed.
-fn checked_run(given: Budget, scenario: Scenario) -> Outcome {
-  outcome = simulation.run(given, scenario)
-  if outcome.revisions.map(shown => shown.totals) != given.model.calculate(given.rounds) {
-    panic("the nodes' totals equal the single-machine calculation")
-  }
-
-  outcome
-}
-
 fn output_of(command: Command) -> Text {
   match command {
     :run(file, options) => {
       given = read_budget(file)
-      report.run(given.model, checked_run(given, scenario_for(given.model, options)))
+      runs = comparison.compare(given, scenario_for(given.model, options))
+      moves = if options.list_moves { report.moves(given.model, runs.moving) } else { "" }
+      report.run(given.model, runs) + moves
     }
     :city(plan) => city.generate(plan)
     :calculate(file) => {

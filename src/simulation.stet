@@ -29,9 +29,12 @@ pub data Shown { totals: List<Value>, wait: Time }
 pub data Outcome {
   revisions: List<Shown>,
   activity: List<Activity>,  // for each revision
+  loads: List<Size>,         // how many formulas each node ended with
   packets_sent: Int,
   packets_lost: Int,
 }
+
+pub fn Outcome.totals(self) -> List<List<Value>> { @revisions.map(shown => shown.totals) }
 
 type Crash { at: Time, machine: Size, downtime: Time }
 
@@ -58,6 +61,7 @@ pub fn run(budget: Budget, scenario: Scenario) -> Outcome {
     activity: List.filled_by(budget.rounds.size, revision => {
       tally.combined(tallies.map(each => each.of_revision(revision)))
     }),
+    loads: world.nodes().map(node => node.room.formulas.size),
     packets_sent: world.network.sent,
     packets_lost: world.network.lost,
   }
@@ -109,6 +113,11 @@ fn machine_of(address: Address) -> Int {
 fn World.desk(self) -> read Desk? {
   :desk(desk) = try @machines[0].role() else panic("the first machine is the desk")
   desk
+}
+
+// Returns the nodes that are up.
+fn World.nodes(self) -> List<read Node> {
+  @machines.filter_map(machine => if machine.role() is some(:node(node)) { node } else { none })
 }
 
 // Returns whether nothing more can happen.

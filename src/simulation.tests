@@ -16,8 +16,7 @@ fn totals_shown(
   given = budgets.parse(sample.text)
   directory = Directory.new(given.model, sample.departments)
   policy = Policy { capacity: directory.peak_load(given.model) + 4, window: 6 }
-  run(given, Scenario { directory, policy, faults, crashes, pace, seed }).revisions
-    .map(shown => shown.totals)
+  run(given, Scenario { directory, policy, faults, crashes, pace, seed }).totals()
 }
 
 test "through crashes and network faults, every revision is shown once, exactly and in order" (

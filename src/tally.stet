@@ -1,9 +1,14 @@
 // Counts what a machine sends, by the revision that it belongs to. It's part of the state that a
 // restart rebuilds, so a letter counts once however often it's replayed or sent again.
-import ./letters { Letter }
-import ./model { Revision }
+import ./letters { Address, Letter }
+import ./model { CellId, Revision }
 
-pub data Activity { messages: Int = 0 }
+// `unfinished` is how many of the formulas were in the middle of a recalculation.
+pub data Handoff { from: Address, to: Address, formulas: List<CellId>, unfinished: Int }
+
+pub data Activity { messages: Int = 0, handoffs: List<Handoff> = [] }
+
+pub fn Activity.formulas_moved(self) -> Int { @handoffs.sum(handoff => handoff.formulas.size) }
 
 pub type Tally { by_revision: Map<Revision, Activity> = Map() }
 
@@ -18,6 +23,14 @@ pub fn Tally.count(edit self, letter: Letter) {
 
   edit activity = @by_revision.get_or_insert(revision, Activity {})
   activity.messages += 1
+  if letter.message is :handoff(formulas, _) {
+    activity.handoffs.push(Handoff {
+      from: letter.from,
+      to: letter.to,
+      formulas: formulas.map(formula => formula.id).sorted(),
+      unfinished: formulas.count(formula => formula.inputs.is_waiting()),
+    })
+  }
 }
 
 pub fn Tally.of_revision(self, revision: Revision) -> Activity {
@@ -25,5 +38,8 @@ pub fn Tally.of_revision(self, revision: Revision) -> Activity {
 }
 
 pub fn combined(parts: [Activity]) -> Activity {
-  Activity { messages: parts.sum(part => part.messages) }
+  Activity {
+    messages: parts.sum(part => part.messages),
+    handoffs: parts.flat_map(part => part.handoffs),
+  }
 }

@@ -1,0 +1,20 @@
+// Runs a scenario with moves and without, to see what they save.
+import ./budget { Budget }
+import ./simulation { Outcome, Scenario }
+
+pub data Comparison { scenario: Scenario, moving: Outcome, still: Outcome }
+
+// Only a bug in the nodes' rules can make the check fail, and then no totals are shown.
+pub fn compare(budget: Budget, scenario: Scenario) -> Comparison {
+  var without_moves = copy scenario
+  without_moves.policy.window = none
+  moving = simulation.run(budget, scenario)
+  still = simulation.run(budget, without_moves)
+
+  expected = budget.model.calculate(budget.rounds)
+  if moving.totals() != expected or still.totals() != expected {
+    panic("the nodes' totals equal the single-machine calculation")
+  }
+
+  Comparison { scenario, moving, still }
+}
