@@ -55,12 +55,9 @@ pub fn run(budget: Budget, scenario: Scenario) -> Outcome {
   while not world.is_quiet(budget) { world.step(budget, scenario.pace) }
   if world.shown.size != budget.rounds.size { panic("the nodes never stall") }
 
-  tallies = world.machines.map(machine => machine.tally() else panic("a quiet machine is up"))
   Outcome {
     revisions: world.shown,
-    activity: List.filled_by(budget.rounds.size, revision => {
-      tally.combined(tallies.map(each => each.of_revision(revision)))
-    }),
+    activity: world.activity(budget),
     loads: world.nodes().map(node => node.room.formulas.size),
     packets_sent: world.network.sent,
     packets_lost: world.network.lost,
@@ -118,6 +115,13 @@ fn World.desk(self) -> read Desk? {
 // Returns the nodes that are up.
 fn World.nodes(self) -> List<read Node> {
   @machines.filter_map(machine => if machine.role() is some(:node(node)) { node } else { none })
+}
+
+fn World.activity(self, budget: Budget) -> List<Activity> {
+  tallies = @machines.map(machine => machine.tally() else panic("every machine is up at the end"))
+  List.filled_by(budget.rounds.size, revision => {
+    tally.combined(tallies.map(each => each.of_revision(revision)))
+  })
 }
 
 // Returns whether nothing more can happen.

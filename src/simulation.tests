@@ -1,4 +1,5 @@
 import ./budget as budgets
+import ./city
 import ./samples { Sample }
 
 // These keep a run short. The hand-written cases below go to the ends of the real ranges.
@@ -36,4 +37,61 @@ test "the harshest settings still give exact totals" {
   sample = samples.sample(each(1, 2))
   faults = Faults { loss: each(0, 90), repeats: 90, max_delay: each(1, 100) }
   expect totals_shown(sample, faults, each(0, 2000), each(0, 100), 1) == sample.totals
+}
+
+fn small_city(seed: Int) -> Budget {
+  budgets.parse(city.generate(city.Plan { departments: 3, programs: 3, revisions: 50, seed }))
+}
+
+fn stormy(given: Budget, spare: Size, seed: Int) -> Scenario {
+  directory = Directory.new(given.model, 5)
+  policy = Policy { capacity: directory.peak_load(given.model) + spare, window: 6 }
+  faults = Faults { loss: 15, repeats: 15, max_delay: 8 }
+  Scenario { directory, policy, faults, crashes: 40, pace: 25, seed }
+}
+
+// Returns whether a crash is about to hit a node that has promised room for a move.
+fn World.is_crash_due_in_move(self) -> Bool {
+  crash = @crashes.last() else return false
+  crash.at == @now
+    and @machines[crash.machine].role() is some(:node(node))
+    and not node.room.promised.is_empty()
+}
+
+test "crashes in the middle of moves lose no formula, overfill no node and change no total" {
+  var crashes_in_moves = 0, unfinished_moved = 0
+  for seed in 0..30 {
+    given = small_city(seed)
+    scenario = stormy(given, seed % 3, seed)
+    var world = World.new(given, scenario)
+    while not world.is_quiet(given) {
+      if world.is_crash_due_in_move() { crashes_in_moves += 1 }
+      world.step(given, scenario.pace)
+      expect world.nodes().all(node => node.room.formulas.size <= scenario.policy.capacity)
+    }
+
+    expect world.shown.map(shown => shown.totals) == given.model.calculate(given.rounds)
+    expect world.nodes().flat_map(node => node.room.formulas.keys()).sorted()
+      == given.model.ids().filter(id => given.model.cell(id).definition is :formula(_))
+    expect world.nodes().all(node => node.room.promised.is_empty())
+    unfinished_moved += world.activity(given)
+      .flat_map(each => each.handoffs)
+      .sum(each => each.unfinished)
+  }
+
+  // Otherwise the runs above would show nothing.
+  expect crashes_in_moves >= 10 and unfinished_moved >= 100
+}
+
+test "a seed repeats its run" {
+  given = small_city(1)
+  expect run(given, stormy(given, 5, 1)) == run(given, stormy(given, 5, 1))
+}
+
+test "when the same cells are edited again and again, formulas settle and messages drop" {
+  var given = small_city(each(0..5))
+  given.rounds = [given.rounds[0]] + List.filled(120, given.rounds[1])
+  activity = run(given, stormy(given, 20, 1)).activity
+  expect activity[80..].all(each => each.handoffs.is_empty())
+  expect activity[120].messages < activity[1].messages
 }
