@@ -33,12 +33,12 @@ fn Node.may_ask(self, other: NodeId) -> Bool {
 
 fn Node.survey(self) -> Survey {
   recent = @meter.recent()
-  var readers_here = Map<CellId, List<CellId>>(), movable = Set<CellId>()
+  var readers_here = Map<CellId, List<CellId>>(), movable = Map<CellId, u32>()
   for id, formula in @room.formulas {
     for input in formula.reads {
       if not recent.has(input) { continue }
       readers_here.get_or_insert(input, []).push(id)
-      if @meter.has_measured(id) { movable.add(id) }
+      if @meter.has_measured(id) { movable[id] = planner.price_of_formula(formula.reads.size) }
     }
   }
 

@@ -185,3 +185,28 @@ test "a formula moves with a half-finished revision, and catches up on those tha
     expect totals == [:amount(Money(revision * 101 + if revision >= 6 { 5000 } else { 0 }))]
   }
 }
+
+test "a node that was refused room waits four windows before it asks again" {
+  given = round_trip(revision => "a.x = {revision}, a.y = {revision}")
+  var office = Office.new(given.model, 2, spare: 0, window: 2)
+  var asked_in = List<Revision>()
+  for edits in given.rounds {
+    office.post(office.desk.submit(edits))
+    office.settle(blocked: (:node(1), :node(0)))
+    for letter in office.queues.values().flat_map(queue => Deque.into_list(queue)) {
+      if letter.message is :request_room(_) { asked_in.push(letter.as_of) }
+    }
+
+    office.settle()
+  }
+
+  expect asked_in == [3, 11]
+}
+
+test "a formula that has just arrived can't move on until it's been measured" {
+  given = round_trip(revision => "a.x = {revision}")
+  var office = Office.new(given.model, 2, spare: 1, window: 8)
+  office.enter(given.rounds[..9])
+  node = office.nodes[0]
+  expect node.room.formulas.has(sum) and node.survey().movable.keys() == [4]
+}

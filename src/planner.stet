@@ -15,7 +15,12 @@ pub data Flow {
   other_nodes: Set<NodeId> = Set(),  // with readers
 }
 
-pub data Survey { here: NodeId, node_count: Size, flows: List<Flow>, movable: Set<CellId> }
+pub data Survey {
+  here: NodeId,
+  node_count: Size,
+  flows: List<Flow>,
+  movable: Map<CellId, u32>,  // each with its price
+}
 
 // Only `plan` can make one, so a function that takes a Move can't be asked for an unchecked one.
 pub check Move { pub to: NodeId, pub cluster: Set<CellId> }
@@ -33,11 +38,16 @@ pub fn Survey.plan(self, to: NodeId, room: Size) -> Move? {
 // A move takes a request, a grant and the handoff, and then word to each node but those two.
 const messages_before_arrival = 3
 
-// Formulas are bulky and use up room, so each has to earn its place.
-const price_per_formula = 1
+const saved_values_per_message = 4
+
+// Returns what it's worth, in messages, to leave a formula where it is. A wide sum is bulky to
+// carry, and its quiet inputs would all have to cross the network if they woke up.
+pub fn price_of_formula(input_count: Size) -> u32 {
+  u32(input_count.ceil_div(saved_values_per_message))
+}
 
 fn Survey.price(self, cluster: Set<CellId>) -> Int {
-  messages_before_arrival + (@node_count - 2) + price_per_formula * cluster.size
+  messages_before_arrival + (@node_count - 2) + cluster.keys().sum(cell => Int(@movable[cell]))
 }
 
 fn Survey.saving(self, to: NodeId, cluster: Set<CellId>) -> Int {
@@ -90,9 +100,9 @@ const first_candidate_vertex = 2
 // weight, which all of its ends lead into and out of.
 fn Survey.best_cluster(self, to: NodeId, candidates: Set<CellId>) -> Set<CellId> {
   var edges = List<(Int, Int)>(), weights = List<u32>()
-  for at in 0..candidates.size {
-    edges.push((first_candidate_vertex + at, here_vertex))
-    weights.push(price_per_formula)
+  for cell in candidates {
+    edges.push((vertex_of(cell, candidates), here_vertex))
+    weights.push(@movable[cell])
   }
 
   var vertex_count = first_candidate_vertex + candidates.size

@@ -14,7 +14,7 @@ fn round_trip(first: CellId, reports: u32) -> List<Flow> {
 }
 
 fn survey_of(flows: List<Flow>) -> Survey {
-  movable = Set.of(flows.flat_map(flow => flow.readers_here))
+  movable = Map.of(flows.flat_map(flow => flow.readers_here), cell => (cell, price_of_formula(2)))
   Survey { here, node_count: 3, flows, movable }
 }
 
@@ -37,13 +37,22 @@ test "a saving has to exceed the price of the move" {
   expect planned(Survey { ..survey_of(round_trip(0, 4)), node_count: 5 }, 9) == []
 }
 
+test "a wide sum doesn't chase the few of its inputs that are busy" {
+  var survey = survey_of(round_trip(0, 16))
+  survey.movable[2] = price_of_formula(1000)
+  expect planned(survey, 9) == []
+}
+
 test "scarce room goes to the busiest cluster" {
   survey = survey_of(round_trip(0, 10) + round_trip(10, 16) + round_trip(20, 12))
   expect planned(survey, 3) == [11, 12] and planned(survey, 6).size == 6
 }
 
 test "a formula stays if it isn't movable, or if its other inputs are busier" {
-  expect planned(Survey { ..survey_of(round_trip(0, 10)), movable: Set.of([CellId(1)]) }, 9) == []
+  expect planned(
+    Survey { ..survey_of(round_trip(0, 10)), movable: Map.of_pairs([(CellId(1), u32(1))]) },
+    9,
+  ) == []
   local = Flow { source: 9, home: here, reports: 20, readers_here: [1, 2] }
   expect planned(survey_of(round_trip(0, 10) + [local]), 9) == []
 }
