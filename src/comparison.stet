@@ -6,6 +6,8 @@ pub data Comparison { scenario: Scenario, moving: Outcome, still: Outcome }
 
 // Only a bug in the nodes' rules can make the check fail, and then no totals are shown.
 pub fn compare(budget: Budget, scenario: Scenario) -> Comparison {
+  claim result.moving.totals() == budget.model.calculate(budget.rounds)
+
   var without_moves = copy scenario
   without_moves.policy.window = none
   moving = simulation.run(budget, scenario)

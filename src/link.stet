@@ -17,11 +17,31 @@ pub fn Sender.acknowledge(edit self, numbers: [Int]) {
 }
 
 pub type Receiver<T> { next: Int = 0, ahead: Map<Int, T> = Map() }
+  claim every number, _ in @ahead { number > @next }
 
 pub fn Receiver.new<T>() -> Receiver<T> { Receiver {} }
 
 // Returns the items that can now be delivered.
 pub fn Receiver.accept(edit self, number: Int, take item: T) -> List<T> {
+  // The items are those with the next numbers, so none is skipped or delivered twice.
+  claim @next == old @next + result.size
+  claim every at, ready in result {
+    identical(
+      some(ready),
+      if old @next + at == number { some(old item) } else { (old @ahead).get(old @next + at) },
+    )
+  }
+
+  // Whatever has arrived and isn't delivered is kept.
+  claim every later: Int {
+    if later >= @next {
+      identical(
+        @ahead.get(later),
+        if later == number { some(old item) } else { (old @ahead).get(later) },
+      )
+    }
+  }
+
   if number >= @next { @ahead[number] = item }
 
   var ready = List<T>()

@@ -10,6 +10,13 @@ const units_in_100_percent = 1_000_000
 // Rounds to the nearest cent, with a half cent going away from zero. Returns none if the share is
 // too large to be Money.
 pub fn share(amount: Money, rate: Percent) -> Money? {
+  spec exact = amount.units * rate.units
+  claim if exact.abs() <= Int.max_value() * 1_000_000 { result is not none }
+  claim if result is some(cents) {
+    error = cents.units * 1_000_000 - exact
+    if exact >= 0 { -500_000 < error <= 500_000 } else { -500_000 <= error < 500_000 }
+  }
+
   amount.mul_div(rate.units, units_in_100_percent, :half_up)
 }
 

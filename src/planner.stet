@@ -27,6 +27,13 @@ pub check Move { pub to: NodeId, pub cluster: Set<CellId> }
 
 // Returns a move that's predicted to save more than it costs, and fits in the room.
 pub fn Survey.plan(self, to: NodeId, room: Size) -> Move? {
+  claim if result is some(move) {
+    move.to == to and move.cluster.size <= room and @saving(to, move.cluster) > @price(move.cluster)
+  }
+
+  // Whatever the price is set to, a move is never predicted to add messages.
+  claim if result is some(move) { @saving(to, move.cluster) > 0 }
+
   cluster = @propose(to, room)
   if cluster.size <= room and @saving(to, cluster) > @price(cluster) {
     Move { to, cluster }

@@ -9,6 +9,8 @@ pub type Room {
   pub readonly formulas: Map<CellId, Formula>,
   pub readonly promised: Map<NodeId, Size> = Map(),
 }
+  // No node is overfull, or will be when every move that it has granted arrives.
+  claim @formulas.size + @promised.values().sum() <= @capacity
 
 pub fn Room.new(capacity: Size, take formulas: Map<CellId, Formula>) -> Room {
   require formulas.size <= capacity
@@ -20,6 +22,8 @@ pub fn Room.formula(self, cell: CellId) -> edit Formula? { @formulas.get(cell) }
 
 // Returns how many of the wanted places are now kept for that node.
 pub fn Room.promise(edit self, sender: NodeId, wanted: Size) -> Size {
+  claim result == min(wanted, @capacity - @formulas.size - (old @promised).values().sum())
+
   if @promised.has(sender) {
     panic("a node asks again only after its last move has ended")
   }
@@ -31,6 +35,10 @@ pub fn Room.promise(edit self, sender: NodeId, wanted: Size) -> Size {
 
 // Ends the sender's move, and frees any places that it didn't use.
 pub fn Room.move_in(edit self, sender: NodeId, take arrivals: List<Formula>) {
+  // Each formula arrives whole, and none that was here is disturbed.
+  claim every formula in old arrivals { identical(@formulas.get(formula.id), some(formula)) }
+  claim every id, formula in old @formulas { identical(@formulas.get(id), some(formula)) }
+
   granted = @promised.swap_remove(sender) else panic("a move is granted first")
   if arrivals.size > granted { panic("a move keeps within its grant") }
   for formula in take arrivals {
@@ -39,5 +47,7 @@ pub fn Room.move_in(edit self, sender: NodeId, take arrivals: List<Formula>) {
 }
 
 pub fn Room.move_out(edit self, cell: CellId) -> Formula {
+  claim identical((old @formulas).get(cell), some(result)) and not @formulas.has(cell)
+
   @formulas.swap_remove(cell) else panic("only a node's own formulas leave it")
 }
