@@ -1,5 +1,5 @@
 // The live state of the cells that a node holds.
-import ./inputs { Inputs, News, Report }
+import ./inputs { History, Inputs, News, Report }
 import ./model { CellId, Model, Revision, Term, Value, evaluate }
 
 pub type Subscriber = formula(CellId) | desk
@@ -14,6 +14,9 @@ pub fn Output.new(model: Model, cell: CellId) -> Output {
 }
 
 pub fn Output.update(edit self, value: Value) -> News {
+  claim @latest == value and @subscribers == old @subscribers
+  claim result == if old @latest == value { News.unchanged } else { News.changed(value) }
+
   if @latest == value { return :unchanged }
   @latest = value
   :changed(value)
@@ -45,7 +48,27 @@ pub fn Formula.hear(edit self, report: Report) { @inputs.hear(report) }
 
 // Works out the oldest unfinished revision, unless it still awaits an input.
 pub fn Formula.recalculate(edit self) -> Report? {
+  // What it reports is worked out from the saved values, and those are all of the report's
+  // revision.
+  claim if result is some(report) {
+    value = value_from(@terms, @inputs)
+    match report.news {
+      :changed(reported) => reported == value
+      :unchanged => old @output.latest == value
+    }
+  }
+
+  claim every cell: CellId, history: History {
+    if result is some(report) and (old @inputs).follows(cell, history) {
+      @inputs.saved.get(cell) == history.get(report.revision)
+    }
+  }
+
   revision = try @inputs.finish_round()
-  value = evaluate(@terms, input => @inputs.value_of(input))
+  value = value_from(@terms, @inputs)
   Report { cell: @id, revision, news: @output.update(value) }
+}
+
+fn value_from(terms: [Term], inputs: Inputs) -> Value {
+  evaluate(terms, input => inputs.value_of(input))
 }

@@ -15,18 +15,75 @@ pub type Inputs {
   rounds: List<Round> = [],                        // oldest first
 }
 
-pub fn Inputs.new() -> Inputs { Inputs {} }
+// The claims below show that revisions never mix. Take any input, and any history of its true
+// values. If all that's said about it is true, then each finished round leaves its saved value at
+// exactly that round's revision, in whatever order the reports came.
+pub type History = Map<Revision, Value>
+
+pub spec fn Report.is_true(self, history: History) -> Bool {
+  match @news {
+    :changed(value) => history.get(@revision) == value
+    :unchanged => history.get(@revision) == history.get(@revision - 1)
+  }
+}
+
+// Returns the input's value once this many of the open rounds have finished.
+pub spec fn Inputs.value_after(self, rounds: Int, cell: CellId, history: History) -> Value? {
+  if 0 < rounds <= @rounds.size {
+    history.get(@rounds[rounds - 1].revision)
+  } else {
+    @saved.get(cell)
+  }
+}
+
+pub spec fn Inputs.newest(self, cell: CellId, history: History) -> Value? {
+  @value_after(@rounds.size, cell, history)
+}
+
+// Returns whether all that's held about an input agrees with its history.
+pub spec fn Inputs.follows(self, cell: CellId, history: History) -> Bool {
+  every at, round in @rounds {
+    before = @value_after(at, cell, history)
+    if round.awaited.has(cell) {
+      not round.changes.has(cell) and history.get(round.revision - 1) == before
+    } else {
+      history.get(round.revision) == (round.changes.get(cell) else before)
+    }
+  }
+}
+
+pub fn Inputs.new() -> Inputs {
+  claim every cell: CellId, history: History {
+    result.follows(cell, history) and result.newest(cell, history) is none
+  }
+
+  Inputs {}
+}
 
 pub fn Inputs.is_waiting(self) -> Bool { not @rounds.is_empty() }
 
 // Starts to wait for a report from each awaited input. The caller confirms that the other inputs
 // are unchanged, and that none changed in any revision that it skipped.
 pub fn Inputs.open(edit self, revision: Revision, awaited: [CellId]) {
+  claim every cell: CellId, history: History {
+    unchanged_until = if awaited.has(cell) { revision - 1 } else { revision }
+    if (old self).follows(cell, history)
+        and (old self).newest(cell, history) == history.get(unchanged_until) {
+      @follows(cell, history) and @newest(cell, history) == history.get(revision)
+    }
+  }
+
   if @rounds.last() is some(last) and last.revision >= revision { panic("rounds open in order") }
   @rounds.push(Round { revision, awaited: Set.of(awaited) })
 }
 
 pub fn Inputs.hear(edit self, report: Report) {
+  claim every cell: CellId, history: History {
+    if (old self).follows(cell, history) and (cell != report.cell or report.is_true(history)) {
+      @follows(cell, history) and @newest(cell, history) == (old self).newest(cell, history)
+    }
+  }
+
   at = @rounds.partition_point(round => round.revision < report.revision)
   edit round = @rounds.get(at) else panic("a report's round is open")
   if round.revision != report.revision or not round.awaited.swap_remove(report.cell) {
@@ -39,10 +96,30 @@ pub fn Inputs.hear(edit self, report: Report) {
 // If the oldest round awaits nothing more, brings the saved values up to its revision, and returns
 // that revision.
 pub fn Inputs.finish_round(edit self) -> Revision? {
+  // A round finishes exactly when it's the oldest and has heard from every input that it awaited.
+  claim (result is not none)
+    == ((old @rounds).first() is some(oldest) and oldest.awaited.is_empty())
+
+  claim every cell: CellId, history: History {
+    if (old self).follows(cell, history) {
+      @follows(cell, history)
+        and @newest(cell, history) == (old self).newest(cell, history)
+        and if result is some(revision) { @saved.get(cell) == history.get(revision) }
+    }
+  }
+
   if not (try @rounds.first()).awaited.is_empty() { return none }
   round = @rounds.remove(0)
-  for cell, value in round.changes { @saved[cell] = value }
+  overwrite(edit @saved, round.changes)
   round.revision
+}
+
+fn overwrite(edit saved: Map<CellId, Value>, changes: Map<CellId, Value>) {
+  claim every cell: CellId {
+    saved.get(cell) == (changes.get(cell) else (old saved).get(cell))
+  }
+
+  for cell, value in changes { saved[cell] = value }
 }
 
 pub fn Inputs.value_of(self, cell: CellId) -> Value {
