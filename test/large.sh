@@ -1,0 +1,36 @@
+#!/bin/sh
+# Runs large models through the built program, $PROGRAM.
+set -eu
+
+# Checks that the nodes show the same totals as one machine. The other arguments are run's options.
+compare() {
+  file=$1
+  shift
+  "$PROGRAM" calculate "$file" > expected
+  "$PROGRAM" run "$file" "$@" > out
+  width=$(head -n 1 expected | tr -d '\n' | wc -c)
+  head -n "$(wc -l < expected)" out | cut -c "1-$width" | diff expected -
+}
+
+# A city with 18,000 formulas, in bad weather. Moving them should save at least a fifth of the messages.
+"$PROGRAM" city --departments 20 --programs 100 --revisions 400 > city
+compare city --nodes 12 --loss 20 --repeats 10 --crashes 100
+tr -d , < out | awk '$1 == "messages" { is_enough = $4 * 5 >= $2 } END { exit !is_enough }'
+
+# A chain of 50,000 formulas, each on a different node from the one before.
+awk 'BEGIN {
+  print "d0.c0 = 1000"
+  for (i = 1; i <= 50000; i++) printf "d%d.c%d = 100.01%% of d%d.c%d\n", i % 3, i, (i - 1) % 3, i - 1
+  for (i = 1; i <= 8; i++) print "edit d0.c0 = " i
+}' > chain
+compare chain --delay 1 --window 3
+
+# One sum of 50,000 assumptions.
+awk 'BEGIN {
+  for (i = 0; i < 50000; i++) printf "d%d.c%d = 0.01\n", i % 5, i
+  printf "city.all = d0.c0"
+  for (i = 1; i < 50000; i++) printf " + d%d.c%d", i % 5, i
+  print "\nedit d1.c1 = 1"
+}' > wide
+compare wide
+grep -q ' 500.99 ' out
