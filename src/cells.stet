@@ -41,6 +41,15 @@ pub fn Formula.new(model: Model, id: CellId) -> Formula {
 // `touched` has every cell that the revision's edits can reach, which confirms that the rest are
 // unchanged.
 pub fn Formula.open(edit self, revision: Revision, touched: Set<CellId>) {
+  claim every cell: CellId, history: History {
+    unchanged_until = if touched.has(cell) { revision - 1 } else { revision }
+    if @reads.has(cell)
+        and (old @inputs).follows(cell, history)
+        and (old @inputs).newest(cell, history) == history.get(unchanged_until) {
+      @inputs.follows(cell, history) and @inputs.newest(cell, history) == history.get(revision)
+    }
+  }
+
   @inputs.open(revision, @reads.filter(input => touched.has(input)))
 }
 
@@ -59,8 +68,10 @@ pub fn Formula.recalculate(edit self) -> Report? {
   }
 
   claim every cell: CellId, history: History {
-    if result is some(report) and (old @inputs).follows(cell, history) {
-      @inputs.saved.get(cell) == history.get(report.revision)
+    if (old @inputs).follows(cell, history) {
+      @inputs.follows(cell, history)
+        and @inputs.newest(cell, history) == (old @inputs).newest(cell, history)
+        and if result is some(report) { @inputs.saved.get(cell) == history.get(report.revision) }
     }
   }
 
