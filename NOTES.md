@@ -15,3 +15,21 @@
 4. A move never loses or doubles a formula, its subscribers, its saved values or its unfinished work.
 5. A formula moves only when recent traffic predicts a saving.
 6. No node ever holds more formulas than it has room for.
+
+## Other rules
+- An amount has two decimal places and is within about 92 quadrillion either way. A percentage has
+  four. A formula or a term beyond that range shows as `overflow`, and so does all that depends on it.
+- Analysts edit assumptions only. Formulas and the links between them are fixed for a run.
+- A file is refused if its formulas form a circle, it has no formula, or one revision edits a cell twice.
+- Departments are dealt to the nodes in the order that they first appear, so there can't be more nodes
+  than departments. Assumptions never move, and take no room.
+- A move's price is the messages that it takes, plus one for every four inputs of each formula, rounded
+  up. The last window's traffic has to show a larger saving than that. Revision 0 isn't measured.
+- A saving is only predicted, so "saved" can be negative, as when a run ends soon after a move.
+- A formula that has moved stays for at least one whole window. No formula is evicted to make room, and
+  a node whose request came to nothing waits four windows before it asks the same node again.
+- A handoff counts as one message, however many formulas it carries. A move's messages count toward the
+  latest revision that their sender had heard of.
+- A crash hits the desk or a node at random, and lasts up to 50 ms. The run without moves has the same
+  crashes and the same chances of faults, but loses different packets.
+- So that every run ends, at most 90% of packets can be lost. `--help` gives each option's range.
