@@ -2,6 +2,7 @@
 // edit, or a formula over other cells.
 import graph
 import ./money { Money, Percent }
+import ./truth { Sheet, cents_of, is_in_range, is_read_by, signed_cents, value_in, worked_out }
 
 // A cell's position in its model.
 pub type CellId = distinct Int
@@ -116,13 +117,30 @@ pub fn Cell.inputs(self) -> List<CellId> {
 
 // The sum is exact, so the order of the terms never decides whether it overflows.
 pub fn evaluate(terms: [Term], value_of: fn(CellId) -> Value) -> Value {
+  claim every sheet: Sheet {
+    if takes_from(sheet, terms, value_of) { result == worked_out(terms, sheet) }
+  }
+
   var cents = i128(0)
-  for term in terms {
+  for at, term in terms {
+    invariant every sheet: Sheet {
+      if takes_from(sheet, terms, value_of) {
+        cents == terms[..at].sum(each => signed_cents(each, sheet))
+          and terms[..at].all(each => is_in_range(each, sheet))
+      }
+    }
+
     part = term.amount(value_of) else return :overflow
     if term.is_subtracted { cents -= part.units } else { cents += part.units }
   }
 
   :amount(Money.units(Int.of(cents) else return :overflow))
+}
+
+spec fn takes_from(sheet: [Value?], terms: [Term], value_of: fn(CellId) -> Value) -> Bool {
+  every cell: CellId {
+    if is_read_by(cell, terms) { value_in(sheet, cell) == value_of(cell) }
+  }
 }
 
 // Returns none on overflow.

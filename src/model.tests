@@ -31,6 +31,16 @@ test "only a result that's too large overflows, and it spreads" {
   expect evaluate([plus, minus], _ => :overflow) == :overflow
 }
 
+test "the range is one cent wider below zero, for a sum and for a term" {
+  smallest = Money.units(Int.min_value())
+  expect evaluate([Term { base: 0 }], _ => :amount(smallest)) == :amount(smallest)
+  expect evaluate([Term { base: 0, is_subtracted: true }], _ => :amount(smallest)) == :overflow
+
+  doubled = Term { base: 0, rate: :fixed(200) }
+  expect evaluate([doubled, Term { ..doubled, is_subtracted: true }], _ => :amount(largest))
+    == :overflow
+}
+
 test "formulas can't read each other in a circle" {
   cells = [formula("a", [Term { base: 1 }]), formula("b", [Term { base: 0 }])]
   expect Model.new(cells) fails Circular { .. }

@@ -1,4 +1,5 @@
 // Exact amounts and percentages.
+import ./truth { fits, nearest_cent }
 
 pub type Money = Decimal(2)
 
@@ -16,6 +17,9 @@ pub fn share(amount: Money, rate: Percent) -> Money? {
     error = cents.units * 1_000_000 - exact
     if exact >= 0 { -500_000 < error <= 500_000 } else { -500_000 <= error < 500_000 }
   }
+
+  claim (result is not none) == fits(nearest_cent(exact))
+  claim if result is some(cents) { cents.units == nearest_cent(exact) }
 
   amount.mul_div(rate.units, units_in_100_percent, :half_up)
 }
