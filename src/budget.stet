@@ -2,6 +2,7 @@
 import scan
 import ./model { Cell, CellId, Circular, Definition, Edit, Model, Rate, Term, Value }
 import ./money { Money, Percent }
+import ./truth { are_rounds_for, is_round_for }
 
 // `rounds[r]` has the edits that make revision r.
 pub data Budget { model: Model, rounds: List<List<Edit>> }
@@ -18,6 +19,8 @@ type Kind = amount | percentage
 type Names { cells: Map<Text, (CellId, Kind)> = Map() }
 
 pub fn parse(text: Str) -> Budget {
+  claim if succeeds { are_rounds_for(result.model.cells, result.rounds) }
+
   var declarations = List<Declaration>(), edit_lines = List<(Int, Str)>(), names = Names {}
   for index, line in text.lines() {
     var input = scan.new(line.cut('#').0)
@@ -51,6 +54,8 @@ pub fn parse(text: Str) -> Budget {
 
   var rounds: List<List<Edit>> = [model.opening_edits()]
   for (line_number, rest) in edit_lines {
+    invariant rounds.size > 0 and are_rounds_for(model.cells, rounds)
+
     rounds.push(on_line(line_number, () => parse_edits(rest, names, model)))
   }
 
@@ -160,8 +165,14 @@ fn parse_value(edit input: scan.Scanner) -> Value {
 }
 
 fn parse_edits(text: Str, names: Names, model: Model) -> List<Edit> {
+  claim if succeeds { is_round_for(model.cells, result) }
+
   var input = scan.new(text), edits = Map<CellId, Edit>()
   loop {
+    invariant every cell, change in edits {
+      change.cell == cell and truth.is_assumption(model.cells, cell)
+    }
+
     name = input.eat_word(name_characters)
     input.expect_token("=")
     value = parse_value(edit input)

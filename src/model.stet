@@ -2,7 +2,7 @@
 // edit, or a formula over other cells.
 import graph
 import ./money { Money, Percent }
-import ./truth { Sheet, cents_of, is_in_range, is_read_by, signed_cents, value_in, worked_out }
+import ./truth { History, Sheet, is_read_by, reads, terms_of, value_in, worked_out }
 
 // A cell's position in its model.
 pub type CellId = distinct Int
@@ -30,6 +30,21 @@ pub type Model {
   pub readonly totals: List<CellId>,
   readers: List<List<CellId>>,
   inputs_first: List<CellId>,
+  ranks: ProofOnly<List<Int>>,  // each cell's place in that order
+}
+  claim is_inputs_first(@cells, @inputs_first, @ranks)
+
+// Returns whether the order has each cell once, after all of its inputs.
+spec fn is_inputs_first(cells: [Cell], order: [CellId], ranks: [Int]) -> Bool {
+  order.size == cells.size
+    and ranks.size == cells.size
+    and (every rank, cell in order { 0 <= Int(cell) < cells.size and ranks[Int(cell)] == rank })
+    and (every at, rank in ranks { 0 <= rank < order.size and Int(order[rank]) == at })
+    and every formula: CellId, input: CellId {
+      if reads(cells, formula, input) {
+        0 <= Int(input) < cells.size and ranks[Int(input)] < ranks[Int(formula)]
+      }
+    }
 }
 
 pub fn Model.new(take cells: List<Cell>) -> Model {
@@ -43,9 +58,44 @@ pub fn Model.new(take cells: List<Cell>) -> Model {
     for input in cell.inputs() { readers[Int(input)].push(CellId(at)) }
   }
 
-  var model = Model { cells, totals: [], readers, inputs_first: order.map(at => CellId(Int(at))) }
+  inputs_first = order.map(at => CellId(Int(at)))
+  ranks = checked_ranks(cells, inputs_first)
+  var model = Model { cells, totals: [], readers, inputs_first, ranks: proof_only(ranks) }
   model.totals = model.ids().filter(id => model.is_total(id))
   model
+}
+
+// The graph library doesn't claim that a graph has the edges that it was given, so its order is
+// checked here.
+fn checked_ranks(cells: [Cell], order: [CellId]) -> List<Int> {
+  claim is_inputs_first(cells, order, result)
+
+  var ranks = List.filled(cells.size, -1)
+  for rank, cell in order {
+    invariant ranks.size == cells.size
+    invariant every earlier in 0..rank {
+      0 <= Int(order[earlier]) < cells.size and ranks[Int(order[earlier])] == earlier
+    }
+
+    invariant every at, each in ranks {
+      each == -1 or (0 <= each < rank and Int(order[each]) == at)
+    }
+
+    invariant every formula: CellId, input: CellId {
+      if reads(cells, formula, input) and ranks[Int(formula)] >= 0 {
+        0 <= Int(input) < cells.size and 0 <= ranks[Int(input)] < ranks[Int(formula)]
+      }
+    }
+
+    if ranks[Int(cell)] >= 0 or cells[Int(cell)].inputs().any(input => ranks[Int(input)] < 0) {
+      panic("each cell comes once, after its inputs")
+    }
+
+    ranks[Int(cell)] = rank
+  }
+
+  if order.size != cells.size or ranks.has(-1) { panic("the order has every cell") }
+  ranks
 }
 
 pub fn Model.ids(self) -> List<CellId> { List.filled_by(@cells.size, at => CellId(at)) }
@@ -71,8 +121,15 @@ pub fn Model.departments(self) -> Set<Text> { Set.of(@cells.map(cell => Text(cel
 
 // Returns the edits that make revision 0, which set every assumption.
 pub fn Model.opening_edits(self) -> List<Edit> {
+  claim truth.is_round_for(@cells, result)
+  claim every at, cell in @cells {
+    if cell.definition is :assumption(value) { result.has(Edit { cell: CellId(at), value }) }
+  }
+
   var edits = List<Edit>()
   for at, cell in @cells {
+    invariant truth.is_round_for(@cells, edits) and every change in edits { Int(change.cell) < at }
+
     if cell.definition is :assumption(value) { edits.push(Edit { cell: CellId(at), value }) }
   }
 
@@ -82,19 +139,82 @@ pub fn Model.opening_edits(self) -> List<Edit> {
 // The single-machine calculation. It works out every formula afresh after each round of edits, and
 // returns each revision's totals.
 pub fn Model.calculate(self, rounds: [List<Edit>]) -> List<List<Value>> {
-  var values = List<Value?>.filled(@cells.size, none), revisions = List<List<Value>>()
-  for edits in rounds {
-    for change in edits { values[Int(change.cell)] = change.value }
-    for id in @inputs_first {
-      if @cell(id).definition is :formula(terms) {
-        values[Int(id)] = evaluate(terms, input => known(values, input))
-      }
+  // Each row has the totals of a sheet on which every formula agrees with its inputs, after exactly
+  // that revision's edits.
+  claim if truth.are_rounds_for(@cells, rounds) {
+    any history: History {
+      history.cells == @cells
+        and history.rounds == rounds
+        and history.is_real()
+        and result.size == rounds.size
+        and history.has_totals(@totals, result)
     }
+  }
 
+  var values = List<Value?>.filled(@cells.size, none), revisions = List<List<Value>>()
+  spec var history = History { cells: @cells, rounds, sheets: [] }
+  for revision, edits in rounds {
+    invariant history.cells == @cells and history.rounds == rounds
+    invariant revisions.size == revision
+      and history.sheets.size == revision
+      and values.size == @cells.size
+    invariant every cell: CellId { value_in(values, cell) == history.at(revision - 1, cell) }
+    invariant history.has_totals(@totals, revisions)
+    invariant if truth.are_rounds_for(@cells, rounds) { history.is_real_before(revision) }
+
+    apply(edit values, edits)
+    @settle(edit values)
+    spec history = History { ..history, sheets: history.sheets + [values] }
     revisions.push(@totals.map(total => known(values, total)))
   }
 
   revisions
+}
+
+fn apply(edit values: Sheet, edits: [Edit]) {
+  claim values.size == old values.size
+  claim if truth.sets_none_twice(edits) {
+    every change in edits { value_in(values, change.cell) == change.value }
+  }
+
+  claim every cell: CellId {
+    truth.sets(edits, cell) or value_in(values, cell) == value_in(old values, cell)
+  }
+
+  for change in edits { values[Int(change.cell)] = change.value }
+}
+
+// Works out every formula, and leaves the assumptions alone.
+fn Model.settle(self, edit values: Sheet) {
+  claim values.size == old values.size and truth.is_settled(@cells, values)
+  claim every cell: CellId {
+    if terms_of(@cells, cell) is none { value_in(values, cell) == value_in(old values, cell) }
+  }
+
+  for rank, id in @inputs_first {
+    invariant values.size == old values.size
+    invariant every cell: CellId {
+      match terms_of(@cells, cell) {
+        some(terms) =>
+          @ranks[Int(cell)] >= rank or value_in(values, cell) == worked_out(terms, values)
+        none => value_in(values, cell) == value_in(old values, cell)
+      }
+    }
+
+    if @cell(id).definition is :formula(terms) {
+      spec before = values
+      values[Int(id)] = evaluate(terms, input => known(values, input))
+      proof truth.others_keep_their_value(@cells, id, before, values)
+      prove values[Int(id)] == worked_out(terms, before)
+      prove every cell: CellId {
+        if terms_of(@cells, cell) is not none and @ranks[Int(cell)] <= rank {
+          not reads(@cells, cell, id)
+        }
+      }
+
+      prove value_in(values, id) == worked_out(terms, values)
+    }
+  }
 }
 
 fn known(values: [Value?], cell: CellId) -> Value {
@@ -105,9 +225,15 @@ pub fn Cell.department(self) -> Str { @name.cut('.').0 }
 
 // Returns the cells that this one reads, each once.
 pub fn Cell.inputs(self) -> List<CellId> {
+  claim every cell: CellId {
+    result.has(cell) == (@definition is :formula(terms) and is_read_by(cell, terms))
+  }
+
   :formula(terms) = @definition else return []
   var inputs = Set<CellId>()
-  for term in terms {
+  for at, term in terms {
+    invariant every cell: CellId { inputs.has(cell) == is_read_by(cell, terms[..at]) }
+
     inputs.add(term.base)
     if term.rate is :cell(rate) { inputs.add(rate) }
   }
@@ -125,8 +251,8 @@ pub fn evaluate(terms: [Term], value_of: fn(CellId) -> Value) -> Value {
   for at, term in terms {
     invariant every sheet: Sheet {
       if takes_from(sheet, terms, value_of) {
-        cents == terms[..at].sum(each => signed_cents(each, sheet))
-          and terms[..at].all(each => is_in_range(each, sheet))
+        cents == terms[..at].sum(each => truth.signed_cents(each, sheet))
+          and terms[..at].all(each => truth.is_in_range(each, sheet))
       }
     }
 
@@ -139,7 +265,7 @@ pub fn evaluate(terms: [Term], value_of: fn(CellId) -> Value) -> Value {
 
 spec fn takes_from(sheet: [Value?], terms: [Term], value_of: fn(CellId) -> Value) -> Bool {
   every cell: CellId {
-    if is_read_by(cell, terms) { value_in(sheet, cell) == value_of(cell) }
+    if is_read_by(cell, terms) and value_of(cell) returns value { value_in(sheet, cell) == value }
   }
 }
 

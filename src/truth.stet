@@ -1,6 +1,6 @@
 // What the right answers are. Only claims use these definitions, and they call none of the code
 // that they judge, so a slip in that code can't change them too.
-import ./model { CellId, Term, Value }
+import ./model { Cell, CellId, Edit, Revision, Term, Value }
 import ./money { Money }
 
 // Each cell's value, by its position in the model.
@@ -8,6 +8,96 @@ pub type Sheet = List<Value?>
 
 pub spec fn value_in(sheet: [Value?], cell: CellId) -> Value? {
   if 0 <= Int(cell) < sheet.size { sheet[Int(cell)] } else { none }
+}
+
+// A budget, and a sheet for each of its revisions.
+pub data History { cells: List<Cell>, rounds: List<List<Edit>>, sheets: List<Sheet> }
+
+// No cell has a value before revision 0.
+pub spec fn History.sheet(self, revision: Revision) -> [Value?] {
+  if 0 <= revision < @sheets.size { @sheets[revision] } else { [] }
+}
+
+pub spec fn History.at(self, revision: Revision, cell: CellId) -> Value? {
+  value_in(@sheet(revision), cell)
+}
+
+// Returns whether the sheets have the values that the cells really take, round by round.
+pub spec fn History.is_real(self) -> Bool {
+  are_rounds_for(@cells, @rounds) and @sheets.size == @rounds.size and @is_real_before(@rounds.size)
+}
+
+pub spec fn History.is_real_before(self, end: Revision) -> Bool {
+  every revision, edits in @rounds {
+    if revision < end {
+      @sheet(revision).size == @cells.size
+        and is_edited(@cells, @sheet(revision - 1), edits, @sheet(revision))
+        and is_settled(@cells, @sheet(revision))
+    }
+  }
+}
+
+// Returns whether each row has those cells' values, all from the revision of the same number.
+pub spec fn History.has_totals(self, totals: [CellId], rows: [List<Value>]) -> Bool {
+  every revision, row in rows {
+    row.size == totals.size
+      and every column, total in totals { @at(revision, total) == row[column] }
+  }
+}
+
+// Each edit has taken effect, and every other assumption is as it was.
+pub spec fn is_edited(cells: [Cell], before: [Value?], edits: [Edit], after: [Value?]) -> Bool {
+  (every change in edits { value_in(after, change.cell) == change.value }) and every cell: CellId {
+    if is_assumption(cells, cell) and not sets(edits, cell) {
+      value_in(after, cell) == value_in(before, cell)
+    }
+  }
+}
+
+// Every formula agrees with its inputs on the same sheet.
+pub spec fn is_settled(cells: [Cell], sheet: [Value?]) -> Bool {
+  every cell: CellId {
+    if terms_of(cells, cell) is some(terms) { value_in(sheet, cell) == worked_out(terms, sheet) }
+  }
+}
+
+// The first round sets every assumption.
+pub spec fn are_rounds_for(cells: [Cell], rounds: [List<Edit>]) -> Bool {
+  (every edits in rounds { is_round_for(cells, edits) }) and every cell: CellId {
+    if rounds.size > 0 and is_assumption(cells, cell) { sets(rounds[0], cell) }
+  }
+}
+
+// A round edits only assumptions, and none twice.
+pub spec fn is_round_for(cells: [Cell], edits: [Edit]) -> Bool {
+  (every change in edits { is_assumption(cells, change.cell) }) and sets_none_twice(edits)
+}
+
+pub spec fn sets_none_twice(edits: [Edit]) -> Bool {
+  every j in 0..edits.size {
+    every i in 0..j { edits[i].cell != edits[j].cell }
+  }
+}
+
+pub spec fn sets(edits: [Edit], cell: CellId) -> Bool {
+  any change in edits { change.cell == cell }
+}
+
+pub spec fn is_assumption(cells: [Cell], cell: CellId) -> Bool {
+  0 <= Int(cell) < cells.size and cells[Int(cell)].definition is :assumption(_)
+}
+
+// Returns none unless the cell is a formula.
+pub spec fn terms_of(cells: [Cell], cell: CellId) -> [Term]? {
+  if 0 <= Int(cell) < cells.size and cells[Int(cell)].definition is :formula(terms) {
+    terms
+  } else {
+    none
+  }
+}
+
+pub spec fn reads(cells: [Cell], formula: CellId, input: CellId) -> Bool {
+  terms_of(cells, formula) is some(terms) and is_read_by(input, terms)
 }
 
 pub spec fn is_read_by(cell: CellId, terms: [Term]) -> Bool {
@@ -22,6 +112,27 @@ pub spec fn worked_out(terms: [Term], sheet: [Value?]) -> Value {
   if not terms.all(term => is_in_range(term, sheet)) { return :overflow }
   cents = terms.sum(term => signed_cents(term, sheet))
   if fits(cents) { :amount(Money.units(cents)) } else { :overflow }
+}
+
+// A formula's value depends on nothing but its inputs.
+pub proof fn same_inputs_same_value(terms: [Term], a: [Value?], b: [Value?]) {
+  require every cell: CellId {
+    if is_read_by(cell, terms) { value_in(a, cell) == value_in(b, cell) }
+  }
+
+  claim worked_out(terms, a) == worked_out(terms, b)
+}
+
+pub proof fn others_keep_their_value(cells: [Cell], changed: CellId, a: [Value?], b: [Value?]) {
+  require every cell: CellId { cell == changed or value_in(a, cell) == value_in(b, cell) }
+
+  claim every cell: CellId {
+    if terms_of(cells, cell) is some(terms) and not is_read_by(changed, terms) {
+      worked_out(terms, a) == worked_out(terms, b)
+    }
+  } by {
+    if terms_of(cells, cell) is some(terms) { same_inputs_same_value(terms, a, b) }
+  }
 }
 
 pub spec fn is_in_range(term: Term, sheet: [Value?]) -> Bool {
