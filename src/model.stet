@@ -18,7 +18,8 @@ pub type Rate = whole | fixed(Percent) | cell(CellId)
 // A share of a cell's amount, which a formula adds or subtracts.
 pub data Term { base: CellId, rate: Rate = :whole, is_subtracted: Bool = false }
 
-pub type Definition = assumption(Value) | formula(List<Term>)
+pub type Terms = List<Term> where it.size > 0
+pub type Definition = assumption(Value) | formula(Terms)
 pub data Cell { name: Text, definition: Definition, is_marked_total: Bool = false }
 pub data Edit { cell: CellId, value: Value }
 
@@ -33,6 +34,13 @@ pub type Model {
   ranks: ProofOnly<List<Int>>,  // each cell's place in that order
 }
   claim is_inputs_first(@cells, @inputs_first, @ranks)
+  claim lists_readers(@cells, @readers)
+
+spec fn lists_readers(cells: [Cell], readers: [List<CellId>]) -> Bool {
+  readers.size == cells.size and every at, each in readers {
+    every formula: CellId { each.has(formula) == reads(cells, formula, CellId(at)) }
+  }
+}
 
 // Returns whether the order has each cell once, after all of its inputs.
 spec fn is_inputs_first(cells: [Cell], order: [CellId], ranks: [Int]) -> Bool {
@@ -48,21 +56,51 @@ spec fn is_inputs_first(cells: [Cell], order: [CellId], ranks: [Int]) -> Bool {
 }
 
 pub fn Model.new(take cells: List<Cell>) -> Model {
+  claim if succeeds {
+    result.cells == old cells
+      and every id: CellId { result.totals.has(id) == truth.is_total(result.cells, id) }
+  }
+
   inputs = cells.map(cell => cell.inputs().map(input => Int(input)))
   order = graph.Graph.of_lists(inputs).reverse_toposort() catch cycle {
     fail Circular { names: cycle.nodes.map(at => cells[at].name) }
   }
 
-  var readers = List.filled(cells.size, List<CellId>())
-  for at, cell in cells {
-    for input in cell.inputs() { readers[Int(input)].push(CellId(at)) }
-  }
-
+  readers = readers_in(cells)
   inputs_first = order.map(at => CellId(Int(at)))
   ranks = checked_ranks(cells, inputs_first)
   var model = Model { cells, totals: [], readers, inputs_first, ranks: proof_only(ranks) }
   model.totals = model.ids().filter(id => model.is_total(id))
   model
+}
+
+fn readers_in(cells: [Cell]) -> List<List<CellId>> {
+  claim lists_readers(cells, result)
+
+  var readers = List.filled(cells.size, List<CellId>())
+  for at, cell in cells {
+    invariant readers.size == cells.size and every input, each in readers {
+      every formula: CellId {
+        each.has(formula) == (Int(formula) < at and reads(cells, formula, CellId(input)))
+      }
+    }
+
+    inputs = cell.inputs()
+    spec before = readers
+    for done, input in inputs {
+      invariant readers.size == cells.size and every other, each in readers {
+        every formula: CellId {
+          each.has(formula)
+            == (before[other].has(formula)
+              or (Int(formula) == at and inputs[..done].has(CellId(other))))
+        }
+      }
+
+      readers[Int(input)].push(CellId(at))
+    }
+  }
+
+  readers
 }
 
 // The graph library doesn't claim that a graph has the edges that it was given, so its order is
@@ -102,6 +140,9 @@ pub fn Model.ids(self) -> List<CellId> { List.filled_by(@cells.size, at => CellI
 
 // A formula that nothing reads is a total even if it isn't marked, so every formula feeds a total.
 pub fn Model.is_total(self, id: CellId) -> Bool {
+  claim result == truth.is_total(@cells, id)
+
+  prove if @readers.get(Int(id))?.first() is some(reader) { reads(@cells, reader, id) }
   cell = @cell(id)
   cell.definition is :formula(_) and (cell.is_marked_total or @readers_of(id).is_empty())
 }
@@ -113,7 +154,51 @@ pub fn Model.readers_of(self, cell: CellId) -> [CellId] { @readers[Int(cell)] }
 
 // Returns the edited cells, and every formula that depends on one of them.
 pub fn Model.touched_by(self, edits: [Edit]) -> Set<CellId> {
+  claim every change in edits { result.has(change.cell) }
+  claim truth.has_all_readers(@cells, result)
+
+  // No cell that's left out can have changed.
+  claim every history: History, revision: Revision, cell: CellId {
+    if history.is_real()
+        and history.cells == @cells
+        and history.rounds.get(revision) == edits
+        and not result.has(cell) {
+      history.is_unchanged(revision, cell)
+    }
+  } by {
+    untouched_is_unchanged(self, result, history, revision, cell)
+  }
+
   graph.reachable(edits.map(change => change.cell), cell => copy @readers_of(cell))
+}
+
+// By induction along the order in which inputs come first. Revision 0 touches every cell.
+proof fn untouched_is_unchanged(
+  model: Model,
+  touched: Set<CellId>,
+  history: History,
+  revision: Revision,
+  cell: CellId,
+) {
+  require history.is_real() and history.cells == model.cells and 0 <= revision < history.rounds.size
+  require every change in history.rounds[revision] { touched.has(change.cell) }
+  require truth.has_all_readers(model.cells, touched) and not touched.has(cell)
+  decreases model.ranks.get(Int(cell)) else 0
+
+  claim history.is_unchanged(revision, cell)
+  claim if 0 <= Int(cell) < model.cells.size { revision > 0 }
+
+  if terms_of(model.cells, cell) is some(terms) {
+    prove reads(model.cells, cell, terms[0].base)
+    untouched_is_unchanged(model, touched, history, revision, terms[0].base)
+    prove every input: CellId {
+      if reads(model.cells, cell, input) { history.is_unchanged(revision, input) }
+    } by {
+      untouched_is_unchanged(model, touched, history, revision, input)
+    }
+
+    truth.same_inputs_same_value(terms, history.sheet(revision), history.sheet(revision - 1))
+  }
 }
 
 // In the order that they first appear.

@@ -22,6 +22,10 @@ pub spec fn History.at(self, revision: Revision, cell: CellId) -> Value? {
   value_in(@sheet(revision), cell)
 }
 
+pub spec fn History.is_unchanged(self, revision: Revision, cell: CellId) -> Bool {
+  @at(revision, cell) == @at(revision - 1, cell)
+}
+
 // Returns whether the sheets have the values that the cells really take, round by round.
 pub spec fn History.is_real(self) -> Bool {
   are_rounds_for(@cells, @rounds) and @sheets.size == @rounds.size and @is_real_before(@rounds.size)
@@ -98,6 +102,18 @@ pub spec fn terms_of(cells: [Cell], cell: CellId) -> [Term]? {
 
 pub spec fn reads(cells: [Cell], formula: CellId, input: CellId) -> Bool {
   terms_of(cells, formula) is some(terms) and is_read_by(input, terms)
+}
+
+// The totals are the formulas that are marked, and those that nothing reads.
+pub spec fn is_total(cells: [Cell], cell: CellId) -> Bool {
+  terms_of(cells, cell) is not none
+    and (cells[Int(cell)].is_marked_total or every other: CellId { not reads(cells, other, cell) })
+}
+
+pub spec fn has_all_readers(cells: [Cell], set: Set<CellId>) -> Bool {
+  every formula: CellId, input: CellId {
+    if reads(cells, formula, input) and set.has(input) { set.has(formula) }
+  }
 }
 
 pub spec fn is_read_by(cell: CellId, terms: [Term]) -> Bool {
