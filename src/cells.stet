@@ -1,6 +1,7 @@
 // The live state of the cells that a node holds.
-import ./inputs { History, Inputs, News, Report }
+import ./inputs { Inputs, News, Report }
 import ./model { CellId, Model, Revision, Term, Value, evaluate }
+import ./truth { History, is_read_by, terms_of }
 
 pub type Subscriber = formula(CellId) | desk
 
@@ -31,8 +32,57 @@ pub type Formula {
   pub readonly inputs: Inputs = Inputs.new(),
   terms: List<Term>,
 }
+  claim every cell: CellId { @reads.has(cell) == is_read_by(cell, @terms) }
+  claim every method { @is_same_formula(old self) }
+
+pub spec fn Formula.is_same_formula(self, other: Formula) -> Bool {
+  @id == other.id
+    and @reads == other.reads
+    and @terms == other.terms
+    and @output.subscribers == other.output.subscribers
+}
+
+// Returns whether all that it holds is true, and it has a round for each revision up to `as_of` in
+// which it may have changed and hasn't yet reported.
+pub spec fn Formula.follows(self, history: History, as_of: Revision) -> Bool {
+  history.is_real()
+    and terms_of(history.cells, @id) == @terms
+    and (every cell in @reads {
+      @inputs.follows(cell, history) and @inputs.newest(cell, history) == history.at(as_of, cell)
+    })
+    and (every at, round in @inputs.rounds {
+      0 <= round.revision < history.rounds.size
+        and @value_after(at, history) == history.at(round.revision - 1, @id)
+    })
+    and @value_after(@inputs.rounds.size, history) == history.at(as_of, @id)
+}
+
+// Returns its own value once this many of the open rounds have finished.
+spec fn Formula.value_after(self, rounds: Int, history: History) -> Value? {
+  if 0 < rounds <= @inputs.rounds.size {
+    history.at(@inputs.rounds[rounds - 1].revision, @id)
+  } else {
+    @output.latest
+  }
+}
+
+// A formula can ignore a revision that doesn't touch it.
+pub proof fn Formula.may_skip(self, history: History, revision: Revision, touched: Set<CellId>) {
+  require @follows(history, revision - 1)
+    and history.confirms(revision, touched)
+    and not touched.has(@id)
+
+  claim @follows(history, revision)
+
+  prove every cell in @reads { truth.reads(history.cells, @id, cell) }
+}
 
 pub fn Formula.new(model: Model, id: CellId) -> Formula {
+  claim result.id == id
+  claim every history: History {
+    if history.is_real() and history.cells == model.cells { result.follows(history, -1) }
+  }
+
   cell = model.cell(id)
   :formula(terms) = cell.definition else panic("the cell is a formula")
   Formula { id, reads: cell.inputs(), output: Output.new(model, id), terms }
@@ -45,18 +95,67 @@ pub fn Formula.open(edit self, revision: Revision, touched: Set<CellId>) {
     unchanged_until = if touched.has(cell) { revision - 1 } else { revision }
     if @reads.has(cell)
         and (old @inputs).follows(cell, history)
-        and (old @inputs).newest(cell, history) == history.get(unchanged_until) {
-      @inputs.follows(cell, history) and @inputs.newest(cell, history) == history.get(revision)
+        and (old @inputs).newest(cell, history) == history.at(unchanged_until, cell) {
+      @inputs.follows(cell, history) and @inputs.newest(cell, history) == history.at(revision, cell)
     }
   }
+
+  claim every history: History {
+    if (old self).follows(history, revision - 1) and history.confirms(revision, touched) {
+      @follows(history, revision)
+    }
+  }
+
+  // It awaits the touched inputs and no others, and its earlier work is left alone.
+  claim @has_opened(old self, revision, touched)
 
   @inputs.open(revision, @reads.filter(input => touched.has(input)))
 }
 
-pub fn Formula.hear(edit self, report: Report) { @inputs.hear(report) }
+spec fn Formula.has_opened(
+  self,
+  before: Formula,
+  revision: Revision,
+  touched: Set<CellId>,
+) -> Bool {
+  earlier = before.inputs.rounds
+  @output == before.output
+    and identical(@inputs.saved, before.inputs.saved)
+    and @inputs.rounds.size == earlier.size + 1
+    and identical(@inputs.rounds[..earlier.size], earlier)
+    and @inputs.rounds[earlier.size].revision == revision
+    and every cell: CellId {
+      @inputs.rounds[earlier.size].awaited.has(cell) == (@reads.has(cell) and touched.has(cell))
+    }
+}
+
+pub fn Formula.hear(edit self, report: Report) {
+  claim @inputs.has_heard(old @inputs, report)
+  claim every history: History, as_of: Revision {
+    if (old self).follows(history, as_of) and report.is_true(history) { @follows(history, as_of) }
+  }
+
+  @inputs.hear(report)
+}
 
 // Works out the oldest unfinished revision, unless it still awaits an input.
 pub fn Formula.recalculate(edit self) -> Report? {
+  // It reports as soon as it has heard from every input that it awaited, and never before.
+  claim (result is not none) == (old @inputs).is_ready()
+  claim match result {
+    some(report) => report.cell == @id
+      and report.revision == (old @inputs.rounds)[0].revision
+      and identical(@inputs.rounds, (old @inputs.rounds)[1..])
+    none => identical(self, old self)
+  }
+
+  // A formula that has been told the truth reports the truth.
+  claim every history: History, as_of: Revision {
+    if (old self).follows(history, as_of) {
+      @follows(history, as_of) and if result is some(report) { report.is_true(history) }
+    }
+  }
+
   // What it reports is worked out from the saved values, and those are all of the report's
   // revision.
   claim if result is some(report) {
@@ -71,15 +170,32 @@ pub fn Formula.recalculate(edit self) -> Report? {
     if (old @inputs).follows(cell, history) {
       @inputs.follows(cell, history)
         and @inputs.newest(cell, history) == (old @inputs).newest(cell, history)
-        and if result is some(report) { @inputs.saved.get(cell) == history.get(report.revision) }
+        and if result is some(report) {
+          @inputs.saved.get(cell) == history.at(report.revision, cell)
+        }
     }
   }
 
   revision = try @inputs.finish_round()
   value = value_from(@terms, @inputs)
+  prove every history: History, as_of: Revision {
+    if (old self).follows(history, as_of) { value == history.at(revision, @id) }
+  } by {
+    prove value == truth.worked_out(@terms, history.sheet(revision))
+    prove truth.is_settled(history.cells, history.sheet(revision))
+  }
+
   Report { cell: @id, revision, news: @output.update(value) }
 }
 
 fn value_from(terms: [Term], inputs: Inputs) -> Value {
+  claim every history: History, revision: Revision {
+    if every cell: CellId {
+      if is_read_by(cell, terms) { inputs.saved.get(cell) == history.at(revision, cell) }
+    } {
+      result == truth.worked_out(terms, history.sheet(revision))
+    }
+  }
+
   evaluate(terms, input => inputs.value_of(input))
 }

@@ -1,6 +1,7 @@
 // How a formula, or the desk that publishes totals, keeps revisions apart. Reports arrive in any
 // order, and each is held in its revision's round until that round is complete and is the oldest.
 import ./model { CellId, Revision, Value }
+import ./truth { History }
 
 // Unchanged means the same as in the revision before.
 pub type News = changed(Value) | unchanged
@@ -8,29 +9,31 @@ pub type News = changed(Value) | unchanged
 pub data Report { cell: CellId, revision: Revision, news: News }
 
 // A half-finished recalculation.
-type Round { revision: Revision, awaited: Set<CellId>, changes: Map<CellId, Value> = Map() }
+pub data Round { revision: Revision, awaited: Set<CellId>, changes: Map<CellId, Value> = Map() }
 
 pub type Inputs {
   pub readonly saved: Map<CellId, Value> = Map(),  // as of the last round that finished
-  rounds: List<Round> = [],                        // oldest first
+  pub readonly rounds: List<Round> = [],           // oldest first
 }
+  claim every j in 0..@rounds.size {
+    every i in 0..j { @rounds[i].revision < @rounds[j].revision }
+  }
 
 // The claims below show that revisions never mix. Take any input, and any history of its true
 // values. If all that's said about it is true, then each finished round leaves its saved value at
 // exactly that round's revision, in whatever order the reports came.
-pub type History = Map<Revision, Value>
 
 pub spec fn Report.is_true(self, history: History) -> Bool {
   match @news {
-    :changed(value) => history.get(@revision) == value
-    :unchanged => history.get(@revision) == history.get(@revision - 1)
+    :changed(value) => history.at(@revision, @cell) == value
+    :unchanged => history.at(@revision, @cell) == history.at(@revision - 1, @cell)
   }
 }
 
 // Returns the input's value once this many of the open rounds have finished.
 pub spec fn Inputs.value_after(self, rounds: Int, cell: CellId, history: History) -> Value? {
   if 0 < rounds <= @rounds.size {
-    history.get(@rounds[rounds - 1].revision)
+    history.at(@rounds[rounds - 1].revision, cell)
   } else {
     @saved.get(cell)
   }
@@ -45,11 +48,28 @@ pub spec fn Inputs.follows(self, cell: CellId, history: History) -> Bool {
   every at, round in @rounds {
     before = @value_after(at, cell, history)
     if round.awaited.has(cell) {
-      not round.changes.has(cell) and history.get(round.revision - 1) == before
+      not round.changes.has(cell) and history.at(round.revision - 1, cell) == before
     } else {
-      history.get(round.revision) == (round.changes.get(cell) else before)
+      history.at(round.revision, cell) == (round.changes.get(cell) else before)
     }
   }
+}
+
+// Returns whether these are the rounds that were open before, with that report no longer awaited.
+pub spec fn Inputs.has_heard(self, before: Inputs, report: Report) -> Bool {
+  @rounds.size == before.rounds.size and every at, round in @rounds {
+    was = before.rounds[at]
+    round.revision == was.revision and every cell: CellId {
+      round.awaited.has(cell)
+        == (was.awaited.has(cell)
+          and not (cell == report.cell and round.revision == report.revision))
+    }
+  }
+}
+
+// Returns whether the oldest round has heard from every input that it awaited.
+pub spec fn Inputs.is_ready(self) -> Bool {
+  @rounds.first() is some(oldest) and oldest.awaited.is_empty()
 }
 
 pub fn Inputs.new() -> Inputs {
@@ -68,8 +88,8 @@ pub fn Inputs.open(edit self, revision: Revision, awaited: [CellId]) {
   claim every cell: CellId, history: History {
     unchanged_until = if awaited.has(cell) { revision - 1 } else { revision }
     if (old self).follows(cell, history)
-        and (old self).newest(cell, history) == history.get(unchanged_until) {
-      @follows(cell, history) and @newest(cell, history) == history.get(revision)
+        and (old self).newest(cell, history) == history.at(unchanged_until, cell) {
+      @follows(cell, history) and @newest(cell, history) == history.at(revision, cell)
     }
   }
 
@@ -78,6 +98,7 @@ pub fn Inputs.open(edit self, revision: Revision, awaited: [CellId]) {
 }
 
 pub fn Inputs.hear(edit self, report: Report) {
+  claim @has_heard(old self, report) and identical(@saved, old @saved)
   claim every cell: CellId, history: History {
     if (old self).follows(cell, history) and (cell != report.cell or report.is_true(history)) {
       @follows(cell, history) and @newest(cell, history) == (old self).newest(cell, history)
@@ -97,14 +118,18 @@ pub fn Inputs.hear(edit self, report: Report) {
 // that revision.
 pub fn Inputs.finish_round(edit self) -> Revision? {
   // A round finishes exactly when it's the oldest and has heard from every input that it awaited.
-  claim (result is not none)
-    == ((old @rounds).first() is some(oldest) and oldest.awaited.is_empty())
+  claim (result is not none) == (old self).is_ready()
+  claim match result {
+    some(revision) =>
+      revision == (old @rounds)[0].revision and identical(@rounds, (old @rounds)[1..])
+    none => identical(self, old self)
+  }
 
   claim every cell: CellId, history: History {
     if (old self).follows(cell, history) {
       @follows(cell, history)
         and @newest(cell, history) == (old self).newest(cell, history)
-        and if result is some(revision) { @saved.get(cell) == history.get(revision) }
+        and if result is some(revision) { @saved.get(cell) == history.at(revision, cell) }
     }
   }
 

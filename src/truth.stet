@@ -26,6 +26,13 @@ pub spec fn History.is_unchanged(self, revision: Revision, cell: CellId) -> Bool
   @at(revision, cell) == @at(revision - 1, cell)
 }
 
+// Returns whether it's safe to take every cell outside `touched` as unchanged in that revision.
+pub spec fn History.confirms(self, revision: Revision, touched: Set<CellId>) -> Bool {
+  0 <= revision < @rounds.size
+    and has_all_readers(@cells, touched)
+    and every cell: CellId { touched.has(cell) or @is_unchanged(revision, cell) }
+}
+
 // Returns whether the sheets have the values that the cells really take, round by round.
 pub spec fn History.is_real(self) -> Bool {
   are_rounds_for(@cells, @rounds) and @sheets.size == @rounds.size and @is_real_before(@rounds.size)
