@@ -1,9 +1,10 @@
 // The analysts' desk. It numbers each round of edits, announces it to the nodes, and publishes a
 // revision's totals together once they're all in. It never works out a formula itself.
-import ./directory { Directory }
+import ./directory { Directory, NodeId }
 import ./inputs { Inputs }
 import ./letters { Letter, Notice, before_revisions }
-import ./model { Edit, Model, Revision, Value }
+import ./model { CellId, Edit, Model, Revision, Value }
+import ./truth { History }
 
 pub type Desk {
   pub readonly latest: Revision = before_revisions,
@@ -12,19 +13,67 @@ pub type Desk {
   directory: Directory,  // This is only asked about assumptions, which never move.
   totals: Inputs = Inputs.new(),
 }
+  // The revisions so far are published or open, in order and with none missed out.
+  claim @published.size + @totals.rounds.size == @latest + 1
+  claim every at, round in @totals.rounds { round.revision == @published.size + at }
 
-pub fn Desk.new(model: Frozen<Model>, directory: Directory) -> Desk { Desk { model, directory } }
+  // A revision is published as soon as its totals are in, and is never taken back.
+  claim not @totals.is_ready()
+  claim every method { (old @published).is_prefix_of(@published) }
+
+// Returns whether each published row has its own revision's real totals, and all that's held for
+// the open revisions is true.
+pub spec fn Desk.follows(self, history: History, homes: Directory) -> Bool {
+  history.is_real()
+    and history.cells == @model.cells
+    and identical(@directory, homes)
+    and homes.knows_no_moves()
+    and history.has_totals(@model.totals, @published)
+    and gathers(@totals, @model.totals, history, @latest)
+}
+
+spec fn gathers(inputs: Inputs, totals: [CellId], history: History, as_of: Revision) -> Bool {
+  every total in totals {
+    inputs.follows(total, history) and inputs.newest(total, history) == history.at(as_of, total)
+  }
+}
+
+pub fn Desk.new(model: Frozen<Model>, directory: Directory) -> Desk {
+  claim every history: History {
+    if history.is_real() and history.cells == model.cells and directory.knows_no_moves() {
+      result.follows(history, directory)
+    }
+  }
+
+  Desk { model, directory }
+}
 
 // Opens the next revision, without waiting for the earlier ones to finish.
 pub fn Desk.submit(edit self, edits: [Edit]) -> List<Letter> {
+  // Every node is told of the revision.
+  claim @latest == old @latest + 1 and result.size == @directory.node_count
+  claim every at, letter in result {
+    letter.to == :node(NodeId(at))
+      and letter.as_of == old @latest
+      and letter.message is :notice(notice)
+      and notice.revision == @latest
+      and notice.first_unpublished == @published.size
+  }
+
+  claim every history: History, homes: Directory {
+    if (old self).follows(history, homes) and history.rounds.get(@latest) == edits {
+      @follows(history, homes) and every letter in result { letter.is_true(history, homes) }
+    }
+  }
+
   as_of = @latest
   @latest += 1
   touched = Frozen.of(@model.touched_by(edits))
   @totals.open(@latest, @model.totals.filter(total => touched.has(total)))
-  @publish_finished()
+  publish_finished(edit @totals, edit @published, @model.totals)
 
   @directory.nodes().map(node => {
-    own_edits = edits.filter(change => @directory.home(change.cell) == node)
+    own_edits = edits_for(node, edits, @directory)
     notice = Notice {
       revision: @latest,
       touched,
@@ -32,18 +81,73 @@ pub fn Desk.submit(edit self, edits: [Edit]) -> List<Letter> {
       first_unpublished: @published.size,
     }
 
+    prove every history: History, homes: Directory {
+      if (old self).follows(history, homes) and history.rounds.get(@latest) == edits {
+        notice.is_true(node, history, homes)
+      }
+    } by {
+      prove history.confirms(@latest, touched)
+      prove truth.is_edited(
+        history.cells,
+        history.sheet(@latest - 1),
+        edits,
+        history.sheet(@latest),
+      )
+    }
+
     Letter { from: :desk, to: :node(node), as_of, message: :notice(notice) }
   })
 }
 
-pub fn Desk.receive(edit self, letter: Letter) {
-  :report(report, _) = letter.message else panic("the desk is only sent reports")
-  @totals.hear(report)
-  @publish_finished()
+fn edits_for(node: NodeId, edits: [Edit], directory: Directory) -> List<Edit> {
+  claim if truth.sets_none_twice(edits) { truth.sets_none_twice(result) }
+  claim every change in result { edits.has(change) }
+  claim every cell: CellId {
+    if directory.knows_no_moves() and directory.starts_on(cell, node) and truth.sets(edits, cell) {
+      truth.sets(result, cell)
+    }
+  }
+
+  edits.filter(change => directory.home(change.cell) == node)
 }
 
-fn Desk.publish_finished(edit self) {
-  while @totals.finish_round() is not none {
-    @published.push(@model.totals.map(total => @totals.value_of(total)))
+pub fn Desk.receive(edit self, letter: Letter) {
+  // It awaits one total fewer.
+  claim @latest == old @latest
+    and letter.message is :report(report, _)
+    and every revision: Revision, cell: CellId {
+      @totals.awaits(revision, cell)
+        == ((old @totals).awaits(revision, cell)
+          and not (revision == report.revision and cell == report.cell))
+    }
+
+  claim every history: History, homes: Directory {
+    if (old self).follows(history, homes) and letter.is_true(history, homes) {
+      @follows(history, homes)
+    }
+  }
+
+  :report(report, _) = letter.message else panic("the desk is only sent reports")
+  @totals.hear(report)
+  publish_finished(edit @totals, edit @published, @model.totals)
+}
+
+fn publish_finished(edit inputs: Inputs, edit published: List<List<Value>>, totals: [CellId]) {
+  proved require every at, round in inputs.rounds { round.revision == published.size + at }
+  claim every revision: Revision, cell: CellId {
+    inputs.awaits(revision, cell) == (old inputs).awaits(revision, cell)
+  }
+
+  claim not inputs.is_ready() and (old published).is_prefix_of(published)
+  claim published.size + inputs.rounds.size == old published.size + old inputs.rounds.size
+  claim every at, round in inputs.rounds { round.revision == published.size + at }
+  claim every history: History, as_of: Revision {
+    if gathers(old inputs, totals, history, as_of) and history.has_totals(totals, old published) {
+      gathers(inputs, totals, history, as_of) and history.has_totals(totals, published)
+    }
+  }
+
+  while inputs.finish_round() is not none {
+    published.push(totals.map(total => inputs.value_of(total)))
   }
 }

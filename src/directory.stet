@@ -25,6 +25,12 @@ pub fn Directory.new(model: Model, node_count: Size) -> Directory {
   Directory { node_count, first_homes: Frozen.of(first_homes) }
 }
 
+pub spec fn Directory.starts_on(self, cell: CellId, node: NodeId) -> Bool {
+  @first_homes.get(Int(cell)) == node
+}
+
+pub spec fn Directory.knows_no_moves(self) -> Bool { @moved.is_empty() }
+
 pub fn Directory.nodes(self) -> List<NodeId> { List.filled_by(@node_count, at => NodeId(at)) }
 
 pub fn Directory.home(self, cell: CellId) -> NodeId { @location(cell).node }

@@ -67,6 +67,10 @@ pub spec fn Inputs.has_heard(self, before: Inputs, report: Report) -> Bool {
   }
 }
 
+pub spec fn Inputs.awaits(self, revision: Revision, cell: CellId) -> Bool {
+  any round in @rounds { round.revision == revision and round.awaited.has(cell) }
+}
+
 // Returns whether the oldest round has heard from every input that it awaited.
 pub spec fn Inputs.is_ready(self) -> Bool {
   @rounds.first() is some(oldest) and oldest.awaited.is_empty()

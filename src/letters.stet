@@ -1,9 +1,10 @@
 // What the desk and the nodes say to each other. Their rules take for granted that the letters from
 // one machine to another arrive once each, and in order. Different senders' letters can overtake.
 import ./cells { Formula, Subscriber }
-import ./directory { Location, NodeId }
+import ./directory { Directory, Location, NodeId }
 import ./inputs { Report }
 import ./model { CellId, Edit, Revision }
+import ./truth { History }
 
 pub type Address = desk | node(NodeId)
 
@@ -30,3 +31,28 @@ pub type Message =
 pub data Letter { from: Address, to: Address, as_of: Revision, message: Message }
 
 pub const before_revisions: Revision = -1
+
+// Returns whether all that the letter says about values is true. `homes` says where the assumptions
+// are. The desk and the nodes each claim that if they read only true letters, they write only
+// those.
+pub spec fn Letter.is_true(self, history: History, homes: Directory) -> Bool {
+  match @message {
+    :notice(notice) => @to is :node(node) and notice.is_true(node, history, homes)
+    :report(report, _) => report.is_true(history)
+    :handoff(formulas, _) => every formula in formulas { formula.follows(history, @as_of) }
+    :request_room(_) | :grant_room(_) | :release_room | :moved(_) => true
+  }
+}
+
+// A true notice touches every cell that may have changed, and has all the edits to that node's
+// assumptions.
+pub spec fn Notice.is_true(self, node: NodeId, history: History, homes: Directory) -> Bool {
+  history.confirms(@revision, @touched)
+    and truth.sets_none_twice(@edits)
+    and (every change in @edits { history.at(@revision, change.cell) == change.value })
+    and every cell: CellId {
+      if truth.is_assumption(history.cells, cell) and homes.starts_on(cell, node) {
+        truth.sets(@edits, cell) or history.is_unchanged(@revision, cell)
+      }
+    }
+}
