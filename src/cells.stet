@@ -108,8 +108,19 @@ pub fn Formula.open(edit self, revision: Revision, touched: Set<CellId>) {
 
   // It awaits the touched inputs and no others, and its earlier work is left alone.
   claim @has_opened(old self, revision, touched)
+  claim @inputs.revisions() == (old @inputs).revisions() + [revision]
 
   @inputs.open(revision, @reads.filter(input => touched.has(input)))
+}
+
+// Returns whether this is that formula, with its subscribers, its saved values and its unfinished
+// work all as they were. It may have opened more rounds since.
+pub spec fn Formula.continues(self, before: Formula) -> Bool {
+  @is_same_formula(before)
+    and @output == before.output
+    and identical(@inputs.saved, before.inputs.saved)
+    and @inputs.rounds.size >= before.inputs.rounds.size
+    and every at, round in before.inputs.rounds { identical(@inputs.rounds[at], round) }
 }
 
 spec fn Formula.has_opened(
@@ -119,10 +130,8 @@ spec fn Formula.has_opened(
   touched: Set<CellId>,
 ) -> Bool {
   earlier = before.inputs.rounds
-  @output == before.output
-    and identical(@inputs.saved, before.inputs.saved)
+  @continues(before)
     and @inputs.rounds.size == earlier.size + 1
-    and identical(@inputs.rounds[..earlier.size], earlier)
     and @inputs.rounds[earlier.size].revision == revision
     and every cell: CellId {
       @inputs.rounds[earlier.size].awaited.has(cell) == (@reads.has(cell) and touched.has(cell))

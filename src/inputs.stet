@@ -67,6 +67,8 @@ pub spec fn Inputs.has_heard(self, before: Inputs, report: Report) -> Bool {
   }
 }
 
+pub spec fn Inputs.revisions(self) -> [Revision] { @rounds.map(round => round.revision) }
+
 pub spec fn Inputs.awaits(self, revision: Revision, cell: CellId) -> Bool {
   any round in @rounds { round.revision == revision and round.awaited.has(cell) }
 }

@@ -78,12 +78,31 @@ fn Node.use_grant(edit self, from: NodeId, granted: Size) {
 }
 
 fn Node.hand_off(edit self, move: Move) {
+  // One letter takes exactly the cluster's formulas, unaltered, and the rest stay as they were.
+  claim @outgoing.size == old @outgoing.size + 1
+    and identical(@outgoing[..@outgoing.size - 1], old @outgoing)
+  claim @outgoing.last() is some(letter)
+    and letter.to == :node(move.to)
+    and letter.as_of == @latest
+    and letter.message is :handoff(sent, _)
+    and sent.size == move.cluster.size
+    and every at, cell in move.cluster.keys() {
+      identical((old @room.formulas).get(cell), some(sent[at]))
+    }
+
+  claim every cell: CellId {
+    if move.cluster.has(cell) {
+      not @room.formulas.has(cell)
+    } else {
+      identical(@room.formulas.get(cell), (old @room.formulas).get(cell))
+    }
+  }
+
   formulas = move.cluster.map(cell => @room.move_out(cell))
   locations = move.cluster.map(cell => @directory.move(cell, move.to))
   @send(:node(move.to), :handoff(formulas, locations))
 }
 
-// The formulas left as of the sender's latest revision, so they've missed any notices since.
 fn Node.take_over(
   edit self,
   from: NodeId,
@@ -91,13 +110,19 @@ fn Node.take_over(
   take formulas: List<Formula>,
   locations: [Location],
 ) {
+  // Each formula arrives whole, and none that was here is disturbed.
+  claim every sent in old formulas {
+    not (old @room.formulas).has(sent.id)
+      and @room.formulas.get(sent.id) is some(here)
+      and here.continues(sent)
+  }
+
+  claim every id, formula in old @room.formulas { identical(@room.formulas.get(id), some(formula)) }
+  claim @room.formulas.size == old @room.formulas.size + old formulas.size
+
   for edit formula in formulas {
     @meter.note_arrival(formula.id)
-    for notice in @unpublished {
-      if notice.revision > as_of and notice.touched.has(formula.id) {
-        formula.open(notice.revision, notice.touched)
-      }
-    }
+    catch_up(edit formula, as_of, @unpublished)
   }
 
   @room.move_in(from, formulas)
@@ -105,4 +130,29 @@ fn Node.take_over(
   for other in @directory.nodes() {
     if other != @id and other != from { @send(:node(other), :moved(copy locations)) }
   }
+}
+
+// The formula left as of the sender's latest revision, so it has missed any notices since.
+fn catch_up(edit formula: Formula, as_of: Revision, notices: Deque<Notice>) {
+  claim formula.continues(old formula)
+
+  // It opens a round for each missed revision that touched it, in order, and no others.
+  claim formula.inputs.revisions()
+    == (old formula).inputs.revisions() + missed(formula.id, as_of, notices.items())
+
+  for at, notice in notices {
+    invariant formula.continues(old formula)
+    invariant formula.inputs.revisions()
+      == (old formula).inputs.revisions() + missed(formula.id, as_of, notices.items()[..at])
+
+    if notice.revision > as_of and notice.touched.has(formula.id) {
+      formula.open(notice.revision, notice.touched)
+    }
+  }
+}
+
+spec fn missed(formula: CellId, as_of: Revision, notices: [Notice]) -> [Revision] {
+  notices
+    .filter(notice => notice.revision > as_of and notice.touched.has(formula))
+    .map(notice => notice.revision)
 }

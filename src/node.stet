@@ -10,6 +10,7 @@ import ./meter { Meter }
 import ./model { CellId, Model, Revision }
 import ./planner { Flow, Move, Survey }
 import ./room { Room }
+import ./truth { History }
 
 pub type Window = Int where 1 <= it <= 100_000
 
@@ -38,6 +39,11 @@ pub type Node {
   due: Deque<(CellId, Report)> = Deque(),  // reports for this node's own formulas
   outgoing: List<Letter> = [],
 }
+  // The notices that it keeps are the latest ones, with none missed out.
+  claim every at, notice in @unpublished { notice.revision == @latest - @unpublished.size + 1 + at }
+
+// Returns the last revision whose notice it no longer keeps.
+spec fn Node.forgotten(self) -> Revision { @latest - @unpublished.size }
 
 pub fn Node.new(id: NodeId, model: Model, directory: Directory, policy: Policy) -> Node {
   var formulas = Map<CellId, Formula>(), assumptions = Map<CellId, Output>()
@@ -89,6 +95,10 @@ fn node_at(address: Address) -> NodeId {
 }
 
 fn Node.open_revision(edit self, notice: Notice) {
+  // It forgets a notice only once the desk has published that revision.
+  claim @forgotten() <= max((old self).forgotten(), notice.first_unpublished - 1)
+
+  if notice.revision != @latest + 1 { panic("notices come in order") }
   @latest = notice.revision
   @unpublished.push_back(notice)
   while @unpublished.first() is some(oldest) and oldest.revision < notice.first_unpublished {

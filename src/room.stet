@@ -38,6 +38,11 @@ pub fn Room.move_in(edit self, sender: NodeId, take arrivals: List<Formula>) {
   // Each formula arrives whole, and none that was here is disturbed.
   claim every formula in old arrivals { identical(@formulas.get(formula.id), some(formula)) }
   claim every id, formula in old @formulas { identical(@formulas.get(id), some(formula)) }
+  claim @formulas.size == old @formulas.size + old arrivals.size
+  claim every formula in old arrivals { not (old @formulas).has(formula.id) }
+  claim every id, _ in @formulas {
+    (old @formulas).has(id) or any formula in old arrivals { formula.id == id }
+  }
 
   granted = @promised.swap_remove(sender) else panic("a move is granted first")
   if arrivals.size > granted { panic("a move keeps within its grant") }
@@ -48,6 +53,9 @@ pub fn Room.move_in(edit self, sender: NodeId, take arrivals: List<Formula>) {
 
 pub fn Room.move_out(edit self, cell: CellId) -> Formula {
   claim identical((old @formulas).get(cell), some(result)) and not @formulas.has(cell)
+  claim every other: CellId {
+    other == cell or identical(@formulas.get(other), (old @formulas).get(other))
+  }
 
   @formulas.swap_remove(cell) else panic("only a node's own formulas leave it")
 }
