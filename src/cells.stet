@@ -6,7 +6,7 @@ import ./truth { History, is_read_by, terms_of }
 pub type Subscriber = formula(CellId) | desk
 
 // A cell's latest value, and who has to hear about the next.
-pub type Output { pub readonly subscribers: List<Subscriber>, latest: Value? = none }
+pub type Output { pub readonly subscribers: List<Subscriber>, pub readonly latest: Value? = none }
 
 pub fn Output.new(model: Model, cell: CellId) -> Output {
   var subscribers = model.readers_of(cell).map(reader => Subscriber.formula(reader))

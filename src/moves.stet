@@ -11,6 +11,8 @@ const windows_between_retries = 4
 
 // Nodes take turns through the window, so that two seldom swap formulas with each other at once.
 fn Node.review_if_due(edit self) {
+  claim @keeps_truth(old self)
+
   window = @policy.window else return
   if @latest % window != Int(@id) * window / @directory.node_count { return }
 
@@ -67,6 +69,8 @@ fn Node.other_nodes_reading(self, cell: CellId) -> Set<NodeId> {
 
 // The traffic and the cells' homes may have changed since the request, so this plans afresh.
 fn Node.use_grant(edit self, from: NodeId, granted: Size) {
+  claim @keeps_truth(old self)
+
   if @survey().plan(from, granted) is some(move) {
     @requests.swap_remove(from)
     return @hand_off(move)
@@ -98,6 +102,8 @@ fn Node.hand_off(edit self, move: Move) {
     }
   }
 
+  claim @keeps_truth(old self)
+
   formulas = move.cluster.map(cell => @room.move_out(cell))
   locations = move.cluster.map(cell => @directory.move(cell, move.to))
   @send(:node(move.to), :handoff(formulas, locations))
@@ -119,6 +125,16 @@ fn Node.take_over(
 
   claim every id, formula in old @room.formulas { identical(@room.formulas.get(id), some(formula)) }
   claim @room.formulas.size == old @room.formulas.size + old formulas.size
+  claim @id == old @id and @latest == old @latest and identical(@early, old @early)
+  claim every history: History, homes: Directory {
+    if (old self).holds_truth(history, homes)
+        and as_of <= @latest
+        and every formula in old formulas {
+          formula.follows(history, max(as_of, (old self).forgotten()))
+        } {
+      @holds_truth(history, homes)
+    }
+  }
 
   for edit formula in formulas {
     @meter.note_arrival(formula.id)
@@ -140,7 +156,23 @@ fn catch_up(edit formula: Formula, as_of: Revision, notices: Deque<Notice>) {
   claim formula.inputs.revisions()
     == (old formula).inputs.revisions() + missed(formula.id, as_of, notices.items())
 
+  claim every history: History, latest: Revision {
+    if are_latest(notices, latest, history)
+        and as_of <= latest
+        and (old formula).follows(history, max(as_of, latest - notices.size)) {
+      formula.follows(history, latest)
+    }
+  }
+
   for at, notice in notices {
+    invariant every history: History, latest: Revision {
+      if are_latest(notices, latest, history)
+          and as_of <= latest
+          and (old formula).follows(history, max(as_of, latest - notices.size)) {
+        formula.follows(history, max(as_of, latest - notices.size + at))
+      }
+    }
+
     invariant formula.continues(old formula)
     invariant formula.inputs.revisions()
       == (old formula).inputs.revisions() + missed(formula.id, as_of, notices.items()[..at])

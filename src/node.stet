@@ -1,6 +1,6 @@
 // The rules that each node follows. A node only reacts to letters, and the same letters in the same
 // order always get the same replies.
-part moves
+part moves, honesty
 
 import ./cells { Formula, Output, Subscriber }
 import ./directory { Directory, Location, NodeId }
@@ -46,6 +46,12 @@ pub type Node {
 spec fn Node.forgotten(self) -> Revision { @latest - @unpublished.size }
 
 pub fn Node.new(id: NodeId, model: Model, directory: Directory, policy: Policy) -> Node {
+  claim every history: History {
+    if history.is_real() and history.cells == model.cells and directory.knows_no_moves() {
+      result.follows(history, directory)
+    }
+  }
+
   var formulas = Map<CellId, Formula>(), assumptions = Map<CellId, Output>()
   for cell in model.ids().filter(each => directory.home(each) == id) {
     match model.cell(cell).definition {
@@ -59,12 +65,29 @@ pub fn Node.new(id: NodeId, model: Model, directory: Directory, policy: Policy) 
 
 // Returns the letters to send.
 pub fn Node.receive(edit self, take letter: Letter) -> List<Letter> {
+  // A node that has been told the truth tells only the truth, whichever letters overtook which.
+  claim every history: History, homes: Directory {
+    if (old self).follows(history, homes) and (old self).may_believe(old letter, history, homes) {
+      @follows(history, homes) and are_true(result, history, homes)
+    }
+  }
+
   was_latest = @latest
   @read_or_hold(letter)
 
   // A sender's `as_of` never goes down, so holding letters back keeps each sender's in order.
   if @latest != was_latest {
-    for held in replace(edit @early, []) { @read_or_hold(held) }
+    for held in replace(edit @early, []) {
+      invariant every history: History, homes: Directory {
+        if (old self).follows(history, homes)
+            and (old self).may_believe(old letter, history, homes) {
+          @follows(history, homes) and @latest == was_latest + 1
+        }
+      }
+
+      @read_or_hold(held)
+    }
+
     @review_if_due()
   }
 
@@ -72,6 +95,21 @@ pub fn Node.receive(edit self, take letter: Letter) -> List<Letter> {
 }
 
 fn Node.read_or_hold(edit self, take letter: Letter) {
+  claim @id == old @id
+  claim @latest
+    == old @latest
+      + if (old letter).message is :notice(_) and (old letter).as_of <= old @latest { 1 } else { 0 }
+  claim identical(
+    @early,
+    if (old letter).as_of > old @latest { old @early + [old letter] } else { old @early },
+  )
+  claim every history: History, homes: Directory {
+    if (old self).holds_truth(history, homes)
+        and (old self).may_believe(old letter, history, homes) {
+      @holds_truth(history, homes)
+    }
+  }
+
   if letter.as_of > @latest { return @early.push(letter) }
 
   match take letter.message {
@@ -98,6 +136,13 @@ fn Node.open_revision(edit self, notice: Notice) {
   // It forgets a notice only once the desk has published that revision.
   claim @forgotten() <= max((old self).forgotten(), notice.first_unpublished - 1)
 
+  claim @id == old @id and @latest == old @latest + 1 and identical(@early, old @early)
+  claim every history: History, homes: Directory {
+    if (old self).holds_truth(history, homes) and notice.is_true(@id, history, homes) {
+      @holds_truth(history, homes)
+    }
+  }
+
   if notice.revision != @latest + 1 { panic("notices come in order") }
   @latest = notice.revision
   @unpublished.push_back(notice)
@@ -105,11 +150,95 @@ fn Node.open_revision(edit self, notice: Notice) {
     @unpublished.pop_front()
   }
 
-  for cell in notice.touched.value {
-    if edit @room.formula(cell) is some(formula) { formula.open(notice.revision, notice.touched) }
+  open_touched(edit @room, notice)
+  @apply_edits(notice)
+}
+
+fn open_touched(edit room: Room, notice: Notice) {
+  claim every history: History {
+    if all_follow(old room, history, notice.revision - 1)
+        and history.confirms(notice.revision, notice.touched) {
+      all_follow(room, history, notice.revision)
+    }
   }
 
-  for change in notice.edits {
+  for cell in notice.touched.value {
+    invariant every history: History {
+      if all_follow(old room, history, notice.revision - 1)
+          and history.confirms(notice.revision, notice.touched) {
+        every id, formula in room.formulas {
+          formula.id == id
+            and formula.follows(
+              history,
+              if notice.touched.has(id) and not _rest.has(id) {
+                notice.revision
+              } else {
+                notice.revision - 1
+              },
+            )
+        }
+      }
+    }
+
+    if edit room.formula(cell) is some(formula) { formula.open(notice.revision, notice.touched) }
+  }
+
+  prove every history: History, id: CellId {
+    if room.formulas.get(id) is some(formula)
+        and formula.follows(history, notice.revision - 1)
+        and history.confirms(notice.revision, notice.touched)
+        and not notice.touched.has(formula.id) {
+      formula.follows(history, notice.revision)
+    }
+  } by {
+    room.formulas[id].may_skip(history, notice.revision, notice.touched)
+  }
+}
+
+fn Node.apply_edits(edit self, notice: Notice) {
+  claim identical(self, Node {
+    ..old self,
+    assumptions: @assumptions,
+    meter: @meter,
+    due: @due,
+    outgoing: @outgoing,
+  })
+
+  claim every history: History, homes: Directory {
+    if (old self).has_assumptions_of(notice.revision - 1, history, homes)
+        and (old self).has_true_mail(history, homes)
+        and notice.is_true(@id, history, homes) {
+      @has_assumptions_of(notice.revision, history, homes) and @has_true_mail(history, homes)
+    }
+  }
+
+  for at, change in notice.edits {
+    invariant identical(self, Node {
+      ..old self,
+      assumptions: @assumptions,
+      meter: @meter,
+      due: @due,
+      outgoing: @outgoing,
+    })
+
+    invariant every history: History, homes: Directory {
+      if (old self).has_assumptions_of(notice.revision - 1, history, homes)
+          and (old self).has_true_mail(history, homes)
+          and notice.is_true(@id, history, homes) {
+        @has_true_mail(history, homes) and every cell, output in @assumptions {
+          (old @assumptions).has(cell)
+            and output.latest == history.at(
+              if truth.sets(notice.edits[..at], cell) {
+                notice.revision
+              } else {
+                notice.revision - 1
+              },
+              cell,
+            )
+        }
+      }
+    }
+
     edit output = @assumptions[change.cell]
     news = output.update(change.value)
     @deliver(Report { cell: change.cell, revision: notice.revision, news }, output.subscribers)
@@ -118,9 +247,15 @@ fn Node.open_revision(edit self, notice: Notice) {
 
 // Works out all that can be worked out on this node.
 fn Node.recalculate(edit self) {
+  claim @keeps_truth(old self) and @due.is_empty()
+
   while @due.pop_front() is some((cell, heard)) {
+    invariant @keeps_truth(old self)
+
     @formula(cell).hear(heard)
     while @formula(cell).recalculate() is some(report) {
+      invariant @keeps_truth(old self)
+
       @deliver(report, @formula(cell).output.subscribers)
     }
   }
@@ -133,6 +268,13 @@ fn Node.formula(self, cell: CellId) -> edit Formula {
 // Another machine gets one letter, however many of the subscribers it has. This also forwards a
 // report for a formula that has left. Each node on the way knows of a later move, so it catches up.
 fn Node.deliver(edit self, report: Report, subscribers: [Subscriber]) {
+  claim identical(self, Node { ..old self, meter: @meter, due: @due, outgoing: @outgoing })
+  claim every history: History, homes: Directory {
+    if (old self).has_true_mail(history, homes) and report.is_true(history) {
+      @has_true_mail(history, homes)
+    }
+  }
+
   @meter.count(report)
   var elsewhere = Map<Address, List<Subscriber>>()
   for subscriber in subscribers {

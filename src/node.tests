@@ -123,6 +123,42 @@ test "while formulas move, none is lost or doubled, no node is overfull, and tot
   }
 }
 
+// The claim on `Node.receive` takes this for granted. `play` seldom delays a handoff for long
+// enough to try it, so here each one is held up through several revisions.
+test "no revision that touches a formula is published while it's on its way" {
+  var overtaken = 0
+  for seed in 0..100 {
+    sample = samples.sample(seed)
+    given = budget.parse(sample.text)
+    var office = Office.new(given.model, sample.departments, spare: 8, window: 4)
+    for revision, edits in given.rounds {
+      office.post(office.desk.submit(edits))
+      office.settle_up_to_handoffs()
+      for letter in office.queues.values().flat_map(queue => Deque.into_list(queue)) {
+        for published in (letter.as_of + 1)..office.desk.published.size {
+          touched = given.model.touched_by(given.rounds[published])
+          expect carried(letter).all(formula => not touched.has(formula.id))
+          overtaken += carried(letter).size
+        }
+      }
+
+      if revision % 6 == 0 { office.settle() }
+    }
+
+    office.settle()
+    expect office.desk.published == sample.totals
+  }
+
+  // Otherwise the runs above would show nothing.
+  expect overtaken >= 10
+}
+
+fn Office.settle_up_to_handoffs(edit self) {
+  while @queues.keys().first_where(each => carried(@queues[each][0]).is_empty()) is some(route) {
+    @pass_on(route)
+  }
+}
+
 fn subscriptions_in(office: Office) -> Map<CellId, List<Subscriber>> {
   Map.of(office.formulas(), formula => (formula.id, formula.output.subscribers))
 }
@@ -184,6 +220,23 @@ test "a formula moves with a half-finished revision, and catches up on those tha
   for revision, totals in office.desk.published {
     expect totals == [:amount(Money(revision * 101 + if revision >= 6 { 5000 } else { 0 }))]
   }
+}
+
+test "a formula catches up though its new node has forgotten revisions that didn't touch it" {
+  given = round_trip(revision => {
+    if 4 <= revision <= 9 { "a.other = {revision}" } else { "a.x = {revision}, a.y = {revision}" }
+  })
+
+  // Node 1 asks for room in revision 4, and its handoff is then held up to the end.
+  var office = Office.new(given.model, 2, spare: 1, window: 8)
+  office.enter(given.rounds[..4])
+  office.enter(given.rounds[4..5], blocked: (:node(0), :node(1)))
+  office.enter(given.rounds[5..], blocked: (:node(1), :node(0)))
+  expect office.nodes.all(node => not node.room.formulas.has(sum))
+  expect office.nodes[0].unpublished.map(notice => notice.revision) == [10, 11, 12]
+
+  office.settle()
+  expect office.desk.published[9..] == [[:amount(15)], [:amount(29)], [:amount(31)], [:amount(33)]]
 }
 
 test "a node that was refused room waits four windows before it asks again" {
