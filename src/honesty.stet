@@ -40,7 +40,7 @@ spec fn Node.keeps_truth(self, before: Node) -> Bool {
 }
 
 spec fn all_follow(room: Room, history: History, as_of: Revision) -> Bool {
-  every id, formula in room.formulas { formula.id == id and formula.follows(history, as_of) }
+  every _, formula in room.formulas { formula.follows(history, as_of) }
 }
 
 spec fn Node.has_assumptions_of(

@@ -56,3 +56,7 @@ pub spec fn Notice.is_true(self, node: NodeId, history: History, homes: Director
       }
     }
 }
+
+pub spec fn Letter.copies_of(self, id: CellId) -> Int {
+  if @message is :handoff(formulas, _) { formulas.count(formula => formula.id == id) } else { 0 }
+}

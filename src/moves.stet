@@ -11,7 +11,7 @@ const windows_between_retries = 4
 
 // Nodes take turns through the window, so that two seldom swap formulas with each other at once.
 fn Node.review_if_due(edit self) {
-  claim @keeps_truth(old self)
+  claim @keeps_truth(old self) and @has_same_formulas(old self)
 
   window = @policy.window else return
   if @latest % window != Int(@id) * window / @directory.node_count { return }
@@ -69,7 +69,7 @@ fn Node.other_nodes_reading(self, cell: CellId) -> Set<NodeId> {
 
 // The traffic and the cells' homes may have changed since the request, so this plans afresh.
 fn Node.use_grant(edit self, from: NodeId, granted: Size) {
-  claim @keeps_truth(old self)
+  claim @keeps_truth(old self) and @has_same_formulas(old self)
 
   if @survey().plan(from, granted) is some(move) {
     @requests.swap_remove(from)
@@ -102,7 +102,7 @@ fn Node.hand_off(edit self, move: Move) {
     }
   }
 
-  claim @keeps_truth(old self)
+  claim @keeps_truth(old self) and @has_same_formulas(old self)
 
   formulas = move.cluster.map(cell => @room.move_out(cell))
   locations = move.cluster.map(cell => @directory.move(cell, move.to))
@@ -124,7 +124,10 @@ fn Node.take_over(
   }
 
   claim every id, formula in old @room.formulas { identical(@room.formulas.get(id), some(formula)) }
-  claim @room.formulas.size == old @room.formulas.size + old formulas.size
+  claim every id: CellId {
+    @copies_of(id) == (old self).copies_of(id) + (old formulas).count(formula => formula.id == id)
+  }
+
   claim @id == old @id and @latest == old @latest and identical(@early, old @early)
   claim every history: History, homes: Directory {
     if (old self).holds_truth(history, homes)
@@ -187,4 +190,17 @@ spec fn missed(formula: CellId, as_of: Revision, notices: [Notice]) -> [Revision
   notices
     .filter(notice => notice.revision > as_of and notice.touched.has(formula))
     .map(notice => notice.revision)
+}
+
+// Returns how many times a formula is in this node's room or in the letters that it holds.
+pub spec fn Node.copies_of(self, id: CellId) -> Int {
+  (if @room.formulas.has(id) { 1 } else { 0 }) + copies_in(@early, id) + copies_in(@outgoing, id)
+}
+
+pub spec fn copies_in(letters: [Letter], id: CellId) -> Int {
+  letters.sum(letter => letter.copies_of(id))
+}
+
+spec fn Node.has_same_formulas(self, before: Node) -> Bool {
+  every id: CellId { @copies_of(id) == before.copies_of(id) }
 }

@@ -72,12 +72,23 @@ pub fn Node.receive(edit self, take letter: Letter) -> List<Letter> {
     }
   }
 
+  // Each formula that was here or came in the letter is still here, or leaves in one reply.
+  claim @outgoing.is_empty() and every id: CellId {
+    @copies_of(id) + copies_in(result, id) == (old self).copies_of(id) + (old letter).copies_of(id)
+  }
+
   was_latest = @latest
   @read_or_hold(letter)
 
   // A sender's `as_of` never goes down, so holding letters back keeps each sender's in order.
   if @latest != was_latest {
-    for held in replace(edit @early, []) {
+    waiting = replace(edit @early, [])
+    for at, held in waiting {
+      invariant every id: CellId {
+        @copies_of(id) + copies_in(waiting[at..], id)
+          == (old self).copies_of(id) + (old letter).copies_of(id)
+      }
+
       invariant every history: History, homes: Directory {
         if (old self).follows(history, homes)
             and (old self).may_believe(old letter, history, homes) {
@@ -95,6 +106,10 @@ pub fn Node.receive(edit self, take letter: Letter) -> List<Letter> {
 }
 
 fn Node.read_or_hold(edit self, take letter: Letter) {
+  claim every id: CellId {
+    @copies_of(id) == (old self).copies_of(id) + (old letter).copies_of(id)
+  }
+
   claim @id == old @id
   claim @latest
     == old @latest
@@ -136,6 +151,7 @@ fn Node.open_revision(edit self, notice: Notice) {
   // It forgets a notice only once the desk has published that revision.
   claim @forgotten() <= max((old self).forgotten(), notice.first_unpublished - 1)
 
+  claim @has_same_formulas(old self)
   claim @id == old @id and @latest == old @latest + 1 and identical(@early, old @early)
   claim every history: History, homes: Directory {
     if (old self).holds_truth(history, homes) and notice.is_true(@id, history, homes) {
@@ -155,6 +171,7 @@ fn Node.open_revision(edit self, notice: Notice) {
 }
 
 fn open_touched(edit room: Room, notice: Notice) {
+  claim every id: CellId { room.formulas.has(id) == (old room).formulas.has(id) }
   claim every history: History {
     if all_follow(old room, history, notice.revision - 1)
         and history.confirms(notice.revision, notice.touched) {
@@ -196,6 +213,7 @@ fn open_touched(edit room: Room, notice: Notice) {
 }
 
 fn Node.apply_edits(edit self, notice: Notice) {
+  claim @has_same_formulas(old self)
   claim identical(self, Node {
     ..old self,
     assumptions: @assumptions,
@@ -247,14 +265,14 @@ fn Node.apply_edits(edit self, notice: Notice) {
 
 // Works out all that can be worked out on this node.
 fn Node.recalculate(edit self) {
-  claim @keeps_truth(old self) and @due.is_empty()
+  claim @keeps_truth(old self) and @has_same_formulas(old self) and @due.is_empty()
 
   while @due.pop_front() is some((cell, heard)) {
-    invariant @keeps_truth(old self)
+    invariant @keeps_truth(old self) and @has_same_formulas(old self)
 
     @formula(cell).hear(heard)
     while @formula(cell).recalculate() is some(report) {
-      invariant @keeps_truth(old self)
+      invariant @keeps_truth(old self) and @has_same_formulas(old self)
 
       @deliver(report, @formula(cell).output.subscribers)
     }
@@ -268,6 +286,7 @@ fn Node.formula(self, cell: CellId) -> edit Formula {
 // Another machine gets one letter, however many of the subscribers it has. This also forwards a
 // report for a formula that has left. Each node on the way knows of a later move, so it catches up.
 fn Node.deliver(edit self, report: Report, subscribers: [Subscriber]) {
+  claim @has_same_formulas(old self)
   claim identical(self, Node { ..old self, meter: @meter, due: @due, outgoing: @outgoing })
   claim every history: History, homes: Directory {
     if (old self).has_true_mail(history, homes) and report.is_true(history) {

@@ -11,9 +11,11 @@ pub type Room {
 }
   // No node is overfull, or will be when every move that it has granted arrives.
   claim @formulas.size + @promised.values().sum() <= @capacity
+  claim every id, formula in @formulas { formula.id == id }
 
 pub fn Room.new(capacity: Size, take formulas: Map<CellId, Formula>) -> Room {
   require formulas.size <= capacity
+  proved require every id, formula in formulas { formula.id == id }
 
   Room { capacity, formulas }
 }
@@ -38,7 +40,12 @@ pub fn Room.move_in(edit self, sender: NodeId, take arrivals: List<Formula>) {
   // Each formula arrives whole, and none that was here is disturbed.
   claim every formula in old arrivals { identical(@formulas.get(formula.id), some(formula)) }
   claim every id, formula in old @formulas { identical(@formulas.get(id), some(formula)) }
-  claim @formulas.size == old @formulas.size + old arrivals.size
+  claim every id: CellId {
+    (if @formulas.has(id) { 1 } else { 0 })
+      == (if (old @formulas).has(id) { 1 } else { 0 })
+        + (old arrivals).count(formula => formula.id == id)
+  }
+
   claim every formula in old arrivals { not (old @formulas).has(formula.id) }
   claim every id, _ in @formulas {
     (old @formulas).has(id) or any formula in old arrivals { formula.id == id }
