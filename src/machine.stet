@@ -26,8 +26,37 @@ type State {
 
 type LetterId { to: Address, number: Int }
 
+// Returns the letter, unless it hasn't been written or has been acknowledged.
+spec fn State.kept(self, id: LetterId) -> Frozen<Letter>? {
+  (try @senders.get(id.to)).unacknowledged.get(id.number)
+}
+
+spec fn State.has_letter_in(self, packet: Packet, from: Address) -> Bool {
+  packet.from == from
+    and packet.contents is :letter(number, letter)
+    and identical(@kept(LetterId { to: packet.to, number }), some(letter))
+}
+
+spec fn Event.acknowledges(self, id: LetterId) -> Bool {
+  self is :arrived(packet)
+    and packet.from == id.to
+    and packet.contents is :acknowledged(numbers)
+    and numbers.has(id.number)
+}
+
 // Returns the letters that the event caused.
 fn State.apply(edit self, event: Event) -> List<LetterId> {
+  // A letter is kept as it was written until its own receiver acknowledges it.
+  claim every id: LetterId {
+    if (old self).kept(id) is some(letter) and not event.acknowledges(id) {
+      identical(@kept(id), some(letter))
+    }
+  }
+
+  claim every id: LetterId {
+    if @kept(id) is not none { (old self).kept(id) is not none or result.has(id) }
+  }
+
   var written = List<Letter>()
   match event {
     :submitted(edits) => {
@@ -43,8 +72,33 @@ fn State.apply(edit self, event: Event) -> List<LetterId> {
     }
   }
 
+  @post(written)
+}
+
+fn State.post(edit self, take letters: List<Letter>) -> List<LetterId> {
+  // Each letter is kept for its own receiver, and numbered after those before it.
+  claim result.size == old letters.size and every at, id in result {
+    id.to == (old letters)[at].to
+      and @kept(id) is some(letter)
+      and identical(letter.value, (old letters)[at])
+  }
+
+  claim every j in 0..result.size {
+    every i in 0..j {
+      result[i].to != result[j].to or result[i].number < result[j].number
+    }
+  }
+
+  claim every id: LetterId {
+    if result.has(id) {
+      (old self).kept(id) is none
+    } else {
+      identical(@kept(id), (old self).kept(id))
+    }
+  }
+
   var ids = List<LetterId>()
-  for letter in take written {
+  for letter in take letters {
     @tally.count(letter)
     to = letter.to
     number = @senders.get_or_insert_by(to, () => Sender.new()).add(Frozen.of(letter))
@@ -74,9 +128,32 @@ type Memory {
   resends: Deque<(Time, LetterId)> = Deque(),
 }
 
+spec fn Memory.will_send(self, id: LetterId) -> Bool {
+  @unsent.has(id) or any entry in @resends { entry.1 == id }
+}
+
+// Resends wait in a queue, so one is due when its time and that of all before it has come.
+spec fn Memory.is_due(self, id: LetterId, now: Time) -> Bool {
+  @unsent.has(id) or any at, entry in @resends {
+    entry.1 == id and every i in 0..=at { @resends[i].0 <= now }
+  }
+}
+
 pub data Settings { resend_after: Time, events_per_checkpoint: Int }
 
 pub type Machine { address: Address, settings: Settings, disk: Disk, memory: Memory? }
+  // No letter that awaits an acknowledgment is forgotten, even after a crash.
+  claim if @memory is some(memory) {
+    every id: LetterId {
+      if memory.state.kept(id) is not none { memory.will_send(id) }
+    }
+  }
+
+spec fn is_sent(packets: [Packet], id: LetterId) -> Bool {
+  any packet in packets {
+    packet.to == id.to and packet.contents is :letter(number, _) and number == id.number
+  }
+}
 
 pub fn Machine.new(take role: Role, settings: Settings) -> Machine {
   address: Address = if role is :node(node) { :node(node.id) } else { :desk }
@@ -104,6 +181,18 @@ pub fn Machine.handle(edit self, take event: Event) {
 
 // Syncs the journal, and returns the packets to send. This is the only way out of a machine.
 pub fn Machine.flush(edit self, now: Time) -> List<Packet> {
+  // It sends each letter that's new or overdue, and only those that it keeps.
+  claim if (old @memory) is some(before) {
+    every id: LetterId {
+      if before.is_due(id, now) and before.state.kept(id) is not none { is_sent(result, id) }
+    }
+  }
+
+  claim every packet in result {
+    packet.contents is :acknowledged(_)
+      or (@memory is some(memory) and memory.state.has_letter_in(packet, @address))
+  }
+
   edit memory = @memory else return []
   var packets = acknowledgments(memory.unsynced)
   @disk.journal.append(replace(edit memory.unsynced, []))
@@ -111,15 +200,57 @@ pub fn Machine.flush(edit self, now: Time) -> List<Packet> {
     @disk = Disk { checkpoint: memory.state }
   }
 
-  while memory.resends.first() is some((due, id)) and due <= now {
-    memory.unsent.push(id)
-    memory.resends.pop_front()
+  memory.take_due_resends(now)
+  packets.append(memory.send_letters(@address, now + @settings.resend_after))
+  packets
+}
+
+fn Memory.take_due_resends(edit self, now: Time) {
+  claim identical(self, Memory { ..old self, unsent: @unsent, resends: @resends })
+  claim every id: LetterId {
+    if (old self).will_send(id) { @will_send(id) }
   }
 
-  for id in replace(edit memory.unsent, []) {
-    letter = memory.state.senders[id.to].unacknowledged.get(id.number) else continue
-    packets.push(Packet { from: @address, to: id.to, contents: :letter(id.number, letter) })
-    memory.resends.push_back((now + @settings.resend_after, id))
+  claim every id: LetterId {
+    if (old self).is_due(id, now) { @unsent.has(id) }
+  }
+
+  while @resends.first() is some((due, id)) and due <= now {
+    spec taken = old @resends.size - @resends.size
+
+    invariant taken >= 0 and @resends.items() == (old @resends).items()[taken..]
+    invariant every each in old @unsent { @unsent.has(each) }
+    invariant every at in 0..taken { @unsent.has((old @resends)[at].1) }
+
+    @unsent.push(id)
+    @resends.pop_front()
+  }
+
+  prove @resends.is_empty() or (old @resends)[old @resends.size - @resends.size].0 > now
+}
+
+fn Memory.send_letters(edit self, from: Address, resend_at: Time) -> List<Packet> {
+  claim identical(self, Memory { ..old self, unsent: @unsent, resends: @resends })
+  claim every id: LetterId {
+    if (old self).will_send(id) and @state.kept(id) is not none { @will_send(id) }
+  }
+
+  claim every id in old @unsent { @state.kept(id) is none or is_sent(result, id) }
+  claim every packet in result { @state.has_letter_in(packet, from) }
+
+  var packets = List<Packet>()
+  ids = replace(edit @unsent, [])
+  for at, id in ids {
+    invariant every each in ids[..at] {
+      @state.kept(each) is none or (is_sent(packets, each) and @will_send(each))
+    }
+
+    invariant every entry in old @resends { @will_send(entry.1) }
+    invariant every packet in packets { @state.has_letter_in(packet, from) }
+
+    letter = @state.senders[id.to].unacknowledged.get(id.number) else continue
+    packets.push(Packet { from, to: id.to, contents: :letter(id.number, letter) })
+    @resends.push_back((resend_at, id))
   }
 
   packets
@@ -127,6 +258,8 @@ pub fn Machine.flush(edit self, now: Time) -> List<Packet> {
 
 // A repeated letter is acknowledged again, since the first acknowledgment may have been lost.
 fn acknowledgments(events: [Event]) -> List<Packet> {
+  claim every packet in result { packet.contents is :acknowledged(_) }
+
   var numbers = Map<(Address, Address), List<Int>>()
   for event in events {
     if event is :arrived(packet) and packet.contents is :letter(number, _) {
@@ -147,9 +280,15 @@ pub fn Machine.crash(edit self, written: fn(Size) -> Size) {
 pub fn Machine.restart(edit self) {
   var memory = Memory { state: @disk.checkpoint }
   for event in @disk.journal { _ = memory.state.apply(event) }
-  for to, sender in memory.state.senders {
-    for number, _ in sender.unacknowledged { memory.unsent.push(LetterId { to, number }) }
+  memory.unsent = memory.state.kept_ids()
+  @memory = memory
+}
+
+fn State.kept_ids(self) -> List<LetterId> {
+  claim every id: LetterId {
+    if @kept(id) is not none { result.has(id) }
   }
 
-  @memory = memory
+  @senders.keys()
+    .flat_map(to => @senders[to].unacknowledged.keys().map(number => LetterId { to, number }))
 }
