@@ -37,11 +37,22 @@ spec fn State.has_letter_in(self, packet: Packet, from: Address) -> Bool {
     and identical(@kept(LetterId { to: packet.to, number }), some(letter))
 }
 
+spec fn State.has_accepted(self, from: Address, number: Int) -> Bool {
+  @receivers.get(from) is some(receiver) and receiver.has_accepted(number)
+}
+
 spec fn Event.acknowledges(self, id: LetterId) -> Bool {
   self is :arrived(packet)
     and packet.from == id.to
     and packet.contents is :acknowledged(numbers)
     and numbers.has(id.number)
+}
+
+spec fn Event.brings(self, from: Address, number: Int) -> Bool {
+  self is :arrived(packet)
+    and packet.from == from
+    and packet.contents is :letter(brought, _)
+    and brought == number
 }
 
 // Returns the letters that the event caused.
@@ -55,6 +66,12 @@ fn State.apply(edit self, event: Event) -> List<LetterId> {
 
   claim every id: LetterId {
     if @kept(id) is not none { (old self).kept(id) is not none or result.has(id) }
+  }
+
+  claim every from: Address, number: Int {
+    if (old self).has_accepted(from, number) or event.brings(from, number) {
+      @has_accepted(from, number)
+    }
   }
 
   var written = List<Letter>()
@@ -120,6 +137,21 @@ fn Role.receive(edit self, letter: Letter) -> List<Letter> {
 
 type Disk { checkpoint: State, journal: List<Event> = [] }
 
+// Returns the state that a restart would rebuild.
+spec fn Disk.state(self) -> State? { replayed(@checkpoint, @journal) }
+
+spec fn replayed(checkpoint: State, events: [Event]) -> State? {
+  last = events.last() else return checkpoint
+  (try replayed(checkpoint, events[..events.size - 1])).after(last)
+}
+
+// This is for claims, which can't call `apply`. To them it's none if that would panic.
+fn State.after(self, event: Event) -> State? {
+  var next = copy self
+  _ = next.apply(event)
+  next
+}
+
 // What a crash destroys.
 type Memory {
   state: State,
@@ -142,12 +174,32 @@ spec fn Memory.is_due(self, id: LetterId, now: Time) -> Bool {
 pub data Settings { resend_after: Time, events_per_checkpoint: Int }
 
 pub type Machine { address: Address, settings: Settings, disk: Disk, memory: Memory? }
+  // What's in memory is just what the disk and the unsynced events would rebuild.
+  claim if @memory is some(memory) {
+    identical(replayed(@disk.checkpoint, @disk.journal + memory.unsynced), some(memory.state))
+  }
+
+  claim if @memory is some(memory) {
+    every event in memory.unsynced {
+      if event is :arrived(packet) and packet.contents is :letter(number, _) {
+        memory.state.has_accepted(packet.from, number)
+      }
+    }
+  }
+
   // No letter that awaits an acknowledgment is forgotten, even after a crash.
   claim if @memory is some(memory) {
     every id: LetterId {
       if memory.state.kept(id) is not none { memory.will_send(id) }
     }
   }
+
+// Returns whether a crash now would lose nothing.
+pub spec fn Machine.is_synced(self) -> Bool {
+  if @memory is some(memory) {
+    memory.unsynced.is_empty() and identical(@disk.state(), some(memory.state))
+  }
+}
 
 spec fn is_sent(packets: [Packet], id: LetterId) -> Bool {
   any packet in packets {
@@ -174,6 +226,13 @@ pub fn Machine.is_idle(self) -> Bool {
 
 // A machine that's down misses the event.
 pub fn Machine.handle(edit self, take event: Event) {
+  claim identical(@disk, old @disk)
+  claim match old @memory {
+    some(before) =>
+      @memory is some(memory) and identical(some(memory.state), before.state.after(old event))
+    none => @memory is none
+  }
+
   edit memory = @memory else return
   memory.unsent.append(memory.state.apply(event))
   memory.unsynced.push(event)
@@ -181,6 +240,14 @@ pub fn Machine.handle(edit self, take event: Event) {
 
 // Syncs the journal, and returns the packets to send. This is the only way out of a machine.
 pub fn Machine.flush(edit self, now: Time) -> List<Packet> {
+  // Nothing leaves until its cause is on disk. A restart would rebuild the state that keeps each
+  // letter that's sent, and has accepted each one that's acknowledged.
+  claim @is_synced()
+  claim match old @memory {
+    some(before) => @memory is some(memory) and identical(memory.state, before.state)
+    none => result.is_empty() and identical(self, old self)
+  }
+
   // It sends each letter that's new or overdue, and only those that it keeps.
   claim if (old @memory) is some(before) {
     every id: LetterId {
@@ -189,8 +256,10 @@ pub fn Machine.flush(edit self, now: Time) -> List<Packet> {
   }
 
   claim every packet in result {
-    packet.contents is :acknowledged(_)
-      or (@memory is some(memory) and memory.state.has_letter_in(packet, @address))
+    @disk.state() is some(saved) and match packet.contents {
+      :letter(_, _) => saved.has_letter_in(packet, @address)
+      :acknowledged(numbers) => every number in numbers { saved.has_accepted(packet.to, number) }
+    }
   }
 
   edit memory = @memory else return []
@@ -258,10 +327,20 @@ fn Memory.send_letters(edit self, from: Address, resend_at: Time) -> List<Packet
 
 // A repeated letter is acknowledged again, since the first acknowledgment may have been lost.
 fn acknowledgments(events: [Event]) -> List<Packet> {
-  claim every packet in result { packet.contents is :acknowledged(_) }
+  claim every packet in result {
+    packet.contents is :acknowledged(each) and every number in each {
+      any event in events { event.brings(packet.to, number) }
+    }
+  }
 
   var numbers = Map<(Address, Address), List<Int>>()
   for event in events {
+    invariant every route, each in numbers {
+      every number in each {
+        any earlier in events { earlier.brings(route.1, number) }
+      }
+    }
+
     if event is :arrived(packet) and packet.contents is :letter(number, _) {
       numbers.get_or_insert((packet.to, packet.from), []).push(number)
     }
@@ -273,13 +352,29 @@ fn acknowledgments(events: [Event]) -> List<Packet> {
 // The power fails during a sync. Given the number of unsynced events, `written` says how many of
 // the first ones reached the disk.
 pub fn Machine.crash(edit self, written: fn(Size) -> Size) {
+  // Nothing that was synced is lost, and nothing is made up.
+  claim @memory is none and identical(@disk.checkpoint, old @disk.checkpoint)
+  claim match old @memory {
+    some(before) => any count in 0..=before.unsynced.size {
+      identical(@disk.journal, old @disk.journal + before.unsynced[..count])
+    }
+    none => identical(@disk, old @disk)
+  }
+
   memory = @memory.take() else return
   @disk.journal.extend(memory.unsynced[..written(memory.unsynced.size)])
 }
 
 pub fn Machine.restart(edit self) {
+  claim identical(@disk, old @disk) and @memory is not none and @is_synced()
+
   var memory = Memory { state: @disk.checkpoint }
-  for event in @disk.journal { _ = memory.state.apply(event) }
+  for at, event in @disk.journal {
+    invariant identical(replayed(@disk.checkpoint, @disk.journal[..at]), some(memory.state))
+
+    _ = memory.state.apply(event)
+  }
+
   memory.unsent = memory.state.kept_ids()
   @memory = memory
 }

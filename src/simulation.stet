@@ -175,6 +175,15 @@ fn World.crash_machines(edit self) {
 
 // This comes after the desk's sync, so that no crash can take back what was shown.
 fn World.show_totals(edit self, pace: Pace) {
+  proved require every machine in @machines { machine.is_synced() }
+
+  // What was shown stays, and the desk's newer rows follow it in order.
+  claim (old @shown).is_prefix_of(@shown)
+  claim if @desk() is some(desk) {
+    @shown.size == desk.published.size
+      and every at in (old @shown.size)..@shown.size { @shown[at].totals == desk.published[at] }
+  }
+
   desk = @desk() else return
   @shown.append(List.filled_by(desk.published.size - @shown.size, at => {
     revision = @shown.size + at
