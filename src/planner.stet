@@ -27,6 +27,8 @@ pub check Move { pub to: NodeId, pub cluster: Set<CellId> }
 
 // Returns a move that's predicted to save more than it costs, and fits in the room.
 pub fn Survey.plan(self, to: NodeId, room: Size) -> Move? {
+  require to != @here
+  claim if result is some(move) { @justifies(move) }
   claim if result is some(move) {
     move.to == to and move.cluster.size <= room and @saving(to, move.cluster) > @price(move.cluster)
   }
@@ -42,6 +44,27 @@ pub fn Survey.plan(self, to: NodeId, room: Size) -> Move? {
   }
 }
 
+// Returns whether the move would have saved more messages than its price. This and `receivers`
+// restate the rule for the claims, and call none of the planner's code.
+pub spec fn Survey.justifies(self, move: Move) -> Bool {
+  saved = @flows.sum(flow => flow.reports * flow.receivers(@here, move.to, Set()))
+    - @flows.sum(flow => flow.reports * flow.receivers(@here, move.to, move.cluster))
+
+  // Each node hears of a move once, except that the destination hears twice.
+  price = @node_count + 1 + move.cluster.keys().sum(cell => Int(@movable.get(cell) else 0))
+  move.to != @here and (every cell in move.cluster { @movable.has(cell) }) and saved > price
+}
+
+// Returns how many nodes each report goes to, with the cluster at `to`.
+spec fn Flow.receivers(self, here: NodeId, to: NodeId, cluster: Set<CellId>) -> Int {
+  sender = if cluster.has(@source) { to } else { @home }
+  is_read_here = @other_nodes.has(here) or any reader in @readers_here { not cluster.has(reader) }
+  is_read_there = @other_nodes.has(to) or any reader in @readers_here { cluster.has(reader) }
+  (if is_read_here and sender != here { 1 } else { 0 })
+    + (if is_read_there and sender != to { 1 } else { 0 })
+    + @other_nodes.keys().count(node => node != here and node != to and node != sender)
+}
+
 // A move takes a request, a grant and the handoff, and then word to each node but those two.
 const messages_before_arrival = 3
 
@@ -50,6 +73,8 @@ const saved_values_per_message = 4
 // Returns what it's worth, in messages, to leave a formula where it is. A wide sum is bulky to
 // carry, and its quiet inputs would all have to cross the network if they woke up.
 pub fn price_of_formula(input_count: Size) -> u32 {
+  claim result == (input_count + 3) / 4
+
   u32(input_count.ceil_div(saved_values_per_message))
 }
 
@@ -63,13 +88,37 @@ fn Survey.saving(self, to: NodeId, cluster: Set<CellId>) -> Int {
 
 // Each report takes one message to each node that has a reader, apart from its own.
 fn Survey.messages(self, to: NodeId, cluster: Set<CellId>) -> Int {
-  @flows.sum(flow => {
-    var nodes = copy flow.other_nodes
-    if flow.readers_here.any(reader => cluster.has(reader)) { nodes.add(to) }
-    if flow.readers_here.any(reader => not cluster.has(reader)) { nodes.add(@here) }
-    nodes.swap_remove(if cluster.has(flow.source) { to } else { flow.home })
-    Int(flow.reports) * nodes.size
-  })
+  claim if to != @here {
+    result == @flows.sum(flow => flow.reports * flow.receivers(@here, to, cluster))
+  }
+
+  @flows.sum(flow => Int(flow.reports) * flow.messages_per_report(@here, to, cluster))
+}
+
+fn Flow.messages_per_report(self, here: NodeId, to: NodeId, cluster: Set<CellId>) -> Int {
+  claim if to != here { result == @receivers(here, to, cluster) }
+
+  var nodes = copy @other_nodes
+  if @readers_here.any(reader => cluster.has(reader)) { nodes.add(to) }
+  if @readers_here.any(reader => not cluster.has(reader)) { nodes.add(here) }
+  sender = if cluster.has(@source) { to } else { @home }
+  nodes.swap_remove(sender)
+  prove nodes.keys().count(node => node != here and node != to and node != sender)
+    == @other_nodes.keys().count(node => node != here and node != to and node != sender)
+  proof size_by_parts(nodes, here, to, sender)
+  nodes.size
+}
+
+proof fn size_by_parts(nodes: Set<NodeId>, a: NodeId, b: NodeId, absent: NodeId) {
+  claim if a != b and not nodes.has(absent) {
+    nodes.size
+      == Int(nodes.has(a))
+        + Int(nodes.has(b))
+        + nodes.keys().count(node => node != a and node != b and node != absent)
+  }
+
+  prove nodes.keys().count(node => node == a) == Int(nodes.has(a))
+  prove nodes.keys().count(node => node == b) == Int(nodes.has(b))
 }
 
 // If the best cluster doesn't fit, this settles for the best part of its busiest formulas.
