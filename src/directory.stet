@@ -29,6 +29,10 @@ pub spec fn Directory.starts_on(self, cell: CellId, node: NodeId) -> Bool {
   @first_homes.get(Int(cell)) == node
 }
 
+pub spec fn Directory.places(self, cell: CellId, node: NodeId) -> Bool {
+  if @moved.get(cell) is some(location) { location.node == node } else { @starts_on(cell, node) }
+}
+
 pub spec fn Directory.knows_no_moves(self) -> Bool { @moved.is_empty() }
 
 pub fn Directory.nodes(self) -> List<NodeId> { List.filled_by(@node_count, at => NodeId(at)) }

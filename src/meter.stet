@@ -2,20 +2,39 @@
 import ./inputs { Report }
 import ./model { CellId }
 
-type Window { reports: Map<CellId, u32> = Map(), arrivals: Set<CellId> = Set() }
+pub type Window {
+  pub readonly seen: ProofOnly<List<Report>> = proof_only([]),
+  pub readonly reports: Map<CellId, u32> = Map(),
+  pub readonly arrivals: Set<CellId> = Set(),
+}
+  // The counts are of just the reports that were seen in this window.
+  claim every cell: CellId { (@reports.get(cell) else 0) == @times_seen(cell) }
+  claim every _, count in @reports { count > 0 }
 
-pub type Meter { current: Window = Window {}, last: Window = Window {} }
+pub spec fn Window.times_seen(self, cell: CellId) -> Int {
+  @seen.count(report => report.cell == cell and report.revision > 0)
+}
+
+pub type Meter { pub readonly current: Window = Window {}, pub readonly last: Window = Window {} }
 
 pub fn Meter.new() -> Meter { Meter {} }
 
 // Revision 0 sets every cell once, and predicts nothing.
 pub fn Meter.count(edit self, report: Report) {
+  claim @current.seen == old @current.seen + [report]
+  claim identical(@last, old @last) and identical(@current.arrivals, old @current.arrivals)
+
+  @current.seen = proof_only(@current.seen + [report])
   if report.revision > 0 { @current.reports.get_or_insert(report.cell, 0) += 1 }
 }
 
 pub fn Meter.note_arrival(edit self, formula: CellId) { @current.arrivals.add(formula) }
 
-pub fn Meter.end_window(edit self) { @last = replace(edit @current, Window {}) }
+pub fn Meter.end_window(edit self) {
+  claim identical(@last, old @current) and @current.seen.is_empty() and @current.arrivals.is_empty()
+
+  @last = replace(edit @current, Window {})
+}
 
 // Returns how often each cell reported in the last whole window.
 pub fn Meter.recent(self) -> read Map<CellId, u32> { @last.reports }

@@ -11,6 +11,15 @@ const windows_between_retries = 4
 
 // Nodes take turns through the window, so that two seldom swap formulas with each other at once.
 fn Node.review_if_due(edit self) {
+  // The window ends once in every `window` revisions, and what was seen in it becomes recent.
+  claim if @policy.window is some(window)
+      and @directory.node_count > 0
+      and @latest % window == Int(@id) * window / @directory.node_count {
+    identical(@meter.last, old @meter.current) and @meter.current.seen.is_empty()
+  } else {
+    identical(self, old self)
+  }
+
   claim @keeps_truth(old self) and @has_same_formulas(old self)
 
   window = @policy.window else return
@@ -33,11 +42,63 @@ fn Node.may_ask(self, other: NodeId) -> Bool {
   }
 }
 
+// Returns whether a survey has this node's traffic in its last whole window, and nothing else.
+spec fn Node.is_surveyed_by(self, survey: Survey) -> Bool {
+  survey.here == @id
+    and survey.node_count == @directory.node_count
+    and survey.flows.map(flow => flow.source) == @meter.last.reports.keys()
+    and (every flow in survey.flows { @has_flow(flow) })
+    and every id, price in survey.movable { @may_move(id, price) }
+}
+
+spec fn Node.has_flow(self, flow: Flow) -> Bool {
+  flow.reports == @meter.last.times_seen(flow.source)
+    and @directory.places(flow.source, flow.home)
+    and (every id: CellId { flow.readers_here.has(id) == @has_reader(id, flow.source) })
+    and every node: NodeId { flow.other_nodes.has(node) == @sends_to(node, flow.source) }
+}
+
+spec fn Node.has_reader(self, id: CellId, input: CellId) -> Bool {
+  @room.formulas.get(id) is some(formula) and formula.reads.has(input)
+}
+
+spec fn Node.sends_to(self, node: NodeId, cell: CellId) -> Bool {
+  node != @id
+    and (@assumptions.get(cell) else @room.formulas.get(cell)?.output) is some(output)
+    and any subscriber in output.subscribers {
+      subscriber is :formula(reader) and @directory.places(reader, node)
+    }
+}
+
+// A formula may move only if it was here for all of that window.
+spec fn Node.may_move(self, id: CellId, price: u32) -> Bool {
+  @room.formulas.get(id) is some(formula)
+    and price == (formula.reads.size + 3) / 4
+    and not @meter.last.arrivals.has(id)
+    and not @meter.current.arrivals.has(id)
+}
+
 fn Node.survey(self) -> Survey {
+  claim @is_surveyed_by(result)
+
   recent = @meter.recent()
   var readers_here = Map<CellId, List<CellId>>(), movable = Map<CellId, u32>()
   for id, formula in @room.formulas {
-    for input in formula.reads {
+    invariant every each, price in movable { @may_move(each, price) }
+    invariant every each: CellId, input: CellId {
+      (readers_here.get(input) is some(readers) and readers.has(each))
+        == (recent.has(input) and @has_reader(each, input) and not _rest.has(each))
+    }
+
+    spec before = readers_here
+    for at, input in formula.reads {
+      invariant every each, price in movable { @may_move(each, price) }
+      invariant every each: CellId, cell: CellId {
+        (readers_here.get(cell) is some(readers) and readers.has(each))
+          == ((before.get(cell) is some(earlier) and earlier.has(each))
+            or (each == id and recent.has(cell) and formula.reads[..at].has(cell)))
+      }
+
       if not recent.has(input) { continue }
       readers_here.get_or_insert(input, []).push(id)
       if @meter.has_measured(id) { movable[id] = planner.price_of_formula(formula.reads.size) }
@@ -57,9 +118,17 @@ fn Node.survey(self) -> Survey {
 
 // Only a cell's own node knows its subscribers.
 fn Node.other_nodes_reading(self, cell: CellId) -> Set<NodeId> {
+  claim every node: NodeId { result.has(node) == @sends_to(node, cell) }
+
   output = @assumptions.get(cell) else @room.formula(cell)?.output else return Set()
   var nodes = Set<NodeId>()
-  for subscriber in output.subscribers {
+  for at, subscriber in output.subscribers {
+    invariant every node: NodeId {
+      nodes.has(node) == any each in output.subscribers[..at] {
+        each is :formula(reader) and @directory.places(reader, node)
+      }
+    }
+
     if subscriber is :formula(reader) { nodes.add(@directory.home(reader)) }
   }
 
@@ -82,6 +151,9 @@ fn Node.use_grant(edit self, from: NodeId, granted: Size) {
 }
 
 fn Node.hand_off(edit self, move: Move) {
+  // No formula leaves unless the last window's traffic shows that it pays.
+  proved require any survey: Survey { @is_surveyed_by(survey) and survey.justifies(move) }
+
   // One letter takes exactly the cluster's formulas, unaltered, and the rest stay as they were.
   claim @outgoing.size == old @outgoing.size + 1
     and identical(@outgoing[..@outgoing.size - 1], old @outgoing)
@@ -124,6 +196,7 @@ fn Node.take_over(
   }
 
   claim every id, formula in old @room.formulas { identical(@room.formulas.get(id), some(formula)) }
+  claim every sent in old formulas { @meter.current.arrivals.has(sent.id) }
   claim every id: CellId {
     @copies_of(id) == (old self).copies_of(id) + (old formulas).count(formula => formula.id == id)
   }

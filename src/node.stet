@@ -77,6 +77,13 @@ pub fn Node.receive(edit self, take letter: Letter) -> List<Letter> {
     @copies_of(id) + copies_in(result, id) == (old self).copies_of(id) + (old letter).copies_of(id)
   }
 
+  // The meter counts only what's delivered, and its window is looked at once for each revision.
+  claim never uses Meter.count except [Node.deliver]
+  claim never uses Meter.end_window except [Node.review_if_due]
+  claim Node.review_if_due.calls.size == if @latest == old @latest { 0 } else { 1 }
+
+  claim never uses Room.move_out except [Node.hand_off]
+
   was_latest = @latest
   @read_or_hold(letter)
 
@@ -286,6 +293,8 @@ fn Node.formula(self, cell: CellId) -> edit Formula {
 // Another machine gets one letter, however many of the subscribers it has. This also forwards a
 // report for a formula that has left. Each node on the way knows of a later move, so it catches up.
 fn Node.deliver(edit self, report: Report, subscribers: [Subscriber]) {
+  claim @meter.current.seen == old @meter.current.seen + [report]
+    and identical(@meter.last, old @meter.last)
   claim @has_same_formulas(old self)
   claim identical(self, Node { ..old self, meter: @meter, due: @due, outgoing: @outgoing })
   claim every history: History, homes: Directory {

@@ -263,3 +263,96 @@ test "a formula that has just arrived can't move on until it's been measured" {
   node = office.nodes[0]
   expect node.room.formulas.has(sum) and node.survey().movable.keys() == [4]
 }
+
+// Enters each round, and drops every request for room, so that nothing moves.
+fn Office.enter_without_moves(edit self, rounds: [List<Edit>]) {
+  for edits in rounds {
+    @post(@desk.submit(edits))
+    while @queues.keys().first() is some(route) {
+      if @queues[route][0].message is :request_room(_) {
+        @queues[route].pop_front()
+        @queues.retain((_, queue) => not queue.is_empty())
+      } else {
+        @pass_on(route)
+      }
+    }
+  }
+}
+
+// Returns how many letters go from one node to another in a revision with these edits.
+fn Office.traffic(take self, edits: [Edit]) -> Int {
+  for edit node in @nodes { node.policy.window = none }
+  @post(@desk.submit(edits))
+  @settle_counting()
+}
+
+// Passes on every letter, and returns how many went from one node to another.
+fn Office.settle_counting(edit self) -> Int {
+  var letters = 0
+  while @queues.keys().first() is some(route) {
+    if route is (:node(_), :node(_)) { letters += 1 }
+    @pass_on(route)
+  }
+
+  letters
+}
+
+const steady_window = 8
+
+// After a sample's own edits, its last ones are repeated until they fill every node's last window.
+fn steady_office(given: Budget, node_count: Size) -> Office {
+  var office = Office.new(given.model, node_count, spare: 24, window: steady_window)
+  office.enter_without_moves(given.rounds)
+  office.enter_without_moves(
+    List.filled(2 * steady_window + 1, given.rounds[given.rounds.size - 1])
+  )
+  office
+}
+
+test "a survey has the reports that its node saw in one window, and no older ones" (seed: Int) {
+  sample = samples.sample(seed)
+  given = budget.parse(sample.text)
+  model = given.model
+  touched = model.touched_by(given.rounds[given.rounds.size - 1])
+  homes = Directory.new(model, sample.departments)
+  for node in steady_office(given, sample.departments).nodes {
+    seen = touched.keys().filter(cell => {
+      homes.home(cell) == node.id
+        or model.readers_of(cell).any(reader => homes.home(reader) == node.id)
+    })
+
+    expect node.survey().flows.map(flow => (flow.source, Int(flow.reports))).sorted()
+      == seen.map(cell => (cell, steady_window)).sorted()
+  }
+}
+
+test "if the edits go on as they were, each planned move really saves more than it takes" {
+  var moves = 0
+  for seed in 0..40 {
+    sample = samples.sample(seed)
+    given = budget.parse(sample.text)
+    edits = given.rounds[given.rounds.size - 1]
+    before = steady_office(given, sample.departments)
+    for node in before.nodes {
+      for to in node.directory.nodes().filter(other => other != node.id) {
+        move = node.survey().plan(to, 24) else continue
+        var after = copy before
+        request = Letter {
+          from: :node(node.id),
+          to: :node(to),
+          as_of: node.latest,
+          message: :request_room(24),
+        }
+
+        after.post([request])
+        cost = after.settle_counting()
+        expect move.cluster.all(cell => after.nodes[Int(to)].room.formulas.has(cell))
+        expect (before.traffic(edits) - after.traffic(edits)) * steady_window > cost
+        moves += 1
+      }
+    }
+  }
+
+  // Otherwise the runs above would show nothing.
+  expect moves >= 20
+}
