@@ -2,10 +2,20 @@
 import scan
 import ./model { Cell, CellId, Circular, Definition, Edit, Model, Rate, Term, Value }
 import ./money { Money, Percent }
-import ./truth { are_rounds_for, is_round_for }
+import ./truth { History, are_rounds_for, is_round_for }
 
 // `rounds[r]` has the edits that make revision r.
 pub data Budget { model: Model, rounds: List<List<Edit>> }
+
+// Returns whether there's a row for each revision, in order, with that revision's real totals.
+pub spec fn Budget.has_totals(self, rows: [List<Value>]) -> Bool {
+  rows.size == @rounds.size and any history: History {
+    history.is_real()
+      and history.cells == @model.cells
+      and history.rounds == @rounds
+      and history.has_totals(@model.totals, rows)
+  }
+}
 
 pub data Invalid { message: Text }
 

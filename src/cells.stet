@@ -9,6 +9,11 @@ pub type Subscriber = formula(CellId) | desk
 pub type Output { pub readonly subscribers: List<Subscriber>, pub readonly latest: Value? = none }
 
 pub fn Output.new(model: Model, cell: CellId) -> Output {
+  claim result.latest is none and result.subscribers.has(:desk) == truth.is_total(model.cells, cell)
+  claim every reader: CellId {
+    result.subscribers.has(:formula(reader)) == truth.reads(model.cells, reader, cell)
+  }
+
   var subscribers = model.readers_of(cell).map(reader => Subscriber.formula(reader))
   if model.is_total(cell) { subscribers.push(:desk) }
   Output { subscribers }
@@ -78,7 +83,7 @@ pub proof fn Formula.may_skip(self, history: History, revision: Revision, touche
 }
 
 pub fn Formula.new(model: Model, id: CellId) -> Formula {
-  claim result.id == id
+  claim result.id == id and result.output == Output.new(model, id)
   claim every history: History {
     if history.is_real() and history.cells == model.cells { result.follows(history, -1) }
   }

@@ -15,6 +15,7 @@ pub type Directory {
 // Each cell starts on its department's node. Departments are dealt to the nodes in turn.
 pub fn Directory.new(model: Model, node_count: Size) -> Directory {
   require node_count >= 1
+  claim result.knows_no_moves()
 
   departments = model.departments()
   first_homes = model.cells.map(cell => {
@@ -29,9 +30,11 @@ pub spec fn Directory.starts_on(self, cell: CellId, node: NodeId) -> Bool {
   @first_homes.get(Int(cell)) == node
 }
 
-pub spec fn Directory.places(self, cell: CellId, node: NodeId) -> Bool {
-  if @moved.get(cell) is some(location) { location.node == node } else { @starts_on(cell, node) }
+pub spec fn Directory.place_of(self, cell: CellId) -> NodeId? {
+  if @moved.get(cell) is some(location) { location.node } else { @first_homes.get(Int(cell)) }
 }
+
+pub spec fn Directory.places(self, cell: CellId, node: NodeId) -> Bool { @place_of(cell) == node }
 
 pub spec fn Directory.knows_no_moves(self) -> Bool { @moved.is_empty() }
 
@@ -66,5 +69,16 @@ pub fn Directory.move(edit self, cell: CellId, to: NodeId) -> Location {
 }
 
 pub fn Directory.learn(edit self, location: Location) {
+  // Newer news is believed, and older news changes nothing.
+  claim if location.moves > (old self).location(location.cell).moves {
+    @places(location.cell, location.node)
+  } else {
+    identical(self, old self)
+  }
+
+  claim every cell: CellId, node: NodeId {
+    cell == location.cell or @places(cell, node) == (old self).places(cell, node)
+  }
+
   if location.moves > @location(location.cell).moves { @moved[location.cell] = location }
 }

@@ -76,6 +76,17 @@ fn scenario_for(model: Model, options: Options) -> Scenario {
 }
 
 fn output_of(command: Command) -> Text {
+  // Either command lays out the real totals of the budget that it read.
+  claim before report.totals(model, rows) {
+    last read_budget returned given and identical(model, given.model) and given.has_totals(rows)
+  }
+
+  claim before report.run(model, runs) {
+    last read_budget returned given
+      and identical(model, given.model)
+      and given.has_totals(runs.moving.totals())
+  }
+
   match command {
     :run(file, options) => {
       given = read_budget(file)

@@ -46,6 +46,12 @@ pub type Node {
 spec fn Node.forgotten(self) -> Revision { @latest - @unpublished.size }
 
 pub fn Node.new(id: NodeId, model: Model, directory: Directory, policy: Policy) -> Node {
+  claim result.room.capacity == policy.capacity
+  claim every cell: CellId {
+    result.room.formulas.has(cell)
+      == (truth.terms_of(model.cells, cell) is not none and directory.places(cell, id))
+  }
+
   claim every history: History {
     if history.is_real() and history.cells == model.cells and directory.knows_no_moves() {
       result.follows(history, directory)
@@ -53,7 +59,27 @@ pub fn Node.new(id: NodeId, model: Model, directory: Directory, policy: Policy) 
   }
 
   var formulas = Map<CellId, Formula>(), assumptions = Map<CellId, Output>()
-  for cell in model.ids().filter(each => directory.home(each) == id) {
+  for at, cell in model.ids() {
+    invariant every each: CellId {
+      formulas.has(each)
+        == (Int(each) < at
+          and truth.terms_of(model.cells, each) is not none
+          and directory.places(each, id))
+    }
+
+    invariant every each, formula in formulas {
+      formula.id == each and every history: History {
+        if history.is_real() and history.cells == model.cells { formula.follows(history, -1) }
+      }
+    }
+
+    invariant every each, output in assumptions {
+      truth.is_assumption(model.cells, each)
+        and directory.places(each, id)
+        and output.latest is none
+    }
+
+    if directory.home(cell) != id { continue }
     match model.cell(cell).definition {
       :assumption(_) => assumptions[cell] = Output.new(model, cell)
       :formula(_) => formulas[cell] = Formula.new(model, cell)
@@ -293,6 +319,14 @@ fn Node.formula(self, cell: CellId) -> edit Formula {
 // Another machine gets one letter, however many of the subscribers it has. This also forwards a
 // report for a formula that has left. Each node on the way knows of a later move, so it catches up.
 fn Node.deliver(edit self, report: Report, subscribers: [Subscriber]) {
+  // No subscriber is left out.
+  claim every subscriber in subscribers {
+    @is_due_to(subscriber, report, old @due.size)
+      or any at in (old @outgoing.size)..@outgoing.size {
+        @is_report_for(@outgoing[at], subscriber, report)
+      }
+  }
+
   claim @meter.current.seen == old @meter.current.seen + [report]
     and identical(@meter.last, old @meter.last)
   claim @has_same_formulas(old self)
@@ -305,7 +339,17 @@ fn Node.deliver(edit self, report: Report, subscribers: [Subscriber]) {
 
   @meter.count(report)
   var elsewhere = Map<Address, List<Subscriber>>()
-  for subscriber in subscribers {
+  for at, subscriber in subscribers {
+    invariant @due.size >= old @due.size
+    invariant every each in subscribers[..at] {
+      @is_due_to(each, report, old @due.size)
+        or (address_of(each, @directory) is some(to)
+          and elsewhere.get(to) is some(there)
+          and there.has(each))
+    }
+
+    invariant every each in (elsewhere.get(:desk) else []) { each is :desk }
+
     match subscriber {
       :formula(cell) if @room.formulas.has(cell) => @due.push_back((cell, report))
       :formula(cell) => elsewhere.get_or_insert(:node(@directory.home(cell)), []).push(subscriber)
@@ -313,7 +357,44 @@ fn Node.deliver(edit self, report: Report, subscribers: [Subscriber]) {
     }
   }
 
-  for (to, there) in elsewhere.into_list() { @send(to, :report(report, there)) }
+  spec first = @outgoing.size
+  spec groups = elsewhere
+  for at, (to, there) in elsewhere.into_list() {
+    invariant @outgoing.size == first + at and every i in 0..at {
+      @outgoing[first + i].to == groups.key_at(i)
+        and @outgoing[first + i].message is :report(sent, named)
+        and sent == report
+        and named == groups.value_at(i)
+    }
+
+    @send(to, :report(report, there))
+  }
+
+  prove every subscriber in subscribers {
+    if address_of(subscriber, @directory) is some(to)
+        and groups.position(to) is some(i)
+        and groups[to].has(subscriber) {
+      @is_report_for(@outgoing[first + i], subscriber, report)
+    }
+  }
+}
+
+spec fn Node.is_due_to(self, subscriber: Subscriber, report: Report, first: Size) -> Bool {
+  subscriber is :formula(cell) and any at in first..@due.size { @due[at] == (cell, report) }
+}
+
+spec fn Node.is_report_for(self, letter: Letter, subscriber: Subscriber, report: Report) -> Bool {
+  letter.message is :report(sent, there)
+    and sent == report
+    and there.has(subscriber)
+    and address_of(subscriber, @directory) == letter.to
+}
+
+spec fn address_of(subscriber: Subscriber, directory: Directory) -> Address? {
+  match subscriber {
+    :formula(cell) => if directory.place_of(cell) is some(node) { Address.node(node) } else { none }
+    :desk => Address.desk
+  }
 }
 
 fn Node.send(edit self, to: Address, take message: Message) {

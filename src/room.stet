@@ -12,6 +12,7 @@ pub type Room {
   // No node is overfull, or will be when every move that it has granted arrives.
   claim @formulas.size + @promised.values().sum() <= @capacity
   claim every id, formula in @formulas { formula.id == id }
+  claim every method except [formula] { @capacity == old @capacity }
 
 pub fn Room.new(capacity: Size, take formulas: Map<CellId, Formula>) -> Room {
   require formulas.size <= capacity
