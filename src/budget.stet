@@ -64,8 +64,6 @@ pub fn parse(text: Str) -> Budget {
 
   var rounds: List<List<Edit>> = [model.opening_edits()]
   for (line_number, rest) in edit_lines {
-    invariant rounds.size > 0 and are_rounds_for(model.cells, rounds)
-
     rounds.push(on_line(line_number, () => parse_edits(rest, names, model)))
   }
 

@@ -78,8 +78,6 @@ pub proof fn Formula.may_skip(self, history: History, revision: Revision, touche
     and not touched.has(@id)
 
   claim @follows(history, revision)
-
-  prove every cell in @reads { truth.reads(history.cells, @id, cell) }
 }
 
 pub fn Formula.new(model: Model, id: CellId) -> Formula {

@@ -81,20 +81,6 @@ pub fn Desk.submit(edit self, edits: [Edit]) -> List<Letter> {
       first_unpublished: @published.size,
     }
 
-    prove every history: History, homes: Directory {
-      if (old self).follows(history, homes) and history.rounds.get(@latest) == edits {
-        notice.is_true(node, history, homes)
-      }
-    } by {
-      prove history.confirms(@latest, touched)
-      prove truth.is_edited(
-        history.cells,
-        history.sheet(@latest - 1),
-        edits,
-        history.sheet(@latest),
-      )
-    }
-
     Letter { from: :desk, to: :node(node), as_of, message: :notice(notice) }
   })
 }

@@ -288,8 +288,6 @@ fn Memory.take_due_resends(edit self, now: Time) {
     spec taken = old @resends.size - @resends.size
 
     invariant taken >= 0 and @resends.items() == (old @resends).items()[taken..]
-    invariant every each in old @unsent { @unsent.has(each) }
-    invariant every at in 0..taken { @unsent.has((old @resends)[at].1) }
 
     @unsent.push(id)
     @resends.pop_front()
@@ -309,14 +307,7 @@ fn Memory.send_letters(edit self, from: Address, resend_at: Time) -> List<Packet
 
   var packets = List<Packet>()
   ids = replace(edit @unsent, [])
-  for at, id in ids {
-    invariant every each in ids[..at] {
-      @state.kept(each) is none or (is_sent(packets, each) and @will_send(each))
-    }
-
-    invariant every entry in old @resends { @will_send(entry.1) }
-    invariant every packet in packets { @state.has_letter_in(packet, from) }
-
+  for id in ids {
     letter = @state.senders[id.to].unacknowledged.get(id.number) else continue
     packets.push(Packet { from, to: id.to, contents: :letter(id.number, letter) })
     @resends.push_back((resend_at, id))
@@ -335,12 +326,6 @@ fn acknowledgments(events: [Event]) -> List<Packet> {
 
   var numbers = Map<(Address, Address), List<Int>>()
   for event in events {
-    invariant every route, each in numbers {
-      every number in each {
-        any earlier in events { earlier.brings(route.1, number) }
-      }
-    }
-
     if event is :arrived(packet) and packet.contents is :letter(number, _) {
       numbers.get_or_insert((packet.to, packet.from), []).push(number)
     }

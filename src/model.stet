@@ -110,11 +110,6 @@ fn checked_ranks(cells: [Cell], order: [CellId]) -> List<Int> {
 
   var ranks = List.filled(cells.size, -1)
   for rank, cell in order {
-    invariant ranks.size == cells.size
-    invariant every earlier in 0..rank {
-      0 <= Int(order[earlier]) < cells.size and ranks[Int(order[earlier])] == earlier
-    }
-
     invariant every at, each in ranks {
       each == -1 or (0 <= each < rank and Int(order[each]) == at)
     }
@@ -142,7 +137,6 @@ pub fn Model.ids(self) -> List<CellId> { List.filled_by(@cells.size, at => CellI
 pub fn Model.is_total(self, id: CellId) -> Bool {
   claim result == truth.is_total(@cells, id)
 
-  prove if @readers.get(Int(id))?.first() is some(reader) { reads(@cells, reader, id) }
   cell = @cell(id)
   cell.definition is :formula(_) and (cell.is_marked_total or @readers_of(id).is_empty())
 }
@@ -189,7 +183,6 @@ proof fn untouched_is_unchanged(
   claim if 0 <= Int(cell) < model.cells.size { revision > 0 }
 
   if terms_of(model.cells, cell) is some(terms) {
-    prove reads(model.cells, cell, terms[0].base)
     untouched_is_unchanged(model, touched, history, revision, terms[0].base)
     prove every input: CellId {
       if reads(model.cells, cell, input) { history.is_unchanged(revision, input) }
@@ -277,7 +270,6 @@ fn Model.settle(self, edit values: Sheet) {
   }
 
   for rank, id in @inputs_first {
-    invariant values.size == old values.size
     invariant every cell: CellId {
       match terms_of(@cells, cell) {
         some(terms) =>

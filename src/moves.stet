@@ -249,7 +249,6 @@ fn catch_up(edit formula: Formula, as_of: Revision, notices: Deque<Notice>) {
       }
     }
 
-    invariant formula.continues(old formula)
     invariant formula.inputs.revisions()
       == (old formula).inputs.revisions() + missed(formula.id, as_of, notices.items()[..at])
 

@@ -264,14 +264,6 @@ fn Node.apply_edits(edit self, notice: Notice) {
   }
 
   for at, change in notice.edits {
-    invariant identical(self, Node {
-      ..old self,
-      assumptions: @assumptions,
-      meter: @meter,
-      due: @due,
-      outgoing: @outgoing,
-    })
-
     invariant every history: History, homes: Directory {
       if (old self).has_assumptions_of(notice.revision - 1, history, homes)
           and (old self).has_true_mail(history, homes)

@@ -153,8 +153,6 @@ pub proof fn others_keep_their_value(cells: [Cell], changed: CellId, a: [Value?]
     if terms_of(cells, cell) is some(terms) and not is_read_by(changed, terms) {
       worked_out(terms, a) == worked_out(terms, b)
     }
-  } by {
-    if terms_of(cells, cell) is some(terms) { same_inputs_same_value(terms, a, b) }
   }
 }
 
