@@ -42,42 +42,6 @@ fn Node.may_ask(self, other: NodeId) -> Bool {
   }
 }
 
-// Returns whether a survey has this node's traffic in its last whole window, and nothing else.
-spec fn Node.is_surveyed_by(self, survey: Survey) -> Bool {
-  survey.here == @id
-    and survey.node_count == @directory.node_count
-    and survey.flows.map(flow => flow.source) == @meter.last.reports.keys()
-    and (every flow in survey.flows { @has_flow(flow) })
-    and every id, price in survey.movable { @may_move(id, price) }
-}
-
-spec fn Node.has_flow(self, flow: Flow) -> Bool {
-  flow.reports == @meter.last.times_seen(flow.source)
-    and @directory.places(flow.source, flow.home)
-    and (every id: CellId { flow.readers_here.has(id) == @has_reader(id, flow.source) })
-    and every node: NodeId { flow.other_nodes.has(node) == @sends_to(node, flow.source) }
-}
-
-spec fn Node.has_reader(self, id: CellId, input: CellId) -> Bool {
-  @room.formulas.get(id) is some(formula) and formula.reads.has(input)
-}
-
-spec fn Node.sends_to(self, node: NodeId, cell: CellId) -> Bool {
-  node != @id
-    and (@assumptions.get(cell) else @room.formulas.get(cell)?.output) is some(output)
-    and any subscriber in output.subscribers {
-      subscriber is :formula(reader) and @directory.places(reader, node)
-    }
-}
-
-// A formula may move only if it was here for all of that window.
-spec fn Node.may_move(self, id: CellId, price: u32) -> Bool {
-  @room.formulas.get(id) is some(formula)
-    and price == (formula.reads.size + 3) / 4
-    and not @meter.last.arrivals.has(id)
-    and not @meter.current.arrivals.has(id)
-}
-
 fn Node.survey(self) -> Survey {
   claim @is_surveyed_by(result)
 
@@ -262,17 +226,4 @@ spec fn missed(formula: CellId, as_of: Revision, notices: [Notice]) -> [Revision
   notices
     .filter(notice => notice.revision > as_of and notice.touched.has(formula))
     .map(notice => notice.revision)
-}
-
-// Returns how many times a formula is in this node's room or in the letters that it holds.
-pub spec fn Node.copies_of(self, id: CellId) -> Int {
-  (if @room.formulas.has(id) { 1 } else { 0 }) + copies_in(@early, id) + copies_in(@outgoing, id)
-}
-
-pub spec fn copies_in(letters: [Letter], id: CellId) -> Int {
-  letters.sum(letter => letter.copies_of(id))
-}
-
-spec fn Node.has_same_formulas(self, before: Node) -> Bool {
-  every id: CellId { @copies_of(id) == before.copies_of(id) }
 }

@@ -1,6 +1,6 @@
 // The rules that each node follows. A node only reacts to letters, and the same letters in the same
 // order always get the same replies.
-part moves, honesty
+part moves, node_terms
 
 import ./cells { Formula, Output, Subscriber }
 import ./directory { Directory, Location, NodeId }
@@ -69,7 +69,9 @@ pub fn Node.new(id: NodeId, model: Model, directory: Directory, policy: Policy) 
 
     invariant every each, formula in formulas {
       formula.id == each and every history: History {
-        if history.is_real() and history.cells == model.cells { formula.follows(history, -1) }
+        if history.is_real() and history.cells == model.cells {
+          formula.follows(history, before_revisions)
+        }
       }
     }
 
@@ -108,6 +110,7 @@ pub fn Node.receive(edit self, take letter: Letter) -> List<Letter> {
   claim never uses Meter.end_window except [Node.review_if_due]
   claim Node.review_if_due.calls.size == if @latest == old @latest { 0 } else { 1 }
 
+  // Every move is held to `hand_off`'s rule about savings.
   claim never uses Room.move_out except [Node.hand_off]
 
   was_latest = @latest
@@ -217,15 +220,8 @@ fn open_touched(edit room: Room, notice: Notice) {
       if all_follow(old room, history, notice.revision - 1)
           and history.confirms(notice.revision, notice.touched) {
         every id, formula in room.formulas {
-          formula.id == id
-            and formula.follows(
-              history,
-              if notice.touched.has(id) and not _rest.has(id) {
-                notice.revision
-              } else {
-                notice.revision - 1
-              },
-            )
+          is_opened = notice.touched.has(id) and not _rest.has(id)
+          formula.follows(history, if is_opened { notice.revision } else { notice.revision - 1 })
         }
       }
     }
@@ -269,15 +265,9 @@ fn Node.apply_edits(edit self, notice: Notice) {
           and (old self).has_true_mail(history, homes)
           and notice.is_true(@id, history, homes) {
         @has_true_mail(history, homes) and every cell, output in @assumptions {
-          (old @assumptions).has(cell)
-            and output.latest == history.at(
-              if truth.sets(notice.edits[..at], cell) {
-                notice.revision
-              } else {
-                notice.revision - 1
-              },
-              cell,
-            )
+          is_edited = truth.sets(notice.edits[..at], cell)
+          as_of = if is_edited { notice.revision } else { notice.revision - 1 }
+          (old @assumptions).has(cell) and output.latest == history.at(as_of, cell)
         }
       }
     }
@@ -368,24 +358,6 @@ fn Node.deliver(edit self, report: Report, subscribers: [Subscriber]) {
         and groups[to].has(subscriber) {
       @is_report_for(@outgoing[first + i], subscriber, report)
     }
-  }
-}
-
-spec fn Node.is_due_to(self, subscriber: Subscriber, report: Report, first: Size) -> Bool {
-  subscriber is :formula(cell) and any at in first..@due.size { @due[at] == (cell, report) }
-}
-
-spec fn Node.is_report_for(self, letter: Letter, subscriber: Subscriber, report: Report) -> Bool {
-  letter.message is :report(sent, there)
-    and sent == report
-    and there.has(subscriber)
-    and address_of(subscriber, @directory) == letter.to
-}
-
-spec fn address_of(subscriber: Subscriber, directory: Directory) -> Address? {
-  match subscriber {
-    :formula(cell) => if directory.place_of(cell) is some(node) { Address.node(node) } else { none }
-    :desk => Address.desk
   }
 }
 
