@@ -42,11 +42,10 @@ pub type Node {
   // The notices that it keeps are the latest ones, with none missed out.
   claim every at, notice in @unpublished { notice.revision == @latest - @unpublished.size + 1 + at }
 
-// Returns the last revision whose notice it no longer keeps.
-spec fn Node.forgotten(self) -> Revision { @latest - @unpublished.size }
-
 pub fn Node.new(id: NodeId, model: Model, directory: Directory, policy: Policy) -> Node {
   claim result.room.capacity == policy.capacity
+  claim every cell, output in result.assumptions { output == Output.new(model, cell) }
+  claim every cell, formula in result.room.formulas { formula.output == Output.new(model, cell) }
   claim every cell: CellId {
     result.room.formulas.has(cell)
       == (truth.terms_of(model.cells, cell) is not none and directory.places(cell, id))
@@ -75,6 +74,8 @@ pub fn Node.new(id: NodeId, model: Model, directory: Directory, policy: Policy) 
       }
     }
 
+    invariant every each, formula in formulas { formula.output == Output.new(model, each) }
+    invariant every each, output in assumptions { output == Output.new(model, each) }
     invariant every each, output in assumptions {
       truth.is_assumption(model.cells, each)
         and directory.places(each, id)
@@ -105,6 +106,11 @@ pub fn Node.receive(edit self, take letter: Letter) -> List<Letter> {
     @copies_of(id) + copies_in(result, id) == (old self).copies_of(id) + (old letter).copies_of(id)
   }
 
+  // Only the desk's word that a revision is published makes it forget that revision's notice.
+  claim if every held in old @early { held.message is not :notice(_) } {
+    @has_forgotten_only_by(old letter, old self)
+  }
+
   // The meter counts only what's delivered, and its window is looked at once for each revision.
   claim never uses Meter.count except [Node.deliver]
   claim never uses Meter.end_window except [Node.review_if_due]
@@ -120,6 +126,10 @@ pub fn Node.receive(edit self, take letter: Letter) -> List<Letter> {
   if @latest != was_latest {
     waiting = replace(edit @early, [])
     for at, held in waiting {
+      invariant if every each in old @early { each.message is not :notice(_) } {
+        @has_forgotten_only_by(old letter, old self)
+      }
+
       invariant every id: CellId {
         @copies_of(id) + copies_in(waiting[at..], id)
           == (old self).copies_of(id) + (old letter).copies_of(id)
@@ -146,6 +156,7 @@ fn Node.read_or_hold(edit self, take letter: Letter) {
     @copies_of(id) == (old self).copies_of(id) + (old letter).copies_of(id)
   }
 
+  claim @has_forgotten_only_by(old letter, old self)
   claim @id == old @id
   claim @latest
     == old @latest
@@ -184,7 +195,6 @@ fn node_at(address: Address) -> NodeId {
 }
 
 fn Node.open_revision(edit self, notice: Notice) {
-  // It forgets a notice only once the desk has published that revision.
   claim @forgotten() <= max((old self).forgotten(), notice.first_unpublished - 1)
 
   claim @has_same_formulas(old self)

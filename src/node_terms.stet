@@ -22,6 +22,14 @@ pub spec fn Node.may_believe(self, letter: Letter, history: History, homes: Dire
   }
 }
 
+// Returns the last revision whose notice it no longer keeps.
+spec fn Node.forgotten(self) -> Revision { @latest - @unpublished.size }
+
+pub spec fn Node.has_forgotten_only_by(self, letter: Letter, before: Node) -> Bool {
+  @forgotten() <= before.forgotten()
+    or (letter.message is :notice(notice) and @forgotten() < notice.first_unpublished)
+}
+
 spec fn Node.holds_truth(self, history: History, homes: Directory) -> Bool {
   all_follow(@room, history, @latest)
     and @has_assumptions_of(@latest, history, homes)
@@ -34,6 +42,7 @@ spec fn Node.keeps_truth(self, before: Node) -> Bool {
   @id == before.id
     and @latest == before.latest
     and identical(@early, before.early)
+    and identical(@unpublished, before.unpublished)
     and every history: History, homes: Directory {
       if before.holds_truth(history, homes) { @holds_truth(history, homes) }
     }
