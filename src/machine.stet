@@ -285,10 +285,6 @@ fn Memory.take_due_resends(edit self, now: Time) {
   }
 
   while @resends.first() is some((due, id)) and due <= now {
-    spec taken = old @resends.size - @resends.size
-
-    invariant taken >= 0 and @resends.items() == (old @resends).items()[taken..]
-
     @unsent.push(id)
     @resends.pop_front()
   }

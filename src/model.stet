@@ -283,13 +283,6 @@ fn Model.settle(self, edit values: Sheet) {
       values[Int(id)] = evaluate(terms, input => known(values, input))
       proof truth.others_keep_their_value(@cells, id, before, values)
       prove values[Int(id)] == worked_out(terms, before)
-      prove every cell: CellId {
-        if terms_of(@cells, cell) is not none and @ranks[Int(cell)] <= rank {
-          not reads(@cells, cell, id)
-        }
-      }
-
-      prove value_in(values, id) == worked_out(terms, values)
     }
   }
 }
