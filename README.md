@@ -60,30 +60,78 @@ input.
   and replays it after a crash. Letters are numbered, and sent again until they're acknowledged.
 
 src/node.stet has a node's rules, and src/simulation.stet has the clock, the crashes and the analysts.
+To read a file without its claims and proofs, run `stet doc src/node.stet --code`.
 
 ## What's proved, checked and tested
 
-Proved, for every input, of calls that return:
-- A formula finishes a revision only when it has heard from every input that it awaited. If the reports
-  and confirmations that it was given are true, then every value that it calculates from belongs to
-  that one revision, in whatever order they came. The desk gathers totals with the same code.
+src/truth.stet defines each cell's real value in each revision, and shares no code with the program. A
+report, a notice or a moving formula is *true* if it agrees with those values.
+
+### Proved
+
+These hold for every input, of calls that return. No proof rules out a panic or a stall.
+
+**One machine**
+- A formula is the exact sum of its terms, with their signs. Each percentage is first rounded to the
+  nearest cent, with a half cent going away from zero. It shows `overflow` just when an input does, or
+  a term or the sum is out of range.
+- `calculate` works out the real totals of each revision, for any budget that was read. The totals are
+  the formulas that are marked, and those that nothing reads.
+- A cell that the desk confirms as unchanged can't have changed.
+
+**Revisions**
+- A formula awaits the inputs that a revision touches, and no others. Asked to recalculate, it reports
+  its oldest revision if it has heard from them all, and otherwise does nothing.
+- A node that has read only true letters writes only true ones, whichever overtook which, and while
+  formulas come and go. This takes two things for granted, which are only tested: that it's given its
+  own notices in order, and that no revision which touches a formula is published while that formula
+  is on its way.
+- A cell starts with its readers as subscribers, and the desk if it's a total. Given a report and some
+  subscribers, a node queues it or writes a letter for every one of them.
+- The desk publishes revisions in order, once each, as soon as the totals that it awaits are in, and
+  never takes one back. Given the budget's edits in order and only true reports, it writes every node a
+  true notice of each revision, and each row that it publishes has that revision's real totals.
+
+**Moves**
+- No letter makes a node lose or double a formula. One that was there, or came in the letter, is still
+  there or leaves in exactly one handoff.
+- A handoff takes each formula unaltered, and it's put in its new room with the same subscribers, saved
+  values and unfinished work. It then opens each revision that touched it on the way, of those whose
+  notices the node still keeps. A node forgets a notice only on the desk's word that it's published.
 - A node's formulas, together with the places that it has promised, never exceed its capacity.
-- A formula is taken out of one node's room, and put into another's, unaltered. The trip between them
-  is only tested.
+- A survey has just the reports that its node counted in the last window, with that node's readers of
+  each. A node counts a report whenever it passes one on, to its own formulas or to another machine. A
+  formula that arrived during that window or since can't be chosen to move.
+
+**Crashes and the network**
+- A restart rebuilds exactly the state that was synced, along with any later events that reached the
+  disk before the crash.
+- No letter or acknowledgment leaves a machine, and no total is shown, until its cause is on disk.
+- A letter is kept as it was written until its own receiver acknowledges it. Until then it's always
+  waiting to be sent, even after a crash, and goes out when its turn is due.
 - A link's receiving end hands on letters in the order of their numbers, once each, and drops none.
-- A percentage is rounded to the nearest cent, with a half cent going away from zero.
 
-Checked on every run, by checks that are proved to be made:
-- Every total equals the single-machine calculation of its revision. Otherwise `run` panics, and prints
-  no totals.
-- A planned move fits the room that it's given, and its predicted saving exceeds its price. Measuring
-  the traffic and predicting from it are only tested.
+### Checked on every run
 
-Only tested:
-- That the parts add up: the nodes send true reports, every revision comes out once and in order, and
-  moves and crashes lose nothing. The tests run random budgets under random faults, against arithmetic
-  that shares no code with the program.
-- Reading files, adding up a formula's terms, finding the best cluster, and the counts in the output.
+It's proved that these checks are made, and that passing them means what's said here.
+- `run` compares every total with the single-machine calculation, so any totals that it lays out are the
+  real ones. If one differs it panics, and prints none.
+- The planner checks each cluster that it finds. No formula leaves a node unless the survey's traffic
+  would have taken fewer messages with the cluster moved, by more than the move's price.
+- The order in which one machine works out the formulas comes from a library. It's checked to have
+  each cell once, after its inputs.
+
+### Only tested
+
+- That the parts add up. No proof follows a letter from one machine's rules, over the link, to
+  another's, or shows that each round of edits is entered once. The tests run random budgets under
+  random faults, against arithmetic that shares no code with the program.
+- That a run ends, with every revision published: that each report is sent and finds its formulas,
+  resends come due, letters are acknowledged, and nothing panics.
+- That a node counts each report once, and that a predicted saving comes true if the edits go on as they
+  were. The tests compare both with the letters that pass between the nodes.
+- That a budget means what its file says, finding the best cluster, the layout of the output, and its
+  counts of moves and messages.
 
 With the default options, 900,000 formulas and 100 revisions take about 20 seconds and 2 GB. The
 default city with 100,000 revisions takes 30 to 40 seconds.
