@@ -356,3 +356,29 @@ test "if the edits go on as they were, each planned move really saves more than 
   // Otherwise the runs above would show nothing.
   expect moves >= 20
 }
+
+// Every formula here is best left where it is. `b.near` only looks better off beside `a.x` to a
+// node that overlooks `c.z`, and all that waits for it.
+test "a slow input doesn't make a formula move to where it takes more messages" {
+  model = "a.x = 0\nb.w = 0\nc.z = 0\nb.near = a.x + c.z\nb.all = b.near + b.w + c.z\n"
+  given = budget.parse(model + "edit a.x = 1, b.w = 1, c.z = 1\n".repeat(24))
+  var office = Office.new(given.model, 3, spare: 2, window: 8)
+  at_first = office.traffic(given.rounds[0])
+  office.enter(given.rounds, blocked: (:node(2), :node(1)))
+  office.settle()
+  expect office.traffic(given.rounds[1]) == at_first
+}
+
+test "a report that's also forwarded doesn't make a move look twice as good" {
+  model = "a.x = 0\nb.moves = a.x + c.y + c.z\nc.y = 0\nc.z = 0\nc.stays = a.x\n"
+  given = budget.parse(model + "edit c.y = 1, c.z = 1\n".repeat(8) + "edit a.x = 1\n".repeat(16))
+  var office = Office.new(given.model, 3, spare: 2, window: 4)
+
+  // Node 0 doesn't hear that `b.moves` has gone to node 2, so `a.x` gets there by two routes.
+  office.enter(given.rounds, blocked: (:node(2), :node(0)))
+  expect office.nodes[2].room.formulas.size == 2
+
+  // Moving both to node 0 would save 4 messages in a window, and its price is 6.
+  office.settle()
+  expect office.nodes[2].room.formulas.size == 2
+}
