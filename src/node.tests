@@ -326,6 +326,31 @@ test "a survey has the reports that its node saw in one window, and no older one
   }
 }
 
+test "whichever letters are held up, a formula is judged by one window's real reports" (
+  seed: Int,
+  order: Int,
+  window: ShortWindow,
+) {
+  sample = samples.sample(seed)
+  given = budget.parse(sample.text)
+  touched = given.rounds.map(edits => given.model.touched_by(edits))
+  var office = Office.new(given.model, sample.departments, spare: 8, window)
+  office.play(given, order, now => {
+    for node in now.nodes {
+      turn = Int(node.id) * window / now.nodes.size
+      last = node.latest - (node.latest - turn).floor_mod(window)
+      survey = node.survey()
+      counted = Map.of(survey.flows, flow => (flow.source, Int(flow.reports)))
+      for formula, _ in survey.movable {
+        recent = touched[max(1, last + 1 - window)..=last]
+        for cell in given.model.cell(formula).inputs() + [formula] {
+          expect (counted.get(cell) else 0) == recent.count(cells => cells.has(cell))
+        }
+      }
+    }
+  })
+}
+
 test "if the edits go on as they were, each planned move really saves more than it takes" {
   var moves = 0
   for seed in 0..40 {
