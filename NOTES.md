@@ -25,8 +25,8 @@
   than departments. Assumptions never move, and take no room.
 - A move's price is the messages that it takes, plus one for every four inputs of each formula, rounded
   up. The last window's traffic has to show a larger saving than that. Revision 0 isn't measured.
-- A report counts as traffic each time that it reaches a node, so one that's also forwarded there after
-  a move counts twice.
+- A report counts as traffic once, in its own revision's window, however late or often it comes. A node
+  counts it on the desk's notice, which says what will report.
 - A saving is only predicted, so "saved" can be negative, as when a run ends soon after a move.
 - A formula that has moved stays for at least one whole window. No formula is evicted to make room, and
   a node whose request came to nothing waits four windows before it asks the same node again.

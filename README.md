@@ -51,8 +51,9 @@ input.
   nodes which cells it can reach. That confirms the rest as unchanged. Each cell that it reaches
   reports "changed" or "unchanged" to its subscribers, and a formula holds those reports apart by
   revision until the oldest revision is complete. The desk gathers the totals in the same way.
-- **Planning** (src/meter.stet, src/planner.stet). A node counts reports over a window of revisions,
-  and finds by a minimum cut the cluster that would have saved the most on another node.
+- **Planning** (src/meter.stet, src/planner.stet). A node counts the reports that a window of
+  revisions takes, and finds by a minimum cut the cluster that would have saved the most on another
+  node.
 - **Moving** (src/moves.stet, src/room.stet). The destination reserves room, and then one letter
   carries the formulas with their subscribers, saved values and unfinished revisions. Reports that
   still come to the old node are forwarded.
@@ -100,8 +101,8 @@ These hold for every input, of calls that return. No proof rules out a panic or 
   notices the node still keeps. A node forgets a notice only on the desk's word that it's published.
 - A node's formulas, together with the places that it has promised, never exceed its capacity.
 - A survey has just the reports that its node counted in the last window, with that node's readers of
-  each. A node counts a report whenever it passes one on, to its own formulas or to another machine. A
-  formula that arrived during that window or since can't be chosen to move.
+  each. For each revision, a node counts one report from each touched cell that it holds or awaits, and
+  nothing else. A formula that arrived during that window or since can't be chosen to move.
 
 **Crashes and the network**
 - A restart rebuilds exactly the state that was synced, along with any later events that reached the
@@ -128,8 +129,8 @@ It's proved that these checks are made, and that passing them means what's said 
   random faults, against arithmetic that shares no code with the program.
 - That a run ends, with every revision published: that each report is sent and finds its formulas,
   resends come due, letters are acknowledged, and nothing panics.
-- That a node counts each report once, and that a predicted saving comes true if the edits go on as they
-  were. The tests compare both with the letters that pass between the nodes.
+- That a predicted saving comes true if the edits go on as they were, and no other move interferes. The
+  tests compare it with the letters that pass between the nodes.
 - That a budget means what its file says, finding the best cluster, the layout of the output, and its
   counts of moves and messages.
 

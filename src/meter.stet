@@ -1,31 +1,41 @@
 // Measures a node's traffic, a window of revisions at a time.
-import ./inputs { Report }
-import ./model { CellId }
+import ./model { CellId, Revision }
 
 pub type Window {
-  pub readonly seen: ProofOnly<List<Report>> = proof_only([]),
+  pub readonly seen: ProofOnly<List<Set<CellId>>> = proof_only([]),  // a set for each revision
   pub readonly reports: Map<CellId, u32> = Map(),
   pub readonly arrivals: Set<CellId> = Set(),
 }
-  // The counts are of just the reports that were seen in this window.
+  // A cell counts once for each of this window's revisions in which it reports.
   claim every cell: CellId { (@reports.get(cell) else 0) == @times_seen(cell) }
   claim every _, count in @reports { count > 0 }
 
-pub spec fn Window.times_seen(self, cell: CellId) -> Int {
-  @seen.count(report => report.cell == cell and report.revision > 0)
-}
+pub spec fn Window.times_seen(self, cell: CellId) -> Int { @seen.count(cells => cells.has(cell)) }
 
 pub type Meter { pub readonly current: Window = Window {}, pub readonly last: Window = Window {} }
 
 pub fn Meter.new() -> Meter { Meter {} }
 
 // Revision 0 sets every cell once, and predicts nothing.
-pub fn Meter.count(edit self, report: Report) {
-  claim @current.seen == old @current.seen + [report]
+pub fn Meter.count(edit self, revision: Revision, reporting: Set<CellId>) {
+  claim every cell: CellId {
+    @current.times_seen(cell)
+      == (old @current).times_seen(cell) + Int(revision > 0 and reporting.has(cell))
+  }
+
   claim identical(@last, old @last) and identical(@current.arrivals, old @current.arrivals)
 
-  @current.seen = proof_only(@current.seen + [report])
-  if report.revision > 0 { @current.reports.get_or_insert(report.cell, 0) += 1 }
+  if revision <= 0 { return }
+  @current.seen = proof_only(@current.seen + [reporting])
+  for cell in reporting {
+    invariant every _, count in @current.reports { count > 0 }
+    invariant every each: CellId {
+      (@current.reports.get(each) else 0)
+        == (old @current).times_seen(each) + Int(reporting.has(each) and not _rest.has(each))
+    }
+
+    @current.reports.get_or_insert(cell, 0) += 1
+  }
 }
 
 pub fn Meter.note_arrival(edit self, formula: CellId) { @current.arrivals.add(formula) }
@@ -48,7 +58,7 @@ pub fn Meter.has_measured(self, formula: CellId) -> Bool {
 
 test "only the last whole window is recent, and a newcomer isn't measured until it's had one" {
   var meter = Meter.new()
-  for revision in 0..3 { meter.count(Report { cell: 7, revision, news: :unchanged }) }
+  for revision in 0..3 { meter.count(revision, Set.of([CellId(7)])) }
   meter.note_arrival(7)
   expect meter.recent().is_empty() and not meter.has_measured(7)
   meter.end_window()

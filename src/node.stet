@@ -111,8 +111,9 @@ pub fn Node.receive(edit self, take letter: Letter) -> List<Letter> {
     @has_forgotten_only_by(old letter, old self)
   }
 
-  // The meter counts only what's delivered, and its window is looked at once for each revision.
-  claim never uses Meter.count except [Node.deliver]
+  // The meter counts, and its window is looked at, once for each revision. So no letter can change
+  // the counts by coming late or by two routes.
+  claim never uses Meter.count except [Node.open_revision]
   claim never uses Meter.end_window except [Node.review_if_due]
   claim Node.review_if_due.calls.size == if @latest == old @latest { 0 } else { 1 }
 
@@ -197,6 +198,13 @@ fn node_at(address: Address) -> NodeId {
 fn Node.open_revision(edit self, notice: Notice) {
   claim @forgotten() <= max((old self).forgotten(), notice.first_unpublished - 1)
 
+  // Each report that the revision takes here is counted once.
+  claim every cell: CellId {
+    @meter.current.times_seen(cell)
+      == (old @meter.current).times_seen(cell)
+        + Int(notice.revision > 0 and (old self).sees_report(cell, notice.touched))
+  }
+
   claim @has_same_formulas(old self)
   claim @id == old @id and @latest == old @latest + 1 and identical(@early, old @early)
   claim every history: History, homes: Directory {
@@ -206,6 +214,7 @@ fn Node.open_revision(edit self, notice: Notice) {
   }
 
   if notice.revision != @latest + 1 { panic("notices come in order") }
+  @meter.count(notice.revision, @reporting(notice.touched))
   @latest = notice.revision
   @unpublished.push_back(notice)
   while @unpublished.first() is some(oldest) and oldest.revision < notice.first_unpublished {
@@ -214,6 +223,29 @@ fn Node.open_revision(edit self, notice: Notice) {
 
   open_touched(edit @room, notice)
   @apply_edits(notice)
+}
+
+// Returns the cells whose reports this node makes or awaits. Each touched cell reports once, so
+// that's a revision's whole traffic here, however long it takes to come.
+fn Node.reporting(self, touched: Set<CellId>) -> Set<CellId> {
+  claim every cell: CellId { result.has(cell) == @sees_report(cell, touched) }
+
+  var cells = Set<CellId>()
+  for cell in touched {
+    invariant every each: CellId {
+      cells.has(each)
+        == (touched.has(each)
+          and any id in touched { not _rest.has(id) and @makes_or_reads(id, each) })
+    }
+
+    if @assumptions.has(cell) { cells.add(cell) }
+    if @room.formula(cell) is some(formula) {
+      cells.add(cell)
+      cells.extend(formula.reads.filter(input => touched.has(input)))
+    }
+  }
+
+  cells
 }
 
 fn open_touched(edit room: Room, notice: Notice) {
@@ -256,7 +288,6 @@ fn Node.apply_edits(edit self, notice: Notice) {
   claim identical(self, Node {
     ..old self,
     assumptions: @assumptions,
-    meter: @meter,
     due: @due,
     outgoing: @outgoing,
   })
@@ -319,17 +350,14 @@ fn Node.deliver(edit self, report: Report, subscribers: [Subscriber]) {
       }
   }
 
-  claim @meter.current.seen == old @meter.current.seen + [report]
-    and identical(@meter.last, old @meter.last)
   claim @has_same_formulas(old self)
-  claim identical(self, Node { ..old self, meter: @meter, due: @due, outgoing: @outgoing })
+  claim identical(self, Node { ..old self, due: @due, outgoing: @outgoing })
   claim every history: History, homes: Directory {
     if (old self).has_true_mail(history, homes) and report.is_true(history) {
       @has_true_mail(history, homes)
     }
   }
 
-  @meter.count(report)
   var elsewhere = Map<Address, List<Subscriber>>()
   for at, subscriber in subscribers {
     invariant @due.size >= old @due.size

@@ -111,6 +111,15 @@ spec fn address_of(subscriber: Subscriber, directory: Directory) -> Address? {
   }
 }
 
+// Returns whether a revision makes that cell report on this node, or to a formula here.
+spec fn Node.sees_report(self, cell: CellId, touched: Set<CellId>) -> Bool {
+  touched.has(cell) and any id in touched { @makes_or_reads(id, cell) }
+}
+
+spec fn Node.makes_or_reads(self, id: CellId, cell: CellId) -> Bool {
+  (id == cell and (@assumptions.has(id) or @room.formulas.has(id))) or @has_reader(id, cell)
+}
+
 // Returns whether a survey has this node's traffic in its last whole window, and nothing else.
 spec fn Node.is_surveyed_by(self, survey: Survey) -> Bool {
   survey.here == @id
