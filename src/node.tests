@@ -407,3 +407,20 @@ test "a report that's also forwarded doesn't make a move look twice as good" {
   office.settle()
   expect office.nodes[2].room.formulas.size == 2
 }
+
+// The two formulas are best off together, on either node.
+test "two nodes that ask each other for room at once don't just swap formulas" {
+  model = "a.x = 0\nb.y = 0\na.p = a.x + b.y\nb.q = a.p + a.x + b.y\n"
+  given = budget.parse(model + "edit a.x = 1, b.y = 1\n".repeat(16))
+  var office = Office.new(given.model, 2, spare: 1, window: 8)
+  at_first = office.traffic(given.rounds[0])
+
+  // Both have asked by the time that any letter passes between them.
+  for edits in given.rounds {
+    office.post(office.desk.submit(edits))
+    for id in 0..2 { office.pass_on((:desk, :node(NodeId(id)))) }
+  }
+
+  office.settle()
+  expect office.traffic(given.rounds[1]) < at_first
+}
