@@ -159,6 +159,39 @@ fn Office.settle_up_to_handoffs(edit self) {
   }
 }
 
+// A move is planned as if the destination's formulas will stay there.
+test "formulas are never on their way in both directions between two nodes" {
+  var crossed_requests = 0
+  for seed in 0..100 {
+    sample = samples.sample(seed)
+    given = budget.parse(sample.text)
+    var office = Office.new(given.model, sample.departments, spare: 8, window: 4 + seed % 5)
+    office.play(given, seed, now => {
+      expect not now.has_crossing(message => message is :handoff(_, _))
+      if now.has_crossing(message => message is :request_room(_)) { crossed_requests += 1 }
+    })
+  }
+
+  // Otherwise the runs above would show nothing.
+  expect crossed_requests >= 100
+}
+
+// Returns whether two nodes each have such a letter from the other still to read.
+fn Office.has_crossing(self, is_wanted: fn(Message) -> Bool) -> Bool {
+  var routes = Set<(Address, Address)>()
+  for route, queue in @queues {
+    if queue.any(letter => is_wanted(letter.message)) { routes.add(route) }
+  }
+
+  for node in @nodes {
+    for letter in node.early {
+      if is_wanted(letter.message) { routes.add((letter.from, letter.to)) }
+    }
+  }
+
+  routes.any(((from, to)) => routes.has((to, from)))
+}
+
 fn subscriptions_in(office: Office) -> Map<CellId, List<Subscriber>> {
   Map.of(office.formulas(), formula => (formula.id, formula.output.subscribers))
 }
