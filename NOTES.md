@@ -30,6 +30,7 @@
 - A saving is only predicted, so "saved" can be negative, as when a run ends soon after a move.
 - A formula that has moved stays for at least one whole window. No formula is evicted to make room, and
   a node whose request came to nothing waits four windows before it asks the same node again.
+- If two nodes ask each other for room at once, the one with the lower number moves first.
 - A handoff counts as one message, however many formulas it carries. A move's messages count toward the
   latest revision that their sender had heard of.
 - A crash hits the desk or a node at random, and lasts up to 50 ms. The run without moves has the same

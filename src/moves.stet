@@ -9,7 +9,7 @@ type Request = open | failed(retry_from: Revision)
 // So that a full node isn't asked at every review.
 const windows_between_retries = 4
 
-// Nodes take turns through the window, so that two seldom swap formulas with each other at once.
+// Nodes take turns through the window, so that their moves seldom overlap.
 fn Node.review_if_due(edit self) {
   // The window ends once in every `window` revisions, and what was seen in it becomes recent.
   claim if @policy.window is some(window)
@@ -100,18 +100,32 @@ fn Node.other_nodes_reading(self, cell: CellId) -> Set<NodeId> {
   nodes
 }
 
+// Two nodes that moved formulas toward each other at once might only swap them. So the one with the
+// lower number goes first, and the other plans afresh when it has seen that move.
+fn Node.answer_request(edit self, from: NodeId, wanted: Size) {
+  claim @keeps_truth(old self) and @has_same_formulas(old self)
+
+  if @requests.get(from) is some(:open) and @id < from {
+    @unanswered[from] = wanted
+  } else {
+    @send(:node(from), :grant_room(@room.promise(from, wanted)))
+  }
+}
+
 // The traffic and the cells' homes may have changed since the request, so this plans afresh.
 fn Node.use_grant(edit self, from: NodeId, granted: Size) {
   claim @keeps_truth(old self) and @has_same_formulas(old self)
 
   if @survey().plan(from, granted) is some(move) {
     @requests.swap_remove(from)
-    return @hand_off(move)
+    @hand_off(move)
+  } else {
+    window = @policy.window else panic("only a node that reviews its traffic asks for room")
+    @requests[from] = :failed(@latest + windows_between_retries * window)
+    if granted > 0 { @send(:node(from), :release_room) }
   }
 
-  window = @policy.window else panic("only a node that reviews its traffic asks for room")
-  @requests[from] = :failed(@latest + windows_between_retries * window)
-  if granted > 0 { @send(:node(from), :release_room) }
+  if @unanswered.swap_remove(from) is some(wanted) { @answer_request(from, wanted) }
 }
 
 fn Node.hand_off(edit self, move: Move) {

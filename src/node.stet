@@ -30,6 +30,7 @@ pub type Node {
   policy: Policy,
   meter: Meter = Meter.new(),
   requests: Map<NodeId, Request> = Map(),
+  unanswered: Map<NodeId, Size> = Map(),  // others' requests, which crossed with its own
 
   // For formulas that were on their way here. Every formula feeds a total, so a revision that
   // touches one can't be published until it has arrived.
@@ -178,8 +179,7 @@ fn Node.read_or_hold(edit self, take letter: Letter) {
   match take letter.message {
     :notice(notice) => @open_revision(notice)
     :report(report, subscribers) => @deliver(report, subscribers)
-    :request_room(wanted) =>
-      @send(letter.from, :grant_room(@room.promise(node_at(letter.from), wanted)))
+    :request_room(wanted) => @answer_request(node_at(letter.from), wanted)
     :grant_room(granted) => @use_grant(node_at(letter.from), granted)
     :release_room => @room.move_in(node_at(letter.from), [])
     :handoff(formulas, locations) =>

@@ -116,6 +116,7 @@ test "while formulas move, none is lost or doubled, no node is overfull, and tot
   expect office.desk.published == sample.totals
   for node in office.nodes {
     expect node.room.promised.is_empty() and node.early.is_empty()
+    expect node.unanswered.is_empty() and node.requests.all((_, request) => request is not :open)
     expect node.room.formulas.all((_, formula) => not formula.inputs.is_waiting())
     expect office.nodes.all(
       other => node.room.formulas.all((id, _) => other.directory.home(id) == node.id)
@@ -162,7 +163,7 @@ fn Office.settle_up_to_handoffs(edit self) {
 // A move is planned as if the destination's formulas will stay there.
 test "formulas are never on their way in both directions between two nodes" {
   var crossed_requests = 0
-  for seed in 0..100 {
+  for seed in 0..200 {
     sample = samples.sample(seed)
     given = budget.parse(sample.text)
     var office = Office.new(given.model, sample.departments, spare: 8, window: 4 + seed % 5)
@@ -297,12 +298,13 @@ test "a formula that has just arrived can't move on until it's been measured" {
   expect node.room.formulas.has(sum) and node.survey().movable.keys() == [4]
 }
 
-// Enters each round, and drops every request for room, so that nothing moves.
+// Enters each round, and withdraws every request for room, so that nothing moves.
 fn Office.enter_without_moves(edit self, rounds: [List<Edit>]) {
   for edits in rounds {
     @post(@desk.submit(edits))
     while @queues.keys().first() is some(route) {
       if @queues[route][0].message is :request_room(_) {
+        @nodes[Int(node_at(route.0))].requests.swap_remove(node_at(route.1))
         @queues[route].pop_front()
         @queues.retain((_, queue) => not queue.is_empty())
       } else {
