@@ -112,3 +112,12 @@ test "impossible options are refused" with scenarios {
     expect run_command("run small --loss 100").exit_code == 2
   })
 }
+
+// The crashes all fall in the first 4 ms, and each of the three machines can crash once in each.
+test "the summary claims no more crashes than there was time for" with scenarios {
+  with_tool(() => {
+    stdout = run_command("run small --crashes 900 --pace 0 --delay 1").stdout
+    some(summary) = stdout.cut_text("After ").1 else panic("there's a summary")
+    expect summary.cut(' ').0.to_int() is some(crashes) and 3 <= crashes <= 12
+  })
+}
