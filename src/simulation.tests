@@ -1,5 +1,7 @@
 import ./budget as budgets
 import ./city
+import ./comparison
+import ./report
 import ./samples { Sample }
 
 // These keep a run short. The hand-written cases below go to the ends of the real ranges.
@@ -81,6 +83,33 @@ test "crashes in the middle of moves lose no formula, overfill no node and chang
 
   // Otherwise the runs above would show nothing.
   expect crashes_in_moves >= 10 and unfinished_moved >= 100
+}
+
+test "the summary counts the times that a machine went down, and each is back within 50 ms" (
+  seed: Int,
+  crashes: SomeCrashes,
+  pace: ShortTime,
+) {
+  given = budgets.parse(samples.sample(seed).text)
+  directory = Directory.new(given.model, min(2, given.model.departments().size))
+  policy = Policy { capacity: directory.peak_load(given.model), window: 6 }
+  faults = Faults { loss: 5, repeats: 5, max_delay: 3 }
+  scenario = Scenario { directory, policy, faults, crashes, pace, seed }
+
+  var world = World.new(given, scenario), last_up = List.filled(world.machines.size, 0), seen = 0
+  while not world.is_quiet(given) {
+    world.restart_machines()  // A step could otherwise restart a machine and crash it unseen.
+    were_up = world.machines.map(machine => machine.role() is not none)
+    world.step(given, pace)
+    for at, was_up in were_up {
+      if was_up { last_up[at] = world.now }
+      if was_up and world.machines[at].role() is none { seen += 1 }
+      expect world.now - last_up[at] < 50
+    }
+  }
+
+  expect (seen > 0) == (crashes > 0) and seen <= crashes
+  expect report.run(given.model, comparison.compare(given, scenario)).contains("After {seen} crash")
 }
 
 test "a seed repeats its run" {
