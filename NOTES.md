@@ -33,6 +33,7 @@
 - If two nodes ask each other for room at once, the one with the lower number moves first.
 - A handoff counts as one message, however many formulas it carries. A move's messages count toward the
   latest revision that their sender had heard of.
-- A crash hits the desk or a node at random, and lasts up to 50 ms. The run without moves has the same
-  crashes and the same chances of faults, but loses different packets.
+- A crash hits the desk or a node at random, and lasts up to 50 ms. If that machine is already down,
+  the crash is skipped and isn't counted. The run without moves has the same crashes and the same
+  chances of faults, but loses different packets.
 - So that every run ends, at most 90% of packets can be lost. `--help` gives each option's range.

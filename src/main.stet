@@ -31,7 +31,7 @@ data Options {
   loss: Chance = 5,          // percent of packets that are lost
   repeats: Chance = 2,       // percent of packets that arrive twice
   delay: Delay = 10,         // the most milliseconds that a packet takes
-  crashes: CrashCount = 10,  // how many times some machine crashes
+  crashes: CrashCount = 10,  // crashes to try (one is skipped if its machine is down)
   pace: Pace = 20,           // milliseconds between rounds of edits
   seed: Int = 1,             // chooses the faults
   list_moves: Bool,          // name the formulas in each move

@@ -75,7 +75,7 @@ fn summary(runs: Comparison) -> Text {
   moved = all.formulas_moved().with_noun("formula", "formulas")
   move_count = all.handoffs.size.with_noun("move", "moves")
   unfinished = all.handoffs.sum(handoff => handoff.unfinished).with_commas()
-  crashes = runs.scenario.crashes.with_noun("crash", "crashes")
+  crashes = runs.moving.crashes.with_noun("crash", "crashes")
   lost = runs.moving.packets_lost.with_noun("lost packet", "lost packets")
   """
     {moved} moved in {move_count}, and {unfinished} carried a half-finished recalculation.

@@ -30,6 +30,7 @@ pub data Outcome {
   revisions: List<Shown>,
   activity: List<Activity>,  // for each revision
   loads: List<Size>,         // how many formulas each node ended with
+  crashes: Int,              // how many times a machine went down
   packets_sent: Int,
   packets_lost: Int,
 }
@@ -45,7 +46,8 @@ type World {
   network: Network,
   now: Time = 0,
   crashes: List<Crash>,  // those still to come, with the next one last
-  restarts: Map<Size, Time> = Map(),
+  times_crashed: Int = 0,
+  restarts: Map<Size, Time> = Map(),  // for the machines that are down
   disk_luck: random.Rng,
   shown: List<Shown> = [],
 }
@@ -59,6 +61,7 @@ pub fn run(budget: Budget, scenario: Scenario) -> Outcome {
     revisions: world.shown,
     activity: world.activity(budget),
     loads: world.nodes().map(node => node.room.formulas.size),
+    crashes: world.times_crashed,
     packets_sent: world.network.sent,
     packets_lost: world.network.lost,
   }
@@ -167,8 +170,12 @@ fn World.submit_edits(edit self, budget: Budget, pace: Pace) {
 
 fn World.crash_machines(edit self) {
   while @crashes.last() is some(crash) and crash.at <= @now {
-    @machines[crash.machine].crash(unsynced => @disk_luck.between(0, unsynced))
-    @restarts[crash.machine] = @now + crash.downtime
+    if not @restarts.has(crash.machine) {
+      @machines[crash.machine].crash(unsynced => @disk_luck.between(0, unsynced))
+      @restarts[crash.machine] = @now + crash.downtime
+      @times_crashed += 1
+    }
+
     @crashes.pop()
   }
 }
