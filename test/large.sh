@@ -34,3 +34,12 @@ awk 'BEGIN {
 }' > wide
 compare wide
 grep -q ' 500.99 ' out
+
+# Three lines, and 100,000 rounds of edits. It should take a few seconds.
+awk 'BEGIN {
+  print "parks.wages = 1\npayroll.pension = 12% of parks.wages"
+  print "parks.cost = parks.wages + payroll.pension"
+  for (i = 1; i <= 100000; i++) print "edit parks.wages = " i
+}' > long
+timeout 40 "$PROGRAM" run long > out
+grep -q '^  100000  112,000.00 ' out
