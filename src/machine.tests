@@ -46,3 +46,49 @@ test "an event that a crash catches unsynced counts only if it reached the disk"
   packets = machine.flush(0)
   expect packets.size == written and packets == letters_in(packets)
 }
+
+// Runs a desk and a node on a network without faults. Each revision touches every cell.
+fn after_each_revision(formulas: Size, revisions: Size, look: fn([Machine])) {
+  model = "a.x = 0\n" + List.filled_by(formulas, at => "a.f{at} = a.x\n").join("")
+  sum = "a.sum = {List.filled_by(formulas, at => "a.f{at}").join(" + ")}\n"
+  given = budget.parse(model + sum + "edit a.x = 1\n".repeat(revisions))
+  directory = Directory.new(given.model, 1)
+  settings = Settings { resend_after: 10, events_per_checkpoint: given.model.cells.size }
+  policy = Policy { capacity: formulas + 1, window: none }
+  var machines = [
+    Machine.new(:desk(Desk.new(Frozen.of(given.model), directory)), settings),
+    Machine.new(:node(Node.new(0, given.model, directory, policy)), settings),
+  ]
+
+  for now, edits in given.rounds {
+    machines[0].handle(:submitted(edits))
+    for from in [0, 1, 0] {
+      for packet in machines[from].flush(now) { machines[1 - from].handle(:arrived(packet)) }
+    }
+
+    look(machines)
+  }
+}
+
+fn Event.touched_cells(self) -> Int {
+  :arrived(Packet { contents: :letter(_, letter), .. }) = self else return 0
+  if letter.message is :notice(notice) { notice.touched.size } else { 0 }
+}
+
+test "however long a run is, checkpoints cost the same for each revision, and journals stay small" {
+  formulas = each(1, 30, 300)
+  revisions = each(300, 3000)
+  var copied_rows = 0, saved_rows = 0
+  after_each_revision(formulas, revisions, machines => {
+    :desk(desk) = machines[0].disk.checkpoint.role else panic("the first machine is the desk")
+    if desk.published.size != saved_rows {
+      saved_rows = desk.published.size
+      copied_rows += saved_rows
+    }
+
+    expect machines[1].disk.journal.sum(event => event.touched_cells())
+      <= 20 * (formulas + revisions)
+  })
+
+  expect saved_rows > revisions / 2 and copied_rows <= 50 * revisions
+}
