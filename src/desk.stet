@@ -48,6 +48,9 @@ pub fn Desk.new(model: Frozen<Model>, directory: Directory) -> Desk {
   Desk { model, directory }
 }
 
+// Returns at most how many totals it holds or awaits.
+pub fn Desk.entry_count(self) -> Int { (@latest + 1) * @model.totals.size }
+
 // Opens the next revision, without waiting for the earlier ones to finish.
 pub fn Desk.submit(edit self, edits: [Edit]) -> List<Letter> {
   // Every node is told of the revision.

@@ -41,7 +41,7 @@ pub fn Sender.acknowledge(edit self, numbers: [Int]) {
   for number in numbers { _ = @unacknowledged.swap_remove(number) }
 }
 
-pub type Receiver<T> { pub readonly next: Int = 0, ahead: Map<Int, T> = Map() }
+pub type Receiver<T> { pub readonly next: Int = 0, pub readonly ahead: Map<Int, T> = Map() }
   claim every number, _ in @ahead { number > @next }
 
 pub fn Receiver.new<T>() -> Receiver<T> { Receiver {} }

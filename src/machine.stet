@@ -22,6 +22,27 @@ type State {
   tally: Tally = Tally.new(),
   senders: Map<Address, Sender<Frozen<Letter>>> = Map(),
   receivers: Map<Address, Receiver<Frozen<Letter>>> = Map(),
+  work: Int = 0,  // all that its events have cost, which says when a checkpoint is due
+}
+
+// A unit of work is about what it takes to copy one entry, or to go through one touched cell.
+const work_per_event = 8
+
+fn work_of(letter: Letter) -> Int {
+  if letter.message is :notice(notice) { notice.touched.size } else { 0 }
+}
+
+// Returns how many entries it holds besides the model: its history, and all that's under way.
+fn State.entry_count(self) -> Int {
+  in_role = match @role {
+    :desk(desk) => desk.entry_count()
+    :node(node) => node.entry_count()
+  }
+
+  in_role
+    + @tally.entry_count()
+    + @senders.map((_, sender) => sender.unacknowledged.size).sum()
+    + @receivers.map((_, receiver) => receiver.ahead.size).sum()
 }
 
 type LetterId { to: Address, number: Int }
@@ -74,6 +95,7 @@ fn State.apply(edit self, event: Event) -> List<LetterId> {
     }
   }
 
+  @work += work_per_event
   var written = List<Letter>()
   match event {
     :submitted(edits) => {
@@ -83,6 +105,7 @@ fn State.apply(edit self, event: Event) -> List<LetterId> {
     :arrived(packet) => match packet.contents {
       :acknowledged(numbers) => @senders[packet.from].acknowledge(numbers)
       :letter(number, letter) => {
+        @work += work_of(letter)
         edit receiver = @receivers.get_or_insert_by(packet.from, () => Receiver.new())
         for ready in receiver.accept(number, letter) { written.append(@role.receive(ready)) }
       }
@@ -117,6 +140,7 @@ fn State.post(edit self, take letters: List<Letter>) -> List<LetterId> {
   var ids = List<LetterId>()
   for letter in take letters {
     @tally.count(letter)
+    @work += work_of(letter)
     to = letter.to
     number = @senders.get_or_insert_by(to, () => Sender.new()).add(Frozen.of(letter))
     ids.push(LetterId { to, number })
@@ -135,7 +159,17 @@ fn Role.receive(edit self, letter: Letter) -> List<Letter> {
   }
 }
 
-type Disk { checkpoint: State, journal: List<Event> = [] }
+type Disk { checkpoint: State, next_checkpoint_at: Int, journal: List<Event> = [] }
+
+// The next checkpoint is due when the journal holds as much work as it takes to copy this one. So
+// copying adds a constant share to a run of any length, and a replay costs about as much as a copy.
+fn Disk.new(take checkpoint: State, settings: Settings) -> Disk {
+  claim identical(result.checkpoint, old checkpoint) and result.journal.is_empty()
+
+  copying = settings.events_per_checkpoint * work_per_event + checkpoint.entry_count()
+  next_checkpoint_at = checkpoint.work + copying
+  Disk { checkpoint, next_checkpoint_at }
+}
 
 // Returns the state that a restart would rebuild.
 spec fn Disk.state(self) -> State? { replayed(@checkpoint, @journal) }
@@ -171,7 +205,10 @@ spec fn Memory.is_due(self, id: LetterId, now: Time) -> Bool {
   }
 }
 
-pub data Settings { resend_after: Time, events_per_checkpoint: Int }
+pub data Settings {
+  resend_after: Time,
+  events_per_checkpoint: Int,  // if they're small events, and the machine holds only the model
+}
 
 pub type Machine { address: Address, settings: Settings, disk: Disk, memory: Memory? }
   // What's in memory is just what the disk and the unsynced events would rebuild.
@@ -210,7 +247,7 @@ spec fn is_sent(packets: [Packet], id: LetterId) -> Bool {
 pub fn Machine.new(take role: Role, settings: Settings) -> Machine {
   address: Address = if role is :node(node) { :node(node.id) } else { :desk }
   state = State { role }
-  Machine { address, settings, disk: Disk { checkpoint: state }, memory: Memory { state } }
+  Machine { address, settings, disk: Disk.new(state, settings), memory: Memory { state } }
 }
 
 // Returns none while the machine is down.
@@ -265,9 +302,7 @@ pub fn Machine.flush(edit self, now: Time) -> List<Packet> {
   edit memory = @memory else return []
   var packets = acknowledgments(memory.unsynced)
   @disk.journal.append(replace(edit memory.unsynced, []))
-  if @disk.journal.size >= @settings.events_per_checkpoint {
-    @disk = Disk { checkpoint: memory.state }
-  }
+  if memory.state.work >= @disk.next_checkpoint_at { @disk = Disk.new(memory.state, @settings) }
 
   memory.take_due_resends(now)
   packets.append(memory.send_letters(@address, now + @settings.resend_after))

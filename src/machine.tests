@@ -90,5 +90,6 @@ test "however long a run is, checkpoints cost the same for each revision, and jo
       <= 20 * (formulas + revisions)
   })
 
-  expect saved_rows > revisions / 2 and copied_rows <= 50 * revisions
+  // Copying a revision's share may cost as much as working it out.
+  expect saved_rows > revisions / 2 and copied_rows <= (30 + formulas) * revisions
 }

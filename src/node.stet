@@ -93,6 +93,12 @@ pub fn Node.new(id: NodeId, model: Model, directory: Directory, policy: Policy) 
   Node { id, room: Room.new(policy.capacity, formulas), assumptions, directory, policy }
 }
 
+// Returns how many letters, notices and unfinished rounds it holds.
+pub fn Node.entry_count(self) -> Int {
+  rounds = @room.formulas.map((_, formula) => formula.inputs.rounds.size).sum()
+  @early.size + @unpublished.size + rounds
+}
+
 // Returns the letters to send.
 pub fn Node.receive(edit self, take letter: Letter) -> List<Letter> {
   // A node that has been told the truth tells only the truth, whichever letters overtook which.

@@ -68,7 +68,7 @@ pub fn run(budget: Budget, scenario: Scenario) -> Outcome {
 }
 
 fn World.new(budget: Budget, scenario: Scenario) -> World {
-  // A checkpoint copies about as much as the model, so this keeps its cost per event constant.
+  // Copying a cell takes about as long as handling an event.
   events_per_checkpoint = budget.model.cells.size
   settings = Settings { resend_after: 2 * scenario.faults.max_delay, events_per_checkpoint }
   directory = scenario.directory
