@@ -43,3 +43,7 @@ awk 'BEGIN {
 }' > long
 timeout 40 "$PROGRAM" run long > out
 grep -q '^  100000  112,000.00 ' out
+
+# The same on a network so slow that tens of thousands of revisions are unfinished at once.
+timeout 30 "$PROGRAM" run long --pace 1 --delay 1000 --loss 60 > out
+grep -q '^  100000  112,000.00 ' out
