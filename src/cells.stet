@@ -157,7 +157,7 @@ pub fn Formula.recalculate(edit self) -> Report? {
   claim match result {
     some(report) => report.cell == @id
       and report.revision == (old @inputs.rounds)[0].revision
-      and identical(@inputs.rounds, (old @inputs.rounds)[1..])
+      and identical(@inputs.rounds.items(), (old @inputs.rounds).items()[1..])
     none => identical(self, old self)
   }
 

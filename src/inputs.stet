@@ -13,7 +13,7 @@ pub data Round { revision: Revision, awaited: Set<CellId>, changes: Map<CellId, 
 
 pub type Inputs {
   pub readonly saved: Map<CellId, Value> = Map(),  // as of the last round that finished
-  pub readonly rounds: List<Round> = [],           // oldest first
+  pub readonly rounds: Deque<Round> = Deque(),     // oldest first
 }
   claim every j in 0..@rounds.size {
     every i in 0..j { @rounds[i].revision < @rounds[j].revision }
@@ -100,7 +100,7 @@ pub fn Inputs.open(edit self, revision: Revision, awaited: [CellId]) {
   }
 
   if @rounds.last() is some(last) and last.revision >= revision { panic("rounds open in order") }
-  @rounds.push(Round { revision, awaited: Set.of(awaited) })
+  @rounds.push_back(Round { revision, awaited: Set.of(awaited) })
 }
 
 pub fn Inputs.hear(edit self, report: Report) {
@@ -111,7 +111,7 @@ pub fn Inputs.hear(edit self, report: Report) {
     }
   }
 
-  at = @rounds.partition_point(round => round.revision < report.revision)
+  at = @rounds.size.partition_point(each => @rounds[each].revision < report.revision)
   edit round = @rounds.get(at) else panic("a report's round is open")
   if round.revision != report.revision or not round.awaited.swap_remove(report.cell) {
     panic("a report is awaited, and comes once")
@@ -126,8 +126,8 @@ pub fn Inputs.finish_round(edit self) -> Revision? {
   // A round finishes exactly when it's the oldest and has heard from every input that it awaited.
   claim (result is not none) == (old self).is_ready()
   claim match result {
-    some(revision) =>
-      revision == (old @rounds)[0].revision and identical(@rounds, (old @rounds)[1..])
+    some(revision) => revision == (old @rounds)[0].revision
+      and identical(@rounds.items(), (old @rounds).items()[1..])
     none => identical(self, old self)
   }
 
@@ -141,6 +141,13 @@ pub fn Inputs.finish_round(edit self) -> Revision? {
 
   if not (try @rounds.first()).awaited.is_empty() { return none }
   round = @rounds.remove(0)
+  prove every at in 0..@rounds.size { @rounds[at].revision == (old @rounds)[at + 1].revision }
+  prove every j in 0..@rounds.size {
+    every i in 0..j { @rounds[i].revision < @rounds[j].revision }
+  } by {
+    prove (old @rounds)[i + 1].revision < (old @rounds)[j + 1].revision
+  }
+
   overwrite(edit @saved, round.changes)
   round.revision
 }
