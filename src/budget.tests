@@ -44,6 +44,11 @@ test "a mistake is reported with its line" {
   }
 }
 
+test "a mistake isn't blamed on an earlier line that reads its cell" {
+  expect problem("a.z = a.y\na.x = 100\na.y = a.x + 5%") == "line 3: expected `of`"
+  expect problem("a.z = a.rate of a.x\na.x = 100\na.rate = 5%,") == "line 3: expected the end"
+}
+
 expect problem("") == "the model has no formulas"
 expect problem("a.x = a.y\na.y = a.x") == "these formulas read each other in a circle: a.x, a.y"
 
