@@ -1,3 +1,6 @@
+import random
+import ./samples
+
 const sample = """
   # A formula may come before its inputs.
   total parks.cost = parks.wages + payroll.pension - 2% of parks.fees
@@ -47,6 +50,17 @@ test "a mistake is reported with its line" {
 test "a mistake isn't blamed on an earlier line that reads its cell" {
   expect problem("a.z = a.y\na.x = 100\na.y = a.x + 5%") == "line 3: expected `of`"
   expect problem("a.z = a.rate of a.x\na.x = 100\na.rate = 5%,") == "line 3: expected the end"
+}
+
+test "whatever order the lines are in, a malformed one is the one that's named" (seed: Int) {
+  var rng = random.new(seed), lines = samples.sample(seed).text.lines().map(line => Text(line))
+  rng.shuffle(edit lines)
+  for ending in [" +", " + 5%", "%%", ",", " of", " x"] {
+    at = rng.below(lines.size)
+    var damaged = copy lines
+    damaged[at].add(ending)
+    expect problem(damaged.join("\n")).starts_with("line {at + 1}: ")
+  }
 }
 
 expect problem("") == "the model has no formulas"
