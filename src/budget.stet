@@ -22,8 +22,11 @@ pub data Invalid { message: Text }
 const name_characters = ascii_set_where(c => c.is_letter() or c.is_digit() or c == '_' or c == '.')
 const number_characters = ascii_set("0123456789.")
 
-// A cell's line. It's read in two passes, since a formula may name a cell that comes later.
-type Declaration { line_number: Int, name: Str, is_marked_total: Bool, rest: Str }
+// A cell's line. Its names are looked up once every line is read, since a cell may come later.
+type Declaration { line_number: Int, name: Str, is_marked_total: Bool, written: Written }
+type Written = assumption(Value) | formula(List<WrittenTerm>)
+type WrittenTerm { base: Str, rate: WrittenRate, is_subtracted: Bool }
+type WrittenRate = whole | fixed(Percent) | cell(Str)
 
 type Kind = amount | percentage
 type Names { cells: Map<Text, (CellId, Kind)> = Map() }
@@ -41,21 +44,16 @@ pub fn parse(text: Str) -> Budget {
     }
 
     is_marked_total = input.eat_keyword("total", name_characters)
-    name = input.eat_word(name_characters)
-    on_line(index + 1, () => {
-      names.declare(name, kind_of(input.rest))
+    declarations.push(on_line(index + 1, () => {
+      name = parse_name(edit input)
       input.expect_token("=")
-    })
-
-    declarations.push(Declaration {
-      line_number: index + 1,
-      name,
-      is_marked_total,
-      rest: input.rest,
-    })
+      written = parse_definition(input.rest)
+      names.declare(name, written.kind())
+      Declaration { line_number: index + 1, name, is_marked_total, written }
+    }))
   }
 
-  cells = declarations.map(each => on_line(each.line_number, () => parse_cell(each, names)))
+  cells = declarations.map(each => on_line(each.line_number, () => each.cell(names)))
   model = Model.new(cells) catch Circular { names: circle } {
     fail Invalid { message: "these formulas read each other in a circle: {circle.join(", ")}" }
   }
@@ -81,12 +79,12 @@ fn on_line<T>(line_number: Int, read_line: fn() -> T fails Invalid | scan.ParseE
   }
 }
 
-// No formula ends with a percent sign, since a rate is always followed by `of`.
-fn kind_of(definition: Str) -> Kind {
-  if definition.trim().ends_with("%") { :percentage } else { :amount }
+fn Written.kind(self) -> Kind {
+  if self is :assumption(:percent(_)) { :percentage } else { :amount }
 }
 
-fn Names.declare(edit self, name: Str, kind: Kind) {
+fn parse_name(edit input: scan.Scanner) -> Str {
+  name = input.eat_word(name_characters)
   is_well_formed = name.get(0) is some(first)
     and first.is_letter()
     and name.has('.')
@@ -95,15 +93,15 @@ fn Names.declare(edit self, name: Str, kind: Kind) {
     fail Invalid { message: "expected a name such as parks.wages" }
   }
 
+  name
+}
+
+fn Names.declare(edit self, name: Str, kind: Kind) {
   if @cells.has(name) { fail Invalid { message: "{name} is defined twice" } }
   @cells[name] = (CellId(@cells.size), kind)
 }
 
 fn Names.find(self, name: Str, wanted: Kind) -> CellId {
-  if name.is_empty() {
-    fail Invalid { message: "expected a name such as parks.wages" }
-  }
-
   (id, kind) = @cells.get(name) else fail Invalid { message: "{name} isn't defined" }
   if kind == wanted { return id }
   fail Invalid {
@@ -114,34 +112,49 @@ fn Names.find(self, name: Str, wanted: Kind) -> CellId {
   }
 }
 
-fn parse_cell(declaration: Declaration, names: Names) -> Cell {
-  var input = scan.new(declaration.rest)
-  is_formula = declaration.rest.bytes.any(c => c.is_letter())
-  definition: Definition = if is_formula {
-    :formula(parse_terms(edit input, names))
+fn Declaration.cell(self, names: Names) -> Cell {
+  definition: Definition = match @written {
+    :formula(terms) => :formula(terms.map(term => term.look_up(names)))
+    :assumption(_) if @is_marked_total => fail Invalid { message: "only a formula can be a total" }
+    :assumption(value) => :assumption(value)
+  }
+
+  Cell { name: @name, definition, is_marked_total: @is_marked_total }
+}
+
+fn WrittenTerm.look_up(self, names: Names) -> Term {
+  rate: Rate = match @rate {
+    :whole => :whole
+    :fixed(percent) => :fixed(percent)
+    :cell(name) => :cell(names.find(name, :percentage))
+  }
+
+  Term { base: names.find(@base, :amount), rate, is_subtracted: @is_subtracted }
+}
+
+fn parse_definition(text: Str) -> Written {
+  var input = scan.new(text)
+  written: Written = if text.bytes.any(c => c.is_letter()) {
+    :formula(parse_terms(edit input))
   } else {
     :assumption(parse_value(edit input))
   }
 
   input.expect_end()
-  if declaration.is_marked_total and not is_formula {
-    fail Invalid { message: "only a formula can be a total" }
-  }
-
-  Cell { name: declaration.name, definition, is_marked_total: declaration.is_marked_total }
+  written
 }
 
-fn parse_terms(edit input: scan.Scanner, names: Names) -> List<Term> {
-  var terms = List<Term>(), is_subtracted = input.eat_token("-")
+fn parse_terms(edit input: scan.Scanner) -> List<WrittenTerm> {
+  var terms = List<WrittenTerm>(), is_subtracted = input.eat_token("-")
   loop {
-    terms.push(parse_term(edit input, names, is_subtracted))
+    terms.push(parse_term(edit input, is_subtracted))
     is_subtracted = input.eat_token("-")
     if not is_subtracted and not input.eat_token("+") { return terms }
   }
 }
 
-fn parse_term(edit input: scan.Scanner, names: Names, is_subtracted: Bool) -> Term {
-  var rate = Rate.whole
+fn parse_term(edit input: scan.Scanner, is_subtracted: Bool) -> WrittenTerm {
+  var rate = WrittenRate.whole
   if input.skip_to_token() is some(first) and number_characters.has(first) {
     :percent(fixed) = parse_value(edit input)
       else fail Invalid { message: "an amount in a formula needs a name and a line of its own" }
@@ -150,13 +163,13 @@ fn parse_term(edit input: scan.Scanner, names: Names, is_subtracted: Bool) -> Te
     rate = :fixed(fixed)
   }
 
-  var base = input.eat_word(name_characters)
+  var base = parse_name(edit input)
   if rate is :whole and input.eat_keyword("of", name_characters) {
-    rate = :cell(names.find(base, :percentage))
-    base = input.eat_word(name_characters)
+    rate = :cell(base)
+    base = parse_name(edit input)
   }
 
-  Term { base: names.find(base, :amount), rate, is_subtracted }
+  WrittenTerm { base, rate, is_subtracted }
 }
 
 fn parse_value(edit input: scan.Scanner) -> Value {
@@ -181,7 +194,7 @@ fn parse_edits(text: Str, names: Names, model: Model) -> List<Edit> {
       change.cell == cell and truth.is_assumption(model.cells, cell)
     }
 
-    name = input.eat_word(name_characters)
+    name = parse_name(edit input)
     input.expect_token("=")
     value = parse_value(edit input)
     cell = names.find(name, if value is :percent(_) { :percentage } else { :amount })

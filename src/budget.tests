@@ -50,6 +50,7 @@ test "a mistake is reported with its line" {
 test "a mistake isn't blamed on an earlier line that reads its cell" {
   expect problem("a.z = a.y\na.x = 100\na.y = a.x + 5%") == "line 3: expected `of`"
   expect problem("a.z = a.rate of a.x\na.x = 100\na.rate = 5%,") == "line 3: expected the end"
+  expect problem("a.z = a.rate of a.x\na.x = 100\na.rate = 5% of").starts_with("line 3: ")
 }
 
 test "whatever order the lines are in, a malformed one is the one that's named" (seed: Int) {
