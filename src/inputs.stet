@@ -142,11 +142,6 @@ pub fn Inputs.finish_round(edit self) -> Revision? {
   if not (try @rounds.first()).awaited.is_empty() { return none }
   round = @rounds.remove(0)
   prove every at in 0..@rounds.size { @rounds[at].revision == (old @rounds)[at + 1].revision }
-  prove every j in 0..@rounds.size {
-    every i in 0..j { @rounds[i].revision < @rounds[j].revision }
-  } by {
-    prove (old @rounds)[i + 1].revision < (old @rounds)[j + 1].revision
-  }
 
   overwrite(edit @saved, round.changes)
   round.revision

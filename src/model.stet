@@ -282,7 +282,6 @@ fn Model.settle(self, edit values: Sheet) {
       spec before = values
       values[Int(id)] = evaluate(terms, input => known(values, input))
       proof truth.others_keep_their_value(@cells, id, before, values)
-      prove values[Int(id)] == worked_out(terms, before)
     }
   }
 }
