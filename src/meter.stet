@@ -1,5 +1,5 @@
 // Measures a node's traffic, a window of revisions at a time.
-import ./model { CellId, Revision }
+import ./model { CellId }
 
 pub type Window {
   pub readonly seen: ProofOnly<List<Set<CellId>>> = proof_only([]),  // a set for each revision
@@ -16,16 +16,14 @@ pub type Meter { pub readonly current: Window = Window {}, pub readonly last: Wi
 
 pub fn Meter.new() -> Meter { Meter {} }
 
-// Revision 0 sets every cell once, and predicts nothing.
-pub fn Meter.count(edit self, revision: Revision, reporting: Set<CellId>) {
+// Counts one revision's reports.
+pub fn Meter.count(edit self, reporting: Set<CellId>) {
   claim every cell: CellId {
-    @current.times_seen(cell)
-      == (old @current).times_seen(cell) + Int(revision > 0 and reporting.has(cell))
+    @current.times_seen(cell) == (old @current).times_seen(cell) + Int(reporting.has(cell))
   }
 
   claim identical(@last, old @last) and identical(@current.arrivals, old @current.arrivals)
 
-  if revision <= 0 { return }
   @current.seen = proof_only(@current.seen + [reporting])
   for cell in reporting {
     invariant every _, count in @current.reports { count > 0 }
@@ -58,7 +56,7 @@ pub fn Meter.has_measured(self, formula: CellId) -> Bool {
 
 test "only the last whole window is recent, and a newcomer isn't measured until it's had one" {
   var meter = Meter.new()
-  for revision in 0..3 { meter.count(revision, Set.of([CellId(7)])) }
+  for _ in 0..2 { meter.count(Set.of([CellId(7)])) }
   meter.note_arrival(7)
   expect meter.recent().is_empty() and not meter.has_measured(7)
   meter.end_window()

@@ -206,9 +206,10 @@ fn Node.open_revision(edit self, notice: Notice) {
 
   // Each report that the revision takes here is counted once.
   claim every cell: CellId {
+    is_measured = notice.revision > 0 and @policy.window is not none
     @meter.current.times_seen(cell)
       == (old @meter.current).times_seen(cell)
-        + Int(notice.revision > 0 and (old self).sees_report(cell, notice.touched))
+        + Int(is_measured and (old self).sees_report(cell, notice.touched))
   }
 
   claim @has_same_formulas(old self)
@@ -220,7 +221,10 @@ fn Node.open_revision(edit self, notice: Notice) {
   }
 
   if notice.revision != @latest + 1 { panic("notices come in order") }
-  @meter.count(notice.revision, @reporting(notice.touched))
+
+  // Revision 0 sets every cell once, and predicts nothing.
+  if notice.revision > 0 and @policy.window is not none { @meter.count(@reporting(notice.touched)) }
+
   @latest = notice.revision
   @unpublished.push_back(notice)
   while @unpublished.first() is some(oldest) and oldest.revision < notice.first_unpublished {
