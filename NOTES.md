@@ -1,6 +1,10 @@
 # Notes
 
 ## Open questions
+- SPEC.md asks only that a saving be predicted. If a packet takes several windows to arrive, as with
+  `--pace 1 --delay 100`, three or more nodes can chase each other's formulas on old news, and a whole
+  run can take more messages than it would without moves. That's allowed for now. The alternative is
+  one move at a time across all the nodes, which would make moves wait for each other.
 - SPEC.md doesn't say how a percentage rounds. Each one is rounded to the cent before it's added to
   anything, with a half cent going away from zero.
 - It doesn't say what "messages saved" is measured against. It's the same run with moves turned off.
@@ -21,6 +25,9 @@
   four. A formula or a term beyond that range shows as `overflow`, and so does all that depends on it.
 - Analysts edit assumptions only. Formulas and the links between them are fixed for a run.
 - A file is refused if its formulas form a circle, it has no formula, or one revision edits a cell twice.
+- The desk enters at most one round of edits in a millisecond, even with `--pace 0` or after a crash.
+  The time that a round spends in that queue is part of its wait.
+- A line ends with LF or CR LF. A CR alone doesn't end a line, or a comment.
 - Departments are dealt to the nodes in the order that they first appear, so there can't be more nodes
   than departments. Assumptions never move, and take no room.
 - A move's price is the messages that it takes, plus one for every four inputs of each formula, rounded

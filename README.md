@@ -16,12 +16,12 @@ repeated and reordered packets. No total ever mixes two rounds of edits.
 took and the messages that it saved. The first `run` above ends like this:
 
                      without moves  with moves  saved
-    messages                 9,250       6,691  2,559
-    packets                 15,767      11,329  4,438
-    mean wait in ms             93          70     23
+    messages                 9,250       6,568  2,682
+    packets                 15,767      10,924  4,843
+    mean wait in ms             93          74     19
 
-    447 formulas moved in 19 moves, and 20 carried a half-finished recalculation.
-    After 10 crashes and 568 lost packets, every total equals the single-machine calculation.
+    441 formulas moved in 19 moves, and 15 carried a half-finished recalculation.
+    After 10 crashes and 532 lost packets, every total equals the single-machine calculation.
 
 A message counts once, while packets include resends and acknowledgments. The wait is from a round of
 edits to its totals. `tmp/budget run --help` lists the options, and the same options always give the
@@ -101,8 +101,9 @@ These hold for every input, of calls that return. No proof rules out a panic or 
   notices the node still keeps. A node forgets a notice only on the desk's word that it's published.
 - A node's formulas, together with the places that it has promised, never exceed its capacity.
 - A survey has just the reports that its node counted in the last window, with that node's readers of
-  each. For each revision, a node counts one report from each touched cell that it holds or awaits, and
-  nothing else. A formula that arrived during that window or since can't be chosen to move.
+  each. For each revision after the first, a node that may move formulas counts one report from each
+  touched cell that it holds or awaits, and nothing else. A formula that arrived during that window or
+  since can't be chosen to move.
 
 **Crashes and the network**
 - A restart rebuilds exactly the state that was synced, along with any later events that reached the
@@ -118,7 +119,8 @@ It's proved that these checks are made, and that passing them means what's said 
 - `run` compares every total with the single-machine calculation, so any totals that it lays out are the
   real ones. If one differs it panics, and prints none.
 - The planner checks each cluster that it finds. No formula leaves a node unless the survey's traffic
-  would have taken fewer messages with the cluster moved, by more than the move's price.
+  would have taken fewer messages with the cluster moved, by more than the move's price. That goes by
+  where the node last heard that the other formulas are.
 - The order in which one machine works out the formulas comes from a library. It's checked to have
   each cell once, after its inputs.
 
@@ -131,8 +133,9 @@ It's proved that these checks are made, and that passing them means what's said 
   resends come due, letters are acknowledged, and nothing panics.
 - That a predicted saving comes true if the edits go on as they were, and no other move interferes. The
   tests compare it with the letters that pass between the nodes.
+- That two nodes never send each other formulas at the same time.
 - That a budget means what its file says, finding the best cluster, the layout of the output, and its
-  counts of moves and messages.
+  counts of moves, messages and crashes.
 
-With the default options, 900,000 formulas and 100 revisions take about 20 seconds and 2 GB. The
+With the default options, 900,000 formulas and 100 revisions take 20 to 30 seconds and 2.4 GB. The
 default city with 100,000 revisions takes 30 to 40 seconds.
