@@ -1,45 +1,67 @@
 # Notes
 
 ## Open questions
-- SPEC.md asks only that a saving be predicted. If a packet takes several windows to arrive, as with
-  `--pace 1 --delay 100`, three or more nodes can chase each other's formulas on old news, and a whole
-  run can take more messages than it would without moves. That's allowed for now. The alternative is
-  one move at a time across all the nodes, which would make moves wait for each other.
-- SPEC.md doesn't say how a percentage rounds. Each one is rounded to the cent before it's added to
-  anything, with a half cent going away from zero.
-- It doesn't say what "messages saved" is measured against. It's the same run with moves turned off.
-- It doesn't say what a crash destroys. A machine loses its memory and whatever it hadn't synced. Its
-  disk survives, and it always comes back.
+None.
 
 ## Rules that must always hold
 1. Every total that I'm shown equals, to the cent, what one machine works out for that revision. It
-   never mixes two rounds of edits.
+   comes from that revision's formulas and assumptions alone, whatever moves, crashes or arrives late.
 2. Every revision is shown once, in order, whatever crashes and whatever the network does.
 3. A formula isn't worked out until each of its inputs has changed or been confirmed unchanged.
 4. A move never loses or doubles a formula, its subscribers, its saved values or its unfinished work.
 5. A formula moves only when recent traffic predicts a saving.
-6. No node ever holds more formulas than it has room for.
+6. No node ever holds more formulas than it has room for, and a lack of room never keeps a revision
+   from being shown.
+7. No amendment is lost or applied twice, and a removed link leaves no lasting traffic.
 
 ## Other rules
 - An amount has two decimal places and is within about 92 quadrillion either way. A percentage has
   four. A formula or a term beyond that range shows as `overflow`, and so does all that depends on it.
-- Analysts edit assumptions only. Formulas and the links between them are fixed for a run.
-- A file is refused if its formulas form a circle, it has no formula, or one revision edits a cell twice.
+- Each percentage is rounded to the cent before it's added to anything, with a half cent going away
+  from zero.
+- A round may add, rewrite and drop cells. It's taken whole, so the order of its items changes no
+  amount. A rewritten formula keeps its mark. A name that was dropped may be added in a later round, as
+  any kind and with no mark carried over.
+- A file is refused if any revision has an undefined name, a percentage used as an amount or the
+  reverse, a circle or no formula. So is a round that has two items for one name, adds a name that
+  exists, edits or drops one that doesn't, or changes a line's kind. The message has the edit's line.
+- A name has one column if it's ever a total, placed by where the name is first defined, even as an
+  assumption. The column shows `-` in a revision where it isn't a total.
+- Neither the desk nor a node knows of an amendment before its round is entered, and no round waits
+  for earlier revisions or for moves. An amendment takes effect wherever its formula is, even on its
+  way to another node. Earlier revisions still finish by the old definition.
+- An amendment's messages count in both runs. They grow with what it changes and reaches, and not with
+  the budget's size.
 - The desk enters at most one round of edits in a millisecond, even with `--pace 0` or after a crash.
   The time that a round spends in that queue is part of its wait.
 - A line ends with LF or CR LF. A CR alone doesn't end a line, or a comment.
-- Departments are dealt to the nodes in the order that they first appear, so there can't be more nodes
-  than departments. Assumptions never move, and take no room.
+- Departments are dealt to the nodes in turn as they first appear, and one that's emptied keeps its
+  node. There can't be more nodes than the opening budget has departments. Assumptions never move, and
+  take no room.
+- `--capacity` can't be below the most formulas that any node would hold in any revision if nothing
+  moved. The default is a quarter more than that, rounded up.
+- A new formula starts on its department's node if that has room, and otherwise on the next node in
+  turn that has. Being placed isn't a move, and evicts nothing.
+- A dropped formula frees its place once its earlier revisions are done. While a node's departments
+  have as many formulas as a node can hold, counting those, their new ones wait in the order added. A
+  new formula also waits on a full node to see whether places that it promised for a move are used.
 - A move's price is the messages that it takes, plus one for every four inputs of each formula, rounded
   up. The last window's traffic has to show a larger saving than that. Revision 0 isn't measured.
 - A report counts as traffic once, in its own revision's window, however late or often it comes. A node
   counts it on the desk's notice, which says what will report.
-- A saving is only predicted, so "saved" can be negative, as when a run ends soon after a move.
+- Once a node has heard of an amendment, traffic over links that it removed counts toward no predicted
+  saving. So that a new link can't inherit that traffic, a formula that gains an input stays where it
+  is for a whole window, and draws no other formula to its node in that time.
+- "Saved" is measured against the same run with moves turned off. A saving is only predicted, so it
+  can be negative, as when a run ends soon after a move. If a packet takes several windows to arrive,
+  three or more nodes can also chase each other's formulas on old news.
 - A formula that has moved stays for at least one whole window. No formula is evicted to make room, and
   a node whose request came to nothing waits four windows before it asks the same node again.
 - If two nodes ask each other for room at once, the one with the lower number moves first.
-- A handoff counts as one message, however many formulas it carries. A move's messages count toward the
-  latest revision that their sender had heard of.
+- A handoff counts as one message, however many formulas it carries. The messages for a move, or for
+  finding a new formula a place, count toward the latest revision that their sender had heard of.
+- A crashed machine loses its memory and whatever it hadn't synced. Its disk survives, and it always
+  comes back.
 - A crash hits the desk or a node at random, and lasts up to 50 ms. If that machine is already down,
   the crash is skipped and isn't counted. The run without moves has the same crashes and the same
   chances of faults, but loses different packets.
