@@ -1,6 +1,6 @@
 // Reads a budget file, which holds a model and the analysts' edits to it. README.md has the format.
 import scan
-import ./model { Cell, CellId, Circular, Definition, Edit, Model, Rate, Term, Value }
+import ./model { Cell, CellId, Circular, Definition, Edit, Model, Rate, Row, Term, Value }
 import ./money { Money, Percent }
 import ./truth { History, are_rounds_for, is_round_for }
 
@@ -8,14 +8,17 @@ import ./truth { History, are_rounds_for, is_round_for }
 pub data Budget { model: Model, rounds: List<List<Edit>> }
 
 // Returns whether there's a row for each revision, in order, with that revision's real totals.
-pub spec fn Budget.has_totals(self, rows: [List<Value>]) -> Bool {
+pub spec fn Budget.has_totals(self, rows: [Row]) -> Bool {
   rows.size == @rounds.size and any history: History {
     history.is_real()
       and history.cells == @model.cells
       and history.rounds == @rounds
-      and history.has_totals(@model.totals, rows)
+      and history.has_totals(rows)
   }
 }
+
+// Returns each cell's name, by its id.
+pub fn Budget.names(self) -> List<Str> { @model.cells.map(cell => cell.name[..]) }
 
 pub data Invalid { message: Text }
 

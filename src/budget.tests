@@ -20,7 +20,7 @@ fn problem(text: Str) -> Text {
 
 test "a file gives a model and a round of edits for each revision" {
   budget = parse(sample)
-  expect budget.model.calculate(budget.rounds)
+  expect samples.values_in(budget.model.calculate(budget.rounds))
     == [[:amount(1126.01), :amount(-1126.01)], [:amount(2201.10), :amount(-2201.10)]]
 }
 

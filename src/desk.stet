@@ -3,12 +3,12 @@
 import ./directory { Directory, NodeId }
 import ./inputs { Inputs }
 import ./letters { Letter, Notice, before_revisions }
-import ./model { CellId, Edit, Model, Revision, Value }
+import ./model { CellId, Edit, Model, Revision, Row, Total }
 import ./truth { History }
 
 pub type Desk {
   pub readonly latest: Revision = before_revisions,
-  pub readonly published: List<List<Value>> = [],  // each revision's totals
+  pub readonly published: List<Row> = [],
   model: Frozen<Model>,
   directory: Directory,  // This is only asked about assumptions, which never move.
   totals: Inputs = Inputs.new(),
@@ -28,7 +28,7 @@ pub spec fn Desk.follows(self, history: History, homes: Directory) -> Bool {
     and history.cells == @model.cells
     and identical(@directory, homes)
     and homes.knows_no_moves()
-    and history.has_totals(@model.totals, @published)
+    and history.has_totals(@published)
     and gathers(@totals, @model.totals, history, @latest)
 }
 
@@ -121,7 +121,7 @@ pub fn Desk.receive(edit self, letter: Letter) {
   publish_finished(edit @totals, edit @published, @model.totals)
 }
 
-fn publish_finished(edit inputs: Inputs, edit published: List<List<Value>>, totals: [CellId]) {
+fn publish_finished(edit inputs: Inputs, edit published: List<Row>, totals: [CellId]) {
   proved require every at, round in inputs.rounds { round.revision == published.size + at }
   claim every revision: Revision, cell: CellId {
     inputs.awaits(revision, cell) == (old inputs).awaits(revision, cell)
@@ -131,12 +131,12 @@ fn publish_finished(edit inputs: Inputs, edit published: List<List<Value>>, tota
   claim published.size + inputs.rounds.size == old published.size + old inputs.rounds.size
   claim every at, round in inputs.rounds { round.revision == published.size + at }
   claim every history: History, as_of: Revision {
-    if gathers(old inputs, totals, history, as_of) and history.has_totals(totals, old published) {
-      gathers(inputs, totals, history, as_of) and history.has_totals(totals, published)
+    if gathers(old inputs, totals, history, as_of) and history.has_totals(old published) {
+      gathers(inputs, totals, history, as_of) and history.has_totals(published)
     }
   }
 
   while inputs.finish_round() is not none {
-    published.push(totals.map(total => inputs.value_of(total)))
+    published.push(totals.map(cell => Total { cell, value: inputs.value_of(cell) }))
   }
 }

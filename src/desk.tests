@@ -1,6 +1,7 @@
 import ./budget
 import ./inputs { Report }
 import ./money { Money }
+import ./samples
 
 fn total(cell: CellId, revision: Revision, amount: Money) -> Letter {
   report = Report { cell, revision, news: :changed(:amount(amount)) }
@@ -25,6 +26,6 @@ test "a revision waits for all of its totals, and for the revisions before it" {
   expect desk.published == []
 
   desk.receive(total(4, 0, 2))
-  expect desk.published
+  expect samples.values_in(desk.published)
     == [[:amount(1), :amount(2)], [:amount(10), :amount(2)], [:amount(10), :amount(2)]]
 }

@@ -77,13 +77,13 @@ fn scenario_for(model: Model, options: Options) -> Scenario {
 
 fn output_of(command: Command) -> Text {
   // Either command lays out the real totals of the budget that it read.
-  claim before report.totals(model, rows) {
-    last read_budget returned given and identical(model, given.model) and given.has_totals(rows)
+  claim before report.totals(laid_out, rows) {
+    last read_budget returned given and identical(laid_out, given) and given.has_totals(rows)
   }
 
-  claim before report.run(model, runs) {
+  claim before report.run(laid_out, runs) {
     last read_budget returned given
-      and identical(model, given.model)
+      and identical(laid_out, given)
       and given.has_totals(runs.moving.totals())
   }
 
@@ -91,13 +91,13 @@ fn output_of(command: Command) -> Text {
     :run(file, options) => {
       given = read_budget(file)
       runs = comparison.compare(given, scenario_for(given.model, options))
-      moves = if options.list_moves { report.moves(given.model, runs.moving) } else { "" }
-      report.run(given.model, runs) + moves
+      moves = if options.list_moves { report.moves(given, runs.moving) } else { "" }
+      report.run(given, runs) + moves
     }
     :city(plan) => city.generate(plan)
     :calculate(file) => {
-      Budget { model, rounds } = read_budget(file)
-      report.totals(model, model.calculate(rounds))
+      given = read_budget(file)
+      report.totals(given, given.model.calculate(given.rounds))
     }
   }
 }

@@ -22,6 +22,10 @@ pub type Terms = List<Term> where it.size > 0
 pub type Definition = assumption(Value) | formula(Terms)
 pub data Cell { name: Text, definition: Definition, is_marked_total: Bool = false }
 pub data Edit { cell: CellId, value: Value }
+pub data Total { cell: CellId, value: Value }
+
+// One revision's totals, in the order of their cells.
+pub type Row = List<Total>
 
 // Each of these formulas reads the next, and the last reads the first.
 pub data Circular { names: List<Text> }
@@ -216,7 +220,7 @@ pub fn Model.opening_edits(self) -> List<Edit> {
 
 // The single-machine calculation. It works out every formula afresh after each round of edits, and
 // returns each revision's totals.
-pub fn Model.calculate(self, rounds: [List<Edit>]) -> List<List<Value>> {
+pub fn Model.calculate(self, rounds: [List<Edit>]) -> List<Row> {
   // Each row has the totals of a sheet on which every formula agrees with its inputs, after exactly
   // that revision's edits.
   claim if truth.are_rounds_for(@cells, rounds) {
@@ -225,11 +229,11 @@ pub fn Model.calculate(self, rounds: [List<Edit>]) -> List<List<Value>> {
         and history.rounds == rounds
         and history.is_real()
         and result.size == rounds.size
-        and history.has_totals(@totals, result)
+        and history.has_totals(result)
     }
   }
 
-  var values = List<Value?>.filled(@cells.size, none), revisions = List<List<Value>>()
+  var values = List<Value?>.filled(@cells.size, none), revisions = List<Row>()
   spec var history = History { cells: @cells, rounds, sheets: [] }
   for revision, edits in rounds {
     invariant history.cells == @cells and history.rounds == rounds
@@ -237,13 +241,13 @@ pub fn Model.calculate(self, rounds: [List<Edit>]) -> List<List<Value>> {
       and history.sheets.size == revision
       and values.size == @cells.size
     invariant every cell: CellId { value_in(values, cell) == history.at(revision - 1, cell) }
-    invariant history.has_totals(@totals, revisions)
+    invariant history.has_totals(revisions)
     invariant if truth.are_rounds_for(@cells, rounds) { history.is_real_before(revision) }
 
     apply(edit values, edits)
     @settle(edit values)
     spec history = History { ..history, sheets: history.sheets + [values] }
-    revisions.push(@totals.map(total => known(values, total)))
+    revisions.push(@totals.map(cell => Total { cell, value: known(values, cell) }))
   }
 
   revisions

@@ -1,3 +1,5 @@
+import ./samples
+
 fn amount(name: Str, value: Money) -> Cell {
   Cell { name, definition: :assumption(:amount(value)) }
 }
@@ -15,7 +17,7 @@ test "formulas are worked out after their inputs, for each revision" {
   ])
   rounds = [model.opening_edits(), [Edit { cell: 2, value: :amount(0.04) }]]
   expect model.totals == [0] and model.readers_of(2) == [0, 1]
-  expect model.calculate(rounds) == [[:amount(1125)], [:amount(0.05)]]
+  expect samples.values_in(model.calculate(rounds)) == [[:amount(1125)], [:amount(0.05)]]
 }
 
 test "each percentage is rounded before it's added" {

@@ -251,7 +251,7 @@ test "a formula moves with a half-finished revision, and catches up on those tha
 
   office.settle()
   expect office.desk.published.size == 13
-  for revision, totals in office.desk.published {
+  for revision, totals in samples.values_in(office.desk.published) {
     expect totals == [:amount(Money(revision * 101 + if revision >= 6 { 5000 } else { 0 }))]
   }
 }
@@ -270,7 +270,8 @@ test "a formula catches up though its new node has forgotten revisions that didn
   expect office.nodes[0].unpublished.map(notice => notice.revision) == [10, 11, 12]
 
   office.settle()
-  expect office.desk.published[9..] == [[:amount(15)], [:amount(29)], [:amount(31)], [:amount(33)]]
+  expect samples.values_in(office.desk.published[9..])
+    == [[:amount(15)], [:amount(29)], [:amount(31)], [:amount(33)]]
 }
 
 test "a node that was refused room waits four windows before it asks again" {

@@ -1,39 +1,35 @@
 // Lays out what the commands print.
 import unicode { Align }
+import ./budget { Budget }
 import ./comparison { Comparison }
 import ./letters { Address }
-import ./model { Model, Value }
+import ./model { CellId, Model, Row, Value }
 import ./simulation { Outcome }
 import ./tally
 
-// Returns a table with a row for each revision, and a column for each total.
-pub fn totals(model: Model, revisions: [List<Value>]) -> Text {
-  var rows: List<List<Text>> = [heading(model)]
-  for revision, values in revisions { rows.push(row(revision, values)) }
-  right_aligned(rows)
-}
+// Returns a table with a row for each revision, and a column for each name that's ever a total.
+pub fn totals(given: Budget, revisions: [Row]) -> Text { right_aligned(grid(given, revisions)) }
 
 // Returns that table with what each revision moved and saved, and then a summary.
-pub fn run(model: Model, runs: Comparison) -> Text {
-  var rows: List<List<Text>> = [heading(model) + ["moved", "messages", "saved"]]
-  for revision, values in runs.moving.totals() {
-    activity = runs.moving.activity[revision]
+pub fn run(given: Budget, runs: Comparison) -> Text {
+  var rows = grid(given, runs.moving.totals())
+  rows[0].append(["moved", "messages", "saved"])
+  for revision, activity in runs.moving.activity {
     saved = runs.still.activity[revision].messages - activity.messages
-    rows.push(
-      row(revision, values) + numbers([activity.formulas_moved(), activity.messages, saved])
-    )
+    rows[revision + 1].append(numbers([activity.formulas_moved(), activity.messages, saved]))
   }
 
-  [right_aligned(rows), loads(model, runs), savings(runs), summary(runs)].join("\n")
+  [right_aligned(rows), loads(given.model, runs), savings(runs), summary(runs)].join("\n")
 }
 
 // Returns each move, with the names of its formulas.
-pub fn moves(model: Model, outcome: Outcome) -> Text {
+pub fn moves(given: Budget, outcome: Outcome) -> Text {
+  names = given.names()
   var text = ""
   for revision, activity in outcome.activity {
     for handoff in activity.handoffs {
       text.add("\nIn revision {revision}, from {named(handoff.from)} to {named(handoff.to)}:\n")
-      for formula in handoff.formulas { text.add("  {model.cell(formula).name}\n") }
+      for formula in handoff.formulas { text.add("  {names[Int(formula)]}\n") }
     }
   }
 
@@ -91,16 +87,35 @@ fn named(address: Address) -> Text {
   }
 }
 
-fn heading(model: Model) -> List<Text> {
-  ["revision"] + model.totals.map(total => model.cell(total).name)
-}
+// A name that's dropped and added again has several cells, which share its column.
+fn grid(given: Budget, revisions: [Row]) -> List<List<Text>> {
+  names = given.names()
+  var cells = Set<CellId>()
+  for row in revisions {
+    for total in row { cells.add(total.cell) }
+  }
 
-fn row(revision: Int, values: [Value]) -> List<Text> { ["{revision}"] + values.map(shown) }
+  total_names = Set.of(cells.map(cell => Text(names[Int(cell)])))
+  columns = Set.of(names.filter(name => total_names.has(name)).map(name => Text(name)))
+  column_of = Map.of(cells.keys(), cell => {
+    (cell, columns.position(names[Int(cell)]) else panic("every total's name has a column"))
+  })
+
+  var rows: List<List<Text>> = [["revision"] + columns.keys()]
+  for revision, row in revisions {
+    var values = List<Value?>.filled(columns.size, none)
+    for total in row { values[column_of[total.cell]] = total.value }
+    rows.push(["{revision}"] + values.map(shown))
+  }
+
+  rows
+}
 
 fn numbers(counts: [Int]) -> List<Text> { counts.map(count => count.with_commas()) }
 
-fn shown(value: Value) -> Text {
-  match value {
+fn shown(value: Value?) -> Text {
+  total = value else return "-"
+  match total {
     :amount(amount) => amount.text().with_commas()
     :percent(rate) => "{rate}%"
     :overflow => "overflow"

@@ -1,9 +1,9 @@
 // Random budgets for tests, with totals from plain arithmetic that shares no code with the program.
 import random
-import ./model { Value }
+import ./model { CellId, Row, Total, Value }
 import ./money { Money, Percent }
 
-pub data Sample { text: Text, departments: Size, totals: List<List<Value>> }
+pub data Sample { text: Text, departments: Size, totals: List<Row> }
 
 type Share = all | fixed(Int) | by_rate(Int)
 type Part { sign: Int, share: Share, base: Int }
@@ -65,7 +65,7 @@ pub fn sample(seed: Int) -> Sample {
     formulas.push(parts)
   }
 
-  var totals = List<List<Value>>(), focus = 0
+  var totals = List<Row>(), focus = 0
   for revision in 0..rng.between(1, 60) {
     if revision > 0 {
       if rng.below(12) == 0 { focus = rng.below(first_formula) }
@@ -73,14 +73,12 @@ pub fn sample(seed: Int) -> Sample {
       text.add("edit {edited.map(cell => assign(edit rng, cell, names, edit values)).join(", ")}\n")
     }
 
-    var shown = List<Value>()
+    var shown = List<Total>()
     for at, parts in formulas {
       cell = first_formula + at
       values[cell] = sum_of(parts, values)
       if is_marked[cell] or not is_read[cell] {
-        shown.push(
-          if values[cell] is some(cents) { :amount(Money.units(Int(cents))) } else { :overflow }
-        )
+        shown.push(Total { cell: CellId(cell), value: as_value(values[cell]) })
       }
     }
 
@@ -88,6 +86,13 @@ pub fn sample(seed: Int) -> Sample {
   }
 
   Sample { text, departments, totals }
+}
+
+fn as_value(cents: i128?) -> Value { :amount(Money.units(Int(cents else return :overflow))) }
+
+// Returns the rows without saying which cell each value is of.
+pub fn values_in(rows: [Row]) -> List<List<Value>> {
+  rows.map(row => row.map(total => total.value))
 }
 
 fn assign(edit rng: random.Rng, cell: Int, names: [Text], edit values: [i128?]) -> Text {

@@ -6,7 +6,7 @@ import ./desk { Desk }
 import ./directory { Directory }
 import ./letters { Address }
 import ./machine { Machine, Settings, Time }
-import ./model { Value }
+import ./model { Row }
 import ./network { Faults, Network }
 import ./node { Node, Policy }
 import ./tally { Activity }
@@ -24,7 +24,7 @@ pub data Scenario {
 }
 
 // A revision as the analysts saw it. `wait` is how long after their edits that was.
-pub data Shown { totals: List<Value>, wait: Time }
+pub data Shown { totals: Row, wait: Time }
 
 pub data Outcome {
   revisions: List<Shown>,
@@ -35,7 +35,7 @@ pub data Outcome {
   packets_lost: Int,
 }
 
-pub fn Outcome.totals(self) -> List<List<Value>> { @revisions.map(shown => shown.totals) }
+pub fn Outcome.totals(self) -> List<Row> { @revisions.map(shown => shown.totals) }
 
 type Crash { at: Time, machine: Size, downtime: Time }
 

@@ -15,7 +15,7 @@ fn totals_shown(
   crashes: CrashCount,
   pace: Pace,
   seed: Int,
-) -> List<List<Value>> {
+) -> List<Row> {
   given = budgets.parse(sample.text)
   directory = Directory.new(given.model, sample.departments)
   policy = Policy { capacity: directory.peak_load(given.model) + 4, window: 6 }
@@ -109,7 +109,7 @@ test "the summary counts the times that a machine went down, and each is back wi
   }
 
   expect (seen > 0) == (crashes > 0) and seen <= crashes
-  expect report.run(given.model, comparison.compare(given, scenario)).contains("After {seen} crash")
+  expect report.run(given, comparison.compare(given, scenario)).contains("After {seen} crash")
 }
 
 test "a seed repeats its run" {

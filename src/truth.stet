@@ -1,6 +1,6 @@
 // What the right answers are. Only claims use these definitions, and they call none of the code
 // that they judge, so a slip in that code can't change them too.
-import ./model { Cell, CellId, Edit, Revision, Term, Value }
+import ./model { Cell, CellId, Edit, Revision, Row, Term, Value }
 import ./money { Money }
 
 // Each cell's value, by its position in the model.
@@ -48,12 +48,21 @@ pub spec fn History.is_real_before(self, end: Revision) -> Bool {
   }
 }
 
-// Returns whether each row has those cells' values, all from the revision of the same number.
-pub spec fn History.has_totals(self, totals: [CellId], rows: [List<Value>]) -> Bool {
-  every revision, row in rows {
-    row.size == totals.size
-      and every column, total in totals { @at(revision, total) == row[column] }
-  }
+// Returns whether each row has the totals of the revision with the same number.
+pub spec fn History.has_totals(self, rows: [Row]) -> Bool {
+  every revision, row in rows { @is_row(revision, row) }
+}
+
+// Returns whether the row has all of that revision's totals, and nothing else.
+pub spec fn History.is_row(self, revision: Revision, row: Row) -> Bool {
+  (every total in row {
+    is_total(@cells, total.cell) and @at(revision, total.cell) == total.value
+  })
+    and every cell: CellId {
+      if is_total(@cells, cell) {
+        any total in row { total.cell == cell }
+      }
+    }
 }
 
 // Each edit has taken effect, and every other assumption is as it was.
