@@ -1,21 +1,25 @@
 // Reads a budget file, which holds a model and the analysts' edits to it. README.md has the format.
 import scan
-import ./model { Cell, CellId, Circular, Definition, Edit, Model, Rate, Row, Term, Value }
+import ./model as models {
+  Cell, CellId, Circular, Definition, Edit, EditRound, Model, Rate, Row, Term, Value,
+}
 import ./money { Money, Percent }
 import ./truth { History, are_rounds_for, is_round_for }
 
-// `rounds[r]` has the edits that make revision r.
-pub data Budget { model: Model, rounds: List<List<Edit>> }
+// `rounds[r]` makes revision r.
+pub data Budget { model: Frozen<Model>, rounds: List<EditRound> }
 
 // Returns whether there's a row for each revision, in order, with that revision's real totals.
 pub spec fn Budget.has_totals(self, rows: [Row]) -> Bool {
   rows.size == @rounds.size and any history: History {
     history.is_real()
       and history.cells == @model.cells
-      and history.rounds == @rounds
+      and identical(history.rounds, @rounds)
       and history.has_totals(rows)
   }
 }
+
+pub fn Budget.calculate(self) -> List<Row> { models.calculate(@model, @rounds) }
 
 // Returns each cell's name, by its id.
 pub fn Budget.names(self) -> List<Str> { @model.cells.map(cell => cell.name[..]) }
@@ -63,12 +67,12 @@ pub fn parse(text: Str) -> Budget {
 
   if model.totals.is_empty() { fail Invalid { message: "the model has no formulas" } }
 
-  var rounds: List<List<Edit>> = [model.opening_edits()]
+  var rounds: List<EditRound> = [model.opening_round()]
   for (line_number, rest) in edit_lines {
-    rounds.push(on_line(line_number, () => parse_edits(rest, names, model)))
+    rounds.push(on_line(line_number, () => parse_round(rest, names, model)))
   }
 
-  Budget { model, rounds }
+  Budget { model: Frozen.of(model), rounds }
 }
 
 fn on_line<T>(line_number: Int, read_line: fn() -> T fails Invalid | scan.ParseError) -> T {
@@ -188,7 +192,7 @@ fn parse_value(edit input: scan.Scanner) -> Value {
     else fail Invalid { message: "expected an amount in range, with at most 2 decimal places" })
 }
 
-fn parse_edits(text: Str, names: Names, model: Model) -> List<Edit> {
+fn parse_round(text: Str, names: Names, model: Model) -> EditRound {
   claim if succeeds { is_round_for(model.cells, result) }
 
   var input = scan.new(text), edits = Map<CellId, Edit>()
@@ -214,5 +218,5 @@ fn parse_edits(text: Str, names: Names, model: Model) -> List<Edit> {
   }
 
   input.expect_end()
-  edits.values()
+  EditRound { edits: edits.values() }
 }

@@ -20,7 +20,7 @@ fn problem(text: Str) -> Text {
 
 test "a file gives a model and a round of edits for each revision" {
   budget = parse(sample)
-  expect samples.values_in(budget.model.calculate(budget.rounds))
+  expect samples.values_in(budget.calculate())
     == [[:amount(1126.01), :amount(-1126.01)], [:amount(2201.10), :amount(-2201.10)]]
 }
 
@@ -72,5 +72,5 @@ test "a damaged file is refused or calculated, without a panic" (position: u16, 
   index = Int(position) % damaged.size
   if new_byte is some(byte) { damaged[index] = byte } else { damaged.truncate(index) }
   budget = parse(damaged.utf8_lossy()) catch _ { return }
-  expect budget.model.calculate(budget.rounds).size == budget.rounds.size
+  expect budget.calculate().size == budget.rounds.size
 }

@@ -6,14 +6,14 @@ pub data Comparison { scenario: Scenario, moving: Outcome, still: Outcome }
 
 // Only a bug in the nodes' rules can make the check fail, and then no totals are shown.
 pub fn compare(budget: Budget, scenario: Scenario) -> Comparison {
-  claim result.moving.totals() == budget.model.calculate(budget.rounds)
+  claim result.moving.totals() == budget.calculate()
 
   var without_moves = copy scenario
   without_moves.policy.window = none
   moving = simulation.run(budget, scenario)
   still = simulation.run(budget, without_moves)
 
-  expected = budget.model.calculate(budget.rounds)
+  expected = budget.calculate()
   if moving.totals() != expected or still.totals() != expected {
     panic("the nodes' totals equal the single-machine calculation")
   }

@@ -3,7 +3,7 @@
 import ./directory { Directory, NodeId }
 import ./inputs { Inputs }
 import ./letters { Letter, Notice, before_revisions }
-import ./model { CellId, Edit, Model, Revision, Row, Total }
+import ./model { CellId, Edit, EditRound, Model, Revision, Row, Total }
 import ./truth { History }
 
 pub type Desk {
@@ -52,7 +52,7 @@ pub fn Desk.new(model: Frozen<Model>, directory: Directory) -> Desk {
 pub fn Desk.entry_count(self) -> Int { (@latest + 1) * @model.totals.size }
 
 // Opens the next revision, without waiting for the earlier ones to finish.
-pub fn Desk.submit(edit self, edits: [Edit]) -> List<Letter> {
+pub fn Desk.submit(edit self, round: EditRound) -> List<Letter> {
   // Every node is told of the revision.
   claim @latest == old @latest + 1 and result.size == @directory.node_count
   claim every at, letter in result {
@@ -64,19 +64,19 @@ pub fn Desk.submit(edit self, edits: [Edit]) -> List<Letter> {
   }
 
   claim every history: History, homes: Directory {
-    if (old self).follows(history, homes) and history.rounds.get(@latest) == edits {
+    if (old self).follows(history, homes) and identical(history.rounds.get(@latest), some(round)) {
       @follows(history, homes) and every letter in result { letter.is_true(history, homes) }
     }
   }
 
   as_of = @latest
   @latest += 1
-  touched = Frozen.of(@model.touched_by(edits))
+  touched = Frozen.of(@model.touched_by(round))
   @totals.open(@latest, @model.totals.filter(total => touched.has(total)))
   publish_finished(edit @totals, edit @published, @model.totals)
 
   @directory.nodes().map(node => {
-    own_edits = edits_for(node, edits, @directory)
+    own_edits = edits_for(node, round.edits, @directory)
     notice = Notice {
       revision: @latest,
       touched,

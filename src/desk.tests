@@ -19,7 +19,7 @@ test "a revision waits for all of its totals, and for the revisions before it" {
     edit a.unread = 5
     """)
 
-  var desk = Desk.new(Frozen.of(given.model), Directory.new(given.model, 1))
+  var desk = Desk.new(given.model, Directory.new(given.model, 1))
   for edits in given.rounds { _ = desk.submit(edits) }
   desk.receive(total(3, 1, 10))
   desk.receive(total(3, 0, 1))

@@ -4,7 +4,7 @@
 import ./desk { Desk }
 import ./letters { Address, Letter }
 import ./link { Receiver, Sender }
-import ./model { Edit }
+import ./model { EditRound }
 import ./node { Node }
 import ./tally { Tally }
 
@@ -14,7 +14,7 @@ pub type Time = Int
 pub type Role = desk(Desk) | node(Node)
 pub type Contents = letter(number: Int, Frozen<Letter>) | acknowledged(List<Int>)
 pub data Packet { from: Address, to: Address, contents: Contents }
-pub type Event = arrived(Packet) | submitted(List<Edit>)
+pub type Event = arrived(Packet) | submitted(EditRound)
 
 // All that has to survive a crash.
 type State {
@@ -98,9 +98,9 @@ fn State.apply(edit self, event: Event) -> List<LetterId> {
   @work += work_per_event
   var written = List<Letter>()
   match event {
-    :submitted(edits) => {
+    :submitted(round) => {
       :desk(desk) = edit @role else panic("edits are submitted at the desk")
-      written = desk.submit(edits)
+      written = desk.submit(round)
     }
     :arrived(packet) => match packet.contents {
       :acknowledged(numbers) => @senders[packet.from].acknowledge(numbers)

@@ -7,7 +7,7 @@ fn node_and_notice(events_per_checkpoint: Int) -> (Machine, Packet) {
   given = budget.parse("a.x = 1\na.y = a.x")
   directory = Directory.new(given.model, 1)
   settings = Settings { resend_after: 10, events_per_checkpoint }
-  var desk = Machine.new(:desk(Desk.new(Frozen.of(given.model), directory)), settings)
+  var desk = Machine.new(:desk(Desk.new(given.model, directory)), settings)
   desk.handle(:submitted(given.rounds[0]))
   policy = Policy { capacity: 1, window: none }
   (Machine.new(:node(Node.new(0, given.model, directory, policy)), settings), desk.flush(0)[0])
@@ -56,7 +56,7 @@ fn after_each_revision(formulas: Size, revisions: Size, look: fn([Machine])) {
   settings = Settings { resend_after: 10, events_per_checkpoint: given.model.cells.size }
   policy = Policy { capacity: formulas + 1, window: none }
   var machines = [
-    Machine.new(:desk(Desk.new(Frozen.of(given.model), directory)), settings),
+    Machine.new(:desk(Desk.new(given.model, directory)), settings),
     Machine.new(:node(Node.new(0, given.model, directory, policy)), settings),
   ]
 

@@ -97,7 +97,7 @@ fn output_of(command: Command) -> Text {
     :city(plan) => city.generate(plan)
     :calculate(file) => {
       given = read_budget(file)
-      report.totals(given, given.model.calculate(given.rounds))
+      report.totals(given, given.calculate())
     }
   }
 }

@@ -22,6 +22,7 @@ pub type Terms = List<Term> where it.size > 0
 pub type Definition = assumption(Value) | formula(Terms)
 pub data Cell { name: Text, definition: Definition, is_marked_total: Bool = false }
 pub data Edit { cell: CellId, value: Value }
+pub data EditRound { edits: List<Edit> = [] }
 pub data Total { cell: CellId, value: Value }
 
 // One revision's totals, in the order of their cells.
@@ -151,15 +152,15 @@ pub fn Model.cell(self, id: CellId) -> read Cell { @cells[Int(id)] }
 pub fn Model.readers_of(self, cell: CellId) -> [CellId] { @readers[Int(cell)] }
 
 // Returns the edited cells, and every formula that depends on one of them.
-pub fn Model.touched_by(self, edits: [Edit]) -> Set<CellId> {
-  claim every change in edits { result.has(change.cell) }
+pub fn Model.touched_by(self, round: EditRound) -> Set<CellId> {
+  claim every change in round.edits { result.has(change.cell) }
   claim truth.has_all_readers(@cells, result)
 
   // No cell that's left out can have changed.
   claim every history: History, revision: Revision, cell: CellId {
     if history.is_real()
         and history.cells == @cells
-        and history.rounds.get(revision) == edits
+        and identical(history.rounds.get(revision), some(round))
         and not result.has(cell) {
       history.is_unchanged(revision, cell)
     }
@@ -167,7 +168,7 @@ pub fn Model.touched_by(self, edits: [Edit]) -> Set<CellId> {
     untouched_is_unchanged(self, result, history, revision, cell)
   }
 
-  graph.reachable(edits.map(change => change.cell), cell => copy @readers_of(cell))
+  graph.reachable(round.edits.map(change => change.cell), cell => copy @readers_of(cell))
 }
 
 // By induction along the order in which inputs come first. Revision 0 touches every cell.
@@ -179,7 +180,7 @@ proof fn untouched_is_unchanged(
   cell: CellId,
 ) {
   require history.is_real() and history.cells == model.cells and 0 <= revision < history.rounds.size
-  require every change in history.rounds[revision] { touched.has(change.cell) }
+  require every change in history.rounds[revision].edits { touched.has(change.cell) }
   require truth.has_all_readers(model.cells, touched) and not touched.has(cell)
   decreases model.ranks.get(Int(cell)) else 0
 
@@ -201,53 +202,53 @@ proof fn untouched_is_unchanged(
 // In the order that they first appear.
 pub fn Model.departments(self) -> Set<Text> { Set.of(@cells.map(cell => Text(cell.department()))) }
 
-// Returns the edits that make revision 0, which set every assumption.
-pub fn Model.opening_edits(self) -> List<Edit> {
+// Returns the round that makes revision 0, which sets every assumption.
+pub fn Model.opening_round(self) -> EditRound {
   claim truth.is_round_for(@cells, result)
   claim every at, cell in @cells {
-    if cell.definition is :assumption(value) { result.has(Edit { cell: CellId(at), value }) }
+    if cell.definition is :assumption(value) { result.edits.has(Edit { cell: CellId(at), value }) }
   }
 
   var edits = List<Edit>()
   for at, cell in @cells {
-    invariant truth.is_round_for(@cells, edits) and every change in edits { Int(change.cell) < at }
+    invariant truth.are_edits_for(@cells, edits) and every change in edits { Int(change.cell) < at }
 
     if cell.definition is :assumption(value) { edits.push(Edit { cell: CellId(at), value }) }
   }
 
-  edits
+  EditRound { edits }
 }
 
 // The single-machine calculation. It works out every formula afresh after each round of edits, and
 // returns each revision's totals.
-pub fn Model.calculate(self, rounds: [List<Edit>]) -> List<Row> {
+pub fn calculate(model: Frozen<Model>, rounds: [EditRound]) -> List<Row> {
   // Each row has the totals of a sheet on which every formula agrees with its inputs, after exactly
   // that revision's edits.
-  claim if truth.are_rounds_for(@cells, rounds) {
+  claim if truth.are_rounds_for(model.cells, rounds) {
     any history: History {
-      history.cells == @cells
-        and history.rounds == rounds
+      history.cells == model.cells
+        and identical(history.rounds, rounds)
         and history.is_real()
         and result.size == rounds.size
         and history.has_totals(result)
     }
   }
 
-  var values = List<Value?>.filled(@cells.size, none), revisions = List<Row>()
-  spec var history = History { cells: @cells, rounds, sheets: [] }
-  for revision, edits in rounds {
-    invariant history.cells == @cells and history.rounds == rounds
+  var values = List<Value?>.filled(model.cells.size, none), revisions = List<Row>()
+  spec var history = History { cells: model.cells, rounds, sheets: [] }
+  for revision, round in rounds {
+    invariant history.cells == model.cells and identical(history.rounds, rounds)
     invariant revisions.size == revision
       and history.sheets.size == revision
-      and values.size == @cells.size
+      and values.size == model.cells.size
     invariant every cell: CellId { value_in(values, cell) == history.at(revision - 1, cell) }
     invariant history.has_totals(revisions)
-    invariant if truth.are_rounds_for(@cells, rounds) { history.is_real_before(revision) }
+    invariant if truth.are_rounds_for(model.cells, rounds) { history.is_real_before(revision) }
 
-    apply(edit values, edits)
-    @settle(edit values)
+    apply(edit values, round.edits)
+    model.settle(edit values)
     spec history = History { ..history, sheets: history.sheets + [values] }
-    revisions.push(@totals.map(cell => Total { cell, value: known(values, cell) }))
+    revisions.push(model.totals.map(cell => Total { cell, value: known(values, cell) }))
   }
 
   revisions

@@ -15,9 +15,10 @@ test "formulas are worked out after their inputs, for each revision" {
     amount("wages", 1000),
     Cell { name: "rate", definition: :assumption(:percent(12.5)) },
   ])
-  rounds = [model.opening_edits(), [Edit { cell: 2, value: :amount(0.04) }]]
+  rounds = [model.opening_round(), EditRound { edits: [Edit { cell: 2, value: :amount(0.04) }] }]
   expect model.totals == [0] and model.readers_of(2) == [0, 1]
-  expect samples.values_in(model.calculate(rounds)) == [[:amount(1125)], [:amount(0.05)]]
+  expect samples.values_in(calculate(Frozen.of(model), rounds))
+    == [[:amount(1125)], [:amount(0.05)]]
 }
 
 test "each percentage is rounded before it's added" {

@@ -1,7 +1,7 @@
 import random
 import ./budget { Budget }
 import ./desk { Desk }
-import ./model { Edit }
+import ./model { EditRound }
 import ./money { Money }
 import ./samples
 
@@ -13,11 +13,16 @@ type Office {
   queues: Map<(Address, Address), Deque<Letter>> = Map(),
 }
 
-fn Office.new(model: Model, node_count: Size, spare: Size = 0, window: Window? = none) -> Office {
+fn Office.new(
+  model: Frozen<Model>,
+  node_count: Size,
+  spare: Size = 0,
+  window: Window? = none,
+) -> Office {
   directory = Directory.new(model, node_count)
   policy = Policy { capacity: directory.peak_load(model) + spare, window }
   Office {
-    desk: Desk.new(Frozen.of(model), directory),
+    desk: Desk.new(model, directory),
     nodes: directory.nodes().map(id => Node.new(id, model, directory, policy)),
   }
 }
@@ -59,7 +64,7 @@ fn Office.play(edit self, given: Budget, seed: Int, after_each_step: fn(Office))
 test "the single-machine calculation agrees with plain arithmetic" (seed: Int) {
   sample = samples.sample(seed)
   given = budget.parse(sample.text)
-  expect given.model.calculate(given.rounds) == sample.totals
+  expect given.calculate() == sample.totals
 }
 
 test "whichever letters are held up, each revision's totals are exact" (seed: Int, order: Int) {
@@ -211,7 +216,7 @@ fn Office.settle(edit self, blocked: (Address, Address)? = none) {
   while @queues.keys().first_where(route => blocked != route) is some(route) { @pass_on(route) }
 }
 
-fn Office.enter(edit self, rounds: [List<Edit>], blocked: (Address, Address)? = none) {
+fn Office.enter(edit self, rounds: [EditRound], blocked: (Address, Address)? = none) {
   for edits in rounds {
     @post(@desk.submit(edits))
     @settle(blocked)
@@ -300,7 +305,7 @@ test "a formula that has just arrived can't move on until it's been measured" {
 }
 
 // Enters each round, and withdraws every request for room, so that nothing moves.
-fn Office.enter_without_moves(edit self, rounds: [List<Edit>]) {
+fn Office.enter_without_moves(edit self, rounds: [EditRound]) {
   for edits in rounds {
     @post(@desk.submit(edits))
     while @queues.keys().first() is some(route) {
@@ -316,7 +321,7 @@ fn Office.enter_without_moves(edit self, rounds: [List<Edit>]) {
 }
 
 // Returns how many letters go from one node to another in a revision with these edits.
-fn Office.traffic(take self, edits: [Edit]) -> Int {
+fn Office.traffic(take self, edits: EditRound) -> Int {
   for edit node in @nodes { node.policy.window = none }
   @post(@desk.submit(edits))
   @settle_counting()

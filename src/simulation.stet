@@ -72,9 +72,7 @@ fn World.new(budget: Budget, scenario: Scenario) -> World {
   events_per_checkpoint = budget.model.cells.size
   settings = Settings { resend_after: 2 * scenario.faults.max_delay, events_per_checkpoint }
   directory = scenario.directory
-  var machines: List<Machine> = [
-    Machine.new(:desk(Desk.new(Frozen.of(budget.model), directory)), settings),
-  ]
+  var machines: List<Machine> = [Machine.new(:desk(Desk.new(budget.model, directory)), settings)]
   for id in directory.nodes() {
     machines.push(
       Machine.new(:node(Node.new(id, budget.model, directory, scenario.policy)), settings)

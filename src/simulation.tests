@@ -72,7 +72,7 @@ test "crashes in the middle of moves lose no formula, overfill no node and chang
       expect world.nodes().all(node => node.room.formulas.size <= scenario.policy.capacity)
     }
 
-    expect world.shown.map(shown => shown.totals) == given.model.calculate(given.rounds)
+    expect world.shown.map(shown => shown.totals) == given.calculate()
     expect world.nodes().flat_map(node => node.room.formulas.keys()).sorted()
       == given.model.ids().filter(id => given.model.cell(id).definition is :formula(_))
     expect world.nodes().all(node => node.room.promised.is_empty())

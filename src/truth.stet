@@ -1,6 +1,6 @@
 // What the right answers are. Only claims use these definitions, and they call none of the code
 // that they judge, so a slip in that code can't change them too.
-import ./model { Cell, CellId, Edit, Revision, Row, Term, Value }
+import ./model { Cell, CellId, Edit, EditRound, Revision, Row, Term, Value }
 import ./money { Money }
 
 // Each cell's value, by its position in the model.
@@ -11,7 +11,7 @@ pub spec fn value_in(sheet: [Value?], cell: CellId) -> Value? {
 }
 
 // A budget, and a sheet for each of its revisions.
-pub data History { cells: List<Cell>, rounds: List<List<Edit>>, sheets: List<Sheet> }
+pub data History { cells: List<Cell>, rounds: List<EditRound>, sheets: List<Sheet> }
 
 // No cell has a value before revision 0.
 pub spec fn History.sheet(self, revision: Revision) -> [Value?] {
@@ -39,10 +39,10 @@ pub spec fn History.is_real(self) -> Bool {
 }
 
 pub spec fn History.is_real_before(self, end: Revision) -> Bool {
-  every revision, edits in @rounds {
+  every revision, round in @rounds {
     if revision < end {
       @sheet(revision).size == @cells.size
-        and is_edited(@cells, @sheet(revision - 1), edits, @sheet(revision))
+        and is_edited(@cells, @sheet(revision - 1), round.edits, @sheet(revision))
         and is_settled(@cells, @sheet(revision))
     }
   }
@@ -82,14 +82,18 @@ pub spec fn is_settled(cells: [Cell], sheet: [Value?]) -> Bool {
 }
 
 // The first round sets every assumption.
-pub spec fn are_rounds_for(cells: [Cell], rounds: [List<Edit>]) -> Bool {
-  (every edits in rounds { is_round_for(cells, edits) }) and every cell: CellId {
-    if rounds.size > 0 and is_assumption(cells, cell) { sets(rounds[0], cell) }
+pub spec fn are_rounds_for(cells: [Cell], rounds: [EditRound]) -> Bool {
+  (every round in rounds { is_round_for(cells, round) }) and every cell: CellId {
+    if rounds.size > 0 and is_assumption(cells, cell) { sets(rounds[0].edits, cell) }
   }
 }
 
-// A round edits only assumptions, and none twice.
-pub spec fn is_round_for(cells: [Cell], edits: [Edit]) -> Bool {
+pub spec fn is_round_for(cells: [Cell], round: EditRound) -> Bool {
+  are_edits_for(cells, round.edits)
+}
+
+// A round sets only assumptions, and none twice.
+pub spec fn are_edits_for(cells: [Cell], edits: [Edit]) -> Bool {
   (every change in edits { is_assumption(cells, change.cell) }) and sets_none_twice(edits)
 }
 
