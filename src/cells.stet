@@ -1,6 +1,6 @@
 // The live state of the cells that a node holds.
 import ./inputs { Inputs, News, Report }
-import ./model { CellId, Model, Revision, Term, Value, evaluate }
+import ./model { CellId, Model, Revision, Term, Value, evaluate, inputs_of }
 import ./truth { History, is_read_by, terms_of }
 
 pub type Subscriber = formula(CellId) | desk
@@ -86,9 +86,8 @@ pub fn Formula.new(model: Model, id: CellId) -> Formula {
     if history.is_real() and history.cells == model.cells { result.follows(history, -1) }
   }
 
-  cell = model.cell(id)
-  :formula(terms) = cell.definition else panic("the cell is a formula")
-  Formula { id, reads: cell.inputs(), output: Output.new(model, id), terms }
+  :formula(terms) = model.cell(id).definition else panic("the cell is a formula")
+  Formula { id, reads: inputs_of(terms), output: Output.new(model, id), terms }
 }
 
 // `touched` has every cell that the revision's edits can reach, which confirms that the rest are

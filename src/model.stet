@@ -4,7 +4,7 @@ import graph
 import ./money { Money, Percent }
 import ./truth { History, Sheet, is_read_by, reads, terms_of, value_in, worked_out }
 
-// A cell's position in its model.
+// A cell's position in its model. A name that's dropped and added again gets a new one.
 pub type CellId = distinct Int
 
 // Revision 0 is the opening budget, and each round of edits makes the next one.
@@ -19,10 +19,19 @@ pub type Rate = whole | fixed(Percent) | cell(CellId)
 pub data Term { base: CellId, rate: Rate = :whole, is_subtracted: Bool = false }
 
 pub type Terms = List<Term> where it.size > 0
-pub type Definition = assumption(Value) | formula(Terms)
+pub type Definition = assumption(Value) | formula(Terms) | dropped
 pub data Cell { name: Text, definition: Definition, is_marked_total: Bool = false }
 pub data Edit { cell: CellId, value: Value }
-pub data EditRound { edits: List<Edit> = [] }
+
+// One `edit` line, which is taken whole.
+pub data EditRound {
+  edits: List<Edit> = [],                      // These also give new assumptions their values.
+  added: List<Cell> = [],                      // These take the next ids.
+  redefined: Map<CellId, Definition> = Map(),  // what's rewritten or dropped
+}
+
+pub fn EditRound.has_amendments(self) -> Bool { not @added.is_empty() or not @redefined.is_empty() }
+
 pub data Total { cell: CellId, value: Value }
 
 // One revision's totals, in the order of their cells.
@@ -33,13 +42,14 @@ pub data Circular { names: List<Text> }
 
 pub type Model {
   pub readonly cells: List<Cell>,
-  pub readonly totals: List<CellId>,
+  pub readonly totals: Frozen<List<CellId>>,
   readers: List<List<CellId>>,
-  inputs_first: List<CellId>,
-  ranks: ProofOnly<List<Int>>,  // each cell's place in that order
+  ranks: List<Size>,  // A cell is worked out after those with lower ranks.
+  next_rank: Size,
 }
-  claim is_inputs_first(@cells, @inputs_first, @ranks)
+  claim is_inputs_first(@cells, @ranks)
   claim lists_readers(@cells, @readers)
+  claim every id: CellId { @totals.has(id) == truth.is_total(@cells, id) }
 
 spec fn lists_readers(cells: [Cell], readers: [List<CellId>]) -> Bool {
   readers.size == cells.size and every at, each in readers {
@@ -47,103 +57,180 @@ spec fn lists_readers(cells: [Cell], readers: [List<CellId>]) -> Bool {
   }
 }
 
-// Returns whether the order has each cell once, after all of its inputs.
-spec fn is_inputs_first(cells: [Cell], order: [CellId], ranks: [Int]) -> Bool {
-  order.size == cells.size
-    and ranks.size == cells.size
-    and (every rank, cell in order { 0 <= Int(cell) < cells.size and ranks[Int(cell)] == rank })
-    and (every at, rank in ranks { 0 <= rank < order.size and Int(order[rank]) == at })
-    and every formula: CellId, input: CellId {
-      if reads(cells, formula, input) {
-        0 <= Int(input) < cells.size and ranks[Int(input)] < ranks[Int(formula)]
-      }
-    }
+spec fn is_inputs_first(cells: [Cell], ranks: [Size]) -> Bool {
+  ranks.size == cells.size and every formula: CellId, input: CellId {
+    if reads(cells, formula, input) { is_below(ranks, input, formula) }
+  }
+}
+
+spec fn is_below(ranks: [Size], input: CellId, formula: CellId) -> Bool {
+  0 <= Int(input) < ranks.size
+    and 0 <= Int(formula) < ranks.size
+    and ranks[Int(input)] < ranks[Int(formula)]
 }
 
 pub fn Model.new(take cells: List<Cell>) -> Model {
-  claim if succeeds {
-    result.cells == old cells
-      and every id: CellId { result.totals.has(id) == truth.is_total(result.cells, id) }
-  }
+  claim if succeeds { result.cells == old cells }
 
-  inputs = cells.map(cell => cell.inputs().map(input => Int(input)))
+  inputs = cells.map(cell => cell.definition.inputs().map(input => Int(input)))
   order = graph.Graph.of_lists(inputs).reverse_toposort() catch cycle {
     fail Circular { names: cycle.nodes.map(at => cells[at].name) }
   }
 
-  readers = readers_in(cells)
-  inputs_first = order.map(at => CellId(Int(at)))
-  ranks = checked_ranks(cells, inputs_first)
-  var model = Model { cells, totals: [], readers, inputs_first, ranks: proof_only(ranks) }
-  model.totals = model.ids().filter(id => model.is_total(id))
-  model
+  var readers = List.filled(cells.size, List<CellId>()), ranks = List<Size>.filled(cells.size, 0)
+  ids = ids_from(0, cells.size)
+  link(edit readers, cells, ids)
+  for rank, at in order { ranks[Int(at)] = rank }
+  check_ranks(cells, ranks, ids)
+  totals = Frozen.of(ids.filter(id => is_total(cells, readers, id)))
+  Model { cells, totals, readers, ranks, next_rank: order.size }
 }
 
-fn readers_in(cells: [Cell]) -> List<List<CellId>> {
-  claim lists_readers(cells, result)
+// Takes a round's amendments together. The work depends on what they change and reach, and on the
+// number of totals.
+pub fn Model.amend(edit self, round: EditRound) {
+  claim if succeeds {
+    @cells == truth.amended(old @cells, round)
+  } else {
+    identical(self, old self)
+  }
 
-  var readers = List.filled(cells.size, List<CellId>())
-  for at, cell in cells {
-    invariant readers.size == cells.size and every input, each in readers {
-      every formula: CellId {
-        each.has(formula) == (Int(formula) < at and reads(cells, formula, CellId(input)))
-      }
-    }
+  amended = round.redefined.keys() + ids_from(@cells.size, round.added.size)
+  reached = graph.reachable(amended, cell => copy (@readers.get(Int(cell)) else []))
+  order = @order_after(round, reached)
 
-    inputs = cell.inputs()
-    spec before = readers
-    for done, input in inputs {
-      invariant readers.size == cells.size and every other, each in readers {
-        every formula: CellId {
-          each.has(formula)
-            == (before[other].has(formula)
-              or (Int(formula) == at and inputs[..done].has(CellId(other))))
-        }
-      }
+  former_inputs = unlink(edit @readers, @cells, round.redefined)
+  redefine(edit @cells, round)
+  @readers.grow_to(@cells.size, [])
+  link(edit @readers, @cells, amended)
 
-      readers[Int(input)].push(CellId(at))
+  // Nothing else reads the cells that were reached, so they can go after all the rest.
+  @ranks.grow_to(@cells.size, 0)
+  for at in order {
+    @ranks[Int(reached.key_at(Int(at)))] = @next_rank
+    @next_rank += 1
+  }
+
+  check_ranks(@cells, @ranks, reached.keys())
+  candidates = former_inputs.union(Set.of(amended)).union(Set.of(@totals)).into_list()
+  @totals = Frozen.of(candidates.filter(id => is_total(@cells, @readers, id)).sorted())
+}
+
+// Returns the positions of these cells, with each after those that it will read.
+fn Model.order_after(self, round: EditRound, cells: Set<CellId>) -> List<u32> {
+  inputs = cells.map(id => {
+    definition = round.redefined.get(id) else @cell_or_added(id, round).definition
+    definition.inputs().filter_map(input => cells.position(input))
+  })
+
+  graph.Graph.of_lists(inputs).reverse_toposort() catch cycle {
+    names = cycle.nodes.map(at => @cell_or_added(cells.key_at(Int(at)), round).name)
+    fail Circular { names }
+  }
+}
+
+fn Model.cell_or_added(self, id: CellId, round: EditRound) -> read Cell {
+  if Int(id) < @cells.size { @cell(id) } else { round.added[Int(id) - @cells.size] }
+}
+
+fn redefine(edit cells: List<Cell>, round: EditRound) {
+  claim cells == truth.amended(old cells, round)
+
+  for id, definition in round.redefined { cells[Int(id)].definition = definition }
+  cells.extend(round.added)
+}
+
+// Takes these cells off their inputs' lists of readers, and returns those inputs.
+fn unlink(
+  edit readers: List<List<CellId>>,
+  cells: [Cell],
+  redefined: Map<CellId, Definition>,
+) -> Set<CellId> {
+  proved require lists_readers(cells, readers)
+  claim readers.size == cells.size and every at, each in readers {
+    every formula: CellId {
+      each.has(formula) == (reads(cells, formula, CellId(at)) and not redefined.has(formula))
     }
   }
 
-  readers
+  claim every formula: CellId, input: CellId {
+    if redefined.has(formula) and reads(cells, formula, input) { result.has(input) }
+  }
+
+  inputs = Set.of(redefined.keys().flat_map(id => cells[Int(id)].definition.inputs()))
+  for input in inputs {
+    readers[Int(input)].retain(reader => not redefined.has(reader))
+  }
+
+  inputs
+}
+
+// Puts these cells on their inputs' lists of readers.
+fn link(edit readers: List<List<CellId>>, cells: [Cell], ids: [CellId]) {
+  claim readers.size == old readers.size and every input, each in readers {
+    every formula: CellId {
+      each.has(formula)
+        == ((old readers)[input].has(formula)
+          or (ids.has(formula) and reads(cells, formula, CellId(input))))
+    }
+  }
+
+  for at, id in ids {
+    invariant readers.size == old readers.size and every input, each in readers {
+      every formula: CellId {
+        each.has(formula)
+          == ((old readers)[input].has(formula)
+            or (ids[..at].has(formula) and reads(cells, formula, CellId(input))))
+      }
+    }
+
+    inputs = cells[Int(id)].definition.inputs()
+    spec before = readers
+    for done, input in inputs {
+      invariant readers.size == before.size and every other, each in readers {
+        every formula: CellId {
+          each.has(formula)
+            == (before[other].has(formula) or (formula == id and inputs[..done].has(CellId(other))))
+        }
+      }
+
+      readers[Int(input)].push(id)
+    }
+  }
 }
 
 // The graph library doesn't claim that a graph has the edges that it was given, so its order is
 // checked here.
-fn checked_ranks(cells: [Cell], order: [CellId]) -> List<Int> {
-  claim is_inputs_first(cells, order, result)
-
-  var ranks = List.filled(cells.size, -1)
-  for rank, cell in order {
-    invariant every at, each in ranks {
-      each == -1 or (0 <= each < rank and Int(order[each]) == at)
-    }
-
-    invariant every formula: CellId, input: CellId {
-      if reads(cells, formula, input) and ranks[Int(formula)] >= 0 {
-        0 <= Int(input) < cells.size and 0 <= ranks[Int(input)] < ranks[Int(formula)]
-      }
-    }
-
-    if ranks[Int(cell)] >= 0 or cells[Int(cell)].inputs().any(input => ranks[Int(input)] < 0) {
-      panic("each cell comes once, after its inputs")
-    }
-
-    ranks[Int(cell)] = rank
+fn check_ranks(cells: [Cell], ranks: [Size], ids: [CellId]) {
+  claim every formula: CellId, input: CellId {
+    if ids.has(formula) and reads(cells, formula, input) { is_below(ranks, input, formula) }
   }
 
-  if order.size != cells.size or ranks.has(-1) { panic("the order has every cell") }
-  ranks
+  for id in ids {
+    if cells[Int(id)].definition.inputs().any(input => ranks[Int(input)] >= ranks[Int(id)]) {
+      panic("each cell comes after its inputs")
+    }
+  }
+}
+
+pub fn ids_from(first: Size, count: Size) -> List<CellId> {
+  claim every id: CellId { result.has(id) == (first <= Int(id) < first + count) }
+
+  List.filled_by(count, at => CellId(first + at))
 }
 
 pub fn Model.ids(self) -> List<CellId> { List.filled_by(@cells.size, at => CellId(at)) }
 
-// A formula that nothing reads is a total even if it isn't marked, so every formula feeds a total.
 pub fn Model.is_total(self, id: CellId) -> Bool {
   claim result == truth.is_total(@cells, id)
 
-  cell = @cell(id)
-  cell.definition is :formula(_) and (cell.is_marked_total or @readers_of(id).is_empty())
+  is_total(@cells, @readers, id)
+}
+
+// A formula that nothing reads is a total even if it isn't marked, so every formula feeds a total.
+fn is_total(cells: [Cell], readers: [List<CellId>], id: CellId) -> Bool {
+  cell = cells[Int(id)]
+  cell.definition is :formula(_) and (cell.is_marked_total or readers[Int(id)].is_empty())
 }
 
 pub fn Model.cell(self, id: CellId) -> read Cell { @cells[Int(id)] }
@@ -151,7 +238,8 @@ pub fn Model.cell(self, id: CellId) -> read Cell { @cells[Int(id)] }
 // Returns the formulas that read this cell.
 pub fn Model.readers_of(self, cell: CellId) -> [CellId] { @readers[Int(cell)] }
 
-// Returns the edited cells, and every formula that depends on one of them.
+// Returns the cells that a round sets, adds or rewrites, and every formula that depends on one of
+// them. The model has to have taken that round's amendments.
 pub fn Model.touched_by(self, round: EditRound) -> Set<CellId> {
   claim every change in round.edits { result.has(change.cell) }
   claim truth.has_all_readers(@cells, result)
@@ -159,7 +247,7 @@ pub fn Model.touched_by(self, round: EditRound) -> Set<CellId> {
   // No cell that's left out can have changed.
   claim every history: History, revision: Revision, cell: CellId {
     if history.is_real()
-        and history.cells == @cells
+        and history.cells_in(revision) == @cells
         and identical(history.rounds.get(revision), some(round))
         and not result.has(cell) {
       history.is_unchanged(revision, cell)
@@ -168,7 +256,11 @@ pub fn Model.touched_by(self, round: EditRound) -> Set<CellId> {
     untouched_is_unchanged(self, result, history, revision, cell)
   }
 
-  graph.reachable(round.edits.map(change => change.cell), cell => copy @readers_of(cell))
+  starts = round.edits.map(change => change.cell)
+    + round.redefined.keys().filter(id => @cell(id).definition is :formula(_))
+    + ids_from(@cells.size - round.added.size, round.added.size)
+
+  graph.reachable(starts, cell => copy @readers_of(cell))
 }
 
 // By induction along the order in which inputs come first. Revision 0 touches every cell.
@@ -179,8 +271,15 @@ proof fn untouched_is_unchanged(
   revision: Revision,
   cell: CellId,
 ) {
-  require history.is_real() and history.cells == model.cells and 0 <= revision < history.rounds.size
+  require history.is_real() and 0 <= revision < history.rounds.size
+  require history.cells_in(revision) == model.cells
   require every change in history.rounds[revision].edits { touched.has(change.cell) }
+  require every other: CellId {
+    if terms_of(model.cells, other) is some(terms) and not touched.has(other) {
+      terms_of(history.cells_in(revision - 1), other) == terms
+    }
+  }
+
   require truth.has_all_readers(model.cells, touched) and not touched.has(cell)
   decreases model.ranks.get(Int(cell)) else 0
 
@@ -221,12 +320,12 @@ pub fn Model.opening_round(self) -> EditRound {
 
 // The single-machine calculation. It works out every formula afresh after each round of edits, and
 // returns each revision's totals.
-pub fn calculate(model: Frozen<Model>, rounds: [EditRound]) -> List<Row> {
+pub fn calculate(opening: Frozen<Model>, rounds: [EditRound]) -> List<Row> {
   // Each row has the totals of a sheet on which every formula agrees with its inputs, after exactly
-  // that revision's edits.
-  claim if truth.are_rounds_for(model.cells, rounds) {
+  // that revision's edits and amendments.
+  claim if truth.are_rounds_for(opening.cells, rounds) {
     any history: History {
-      history.cells == model.cells
+      history.cells == opening.cells
         and identical(history.rounds, rounds)
         and history.is_real()
         and result.size == rounds.size
@@ -234,24 +333,64 @@ pub fn calculate(model: Frozen<Model>, rounds: [EditRound]) -> List<Row> {
     }
   }
 
-  var values = List<Value?>.filled(model.cells.size, none), revisions = List<Row>()
-  spec var history = History { cells: model.cells, rounds, sheets: [] }
+  var model = copy opening, order = opening.in_order(opening.ids())
+  var values = List<Value?>.filled(opening.cells.size, none), revisions = List<Row>()
+  spec var history = History { cells: opening.cells, rounds, versions: [], sheets: [] }
   for revision, round in rounds {
-    invariant history.cells == model.cells and identical(history.rounds, rounds)
+    invariant history.cells == opening.cells and identical(history.rounds, rounds)
     invariant revisions.size == revision
       and history.sheets.size == revision
+      and history.versions.size == revision
       and values.size == model.cells.size
+    invariant model.cells == history.cells_in(revision - 1)
+    invariant model.cells == truth.cells_after(opening.cells, rounds[..revision])
+    invariant model.is_order(order)
     invariant every cell: CellId { value_in(values, cell) == history.at(revision - 1, cell) }
     invariant history.has_totals(revisions)
-    invariant if truth.are_rounds_for(model.cells, rounds) { history.is_real_before(revision) }
+    invariant if truth.are_rounds_for(opening.cells, rounds) { history.is_real_before(revision) }
+
+    if round.has_amendments() {
+      order.append(ids_from(model.cells.size, round.added.size))
+      take_amendments(edit model, round)
+      order = model.in_order(order)
+      values.grow_to(model.cells.size, none)
+    }
 
     apply(edit values, round.edits)
-    model.settle(edit values)
-    spec history = History { ..history, sheets: history.sheets + [values] }
+    model.settle(order, edit values)
+    spec history = History {
+      ..history,
+      versions: history.versions + [model.cells],
+      sheets: history.sheets + [values],
+    }
+
     revisions.push(model.totals.map(cell => Total { cell, value: known(values, cell) }))
   }
 
   revisions
+}
+
+// This is for a round that was checked when it was read. A shared model is copied first.
+pub fn take_amendments(edit model: Frozen<Model>, round: EditRound) {
+  claim model.cells == truth.amended(old model.cells, round)
+
+  model.edit_value(own => own.amend(round)) catch _ { panic("a round leaves no circle") }
+}
+
+// Returns the formulas among these cells, each after its inputs.
+fn Model.in_order(self, ids: [CellId]) -> List<CellId> {
+  claim if every id: CellId { terms_of(@cells, id) is none or ids.has(id) } { @is_order(result) }
+
+  var formulas = ids.filter(id => @cell(id).definition is :formula(_))
+  formulas.sort_by_int(id => @ranks[Int(id)])
+  formulas
+}
+
+spec fn Model.is_order(self, order: [CellId]) -> Bool {
+  (every id: CellId { order.has(id) == (terms_of(@cells, id) is not none) })
+    and every j in 0..order.size {
+      every i in 0..j { not is_below(@ranks, order[j], order[i]) }
+    }
 }
 
 fn apply(edit values: Sheet, edits: [Edit]) {
@@ -268,19 +407,20 @@ fn apply(edit values: Sheet, edits: [Edit]) {
 }
 
 // Works out every formula, and leaves the assumptions alone.
-fn Model.settle(self, edit values: Sheet) {
-  claim values.size == old values.size and truth.is_settled(@cells, values)
+fn Model.settle(self, order: [CellId], edit values: Sheet) {
+  claim values.size == old values.size
+  claim if @is_order(order) { truth.is_settled(@cells, values) }
   claim every cell: CellId {
     if terms_of(@cells, cell) is none { value_in(values, cell) == value_in(old values, cell) }
   }
 
-  for rank, id in @inputs_first {
+  for at, id in order {
     invariant every cell: CellId {
-      match terms_of(@cells, cell) {
-        some(terms) =>
-          @ranks[Int(cell)] >= rank or value_in(values, cell) == worked_out(terms, values)
-        none => value_in(values, cell) == value_in(old values, cell)
-      }
+      if terms_of(@cells, cell) is none { value_in(values, cell) == value_in(old values, cell) }
+    }
+
+    invariant if @is_order(order) {
+      every i in 0..at { truth.agrees_with_inputs(@cells, values, order[i]) }
     }
 
     if @cell(id).definition is :formula(terms) {
@@ -297,13 +437,18 @@ fn known(values: [Value?], cell: CellId) -> Value {
 
 pub fn Cell.department(self) -> Str { @name.cut('.').0 }
 
-// Returns the cells that this one reads, each once.
-pub fn Cell.inputs(self) -> List<CellId> {
+pub fn Definition.inputs(self) -> List<CellId> {
   claim every cell: CellId {
-    result.has(cell) == (@definition is :formula(terms) and is_read_by(cell, terms))
+    result.has(cell) == (self is :formula(terms) and is_read_by(cell, terms))
   }
 
-  :formula(terms) = @definition else return []
+  if self is :formula(terms) { inputs_of(terms) } else { [] }
+}
+
+// Returns the cells that these terms read, each once.
+pub fn inputs_of(terms: [Term]) -> List<CellId> {
+  claim every cell: CellId { result.has(cell) == is_read_by(cell, terms) }
+
   var inputs = Set<CellId>()
   for at, term in terms {
     invariant every cell: CellId { inputs.has(cell) == is_read_by(cell, terms[..at]) }

@@ -16,7 +16,7 @@ test "formulas are worked out after their inputs, for each revision" {
     Cell { name: "rate", definition: :assumption(:percent(12.5)) },
   ])
   rounds = [model.opening_round(), EditRound { edits: [Edit { cell: 2, value: :amount(0.04) }] }]
-  expect model.totals == [0] and model.readers_of(2) == [0, 1]
+  expect model.totals.value == [0] and model.readers_of(2) == [0, 1]
   expect samples.values_in(calculate(Frozen.of(model), rounds))
     == [[:amount(1125)], [:amount(0.05)]]
 }
@@ -47,4 +47,41 @@ test "the range is one cent wider below zero, for a sum and for a term" {
 test "formulas can't read each other in a circle" {
   cells = [formula("a", [Term { base: 1 }]), formula("b", [Term { base: 0 }])]
   expect Model.new(cells) fails Circular { .. }
+}
+
+fn copy_of(base: CellId) -> Definition { :formula([Term { base }]) }
+
+// Cell 2 reads cell 1, which reads cell 0.
+fn chain() -> Model {
+  Model.new([amount("x", 5), formula("p", [Term { base: 0 }]), formula("q", [Term { base: 1 }])])
+}
+
+test "a round can turn a link around, and change which formulas are totals" {
+  model = Frozen.of(chain())
+  turn = EditRound {
+    redefined: Map.of_pairs([(CellId(1), copy_of(2)), (2, copy_of(3))]),
+    added: [amount("y", 7)],
+    edits: [Edit { cell: 3, value: :amount(7) }],
+  }
+
+  drop = EditRound { redefined: Map.of_pairs([(CellId(1), Definition.dropped)]) }
+  expect calculate(model, [model.opening_round(), turn, drop]) == [
+    [Total { cell: 2, value: :amount(5) }],
+    [Total { cell: 1, value: :amount(7) }],
+    [Total { cell: 2, value: :amount(7) }],
+  ]
+}
+
+test "a round that would make a circle changes nothing" {
+  var model = chain()
+  circle = EditRound { redefined: Map.of_pairs([(CellId(1), copy_of(2))]) }
+  expect model.amend(circle) fails Circular { names: ["p", "q"] }
+  expect model == chain()
+}
+
+test "a new formula doesn't touch the other readers of its input" {
+  var model = chain()
+  round = EditRound { added: [formula("r", [Term { base: 0 }])] }
+  model.amend(round)
+  expect model.touched_by(round).keys() == [3] and model.readers_of(0) == [1, 3]
 }

@@ -87,6 +87,7 @@ pub fn Node.new(id: NodeId, model: Model, directory: Directory, policy: Policy) 
     match model.cell(cell).definition {
       :assumption(_) => assumptions[cell] = Output.new(model, cell)
       :formula(_) => formulas[cell] = Formula.new(model, cell)
+      :dropped => {}
     }
   }
 

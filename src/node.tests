@@ -384,7 +384,7 @@ test "whichever letters are held up, a formula is judged by one window's real re
       counted = Map.of(survey.flows, flow => (flow.source, Int(flow.reports)))
       for formula, _ in survey.movable {
         recent = touched[max(1, last + 1 - window)..=last]
-        for cell in given.model.cell(formula).inputs() + [formula] {
+        for cell in given.model.cell(formula).definition.inputs() + [formula] {
           expect (counted.get(cell) else 0) == recent.count(cells => cells.has(cell))
         }
       }

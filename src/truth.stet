@@ -10,8 +10,17 @@ pub spec fn value_in(sheet: [Value?], cell: CellId) -> Value? {
   if 0 <= Int(cell) < sheet.size { sheet[Int(cell)] } else { none }
 }
 
-// A budget, and a sheet for each of its revisions.
-pub data History { cells: List<Cell>, rounds: List<EditRound>, sheets: List<Sheet> }
+// A budget with its opening cells, and for each revision its cells as amended and its sheet.
+pub data History {
+  cells: List<Cell>,
+  rounds: List<EditRound>,
+  versions: List<List<Cell>>,
+  sheets: List<Sheet>,
+}
+
+pub spec fn History.cells_in(self, revision: Revision) -> [Cell] {
+  if 0 <= revision < @versions.size { @versions[revision] } else { @cells }
+}
 
 // No cell has a value before revision 0.
 pub spec fn History.sheet(self, revision: Revision) -> [Value?] {
@@ -29,21 +38,27 @@ pub spec fn History.is_unchanged(self, revision: Revision, cell: CellId) -> Bool
 // Returns whether it's safe to take every cell outside `touched` as unchanged in that revision.
 pub spec fn History.confirms(self, revision: Revision, touched: Set<CellId>) -> Bool {
   0 <= revision < @rounds.size
-    and has_all_readers(@cells, touched)
+    and has_all_readers(@cells_in(revision), touched)
     and every cell: CellId { touched.has(cell) or @is_unchanged(revision, cell) }
 }
 
 // Returns whether the sheets have the values that the cells really take, round by round.
 pub spec fn History.is_real(self) -> Bool {
-  are_rounds_for(@cells, @rounds) and @sheets.size == @rounds.size and @is_real_before(@rounds.size)
+  are_rounds_for(@cells, @rounds)
+    and @versions.size == @rounds.size
+    and @sheets.size == @rounds.size
+    and @is_real_before(@rounds.size)
 }
 
 pub spec fn History.is_real_before(self, end: Revision) -> Bool {
   every revision, round in @rounds {
     if revision < end {
-      @sheet(revision).size == @cells.size
-        and is_edited(@cells, @sheet(revision - 1), round.edits, @sheet(revision))
-        and is_settled(@cells, @sheet(revision))
+      cells = @cells_in(revision)
+      cells == amended(@cells_in(revision - 1), round)
+        and is_round_for(@cells_in(revision - 1), round)
+        and @sheet(revision).size == cells.size
+        and is_edited(cells, @sheet(revision - 1), round.edits, @sheet(revision))
+        and is_settled(cells, @sheet(revision))
     }
   }
 }
@@ -56,19 +71,19 @@ pub spec fn History.has_totals(self, rows: [Row]) -> Bool {
 // Returns whether the row has all of that revision's totals, and nothing else.
 pub spec fn History.is_row(self, revision: Revision, row: Row) -> Bool {
   (every total in row {
-    is_total(@cells, total.cell) and @at(revision, total.cell) == total.value
+    is_total(@cells_in(revision), total.cell) and @at(revision, total.cell) == total.value
   })
     and every cell: CellId {
-      if is_total(@cells, cell) {
+      if is_total(@cells_in(revision), cell) {
         any total in row { total.cell == cell }
       }
     }
 }
 
-// Each edit has taken effect, and every other assumption is as it was.
+// Each edit has taken effect, and every other cell that isn't a formula is as it was.
 pub spec fn is_edited(cells: [Cell], before: [Value?], edits: [Edit], after: [Value?]) -> Bool {
   (every change in edits { value_in(after, change.cell) == change.value }) and every cell: CellId {
-    if is_assumption(cells, cell) and not sets(edits, cell) {
+    if terms_of(cells, cell) is none and not sets(edits, cell) {
       value_in(after, cell) == value_in(before, cell)
     }
   }
@@ -76,20 +91,43 @@ pub spec fn is_edited(cells: [Cell], before: [Value?], edits: [Edit], after: [Va
 
 // Every formula agrees with its inputs on the same sheet.
 pub spec fn is_settled(cells: [Cell], sheet: [Value?]) -> Bool {
-  every cell: CellId {
-    if terms_of(cells, cell) is some(terms) { value_in(sheet, cell) == worked_out(terms, sheet) }
-  }
+  every cell: CellId { agrees_with_inputs(cells, sheet, cell) }
 }
 
-// The first round sets every assumption.
+pub spec fn agrees_with_inputs(cells: [Cell], sheet: [Value?], cell: CellId) -> Bool {
+  if terms_of(cells, cell) is some(terms) { value_in(sheet, cell) == worked_out(terms, sheet) }
+}
+
+// Returns the cells that a round leaves. One that's redefined keeps its name and its mark.
+pub spec fn amended(cells: [Cell], round: EditRound) -> [Cell] {
+  range_list(0, cells.size).map(at => Cell {
+    ..cells[at],
+    definition: round.redefined.get(CellId(at)) else cells[at].definition,
+  }) + round.added
+}
+
+pub spec fn cells_after(cells: [Cell], rounds: [EditRound]) -> [Cell] {
+  last = rounds.last() else return cells
+  amended(cells_after(cells, rounds[..rounds.size - 1]), last)
+}
+
+// Each round suits the cells that those before it left. The first sets all that aren't formulas.
 pub spec fn are_rounds_for(cells: [Cell], rounds: [EditRound]) -> Bool {
-  (every round in rounds { is_round_for(cells, round) }) and every cell: CellId {
-    if rounds.size > 0 and is_assumption(cells, cell) { sets(rounds[0].edits, cell) }
-  }
+  (every at, round in rounds { is_round_for(cells_after(cells, rounds[..at]), round) })
+    and if rounds.first() is some(first) {
+      first.added.is_empty() and first.redefined.is_empty() and every at, cell in cells {
+        cell.definition is :formula(_) or sets(first.edits, CellId(at))
+      }
+    }
 }
 
+// A round may drop any cell, but it only rewrites formulas, and they stay formulas.
 pub spec fn is_round_for(cells: [Cell], round: EditRound) -> Bool {
-  are_edits_for(cells, round.edits)
+  are_edits_for(amended(cells, round), round.edits) and every id, definition in round.redefined {
+    0 <= Int(id) < cells.size
+      and (definition is :dropped
+        or (definition is :formula(_) and terms_of(cells, id) is not none))
+  }
 }
 
 // A round sets only assumptions, and none twice.
