@@ -22,7 +22,11 @@ pub spec fn Budget.has_totals(self, rows: [Row]) -> Bool {
 pub fn Budget.calculate(self) -> List<Row> { models.calculate(@model, @rounds) }
 
 // Returns each cell's name, by its id.
-pub fn Budget.names(self) -> List<Str> { @model.cells.map(cell => cell.name[..]) }
+pub fn Budget.names(self) -> List<Str> {
+  var names = @model.cells.map(cell => cell.name[..])
+  for round in @rounds { names.append(round.added.map(cell => cell.name[..])) }
+  names
+}
 
 pub data Invalid { message: Text }
 
@@ -35,8 +39,13 @@ type Written = assumption(Value) | formula(List<WrittenTerm>)
 type WrittenTerm { base: Str, rate: WrittenRate, is_subtracted: Bool }
 type WrittenRate = whole | fixed(Percent) | cell(Str)
 
+// One of the parts of an `edit` line.
+type Item = add(Declaration) | set(Str, Written) | drop(Str)
+
 type Kind = amount | percentage
-type Names { cells: Map<Text, (CellId, Kind)> = Map() }
+
+// `count` includes the cells that were dropped.
+type Names { cells: Map<Text, (CellId, Kind)> = Map(), count: Size = 0 }
 
 pub fn parse(text: Str) -> Budget {
   claim if succeeds { are_rounds_for(result.model.cells, result.rounds) }
@@ -50,29 +59,34 @@ pub fn parse(text: Str) -> Budget {
       continue
     }
 
-    is_marked_total = input.eat_keyword("total", name_characters)
     declarations.push(on_line(index + 1, () => {
-      name = parse_name(edit input)
-      input.expect_token("=")
-      written = parse_definition(input.rest)
-      names.declare(name, written.kind())
-      Declaration { line_number: index + 1, name, is_marked_total, written }
+      declaration = parse_declaration(input.rest, index + 1)
+      names.declare(declaration.name, declaration.written.kind())
+      declaration
     }))
   }
 
   cells = declarations.map(each => on_line(each.line_number, () => each.cell(names)))
-  model = Model.new(cells) catch Circular { names: circle } {
-    fail Invalid { message: "these formulas read each other in a circle: {circle.join(", ")}" }
-  }
+  opening = Frozen.of(Model.new(cells) catch Circular(circle) { fail in_a_circle(circle) })
+  check_has_formulas(opening)
 
-  if model.totals.is_empty() { fail Invalid { message: "the model has no formulas" } }
-
-  var rounds: List<EditRound> = [model.opening_round()]
+  var model = copy opening, rounds: List<EditRound> = [opening.opening_round()]
   for (line_number, rest) in edit_lines {
-    rounds.push(on_line(line_number, () => parse_round(rest, names, model)))
+    invariant are_rounds_for(opening.cells, rounds) and rounds.size > 0
+    invariant model.cells == truth.cells_after(opening.cells, rounds)
+
+    rounds.push(on_line(line_number, () => take_round(rest, line_number, edit names, edit model)))
   }
 
-  Budget { model: Frozen.of(model), rounds }
+  Budget { model: opening, rounds }
+}
+
+fn in_a_circle(circle: Circular) -> Invalid {
+  Invalid { message: "these formulas read each other in a circle: {circle.names.join(", ")}" }
+}
+
+fn check_has_formulas(model: Model) {
+  if model.totals.is_empty() { fail Invalid { message: "the model has no formulas" } }
 }
 
 fn on_line<T>(line_number: Int, read_line: fn() -> T fails Invalid | scan.ParseError) -> T {
@@ -105,11 +119,16 @@ fn parse_name(edit input: scan.Scanner) -> Str {
 
 fn Names.declare(edit self, name: Str, kind: Kind) {
   if @cells.has(name) { fail Invalid { message: "{name} is defined twice" } }
-  @cells[name] = (CellId(@cells.size), kind)
+  @cells[name] = (CellId(@count), kind)
+  @count += 1
+}
+
+fn Names.entry(self, name: Str) -> (CellId, Kind) {
+  @cells.get(name) else fail Invalid { message: "{name} isn't defined" }
 }
 
 fn Names.find(self, name: Str, wanted: Kind) -> CellId {
-  (id, kind) = @cells.get(name) else fail Invalid { message: "{name} isn't defined" }
+  (id, kind) = @entry(name)
   if kind == wanted { return id }
   fail Invalid {
     message: match kind {
@@ -120,13 +139,18 @@ fn Names.find(self, name: Str, wanted: Kind) -> CellId {
 }
 
 fn Declaration.cell(self, names: Names) -> Cell {
-  definition: Definition = match @written {
-    :formula(terms) => :formula(terms.map(term => term.look_up(names)))
-    :assumption(_) if @is_marked_total => fail Invalid { message: "only a formula can be a total" }
-    :assumption(value) => :assumption(value)
+  if @is_marked_total and @written is :assumption(_) {
+    fail Invalid { message: "only a formula can be a total" }
   }
 
-  Cell { name: @name, definition, is_marked_total: @is_marked_total }
+  Cell { name: @name, definition: @written.look_up(names), is_marked_total: @is_marked_total }
+}
+
+fn Written.look_up(self, names: Names) -> Definition {
+  match self {
+    :formula(terms) => :formula(terms.map(term => term.look_up(names)))
+    :assumption(value) => :assumption(value)
+  }
 }
 
 fn WrittenTerm.look_up(self, names: Names) -> Term {
@@ -137,6 +161,14 @@ fn WrittenTerm.look_up(self, names: Names) -> Term {
   }
 
   Term { base: names.find(@base, :amount), rate, is_subtracted: @is_subtracted }
+}
+
+fn parse_declaration(text: Str, line_number: Int) -> Declaration {
+  var input = scan.new(text)
+  is_marked_total = input.eat_keyword("total", name_characters)
+  name = parse_name(edit input)
+  input.expect_token("=")
+  Declaration { line_number, name, is_marked_total, written: parse_definition(input.rest) }
 }
 
 fn parse_definition(text: Str) -> Written {
@@ -192,31 +224,120 @@ fn parse_value(edit input: scan.Scanner) -> Value {
     else fail Invalid { message: "expected an amount in range, with at most 2 decimal places" })
 }
 
-fn parse_round(text: Str, names: Names, model: Model) -> EditRound {
+fn parse_item(text: Str, line_number: Int) -> Item {
+  var input = scan.new(text)
+  if input.eat_keyword("add", name_characters) {
+    return :add(parse_declaration(input.rest, line_number))
+  }
+
+  is_drop = input.eat_keyword("drop", name_characters)
+  name = parse_name(edit input)
+  if is_drop {
+    input.expect_end()
+    return :drop(name)
+  }
+
+  input.expect_token("=")
+  :set(name, parse_definition(input.rest))
+}
+
+// Reads an `edit` line, and leaves the names and the model as that round does.
+fn take_round(
+  text: Str,
+  line_number: Int,
+  edit names: Names,
+  edit model: Frozen<Model>,
+) -> EditRound {
+  claim if succeeds {
+    is_round_for(old model.cells, result) and model.cells == truth.amended(old model.cells, result)
+  }
+
+  // Any item may read a name that another adds.
+  items = text.split(',').map(item => parse_item(item, line_number))
+  for item in items {
+    if item is :add(declaration) { names.declare(declaration.name, declaration.written.kind()) }
+  }
+
+  round = round_of(items, names, model)
+  if not round.has_amendments() { return round }
+
+  model.edit_value(own => own.amend(round)) catch Circular(circle) { fail in_a_circle(circle) }
+  for item in items {
+    :drop(name) = item else continue
+    if model.readers_of(names.entry(name).0).first() is some(reader) {
+      fail Invalid { message: "{name} is dropped, but {model.cell(reader).name} reads it" }
+    }
+
+    names.cells.swap_remove(name)
+  }
+
+  check_has_formulas(model)
+  round
+}
+
+fn round_of(items: [Item], names: Names, model: Model) -> EditRound {
   claim if succeeds { is_round_for(model.cells, result) }
 
-  var input = scan.new(text), edits = Map<CellId, Edit>()
-  loop {
+  var edits = Map<CellId, Edit>(), added = List<Cell>(), redefined = Map<CellId, Definition>()
+  for item in items {
     invariant every cell, change in edits {
-      change.cell == cell and truth.is_assumption(model.cells, cell)
+      change.cell == cell
+        and not redefined.has(cell)
+        and truth.is_assumption(model.cells + added, cell)
     }
 
-    name = parse_name(edit input)
-    input.expect_token("=")
-    value = parse_value(edit input)
-    cell = names.find(name, if value is :percent(_) { :percentage } else { :amount })
-    if model.cell(cell).definition is :formula(_) {
-      fail Invalid { message: "{name} is a formula, and only assumptions can be edited" }
+    (name, definition) = match item {
+      :add(declaration) => {
+        cell = CellId(model.cells.size + added.size)
+        added.push(declaration.added_cell(names))
+        if declaration.written is :assumption(value) { edits[cell] = Edit { cell, value } }
+        continue
+      }
+      :set(name, written) => (name, written.look_up(names))
+      :drop(name) => (name, Definition.dropped)
     }
 
-    if edits.has(cell) {
+    (cell, _) = names.entry(name)
+    if Int(cell) >= model.cells.size or edits.has(cell) or redefined.has(cell) {
       fail Invalid { message: "{name} is edited twice in one revision" }
     }
 
-    edits[cell] = Edit { cell, value }
-    if not input.eat_token(",") { break }
+    check_kind(name, model.cell(cell).definition, definition)
+    match definition {
+      :assumption(value) => edits[cell] = Edit { cell, value }
+      :formula(_) | :dropped => redefined[cell] = definition
+    }
   }
 
-  input.expect_end()
-  EditRound { edits: edits.values() }
+  EditRound { edits: edits.values(), added, redefined }
+}
+
+// An `edit` line may have many names, so this says which is at fault.
+fn Declaration.added_cell(self, names: Names) -> Cell {
+  if @is_marked_total and @written is :assumption(_) {
+    fail Invalid { message: "{@name} is an assumption, and only a formula can be a total" }
+  }
+
+  @cell(names)
+}
+
+fn check_kind(name: Str, was: Definition, now: Definition) {
+  if now is not :dropped and line_kind(was) != line_kind(now) {
+    fail Invalid { message: "{name} is {line_kind(was).phrase}, not {line_kind(now).phrase}" }
+  }
+}
+
+table LineKind | phrase: Str {
+  amount       | "an amount"
+  percentage   | "a percentage"
+  formula      | "a formula"
+}
+
+fn line_kind(definition: Definition) -> LineKind {
+  match definition {
+    :assumption(:percent(_)) => :percentage
+    :assumption(_) => :amount
+    :formula(_) => :formula
+    :dropped => panic("a dropped cell has no name")
+  }
 }

@@ -13,6 +13,9 @@ const sample = """
   edit parks.wages = 2000.08, payroll.rate = 10%
   """
 
+const amendment =
+  "\nedit add total a.b = 5% of parks.wages, drop parks.fees, parks.cost = a.b + payroll.pension"
+
 fn problem(text: Str) -> Text {
   _ = parse(text) catch e { return e.message }
   "none"
@@ -39,13 +42,46 @@ test "a mistake is reported with its line" {
     ("a.y = 92233720368547758.08", "expected an amount in range, with at most 2 decimal places"),
     ("a.y = 0.00001%", "expected a percentage in range, with at most 4 decimal places"),
     ("total a.y = 1", "only a formula can be a total"),
-    ("edit a.sum = 1", "a.sum is a formula, and only assumptions can be edited"),
+    ("edit a.sum = 1", "a.sum is a formula, not an amount"),
     ("edit a.x = 1%", "a.x is an amount, not a percentage"),
     ("edit a.x = 1, a.x = 2", "a.x is edited twice in one revision"),
+    ("edit a.x = a.sum", "a.x is an amount, not a formula"),
+    ("edit a.rate = 5", "a.rate is a percentage, not an amount"),
+    ("edit a.y = 1", "a.y isn't defined"),
+    ("edit drop a.y", "a.y isn't defined"),
+    ("edit add a.y = a.z", "a.z isn't defined"),
+    ("edit add a.x = 1", "a.x is defined twice"),
+    ("edit add a.y = 1, add a.y = 1", "a.y is defined twice"),
+    ("edit drop a.rate, add a.rate = 1%", "a.rate is defined twice"),
+    ("edit add a.y = 1, a.y = 2", "a.y is edited twice in one revision"),
+    ("edit drop a.y, add a.y = 1", "a.y is edited twice in one revision"),
+    ("edit a.rate = 1%, drop a.rate", "a.rate is edited twice in one revision"),
+    ("edit drop a.rate, drop a.rate", "a.rate is edited twice in one revision"),
+    ("edit a.sum = a.x, a.sum = -a.x", "a.sum is edited twice in one revision"),
+    ("edit add total a.y = 1", "a.y is an assumption, and only a formula can be a total"),
+    ("edit total a.sum = a.x", "expected a name such as parks.wages"),
+    ("edit drop a.rate = 1%", "expected the end"),
+    ("edit a.sum = a.rate", "a.rate is a percentage, not an amount"),
+    ("edit a.sum = a.y of a.x, add a.y = 1", "a.y is an amount, not a percentage"),
+    ("edit drop a.x", "a.x is dropped, but a.sum reads it"),
+    ("edit add a.y = a.rate of a.x, drop a.rate", "a.rate is dropped, but a.y reads it"),
+    ("edit drop a.sum", "the model has no formulas"),
+    ("edit a.sum = a.sum", "these formulas read each other in a circle: a.sum"),
+    ("edit add a.y = a.sum, a.sum = a.y", "these formulas read each other in a circle: a.sum, a.y"),
   ] {
     expect problem(start + line) == "line 4: {message}"
   }
 }
+
+test "a name is known only from the round that adds it to the one that drops it" {
+  start = "a.x = 1\na.sum = a.x\n"
+  expect problem(start + "edit a.sum = a.y\nedit add a.y = 1") == "line 3: a.y isn't defined"
+  expect problem(start + "edit add a.y = 1\na.z = a.y") == "line 4: a.y isn't defined"
+  expect problem(start + "a.y = 1\nedit drop a.y\nedit a.y = 2") == "line 5: a.y isn't defined"
+}
+
+expect problem("add.x = 1\ndrop.y = add.x\nedit add.x = 2, drop.y = -add.x, add total.z = 1")
+  == "none"
 
 test "a mistake isn't blamed on an earlier line that reads its cell" {
   expect problem("a.z = a.y\na.x = 100\na.y = a.x + 5%") == "line 3: expected `of`"
@@ -68,7 +104,7 @@ expect problem("") == "the model has no formulas"
 expect problem("a.x = a.y\na.y = a.x") == "these formulas read each other in a circle: a.x, a.y"
 
 test "a damaged file is refused or calculated, without a panic" (position: u16, new_byte: u8?) {
-  var damaged = copy sample.bytes
+  var damaged = concat([sample, amendment])
   index = Int(position) % damaged.size
   if new_byte is some(byte) { damaged[index] = byte } else { damaged.truncate(index) }
   budget = parse(damaged.utf8_lossy()) catch _ { return }

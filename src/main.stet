@@ -90,6 +90,10 @@ fn output_of(command: Command) -> Text {
   match command {
     :run(file, options) => {
       given = read_budget(file)
+      if given.rounds.any(round => round.has_amendments()) {
+        fail refusal("the nodes can't take amendments yet")
+      }
+
       runs = comparison.compare(given, scenario_for(given.model, options))
       moves = if options.list_moves { report.moves(given, runs.moving) } else { "" }
       report.run(given, runs) + moves

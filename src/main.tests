@@ -121,3 +121,129 @@ test "the summary claims no more crashes than there was time for" with scenarios
     expect summary.cut(' ').0.to_int() is some(crashes) and 3 <= crashes <= 12
   })
 }
+
+// Checks that `calculate` shows these totals.
+fn expect_totals(file: Str, table: Str) {
+  with_tool(() => {
+    expect run_command("calculate -", input: file) == CommandResult { stdout: table }
+  })
+}
+
+test "a round can add, rewrite and drop cells together" with scenarios {
+  file = """
+    parks.wages = 1000
+    parks.rink = 200
+    payroll.rate = 10%
+    payroll.pension = payroll.rate of parks.wages
+    parks.cost = parks.wages + payroll.pension + parks.rink
+    edit parks.wages = 1100
+    edit parks.cost = parks.wages + payroll.pension + parks.pool, drop parks.rink, add parks.pool = 500
+    edit parks.pool = 650.50
+    edit payroll.pension = payroll.rate of parks.wages + 2.5% of parks.pool, payroll.rate = 12%
+    """
+  expected = """
+    revision  parks.cost
+           0    1,300.00
+           1    1,410.00
+           2    1,710.00
+           3    1,860.50
+           4    1,898.76
+
+    """
+  expect_totals(file, expected)
+}
+
+test "a column shows a dash in a revision where its name isn't a total" with scenarios {
+  file = """
+    a.x = 10
+    a.top = a.x
+    edit add b.sum = a.top + a.kept, add total b.half = 50% of a.top
+    edit a.kept = 25% of a.x, b.sum = b.half + a.kept
+    edit drop b.sum
+    edit drop b.half, a.x = 20
+    total a.kept = 50% of a.x
+    """
+  expected = """
+    revision  a.top  a.kept  b.sum  b.half
+           0  10.00    5.00      -       -
+           1      -    5.00  15.00    5.00
+           2      -    2.50   7.50    5.00
+           3      -    2.50      -    5.00
+           4  20.00    5.00      -       -
+
+    """
+  expect_totals(file, expected)
+}
+
+test "a dropped name can come back as any kind, without its mark" with scenarios {
+  file = """
+    a.x = 100
+    total a.p = a.x
+    total b.q = 50% of a.p
+    total b.r = b.q
+    edit a.p = 10% of b.q, b.q = a.x + a.x
+    edit drop b.r
+    edit add b.r = 5%, a.p = b.r of b.q
+    edit drop b.r, a.p = b.q
+    edit add b.r = a.x - a.p
+    edit add c.s = b.r + b.r
+    """
+  expected = """
+    revision     a.p     b.q      b.r      c.s
+           0  100.00   50.00    50.00        -
+           1   20.00  200.00   200.00        -
+           2   20.00  200.00        -        -
+           3   10.00  200.00        -        -
+           4  200.00  200.00        -        -
+           5  200.00  200.00  -100.00        -
+           6  200.00  200.00        -  -200.00
+
+    """
+  expect_totals(file, expected)
+}
+
+test "a column is placed by where its name was first defined, even as an assumption"
+    with scenarios {
+  file = "a.x = 1\na.y = 2\na.p = a.x\nedit drop a.y, add a.r = a.x\nedit add a.y = a.x"
+  expected = """
+    revision   a.y   a.p   a.r
+           0     -  1.00     -
+           1     -  1.00  1.00
+           2  1.00  1.00  1.00
+
+    """
+  expect_totals(file, expected)
+}
+
+const parks = """
+  parks.wages = 1000
+  parks.rink = 200
+  payroll.rate = 10%
+  payroll.pension = payroll.rate of parks.wages
+  parks.cost = parks.wages + payroll.pension + parks.rink
+
+  """
+
+test "both commands refuse a mistaken round, even if a later one would mend it" with scenarios {
+  command = each("run", "calculate")
+  with_tool(
+    () => for (edits, message) in [
+      (
+        "edit parks.wages = 1100\nedit drop parks.rink",
+        "line 7: parks.rink is dropped, but parks.cost reads it",
+      ),
+      (
+        "edit payroll.pension = payroll.rate of parks.cost\n"
+          + "edit payroll.pension = payroll.rate of parks.wages",
+        "line 6: these formulas read each other in a circle: payroll.pension, parks.cost",
+      ),
+      ("edit payroll.pension = 100", "line 6: payroll.pension is a formula, not an amount"),
+      (
+        "edit add parks.pool = 500\nedit add parks.pool = 600",
+        "line 7: parks.pool is defined twice",
+      ),
+    ] {
+      expect run_command("{command} -", input: parks + edits) == refused(message)
+    }
+  )
+}
