@@ -1,4 +1,5 @@
 import random
+import ./amended_samples { amended }
 import ./samples
 
 const sample = """
@@ -109,4 +110,12 @@ test "a damaged file is refused or calculated, without a panic" (position: u16, 
   if new_byte is some(byte) { damaged[index] = byte } else { damaged.truncate(index) }
   budget = parse(damaged.utf8_lossy()) catch _ { return }
   expect budget.calculate().size == budget.rounds.size
+}
+
+test "amendments are taken or refused, and calculated, as a slow model does" (seed: Int) {
+  given = amended(seed)
+  expect parse(given.text).calculate() == given.totals
+  for file in given.mistakes {
+    expect problem(file).starts_with("line {file.lines().size}: ")
+  }
 }

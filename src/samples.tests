@@ -12,16 +12,21 @@ const rate_count = 2
 
 // Few amounts are used, so that edits often cancel out, change nothing or land on a half cent.
 const amounts = [0, 1, -1, 3, 250, -250, 99_999, 1_234_567_891]
-const rates = [0, 1, 125_000, 500_000, -500_000, 1_000_000, 2_500_000]
+pub const rates = [0, 1, 125_000, 500_000, -500_000, 1_000_000, 2_500_000]
 
-fn pick(edit rng: random.Rng, choices: [Int]) -> Int { choices[rng.below(choices.size)] }
+pub fn pick(edit rng: random.Rng, choices: [Int]) -> Int { choices[rng.below(choices.size)] }
 
-fn pick_amount(edit rng: random.Rng) -> Int {
+pub fn pick_amount(edit rng: random.Rng) -> Int {
   if rng.below(200) == 0 { Int.max_value() } else { pick(edit rng, amounts) }
 }
 
-fn fits(cents: i128) -> i128? {
+pub fn fits(cents: i128) -> i128? {
   if Int.of(cents) is none { none } else { cents }
+}
+
+pub fn share_of(cents: i128, millionths: i128) -> i128? {
+  exact = cents * millionths
+  fits((if exact < 0 { exact - 500_000 } else { exact + 500_000 }) / 1_000_000)
 }
 
 fn sum_of(parts: [Part], values: [i128?]) -> i128? {
@@ -33,9 +38,7 @@ fn sum_of(parts: [Part], values: [i128?]) -> i128? {
       :by_rate(cell) => try values[cell]
     }
 
-    exact = (try values[part.base]) * millionths
-    rounded = (if exact < 0 { exact - 500_000 } else { exact + 500_000 }) / 1_000_000
-    sum += part.sign * (try fits(rounded))
+    sum += part.sign * (try share_of(try values[part.base], millionths))
   }
 
   fits(sum)
@@ -88,7 +91,7 @@ pub fn sample(seed: Int) -> Sample {
   Sample { text, departments, totals }
 }
 
-fn as_value(cents: i128?) -> Value { :amount(Money.units(Int(cents else return :overflow))) }
+pub fn as_value(cents: i128?) -> Value { :amount(Money.units(Int(cents else return :overflow))) }
 
 // Returns the rows without saying which cell each value is of.
 pub fn values_in(rows: [Row]) -> List<List<Value>> {

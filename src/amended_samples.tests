@@ -1,0 +1,272 @@
+// Random budgets with amendments, and a slow model of them that's written from the rules. It goes
+// by names, checks each revision afresh, and shares no code with the program.
+import random
+import ./model { CellId, Row, Total }
+import ./money { Money, Percent }
+import ./samples { as_value, fits, pick, pick_amount, rates, share_of }
+
+pub data Amended {
+  text: Text,
+  departments: Size,  // in the opening budget
+  totals: List<Row>,
+  links: List<Set<(CellId, CellId)>>,  // each revision's inputs and readers
+  formulas: List<CellId>,              // in the last revision
+  fullest: Size,                       // with a node for each opening department, and no moves
+  mistakes: List<Text>,                // files whose last line has to be refused
+}
+
+type Share = all | fixed(Int) | by_rate(Text)
+type Part { sign: Int, share: Share, base: Text }
+type Content = amount(Int) | rate(Int) | formula(List<Part>)
+type Line { id: CellId, content: Content, is_marked: Bool }
+type Change = add(Content, Bool) | set(Content) | drop
+type Item { name: Text, change: Change }
+type Book { lines: Map<Text, Line> = Map(), count: Int = 0, departments: Set<Text> = Set() }
+
+fn Content.kind(self) -> Int {
+  match self {
+    :amount(_) => 0
+    :rate(_) => 1
+    :formula(_) => 2
+  }
+}
+
+fn Content.reads(self) -> List<Text> {
+  :formula(parts) = self else return []
+  parts.map(part => part.base)
+    + parts.filter_map(part => if part.share is :by_rate(name) { Text(name) } else { none })
+}
+
+fn Content.text(self) -> Text {
+  match self {
+    :amount(cents) => "{Money.units(cents)}"
+    :rate(units) => "{Percent.units(units)}%"
+    :formula(parts) => parts.map(part => part.text()).join(" ").trim_prefix("+ ")
+  }
+}
+
+fn Part.text(self) -> Text {
+  share = match @share {
+    :all => ""
+    :fixed(rate) => "{Percent.units(rate)}% of "
+    :by_rate(name) => "{name} of "
+  }
+
+  "{if @sign < 0 { "-" } else { "+" }} {share}{@base}"
+}
+
+fn Item.text(self) -> Text {
+  match @change {
+    :add(content, is_marked) =>
+      "add {if is_marked { "total " } else { "" }}{@name} = {content.text()}"
+    :set(content) => "{@name} = {content.text()}"
+    :drop => "drop {@name}"
+  }
+}
+
+// Returns none if the round has to be refused.
+fn Book.after(take self, items: [Item]) -> Book? {
+  if Set.of(items.map(item => item.name)).size < items.size { return none }
+  for item in items {
+    match (item.change, @lines.get(item.name)) {
+      (:add(content, is_marked), none) => {
+        @lines[item.name] = Line { id: CellId(@count), content, is_marked }
+        @count += 1
+        @departments.add(item.name.cut('.').0)
+      }
+      (:set(content), some(line)) if content.kind() == line.content.kind() =>
+        @lines[item.name].content = content
+      (:drop, some(_)) => @lines.retain((name, _) => name != item.name)
+      else => return none
+    }
+  }
+
+  if @formulas().is_empty() or @values() is none { none } else { self }
+}
+
+fn Book.formulas(self) -> List<Text> { @named(content => content is :formula(_)) }
+
+fn Book.named(self, is_wanted: fn(Content) -> Bool) -> List<Text> {
+  @lines.keys().filter(name => is_wanted(@lines[name].content))
+}
+
+fn Book.readers(self, name: Str) -> List<Text> { @named(content => content.reads().has(name)) }
+
+// Returns none if a name is undefined or of the wrong kind, or there's a circle.
+fn Book.values(self) -> Map<Text, i128?>? {
+  var values = Map<Text, i128?>()
+  while values.size < @lines.size {
+    known = values.size
+    for name, line in @lines {
+      if values.has(name) or not line.content.reads().all(input => values.has(input)) { continue }
+      values[name] = match line.content {
+        :amount(units) | :rate(units) => i128(units)
+        :formula(parts) => {
+          if not parts.all(part => @has_right_kinds(part)) { return none }
+          sum_of(parts, values)
+        }
+      }
+    }
+
+    if values.size == known { return none }
+  }
+
+  values
+}
+
+fn Book.has_right_kinds(self, part: Part) -> Bool {
+  if part.share is :by_rate(name) and @lines[name].content is not :rate(_) { return false }
+  @lines[part.base].content is not :rate(_)
+}
+
+fn sum_of(parts: [Part], values: Map<Text, i128?>) -> i128? {
+  var sum = i128(0)
+  for part in parts {
+    millionths: i128 = match part.share {
+      :all => 1_000_000
+      :fixed(rate) => i128(rate)
+      :by_rate(name) => try values[name]
+    }
+
+    sum += part.sign * (try share_of(try values[part.base], millionths))
+  }
+
+  fits(sum)
+}
+
+fn Amended.record(edit self, book: Book) {
+  values = book.values() else panic("the round was accepted")
+  formulas = book.formulas()
+  var links = Set<(CellId, CellId)>(), loads = List<Size>.filled(@departments, 0)
+  for name in formulas {
+    line = book.lines[name]
+    links.extend(line.content.reads().map(input => (book.lines[input].id, line.id)))
+    turn = book.departments.position(name.cut('.').0) else panic("every department is listed")
+    loads[turn % @departments] += 1
+    @fullest = max(@fullest, loads[turn % @departments])
+  }
+
+  shown = formulas.filter(name => {
+    book.lines[name].is_marked or not links.any(((input, _)) => input == book.lines[name].id)
+  })
+
+  @totals.push(shown.map(name => Total {
+    cell: book.lines[name].id,
+    value: as_value(values[name]),
+  }))
+
+  @links.push(links)
+  @formulas = formulas.map(name => book.lines[name].id)
+}
+
+// Few names are used, so that dropped ones come back.
+fn random_name(edit rng: random.Rng) -> Text { "d{rng.below(7)}.c{rng.below(6)}" }
+
+fn one_of(edit rng: random.Rng, names: [Text]) -> Text {
+  if rng.below(40) == 0 or names.is_empty() {
+    random_name(edit rng)
+  } else {
+    names[rng.below(names.size)]
+  }
+}
+
+// It's usually one that this budget could take.
+fn Book.random_content(self, edit rng: random.Rng, kind: Int) -> Content {
+  if kind == 0 { return :amount(pick_amount(edit rng)) }
+  if kind == 1 { return :rate(pick(edit rng, rates)) }
+  :formula(List.filled_by(rng.between(1, 3), _ => {
+    share: Share = match rng.below(6) {
+      0 => :fixed(pick(edit rng, rates).abs())
+      1 => :by_rate(one_of(edit rng, @named(content => content is :rate(_))))
+      else => :all
+    }
+
+    base = one_of(edit rng, @named(content => content is not :rate(_)))
+    Part { sign: pick(edit rng, [1, 1, -1]), share, base }
+  }))
+}
+
+fn Book.random_edit(self, edit rng: random.Rng, name: Str) -> Item {
+  kind = if @lines.get(name) is some(line) and rng.below(40) > 0 {
+    line.content.kind()
+  } else {
+    rng.below(3)
+  }
+
+  Item { name, change: :set(@random_content(edit rng, kind)) }
+}
+
+fn Book.random_addition(self, edit rng: random.Rng, name: Str, kind: Int) -> Item {
+  Item { name, change: :add(@random_content(edit rng, kind), kind == 2 and rng.below(6) == 0) }
+}
+
+fn Book.random_amendment(self, edit rng: random.Rng) -> List<Item> {
+  match rng.below(7) {
+    0 | 1 => [@random_edit(edit rng, one_of(edit rng, @formulas()))]
+    2 | 3 | 4 => {
+      addition = @random_addition(edit rng, random_name(edit rng), pick(edit rng, [0, 1, 2, 2, 2]))
+      grown = @after([addition]) else return [addition]
+      [addition]
+        + rng.sample(@formulas(), rng.below(2)).map(name => grown.random_edit(edit rng, name))
+    }
+    else => {
+      name = one_of(edit rng, @lines.keys())
+      [Item { name, change: :drop }] + @readers(name).map(reader => @random_edit(edit rng, reader))
+    }
+  }
+}
+
+pub fn amended(seed: Int) -> Amended {
+  var rng = random.new(seed), book = Book {}, text = ""
+  departments = rng.between(1, 5)
+  assumptions = rng.between(3, 7)
+  size = assumptions + rng.between(1, 12)
+  while book.lines.size < size {
+    at = book.lines.size
+    kind = if at == 0 { 1 } else if at < assumptions { 0 } else { 2 }
+    item = book.random_addition(edit rng, "d{rng.below(departments)}.c{at}", kind)
+    :add(content, is_marked) = item.change else panic("it's an addition")
+    if kind == 2 and book.after([item]) is none { continue }
+    book.lines[item.name] = Line { id: CellId(at), content, is_marked }
+    book.count += 1
+    book.departments.add(item.name.cut('.').0)
+    text.add("{item.text().trim_prefix("add ")}\n")
+  }
+
+  var sample = Amended {
+    text,
+    departments: book.departments.size,
+    totals: [],
+    links: [],
+    formulas: [],
+    fullest: 0,
+    mistakes: [],
+  }
+
+  var focus = Text(book.lines.key_at(1))
+  sample.record(book)
+  rounds_per_amendment = pick(edit rng, [1, 3, 8])
+  for _ in 0..rng.between(1, 70) {
+    if rng.below(12) == 0 or not book.lines.has(focus) {
+      focus = one_of(edit rng, book.named(content => content is :amount(_)))
+    }
+
+    var items: List<Item> = [book.random_edit(edit rng, focus)]
+    if rng.below(rounds_per_amendment) == 0 {
+      if rng.below(4) == 0 { items.clear() }
+      for _ in 0..rng.between(1, 2) { items.append(book.random_amendment(edit rng)) }
+    }
+
+    rng.shuffle(edit items)
+    line = "edit {items.map(item => item.text()).join(", ")}\n"
+    if book.after(items) is some(next) {
+      book = next
+      sample.text.add(line)
+      sample.record(book)
+    } else {
+      sample.mistakes.push(sample.text + line)
+    }
+  }
+
+  sample
+}
