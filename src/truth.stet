@@ -1,5 +1,6 @@
 // What the right answers are. Only claims use these definitions, and they call none of the code
 // that they judge, so a slip in that code can't change them too.
+import ./cells { Subscriber }
 import ./model { Cell, CellId, Edit, EditRound, Revision, Row, Term, Value }
 import ./money { Money }
 
@@ -166,6 +167,21 @@ pub spec fn reads(cells: [Cell], formula: CellId, input: CellId) -> Bool {
 pub spec fn is_total(cells: [Cell], cell: CellId) -> Bool {
   terms_of(cells, cell) is not none
     and (cells[Int(cell)].is_marked_total or every other: CellId { not reads(cells, other, cell) })
+}
+
+// A formula listens to its inputs, and the desk to the totals.
+pub spec fn listens(cells: [Cell], subscriber: Subscriber, cell: CellId) -> Bool {
+  match subscriber {
+    :formula(reader) => reads(cells, reader, cell)
+    :desk => is_total(cells, cell)
+  }
+}
+
+// Returns whether a cell has the same terms, if any, and the same listeners.
+pub spec fn is_unamended(cell: CellId, before: [Cell], after: [Cell]) -> Bool {
+  terms_of(after, cell) == terms_of(before, cell) and every subscriber: Subscriber {
+    listens(after, subscriber, cell) == listens(before, subscriber, cell)
+  }
 }
 
 pub spec fn has_all_readers(cells: [Cell], set: Set<CellId>) -> Bool {
