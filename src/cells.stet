@@ -1,44 +1,76 @@
 // The live state of the cells that a node holds.
-import ./inputs { Inputs, News, Report }
-import ./model { CellId, Model, Revision, Term, Value, evaluate, inputs_of }
-import ./truth { History, is_read_by, terms_of }
+import ./amendments { Effect }
+import ./inputs { Inputs, News, Report, Round }
+import ./model { Cell, CellId, Model, Revision, Term, Value, evaluate, inputs_of }
+import ./truth { History, is_read_by, listens, terms_of }
 
 pub type Subscriber = formula(CellId) | desk
 
-// A cell's latest value, and who has to hear about the next.
-pub type Output { pub readonly subscribers: List<Subscriber>, pub readonly latest: Value? = none }
+pub type Audience = Frozen<List<Subscriber>>
+
+// A cell's latest value, and who has to hear about the newest revision.
+pub type Output { pub readonly subscribers: Audience, pub readonly latest: Value? = none }
 
 pub fn Output.new(model: Model, cell: CellId) -> Output {
-  claim result.latest is none and result.subscribers.has(:desk) == truth.is_total(model.cells, cell)
-  claim every reader: CellId {
-    result.subscribers.has(:formula(reader)) == truth.reads(model.cells, reader, cell)
-  }
+  claim result.latest is none and result.serves(cell, model.cells)
 
   var subscribers = model.readers_of(cell).map(reader => Subscriber.formula(reader))
   if model.is_total(cell) { subscribers.push(:desk) }
-  Output { subscribers }
+  Output { subscribers: Frozen.of(subscribers) }
 }
 
-pub fn Output.update(edit self, value: Value) -> News {
-  claim @latest == value and @subscribers == old @subscribers
-  claim result == if old @latest == value { News.unchanged } else { News.changed(value) }
+// For a cell that an amendment adds.
+pub fn Output.empty() -> Output { Output { subscribers: Frozen.of([]) } }
 
-  if @latest == value { return :unchanged }
+// Returns whether its subscribers are just the cell's readers, and the desk if it's a total.
+pub spec fn Output.serves(self, cell: CellId, cells: [Cell]) -> Bool {
+  every subscriber: Subscriber {
+    @subscribers.has(subscriber) == listens(cells, subscriber, cell)
+  }
+}
+
+pub fn Output.resubscribe(edit self, effect: Effect) {
+  claim @latest == old @latest and every subscriber: Subscriber {
+    @subscribers.has(subscriber)
+      == (effect.gained.has(subscriber)
+        or ((old @subscribers).has(subscriber) and not effect.lost.has(subscriber)))
+  }
+
+  @subscribers.edit_value(subscribers => {
+    if not effect.lost.is_empty() { subscribers.retain(each => not effect.lost.has(each)) }
+    subscribers.extend(effect.gained)
+  })
+}
+
+// A cell that's amended gives its value even if that's unchanged, since a new subscriber has none.
+pub fn Output.update(edit self, value: Value, is_amended: Bool) -> News {
+  claim @latest == value and @subscribers == old @subscribers
+  claim result
+    == if old @latest == value and not is_amended { News.unchanged } else { News.changed(value) }
+
+  if @latest == value and not is_amended { return :unchanged }
   @latest = value
   :changed(value)
 }
 
+// A formula as one revision has it, and who awaits its report of that revision.
+pub data Task { terms: Frozen<List<Term>>, audience: Audience, is_amended: Bool }
+
 // This is all that there is to a formula, so moving the value moves its subscriptions, its saved
-// values and its half-finished recalculations together.
+// values and its half-finished recalculations together. Its terms and subscribers are those of the
+// newest revision that it has heard of.
 pub type Formula {
   pub readonly id: CellId,
   pub readonly reads: List<CellId>,
   pub readonly output: Output,
-  pub readonly inputs: Inputs = Inputs.new(),
-  terms: List<Term>,
+  pub readonly inputs: Inputs<Task>,
+  terms: Frozen<List<Term>>?,  // none once it's dropped
 }
-  claim every cell: CellId { @reads.has(cell) == is_read_by(cell, @terms) }
-  claim every method { @is_same_formula(old self) }
+  claim every cell: CellId {
+    @reads.has(cell) == (@terms is some(terms) and is_read_by(cell, terms))
+  }
+  claim every method { @id == old @id }
+  claim every method except [amend] { @is_same_formula(old self) }
 
 pub spec fn Formula.is_same_formula(self, other: Formula) -> Bool {
   @id == other.id
@@ -47,19 +79,35 @@ pub spec fn Formula.is_same_formula(self, other: Formula) -> Bool {
     and @output.subscribers == other.output.subscribers
 }
 
-// Returns whether all that it holds is true, and it has a round for each revision up to `as_of` in
-// which it may have changed and hasn't yet reported.
+pub fn Formula.is_dropped(self) -> Bool { @terms is none }
+
+// Returns whether it's dropped, and has finished its earlier revisions.
+pub fn Formula.is_spent(self) -> Bool { @is_dropped() and not @inputs.is_waiting() }
+
+// Returns whether all that it holds is true. Unless it's dropped, it has the terms and subscribers
+// of revision `as_of`, and a round for each revision up to then that it hasn't yet reported and has
+// to.
 pub spec fn Formula.follows(self, history: History, as_of: Revision) -> Bool {
   history.is_real()
-    and terms_of(history.cells, @id) == @terms
-    and (every cell in @reads {
-      @inputs.follows(cell, history) and @inputs.newest(cell, history) == history.at(as_of, cell)
-    })
+    and (every cell: CellId { @inputs.follows(cell, :formula(@id), history) })
     and (every at, round in @inputs.rounds {
-      0 <= round.revision < history.rounds.size
-        and @value_after(at, history) == history.at(round.revision - 1, @id)
+      round.task.is_for(@id, round.revision, history)
+        and (round.task.is_amended
+          or @value_after(at, history) == history.at(round.revision - 1, @id))
     })
-    and @value_after(@inputs.rounds.size, history) == history.at(as_of, @id)
+    and if @terms is some(terms) {
+      terms_of(history.cells_in(as_of), @id) == terms.value
+        and @output.serves(@id, history.cells_in(as_of))
+        and @inputs.is_in_step(:formula(@id), history, as_of)
+        and @value_after(@inputs.rounds.size, history) == history.at(as_of, @id)
+    }
+}
+
+// Returns whether it has that revision's terms, and is only for that revision's listeners.
+spec fn Task.is_for(self, cell: CellId, revision: Revision, history: History) -> Bool {
+  0 <= revision < history.rounds.size
+    and terms_of(history.cells_in(revision), cell) == @terms.value
+    and history.are_listening(@audience, revision, cell)
 }
 
 // Returns its own value once this many of the open rounds have finished.
@@ -71,10 +119,11 @@ spec fn Formula.value_after(self, rounds: Int, history: History) -> Value? {
   }
 }
 
-// A formula can ignore a revision that doesn't touch it.
+// A formula can ignore a revision that neither touches nor amends it.
 pub proof fn Formula.may_skip(self, history: History, revision: Revision, touched: Set<CellId>) {
   require @follows(history, revision - 1)
     and history.confirms(revision, touched)
+    and history.leaves_alone(revision, @id)
     and not touched.has(@id)
 
   claim @follows(history, revision)
@@ -87,23 +136,47 @@ pub fn Formula.new(model: Model, id: CellId) -> Formula {
   }
 
   :formula(terms) = model.cell(id).definition else panic("the cell is a formula")
-  Formula { id, reads: inputs_of(terms), output: Output.new(model, id), terms }
+  Formula {
+    id,
+    reads: inputs_of(terms),
+    output: Output.new(model, id),
+    inputs: Inputs.new(),
+    terms: Frozen.of(terms),
+  }
+}
+
+// Returns a formula that this revision adds, with that revision open.
+pub fn Formula.added(id: CellId, revision: Revision, effect: Effect) -> Formula {
+  claim result.id == id
+  claim every history: History {
+    if history.is_real()
+        and history.is_new(revision, id)
+        and effect.describes(id, history.cells_in(revision - 1), history.cells_in(revision)) {
+      result.follows(history, revision)
+    }
+  }
+
+  some(:formula(written)) = effect.definition else panic("the new cell is a formula")
+  terms = Frozen.of<List<Term>>(written)
+  reads = inputs_of(terms)
+  var output = Output.empty(), inputs = Inputs.new<Task>()
+  output.resubscribe(effect)
+  inputs.open(
+    revision,
+    Task { terms, audience: output.subscribers, is_amended: true },
+    reads,
+    reads,
+  )
+  Formula { id, reads, output, inputs, terms }
 }
 
 // `touched` has every cell that the revision's edits can reach, which confirms that the rest are
 // unchanged.
 pub fn Formula.open(edit self, revision: Revision, touched: Set<CellId>) {
-  claim every cell: CellId, history: History {
-    unchanged_until = if touched.has(cell) { revision - 1 } else { revision }
-    if @reads.has(cell)
-        and (old @inputs).follows(cell, history)
-        and (old @inputs).newest(cell, history) == history.at(unchanged_until, cell) {
-      @inputs.follows(cell, history) and @inputs.newest(cell, history) == history.at(revision, cell)
-    }
-  }
-
   claim every history: History {
-    if (old self).follows(history, revision - 1) and history.confirms(revision, touched) {
+    if (old self).follows(history, revision - 1)
+        and history.confirms(revision, touched)
+        and history.leaves_alone(revision, @id) {
       @follows(history, revision)
     }
   }
@@ -112,14 +185,65 @@ pub fn Formula.open(edit self, revision: Revision, touched: Set<CellId>) {
   claim @has_opened(old self, revision, touched)
   claim @inputs.revisions() == (old @inputs).revisions() + [revision]
 
-  @inputs.open(revision, @reads.filter(input => touched.has(input)))
+  terms = @terms else panic("no revision touches a dropped formula")
+  task = Task { terms, audience: @output.subscribers, is_amended: false }
+  @inputs.open(revision, task, @reads.filter(input => touched.has(input)), [])
 }
 
-// Returns whether this is that formula, with its subscribers, its saved values and its unfinished
-// work all as they were. It may have opened more rounds since.
+// This takes the place of `open` in a revision that rewrites or drops it, or changes its
+// subscribers.
+pub fn Formula.amend(edit self, revision: Revision, touched: Set<CellId>, effect: Effect) {
+  claim every history: History {
+    if (old self).follows(history, revision - 1)
+        and history.confirms(revision, touched)
+        and effect.describes(@id, history.cells_in(revision - 1), history.cells_in(revision)) {
+      @follows(history, revision)
+    }
+  }
+
+  // It also awaits its new inputs. Earlier revisions finish by the old definition.
+  claim if @is_dropped() {
+    @continues(old self) and @inputs.rounds.size == old @inputs.rounds.size
+  } else {
+    @has_opened(old self, revision, touched)
+  }
+
+  claim @inputs.revisions()
+    == (old @inputs).revisions() + if @is_dropped() { [] } else { [revision] }
+  claim @is_dropped() == (effect.definition is some(:dropped))
+
+  var terms = @terms else panic("no revision amends a dropped formula")
+  var relinked = Set<CellId>()
+  @output.resubscribe(effect)
+  match effect.definition {
+    none => {}
+    some(:assumption(_)) => panic("a formula stays a formula")
+    some(:dropped) => {
+      @terms = none
+      @reads = []
+      return
+    }
+    some(:formula(written)) => {
+      terms = Frozen.of<List<Term>>(written)
+      were_read = Set.of(@reads)
+      @terms = terms
+      @reads = inputs_of(terms)
+      are_read = Set.of(@reads)
+      relinked = are_read.difference(were_read).union(were_read.difference(are_read))
+    }
+  }
+
+  // The notice has told its other subscribers that an untouched cell is unchanged.
+  audience = if touched.has(@id) { @output.subscribers } else { Frozen.of(effect.gained) }
+  awaited = @reads.filter(input => touched.has(input) or relinked.has(input))
+  @inputs.open(revision, Task { terms, audience, is_amended: true }, awaited, relinked.keys())
+}
+
+// Returns whether this is that formula, with its saved values and its unfinished work all as they
+// were, including who that work is for. It may have opened more rounds since.
 pub spec fn Formula.continues(self, before: Formula) -> Bool {
-  @is_same_formula(before)
-    and @output == before.output
+  @id == before.id
+    and @output.latest == before.output.latest
     and identical(@inputs.saved, before.inputs.saved)
     and @inputs.rounds.size >= before.inputs.rounds.size
     and every at, round in before.inputs.rounds { identical(@inputs.rounds[at], round) }
@@ -136,7 +260,8 @@ spec fn Formula.has_opened(
     and @inputs.rounds.size == earlier.size + 1
     and @inputs.rounds[earlier.size].revision == revision
     and every cell: CellId {
-      @inputs.rounds[earlier.size].awaited.has(cell) == (@reads.has(cell) and touched.has(cell))
+      @inputs.rounds[earlier.size].awaited.has(cell)
+        == (@reads.has(cell) and (touched.has(cell) or not before.reads.has(cell)))
     }
 }
 
@@ -150,27 +275,31 @@ pub fn Formula.hear(edit self, report: Report) {
 }
 
 // Works out the oldest unfinished revision, unless it still awaits an input.
-pub fn Formula.recalculate(edit self) -> Report? {
+pub fn Formula.recalculate(edit self) -> (Report, Audience)? {
   // It reports as soon as it has heard from every input that it awaited, and never before.
   claim (result is not none) == (old @inputs).is_ready()
   claim match result {
-    some(report) => report.cell == @id
+    some((report, audience)) => report.cell == @id
       and report.revision == (old @inputs.rounds)[0].revision
+      and audience == (old @inputs.rounds)[0].task.audience
       and identical(@inputs.rounds.items(), (old @inputs.rounds).items()[1..])
     none => identical(self, old self)
   }
 
-  // A formula that has been told the truth reports the truth.
+  // A formula that has been told the truth reports the truth, to that revision's listeners.
   claim every history: History, as_of: Revision {
     if (old self).follows(history, as_of) {
-      @follows(history, as_of) and if result is some(report) { report.is_true(history) }
+      @follows(history, as_of)
+        and if result is some((report, audience)) {
+          report.is_true(history) and history.are_listening(audience, report.revision, @id)
+        }
     }
   }
 
-  // What it reports is worked out from the saved values, and those are all of the report's
-  // revision.
-  claim if result is some(report) {
-    value = value_from(@terms, @inputs)
+  // What it reports is worked out from that revision's terms and the saved values, and those are
+  // all of the report's revision.
+  claim if result is some((report, _)) {
+    value = value_from((old @inputs.rounds)[0].task.terms, @inputs)
     match report.news {
       :changed(reported) => reported == value
       :unchanged => old @output.latest == value
@@ -178,28 +307,29 @@ pub fn Formula.recalculate(edit self) -> Report? {
   }
 
   claim every cell: CellId, history: History {
-    if (old @inputs).follows(cell, history) {
-      @inputs.follows(cell, history)
-        and @inputs.newest(cell, history) == (old @inputs).newest(cell, history)
-        and if result is some(report) {
-          @inputs.saved.get(cell) == history.at(report.revision, cell)
+    if (old @inputs).follows(cell, :formula(@id), history) {
+      @inputs.follows(cell, :formula(@id), history)
+        and @inputs.newest(cell, :formula(@id), history)
+          == (old @inputs).newest(cell, :formula(@id), history)
+        and if result is some((report, _)) {
+          @inputs.saved.get(cell) == history.heard(:formula(@id), report.revision, cell)
         }
     }
   }
 
-  revision = try @inputs.finish_round()
-  value = value_from(@terms, @inputs)
+  Round { revision, task, .. } = try @inputs.finish_round()
+  value = value_from(task.terms, @inputs)
   prove every history: History, as_of: Revision {
     if (old self).follows(history, as_of) { value == history.at(revision, @id) }
   } by {
-    prove value == truth.worked_out(@terms, history.sheet(revision))
-    prove truth.is_settled(history.cells, history.sheet(revision))
+    prove value == truth.worked_out(task.terms, history.sheet(revision))
+    prove truth.agrees_with_inputs(history.cells_in(revision), history.sheet(revision), @id)
   }
 
-  Report { cell: @id, revision, news: @output.update(value) }
+  (Report { cell: @id, revision, news: @output.update(value, task.is_amended) }, task.audience)
 }
 
-fn value_from(terms: [Term], inputs: Inputs) -> Value {
+fn value_from(terms: [Term], inputs: Inputs<Task>) -> Value {
   claim every history: History, revision: Revision {
     if every cell: CellId {
       if is_read_by(cell, terms) { inputs.saved.get(cell) == history.at(revision, cell) }

@@ -6,12 +6,15 @@ import ./letters { Letter, Notice, before_revisions }
 import ./model { CellId, Edit, EditRound, Model, Revision, Row, Total }
 import ./truth { History }
 
+// Each open revision has its own list of totals.
+type Totals = Inputs<Frozen<List<CellId>>>
+
 pub type Desk {
   pub readonly latest: Revision = before_revisions,
   pub readonly published: List<Row> = [],
   model: Frozen<Model>,
   directory: Directory,  // This is only asked about assumptions, which never move.
-  totals: Inputs = Inputs.new(),
+  totals: Totals = Inputs.new(),
 }
   // The revisions so far are published or open, in order and with none missed out.
   claim @published.size + @totals.rounds.size == @latest + 1
@@ -29,12 +32,14 @@ pub spec fn Desk.follows(self, history: History, homes: Directory) -> Bool {
     and identical(@directory, homes)
     and homes.knows_no_moves()
     and history.has_totals(@published)
-    and gathers(@totals, @model.totals, history, @latest)
+    and gathers(@totals, history, @latest)
 }
 
-spec fn gathers(inputs: Inputs, totals: [CellId], history: History, as_of: Revision) -> Bool {
-  every total in totals {
-    inputs.follows(total, history) and inputs.newest(total, history) == history.at(as_of, total)
+spec fn gathers(inputs: Totals, history: History, as_of: Revision) -> Bool {
+  inputs.is_in_step(:desk, history, as_of) and every round in inputs.rounds {
+    every cell: CellId {
+      round.task.has(cell) == truth.is_total(history.cells_in(round.revision), cell)
+    }
   }
 }
 
@@ -72,8 +77,8 @@ pub fn Desk.submit(edit self, round: EditRound) -> List<Letter> {
   as_of = @latest
   @latest += 1
   touched = Frozen.of(@model.touched_by(round))
-  @totals.open(@latest, @model.totals.filter(total => touched.has(total)))
-  publish_finished(edit @totals, edit @published, @model.totals)
+  @totals.open(@latest, @model.totals, @model.totals.filter(total => touched.has(total)), [])
+  publish_finished(edit @totals, edit @published)
 
   @directory.nodes().map(node => {
     own_edits = edits_for(node, round.edits, @directory)
@@ -118,10 +123,10 @@ pub fn Desk.receive(edit self, letter: Letter) {
 
   :report(report, _) = letter.message else panic("the desk is only sent reports")
   @totals.hear(report)
-  publish_finished(edit @totals, edit @published, @model.totals)
+  publish_finished(edit @totals, edit @published)
 }
 
-fn publish_finished(edit inputs: Inputs, edit published: List<Row>, totals: [CellId]) {
+fn publish_finished(edit inputs: Totals, edit published: List<Row>) {
   proved require every at, round in inputs.rounds { round.revision == published.size + at }
   claim every revision: Revision, cell: CellId {
     inputs.awaits(revision, cell) == (old inputs).awaits(revision, cell)
@@ -131,12 +136,12 @@ fn publish_finished(edit inputs: Inputs, edit published: List<Row>, totals: [Cel
   claim published.size + inputs.rounds.size == old published.size + old inputs.rounds.size
   claim every at, round in inputs.rounds { round.revision == published.size + at }
   claim every history: History, as_of: Revision {
-    if gathers(old inputs, totals, history, as_of) and history.has_totals(old published) {
-      gathers(inputs, totals, history, as_of) and history.has_totals(published)
+    if gathers(old inputs, history, as_of) and history.has_totals(old published) {
+      gathers(inputs, history, as_of) and history.has_totals(published)
     }
   }
 
-  while inputs.finish_round() is not none {
-    published.push(totals.map(cell => Total { cell, value: inputs.value_of(cell) }))
+  while inputs.finish_round() is some(round) {
+    published.push(round.task.map(cell => Total { cell, value: inputs.value_of(cell) }))
   }
 }

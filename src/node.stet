@@ -325,8 +325,9 @@ fn Node.apply_edits(edit self, notice: Notice) {
     }
 
     edit output = @assumptions[change.cell]
-    news = output.update(change.value)
-    @deliver(Report { cell: change.cell, revision: notice.revision, news }, output.subscribers)
+    news = output.update(change.value, false)
+    audience = copy output.subscribers
+    @deliver(Report { cell: change.cell, revision: notice.revision, news }, audience)
   }
 }
 
@@ -338,10 +339,10 @@ fn Node.recalculate(edit self) {
     invariant @keeps_truth(old self) and @has_same_formulas(old self)
 
     @formula(cell).hear(heard)
-    while @formula(cell).recalculate() is some(report) {
+    while @formula(cell).recalculate() is some((report, audience)) {
       invariant @keeps_truth(old self) and @has_same_formulas(old self)
 
-      @deliver(report, @formula(cell).output.subscribers)
+      @deliver(report, audience)
     }
   }
 }

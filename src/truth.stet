@@ -36,6 +36,34 @@ pub spec fn History.is_unchanged(self, revision: Revision, cell: CellId) -> Bool
   @at(revision, cell) == @at(revision - 1, cell)
 }
 
+// Returns a cell's value as that subscriber should have it, which is none unless it listens.
+pub spec fn History.heard(
+  self,
+  subscriber: Subscriber,
+  revision: Revision,
+  cell: CellId,
+) -> Value? {
+  if listens(@cells_in(revision), subscriber, cell) { @at(revision, cell) } else { none }
+}
+
+pub spec fn History.are_listening(
+  self,
+  subscribers: [Subscriber],
+  revision: Revision,
+  cell: CellId,
+) -> Bool {
+  every subscriber in subscribers { listens(@cells_in(revision), subscriber, cell) }
+}
+
+pub spec fn History.leaves_alone(self, revision: Revision, cell: CellId) -> Bool {
+  is_unamended(cell, @cells_in(revision - 1), @cells_in(revision))
+}
+
+// Returns whether that revision adds the cell.
+pub spec fn History.is_new(self, revision: Revision, cell: CellId) -> Bool {
+  @cells_in(revision - 1).size <= Int(cell) < @cells_in(revision).size
+}
+
 // Returns whether it's safe to take every cell outside `touched` as unchanged in that revision.
 pub spec fn History.confirms(self, revision: Revision, touched: Set<CellId>) -> Bool {
   0 <= revision < @rounds.size
