@@ -1,5 +1,6 @@
 // The analysts' desk. It numbers each round of edits, announces it to the nodes, and publishes a
 // revision's totals together once they're all in. It never works out a formula itself.
+import ./amendments { Effect }
 import ./directory { Directory, NodeId }
 import ./inputs { Inputs }
 import ./letters { Letter, Notice, before_revisions }
@@ -12,9 +13,10 @@ type Totals = Inputs<Frozen<List<CellId>>>
 pub type Desk {
   pub readonly latest: Revision = before_revisions,
   pub readonly published: List<Row> = [],
-  model: Frozen<Model>,
+  model: Frozen<Model>,  // as of the latest revision
   directory: Directory,  // This is only asked about assumptions, which never move.
   totals: Totals = Inputs.new(),
+  total_count: Int = 0,  // in all the revisions so far
 }
   // The revisions so far are published or open, in order and with none missed out.
   claim @published.size + @totals.rounds.size == @latest + 1
@@ -54,7 +56,7 @@ pub fn Desk.new(model: Frozen<Model>, directory: Directory) -> Desk {
 }
 
 // Returns at most how many totals it holds or awaits.
-pub fn Desk.entry_count(self) -> Int { (@latest + 1) * @model.totals.size }
+pub fn Desk.entry_count(self) -> Int { @total_count }
 
 // Opens the next revision, without waiting for the earlier ones to finish.
 pub fn Desk.submit(edit self, round: EditRound) -> List<Letter> {
@@ -76,8 +78,12 @@ pub fn Desk.submit(edit self, round: EditRound) -> List<Letter> {
 
   as_of = @latest
   @latest += 1
+  effects =
+    Frozen.of(if round.has_amendments() { amendments.amend(edit @model, round) } else { Map() })
+  new_homes = @directory.deal(round.added)
   touched = Frozen.of(@model.touched_by(round))
-  @totals.open(@latest, @model.totals, @model.totals.filter(total => touched.has(total)), [])
+  @total_count += @model.totals.size
+  await_totals(edit @totals, @latest, @model.totals, touched, effects)
   publish_finished(edit @totals, edit @published)
 
   @directory.nodes().map(node => {
@@ -86,11 +92,28 @@ pub fn Desk.submit(edit self, round: EditRound) -> List<Letter> {
       revision: @latest,
       touched,
       edits: own_edits,
+      effects,
+      new_homes,
       first_unpublished: @published.size,
     }
 
     Letter { from: :desk, to: :node(node), as_of, message: :notice(notice) }
   })
+}
+
+// A formula that has just become a total reports its value, even if it's untouched.
+fn await_totals(
+  edit inputs: Totals,
+  revision: Revision,
+  totals: Frozen<List<CellId>>,
+  touched: Set<CellId>,
+  effects: Map<CellId, Effect>,
+) {
+  relinked = Set.of(
+    effects.keys().filter(cell => effects[cell].gained.has(:desk) or effects[cell].lost.has(:desk))
+  )
+  awaited = totals.filter(total => touched.has(total) or relinked.has(total))
+  inputs.open(revision, totals, awaited, relinked.keys())
 }
 
 fn edits_for(node: NodeId, edits: [Edit], directory: Directory) -> List<Edit> {

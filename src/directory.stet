@@ -1,5 +1,5 @@
 // Where each cell lives, as far as one machine knows.
-import ./model { CellId, Model }
+import ./model { Cell, CellId, Model }
 
 pub type NodeId = distinct Int
 
@@ -9,6 +9,7 @@ pub data Location { cell: CellId, node: NodeId, moves: Int }
 pub type Directory {
   pub readonly node_count: Size,
   first_homes: Frozen<List<NodeId>>,
+  departments: Frozen<Set<Text>>,  // Only the desk hears of new ones.
   moved: Map<CellId, Location> = Map(),
 }
 
@@ -18,12 +19,34 @@ pub fn Directory.new(model: Model, node_count: Size) -> Directory {
   claim result.knows_no_moves()
 
   departments = model.departments()
-  first_homes = model.cells.map(cell => {
-    position = departments.position(cell.department()) else panic("every department is listed")
-    NodeId(position % node_count)
-  })
+  first_homes = Frozen.of(model.cells.map(cell => dealt_to(cell, departments, node_count)))
+  Directory { node_count, first_homes, departments: Frozen.of(departments) }
+}
 
-  Directory { node_count, first_homes: Frozen.of(first_homes) }
+fn dealt_to(cell: Cell, departments: Set<Text>, node_count: Size) -> NodeId {
+  position = departments.position(cell.department()) else panic("every department is listed")
+  NodeId(position % node_count)
+}
+
+// Adds a round's new cells, and returns their departments' nodes.
+pub fn Directory.deal(edit self, added: [Cell]) -> List<NodeId> {
+  for cell in added {
+    _ = @departments.edit_value(names => names.add(cell.department()))
+  }
+
+  homes = added.map(cell => dealt_to(cell, @departments, @node_count))
+  @add(homes)
+  homes
+}
+
+// Adds a round's new cells, given their departments' nodes.
+pub fn Directory.add(edit self, homes: [NodeId]) {
+  if not homes.is_empty() { @first_homes.edit_value(known => known.extend(homes)) }
+}
+
+// Returns whether these are the first of the cells that `homes` has, and none has moved.
+pub spec fn Directory.is_start_of(self, homes: Directory) -> Bool {
+  @knows_no_moves() and @first_homes.is_prefix_of(homes.first_homes)
 }
 
 pub spec fn Directory.starts_on(self, cell: CellId, node: NodeId) -> Bool {

@@ -1,5 +1,6 @@
 // What the desk and the nodes say to each other. Their rules take for granted that the letters from
 // one machine to another arrive once each, and in order. Different senders' letters can overtake.
+import ./amendments { Effect }
 import ./cells { Formula, Subscriber }
 import ./directory { Directory, Location, NodeId }
 import ./inputs { Report }
@@ -9,11 +10,14 @@ import ./truth { History }
 pub type Address = desk | node(NodeId)
 
 // The desk's announcement of a revision. It confirms that every cell outside `touched` is
-// unchanged, so those cells send nothing.
+// unchanged, so those cells send nothing, except to a new subscriber. The desk doesn't know where
+// formulas are, so every node hears of every amendment.
 pub data Notice {
   revision: Revision,
   touched: Frozen<Set<CellId>>,
   edits: List<Edit>,  // only those to the receiver's own assumptions
+  effects: Frozen<Map<CellId, Effect>>,
+  new_homes: List<NodeId>,  // the department's node of each cell that's added
   first_unpublished: Revision,
 }
 
@@ -44,10 +48,16 @@ pub spec fn Letter.is_true(self, history: History, homes: Directory) -> Bool {
   }
 }
 
-// A true notice touches every cell that may have changed, and has all the edits to that node's
-// assumptions.
-pub spec fn Notice.is_true(self, node: NodeId, history: History, homes: Directory) -> Bool {
+// Returns whether it touches every cell that may have changed, and has just that revision's
+// amendments.
+pub spec fn Notice.is_news_of(self, history: History) -> Bool {
   history.confirms(@revision, @touched)
+    and amendments.describe(@effects, history.cells_in(@revision - 1), history.cells_in(@revision))
+}
+
+// A true notice also has all the edits to that node's assumptions.
+pub spec fn Notice.is_true(self, node: NodeId, history: History, homes: Directory) -> Bool {
+  @is_news_of(history)
     and truth.sets_none_twice(@edits)
     and (every change in @edits { history.at(@revision, change.cell) == change.value })
     and every cell: CellId {

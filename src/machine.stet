@@ -29,7 +29,7 @@ type State {
 const work_per_event = 8
 
 fn work_of(letter: Letter) -> Int {
-  if letter.message is :notice(notice) { notice.touched.size } else { 0 }
+  if letter.message is :notice(notice) { notice.touched.size + notice.effects.size } else { 0 }
 }
 
 // Returns how many entries it holds besides the model: its history, and all that's under way.

@@ -193,6 +193,7 @@ fn Node.take_over(
   for edit formula in formulas {
     @meter.note_arrival(formula.id)
     catch_up(edit formula, as_of, @unpublished)
+    @due.push_back((formula.id, none))
   }
 
   @room.move_in(from, formulas)
@@ -230,7 +231,10 @@ fn catch_up(edit formula: Formula, as_of: Revision, notices: Deque<Notice>) {
     invariant formula.inputs.revisions()
       == (old formula).inputs.revisions() + missed(formula.id, as_of, notices.items()[..at])
 
-    if notice.revision > as_of and notice.touched.has(formula.id) {
+    if notice.revision <= as_of { continue }
+    if notice.effects.get(formula.id) is some(effect) {
+      formula.amend(notice.revision, notice.touched, effect)
+    } else if notice.touched.has(formula.id) {
       formula.open(notice.revision, notice.touched)
     }
   }

@@ -1,6 +1,6 @@
 // The rules that each node follows. A node only reacts to letters, and the same letters in the same
 // order always get the same replies.
-part moves, node_terms
+part amending, moves, node_terms
 
 import ./cells { Formula, Output, Subscriber }
 import ./directory { Directory, Location, NodeId }
@@ -33,12 +33,14 @@ pub type Node {
   unanswered: Map<NodeId, Size> = Map(),  // others' requests, which crossed with its own
 
   // For formulas that were on their way here. Every formula feeds a total, so a revision that
-  // touches one can't be published until it has arrived.
+  // touches one can't be published until it has arrived. One that only amends it can.
   unpublished: Deque<Notice> = Deque(),
 
   // These two are empty between letters.
-  due: Deque<(CellId, Report)> = Deque(),  // reports for this node's own formulas
+  due: Deque<(CellId, Report?)> = Deque(),  // its formulas that have a report, or may need none
   outgoing: List<Letter> = [],
+
+  retired: ProofOnly<List<CellId>> = proof_only([]),
 }
   // The notices that it keeps are the latest ones, with none missed out.
   claim every at, notice in @unpublished { notice.revision == @latest - @unpublished.size + 1 + at }
@@ -109,7 +111,8 @@ pub fn Node.receive(edit self, take letter: Letter) -> List<Letter> {
     }
   }
 
-  // Each formula that was here or came in the letter is still here, or leaves in one reply.
+  // Each formula that was here or came in the letter is still here, leaves in one reply, or is
+  // retired.
   claim @outgoing.is_empty() and every id: CellId {
     @copies_of(id) + copies_in(result, id) == (old self).copies_of(id) + (old letter).copies_of(id)
   }
@@ -126,7 +129,7 @@ pub fn Node.receive(edit self, take letter: Letter) -> List<Letter> {
   claim Node.review_if_due.calls.size == if @latest == old @latest { 0 } else { 1 }
 
   // Every move is held to `hand_off`'s rule about savings.
-  claim never uses Room.move_out except [Node.hand_off]
+  claim never uses Room.move_out except [Node.hand_off, Node.retire]
 
   was_latest = @latest
   @read_or_hold(letter)
@@ -210,7 +213,7 @@ fn Node.open_revision(edit self, notice: Notice) {
     is_measured = notice.revision > 0 and @policy.window is not none
     @meter.current.times_seen(cell)
       == (old @meter.current).times_seen(cell)
-        + Int(is_measured and (old self).sees_report(cell, notice.touched))
+        + Int(is_measured and @sees_report(cell, notice.touched))
   }
 
   claim @has_same_formulas(old self)
@@ -223,17 +226,21 @@ fn Node.open_revision(edit self, notice: Notice) {
 
   if notice.revision != @latest + 1 { panic("notices come in order") }
 
-  // Revision 0 sets every cell once, and predicts nothing.
-  if notice.revision > 0 and @policy.window is not none { @meter.count(@reporting(notice.touched)) }
-
   @latest = notice.revision
   @unpublished.push_back(notice)
   while @unpublished.first() is some(oldest) and oldest.revision < notice.first_unpublished {
+    // A handoff is never older than its grant, so only a promised formula can have missed this.
+    if not oldest.effects.is_empty() and not @room.promised.is_empty() { break }
     @unpublished.pop_front()
   }
 
-  open_touched(edit @room, notice)
+  @directory.add(notice.new_homes)
+  @open_formulas(notice)
+  @amend_assumptions(notice)
   @apply_edits(notice)
+
+  // Revision 0 sets every cell once, and predicts nothing.
+  if notice.revision > 0 and @policy.window is not none { @meter.count(@reporting(notice.touched)) }
 }
 
 // Returns the cells whose reports this node makes or awaits. Each touched cell reports once, so
@@ -279,6 +286,7 @@ fn open_touched(edit room: Room, notice: Notice) {
       }
     }
 
+    if notice.effects.has(cell) { continue }
     if edit room.formula(cell) is some(formula) { formula.open(notice.revision, notice.touched) }
   }
 
@@ -325,7 +333,7 @@ fn Node.apply_edits(edit self, notice: Notice) {
     }
 
     edit output = @assumptions[change.cell]
-    news = output.update(change.value, false)
+    news = output.update(change.value, notice.effects.has(change.cell))
     audience = copy output.subscribers
     @deliver(Report { cell: change.cell, revision: notice.revision, news }, audience)
   }
@@ -338,12 +346,14 @@ fn Node.recalculate(edit self) {
   while @due.pop_front() is some((cell, heard)) {
     invariant @keeps_truth(old self) and @has_same_formulas(old self)
 
-    @formula(cell).hear(heard)
+    if heard is some(report) { @formula(cell).hear(report) }
     while @formula(cell).recalculate() is some((report, audience)) {
       invariant @keeps_truth(old self) and @has_same_formulas(old self)
 
       @deliver(report, audience)
     }
+
+    if @formula(cell).is_spent() { @retire(cell) }
   }
 }
 

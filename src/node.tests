@@ -465,3 +465,50 @@ test "two nodes that ask each other for room at once don't just swap formulas" {
   office.settle()
   expect office.traffic(given.rounds[1]) < at_first
 }
+
+// Node 1 hands `b.sum` to node 0 in revision 4, and that letter is held up for the later rounds.
+fn amended_on_its_way(later: Str) -> (Budget, Office) {
+  given = budget.parse(
+    "a.x = 0\na.y = 0\na.other = 0\nb.sum = a.x + a.y + b.own\na.all = b.sum + a.other\nb.own = 0\n"
+      + "edit a.x = 1, a.y = 20\n".repeat(3)
+      + "edit a.other = 7\n"
+      + later
+      + "\nedit a.other = 300".repeat(3)
+  )
+
+  var office = Office.new(given.model, 2, spare: 1, window: 8)
+  office.enter(given.rounds[..4])
+  office.enter(given.rounds[4..5], blocked: (:node(0), :node(1)))
+  office.enter(given.rounds[5..], blocked: (:node(1), :node(0)))
+  expect office.nodes.all(node => not node.room.formulas.has(sum))
+  (given, office)
+}
+
+test "an amendment takes effect on a formula that's on its way" {
+  var (given, office) = amended_on_its_way(
+    each(
+      "edit b.sum = a.x - a.y",
+      "edit a.x = 5\nedit b.sum = a.other + b.new, add b.new = 4000, drop b.own\nedit b.new = 5000",
+      "edit a.all = a.other\nedit a.all = b.sum",
+    )
+  )
+
+  office.settle()
+  expect office.desk.published == given.calculate() and office.nodes[0].room.formulas.has(sum)
+}
+
+test "a formula is dropped on its way, though the revision that drops it was published long ago" {
+  var (given, office) = amended_on_its_way("edit drop b.sum, a.all = a.other")
+  expect office.desk.published == given.calculate()
+  office.settle()
+  expect office.formulas().map(formula => formula.id) == [4]
+}
+
+test "a dropped formula keeps its place until its earlier revisions are done" {
+  given = budget.parse("a.x = 1\na.p = a.x\nb.q = a.x\nedit a.x = 2\nedit drop b.q")
+  var office = Office.new(given.model, 2)
+  office.enter(given.rounds, blocked: (:node(0), :node(1)))
+  expect office.nodes[1].room.formulas.size == 1
+  office.settle()
+  expect office.nodes[1].room.formulas.is_empty() and office.desk.published == given.calculate()
+}

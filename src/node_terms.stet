@@ -67,22 +67,27 @@ spec fn Node.has_assumptions_of(
 
 spec fn are_latest(notices: Deque<Notice>, latest: Revision, history: History) -> Bool {
   every at, notice in notices {
-    notice.revision == latest - notices.size + 1 + at
-      and history.confirms(notice.revision, notice.touched)
+    notice.revision == latest - notices.size + 1 + at and notice.is_news_of(history)
   }
 }
 
 spec fn Node.has_true_mail(self, history: History, homes: Directory) -> Bool {
-  are_true(@outgoing, history, homes) and every entry in @due { entry.1.is_true(history) }
+  are_true(@outgoing, history, homes) and every entry in @due {
+    if entry.1 is some(report) { report.is_true(history) }
+  }
 }
 
 pub spec fn are_true(letters: [Letter], history: History, homes: Directory) -> Bool {
   every letter in letters { letter.is_true(history, homes) }
 }
 
-// Returns how many times a formula is in this node's room or in the letters that it holds.
+// Returns how many times a formula is in this node's room or in the letters that it holds, or has
+// been retired here.
 pub spec fn Node.copies_of(self, id: CellId) -> Int {
-  (if @room.formulas.has(id) { 1 } else { 0 }) + copies_in(@early, id) + copies_in(@outgoing, id)
+  (if @room.formulas.has(id) { 1 } else { 0 })
+    + copies_in(@early, id)
+    + copies_in(@outgoing, id)
+    + @retired.count_of(id)
 }
 
 pub spec fn copies_in(letters: [Letter], id: CellId) -> Int {
@@ -94,7 +99,7 @@ spec fn Node.has_same_formulas(self, before: Node) -> Bool {
 }
 
 spec fn Node.is_due_to(self, subscriber: Subscriber, report: Report, first: Size) -> Bool {
-  subscriber is :formula(cell) and any at in first..@due.size { @due[at] == (cell, report) }
+  subscriber is :formula(cell) and any at in first..@due.size { @due[at] == (cell, some(report)) }
 }
 
 spec fn Node.is_report_for(self, letter: Letter, subscriber: Subscriber, report: Report) -> Bool {

@@ -1,0 +1,49 @@
+// How a node applies a revision's amendments to the cells that it holds.
+part of node
+
+// A formula that's on its way here is amended when it arrives, from the notices that are kept.
+fn Node.open_formulas(edit self, notice: Notice) {
+  claim @has_same_formulas(old self)
+  claim identical(self, Node { ..old self, room: @room, due: @due })
+  claim every history: History, homes: Directory {
+    if all_follow(old @room, history, notice.revision - 1)
+        and (old self).has_true_mail(history, homes)
+        and notice.is_news_of(history) {
+      all_follow(@room, history, notice.revision) and @has_true_mail(history, homes)
+    }
+  }
+
+  open_touched(edit @room, notice)
+  for cell, effect in notice.effects.value {
+    edit formula = @room.formula(cell) else continue
+    formula.amend(notice.revision, notice.touched, effect)
+    @due.push_back((cell, none))
+  }
+}
+
+// An assumption has no unfinished revisions, so its amendments take effect at once.
+fn Node.amend_assumptions(edit self, notice: Notice) {
+  for cell, effect in notice.effects.value {
+    if effect.definition is some(:assumption(_)) and @directory.home(cell) == @id {
+      @assumptions[cell] = Output.empty()
+    }
+
+    if effect.definition is some(:dropped) { @assumptions.swap_remove(cell) }
+    edit output = @assumptions.get(cell) else continue
+    output.resubscribe(effect)
+
+    // One that's edited too reports to all of its subscribers together.
+    if notice.touched.has(cell) { continue }
+    value = output.latest else panic("an assumption is set in the revision that adds it")
+    @deliver(Report { cell, revision: notice.revision, news: :changed(value) }, effect.gained)
+  }
+}
+
+// Frees the place of a dropped formula that has finished its earlier revisions.
+fn Node.retire(edit self, cell: CellId) {
+  proved require @room.formulas.get(cell) is some(formula) and formula.is_spent()
+  claim @keeps_truth(old self) and @has_same_formulas(old self)
+
+  _ = @room.move_out(cell)
+  @retired = proof_only(@retired + [cell])
+}
