@@ -46,4 +46,6 @@ fn Node.retire(edit self, cell: CellId) {
 
   _ = @room.move_out(cell)
   @retired = proof_only(@retired + [cell])
+  home = @directory.first_home(cell)
+  if home == @id { @lobby.refund() } else { @send(:node(home), :retired) }
 }

@@ -1,5 +1,5 @@
 // Where each cell lives, as far as one machine knows.
-import ./model { Cell, CellId, Model }
+import ./model { Cell, CellId, EditRound, Model }
 
 pub type NodeId = distinct Int
 
@@ -65,6 +65,11 @@ pub fn Directory.nodes(self) -> List<NodeId> { List.filled_by(@node_count, at =>
 
 pub fn Directory.home(self, cell: CellId) -> NodeId { @location(cell).node }
 
+// Returns the node of a cell's department.
+pub fn Directory.first_home(self, cell: CellId) -> NodeId { @first_homes[Int(cell)] }
+
+pub fn Directory.cell_count(self) -> Size { @first_homes.size }
+
 // Returns how many formulas each node holds.
 pub fn Directory.loads(self, model: Model) -> List<Size> {
   var loads = List<Size>.filled(@node_count, 0)
@@ -75,12 +80,29 @@ pub fn Directory.loads(self, model: Model) -> List<Size> {
   loads
 }
 
-// Returns the most formulas on any one node.
-pub fn Directory.peak_load(self, model: Model) -> Size {
-  @loads(model).max() else panic("there's at least one node")
+// Returns the most formulas that any node would hold, at first or after any of these rounds, if
+// nothing moved.
+pub fn Directory.peak_load(self, model: Model, rounds: [EditRound] = []) -> Size {
+  var loads = @loads(model), is_formula = model.cells.map(cell => cell.definition is :formula(_))
+  var peak = loads.max() else panic("there's at least one node")
+  var dealer = copy self
+  for round in rounds {
+    for cell, definition in round.redefined {
+      if definition is :dropped and is_formula[Int(cell)] { loads[Int(dealer.home(cell))] -= 1 }
+    }
+
+    for at, home in dealer.deal(round.added) {
+      takes_room = round.added[at].definition is :formula(_)
+      is_formula.push(takes_room)
+      if takes_room { loads[Int(home)] += 1 }
+      peak = max(peak, loads[Int(home)])
+    }
+  }
+
+  peak
 }
 
-fn Directory.location(self, cell: CellId) -> Location {
+pub fn Directory.location(self, cell: CellId) -> Location {
   @moved.get(cell) else Location { cell, node: @first_homes[Int(cell)], moves: 0 }
 }
 

@@ -4,6 +4,7 @@ import ./amendments { Effect }
 import ./cells { Formula, Subscriber }
 import ./directory { Directory, Location, NodeId }
 import ./inputs { Report }
+import ./lobby { Newcomer }
 import ./model { CellId, Edit, Revision }
 import ./truth { History }
 
@@ -29,6 +30,8 @@ pub type Message =
   | release_room  // in place of a handoff
   | handoff(List<Formula>, List<Location>)
   | moved(List<Location>)
+  | newcomers(List<Newcomer>, List<Location>)  // that the sender has no room for
+  | retired                                    // a formula of one of the receiver's departments
 
 // `as_of` is the last revision that the sender had heard of. A node reads a letter only once it has
 // heard of that revision too.
@@ -44,7 +47,8 @@ pub spec fn Letter.is_true(self, history: History, homes: Directory) -> Bool {
     :notice(notice) => @to is :node(node) and notice.is_true(node, history, homes)
     :report(report, _) => report.is_true(history)
     :handoff(formulas, _) => every formula in formulas { formula.follows(history, @as_of) }
-    :request_room(_) | :grant_room(_) | :release_room | :moved(_) => true
+    :newcomers(newcomers, _) => every newcomer in newcomers { newcomer.is_true(history) }
+    :request_room(_) | :grant_room(_) | :release_room | :moved(_) | :retired => true
   }
 }
 

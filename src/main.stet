@@ -5,7 +5,6 @@ import ./budget { Budget }
 import ./city
 import ./comparison
 import ./directory { Directory }
-import ./model { Model }
 import ./network { Chance, Delay, Faults }
 import ./node { Policy, Window }
 import ./report
@@ -24,8 +23,9 @@ const usual_node_count = 6
 type NodeCount = Int where it >= 1
 
 data Options {
-  nodes: NodeCount?,  // at most one for each department (6 by default, if there are that many)
-  // formulas that a node can hold (by default, a quarter more than the fullest has)
+  // at most one for each opening department (6 by default, if there are that many)
+  nodes: NodeCount?,
+  // formulas that a node can hold (by default, a quarter more than the fullest would ever have)
   capacity: Size?,
   window: Window = 16,       // how many revisions' traffic a move is based on
   loss: Chance = 5,          // percent of packets that are lost
@@ -49,7 +49,8 @@ fn read_budget(file: cli.FileOrDash) -> Budget {
   budget.parse(text) catch e { fail refusal(e.message) }
 }
 
-fn scenario_for(model: Model, options: Options) -> Scenario {
+fn scenario_for(given: Budget, options: Options) -> Scenario {
+  model = given.model
   departments = model.departments().size
   node_count = options.nodes else min(usual_node_count, departments)
   if node_count > departments {
@@ -57,12 +58,11 @@ fn scenario_for(model: Model, options: Options) -> Scenario {
   }
 
   directory = Directory.new(model, node_count)
-  fullest = directory.peak_load(model)
+  fullest = directory.peak_load(model, given.rounds)
   capacity = options.capacity else (fullest + fullest.ceil_div(4))
   if capacity < fullest {
-    fail refusal(
-      "--capacity can't be below {fullest}, the number of formulas that a node starts with"
-    )
+    when = if fullest == directory.peak_load(model) { "starts with" } else { "is amended to have" }
+    fail refusal("--capacity can't be below {fullest}, the number of formulas that a node {when}")
   }
 
   Scenario {
@@ -90,11 +90,7 @@ fn output_of(command: Command) -> Text {
   match command {
     :run(file, options) => {
       given = read_budget(file)
-      if given.rounds.any(round => round.has_amendments()) {
-        fail refusal("the nodes can't take amendments yet")
-      }
-
-      runs = comparison.compare(given, scenario_for(given.model, options))
+      runs = comparison.compare(given, scenario_for(given, options))
       moves = if options.list_moves { report.moves(given, runs.moving) } else { "" }
       report.run(given, runs) + moves
     }

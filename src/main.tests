@@ -122,10 +122,13 @@ test "the summary claims no more crashes than there was time for" with scenarios
   })
 }
 
-// Checks that `calculate` shows these totals.
+// Checks that both commands show these totals.
 fn expect_totals(file: Str, table: Str) {
   with_tool(() => {
     expect run_command("calculate -", input: file) == CommandResult { stdout: table }
+    result = run_command("run - {each("", "--pace 0 --loss 50 --window 1")}", input: file)
+    expect result.exit_code == 0
+    for at, line in table.lines() { expect result.stdout.lines()[at].starts_with("{line}  ") }
   })
 }
 
@@ -246,4 +249,38 @@ test "both commands refuse a mistaken round, even if a later one would mend it" 
       expect run_command("{command} -", input: parks + edits) == refused(message)
     }
   )
+}
+
+test "the capacity goes by the fullest revision, and the nodes by the opening budget"
+    with scenarios {
+  file =
+    parks + "edit add parks.net = parks.cost - parks.rink\nedit drop parks.net\nedit add new.x = 1"
+  with_tool(() => {
+    expect run_command("run - --capacity 1", input: file) == refused(
+      "--capacity can't be below 2, the number of formulas that a node is amended to have"
+    )
+    expect run_command("run - --nodes 3", input: file)
+      == refused("--nodes can't be above 2, the number of departments")
+    expect run_command("run - --capacity 2", input: file).exit_code == 0
+  })
+}
+
+// The departments are dealt in the order written, and `b` keeps its node while it has no cells.
+test "a new department goes to the next node in turn, and being placed isn't a move"
+    with scenarios {
+  file = """
+    a.x = 1
+    b.p = a.x
+    edit add z.p = a.x, add y.x = 1, add c.p = a.x, add c.q = a.x, drop b.p
+    edit add b.q = a.x
+    """
+  expected = """
+    node  formulas at first  at the end  capacity
+       0                  0           3         4
+       1                  1           1         4
+    """
+  with_tool(() => {
+    stdout = run_command("run - --list-moves", input: file).stdout
+    expect stdout.contains(expected) and stdout.contains("\n0 formulas moved in 0 moves")
+  })
 }

@@ -198,8 +198,15 @@ fn Node.take_over(
 
   @room.move_in(from, formulas)
   for location in locations { @directory.learn(location) }
+  @announce(locations, from)
+}
+
+fn Node.announce(edit self, locations: [Location], except_to: NodeId) {
+  claim @keeps_truth(old self) and @has_same_formulas(old self)
+  claim identical(self, Node { ..old self, outgoing: @outgoing })
+
   for other in @directory.nodes() {
-    if other != @id and other != from { @send(:node(other), :moved(copy locations)) }
+    if other != @id and other != except_to { @send(:node(other), :moved(copy locations)) }
   }
 }
 
@@ -219,7 +226,8 @@ fn catch_up(edit formula: Formula, as_of: Revision, notices: Deque<Notice>) {
     }
   }
 
-  for at, notice in notices {
+  first = notices.size.partition_point(at => notices[at].revision <= as_of)
+  for at in first..notices.size {
     invariant every history: History, latest: Revision {
       if are_latest(notices, latest, history)
           and as_of <= latest
@@ -231,7 +239,8 @@ fn catch_up(edit formula: Formula, as_of: Revision, notices: Deque<Notice>) {
     invariant formula.inputs.revisions()
       == (old formula).inputs.revisions() + missed(formula.id, as_of, notices.items()[..at])
 
-    if notice.revision <= as_of { continue }
+    if formula.is_dropped() { break }
+    notice = notices[at]
     if notice.effects.get(formula.id) is some(effect) {
       formula.amend(notice.revision, notice.touched, effect)
     } else if notice.touched.has(formula.id) {

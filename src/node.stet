@@ -1,11 +1,12 @@
 // The rules that each node follows. A node only reacts to letters, and the same letters in the same
 // order always get the same replies.
-part amending, moves, node_terms
+part amending, moves, node_terms, placing
 
 import ./cells { Formula, Output, Subscriber }
 import ./directory { Directory, Location, NodeId }
 import ./inputs { Report }
 import ./letters { Address, Letter, Message, Notice, before_revisions }
+import ./lobby { Lobby, Newcomer }
 import ./meter { Meter }
 import ./model { CellId, Model, Revision }
 import ./planner { Flow, Move, Survey }
@@ -22,6 +23,7 @@ pub data Policy {
 pub type Node {
   pub readonly id: NodeId,
   pub readonly room: Room,
+  lobby: Lobby,
   assumptions: Map<CellId, Output>,
   directory: Directory,
   latest: Revision = before_revisions,
@@ -40,6 +42,7 @@ pub type Node {
   due: Deque<(CellId, Report?)> = Deque(),  // its formulas that have a report, or may need none
   outgoing: List<Letter> = [],
 
+  started: ProofOnly<List<CellId>> = proof_only([]),
   retired: ProofOnly<List<CellId>> = proof_only([]),
 }
   // The notices that it keeps are the latest ones, with none missed out.
@@ -93,13 +96,17 @@ pub fn Node.new(id: NodeId, model: Model, directory: Directory, policy: Policy) 
     }
   }
 
-  Node { id, room: Room.new(policy.capacity, formulas), assumptions, directory, policy }
+  room = Room.new(policy.capacity, formulas)
+  Node { id, lobby: Lobby.new(room.free()), room, assumptions, directory, policy }
 }
 
 // Returns how many letters, notices and unfinished rounds it holds.
 pub fn Node.entry_count(self) -> Int {
   rounds = @room.formulas.map((_, formula) => formula.inputs.rounds.size).sum()
-  @early.size + @unpublished.size + rounds
+  @early.size
+    + @unpublished.size
+    + rounds
+    + @lobby.waiting.map((_, each) => 1 + each.reports.size).sum()
 }
 
 // Returns the letters to send.
@@ -195,9 +202,12 @@ fn Node.read_or_hold(edit self, take letter: Letter) {
     :handoff(formulas, locations) =>
       @take_over(node_at(letter.from), letter.as_of, formulas, locations)
     :moved(locations) => for location in locations { @directory.learn(location) }
+    :newcomers(newcomers, locations) => @receive_newcomers(newcomers, locations)
+    :retired => @lobby.refund()
   }
 
   @recalculate()
+  @place_newcomers()
 }
 
 fn node_at(address: Address) -> NodeId {
@@ -234,7 +244,7 @@ fn Node.open_revision(edit self, notice: Notice) {
     @unpublished.pop_front()
   }
 
-  @directory.add(notice.new_homes)
+  @add_cells(notice)
   @open_formulas(notice)
   @amend_assumptions(notice)
   @apply_edits(notice)
@@ -307,6 +317,7 @@ fn Node.apply_edits(edit self, notice: Notice) {
   claim identical(self, Node {
     ..old self,
     assumptions: @assumptions,
+    lobby: @lobby,
     due: @due,
     outgoing: @outgoing,
   })
@@ -367,13 +378,14 @@ fn Node.deliver(edit self, report: Report, subscribers: [Subscriber]) {
   // No subscriber is left out.
   claim every subscriber in subscribers {
     @is_due_to(subscriber, report, old @due.size)
+      or @is_held_for(subscriber, report)
       or any at in (old @outgoing.size)..@outgoing.size {
         @is_report_for(@outgoing[at], subscriber, report)
       }
   }
 
   claim @has_same_formulas(old self)
-  claim identical(self, Node { ..old self, due: @due, outgoing: @outgoing })
+  claim identical(self, Node { ..old self, lobby: @lobby, due: @due, outgoing: @outgoing })
   claim every history: History, homes: Directory {
     if (old self).has_true_mail(history, homes) and report.is_true(history) {
       @has_true_mail(history, homes)
@@ -385,6 +397,7 @@ fn Node.deliver(edit self, report: Report, subscribers: [Subscriber]) {
     invariant @due.size >= old @due.size
     invariant every each in subscribers[..at] {
       @is_due_to(each, report, old @due.size)
+        or @is_held_for(each, report)
         or (address_of(each, @directory) is some(to)
           and elsewhere.get(to) is some(there)
           and there.has(each))
@@ -394,6 +407,7 @@ fn Node.deliver(edit self, report: Report, subscribers: [Subscriber]) {
 
     match subscriber {
       :formula(cell) if @room.formulas.has(cell) => @due.push_back((cell, report))
+      :formula(cell) if @lobby.waiting.has(cell) => @lobby.hold(cell, report)
       :formula(cell) => elsewhere.get_or_insert(:node(@directory.home(cell)), []).push(subscriber)
       :desk => elsewhere[:desk] = [subscriber]
     }

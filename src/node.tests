@@ -512,3 +512,54 @@ test "a dropped formula keeps its place until its earlier revisions are done" {
   office.settle()
   expect office.nodes[1].room.formulas.is_empty() and office.desk.published == given.calculate()
 }
+
+// `b.sum` has moved to node 0 and filled it, and left node 1 empty. The later rounds aren't
+// entered.
+fn with_node_0_full(later: Str) -> (Budget, Office) {
+  given =
+    budget.parse("a.x = 0\nb.sum = a.x\na.all = b.sum\n" + "edit a.x = 1\n".repeat(12) + later)
+
+  var office = Office.new(given.model, 2, spare: 1, window: 8)
+  office.enter(given.rounds[..13])
+  expect office.loads() == [[1, 2], []]
+  (given, office)
+}
+
+fn Office.loads(self) -> List<List<CellId>> {
+  @nodes.map(node => node.room.formulas.keys().sorted())
+}
+
+test "a new formula starts on another node if its own is full, and nothing is evicted" {
+  var (given, office) = with_node_0_full("edit add a.new = a.x, add b.new = a.new\nedit a.x = 2")
+  office.enter(given.rounds[13..])
+  expect office.loads() == [[1, 2], [3, 4]] and office.desk.published == given.calculate()
+  expect office.nodes[0].directory.home(3) == 1
+}
+
+// Node 1 has two places, and hears of `b.p` and `b.q` before `a.new` gets there. If they took both,
+// `b.sum` would wait for `a.new`, and `a.new` for the place of `b.sum`.
+test "later formulas can't take the place that an earlier one needs" {
+  var (given, office) = with_node_0_full("""
+    edit add a.new = a.x, b.sum = a.new
+    edit drop a.new, drop b.sum, a.all = a.x, add b.p = a.x, add b.q = a.x
+    """)
+
+  office.enter(
+    given.rounds[13..],
+    blocked: each((Address.desk, Address.node(0)), (:node(0), :node(1))),
+  )
+  office.settle()
+  expect office.desk.published == given.calculate() and office.formulas().size == 3
+}
+
+test "a new formula waits for the place of a dropped one, and no round waits for that" {
+  given = budget.parse(
+    "a.x = 1\nb.p = a.x\nedit drop b.p, add b.q = a.x\nedit a.x = 2\nedit drop b.q, add b.p = -a.x"
+  )
+
+  var office = Office.new(given.model, 2)
+  office.enter(given.rounds, blocked: (:node(0), :node(1)))
+  expect office.loads() == [[], [1]] and office.nodes[1].latest == 3
+  office.settle()
+  expect office.loads() == [[], [3]] and office.desk.published == given.calculate()
+}

@@ -72,7 +72,7 @@ spec fn are_latest(notices: Deque<Notice>, latest: Revision, history: History) -
 }
 
 spec fn Node.has_true_mail(self, history: History, homes: Directory) -> Bool {
-  are_true(@outgoing, history, homes) and every entry in @due {
+  are_true(@outgoing, history, homes) and @lobby.is_true(history) and every entry in @due {
     if entry.1 is some(report) { report.is_true(history) }
   }
 }
@@ -82,12 +82,13 @@ pub spec fn are_true(letters: [Letter], history: History, homes: Directory) -> B
 }
 
 // Returns how many times a formula is in this node's room or in the letters that it holds, or has
-// been retired here.
+// been retired here, less the times that it has been started here.
 pub spec fn Node.copies_of(self, id: CellId) -> Int {
   (if @room.formulas.has(id) { 1 } else { 0 })
     + copies_in(@early, id)
     + copies_in(@outgoing, id)
     + @retired.count_of(id)
+    - @started.count_of(id)
 }
 
 pub spec fn copies_in(letters: [Letter], id: CellId) -> Int {
@@ -100,6 +101,12 @@ spec fn Node.has_same_formulas(self, before: Node) -> Bool {
 
 spec fn Node.is_due_to(self, subscriber: Subscriber, report: Report, first: Size) -> Bool {
   subscriber is :formula(cell) and any at in first..@due.size { @due[at] == (cell, some(report)) }
+}
+
+spec fn Node.is_held_for(self, subscriber: Subscriber, report: Report) -> Bool {
+  subscriber is :formula(cell)
+    and @lobby.waiting.get(cell) is some(newcomer)
+    and newcomer.reports.has(report)
 }
 
 spec fn Node.is_report_for(self, letter: Letter, subscriber: Subscriber, report: Report) -> Bool {

@@ -23,6 +23,21 @@ pub fn Room.new(capacity: Size, take formulas: Map<CellId, Formula>) -> Room {
 
 pub fn Room.formula(self, cell: CellId) -> edit Formula? { @formulas.get(cell) }
 
+// Returns how many places are neither taken nor promised.
+pub fn Room.free(self) -> Int { @capacity - @formulas.size - @promised.values().sum() }
+
+// Gives a new formula a free place.
+pub fn Room.place(edit self, take formula: Formula) {
+  require @free() > 0
+  claim identical(@formulas.get((old formula).id), some(old formula))
+  claim not (old @formulas).has((old formula).id)
+  claim every other: CellId {
+    other == (old formula).id or identical(@formulas.get(other), (old @formulas).get(other))
+  }
+
+  if @formulas.put(formula.id, formula) is not none { panic("a formula has one home") }
+}
+
 // Returns how many of the wanted places are now kept for that node.
 pub fn Room.promise(edit self, sender: NodeId, wanted: Size) -> Size {
   claim result == min(wanted, @capacity - @formulas.size - (old @promised).values().sum())
@@ -31,7 +46,7 @@ pub fn Room.promise(edit self, sender: NodeId, wanted: Size) -> Size {
     panic("a node asks again only after its last move has ended")
   }
 
-  granted = min(wanted, @capacity - @formulas.size - @promised.values().sum())
+  granted = min(wanted, @free())
   if granted > 0 { @promised[sender] = granted }
   granted
 }

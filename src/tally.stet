@@ -19,6 +19,7 @@ pub fn Tally.count(edit self, letter: Letter) {
     :notice(notice) => notice.revision
     :report(report, _) => report.revision
     :request_room(_) | :grant_room(_) | :release_room | :handoff(_, _) | :moved(_) => letter.as_of
+    :newcomers(_, _) | :retired => letter.as_of
   }
 
   edit activity = @by_revision.get_or_insert(revision, Activity {})

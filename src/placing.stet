@@ -1,0 +1,72 @@
+// How a new formula finds a place. It starts on its department's node if that has room, and is
+// otherwise passed from node to node until one has. Reports follow it as they follow a move.
+part of node
+
+fn Node.add_cells(edit self, notice: Notice) {
+  first = @directory.cell_count()
+  @directory.add(notice.new_homes)
+  for at, home in notice.new_homes {
+    cell = CellId(first + at)
+    if home == @id and notice.effects[cell].definition is some(:formula(_)) {
+      @lobby.add(cell, notice.revision)
+    }
+  }
+}
+
+fn Node.place_newcomers(edit self) {
+  claim @keeps_truth(old self) and @has_same_formulas(old self)
+
+  if not @lobby.has_admitted() { return }
+
+  var guests = List<Location>()
+  while @room.free() > 0 and @lobby.take_next() is some(newcomer) {
+    invariant @keeps_truth(old self) and @has_same_formulas(old self)
+
+    location = @directory.location(newcomer.cell)
+    if location.moves > 0 { guests.push(location) }
+    @start(newcomer)
+    @recalculate()
+  }
+
+  if not guests.is_empty() { @announce(guests, @id) }
+
+  // A promised place may yet come free. If they went on without waiting to see, they could circle
+  // until it did.
+  if @lobby.has_admitted() and @room.promised.is_empty() { @pass_on_newcomers() }
+}
+
+// The revision that added it can't be published yet, so every node still has the notices since.
+fn Node.start(edit self, newcomer: Newcomer) {
+  claim @has_same_formulas(old self)
+  claim @id == old @id and @latest == old @latest and identical(@early, old @early)
+  claim identical(@unpublished, old @unpublished)
+  claim every history: History, homes: Directory {
+    if (old self).holds_truth(history, homes) and newcomer.is_true(history) {
+      @holds_truth(history, homes)
+    }
+  }
+
+  Newcomer { cell, revision, reports } = newcomer
+  notice = @unpublished[@unpublished.size - 1 - (@latest - revision)]
+  var formula = Formula.added(cell, revision, notice.effects[cell])
+  catch_up(edit formula, revision, @unpublished)
+  @room.place(formula)
+  @started = proof_only(@started + [cell])
+  @meter.note_arrival(cell)
+  for report in reports { @due.push_back((cell, report)) }
+}
+
+fn Node.pass_on_newcomers(edit self) {
+  claim @keeps_truth(old self) and @has_same_formulas(old self)
+
+  next = NodeId((Int(@id) + 1) % @directory.node_count)
+  var newcomers = List<Newcomer>()
+  while @lobby.take_next() is some(newcomer) { newcomers.push(newcomer) }
+  locations = newcomers.map(newcomer => @directory.move(newcomer.cell, next))
+  @send(:node(next), :newcomers(newcomers, locations))
+}
+
+fn Node.receive_newcomers(edit self, take newcomers: List<Newcomer>, locations: [Location]) {
+  for newcomer in take newcomers { @lobby.receive(newcomer) }
+  for location in locations { @directory.learn(location) }
+}
