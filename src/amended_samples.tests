@@ -134,16 +134,23 @@ fn sum_of(parts: [Part], values: Map<Text, i128?>) -> i128? {
   fits(sum)
 }
 
+fn Book.fullest(self, node_count: Size) -> Size {
+  var loads = List<Size>.filled(node_count, 0)
+  for name in @formulas() {
+    turn = @departments.position(name.cut('.').0) else panic("every department is listed")
+    loads[turn % node_count] += 1
+  }
+
+  loads.max() else panic("there's a node")
+}
+
 fn Amended.record(edit self, book: Book) {
   values = book.values() else panic("the round was accepted")
   formulas = book.formulas()
-  var links = Set<(CellId, CellId)>(), loads = List<Size>.filled(@departments, 0)
+  var links = Set<(CellId, CellId)>()
   for name in formulas {
     line = book.lines[name]
     links.extend(line.content.reads().map(input => (book.lines[input].id, line.id)))
-    turn = book.departments.position(name.cut('.').0) else panic("every department is listed")
-    loads[turn % @departments] += 1
-    @fullest = max(@fullest, loads[turn % @departments])
   }
 
   shown = formulas.filter(name => {
@@ -156,6 +163,7 @@ fn Amended.record(edit self, book: Book) {
   }))
 
   @links.push(links)
+  @fullest = max(@fullest, book.fullest(@departments))
   @formulas = formulas.map(name => book.lines[name].id)
 }
 
@@ -200,8 +208,12 @@ fn Book.random_addition(self, edit rng: random.Rng, name: Str, kind: Int) -> Ite
   Item { name, change: :add(@random_content(edit rng, kind), kind == 2 and rng.below(6) == 0) }
 }
 
+fn Book.random_drop(self, edit rng: random.Rng, name: Str) -> List<Item> {
+  [Item { name, change: :drop }] + @readers(name).map(reader => @random_edit(edit rng, reader))
+}
+
 fn Book.random_amendment(self, edit rng: random.Rng) -> List<Item> {
-  match rng.below(7) {
+  match rng.below(9) {
     0 | 1 => [@random_edit(edit rng, one_of(edit rng, @formulas()))]
     2 | 3 | 4 => {
       addition = @random_addition(edit rng, random_name(edit rng), pick(edit rng, [0, 1, 2, 2, 2]))
@@ -209,10 +221,12 @@ fn Book.random_amendment(self, edit rng: random.Rng) -> List<Item> {
       [addition]
         + rng.sample(@formulas(), rng.below(2)).map(name => grown.random_edit(edit rng, name))
     }
-    else => {
-      name = one_of(edit rng, @lines.keys())
-      [Item { name, change: :drop }] + @readers(name).map(reader => @random_edit(edit rng, reader))
+    5 | 6 => {
+      name = one_of(edit rng, @formulas())
+      successor = "{name.cut('.').0}.c{rng.below(12)}"
+      @random_drop(edit rng, name) + [@random_addition(edit rng, successor, 2)]
     }
+    else => @random_drop(edit rng, one_of(edit rng, @lines.keys()))
   }
 }
 
@@ -246,7 +260,8 @@ pub fn amended(seed: Int) -> Amended {
   var focus = Text(book.lines.key_at(1))
   sample.record(book)
   rounds_per_amendment = pick(edit rng, [1, 3, 8])
-  for _ in 0..rng.between(1, 70) {
+  may_grow = rng.below(3) == 0  // Otherwise the nodes fill up to the fullest, and stay that way.
+  for _ in 0..rng.between(1, 100) {
     if rng.below(12) == 0 or not book.lines.has(focus) {
       focus = one_of(edit rng, book.named(content => content is :amount(_)))
     }
@@ -260,6 +275,7 @@ pub fn amended(seed: Int) -> Amended {
     rng.shuffle(edit items)
     line = "edit {items.map(item => item.text()).join(", ")}\n"
     if book.after(items) is some(next) {
+      if not may_grow and next.fullest(sample.departments) > sample.fullest { continue }
       book = next
       sample.text.add(line)
       sample.record(book)

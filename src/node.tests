@@ -1,4 +1,5 @@
 import random
+import ./amended_samples { Amended, amended }
 import ./budget { Budget }
 import ./desk { Desk }
 import ./model { EditRound }
@@ -43,14 +44,25 @@ fn Office.pass_on(edit self, route: (Address, Address)) {
 }
 
 // Submits every round and passes on every letter, in a random order that starves one queue at a
-// time.
-fn Office.play(edit self, given: Budget, seed: Int, after_each_step: fn(Office)) {
+// time. A handoff is held up until `handoff_delay` more rounds have been entered, or all have.
+fn Office.play(
+  edit self,
+  given: Budget,
+  seed: Int,
+  after_each_step: fn(Office),
+  handoff_delay: Int = 0,
+) {
   var rng = random.new(seed), starved: (Address, Address)? = none
   patience = rng.between(1, 60)
   loop {
     if rng.below(40) == 0 { starved = rng.choice(@queues.keys()) }
-    route = rng.choice(@queues.keys().filter(each => starved != each or @queues.size == 1))
     edits = given.rounds.get(@desk.latest + 1)
+    open = @queues.keys().filter(each => {
+      next = @queues[each][0]
+      edits is none or carried(next).is_empty() or next.as_of + handoff_delay <= @desk.latest
+    })
+
+    route = rng.choice(open.filter(each => starved != each or open.size == 1))
     if edits is some(next) and (route is none or rng.below(patience) == 0) {
       @post(@desk.submit(next))
     } else {
@@ -562,4 +574,112 @@ test "a new formula waits for the place of a dropped one, and no round waits for
   expect office.loads() == [[], [1]] and office.nodes[1].latest == 3
   office.settle()
   expect office.loads() == [[], [3]] and office.desk.published == given.calculate()
+}
+
+// With no spare room, the fullest node just fits in the fullest revision.
+fn amended_office(sample: Amended, given: Budget, spare: Size, window: Window?) -> Office {
+  directory = Directory.new(given.model, sample.departments)
+  expect directory.peak_load(given.model, given.rounds) == sample.fullest
+  Office.new(
+    given.model,
+    sample.departments,
+    sample.fullest + spare - directory.peak_load(given.model),
+    window,
+  )
+}
+
+fn Amended.listens(self, subscriber: Subscriber, revision: Revision, cell: CellId) -> Bool {
+  match subscriber {
+    :formula(reader) => @links[revision].has((cell, reader))
+    :desk => @totals[revision].any(total => total.cell == cell)
+  }
+}
+
+fn Office.letters(self) -> List<Letter> {
+  @queues.values().flat_map(queue => Deque.into_list(queue))
+}
+
+// Plays an amended budget, and checks the rules that must always hold.
+fn play_amended(seed: Int, order: Int, spare: Size, window: Window?, look: fn(Office)) {
+  sample = amended(seed)
+  given = budget.parse(sample.text)
+  var office = amended_office(sample, given, spare, window)
+  office.play(given, order, now => {
+    expect now.nodes.all(node => node.room.formulas.size <= sample.fullest + spare)
+    for _, queue in now.queues {
+      some(:report(report, subscribers)) = queue.last()?.message else continue
+      expect subscribers.all(each => sample.listens(each, report.revision, report.cell))
+    }
+
+    look(now)
+  }, handoff_delay: order.floor_mod(8))
+
+  expect office.desk.published == sample.totals
+  expect office.formulas().map(formula => formula.id).sorted() == sample.formulas
+
+  // Every link that's left has one subscription, and there are no others.
+  var links = List<(CellId, CellId)>()
+  for node in office.nodes {
+    outputs = node.assumptions.map((id, output) => (id, output))
+      + node.room.formulas.map((id, formula) => (id, formula.output))
+    for (id, output) in outputs {
+      links.extend(output.subscribers.filter_map(each => if each is :formula(reader) {
+        (id, reader)
+      } else {
+        none
+      }))
+    }
+
+    expect node.room.promised.is_empty() and node.early.is_empty() and node.lobby.waiting.is_empty()
+    expect node.room.formulas.all((_, formula) => not formula.inputs.is_waiting())
+    expect node.lobby.quota_left
+      == sample.fullest
+        + spare
+        - sample.formulas.count(id => node.directory.first_home(id) == node.id)
+    expect office.nodes.all(
+      other => node.room.formulas.all((id, _) => other.directory.home(id) == node.id)
+    )
+  }
+
+  expect links.sorted() == sample.links[sample.links.size - 1].keys().sorted()
+}
+
+type LittleSpare = Int where 0 <= it <= 2
+
+test "whichever letters are held up, amendments apply once, and every revision is shown exactly" (
+  seed: Int,
+  order: Int,
+  spare: LittleSpare,
+  window: ShortWindow,
+) {
+  play_amended(seed, order, spare, window, _ => {})
+}
+
+test "that's so while formulas are amended on their way, are passed on, or wait for room" {
+  var amended_on_the_way = Set<Int>(), passed_on = Set<Int>(), kept_waiting = Set<Int>()
+  for seed in 0..400 {
+    play_amended(seed, seed, seed % 3 / 2, 6 + seed % 5, now => {
+      for letter in now.letters() {
+        if letter.message is :newcomers(_, _) { passed_on.add(seed) }
+        :node(to) = letter.to else continue
+        missed = now.nodes[Int(to)].unpublished.filter(notice => notice.revision > letter.as_of)
+        if carried(letter).any(formula => missed.any(notice => notice.effects.has(formula.id))) {
+          amended_on_the_way.add(seed)
+        }
+      }
+
+      if now.nodes.any(node => not node.lobby.waiting.is_empty()) { kept_waiting.add(seed) }
+    })
+  }
+
+  // Otherwise the runs above would show nothing.
+  expect amended_on_the_way.size >= 20 and passed_on.size >= 15 and kept_waiting.size >= 15
+}
+
+test "if nothing moves, every formula starts on its department's node" (seed: Int, order: Int) {
+  play_amended(seed, order, 0, none, now => {
+    for node in now.nodes {
+      expect node.room.formulas.all((id, _) => node.directory.first_home(id) == node.id)
+    }
+  })
 }

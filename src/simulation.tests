@@ -1,3 +1,4 @@
+import ./amended_samples { amended }
 import ./budget as budgets
 import ./city
 import ./comparison
@@ -123,4 +124,53 @@ test "when the same cells are edited again and again, formulas settle and messag
   activity = run(given, stormy(given, 20, 1)).activity
   expect activity[80..].all(each => each.handoffs.is_empty())
   expect activity[120].messages < activity[1].messages
+}
+
+test "through crashes and network faults, an amended budget is exact, with no room to spare" (
+  seed: Int,
+  loss: SomeChance,
+  repeats: SomeChance,
+  max_delay: ShortTime,
+  pace: ShortTime,
+  crashes: SomeCrashes,
+) {
+  sample = amended(seed)
+  given = budgets.parse(sample.text)
+  directory = Directory.new(given.model, sample.departments)
+  policy = Policy { capacity: sample.fullest, window: 6 }
+  faults = Faults { loss, repeats, max_delay }
+  outcome = run(given, Scenario { directory, policy, faults, crashes, pace, seed })
+  expect outcome.totals() == sample.totals and outcome.loads.sum() == sample.formulas.size
+}
+
+// Returns each revision's messages, after a budget in which one formula has `size` inputs, and one
+// assumption and one formula have that many readers.
+fn messages_by_revision(size: Size, edits: Str) -> List<Int> {
+  names = List.filled_by(size, at => "d{at % 3}.f{at}")
+  given = budgets.parse(
+    "d0.rate = 5%\nd1.x = 100\nd2.base = d1.x\n"
+      + names.map(name => "{name} = d0.rate of d2.base\n").join("")
+      + "d0.all = {names.join(" + ")}\n"
+      + edits.replace("PARTS", names.join(" + "))
+  )
+
+  directory = Directory.new(given.model, 3)
+  policy = Policy { capacity: directory.peak_load(given.model, given.rounds), window: none }
+  faults = Faults { loss: 10, repeats: 10, max_delay: 5 }
+  outcome = run(given, Scenario { directory, policy, faults, crashes: 3, pace: 2, seed: 1 })
+  expect outcome.totals() == given.calculate()
+  outcome.activity[1..].map(activity => activity.messages)
+}
+
+// Each revision takes three notices, and a report for each new link or changed total.
+test "an amendment's messages don't grow with the budget, and a removed link is silent" {
+  edits = """
+    edit add d1.new = d0.rate of d2.base + d2.y, add d2.y = 1
+    edit d0.all = PARTS + d1.new
+    edit d2.y = 2
+    edit d1.new = d0.rate of d2.base
+    edit d2.y = 3
+    edit d0.all = PARTS, drop d1.new
+    """
+  expect messages_by_revision(each(6, 600), edits) == [7, 5, 6, 5, 3, 4]
 }
