@@ -39,6 +39,18 @@ fn Node.amend_assumptions(edit self, notice: Notice) {
   }
 }
 
+// Reports are counted by their source. So a new link could otherwise take the credit for traffic
+// that went over a removed one.
+fn note_new_links(edit meter: Meter, notice: Notice) {
+  claim has_noted(meter, notice) and identical(meter.current.seen, old meter.current.seen)
+
+  for _, effect in notice.effects.value {
+    for subscriber in effect.gained {
+      if subscriber is :formula(reader) { meter.note_arrival(reader) }
+    }
+  }
+}
+
 // Frees the place of a dropped formula that has finished its earlier revisions.
 fn Node.retire(edit self, cell: CellId) {
   proved require @room.formulas.get(cell) is some(formula) and formula.is_spent()

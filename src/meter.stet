@@ -4,6 +4,7 @@ import ./model { CellId }
 pub type Window {
   pub readonly seen: ProofOnly<List<Set<CellId>>> = proof_only([]),  // a set for each revision
   pub readonly reports: Map<CellId, u32> = Map(),
+  // formulas that came here, or gained an input anywhere
   pub readonly arrivals: Set<CellId> = Set(),
 }
   // A cell counts once for each of this window's revisions in which it reports.
@@ -47,9 +48,9 @@ pub fn Meter.end_window(edit self) {
 // Returns how often each cell reported in the last whole window.
 pub fn Meter.recent(self) -> read Map<CellId, u32> { @last.reports }
 
-// Returns whether a formula that's here was here for all of that window. One that wasn't has
-// traffic that nobody counted, so it has to stay. This also keeps formulas from bouncing between
-// nodes.
+// Returns whether a formula has had all of its inputs since that window began, and if it's here,
+// has been here since. Any other has traffic that nobody counted, so it has to stay. This also
+// keeps formulas from bouncing between nodes.
 pub fn Meter.has_measured(self, formula: CellId) -> Bool {
   not @current.arrivals.has(formula) and not @last.arrivals.has(formula)
 }

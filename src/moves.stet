@@ -80,7 +80,7 @@ fn Node.survey(self) -> Survey {
   Survey { here: @id, node_count: @directory.node_count, flows, movable }
 }
 
-// Only a cell's own node knows its subscribers.
+// Only a cell's own node knows its subscribers. Leaving one out can only lower a saving.
 fn Node.other_nodes_reading(self, cell: CellId) -> Set<NodeId> {
   claim every node: NodeId { result.has(node) == @sends_to(node, cell) }
 
@@ -89,11 +89,13 @@ fn Node.other_nodes_reading(self, cell: CellId) -> Set<NodeId> {
   for at, subscriber in output.subscribers {
     invariant every node: NodeId {
       nodes.has(node) == any each in output.subscribers[..at] {
-        each is :formula(reader) and @directory.places(reader, node)
+        each is :formula(reader) and @is_measured(reader) and @directory.places(reader, node)
       }
     }
 
-    if subscriber is :formula(reader) { nodes.add(@directory.home(reader)) }
+    if subscriber is :formula(reader) and @meter.has_measured(reader) {
+      nodes.add(@directory.home(reader))
+    }
   }
 
   nodes.swap_remove(@id)

@@ -226,6 +226,9 @@ fn Node.open_revision(edit self, notice: Notice) {
         + Int(is_measured and @sees_report(cell, notice.touched))
   }
 
+  // A formula that gains an input isn't measured until it has had that input for a whole window.
+  claim if notice.revision > 0 and @policy.window is not none { has_noted(@meter, notice) }
+
   claim @has_same_formulas(old self)
   claim @id == old @id and @latest == old @latest + 1 and identical(@early, old @early)
   claim every history: History, homes: Directory {
@@ -250,7 +253,10 @@ fn Node.open_revision(edit self, notice: Notice) {
   @apply_edits(notice)
 
   // Revision 0 sets every cell once, and predicts nothing.
-  if notice.revision > 0 and @policy.window is not none { @meter.count(@reporting(notice.touched)) }
+  if notice.revision > 0 and @policy.window is not none {
+    @meter.count(@reporting(notice.touched))
+    note_new_links(edit @meter, notice)
+  }
 }
 
 // Returns the cells whose reports this node makes or awaits. Each touched cell reports once, so

@@ -683,3 +683,81 @@ test "if nothing moves, every formula starts on its department's node" (seed: In
     }
   })
 }
+
+// Node 1 looks at its traffic in revisions 4 and 12. Returns the formulas that then are on node 0.
+fn moved_after(model: Str, amendment: Str, revision: Revision) -> List<CellId> {
+  edit_line = "edit a.x = 1\n"
+  given = budget.parse(
+    model
+      + "edit a.quiet = 1\n".repeat(4)
+      + edit_line.repeat(revision - 5)
+      + "edit {amendment}\n"
+      + edit_line.repeat(13 - revision)
+  )
+
+  var office = Office.new(given.model, 2, spare: 3, window: 8)
+  office.enter(given.rounds[..12])
+
+  // Any request for room is answered only after the last round is entered.
+  office.enter(given.rounds[12..], blocked: (:node(0), :node(1)))
+  office.settle()
+  expect office.desk.published == given.calculate()
+  office.loads()[0].filter(id => office.nodes[0].directory.first_home(id) == 1)
+}
+
+test "traffic over a removed link predicts no saving, even if room was already asked for" {
+  model = "a.x = 0\na.quiet = 0\nb.own = 0\nb.p = a.x\nb.q = b.own\n"
+  revision = each(11, 12, 13)
+  expect moved_after(model, "b.p = 50% of a.x", revision) == [3]
+  expect moved_after(model, "b.p = b.own", revision) == []
+  expect moved_after(model, "drop b.p", revision) == []
+
+  // A new link from the same input doesn't inherit it.
+  expect moved_after(model, "b.p = b.own, b.q = a.x", revision) == []
+}
+
+test "a formula that's added or given a new input can move once it's been measured" {
+  amendment = each("b.p = a.x", "drop b.p, add b.q = a.x")
+  given = budget.parse(
+    "a.x = 0\nb.own = 0\nb.p = b.own\nedit {amendment}\n" + "edit a.x = 1\n".repeat(11)
+  )
+  var office = Office.new(given.model, 2, window: 8)
+  office.enter(given.rounds[..12])
+  expect office.loads()[0] == []
+  office.enter(given.rounds[12..])
+  expect office.loads()[1] == []
+}
+
+test "only links that have lasted since the start of the last window can favor a move" (
+  seed: Int,
+  order: Int,
+  window: ShortWindow,
+) {
+  sample = amended(seed)
+  play_amended(
+    seed,
+    order,
+    2,
+    window,
+    now => for node in now.nodes {
+      if node.latest < 0 { continue }
+      turn = Int(node.id) * window / now.nodes.size
+      last = node.latest - (node.latest - turn).floor_mod(window)
+      links = sample.links[node.latest]
+      since = sample.links[max(0, last - window)..=node.latest]
+      survey = node.survey()
+      for flow in survey.flows {
+        lasting = links.filter(link => link.0 == flow.source and since.all(each => each.has(link)))
+        for reader in flow.readers_here {
+          expect (if survey.movable.has(reader) { lasting } else { links }).has(
+            (flow.source, reader)
+          )
+        }
+
+        expect flow.other_nodes.all(
+          other => lasting.any(link => node.directory.home(link.1) == other)
+        )
+      }
+    },
+  )
+}

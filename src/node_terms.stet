@@ -156,14 +156,25 @@ spec fn Node.sends_to(self, node: NodeId, cell: CellId) -> Bool {
   node != @id
     and (@assumptions.get(cell) else @room.formulas.get(cell)?.output) is some(output)
     and any subscriber in output.subscribers {
-      subscriber is :formula(reader) and @directory.places(reader, node)
+      subscriber is :formula(reader) and @is_measured(reader) and @directory.places(reader, node)
     }
 }
 
-// A formula may move only if it was here for all of that window.
+// A formula may move only if it was here, with all of its inputs, for all of that window.
 spec fn Node.may_move(self, id: CellId, price: u32) -> Bool {
   @room.formulas.get(id) is some(formula)
     and price == (formula.reads.size + 3) / 4
-    and not @meter.last.arrivals.has(id)
-    and not @meter.current.arrivals.has(id)
+    and @is_measured(id)
+}
+
+spec fn Node.is_measured(self, id: CellId) -> Bool {
+  not @meter.last.arrivals.has(id) and not @meter.current.arrivals.has(id)
+}
+
+spec fn has_noted(meter: Meter, notice: Notice) -> Bool {
+  every _, effect in notice.effects.value {
+    every subscriber in effect.gained {
+      if subscriber is :formula(reader) { meter.current.arrivals.has(reader) }
+    }
+  }
 }
