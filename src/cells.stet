@@ -6,21 +6,19 @@ import ./truth { History, is_read_by, listens, terms_of }
 
 pub type Subscriber = formula(CellId) | desk
 
-pub type Audience = Frozen<List<Subscriber>>
-
 // A cell's latest value, and who has to hear about the newest revision.
-pub type Output { pub readonly subscribers: Audience, pub readonly latest: Value? = none }
+pub type Output { pub readonly subscribers: List<Subscriber>, pub readonly latest: Value? = none }
 
 pub fn Output.new(model: Model, cell: CellId) -> Output {
   claim result.latest is none and result.serves(cell, model.cells)
 
   var subscribers = model.readers_of(cell).map(reader => Subscriber.formula(reader))
   if model.is_total(cell) { subscribers.push(:desk) }
-  Output { subscribers: Frozen.of(subscribers) }
+  Output { subscribers }
 }
 
 // For a cell that an amendment adds.
-pub fn Output.empty() -> Output { Output { subscribers: Frozen.of([]) } }
+pub fn Output.empty() -> Output { Output { subscribers: [] } }
 
 // Returns whether its subscribers are just the cell's readers, and the desk if it's a total.
 pub spec fn Output.serves(self, cell: CellId, cells: [Cell]) -> Bool {
@@ -36,10 +34,8 @@ pub fn Output.resubscribe(edit self, effect: Effect) {
         or ((old @subscribers).has(subscriber) and not effect.lost.has(subscriber)))
   }
 
-  @subscribers.edit_value(subscribers => {
-    if not effect.lost.is_empty() { subscribers.retain(each => not effect.lost.has(each)) }
-    subscribers.extend(effect.gained)
-  })
+  if not effect.lost.is_empty() { @subscribers.retain(each => not effect.lost.has(each)) }
+  @subscribers.extend(effect.gained)
 }
 
 // A cell that's amended gives its value even if that's unchanged, since a new subscriber has none.
@@ -54,7 +50,10 @@ pub fn Output.update(edit self, value: Value, is_amended: Bool) -> News {
 }
 
 // A formula as one revision has it, and who awaits its report of that revision.
-pub data Task { terms: Frozen<List<Term>>, audience: Audience, is_amended: Bool }
+pub data Task { terms: List<Term>, audience: List<Subscriber>, is_amended: Bool }
+
+// A round has no task of its own until an amendment comes, and goes by the formula's definition.
+type Work = Inputs<Frozen<Task>?>
 
 // This is all that there is to a formula, so moving the value moves its subscriptions, its saved
 // values and its half-finished recalculations together. Its terms and subscribers are those of the
@@ -63,12 +62,20 @@ pub type Formula {
   pub readonly id: CellId,
   pub readonly reads: List<CellId>,
   pub readonly output: Output,
-  pub readonly inputs: Inputs<Task>,
-  terms: Frozen<List<Term>>?,  // none once it's dropped
+  pub readonly inputs: Work,
+  terms: List<Term>?,  // none once it's dropped
 }
   claim every cell: CellId {
     @reads.has(cell) == (@terms is some(terms) and is_read_by(cell, terms))
   }
+  claim every j in 0..@inputs.rounds.size {
+    if @inputs.rounds[j].task is none {
+      @terms is not none
+    } else {
+      every i in 0..j { @inputs.rounds[i].task is not none }
+    }
+  }
+
   claim every method { @id == old @id }
   claim every method except [amend] { @is_same_formula(old self) }
 
@@ -91,22 +98,27 @@ pub spec fn Formula.follows(self, history: History, as_of: Revision) -> Bool {
   history.is_real()
     and (every cell: CellId { @inputs.follows(cell, :formula(@id), history) })
     and (every at, round in @inputs.rounds {
-      round.task.is_for(@id, round.revision, history)
-        and (round.task.is_amended
+      @task_of(round).is_for(@id, round.revision, history)
+        and (@task_of(round).is_amended
           or @value_after(at, history) == history.at(round.revision - 1, @id))
     })
     and if @terms is some(terms) {
-      terms_of(history.cells_in(as_of), @id) == terms.value
+      terms_of(history.cells_in(as_of), @id) == terms
         and @output.serves(@id, history.cells_in(as_of))
         and @inputs.is_in_step(:formula(@id), history, as_of)
         and @value_after(@inputs.rounds.size, history) == history.at(as_of, @id)
     }
 }
 
+spec fn Formula.task_of(self, round: Round<Frozen<Task>?>) -> Task {
+  if round.task is some(task) { return task.value }
+  Task { terms: @terms else [], audience: @output.subscribers, is_amended: false }
+}
+
 // Returns whether it has that revision's terms, and is only for that revision's listeners.
 spec fn Task.is_for(self, cell: CellId, revision: Revision, history: History) -> Bool {
   0 <= revision < history.rounds.size
-    and terms_of(history.cells_in(revision), cell) == @terms.value
+    and terms_of(history.cells_in(revision), cell) == @terms
     and history.are_listening(@audience, revision, cell)
 }
 
@@ -141,7 +153,7 @@ pub fn Formula.new(model: Model, id: CellId) -> Formula {
     reads: inputs_of(terms),
     output: Output.new(model, id),
     inputs: Inputs.new(),
-    terms: Frozen.of(terms),
+    terms,
   }
 }
 
@@ -156,17 +168,12 @@ pub fn Formula.added(id: CellId, revision: Revision, effect: Effect) -> Formula 
     }
   }
 
-  some(:formula(written)) = effect.definition else panic("the new cell is a formula")
-  terms = Frozen.of<List<Term>>(written)
+  some(:formula(terms)) = effect.definition else panic("the new cell is a formula")
   reads = inputs_of(terms)
-  var output = Output.empty(), inputs = Inputs.new<Task>()
+  var output = Output.empty(), inputs: Work = Inputs.new()
   output.resubscribe(effect)
-  inputs.open(
-    revision,
-    Task { terms, audience: output.subscribers, is_amended: true },
-    reads,
-    reads,
-  )
+  task = Frozen.of(Task { terms, audience: effect.gained, is_amended: true })
+  inputs.open(revision, task, reads, reads)
   Formula { id, reads, output, inputs, terms }
 }
 
@@ -185,9 +192,8 @@ pub fn Formula.open(edit self, revision: Revision, touched: Set<CellId>) {
   claim @has_opened(old self, revision, touched)
   claim @inputs.revisions() == (old @inputs).revisions() + [revision]
 
-  terms = @terms else panic("no revision touches a dropped formula")
-  task = Task { terms, audience: @output.subscribers, is_amended: false }
-  @inputs.open(revision, task, @reads.filter(input => touched.has(input)), [])
+  if @is_dropped() { panic("no revision touches a dropped formula") }
+  @inputs.open(revision, none, @reads.filter(input => touched.has(input)), [])
 }
 
 // This takes the place of `open` in a revision that rewrites or drops it, or changes its
@@ -212,7 +218,7 @@ pub fn Formula.amend(edit self, revision: Revision, touched: Set<CellId>, effect
     == (old @inputs).revisions() + if @is_dropped() { [] } else { [revision] }
   claim @is_dropped() == (effect.definition is some(:dropped))
 
-  var terms = @terms else panic("no revision amends a dropped formula")
+  @pin_open_rounds()
   var relinked = Set<CellId>()
   @output.resubscribe(effect)
   match effect.definition {
@@ -223,8 +229,7 @@ pub fn Formula.amend(edit self, revision: Revision, touched: Set<CellId>, effect
       @reads = []
       return
     }
-    some(:formula(written)) => {
-      terms = Frozen.of<List<Term>>(written)
+    some(:formula(terms)) => {
       were_read = Set.of(@reads)
       @terms = terms
       @reads = inputs_of(terms)
@@ -234,9 +239,27 @@ pub fn Formula.amend(edit self, revision: Revision, touched: Set<CellId>, effect
   }
 
   // The notice has told its other subscribers that an untouched cell is unchanged.
-  audience = if touched.has(@id) { @output.subscribers } else { Frozen.of(effect.gained) }
+  audience = if touched.has(@id) { @output.subscribers } else { effect.gained }
   awaited = @reads.filter(input => touched.has(input) or relinked.has(input))
-  @inputs.open(revision, Task { terms, audience, is_amended: true }, awaited, relinked.keys())
+  task = Frozen.of(Task { terms: @current_terms(), audience, is_amended: true })
+  @inputs.open(revision, task, awaited, relinked.keys())
+}
+
+fn Formula.current_terms(self) -> [Term] { @terms else panic("a dropped formula has no new work") }
+
+// Gives its present definition to the open rounds that have none, which are the last ones.
+fn Formula.pin_open_rounds(edit self) {
+  claim @continues(old self) and @inputs.rounds.size == old @inputs.rounds.size
+  claim every round in @inputs.rounds { round.task is not none }
+  claim every history: History, as_of: Revision {
+    if (old self).follows(history, as_of) { @follows(history, as_of) }
+  }
+
+  first = @inputs.rounds.size.partition_point(at => @inputs.rounds[at].task is not none)
+  if first == @inputs.rounds.size { return }
+  task =
+    Frozen.of(Task { terms: @current_terms(), audience: @output.subscribers, is_amended: false })
+  for at in first..@inputs.rounds.size { @inputs.set_task(at, task) }
 }
 
 // Returns whether this is that formula, with its saved values and its unfinished work all as they
@@ -246,7 +269,10 @@ pub spec fn Formula.continues(self, before: Formula) -> Bool {
     and @output.latest == before.output.latest
     and identical(@inputs.saved, before.inputs.saved)
     and @inputs.rounds.size >= before.inputs.rounds.size
-    and every at, round in before.inputs.rounds { identical(@inputs.rounds[at], round) }
+    and every at, round in before.inputs.rounds {
+      now = @inputs.rounds[at]
+      identical(now, Round { ..round, task: now.task }) and @task_of(now) == before.task_of(round)
+    }
 }
 
 spec fn Formula.has_opened(
@@ -275,13 +301,13 @@ pub fn Formula.hear(edit self, report: Report) {
 }
 
 // Works out the oldest unfinished revision, unless it still awaits an input.
-pub fn Formula.recalculate(edit self) -> (Report, Audience)? {
+pub fn Formula.recalculate(edit self) -> (Report, List<Subscriber>)? {
   // It reports as soon as it has heard from every input that it awaited, and never before.
   claim (result is not none) == (old @inputs).is_ready()
   claim match result {
     some((report, audience)) => report.cell == @id
       and report.revision == (old @inputs.rounds)[0].revision
-      and audience == (old @inputs.rounds)[0].task.audience
+      and audience == (old self).task_of((old @inputs.rounds)[0]).audience
       and identical(@inputs.rounds.items(), (old @inputs.rounds).items()[1..])
     none => identical(self, old self)
   }
@@ -299,7 +325,7 @@ pub fn Formula.recalculate(edit self) -> (Report, Audience)? {
   // What it reports is worked out from that revision's terms and the saved values, and those are
   // all of the report's revision.
   claim if result is some((report, _)) {
-    value = value_from((old @inputs.rounds)[0].task.terms, @inputs)
+    value = value_from((old self).task_of((old @inputs.rounds)[0]).terms, @inputs)
     match report.news {
       :changed(reported) => reported == value
       :unchanged => old @output.latest == value
@@ -318,18 +344,20 @@ pub fn Formula.recalculate(edit self) -> (Report, Audience)? {
   }
 
   Round { revision, task, .. } = try @inputs.finish_round()
-  value = value_from(task.terms, @inputs)
+  terms = if task is some(own) { own.terms[..] } else { @current_terms() }
+  value = value_from(terms, @inputs)
   prove every history: History, as_of: Revision {
     if (old self).follows(history, as_of) { value == history.at(revision, @id) }
   } by {
-    prove value == truth.worked_out(task.terms, history.sheet(revision))
+    prove value == truth.worked_out(terms, history.sheet(revision))
     prove truth.agrees_with_inputs(history.cells_in(revision), history.sheet(revision), @id)
   }
 
-  (Report { cell: @id, revision, news: @output.update(value, task.is_amended) }, task.audience)
+  news = @output.update(value, task is some(own) and own.is_amended)
+  (Report { cell: @id, revision, news }, task?.audience else @output.subscribers)
 }
 
-fn value_from(terms: [Term], inputs: Inputs<Task>) -> Value {
+fn value_from(terms: [Term], inputs: Work) -> Value {
   claim every history: History, revision: Revision {
     if every cell: CellId {
       if is_read_by(cell, terms) { inputs.saved.get(cell) == history.at(revision, cell) }

@@ -71,16 +71,16 @@ test "an earlier revision finishes by the old terms, for the old subscribers" {
   formula.hear(changed(c, 2, 100))
   expect formula.recalculate() is none
   formula.hear(changed(a, 1, 10))
-  expect formula.recalculate() == (changed(sum, 1, 12), Frozen.of([Subscriber.desk]))
-  expect formula.recalculate() == (changed(sum, 2, 102), Frozen.of([reader]))
+  expect formula.recalculate() == (changed(sum, 1, 12), [Subscriber.desk])
+  expect formula.recalculate() == (changed(sum, 2, 102), [reader])
   expect formula.inputs.saved.keys().sorted() == [b, c]
 }
 
 test "an untouched formula gives its value to a new subscriber, and to no other" {
   var formula = settled_sum()
   formula.amend(1, Set(), Effect { gained: [reader] })
-  expect formula.recalculate() == (changed(sum, 1, 3), Frozen.of([reader]))
-  expect formula.output.subscribers.value == [:desk, reader]
+  expect formula.recalculate() == (changed(sum, 1, 3), [reader])
+  expect formula.output.subscribers == [:desk, reader]
 }
 
 test "a dropped formula is spent once its earlier revisions are done" {
@@ -89,7 +89,7 @@ test "a dropped formula is spent once its earlier revisions are done" {
   formula.amend(2, Set(), Effect { definition: :dropped, lost: Set.of([Subscriber.desk]) })
   expect formula.is_dropped() and not formula.is_spent()
   formula.hear(changed(a, 1, 10))
-  expect formula.recalculate() == (changed(sum, 1, 12), Frozen.of([Subscriber.desk]))
+  expect formula.recalculate() == (changed(sum, 1, 12), [Subscriber.desk])
   expect formula.is_spent()
 }
 
@@ -99,5 +99,5 @@ test "a new formula waits for the value of every input" {
   formula.hear(changed(a, 7, 1))
   expect formula.recalculate() is none
   formula.hear(changed(b, 7, 2))
-  expect formula.recalculate() == (changed(sum, 7, 3), Frozen.of([Subscriber.desk]))
+  expect formula.recalculate() == (changed(sum, 7, 3), [Subscriber.desk])
 }

@@ -143,6 +143,16 @@ pub fn Inputs.open(
   @rounds.push_back(Round { revision, task, awaited: Set.of(awaited), changes })
 }
 
+pub fn Inputs.set_task(edit self, at: Size, take task: T) {
+  claim identical(@saved, old @saved) and @rounds.size == old @rounds.size
+  claim every i, round in @rounds {
+    was = (old @rounds)[i]
+    identical(round, if i == at { Round { ..was, task: old task } } else { was })
+  }
+
+  @rounds[at].task = task
+}
+
 pub fn Inputs.hear(edit self, report: Report) {
   claim @has_heard(old self, report) and identical(@saved, old @saved)
   claim every cell: CellId, owner: Subscriber, history: History {

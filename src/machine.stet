@@ -14,7 +14,7 @@ pub type Time = Int
 pub type Role = desk(Desk) | node(Node)
 pub type Contents = letter(number: Int, Frozen<Letter>) | acknowledged(List<Int>)
 pub data Packet { from: Address, to: Address, contents: Contents }
-pub type Event = arrived(Packet) | submitted(EditRound)
+pub type Event = arrived(Packet) | submitted(Frozen<EditRound>)
 
 // All that has to survive a crash.
 type State {

@@ -8,7 +8,7 @@ fn node_and_notice(events_per_checkpoint: Int) -> (Machine, Packet) {
   directory = Directory.new(given.model, 1)
   settings = Settings { resend_after: 10, events_per_checkpoint }
   var desk = Machine.new(:desk(Desk.new(given.model, directory)), settings)
-  desk.handle(:submitted(given.rounds[0]))
+  desk.handle(:submitted(Frozen.of(given.rounds[0])))
   policy = Policy { capacity: 1, window: none }
   (Machine.new(:node(Node.new(0, given.model, directory, policy)), settings), desk.flush(0)[0])
 }
@@ -61,7 +61,7 @@ fn after_each_revision(formulas: Size, revisions: Size, look: fn([Machine])) {
   ]
 
   for now, edits in given.rounds {
-    machines[0].handle(:submitted(edits))
+    machines[0].handle(:submitted(Frozen.of(edits)))
     for from in [0, 1, 0] {
       for packet in machines[from].flush(now) { machines[1 - from].handle(:arrived(packet)) }
     }

@@ -351,8 +351,7 @@ fn Node.apply_edits(edit self, notice: Notice) {
 
     edit output = @assumptions[change.cell]
     news = output.update(change.value, notice.effects.has(change.cell))
-    audience = copy output.subscribers
-    @deliver(Report { cell: change.cell, revision: notice.revision, news }, audience)
+    @deliver(Report { cell: change.cell, revision: notice.revision, news }, output.subscribers)
   }
 }
 

@@ -211,7 +211,7 @@ fn Office.has_crossing(self, is_wanted: fn(Message) -> Bool) -> Bool {
 }
 
 fn subscriptions_in(office: Office) -> Map<CellId, List<Subscriber>> {
-  Map.of(office.formulas(), formula => (formula.id, formula.output.subscribers.value))
+  Map.of(office.formulas(), formula => (formula.id, formula.output.subscribers))
 }
 
 // Node 1 has a formula that reads node 0's assumptions, and reports back to a total there.

@@ -162,7 +162,7 @@ fn World.restart_machines(edit self) {
 fn World.submit_edits(edit self, budget: Budget, pace: Pace) {
   next = (@desk()?.latest else return) + 1
   if next < budget.rounds.size and next * pace <= @now {
-    @machines[0].handle(:submitted(budget.rounds[next]))
+    @machines[0].handle(:submitted(Frozen.of(budget.rounds[next])))
   }
 }
 
