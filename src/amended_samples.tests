@@ -157,11 +157,8 @@ fn Amended.record(edit self, book: Book) {
     book.lines[name].is_marked or not links.any(((input, _)) => input == book.lines[name].id)
   })
 
-  @totals.push(shown.map(name => Total {
-    cell: book.lines[name].id,
-    value: as_value(values[name]),
-  }))
-
+  row = shown.map(name => Total { cell: book.lines[name].id, value: as_value(values[name]) })
+  @totals.push(Frozen.of(row))
   @links.push(links)
   @fullest = max(@fullest, book.fullest(@departments))
   @formulas = formulas.map(name => book.lines[name].id)

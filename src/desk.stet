@@ -165,6 +165,6 @@ fn publish_finished(edit inputs: Totals, edit published: List<Row>) {
   }
 
   while inputs.finish_round() is some(round) {
-    published.push(round.task.map(cell => Total { cell, value: inputs.value_of(cell) }))
+    published.push(Frozen.of(round.task.map(cell => Total { cell, value: inputs.value_of(cell) })))
   }
 }

@@ -34,8 +34,8 @@ pub fn EditRound.has_amendments(self) -> Bool { not @added.is_empty() or not @re
 
 pub data Total { cell: CellId, value: Value }
 
-// One revision's totals, in the order of their cells.
-pub type Row = List<Total>
+// One revision's totals, in the order of their cells. The desk's checkpoints share them.
+pub type Row = Frozen<List<Total>>
 
 // Each of these formulas reads the next, and the last reads the first.
 pub data Circular { names: List<Text> }
@@ -364,7 +364,7 @@ pub fn calculate(opening: Frozen<Model>, rounds: [EditRound]) -> List<Row> {
       sheets: history.sheets + [values],
     }
 
-    revisions.push(model.totals.map(cell => Total { cell, value: known(values, cell) }))
+    revisions.push(Frozen.of(model.totals.map(cell => Total { cell, value: known(values, cell) })))
   }
 
   revisions

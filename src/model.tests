@@ -65,7 +65,7 @@ test "a round can turn a link around, and change which formulas are totals" {
   }
 
   drop = EditRound { redefined: Map.of_pairs([(CellId(1), Definition.dropped)]) }
-  expect calculate(model, [model.opening_round(), turn, drop]) == [
+  expect calculate(model, [model.opening_round(), turn, drop]).map(row => copy row.value) == [
     [Total { cell: 2, value: :amount(5) }],
     [Total { cell: 1, value: :amount(7) }],
     [Total { cell: 2, value: :amount(7) }],

@@ -85,7 +85,7 @@ pub fn sample(seed: Int) -> Sample {
       }
     }
 
-    totals.push(shown)
+    totals.push(Frozen.of(shown))
   }
 
   Sample { text, departments, totals }
