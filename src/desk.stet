@@ -13,8 +13,8 @@ type Totals = Inputs<Frozen<List<CellId>>>
 pub type Desk {
   pub readonly latest: Revision = before_revisions,
   pub readonly published: List<Row> = [],
-  model: Frozen<Model>,  // as of the latest revision
-  directory: Directory,  // This is only asked about assumptions, which never move.
+  model: Frozen<Model>,               // as of the latest revision
+  pub readonly directory: Directory,  // This is only asked about assumptions, which never move.
   totals: Totals = Inputs.new(),
   total_count: Int = 0,  // in all the revisions so far
 }

@@ -8,6 +8,7 @@ pub data Location { cell: CellId, node: NodeId, moves: Int }
 
 pub type Directory {
   pub readonly node_count: Size,
+  pub readonly added_count: Size = 0,  // cells, since the opening budget
   first_homes: Frozen<List<NodeId>>,
   departments: Frozen<Set<Text>>,  // Only the desk hears of new ones.
   moved: Map<CellId, Location> = Map(),
@@ -41,7 +42,9 @@ pub fn Directory.deal(edit self, added: [Cell]) -> List<NodeId> {
 
 // Adds a round's new cells, given their departments' nodes.
 pub fn Directory.add(edit self, homes: [NodeId]) {
-  if not homes.is_empty() { @first_homes.edit_value(known => known.extend(homes)) }
+  if homes.is_empty() { return }
+  @first_homes.edit_value(known => known.extend(homes))
+  @added_count += homes.size
 }
 
 // Returns whether these are the first of the cells that `homes` has, and none has moved.

@@ -32,11 +32,12 @@ fn work_of(letter: Letter) -> Int {
   if letter.message is :notice(notice) { notice.touched.size + notice.effects.size } else { 0 }
 }
 
-// Returns how many entries it holds besides the model: its history, and all that's under way.
+// Returns how many entries it holds besides the opening model: the cells added since, its history,
+// and all that's under way.
 fn State.entry_count(self) -> Int {
   in_role = match @role {
-    :desk(desk) => desk.entry_count()
-    :node(node) => node.entry_count()
+    :desk(desk) => desk.entry_count() + desk.directory.added_count * work_per_event
+    :node(node) => node.entry_count() + node.directory.added_count * work_per_event
   }
 
   in_role

@@ -93,3 +93,22 @@ test "however long a run is, checkpoints cost the same for each revision, and jo
   // Copying a revision's share may cost as much as working it out.
   expect saved_rows > revisions / 2 and copied_rows <= (30 + formulas) * revisions
 }
+
+test "a budget that grows by an amendment is copied as seldom as one that starts large" {
+  additions = List.filled_by(300, at => "add a.f{at} = a.y").join(", ")
+  given =
+    budget.parse("a.x = 0\na.y = 0\na.p = a.x\nedit {additions}\n" + "edit a.x = 1\n".repeat(50))
+  directory = Directory.new(given.model, 1)
+  settings = Settings { resend_after: 10, events_per_checkpoint: given.model.cells.size }
+  var desk = Desk.new(given.model, directory), checkpoints = Set<Int>()
+  policy = Policy { capacity: 301, window: none }
+  var machine = Machine.new(:node(Node.new(0, given.model, directory, policy)), settings)
+  for number, round in given.rounds {
+    contents = Contents.letter(number, Frozen.of(desk.submit(round)[0]))
+    machine.handle(:arrived(Packet { from: :desk, to: :node(0), contents }))
+    _ = machine.flush(0)
+    if number > 0 { checkpoints.add(machine.disk.next_checkpoint_at) }
+  }
+
+  expect checkpoints.size == 1
+}

@@ -25,7 +25,7 @@ pub type Node {
   pub readonly room: Room,
   lobby: Lobby,
   assumptions: Map<CellId, Output>,
-  directory: Directory,
+  pub readonly directory: Directory,
   latest: Revision = before_revisions,
   early: List<Letter> = [],  // from senders who had heard of a later revision
 

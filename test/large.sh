@@ -47,3 +47,34 @@ grep -q '^  100000  112,000.00 ' out
 # The same on a network so slow that tens of thousands of revisions are unfinished at once.
 timeout 30 "$PROGRAM" run long --pace 1 --delay 1000 --loss 60 > out
 grep -q '^  100000  112,000.00 ' out
+
+# Each of 100,000 rounds replaces a formula, with no room to spare and a backlog of revisions.
+awk 'BEGIN {
+  print "a.x = 1\nb.t0 = a.x\na.all = b.t0"
+  for (i = 1; i <= 100000; i++) printf "edit a.x = %d, drop b.t%d, add b.t%d = a.x, a.all = b.t%d\n", i, i - 1, i, i
+}' > churn
+timeout 60 "$PROGRAM" run churn --capacity 1 --pace 1 --delay 100 > out
+grep -q '^  100000  100,000.00 ' out
+
+# One round adds 50,000 readers of one assumption, and another drops them.
+awk 'BEGIN {
+  printf "a.x = 1\nb.y = a.x\nedit "
+  for (i = 0; i < 50000; i++) printf "add d%d.t%d = a.x, ", i % 7, i
+  printf "b.y = a.x"
+  for (i = 0; i < 50000; i++) printf " + d%d.t%d", i % 7, i
+  printf "\nedit a.x = 2\nedit "
+  for (i = 0; i < 50000; i++) printf "drop d%d.t%d, ", i % 7, i
+  print "b.y = a.x"
+}' > bulk
+compare bulk
+grep -q '^       2  100,002.00 ' out
+
+# The city again, with a program's costs amended in every round. Moves should still pay.
+awk '/^edit/ {
+  k++
+  $0 = $0 ", add parks.x" k " = payroll.pension_rate of parks.p1.pay"
+  $0 = $0 ", parks.p1.cost = parks.p1.direct + finance.parks.p1.overhead + parks.x" k
+  if (k > 1) $0 = $0 ", drop parks.x" (k - 1)
+} { print }' city > amended
+compare amended --nodes 12 --loss 20 --repeats 10 --crashes 100
+tr -d , < out | awk '$1 == "messages" { is_enough = $4 * 5 >= $2 } END { exit !is_enough }'
