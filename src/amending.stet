@@ -15,6 +15,16 @@ fn Node.open_formulas(edit self, notice: Notice) {
 
   open_touched(edit @room, notice)
   for cell, effect in notice.effects.value {
+    invariant every history: History, homes: Directory {
+      if all_follow(old @room, history, notice.revision - 1)
+          and (old self).has_true_mail(history, homes)
+          and notice.is_news_of(history) {
+        @has_true_mail(history, homes) and every id, formula in @room.formulas {
+          formula.follows(history, notice.revision - Int(_rest.has(id)))
+        }
+      }
+    }
+
     edit formula = @room.formula(cell) else continue
     formula.amend(notice.revision, notice.touched, effect)
     @due.push_back((cell, none))
@@ -23,9 +33,35 @@ fn Node.open_formulas(edit self, notice: Notice) {
 
 // An assumption has no unfinished revisions, so its amendments take effect at once.
 fn Node.amend_assumptions(edit self, notice: Notice) {
+  claim @has_same_formulas(old self)
+  claim identical(self, Node {
+    ..old self,
+    assumptions: @assumptions,
+    lobby: @lobby,
+    due: @due,
+    outgoing: @outgoing,
+  })
+
+  claim every history: History, homes: Directory {
+    if (old self).has_assumptions_before(notice.revision, notice.revision - 1, history, homes)
+        and (old self).has_true_mail(history, homes)
+        and notice.is_news_of(history) {
+      @has_assumptions_before(notice.revision, notice.revision, history, homes)
+        and @has_true_mail(history, homes)
+    }
+  }
+
   for cell, effect in notice.effects.value {
-    if effect.definition is some(:assumption(_)) and @directory.home(cell) == @id {
-      @assumptions[cell] = Output.empty()
+    invariant every history: History, homes: Directory {
+      if (old self).has_assumptions_before(notice.revision, notice.revision - 1, history, homes)
+          and (old self).has_true_mail(history, homes)
+          and notice.is_news_of(history) {
+        @has_true_mail(history, homes) and every each, output in @assumptions {
+          (old @assumptions).has(each)
+            and output.latest == history.at(notice.revision - 1, each)
+            and output.serves(each, history.cells_in(notice.revision - Int(_rest.has(each))))
+        }
+      }
     }
 
     if effect.definition is some(:dropped) { @assumptions.swap_remove(cell) }

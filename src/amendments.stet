@@ -39,6 +39,11 @@ pub spec fn describe(effects: Map<CellId, Effect>, before: [Cell], after: [Cell]
 pub fn amend(edit model: Frozen<Model>, round: EditRound) -> Map<CellId, Effect> {
   claim model.cells == truth.amended(old model.cells, round)
   claim describe(result, old model.cells, model.cells)
+  claim every id: CellId {
+    if old model.cells.size <= Int(id) < model.cells.size {
+      result.get(id) is some(effect) and effect.definition is not none
+    }
+  }
 
   var effects = Map<CellId, Effect>()
   for id, definition in round.redefined {

@@ -27,28 +27,29 @@ pub type Desk {
   claim every method { (old @published).is_prefix_of(@published) }
 
 // Returns whether each published row has its own revision's real totals, and all that's held for
-// the open revisions is true.
+// the open revisions is true. `homes` has every cell that the run will add, which the desk hasn't.
 pub spec fn Desk.follows(self, history: History, homes: Directory) -> Bool {
   history.is_real()
-    and history.cells == @model.cells
-    and identical(@directory, homes)
-    and homes.knows_no_moves()
+    and history.cells_in(@latest) == @model.cells
+    and @directory.is_start_of(homes)
+    and @directory.cell_count() == @model.cells.size
     and history.has_totals(@published)
     and gathers(@totals, history, @latest)
 }
 
 spec fn gathers(inputs: Totals, history: History, as_of: Revision) -> Bool {
   inputs.is_in_step(:desk, history, as_of) and every round in inputs.rounds {
-    every cell: CellId {
-      round.task.has(cell) == truth.is_total(history.cells_in(round.revision), cell)
-    }
+    truth.are_totals(history.cells_in(round.revision), round.task)
   }
 }
 
 pub fn Desk.new(model: Frozen<Model>, directory: Directory) -> Desk {
-  claim every history: History {
-    if history.is_real() and history.cells == model.cells and directory.knows_no_moves() {
-      result.follows(history, directory)
+  claim every history: History, homes: Directory {
+    if history.is_real()
+        and history.cells == model.cells
+        and directory.is_start_of(homes)
+        and directory.cell_count() == model.cells.size {
+      result.follows(history, homes)
     }
   }
 
@@ -71,7 +72,9 @@ pub fn Desk.submit(edit self, round: EditRound) -> List<Letter> {
   }
 
   claim every history: History, homes: Directory {
-    if (old self).follows(history, homes) and identical(history.rounds.get(@latest), some(round)) {
+    if (old self).follows(history, homes)
+        and identical(history.rounds.get(@latest), some(round))
+        and @directory.is_start_of(homes) {
       @follows(history, homes) and every letter in result { letter.is_true(history, homes) }
     }
   }
@@ -80,7 +83,7 @@ pub fn Desk.submit(edit self, round: EditRound) -> List<Letter> {
   @latest += 1
   effects =
     Frozen.of(if round.has_amendments() { amendments.amend(edit @model, round) } else { Map() })
-  new_homes = @directory.deal(round.added)
+  added = @directory.deal(round.added)
   touched = Frozen.of(@model.touched_by(round))
   @total_count += @model.totals.size
   await_totals(edit @totals, @latest, @model.totals, touched, effects)
@@ -93,7 +96,7 @@ pub fn Desk.submit(edit self, round: EditRound) -> List<Letter> {
       touched,
       edits: own_edits,
       effects,
-      new_homes,
+      added,
       first_unpublished: @published.size,
     }
 
@@ -109,6 +112,16 @@ fn await_totals(
   touched: Set<CellId>,
   effects: Map<CellId, Effect>,
 ) {
+  claim inputs.revisions() == (old inputs).revisions() + [revision]
+  claim every history: History {
+    if gathers(old inputs, history, revision - 1)
+        and history.confirms(revision, touched)
+        and amendments.describe(effects, history.cells_in(revision - 1), history.cells_in(revision))
+        and truth.are_totals(history.cells_in(revision), totals) {
+      gathers(inputs, history, revision)
+    }
+  }
+
   relinked = Set.of(
     effects.keys().filter(cell => effects[cell].gained.has(:desk) or effects[cell].lost.has(:desk))
   )

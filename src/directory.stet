@@ -17,7 +17,7 @@ pub type Directory {
 // Each cell starts on its department's node. Departments are dealt to the nodes in turn.
 pub fn Directory.new(model: Model, node_count: Size) -> Directory {
   require node_count >= 1
-  claim result.knows_no_moves()
+  claim result.knows_no_moves() and result.cell_count() == model.cells.size
 
   departments = model.departments()
   first_homes = Frozen.of(model.cells.map(cell => dealt_to(cell, departments, node_count)))
@@ -29,22 +29,34 @@ fn dealt_to(cell: Cell, departments: Set<Text>, node_count: Size) -> NodeId {
   NodeId(position % node_count)
 }
 
-// Adds a round's new cells, and returns their departments' nodes.
-pub fn Directory.deal(edit self, added: [Cell]) -> List<NodeId> {
+// Adds a round's new cells, and returns where they start.
+pub fn Directory.deal(edit self, added: [Cell]) -> List<Location> {
+  claim @knows_no_moves() == (old self).knows_no_moves() and @node_count == old @node_count
+  claim @cell_count() == (old self).cell_count() + added.size
+  claim every location in result {
+    (old self).cell_count() <= Int(location.cell) < @cell_count()
+      and @starts_on(location.cell, location.node)
+  }
+
   for cell in added {
     _ = @departments.edit_value(names => names.add(cell.department()))
   }
 
-  homes = added.map(cell => dealt_to(cell, @departments, @node_count))
-  @add(homes)
-  homes
+  locations = List.filled_by(added.size, at => Location {
+    cell: CellId(@first_homes.size + at),
+    node: dealt_to(added[at], @departments, @node_count),
+    moves: 0,
+  })
+
+  @add(locations)
+  locations
 }
 
-// Adds a round's new cells, given their departments' nodes.
-pub fn Directory.add(edit self, homes: [NodeId]) {
-  if homes.is_empty() { return }
-  @first_homes.edit_value(known => known.extend(homes))
-  @added_count += homes.size
+// Adds a round's new cells, which have the next ids.
+pub fn Directory.add(edit self, locations: [Location]) {
+  if locations.is_empty() { return }
+  @first_homes.edit_value(known => known.append(locations.map(location => location.node)))
+  @added_count += locations.size
 }
 
 // Returns whether these are the first of the cells that `homes` has, and none has moved.
@@ -71,7 +83,7 @@ pub fn Directory.home(self, cell: CellId) -> NodeId { @location(cell).node }
 // Returns the node of a cell's department.
 pub fn Directory.first_home(self, cell: CellId) -> NodeId { @first_homes[Int(cell)] }
 
-pub fn Directory.cell_count(self) -> Size { @first_homes.size }
+pub spec fn Directory.cell_count(self) -> Int { @first_homes.size }
 
 // Returns how many formulas each node holds.
 pub fn Directory.loads(self, model: Model) -> List<Size> {
@@ -94,11 +106,11 @@ pub fn Directory.peak_load(self, model: Model, rounds: [EditRound] = []) -> Size
       if definition is :dropped and is_formula[Int(cell)] { loads[Int(dealer.home(cell))] -= 1 }
     }
 
-    for at, home in dealer.deal(round.added) {
+    for at, location in dealer.deal(round.added) {
       takes_room = round.added[at].definition is :formula(_)
       is_formula.push(takes_room)
-      if takes_room { loads[Int(home)] += 1 }
-      peak = max(peak, loads[Int(home)])
+      if takes_room { loads[Int(location.node)] += 1 }
+      peak = max(peak, loads[Int(location.node)])
     }
   }
 

@@ -18,7 +18,7 @@ pub data Notice {
   touched: Frozen<Set<CellId>>,
   edits: List<Edit>,  // only those to the receiver's own assumptions
   effects: Frozen<Map<CellId, Effect>>,
-  new_homes: List<NodeId>,  // the department's node of each cell that's added
+  added: List<Location>,  // on their departments' nodes
   first_unpublished: Revision,
 }
 
@@ -39,13 +39,14 @@ pub data Letter { from: Address, to: Address, as_of: Revision, message: Message 
 
 pub const before_revisions: Revision = -1
 
-// Returns whether all that the letter says about values is true. `homes` says where the assumptions
-// are. The desk and the nodes each claim that if they read only true letters, they write only
-// those.
+// Returns whether all that the letter says about values and links is true. `homes` says where the
+// assumptions are. The desk and the nodes each claim that if they read only true letters, they
+// write only those.
 pub spec fn Letter.is_true(self, history: History, homes: Directory) -> Bool {
   match @message {
     :notice(notice) => @to is :node(node) and notice.is_true(node, history, homes)
-    :report(report, _) => report.is_true(history)
+    :report(report, subscribers) =>
+      report.is_true(history) and history.are_listening(subscribers, report.revision, report.cell)
     :handoff(formulas, _) => every formula in formulas { formula.follows(history, @as_of) }
     :newcomers(newcomers, _) => every newcomer in newcomers { newcomer.is_true(history) }
     :request_room(_) | :grant_room(_) | :release_room | :moved(_) | :retired => true
@@ -59,13 +60,19 @@ pub spec fn Notice.is_news_of(self, history: History) -> Bool {
     and amendments.describe(@effects, history.cells_in(@revision - 1), history.cells_in(@revision))
 }
 
-// A true notice also has all the edits to that node's assumptions.
+// A true notice also has all the edits to that node's assumptions, and adds only new cells.
 pub spec fn Notice.is_true(self, node: NodeId, history: History, homes: Directory) -> Bool {
   @is_news_of(history)
+    and (every location in @added {
+      history.is_new(@revision, location.cell)
+        and homes.starts_on(location.cell, location.node)
+        and @effects.get(location.cell) is some(effect)
+        and effect.definition is not none
+    })
     and truth.sets_none_twice(@edits)
     and (every change in @edits { history.at(@revision, change.cell) == change.value })
     and every cell: CellId {
-      if truth.is_assumption(history.cells, cell) and homes.starts_on(cell, node) {
+      if truth.is_given(history.cells_in(@revision), cell) and homes.starts_on(cell, node) {
         truth.sets(@edits, cell) or history.is_unchanged(@revision, cell)
       }
     }

@@ -49,7 +49,7 @@ pub type Model {
 }
   claim is_inputs_first(@cells, @ranks)
   claim lists_readers(@cells, @readers)
-  claim every id: CellId { @totals.has(id) == truth.is_total(@cells, id) }
+  claim truth.are_totals(@cells, @totals)
 
 spec fn lists_readers(cells: [Cell], readers: [List<CellId>]) -> Bool {
   readers.size == cells.size and every at, each in readers {

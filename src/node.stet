@@ -57,9 +57,9 @@ pub fn Node.new(id: NodeId, model: Model, directory: Directory, policy: Policy) 
       == (truth.terms_of(model.cells, cell) is not none and directory.places(cell, id))
   }
 
-  claim every history: History {
-    if history.is_real() and history.cells == model.cells and directory.knows_no_moves() {
-      result.follows(history, directory)
+  claim every history: History, homes: Directory {
+    if history.is_real() and history.cells == model.cells and directory.is_start_of(homes) {
+      result.follows(history, homes)
     }
   }
 
@@ -282,21 +282,22 @@ fn Node.reporting(self, touched: Set<CellId>) -> Set<CellId> {
   cells
 }
 
+// This leaves out the formulas that are amended.
 fn open_touched(edit room: Room, notice: Notice) {
   claim every id: CellId { room.formulas.has(id) == (old room).formulas.has(id) }
   claim every history: History {
-    if all_follow(old room, history, notice.revision - 1)
-        and history.confirms(notice.revision, notice.touched) {
-      all_follow(room, history, notice.revision)
+    if all_follow(old room, history, notice.revision - 1) and notice.is_news_of(history) {
+      every id, formula in room.formulas {
+        formula.follows(history, notice.revision - Int(notice.effects.has(id)))
+      }
     }
   }
 
   for cell in notice.touched.value {
     invariant every history: History {
-      if all_follow(old room, history, notice.revision - 1)
-          and history.confirms(notice.revision, notice.touched) {
+      if all_follow(old room, history, notice.revision - 1) and notice.is_news_of(history) {
         every id, formula in room.formulas {
-          is_opened = notice.touched.has(id) and not _rest.has(id)
+          is_opened = notice.touched.has(id) and not notice.effects.has(id) and not _rest.has(id)
           formula.follows(history, if is_opened { notice.revision } else { notice.revision - 1 })
         }
       }
@@ -309,7 +310,8 @@ fn open_touched(edit room: Room, notice: Notice) {
   prove every history: History, id: CellId {
     if room.formulas.get(id) is some(formula)
         and formula.follows(history, notice.revision - 1)
-        and history.confirms(notice.revision, notice.touched)
+        and notice.is_news_of(history)
+        and not notice.effects.has(formula.id)
         and not notice.touched.has(formula.id) {
       formula.follows(history, notice.revision)
     }
@@ -329,7 +331,7 @@ fn Node.apply_edits(edit self, notice: Notice) {
   })
 
   claim every history: History, homes: Directory {
-    if (old self).has_assumptions_of(notice.revision - 1, history, homes)
+    if (old self).has_assumptions_before(notice.revision, notice.revision, history, homes)
         and (old self).has_true_mail(history, homes)
         and notice.is_true(@id, history, homes) {
       @has_assumptions_of(notice.revision, history, homes) and @has_true_mail(history, homes)
@@ -338,13 +340,15 @@ fn Node.apply_edits(edit self, notice: Notice) {
 
   for at, change in notice.edits {
     invariant every history: History, homes: Directory {
-      if (old self).has_assumptions_of(notice.revision - 1, history, homes)
+      if (old self).has_assumptions_before(notice.revision, notice.revision, history, homes)
           and (old self).has_true_mail(history, homes)
           and notice.is_true(@id, history, homes) {
         @has_true_mail(history, homes) and every cell, output in @assumptions {
           is_edited = truth.sets(notice.edits[..at], cell)
           as_of = if is_edited { notice.revision } else { notice.revision - 1 }
-          (old @assumptions).has(cell) and output.latest == history.at(as_of, cell)
+          (old @assumptions).has(cell)
+            and output.latest == history.at(as_of, cell)
+            and output.serves(cell, history.cells_in(notice.revision))
         }
       }
     }
@@ -392,7 +396,9 @@ fn Node.deliver(edit self, report: Report, subscribers: [Subscriber]) {
   claim @has_same_formulas(old self)
   claim identical(self, Node { ..old self, lobby: @lobby, due: @due, outgoing: @outgoing })
   claim every history: History, homes: Directory {
-    if (old self).has_true_mail(history, homes) and report.is_true(history) {
+    if (old self).has_true_mail(history, homes)
+        and report.is_true(history)
+        and history.are_listening(subscribers, report.revision, report.cell) {
       @has_true_mail(history, homes)
     }
   }
@@ -406,6 +412,10 @@ fn Node.deliver(edit self, report: Report, subscribers: [Subscriber]) {
         or (address_of(each, @directory) is some(to)
           and elsewhere.get(to) is some(there)
           and there.has(each))
+    }
+
+    invariant every _, there in elsewhere {
+      every each in there { subscribers.has(each) }
     }
 
     invariant every each in (elsewhere.get(:desk) else []) { each is :desk }

@@ -14,8 +14,8 @@ pub spec fn Node.may_believe(self, letter: Letter, history: History, homes: Dire
   letter.is_true(history, homes) and match letter.message {
     :notice(_) => letter.to == :node(@id) and letter.as_of <= @latest
 
-    // The revisions that were published while a formula was on its way didn't touch it. That's up
-    // to all the machines together, so no one node can prove it, and node.tests tries it.
+    // The revisions that were forgotten while a formula was on its way didn't touch or amend it.
+    // That's up to all the machines together, so no one node can prove it, and node.tests tries it.
     :handoff(formulas, _) => letter.as_of >= @forgotten()
       or every formula in formulas { formula.follows(history, @forgotten()) }
     else => true
@@ -59,9 +59,27 @@ spec fn Node.has_assumptions_of(
   homes: Directory,
 ) -> Bool {
   every cell, output in @assumptions {
-    truth.is_assumption(history.cells, cell)
+    truth.is_given(history.cells_in(revision), cell)
       and homes.starts_on(cell, @id)
       and output.latest == history.at(revision, cell)
+      and output.serves(cell, history.cells_in(revision))
+  }
+}
+
+// The same while it takes that revision's notice, before the edits. `linked` is the revision whose
+// subscribers they have.
+spec fn Node.has_assumptions_before(
+  self,
+  revision: Revision,
+  linked: Revision,
+  history: History,
+  homes: Directory,
+) -> Bool {
+  every cell, output in @assumptions {
+    truth.is_given(history.cells_in(revision), cell)
+      and homes.starts_on(cell, @id)
+      and output.latest == history.at(revision - 1, cell)
+      and output.serves(cell, history.cells_in(linked))
   }
 }
 

@@ -3,12 +3,29 @@
 part of node
 
 fn Node.add_cells(edit self, notice: Notice) {
-  first = @directory.cell_count()
-  @directory.add(notice.new_homes)
-  for at, home in notice.new_homes {
-    cell = CellId(first + at)
-    if home == @id and notice.effects[cell].definition is some(:formula(_)) {
-      @lobby.add(cell, notice.revision)
+  claim identical(self, Node {
+    ..old self,
+    directory: @directory,
+    lobby: @lobby,
+    assumptions: @assumptions,
+  })
+
+  claim every history: History, homes: Directory {
+    if (old self).has_assumptions_before(notice.revision, notice.revision - 1, history, homes)
+        and (old @lobby).is_true(history)
+        and notice.is_true(@id, history, homes) {
+      @has_assumptions_before(notice.revision, notice.revision - 1, history, homes)
+        and @lobby.is_true(history)
+    }
+  }
+
+  @directory.add(notice.added)
+  for location in notice.added {
+    if location.node != @id { continue }
+    if notice.effects[location.cell].definition is some(:formula(_)) {
+      @lobby.add(location.cell, notice.revision)
+    } else {
+      @assumptions[location.cell] = Output.empty()
     }
   }
 }

@@ -62,6 +62,7 @@ pub spec fn History.leaves_alone(self, revision: Revision, cell: CellId) -> Bool
 // Returns whether that revision adds the cell.
 pub spec fn History.is_new(self, revision: Revision, cell: CellId) -> Bool {
   @cells_in(revision - 1).size <= Int(cell) < @cells_in(revision).size
+    and every subscriber: Subscriber { not listens(@cells_in(revision - 1), subscriber, cell) }
 }
 
 // Returns whether it's safe to take every cell outside `touched` as unchanged in that revision.
@@ -178,6 +179,11 @@ pub spec fn is_assumption(cells: [Cell], cell: CellId) -> Bool {
   0 <= Int(cell) < cells.size and cells[Int(cell)].definition is :assumption(_)
 }
 
+// Returns whether a cell is an assumption, or has been dropped.
+pub spec fn is_given(cells: [Cell], cell: CellId) -> Bool {
+  0 <= Int(cell) < cells.size and terms_of(cells, cell) is none
+}
+
 // Returns none unless the cell is a formula.
 pub spec fn terms_of(cells: [Cell], cell: CellId) -> [Term]? {
   if 0 <= Int(cell) < cells.size and cells[Int(cell)].definition is :formula(terms) {
@@ -195,6 +201,10 @@ pub spec fn reads(cells: [Cell], formula: CellId, input: CellId) -> Bool {
 pub spec fn is_total(cells: [Cell], cell: CellId) -> Bool {
   terms_of(cells, cell) is not none
     and (cells[Int(cell)].is_marked_total or every other: CellId { not reads(cells, other, cell) })
+}
+
+pub spec fn are_totals(cells: [Cell], ids: [CellId]) -> Bool {
+  every cell: CellId { ids.has(cell) == is_total(cells, cell) }
 }
 
 // A formula listens to its inputs, and the desk to the totals.
