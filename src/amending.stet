@@ -78,10 +78,19 @@ fn Node.amend_assumptions(edit self, notice: Notice) {
 // Reports are counted by their source. So a new link could otherwise take the credit for traffic
 // that went over a removed one.
 fn note_new_links(edit meter: Meter, notice: Notice) {
-  claim has_noted(meter, notice) and identical(meter.current.seen, old meter.current.seen)
+  claim every _, effect in notice.effects.value { has_noted(meter, effect.gained) }
+  claim identical(meter.current.seen, old meter.current.seen)
 
   for _, effect in notice.effects.value {
-    for subscriber in effect.gained {
+    invariant every each, done in notice.effects.value {
+      _rest.has(each) or has_noted(meter, done.gained)
+    }
+
+    spec before = meter
+    for at, subscriber in effect.gained {
+      invariant has_noted(meter, effect.gained[..at])
+      invariant every id in before.current.arrivals { meter.current.arrivals.has(id) }
+
       if subscriber is :formula(reader) { meter.note_arrival(reader) }
     }
   }

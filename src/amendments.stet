@@ -45,35 +45,105 @@ pub fn amend(edit model: Frozen<Model>, round: EditRound) -> Map<CellId, Effect>
     }
   }
 
-  var effects = Map<CellId, Effect>()
-  for id, definition in round.redefined {
-    define(edit effects, id, model.cell(id).definition, definition)
-  }
-
-  for at, id in ids_from(model.cells.size, round.added.size) {
-    define(edit effects, id, :dropped, round.added[at].definition)
-  }
-
+  spec before = model.cells
+  ids = round.redefined.keys() + ids_from(model.cells.size, round.added.size)
+  former_inputs = ids.map(id => inputs_in(model, id))
   were_totals = Set.of(model.totals)
   take_amendments(edit model, round)
+  prove every id: CellId {
+    ids.has(id) or terms_of(model.cells, id) == terms_of(before, id)
+  }
+
+  var effects = Map<CellId, Effect>()
   relink(edit effects, :desk, were_totals, Set.of(model.totals))
+  for at, id in ids {
+    invariant every cell: CellId {
+      effect_on(cell, effects).definition
+        == if ids[..at].has(cell) { model.cells.get(Int(cell))?.definition } else { none }
+    }
+
+    invariant every i in 0..at { 0 <= Int(ids[i]) < model.cells.size }
+    invariant every cell: CellId, subscriber: Subscriber {
+      is_done = if subscriber is :formula(reader) { ids[..at].has(reader) }
+      was = listens(before, subscriber, cell)
+      now = listens(model.cells, subscriber, cell)
+      effect_on(cell, effects).gained.has(subscriber) == (is_done and now and not was)
+        and effect_on(cell, effects).lost.has(subscriber) == (is_done and was and not now)
+    }
+
+    define(edit effects, id, model.cell(id).definition)
+    relink(edit effects, :formula(id), former_inputs[at], inputs_in(model, id))
+  }
+
+  prove every cell: CellId {
+    effect_on(cell, effects).describes(cell, before, model.cells)
+  }
+
   effects
 }
 
-fn define(edit effects: Map<CellId, Effect>, id: CellId, was: Definition, now: Definition) {
-  effects.get_or_insert(id, Effect {}).definition = now
-  relink(edit effects, :formula(id), Set.of(was.inputs()), Set.of(now.inputs()))
+spec fn effect_on(cell: CellId, effects: Map<CellId, Effect>) -> Effect {
+  effects.get(cell) else Effect {}
 }
 
+// A cell that's yet to be added has none.
+fn inputs_in(model: Model, id: CellId) -> Set<CellId> {
+  claim every cell: CellId { result.has(cell) == truth.reads(model.cells, id, cell) }
+
+  Set.of((model.cells.get(Int(id)) else return Set()).definition.inputs())
+}
+
+fn define(edit effects: Map<CellId, Effect>, id: CellId, definition: Definition) {
+  claim every cell: CellId {
+    had = effect_on(cell, old effects)
+    identical(effect_on(cell, effects), if cell == id { Effect { ..had, definition } } else { had })
+  }
+
+  effects.get_or_insert(id, Effect {}).definition = definition
+}
+
+// Notes that a subscriber listened to the cells in `was`, and now listens to those in `now`.
 fn relink(
   edit effects: Map<CellId, Effect>,
   subscriber: Subscriber,
   was: Set<CellId>,
   now: Set<CellId>,
 ) {
-  for cell in now.difference(was) {
+  claim every cell: CellId {
+    (gains, loses) = (now.has(cell) and not was.has(cell), was.has(cell) and not now.has(cell))
+    effect_on(cell, effects).extends(effect_on(cell, old effects), subscriber, gains, loses)
+  }
+
+  (gained, lost) = (now.difference(was), was.difference(now))
+  for cell in gained {
+    invariant every each: CellId {
+      gains = gained.has(each) and not _rest.has(each)
+      effect_on(each, effects).extends(effect_on(each, old effects), subscriber, gains, false)
+    }
+
     effects.get_or_insert(cell, Effect {}).gained.push(subscriber)
   }
 
-  for cell in was.difference(now) { effects.get_or_insert(cell, Effect {}).lost.add(subscriber) }
+  for cell in lost {
+    invariant every each: CellId {
+      loses = lost.has(each) and not _rest.has(each)
+      effect_on(each, effects)
+        .extends(effect_on(each, old effects), subscriber, gained.has(each), loses)
+    }
+
+    effects.get_or_insert(cell, Effect {}).lost.add(subscriber)
+  }
+}
+
+spec fn Effect.extends(
+  self,
+  had: Effect,
+  subscriber: Subscriber,
+  gains: Bool,
+  loses: Bool,
+) -> Bool {
+  @definition == had.definition and every each: Subscriber {
+    @gained.has(each) == (had.gained.has(each) or (gains and each == subscriber))
+      and @lost.has(each) == (had.lost.has(each) or (loses and each == subscriber))
+  }
 }

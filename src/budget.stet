@@ -71,6 +71,10 @@ pub fn parse(text: Str) -> Budget {
   check_has_formulas(opening)
 
   var model = copy opening, rounds: List<EditRound> = [opening.opening_round()]
+  prove every cell in opening.cells { cell.definition is not :dropped }
+  prove truth.amended(opening.cells, rounds[0]) == opening.cells
+  prove truth.cells_after(opening.cells, rounds[..0]) == opening.cells
+  prove truth.opens_with(opening.cells, rounds)
   for (line_number, rest) in edit_lines {
     invariant are_rounds_for(opening.cells, rounds) and rounds.size > 0
     invariant model.cells == truth.cells_after(opening.cells, rounds)
@@ -139,6 +143,8 @@ fn Names.find(self, name: Str, wanted: Kind) -> CellId {
 }
 
 fn Declaration.cell(self, names: Names) -> Cell {
+  claim if succeeds { result.definition is not :dropped }
+
   if @is_marked_total and @written is :assumption(_) {
     fail Invalid { message: "only a formula can be a total" }
   }
@@ -284,6 +290,12 @@ fn round_of(items: [Item], names: Names, model: Model) -> EditRound {
       change.cell == cell
         and not redefined.has(cell)
         and truth.is_assumption(model.cells + added, cell)
+    }
+
+    invariant every id, definition in redefined {
+      0 <= Int(id) < model.cells.size
+        and (definition is :dropped
+          or (definition is :formula(_) and truth.terms_of(model.cells, id) is not none))
     }
 
     (name, definition) = match item {

@@ -1,6 +1,6 @@
 // The live state of the cells that a node holds.
 import ./amendments { Effect }
-import ./inputs { Inputs, News, Report, Round }
+import ./inputs { Inputs, News, Report, Round, is_enough, to_await }
 import ./model { Cell, CellId, Model, Revision, Term, Value, evaluate, inputs_of }
 import ./truth { History, is_read_by, listens, terms_of }
 
@@ -218,9 +218,11 @@ pub fn Formula.amend(edit self, revision: Revision, touched: Set<CellId>, effect
     == (old @inputs).revisions() + if @is_dropped() { [] } else { [revision] }
   claim @is_dropped() == (effect.definition is some(:dropped))
 
+  if @is_dropped() { panic("no revision amends a dropped formula") }
   @pin_open_rounds()
-  var relinked = Set<CellId>()
+  spec pinned = self
   @output.resubscribe(effect)
+  var relinked = List<CellId>()
   match effect.definition {
     none => {}
     some(:assumption(_)) => panic("a formula stays a formula")
@@ -230,19 +232,38 @@ pub fn Formula.amend(edit self, revision: Revision, touched: Set<CellId>, effect
       return
     }
     some(:formula(terms)) => {
-      were_read = Set.of(@reads)
+      reads = inputs_of(terms)
+      relinked = in_only_one(reads, @reads)
       @terms = terms
-      @reads = inputs_of(terms)
-      are_read = Set.of(@reads)
-      relinked = are_read.difference(were_read).union(were_read.difference(are_read))
+      @reads = reads
     }
   }
 
   // The notice has told its other subscribers that an untouched cell is unchanged.
   audience = if touched.has(@id) { @output.subscribers } else { effect.gained }
-  awaited = @reads.filter(input => touched.has(input) or relinked.has(input))
-  task = Frozen.of(Task { terms: @current_terms(), audience, is_amended: true })
-  @inputs.open(revision, task, awaited, relinked.keys())
+  task = Task { terms: @current_terms(), audience, is_amended: true }
+  awaited = to_await(@reads, touched, relinked)
+  prove every history: History {
+    if pinned.follows(history, revision - 1)
+        and history.confirms(revision, touched)
+        and effect.describes(@id, history.cells_in(revision - 1), history.cells_in(revision)) {
+      is_enough(awaited, relinked, :formula(@id), revision, history)
+        and @output.serves(@id, history.cells_in(revision))
+        and task.is_for(@id, revision, history)
+    }
+  }
+
+  @inputs.open(revision, Frozen.of(task), awaited, relinked)
+  prove every at, round in pinned.inputs.rounds {
+    @task_of(@inputs.rounds[at]) == pinned.task_of(round)
+  }
+}
+
+fn in_only_one(a: [CellId], b: [CellId]) -> List<CellId> {
+  claim every cell: CellId { result.has(cell) == (a.has(cell) != b.has(cell)) }
+
+  (in_a, in_b) = (Set.of(a), Set.of(b))
+  a.filter(cell => not in_b.has(cell)) + b.filter(cell => not in_a.has(cell))
 }
 
 fn Formula.current_terms(self) -> [Term] { @terms else panic("a dropped formula has no new work") }
@@ -250,6 +271,7 @@ fn Formula.current_terms(self) -> [Term] { @terms else panic("a dropped formula 
 // Gives its present definition to the open rounds that have none, which are the last ones.
 fn Formula.pin_open_rounds(edit self) {
   claim @continues(old self) and @inputs.rounds.size == old @inputs.rounds.size
+  claim @inputs.revisions() == (old @inputs).revisions()
   claim every round in @inputs.rounds { round.task is not none }
   claim every history: History, as_of: Revision {
     if (old self).follows(history, as_of) { @follows(history, as_of) }
@@ -259,7 +281,7 @@ fn Formula.pin_open_rounds(edit self) {
   if first == @inputs.rounds.size { return }
   task =
     Frozen.of(Task { terms: @current_terms(), audience: @output.subscribers, is_amended: false })
-  for at in first..@inputs.rounds.size { @inputs.set_task(at, task) }
+  @inputs.set_tasks(first, task)
 }
 
 // Returns whether this is that formula, with its saved values and its unfinished work all as they
@@ -349,8 +371,18 @@ pub fn Formula.recalculate(edit self) -> (Report, List<Subscriber>)? {
   prove every history: History, as_of: Revision {
     if (old self).follows(history, as_of) { value == history.at(revision, @id) }
   } by {
+    prove terms == (old self).task_of((old @inputs.rounds)[0]).terms
+    prove terms_of(history.cells_in(revision), @id) == terms
+    prove every cell: CellId {
+      if is_read_by(cell, terms) { @inputs.saved.get(cell) == history.at(revision, cell) }
+    }
+
     prove value == truth.worked_out(terms, history.sheet(revision))
     prove truth.agrees_with_inputs(history.cells_in(revision), history.sheet(revision), @id)
+  }
+
+  prove every at, round in @inputs.rounds {
+    @task_of(round) == (old self).task_of((old @inputs.rounds)[at + 1])
   }
 
   news = @output.update(value, task is some(own) and own.is_amended)

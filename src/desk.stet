@@ -2,7 +2,7 @@
 // revision's totals together once they're all in. It never works out a formula itself.
 import ./amendments { Effect }
 import ./directory { Directory, NodeId }
-import ./inputs { Inputs }
+import ./inputs { Inputs, is_enough, to_await }
 import ./letters { Letter, Notice, before_revisions }
 import ./model { CellId, Edit, EditRound, Model, Revision, Row, Total }
 import ./truth { History }
@@ -122,11 +122,18 @@ fn await_totals(
     }
   }
 
-  relinked = Set.of(
+  relinked =
     effects.keys().filter(cell => effects[cell].gained.has(:desk) or effects[cell].lost.has(:desk))
-  )
-  awaited = totals.filter(total => touched.has(total) or relinked.has(total))
-  inputs.open(revision, totals, awaited, relinked.keys())
+  awaited = to_await(totals, touched, relinked)
+  prove every history: History {
+    if history.confirms(revision, touched)
+        and amendments.describe(effects, history.cells_in(revision - 1), history.cells_in(revision))
+        and truth.are_totals(history.cells_in(revision), totals) {
+      is_enough(awaited, relinked, :desk, revision, history)
+    }
+  }
+
+  inputs.open(revision, totals, awaited, relinked)
 }
 
 fn edits_for(node: NodeId, edits: [Edit], directory: Directory) -> List<Edit> {
@@ -178,6 +185,25 @@ fn publish_finished(edit inputs: Totals, edit published: List<Row>) {
   }
 
   while inputs.finish_round() is some(round) {
-    published.push(Frozen.of(round.task.map(cell => Total { cell, value: inputs.value_of(cell) })))
+    invariant every at, each in inputs.rounds { each.revision == published.size + at }
+    invariant every history: History, as_of: Revision {
+      if gathers(old inputs, history, as_of) and history.has_totals(old published) {
+        gathers(inputs, history, as_of) and history.has_totals(published)
+      }
+    }
+
+    published.push(row_of(round.task, inputs))
   }
+}
+
+fn row_of(totals: [CellId], inputs: Totals) -> Row {
+  claim every history: History, revision: Revision {
+    if truth.are_totals(history.cells_in(revision), totals) and every cell: CellId {
+      inputs.saved.get(cell) == history.heard(:desk, revision, cell)
+    } {
+      history.is_row(revision, result)
+    }
+  }
+
+  Frozen.of(totals.map(cell => Total { cell, value: inputs.value_of(cell) }))
 }

@@ -2,7 +2,7 @@
 // order, and each is held in its revision's round until that round is complete and is the oldest.
 import ./cells { Subscriber }
 import ./model { CellId, Revision, Value }
-import ./truth { History }
+import ./truth { History, listens }
 
 // Unchanged means the same as in the revision before.
 pub type News = changed(Value) | unchanged
@@ -112,6 +112,36 @@ pub fn Inputs.new<T>() -> Inputs<T> {
 
 pub fn Inputs.is_waiting(self) -> Bool { not @rounds.is_empty() }
 
+// Returns whether these are just the links that come or go, and all the inputs that have news.
+pub spec fn is_enough(
+  awaited: [CellId],
+  relinked: [CellId],
+  owner: Subscriber,
+  revision: Revision,
+  history: History,
+) -> Bool {
+  every cell: CellId {
+    was = listens(history.cells_in(revision - 1), owner, cell)
+    now = listens(history.cells_in(revision), owner, cell)
+    relinked.has(cell) == (was != now)
+      and if awaited.has(cell) {
+        now
+      } else {
+        not now or (was and history.is_unchanged(revision, cell))
+      }
+  }
+}
+
+// Returns the inputs that will report: those that are touched, and those that are new.
+pub fn to_await(inputs: [CellId], touched: Set<CellId>, relinked: [CellId]) -> List<CellId> {
+  claim every cell: CellId {
+    result.has(cell) == (inputs.has(cell) and (touched.has(cell) or relinked.has(cell)))
+  }
+
+  is_relinked = Set.of(relinked)
+  inputs.filter(input => touched.has(input) or is_relinked.has(input))
+}
+
 // Starts to wait for a report from each awaited input. The caller confirms that the other inputs
 // are unchanged, and that none changed in any revision that it skipped. `relinked` has the inputs
 // that this revision adds, which are awaited too, and those that it removes.
@@ -137,20 +167,58 @@ pub fn Inputs.open(
     }
   }
 
+  claim every owner: Subscriber, history: History {
+    if (old self).is_in_step(owner, history, revision - 1)
+        and is_enough(awaited, relinked, owner, revision, history) {
+      @is_in_step(owner, history, revision)
+    }
+  }
+
+  // The earlier rounds are left alone.
+  claim identical(@saved, old @saved) and @rounds.size == old @rounds.size + 1
+  claim every at, round in old @rounds { identical(@rounds[at], round) }
+  claim @rounds.last() is some(round)
+    and round.revision == revision
+    and identical(round.task, old task)
+    and every cell: CellId { round.awaited.has(cell) == awaited.has(cell) }
+
   if @rounds.last() is some(last) and last.revision >= revision { panic("rounds open in order") }
   var changes = Map<CellId, Value?>()
-  for cell in relinked { changes[cell] = none }
+  for at, cell in relinked {
+    invariant every each: CellId { changes.has(each) == relinked[..at].has(each) }
+    invariant every _, change in changes { change is none }
+
+    changes[cell] = none
+  }
+
   @rounds.push_back(Round { revision, task, awaited: Set.of(awaited), changes })
 }
 
-pub fn Inputs.set_task(edit self, at: Size, take task: T) {
+// Gives the rounds from `first` on another task.
+pub fn Inputs.set_tasks<T: Copy>(edit self, first: Size, task: T) {
+  from task
+
   claim identical(@saved, old @saved) and @rounds.size == old @rounds.size
-  claim every i, round in @rounds {
-    was = (old @rounds)[i]
-    identical(round, if i == at { Round { ..was, task: old task } } else { was })
+  claim every at, round in @rounds {
+    was = (old @rounds)[at]
+    identical(round, if at >= first { Round { ..was, task } } else { was })
   }
 
-  @rounds[at].task = task
+  claim every cell: CellId, owner: Subscriber, history: History {
+    if (old self).follows(cell, owner, history) {
+      @follows(cell, owner, history)
+        and @newest(cell, owner, history) == (old self).newest(cell, owner, history)
+    }
+  }
+
+  for at in first..@rounds.size {
+    invariant @rounds.size == old @rounds.size and every i, round in @rounds {
+      was = (old @rounds)[i]
+      identical(round, if first <= i < at { Round { ..was, task } } else { was })
+    }
+
+    @rounds[at].task = task
+  }
 }
 
 pub fn Inputs.hear(edit self, report: Report) {

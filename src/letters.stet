@@ -56,7 +56,8 @@ pub spec fn Letter.is_true(self, history: History, homes: Directory) -> Bool {
 // Returns whether it touches every cell that may have changed, and has just that revision's
 // amendments.
 pub spec fn Notice.is_news_of(self, history: History) -> Bool {
-  history.confirms(@revision, @touched)
+  history.is_real()
+    and history.confirms(@revision, @touched)
     and amendments.describe(@effects, history.cells_in(@revision - 1), history.cells_in(@revision))
 }
 

@@ -33,6 +33,10 @@ pub fn Lobby.new(quota_left: Size) -> Lobby { Lobby { quota_left } }
 
 // Takes in a formula of one of this node's own departments.
 pub fn Lobby.add(edit self, cell: CellId, revision: Revision) {
+  claim every history: History {
+    if (old self).is_true(history) and history.is_new(revision, cell) { @is_true(history) }
+  }
+
   @waiting[cell] = Newcomer { cell, revision }
   if @quota_left == 0 { return @over_quota.push_back(cell) }
   @quota_left -= 1
@@ -41,6 +45,10 @@ pub fn Lobby.add(edit self, cell: CellId, revision: Revision) {
 
 // Takes in a formula that another node admitted, but had no room for.
 pub fn Lobby.receive(edit self, take newcomer: Newcomer) {
+  claim every history: History {
+    if (old self).is_true(history) and (old newcomer).is_true(history) { @is_true(history) }
+  }
+
   @admitted.push_back(newcomer.cell)
   @waiting[newcomer.cell] = newcomer
 }
@@ -50,12 +58,24 @@ pub fn Lobby.refund(edit self) {
   if @over_quota.pop_front() is some(cell) { @admitted.push_back(cell) } else { @quota_left += 1 }
 }
 
-pub fn Lobby.hold(edit self, cell: CellId, report: Report) { @waiting[cell].reports.push(report) }
+pub fn Lobby.hold(edit self, cell: CellId, report: Report) {
+  claim every history: History {
+    if (old self).is_true(history) and report.is_true(history) { @is_true(history) }
+  }
+
+  @waiting[cell].reports.push(report)
+}
 
 pub fn Lobby.has_admitted(self) -> Bool { not @admitted.is_empty() }
 
 // Removes the next formula that may take a place.
 pub fn Lobby.take_next(edit self) -> Newcomer? {
+  claim every history: History {
+    if (old self).is_true(history) {
+      @is_true(history) and if result is some(newcomer) { newcomer.is_true(history) }
+    }
+  }
+
   @waiting.swap_remove(try @admitted.pop_front()) else panic("an admitted formula is waiting")
 }
 

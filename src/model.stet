@@ -82,7 +82,7 @@ pub fn Model.new(take cells: List<Cell>) -> Model {
   link(edit readers, cells, ids)
   for rank, at in order { ranks[Int(at)] = rank }
   check_ranks(cells, ranks, ids)
-  totals = Frozen.of(ids.filter(id => is_total(cells, readers, id)))
+  totals = Frozen.of(totals_among(ids, cells, readers))
   Model { cells, totals, readers, ranks, next_rank: order.size }
 }
 
@@ -99,21 +99,66 @@ pub fn Model.amend(edit self, round: EditRound) {
   reached = graph.reachable(amended, cell => copy (@readers.get(Int(cell)) else []))
   order = @order_after(round, reached)
 
+  prove every formula: CellId, input: CellId {
+    if reads(@cells, formula, input) and reached.has(input) { reached.has(formula) }
+  }
+
   former_inputs = unlink(edit @readers, @cells, round.redefined)
   redefine(edit @cells, round)
   @readers.grow_to(@cells.size, [])
   link(edit @readers, @cells, amended)
+  prove lists_readers(@cells, @readers)
 
   // Nothing else reads the cells that were reached, so they can go after all the rest.
-  @ranks.grow_to(@cells.size, 0)
-  for at in order {
-    @ranks[Int(reached.key_at(Int(at)))] = @next_rank
-    @next_rank += 1
+  rank_last(edit @ranks, @next_rank, @cells, reached, order)
+  @next_rank += order.size
+  prove every id: CellId {
+    if truth.is_total(@cells, id) and not amended.has(id) and not former_inputs.has(id) {
+      truth.is_total(old @cells, id)
+    }
+  } by {
+    prove every other: CellId {
+      if reads(old @cells, other, id) { reads(@cells, other, id) }
+    }
   }
 
-  check_ranks(@cells, @ranks, reached.keys())
   candidates = former_inputs.union(Set.of(amended)).union(Set.of(@totals)).into_list()
-  @totals = Frozen.of(candidates.filter(id => is_total(@cells, @readers, id)).sorted())
+  prove every id: CellId {
+    if truth.is_total(@cells, id) { candidates.has(id) }
+  }
+
+  @totals = Frozen.of(totals_among(candidates, @cells, @readers))
+}
+
+fn totals_among(ids: [CellId], cells: [Cell], readers: [List<CellId>]) -> List<CellId> {
+  proved require lists_readers(cells, readers)
+  claim every id: CellId {
+    result.has(id) == (ids.has(id) and truth.is_total(cells, id))
+  }
+
+  ids.filter(id => is_total(cells, readers, id)).sorted()
+}
+
+// `order` has positions in `moved`.
+fn rank_last(edit ranks: List<Size>, first: Size, cells: [Cell], moved: Set<CellId>, order: [u32]) {
+  claim if old ranks.size <= cells.size and every formula: CellId, input: CellId {
+    if reads(cells, formula, input) and not moved.has(formula) {
+      is_below(old ranks, input, formula) and not moved.has(input)
+    }
+  } {
+    is_inputs_first(cells, ranks)
+  }
+
+  ranks.grow_to(cells.size, 0)
+  spec before = ranks
+  for rank, at in order {
+    invariant ranks.size == before.size
+      and every each, was in before { moved.has(CellId(each)) or ranks[each] == was }
+
+    ranks[Int(moved.key_at(Int(at)))] = first + rank
+  }
+
+  check_ranks(cells, ranks, moved.keys())
 }
 
 // Returns the positions of these cells, with each after those that it will read.
@@ -135,6 +180,12 @@ fn Model.cell_or_added(self, id: CellId, round: EditRound) -> read Cell {
 
 fn redefine(edit cells: List<Cell>, round: EditRound) {
   claim cells == truth.amended(old cells, round)
+  claim cells.size == old cells.size + round.added.size
+  claim every id: CellId {
+    if not round.redefined.has(id) and not (old cells.size <= Int(id) < cells.size) {
+      terms_of(cells, id) == terms_of(old cells, id)
+    }
+  }
 
   for id, definition in round.redefined { cells[Int(id)].definition = definition }
   cells.extend(round.added)
@@ -158,7 +209,19 @@ fn unlink(
   }
 
   inputs = Set.of(redefined.keys().flat_map(id => cells[Int(id)].definition.inputs()))
+  prove every formula: CellId, input: CellId {
+    if redefined.has(formula) and reads(cells, formula, input) { inputs.has(input) }
+  }
+
   for input in inputs {
+    invariant readers.size == cells.size and every at, each in readers {
+      is_done = inputs.has(CellId(at)) and not _rest.has(CellId(at))
+      every formula: CellId {
+        each.has(formula)
+          == (reads(cells, formula, CellId(at)) and not (is_done and redefined.has(formula)))
+      }
+    }
+
     readers[Int(input)].retain(reader => not redefined.has(reader))
   }
 
@@ -229,6 +292,8 @@ pub fn Model.is_total(self, id: CellId) -> Bool {
 
 // A formula that nothing reads is a total even if it isn't marked, so every formula feeds a total.
 fn is_total(cells: [Cell], readers: [List<CellId>], id: CellId) -> Bool {
+  claim if lists_readers(cells, readers) { result == truth.is_total(cells, id) }
+
   cell = cells[Int(id)]
   cell.definition is :formula(_) and (cell.is_marked_total or readers[Int(id)].is_empty())
 }
@@ -242,7 +307,7 @@ pub fn Model.readers_of(self, cell: CellId) -> [CellId] { @readers[Int(cell)] }
 // them. The model has to have taken that round's amendments.
 pub fn Model.touched_by(self, round: EditRound) -> Set<CellId> {
   claim every change in round.edits { result.has(change.cell) }
-  claim truth.has_all_readers(@cells, result)
+  claim truth.has_all_readers(@cells, result) and has_definitions(result, round, @cells)
 
   // No cell that's left out can have changed.
   claim every history: History, revision: Revision, cell: CellId {
@@ -263,6 +328,16 @@ pub fn Model.touched_by(self, round: EditRound) -> Set<CellId> {
   graph.reachable(starts, cell => copy @readers_of(cell))
 }
 
+// Returns whether the set has every formula that the round added or rewrote.
+spec fn has_definitions(set: Set<CellId>, round: EditRound, cells: [Cell]) -> Bool {
+  every id: CellId {
+    if terms_of(cells, id) is not none
+        and (round.redefined.has(id) or Int(id) >= cells.size - round.added.size) {
+      set.has(id)
+    }
+  }
+}
+
 // By induction along the order in which inputs come first. Revision 0 touches every cell.
 proof fn untouched_is_unchanged(
   model: Model,
@@ -274,12 +349,7 @@ proof fn untouched_is_unchanged(
   require history.is_real() and 0 <= revision < history.rounds.size
   require history.cells_in(revision) == model.cells
   require every change in history.rounds[revision].edits { touched.has(change.cell) }
-  require every other: CellId {
-    if terms_of(model.cells, other) is some(terms) and not touched.has(other) {
-      terms_of(history.cells_in(revision - 1), other) == terms
-    }
-  }
-
+  require has_definitions(touched, history.rounds[revision], model.cells)
   require truth.has_all_readers(model.cells, touched) and not touched.has(cell)
   decreases model.ranks.get(Int(cell)) else 0
 
@@ -304,6 +374,8 @@ pub fn Model.departments(self) -> Set<Text> { Set.of(@cells.map(cell => Text(cel
 // Returns the round that makes revision 0, which sets every assumption.
 pub fn Model.opening_round(self) -> EditRound {
   claim truth.is_round_for(@cells, result)
+    and result.added.is_empty()
+    and result.redefined.is_empty()
   claim every at, cell in @cells {
     if cell.definition is :assumption(value) { result.edits.has(Edit { cell: CellId(at), value }) }
   }
@@ -344,7 +416,7 @@ pub fn calculate(opening: Frozen<Model>, rounds: [EditRound]) -> List<Row> {
       and values.size == model.cells.size
     invariant model.cells == history.cells_in(revision - 1)
     invariant model.cells == truth.cells_after(opening.cells, rounds[..revision])
-    invariant model.is_order(order)
+    invariant if truth.are_rounds_for(opening.cells, rounds) { model.is_order(order) }
     invariant every cell: CellId { value_in(values, cell) == history.at(revision - 1, cell) }
     invariant history.has_totals(revisions)
     invariant if truth.are_rounds_for(opening.cells, rounds) { history.is_real_before(revision) }
@@ -424,9 +496,24 @@ fn Model.settle(self, order: [CellId], edit values: Sheet) {
     }
 
     if @cell(id).definition is :formula(terms) {
+      prove if @is_order(order) {
+        not is_read_by(id, terms) and every i in 0..at { not reads(@cells, order[i], id) }
+      }
+
       spec before = values
-      values[Int(id)] = evaluate(terms, input => known(values, input))
+      value = evaluate(terms, input => known(values, input))
+      prove value == worked_out(terms, values)
+      values[Int(id)] = value
       proof truth.others_keep_their_value(@cells, id, before, values)
+      prove value_in(values, id) == worked_out(terms, before)
+      prove if @is_order(order) { truth.agrees_with_inputs(@cells, values, id) }
+      prove every cell: CellId {
+        if cell != id
+            and truth.agrees_with_inputs(@cells, before, cell)
+            and not reads(@cells, cell, id) {
+          truth.agrees_with_inputs(@cells, values, cell)
+        }
+      }
     }
   }
 }

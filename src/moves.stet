@@ -173,6 +173,7 @@ fn Node.take_over(
     not (old @room.formulas).has(sent.id)
       and @room.formulas.get(sent.id) is some(here)
       and here.continues(sent)
+      and (here.is_same_formula(sent) or is_amended_in(sent.id, as_of, @unpublished))
   }
 
   claim every id, formula in old @room.formulas { identical(@room.formulas.get(id), some(formula)) }
@@ -192,15 +193,43 @@ fn Node.take_over(
     }
   }
 
-  for edit formula in formulas {
-    @meter.note_arrival(formula.id)
-    catch_up(edit formula, as_of, @unpublished)
-    @due.push_back((formula.id, none))
+  for edit formula in formulas { catch_up(edit formula, as_of, @unpublished) }
+  prove every history: History, homes: Directory {
+    if (old self).holds_truth(history, homes)
+        and as_of <= @latest
+        and every formula in old formulas {
+          formula.follows(history, max(as_of, (old self).forgotten()))
+        } {
+      every formula in formulas { formula.follows(history, @latest) }
+    }
   }
 
+  @note_arrivals(formulas.map(formula => formula.id))
+  spec caught_up = formulas
   @room.move_in(from, formulas)
+  prove every history: History {
+    if all_follow(old @room, history, @latest)
+        and every formula in caught_up { formula.follows(history, @latest) } {
+      all_follow(@room, history, @latest)
+    }
+  }
+
   for location in locations { @directory.learn(location) }
   @announce(locations, from)
+}
+
+// An amendment that a formula missed may need no report, or may have dropped it.
+fn Node.note_arrivals(edit self, ids: [CellId]) {
+  claim identical(self, Node { ..old self, meter: @meter, due: @due })
+  claim every id in ids { @meter.current.arrivals.has(id) }
+  claim every history: History, homes: Directory {
+    if (old self).has_true_mail(history, homes) { @has_true_mail(history, homes) }
+  }
+
+  for id in ids {
+    @meter.note_arrival(id)
+    @due.push_back((id, none))
+  }
 }
 
 fn Node.announce(edit self, locations: [Location], except_to: NodeId) {
@@ -214,11 +243,18 @@ fn Node.announce(edit self, locations: [Location], except_to: NodeId) {
 
 // The formula left as of the sender's latest revision, so it has missed any notices since.
 fn catch_up(edit formula: Formula, as_of: Revision, notices: Deque<Notice>) {
+  proved require every at, notice in notices { notice.revision == notices[0].revision + at }
   claim formula.continues(old formula)
+  claim formula.is_same_formula(old formula) or is_amended_in(formula.id, as_of, notices)
 
-  // It opens a round for each missed revision that touched it, in order, and no others.
-  claim formula.inputs.revisions()
-    == (old formula).inputs.revisions() + missed(formula.id, as_of, notices.items())
+  // It opens a round for each missed revision that touched or amended it, in order, and no others.
+  // One that's dropped stops there.
+  spec all = (old formula).inputs.revisions() + missed((old formula).id, as_of, notices.items())
+  claim if formula.is_dropped() {
+    formula.inputs.revisions().is_prefix_of(all)
+  } else {
+    formula.inputs.revisions() == all
+  }
 
   claim every history: History, latest: Revision {
     if are_latest(notices, latest, history)
@@ -229,6 +265,7 @@ fn catch_up(edit formula: Formula, as_of: Revision, notices: Deque<Notice>) {
   }
 
   first = notices.size.partition_point(at => notices[at].revision <= as_of)
+  prove every at, notice in notices { (notice.revision > as_of) == (at >= first) }
   for at in first..notices.size {
     invariant every history: History, latest: Revision {
       if are_latest(notices, latest, history)
@@ -238,8 +275,14 @@ fn catch_up(edit formula: Formula, as_of: Revision, notices: Deque<Notice>) {
       }
     }
 
-    invariant formula.inputs.revisions()
-      == (old formula).inputs.revisions() + missed(formula.id, as_of, notices.items()[..at])
+    invariant formula.continues(old formula)
+    invariant formula.is_same_formula(old formula) or is_amended_in(formula.id, as_of, notices)
+    invariant if formula.is_dropped() {
+      formula.inputs.revisions().is_prefix_of(all)
+    } else {
+      formula.inputs.revisions()
+        == (old formula).inputs.revisions() + missed(formula.id, as_of, notices.items()[..at])
+    }
 
     if formula.is_dropped() { break }
     notice = notices[at]
@@ -253,6 +296,13 @@ fn catch_up(edit formula: Formula, as_of: Revision, notices: Deque<Notice>) {
 
 spec fn missed(formula: CellId, as_of: Revision, notices: [Notice]) -> [Revision] {
   notices
-    .filter(notice => notice.revision > as_of and notice.touched.has(formula))
+    .filter(
+      notice => notice.revision > as_of
+        and (notice.touched.has(formula) or notice.effects.has(formula))
+    )
     .map(notice => notice.revision)
+}
+
+spec fn is_amended_in(formula: CellId, as_of: Revision, notices: Deque<Notice>) -> Bool {
+  any notice in notices { notice.revision > as_of and notice.effects.has(formula) }
 }

@@ -227,7 +227,9 @@ fn Node.open_revision(edit self, notice: Notice) {
   }
 
   // A formula that gains an input isn't measured until it has had that input for a whole window.
-  claim if notice.revision > 0 and @policy.window is not none { has_noted(@meter, notice) }
+  claim if notice.revision > 0 and @policy.window is not none {
+    every _, effect in notice.effects.value { has_noted(@meter, effect.gained) }
+  }
 
   claim @has_same_formulas(old self)
   claim @id == old @id and @latest == old @latest + 1 and identical(@early, old @early)
@@ -247,10 +249,37 @@ fn Node.open_revision(edit self, notice: Notice) {
     @unpublished.pop_front()
   }
 
+  prove every history: History, homes: Directory {
+    if (old self).holds_truth(history, homes) and notice.is_true(@id, history, homes) {
+      are_latest(@unpublished, @latest, history)
+        and @has_assumptions_before(notice.revision, notice.revision - 1, history, homes)
+    }
+  } by {
+    history.cells_only_grow(notice.revision)
+  }
+
   @add_cells(notice)
+  prove every history: History, homes: Directory {
+    if (old self).holds_truth(history, homes) and notice.is_true(@id, history, homes) {
+      @has_true_mail(history, homes) and all_follow(@room, history, notice.revision - 1)
+    }
+  }
+
   @open_formulas(notice)
   @amend_assumptions(notice)
+  prove every history: History, homes: Directory {
+    if (old self).holds_truth(history, homes) and notice.is_true(@id, history, homes) {
+      @has_true_mail(history, homes)
+        and @has_assumptions_before(notice.revision, notice.revision, history, homes)
+    }
+  }
+
   @apply_edits(notice)
+  prove every history: History, homes: Directory {
+    if (old self).holds_truth(history, homes) and notice.is_true(@id, history, homes) {
+      @holds_truth(history, homes)
+    }
+  }
 
   // Revision 0 sets every cell once, and predicts nothing.
   if notice.revision > 0 and @policy.window is not none {

@@ -189,10 +189,8 @@ spec fn Node.is_measured(self, id: CellId) -> Bool {
   not @meter.last.arrivals.has(id) and not @meter.current.arrivals.has(id)
 }
 
-spec fn has_noted(meter: Meter, notice: Notice) -> Bool {
-  every _, effect in notice.effects.value {
-    every subscriber in effect.gained {
-      if subscriber is :formula(reader) { meter.current.arrivals.has(reader) }
-    }
+spec fn has_noted(meter: Meter, subscribers: [Subscriber]) -> Bool {
+  every subscriber in subscribers {
+    if subscriber is :formula(reader) { meter.current.arrivals.has(reader) }
   }
 }

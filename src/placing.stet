@@ -19,12 +19,37 @@ fn Node.add_cells(edit self, notice: Notice) {
     }
   }
 
+  prove every history: History, homes: Directory {
+    if notice.is_true(@id, history, homes) {
+      every location in notice.added { history.at(notice.revision - 1, location.cell) is none }
+    }
+  } by {
+    history.cells_only_grow(notice.revision)
+  }
+
   @directory.add(notice.added)
   for location in notice.added {
+    invariant every history: History, homes: Directory {
+      if (old self).has_assumptions_before(notice.revision, notice.revision - 1, history, homes)
+          and (old @lobby).is_true(history)
+          and notice.is_true(@id, history, homes) {
+        @has_assumptions_before(notice.revision, notice.revision - 1, history, homes)
+          and @lobby.is_true(history)
+      }
+    }
+
     if location.node != @id { continue }
     if notice.effects[location.cell].definition is some(:formula(_)) {
       @lobby.add(location.cell, notice.revision)
     } else {
+      prove every history: History, homes: Directory {
+        if notice.is_true(@id, history, homes) {
+          truth.is_given(history.cells_in(notice.revision), location.cell)
+            and history.at(notice.revision - 1, location.cell) is none
+            and Output.empty().serves(location.cell, history.cells_in(notice.revision - 1))
+        }
+      }
+
       @assumptions[location.cell] = Output.empty()
     }
   }
@@ -54,6 +79,7 @@ fn Node.place_newcomers(edit self) {
 
 // The revision that added it can't be published yet, so every node still has the notices since.
 fn Node.start(edit self, newcomer: Newcomer) {
+  proved require @room.free() > 0
   claim @has_same_formulas(old self)
   claim @id == old @id and @latest == old @latest and identical(@early, old @early)
   claim identical(@unpublished, old @unpublished)
@@ -66,11 +92,33 @@ fn Node.start(edit self, newcomer: Newcomer) {
   Newcomer { cell, revision, reports } = newcomer
   notice = @unpublished[@unpublished.size - 1 - (@latest - revision)]
   var formula = Formula.added(cell, revision, notice.effects[cell])
+  prove every history: History, homes: Directory {
+    if @holds_truth(history, homes) and newcomer.is_true(history) {
+      notice.revision == revision
+        and notice.is_news_of(history)
+        and formula.follows(history, revision)
+    }
+  }
+
   catch_up(edit formula, revision, @unpublished)
+  prove every history: History, homes: Directory {
+    if @holds_truth(history, homes) and newcomer.is_true(history) {
+      formula.follows(history, @latest)
+    }
+  }
+
   @room.place(formula)
   @started = proof_only(@started + [cell])
   @meter.note_arrival(cell)
-  for report in reports { @due.push_back((cell, report)) }
+  for report in reports {
+    invariant every history: History, homes: Directory {
+      if (old self).holds_truth(history, homes) and newcomer.is_true(history) {
+        @has_true_mail(history, homes)
+      }
+    }
+
+    @due.push_back((cell, report))
+  }
 }
 
 fn Node.pass_on_newcomers(edit self) {
@@ -84,6 +132,14 @@ fn Node.pass_on_newcomers(edit self) {
 }
 
 fn Node.receive_newcomers(edit self, take newcomers: List<Newcomer>, locations: [Location]) {
+  claim identical(self, Node { ..old self, lobby: @lobby, directory: @directory })
+  claim every history: History {
+    if (old @lobby).is_true(history)
+        and every newcomer in old newcomers { newcomer.is_true(history) } {
+      @lobby.is_true(history)
+    }
+  }
+
   for newcomer in take newcomers { @lobby.receive(newcomer) }
   for location in locations { @directory.learn(location) }
 }

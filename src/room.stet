@@ -28,7 +28,7 @@ pub fn Room.free(self) -> Int { @capacity - @formulas.size - @promised.values().
 
 // Gives a new formula a free place.
 pub fn Room.place(edit self, take formula: Formula) {
-  require @free() > 0
+  proved require @free() > 0
   claim identical(@formulas.get((old formula).id), some(old formula))
   claim not (old @formulas).has((old formula).id)
   claim every other: CellId {

@@ -72,9 +72,22 @@ pub spec fn History.confirms(self, revision: Revision, touched: Set<CellId>) -> 
     and every cell: CellId { touched.has(cell) or @is_unchanged(revision, cell) }
 }
 
+// A cell that isn't a formula never becomes one, and one that's added had no value before.
+pub proof fn History.cells_only_grow(self, revision: Revision) {
+  require @is_real() and 0 <= revision < @rounds.size
+
+  claim every cell: CellId {
+    if is_given(@cells_in(revision - 1), cell) { is_given(@cells_in(revision), cell) }
+  }
+
+  claim every cell: CellId {
+    if @is_new(revision, cell) { @at(revision - 1, cell) is none }
+  }
+}
+
 // Returns whether the sheets have the values that the cells really take, round by round.
 pub spec fn History.is_real(self) -> Bool {
-  are_rounds_for(@cells, @rounds)
+  opens_with(@cells, @rounds)
     and @versions.size == @rounds.size
     and @sheets.size == @rounds.size
     and @is_real_before(@rounds.size)
@@ -136,19 +149,31 @@ pub spec fn amended(cells: [Cell], round: EditRound) -> [Cell] {
   }) + round.added
 }
 
+// It's empty if they're too many for any list that the program could hold.
 pub spec fn cells_after(cells: [Cell], rounds: [EditRound]) -> [Cell] {
-  last = rounds.last() else return cells
-  amended(cells_after(cells, rounds[..rounds.size - 1]), last)
+  claim result.size <= Size.max_items()
+
+  after = match rounds.last() {
+    some(last) => amended(cells_after(cells, rounds[..rounds.size - 1]), last)
+    none => cells
+  }
+
+  if after.size <= Size.max_items() { after } else { [] }
 }
 
-// Each round suits the cells that those before it left. The first sets all that aren't formulas.
+// Each round suits the cells that those before it left.
 pub spec fn are_rounds_for(cells: [Cell], rounds: [EditRound]) -> Bool {
-  (every at, round in rounds { is_round_for(cells_after(cells, rounds[..at]), round) })
-    and if rounds.first() is some(first) {
-      first.added.is_empty() and first.redefined.is_empty() and every at, cell in cells {
-        cell.definition is :formula(_) or sets(first.edits, CellId(at))
-      }
+  opens_with(cells, rounds)
+    and every at, round in rounds { is_round_for(cells_after(cells, rounds[..at]), round) }
+}
+
+// The first round amends nothing, and sets every cell that isn't a formula.
+pub spec fn opens_with(cells: [Cell], rounds: [EditRound]) -> Bool {
+  if rounds.first() is some(first) {
+    first.added.is_empty() and first.redefined.is_empty() and every cell: CellId {
+      if is_given(cells, cell) { sets(first.edits, cell) }
     }
+  }
 }
 
 // A round may drop any cell, but it only rewrites formulas, and they stay formulas.
