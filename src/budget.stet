@@ -231,6 +231,9 @@ fn parse_value(edit input: scan.Scanner) -> Value {
 }
 
 fn parse_item(text: Str, line_number: Int) -> Item {
+  // After a missing comma, the next item would otherwise be read as part of a formula.
+  if text.count("=") > 1 { fail Invalid { message: "expected the end" } }
+
   var input = scan.new(text)
   if input.eat_keyword("add", name_characters) {
     return :add(parse_declaration(input.rest, line_number))

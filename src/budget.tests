@@ -46,6 +46,7 @@ test "a mistake is reported with its line" {
     ("edit a.sum = 1", "a.sum is a formula, not an amount"),
     ("edit a.x = 1%", "a.x is an amount, not a percentage"),
     ("edit a.x = 1, a.x = 2", "a.x is edited twice in one revision"),
+    ("edit a.x = 2 a.rate = 6%", "expected the end"),
     ("edit a.x = a.sum", "a.x is an amount, not a formula"),
     ("edit a.rate = 5", "a.rate is a percentage, not an amount"),
     ("edit a.y = 1", "a.y isn't defined"),
