@@ -89,7 +89,11 @@ pub spec fn Formula.is_same_formula(self, other: Formula) -> Bool {
 pub fn Formula.is_dropped(self) -> Bool { @terms is none }
 
 // Returns whether it's dropped, and has finished its earlier revisions.
-pub fn Formula.is_spent(self) -> Bool { @is_dropped() and not @inputs.is_waiting() }
+pub fn Formula.is_spent(self) -> Bool {
+  claim result == (@terms is none and @inputs.rounds.size == 0)
+
+  @is_dropped() and not @inputs.is_waiting()
+}
 
 // Returns whether all that it holds is true. Unless it's dropped, it has the terms and subscribers
 // of revision `as_of`, and a round for each revision up to then that it hasn't yet reported and has
