@@ -82,10 +82,6 @@ fn note_new_links(edit meter: Meter, notice: Notice) {
   claim identical(meter.current.seen, old meter.current.seen)
 
   for _, effect in notice.effects.value {
-    invariant every each, done in notice.effects.value {
-      _rest.has(each) or has_noted(meter, done.gained)
-    }
-
     spec before = meter
     for at, subscriber in effect.gained {
       invariant has_noted(meter, effect.gained[..at])

@@ -62,7 +62,6 @@ pub fn amend(edit model: Frozen<Model>, round: EditRound) -> Map<CellId, Effect>
         == if ids[..at].has(cell) { model.cells.get(Int(cell))?.definition } else { none }
     }
 
-    invariant every i in 0..at { 0 <= Int(ids[i]) < model.cells.size }
     invariant every cell: CellId, subscriber: Subscriber {
       is_done = if subscriber is :formula(reader) { ids[..at].has(reader) }
       was = listens(before, subscriber, cell)

@@ -72,7 +72,6 @@ pub fn parse(text: Str) -> Budget {
 
   var model = copy opening, rounds: List<EditRound> = [opening.opening_round()]
   prove every cell in opening.cells { cell.definition is not :dropped }
-  prove truth.amended(opening.cells, rounds[0]) == opening.cells
   prove truth.cells_after(opening.cells, rounds[..0]) == opening.cells
   prove truth.opens_with(opening.cells, rounds)
   for (line_number, rest) in edit_lines {

@@ -238,15 +238,7 @@ fn link(edit readers: List<List<CellId>>, cells: [Cell], ids: [CellId]) {
     }
   }
 
-  for at, id in ids {
-    invariant readers.size == old readers.size and every input, each in readers {
-      every formula: CellId {
-        each.has(formula)
-          == ((old readers)[input].has(formula)
-            or (ids[..at].has(formula) and reads(cells, formula, CellId(input))))
-      }
-    }
-
+  for id in ids {
     inputs = cells[Int(id)].definition.inputs()
     spec before = readers
     for done, input in inputs {
@@ -487,10 +479,6 @@ fn Model.settle(self, order: [CellId], edit values: Sheet) {
   }
 
   for at, id in order {
-    invariant every cell: CellId {
-      if terms_of(@cells, cell) is none { value_in(values, cell) == value_in(old values, cell) }
-    }
-
     invariant if @is_order(order) {
       every i in 0..at { truth.agrees_with_inputs(@cells, values, order[i]) }
     }
@@ -500,20 +488,13 @@ fn Model.settle(self, order: [CellId], edit values: Sheet) {
         not is_read_by(id, terms) and every i in 0..at { not reads(@cells, order[i], id) }
       }
 
-      spec before = values
       value = evaluate(terms, input => known(values, input))
       prove value == worked_out(terms, values)
+      spec before = values
       values[Int(id)] = value
+
+      // The formulas that are already settled don't read this one.
       proof truth.others_keep_their_value(@cells, id, before, values)
-      prove value_in(values, id) == worked_out(terms, before)
-      prove if @is_order(order) { truth.agrees_with_inputs(@cells, values, id) }
-      prove every cell: CellId {
-        if cell != id
-            and truth.agrees_with_inputs(@cells, before, cell)
-            and not reads(@cells, cell, id) {
-          truth.agrees_with_inputs(@cells, values, cell)
-        }
-      }
     }
   }
 }

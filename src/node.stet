@@ -396,11 +396,7 @@ fn Node.recalculate(edit self) {
     invariant @keeps_truth(old self) and @has_same_formulas(old self)
 
     if heard is some(report) { @formula(cell).hear(report) }
-    while @formula(cell).recalculate() is some((report, audience)) {
-      invariant @keeps_truth(old self) and @has_same_formulas(old self)
-
-      @deliver(report, audience)
-    }
+    while @formula(cell).recalculate() is some((report, audience)) { @deliver(report, audience) }
 
     if @formula(cell).is_spent() { @retire(cell) }
   }

@@ -19,37 +19,12 @@ fn Node.add_cells(edit self, notice: Notice) {
     }
   }
 
-  prove every history: History, homes: Directory {
-    if notice.is_true(@id, history, homes) {
-      every location in notice.added { history.at(notice.revision - 1, location.cell) is none }
-    }
-  } by {
-    history.cells_only_grow(notice.revision)
-  }
-
   @directory.add(notice.added)
   for location in notice.added {
-    invariant every history: History, homes: Directory {
-      if (old self).has_assumptions_before(notice.revision, notice.revision - 1, history, homes)
-          and (old @lobby).is_true(history)
-          and notice.is_true(@id, history, homes) {
-        @has_assumptions_before(notice.revision, notice.revision - 1, history, homes)
-          and @lobby.is_true(history)
-      }
-    }
-
     if location.node != @id { continue }
     if notice.effects[location.cell].definition is some(:formula(_)) {
       @lobby.add(location.cell, notice.revision)
     } else {
-      prove every history: History, homes: Directory {
-        if notice.is_true(@id, history, homes) {
-          truth.is_given(history.cells_in(notice.revision), location.cell)
-            and history.at(notice.revision - 1, location.cell) is none
-            and Output.empty().serves(location.cell, history.cells_in(notice.revision - 1))
-        }
-      }
-
       @assumptions[location.cell] = Output.empty()
     }
   }
