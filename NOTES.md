@@ -48,7 +48,8 @@ None.
 - A move's price is the messages that it takes, plus one for every four inputs of each formula, rounded
   up. The last window's traffic has to show a larger saving than that. Revision 0 isn't measured.
 - A report counts as traffic once, in its own revision's window, however late or often it comes. A node
-  counts it on the desk's notice, which says what will report.
+  counts it on the desk's notice, which says what will report. The first value that an untouched cell
+  sends over a new link isn't traffic to plan by, though it counts as a message.
 - Once a node has heard of an amendment, traffic over links that it removed counts toward no predicted
   saving. So that a new link can't inherit that traffic, a formula that gains an input stays where it
   is for a whole window, and draws no other formula to its node in that time.

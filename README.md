@@ -42,8 +42,13 @@ same run. The exit code is 2 for a mistake in the options or the file, and 3 if 
     edit parks.wages = 125000
     edit payroll.rate = 13%, parks.fees = 9000
 
-A formula is shown if it's marked `total`, or if nothing reads it. A file name of `-` reads standard
-input.
+    # A round can also add cells, rewrite formulas and drop cells. It's taken whole.
+    edit add parks.pool = 5000, parks.cost = parks.wages + payroll.pension + parks.pool, drop parks.fees
+    edit add total parks.reserve = 5% of parks.cost
+
+A formula is shown in a revision if it's marked `total`, or if nothing reads it then. In other revisions
+its column has `-`. Every round has to leave a budget that would pass as a file, and can't change a
+line's kind. A file name of `-` reads standard input.
 
 ## How it works
 
@@ -51,6 +56,12 @@ input.
   nodes which cells it can reach. That confirms the rest as unchanged. Each cell that it reaches
   reports "changed" or "unchanged" to its subscribers, and a formula holds those reports apart by
   revision until the oldest revision is complete. The desk gathers the totals in the same way.
+- **Amendments** (src/amendments.stet, src/amending.stet). The desk's notice also says which cells are
+  defined or dropped, and which gain or lose subscribers. Whichever node has the cell applies that, and
+  its unfinished revisions keep their old definition. A new subscriber is sent the cell's value.
+- **Placing** (src/lobby.stet, src/placing.stet). A new formula starts on its department's node, or is
+  passed on until a node has room. A quota for each node's departments keeps a later formula from
+  taking the last place that an earlier one needs.
 - **Planning** (src/meter.stet, src/planner.stet). A node counts the reports that a window of
   revisions takes, and finds by a minimum cut the cluster that would have saved the most on another
   node.
@@ -65,8 +76,8 @@ To read a file without its claims and proofs, run `stet doc src/node.stet --code
 
 ## What's proved, checked and tested
 
-src/truth.stet defines each cell's real value in each revision, and shares no code with the program. A
-report, a notice or a moving formula is *true* if it agrees with those values.
+src/truth.stet defines each cell's real definition and value in each revision, and shares no code with
+the program. A report, a notice or a moving formula is *true* if it agrees with those.
 
 ### Proved
 
@@ -76,34 +87,45 @@ These hold for every input, of calls that return. No proof rules out a panic or 
 - A formula is the exact sum of its terms, with their signs. Each percentage is first rounded to the
   nearest cent, with a half cent going away from zero. It shows `overflow` just when an input does, or
   a term or the sum is out of range.
-- `calculate` works out the real totals of each revision, for any budget that was read. The totals are
-  the formulas that are marked, and those that nothing reads.
+- `calculate` works out the real totals of each revision, for any budget that was read, by that
+  revision's own formulas and assumptions. Its totals are the formulas that are marked, and those that
+  nothing reads in it.
 - A cell that the desk confirms as unchanged can't have changed.
 
 **Revisions**
-- A formula awaits the inputs that a revision touches, and no others. Asked to recalculate, it reports
-  its oldest revision if it has heard from them all, and otherwise does nothing.
+- A formula awaits the inputs that a revision touches or gives it, and no others. Asked to recalculate,
+  it reports its oldest revision if it has heard from them all, and otherwise does nothing.
 - A node that has read only true letters writes only true ones, whichever overtook which, and while
   formulas come and go. This takes two things for granted, which are only tested: that it's given its
-  own notices in order, and that no revision which touches a formula is published while that formula
-  is on its way.
+  own notices in order, and that it forgets no notice which touches or amends a formula that's on its
+  way there.
 - A cell starts with its readers as subscribers, and the desk if it's a total. Given a report and some
-  subscribers, a node queues it or writes a letter for every one of them.
+  subscribers, a node queues it, holds it for a formula that awaits a place, or writes a letter, for
+  every one of them.
 - The desk publishes revisions in order, once each, as soon as the totals that it awaits are in, and
   never takes one back. Given the budget's edits in order and only true reports, it writes every node a
   true notice of each revision, and each row that it publishes has that revision's real totals.
 
+**Amendments**
+- A notice has every change that its round makes to a formula's terms or a cell's subscribers, and no
+  other.
+- On a node that has read only true letters, each formula that isn't dropped has exactly the terms and
+  subscribers of the latest revision that the node has heard of, and each assumption those subscribers.
+  An unfinished revision keeps its own terms. A report is addressed only to formulas that read its cell
+  in that revision, and to the desk if it's a total then. This takes the same two things for granted.
+
 **Moves**
-- No letter makes a node lose or double a formula. One that was there, or came in the letter, is still
-  there or leaves in exactly one handoff.
-- A handoff takes each formula unaltered, and it's put in its new room with the same subscribers, saved
-  values and unfinished work. It then opens each revision that touched it on the way, of those whose
-  notices the node still keeps. A node forgets a notice only on the desk's word that it's published.
+- No letter makes a node lose or double a formula. One that was there, came in a handoff or was just
+  placed is still there, leaves in exactly one handoff, or was dropped and has no revision unfinished.
+- A handoff takes each formula unaltered, and it's put in its new room with the same saved values and
+  unfinished work, and the same terms and subscribers unless it missed an amendment. Until it's
+  dropped, it opens each revision that touched or amended it on the way, of those whose notices the
+  node still keeps. A node forgets a notice only on the desk's word that it's published.
 - A node's formulas, together with the places that it has promised, never exceed its capacity.
-- A survey has just the reports that its node counted in the last window, with that node's readers of
-  each. For each revision after the first, a node that may move formulas counts one report from each
-  touched cell that it holds or awaits, and nothing else. A formula that arrived during that window or
-  since can't be chosen to move.
+- A survey has just the reports that its node counted in the last window, with that node's present
+  readers of each. For each revision after the first, a node that may move formulas counts one report
+  from each touched cell that it holds or awaits, and nothing else. A formula that arrived or gained an
+  input during that window or since can't be chosen to move.
 
 **Crashes and the network**
 - A restart rebuilds exactly the state that was synced, along with any later events that reached the
@@ -122,7 +144,7 @@ It's proved that these checks are made, and that passing them means what's said 
   would have taken fewer messages with the cluster moved, by more than the move's price. That goes by
   where the node last heard that the other formulas are.
 - The order in which one machine works out the formulas comes from a library. It's checked to have
-  each cell once, after its inputs.
+  each cell after its inputs, at first and after each amendment.
 
 ### Only tested
 
@@ -131,11 +153,16 @@ It's proved that these checks are made, and that passing them means what's said 
   random faults, against arithmetic that shares no code with the program.
 - That a run ends, with every revision published: that each report is sent and finds its formulas,
   resends come due, letters are acknowledged, and nothing panics.
+- That each new formula is placed once, on its department's node if that has room, that a dropped one's
+  place is freed, and that a lack of room never holds a revision up for good.
+- That an amendment's messages don't grow with the budget, and that traffic over a removed link
+  predicts no saving.
 - That a predicted saving comes true if the edits go on as they were, and no other move interferes. The
   tests compare it with the letters that pass between the nodes.
 - That two nodes never send each other formulas at the same time.
-- That a budget means what its file says, finding the best cluster, the layout of the output, and its
-  counts of moves, messages and crashes.
+- That a budget means what its file says, which rounds are refused, the least `--capacity`, finding the
+  best cluster, the layout of the output, and its counts of moves, messages and crashes.
 
-With the default options, 900,000 formulas and 100 revisions take 20 to 30 seconds and 2.4 GB. The
-default city with 100,000 revisions takes 30 to 40 seconds.
+With the default options, 900,000 formulas and 100 revisions take 20 to 30 seconds and 2.2 GB. The
+default city with 100,000 revisions takes 25 to 40 seconds. An amendment in every round adds about a
+quarter to either time.
