@@ -163,7 +163,11 @@ pub fn Formula.new(model: Model, id: CellId) -> Formula {
 
 // Returns a formula that this revision adds, with that revision open.
 pub fn Formula.added(id: CellId, revision: Revision, effect: Effect) -> Formula {
-  claim result.id == id
+  claim result.id == id and result.inputs.revisions() == [revision]
+  claim every cell: CellId {
+    result.inputs.awaits(revision, cell) == result.reads.has(cell)
+  }
+
   claim every history: History {
     if history.is_real()
         and history.is_new(revision, id)
@@ -184,6 +188,18 @@ pub fn Formula.added(id: CellId, revision: Revision, effect: Effect) -> Formula 
 // `touched` has every cell that the revision's edits can reach, which confirms that the rest are
 // unchanged.
 pub fn Formula.open(edit self, revision: Revision, touched: Set<CellId>) {
+  claim every cell: CellId, history: History {
+    unchanged_until = if touched.has(cell) { revision - 1 } else { revision }
+    if @reads.has(cell)
+        and listens(history.cells_in(revision), :formula(@id), cell)
+        and (old @inputs).follows(cell, :formula(@id), history)
+        and (old @inputs).newest(cell, :formula(@id), history)
+          == history.at(unchanged_until, cell) {
+      @inputs.follows(cell, :formula(@id), history)
+        and @inputs.newest(cell, :formula(@id), history) == history.at(revision, cell)
+    }
+  }
+
   claim every history: History {
     if (old self).follows(history, revision - 1)
         and history.confirms(revision, touched)
