@@ -285,12 +285,32 @@ fn catch_up(edit formula: Formula, as_of: Revision, notices: Deque<Notice>) {
     }
 
     if formula.is_dropped() { break }
-    notice = notices[at]
-    if notice.effects.get(formula.id) is some(effect) {
-      formula.amend(notice.revision, notice.touched, effect)
-    } else if notice.touched.has(formula.id) {
-      formula.open(notice.revision, notice.touched)
+    take_notice(edit formula, notices[at])
+  }
+}
+
+fn take_notice(edit formula: Formula, notice: Notice) {
+  claim formula.continues(old formula)
+  claim formula.is_same_formula(old formula) or notice.effects.has(formula.id)
+  claim formula.inputs.revisions()
+    == (old formula).inputs.revisions()
+      + if (notice.touched.has(formula.id) or notice.effects.has(formula.id))
+          and not formula.is_dropped() {
+            [notice.revision]
+          } else {
+            []
+          }
+
+  claim every history: History {
+    if (old formula).follows(history, notice.revision - 1) and notice.is_news_of(history) {
+      formula.follows(history, notice.revision)
     }
+  }
+
+  if notice.effects.get(formula.id) is some(effect) {
+    formula.amend(notice.revision, notice.touched, effect)
+  } else if notice.touched.has(formula.id) {
+    formula.open(notice.revision, notice.touched)
   }
 }
 
