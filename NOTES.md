@@ -1,7 +1,13 @@
 # Notes
 
 ## Open questions
-None.
+**Where should a new pinned formula go when its node is full?** The ticket has it start on its
+department's node, and also lets other formulas move there, even into the last place. Once they have,
+starting there would overfill the node or stall a revision (rule 6), or take a move that saves nothing
+(rule 5). Those rules outrank the ticket, so in just that case it starts on the next node that has
+room, and stays there. The output doesn't point this out. The alternative is to keep places empty from
+the start for the pinned formulas that later rounds add. Nodes would then act on amendments before
+they're entered, and turn down moves that pay.
 
 ## Rules that must always hold
 1. Every total that I'm shown equals, to the cent, what one machine works out for that revision. It
@@ -13,6 +19,8 @@ None.
 6. No node ever holds more formulas than it has room for, and a lack of room never keeps a revision
    from being shown.
 7. No amendment is lost or applied twice, and a removed link leaves no lasting traffic.
+8. No move ever carries a pinned department's formula, whatever crashes or arrives late.
+9. Pinning changes no amount.
 
 ## Other rules
 - An amount has two decimal places and is within about 92 quadrillion either way. A percentage has
@@ -42,6 +50,12 @@ None.
   moved. The default is a quarter more than that, rounded up.
 - A new formula starts on its department's node if that has room, and otherwise on the next node in
   turn that has. Being placed isn't a move, and evicts nothing.
+- A new pinned formula has first call on its node's places, ahead of moves that haven't been promised
+  room, and of unpinned formulas that its own round or a later one adds. It waits for the place of a
+  formula there that was dropped in its round or before. Only if there's none does it start elsewhere.
+- A formula that depends on another node's reports only through a pinned one can still move there, if
+  that pays with the pinned one left behind. No room is asked for a pinned formula.
+- `--pin` may be given more than once. Names are matched exactly, with no spaces trimmed.
 - A dropped formula frees its place once its earlier revisions are done. While a node's departments
   have as many formulas as a node can hold, counting those, their new ones wait in the order added. A
   new formula also waits on a full node to see whether places that it promised for a move are used.
@@ -53,9 +67,9 @@ None.
 - Once a node has heard of an amendment, traffic over links that it removed counts toward no predicted
   saving. So that a new link can't inherit that traffic, a formula that gains an input stays where it
   is for a whole window, and draws no other formula to its node in that time.
-- "Saved" is measured against the same run with moves turned off. A saving is only predicted, so it
-  can be negative, as when a run ends soon after a move. If a packet takes several windows to arrive,
-  three or more nodes can also chase each other's formulas on old news.
+- "Saved" is measured against the same run with moves turned off, which `--pin` doesn't change. A
+  saving is only predicted, so it can be negative, as when a run ends soon after a move. If a packet
+  takes several windows to arrive, three or more nodes can also chase each other's formulas on old news.
 - A formula that has moved stays for at least one whole window. No formula is evicted to make room, and
   a node whose request came to nothing waits four windows before it asks the same node again.
 - If two nodes ask each other for room at once, the one with the lower number moves first.
