@@ -19,7 +19,8 @@ pub data Survey {
   here: NodeId,
   node_count: Size,
   flows: List<Flow>,
-  movable: Map<CellId, u32>,  // each with its price
+  movable: Map<CellId, u32>,    // each with its price
+  pinned: Set<CellId> = Set(),  // those that would otherwise be movable
 }
 
 // Only `plan` can make one, so a function that takes a Move can't be asked for an unchecked one.
@@ -128,20 +129,20 @@ fn Survey.propose(self, to: NodeId, room: Size) -> Set<CellId> {
 }
 
 // Returns the movable formulas that depend on that node's reports, starting with the busiest
-// report's. No others are considered, so formulas only move toward their inputs.
+// report's. No others are considered, so formulas only move toward their inputs. The search goes on
+// through a pinned formula, since it may pay for its readers to move without it.
 fn Survey.fed_by(self, node: NodeId) -> Set<CellId> {
   flow_of = Map.of(@flows, flow => (flow.source, flow))
   var found = Set<CellId>()
   for first in @flows.filter(flow => flow.home == node).sorted_by(flow => -Int(flow.reports)) {
     var pending = copy first.readers_here
     while pending.pop() is some(cell) {
-      if @movable.has(cell) and found.add(cell) and flow_of.get(cell) is some(flow) {
-        pending.extend(flow.readers_here)
-      }
+      if not @movable.has(cell) and not @pinned.has(cell) { continue }
+      if found.add(cell) and flow_of.get(cell) is some(flow) { pending.extend(flow.readers_here) }
     }
   }
 
-  found
+  found.difference(@pinned)
 }
 
 // The vertices of the cut. The candidates come next, and then two for each flow.

@@ -57,6 +57,23 @@ test "a formula stays if it isn't movable, or if its other inputs are busier" {
   expect planned(survey_of(round_trip(0, 10) + [local]), 9) == []
 }
 
+fn Survey.with_pin(take self, cell: CellId) -> Survey {
+  @movable.swap_remove(cell)
+  @pinned.add(cell)
+  self
+}
+
+test "a pinned formula's readers move without it, if that still pays" {
+  var flows = round_trip(0, 10)
+  expect planned(survey_of(flows).with_pin(1), 9) == []
+
+  // Now two results go back, and only the pinned formula's report would have to follow them.
+  flows[1].readers_here.push(3)
+  flows.push(Flow { ..flows[2], source: 3 })
+  expect planned(survey_of(flows), 9) == [1, 2, 3]
+  expect planned(survey_of(flows).with_pin(1), each(2, 9)) == [2, 3]
+}
+
 // Cells 0 to 5 are formulas here, and the others are assumptions on any node.
 fn random_survey(seed: Int) -> Survey {
   var rng = random.new(seed)
@@ -75,14 +92,32 @@ fn random_survey(seed: Int) -> Survey {
   }))
 }
 
-test "the cut finds as good a cluster as trying them all" (seed: Int) {
-  survey = random_survey(seed)
-  candidates = survey.fed_by(there)
+fn Survey.best_gain(self, candidates: Set<CellId>) -> Int? {
   gains = List.filled_by(1 << candidates.size, bits => {
     cluster = candidates.filter(cell => ((bits >> (candidates.position(cell) else 0)) & 1) == 1)
-    survey.saving(there, cluster) - cluster.size
+    @saving(there, cluster) - cluster.size
   })
 
+  gains.max()
+}
+
+test "the cut finds as good a cluster as trying them all" (seed: Int) {
+  survey = random_survey(seed)
   best = survey.propose(there, 6)
-  expect gains.max() == survey.saving(there, best) - best.size
+  expect survey.best_gain(survey.fed_by(there)) == survey.saving(there, best) - best.size
+}
+
+type FormulaHere = Int where 0 <= it <= 5
+
+test "a pin rules out one formula, and the cut finds the best cluster of the rest" (
+  seed: Int,
+  pinned: FormulaHere,
+) {
+  free = random_survey(seed)
+  if not free.movable.has(CellId(pinned)) { return }
+  survey = free.with_pin(CellId(pinned))
+  best = survey.propose(there, 6)
+  others = free.fed_by(there).filter(cell => cell != CellId(pinned))
+  expect others.has_all(best)
+  expect free.best_gain(others) == survey.saving(there, best) - best.size
 }
