@@ -84,6 +84,7 @@ pub fn Desk.submit(edit self, round: EditRound) -> List<Letter> {
   effects =
     Frozen.of(if round.has_amendments() { amendments.amend(edit @model, round) } else { Map() })
   added = @directory.deal(round.added)
+  pinned = added.map(location => location.cell).filter(cell => @directory.is_pinned(cell))
   touched = Frozen.of(@model.touched_by(round))
   @total_count += @model.totals.size
   await_totals(edit @totals, @latest, @model.totals, touched, effects)
@@ -97,6 +98,7 @@ pub fn Desk.submit(edit self, round: EditRound) -> List<Letter> {
       edits: own_edits,
       effects,
       added,
+      pinned,
       first_unpublished: @published.size,
     }
 

@@ -1,5 +1,5 @@
-// Where each cell lives, as far as one machine knows.
-import ./model { Cell, CellId, EditRound, Model }
+// Where each cell lives, and whether it's pinned, as far as one machine knows.
+import ./model { Cell, CellId, EditRound, Model, ids_from }
 
 pub type NodeId = distinct Int
 
@@ -11,17 +11,31 @@ pub type Directory {
   pub readonly added_count: Size = 0,  // cells, since the opening budget
   first_homes: Frozen<List<NodeId>>,
   departments: Frozen<Set<Text>>,  // Only the desk hears of new ones.
+  pinned_departments: Frozen<Set<Text>>,
+  pinned: Frozen<Set<CellId>>,  // their cells
   moved: Map<CellId, Location> = Map(),
 }
 
 // Each cell starts on its department's node. Departments are dealt to the nodes in turn.
-pub fn Directory.new(model: Model, node_count: Size) -> Directory {
+pub fn Directory.new(model: Model, node_count: Size, pins: Set<Text> = Set()) -> Directory {
   require node_count >= 1
   claim result.knows_no_moves() and result.cell_count() == model.cells.size
 
   departments = model.departments()
   first_homes = Frozen.of(model.cells.map(cell => dealt_to(cell, departments, node_count)))
-  Directory { node_count, first_homes, departments: Frozen.of(departments) }
+  Directory {
+    node_count,
+    first_homes,
+    departments: Frozen.of(departments),
+    pinned_departments: Frozen.of(pins),
+    pinned: Frozen.of(Set.of(in_departments(model.cells, 0, pins))),
+  }
+}
+
+// The cells' ids start at `first`.
+fn in_departments(cells: [Cell], first: Size, departments: Set<Text>) -> List<CellId> {
+  if departments.is_empty() { return [] }
+  ids_from(first, cells.size).filter(id => departments.has(cells[Int(id) - first].department()))
 }
 
 fn dealt_to(cell: Cell, departments: Set<Text>, node_count: Size) -> NodeId {
@@ -48,12 +62,13 @@ pub fn Directory.deal(edit self, added: [Cell]) -> List<Location> {
     moves: 0,
   })
 
-  @add(locations)
+  @add(locations, in_departments(added, @first_homes.size, @pinned_departments))
   locations
 }
 
 // Adds a round's new cells, which have the next ids.
-pub fn Directory.add(edit self, locations: [Location]) {
+pub fn Directory.add(edit self, locations: [Location], pinned: [CellId]) {
+  if not pinned.is_empty() { @pinned.edit_value(known => known.extend(pinned)) }
   if locations.is_empty() { return }
   @first_homes.edit_value(known => known.append(locations.map(location => location.node)))
   @added_count += locations.size
@@ -82,6 +97,8 @@ pub fn Directory.home(self, cell: CellId) -> NodeId { @location(cell).node }
 
 // Returns the node of a cell's department.
 pub fn Directory.first_home(self, cell: CellId) -> NodeId { @first_homes[Int(cell)] }
+
+pub fn Directory.is_pinned(self, cell: CellId) -> Bool { @pinned.has(cell) }
 
 pub spec fn Directory.cell_count(self) -> Int { @first_homes.size }
 

@@ -14,3 +14,11 @@ test "news of moves can come in any order" {
   listener.learn(away)
   expect listener.home(1) == 1
 }
+
+test "a pin covers its department's cells, old and new, and goes by the start of a name" {
+  given =
+    budget.parse("a.x = 1\nb.p = a.x\na.b.p = a.x\nbb.p = a.x\nedit add a.q = a.x, add c.q = a.x")
+  var directory = Directory.new(given.model, 2, Set.of([Text("b"), "c"]))
+  _ = directory.deal(given.rounds[1].added)
+  expect directory.pinned.keys() == [1, 5]
+}

@@ -19,6 +19,7 @@ pub data Notice {
   edits: List<Edit>,  // only those to the receiver's own assumptions
   effects: Frozen<Map<CellId, Effect>>,
   added: List<Location>,  // on their departments' nodes
+  pinned: List<CellId>,   // of those that are added
   first_unpublished: Revision,
 }
 

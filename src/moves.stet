@@ -47,6 +47,7 @@ fn Node.survey(self) -> Survey {
 
   recent = @meter.recent()
   var readers_here = Map<CellId, List<CellId>>(), movable = Map<CellId, u32>()
+  var pinned = Set<CellId>()
   for id, formula in @room.formulas {
     invariant every each, price in movable { @may_move(each, price) }
     invariant every each: CellId, input: CellId {
@@ -65,7 +66,12 @@ fn Node.survey(self) -> Survey {
 
       if not recent.has(input) { continue }
       readers_here.get_or_insert(input, []).push(id)
-      if @meter.has_measured(id) { movable[id] = planner.price_of_formula(formula.reads.size) }
+      if not @meter.has_measured(id) { continue }
+      if @directory.is_pinned(id) {
+        pinned.add(id)
+      } else {
+        movable[id] = planner.price_of_formula(formula.reads.size)
+      }
     }
   }
 
@@ -77,7 +83,7 @@ fn Node.survey(self) -> Survey {
     other_nodes: @other_nodes_reading(source),
   })
 
-  Survey { here: @id, node_count: @directory.node_count, flows, movable }
+  Survey { here: @id, node_count: @directory.node_count, flows, movable, pinned }
 }
 
 // Only a cell's own node knows its subscribers. Leaving one out can only lower a saving.

@@ -19,8 +19,9 @@ fn Office.new(
   node_count: Size,
   spare: Size = 0,
   window: Window? = none,
+  pins: [Text] = [],
 ) -> Office {
-  directory = Directory.new(model, node_count)
+  directory = Directory.new(model, node_count, Set.of(pins))
   policy = Policy { capacity: directory.peak_load(model) + spare, window }
   Office {
     desk: Desk.new(model, directory),
@@ -577,7 +578,13 @@ test "a new formula waits for the place of a dropped one, and no round waits for
 }
 
 // With no spare room, the fullest node just fits in the fullest revision.
-fn amended_office(sample: Amended, given: Budget, spare: Size, window: Window?) -> Office {
+fn amended_office(
+  sample: Amended,
+  given: Budget,
+  spare: Size,
+  window: Window?,
+  pins: [Text],
+) -> Office {
   directory = Directory.new(given.model, sample.departments)
   expect directory.peak_load(given.model, given.rounds) == sample.fullest
   Office.new(
@@ -585,6 +592,7 @@ fn amended_office(sample: Amended, given: Budget, spare: Size, window: Window?) 
     sample.departments,
     sample.fullest + spare - directory.peak_load(given.model),
     window,
+    pins,
   )
 }
 
@@ -600,13 +608,22 @@ fn Office.letters(self) -> List<Letter> {
 }
 
 // Plays an amended budget, and checks the rules that must always hold.
-fn play_amended(seed: Int, order: Int, spare: Size, window: Window?, look: fn(Office)) {
+fn play_amended(
+  seed: Int,
+  order: Int,
+  spare: Size,
+  window: Window?,
+  look: fn(Office),
+  pins: [Text] = [],
+) {
   sample = amended(seed)
   given = budget.parse(sample.text)
-  var office = amended_office(sample, given, spare, window)
+  var office = amended_office(sample, given, spare, window, pins)
+  pinned = samples.cells_of(given.names(), pins)
   office.play(given, order, now => {
     expect now.nodes.all(node => node.room.formulas.size <= sample.fullest + spare)
     for _, queue in now.queues {
+      expect queue.all(letter => carried(letter).all(formula => not pinned.has(formula.id)))
       some(:report(report, subscribers)) = queue.last()?.message else continue
       expect subscribers.all(each => sample.listens(each, report.revision, report.cell))
     }
@@ -760,4 +777,40 @@ test "only links that have lasted since the start of the last window can favor a
       }
     },
   )
+}
+
+test "whichever letters are held up, no move carries a pinned formula, and totals are exact" (
+  seed: Int,
+  order: Int,
+  spare: LittleSpare,
+  window: ShortWindow,
+) {
+  play_amended(seed, order, spare, window, _ => {}, samples.pins(order))
+}
+
+test "no message is spent on a formula that's pinned, whether it's opening, rewritten or added" {
+  model = each(
+    "b.p = a.x\nedit a.x = 1",
+    "b.p = b.own\nedit b.p = a.x",
+    "b.p = b.own\nedit drop b.p, add b.q = a.x",
+  )
+
+  given = budget.parse("a.x = 0\nb.own = 0\n{model}\n" + "edit a.x = 1\n".repeat(24))
+  pin = each("a", "b")
+  var office = Office.new(given.model, 2, window: 8, pins: [Text(pin)]), has_asked = false
+  office.play(given, 1, now => {
+    if now.letters().any(letter => letter.message is :request_room(_)) { has_asked = true }
+  })
+
+  expect has_asked == (pin == "a") and office.loads()[1].is_empty() == (pin == "a")
+}
+
+test "a pinned formula's readers move without it, into just enough room" {
+  model = "a.x = 0\nb.base = a.x\na.all = d.p + d.q + d.r\nc.x = 0\n"
+  readers = "d.p = b.base\nd.q = b.base\nd.r = b.base\n"
+  given = budget.parse(model + readers + "edit a.x = 1\n".repeat(12))
+  var office = Office.new(given.model, 2, window: 8, pins: ["b"])
+  expect office.loads() == [[2], [1, 4, 5, 6]]
+  office.enter(given.rounds)
+  expect office.loads() == [[2, 4, 5, 6], [1]] and office.desk.published == given.calculate()
 }

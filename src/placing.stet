@@ -19,7 +19,7 @@ fn Node.add_cells(edit self, notice: Notice) {
     }
   }
 
-  @directory.add(notice.added)
+  @directory.add(notice.added, notice.pinned)
   for location in notice.added {
     if location.node != @id { continue }
     if notice.effects[location.cell].definition is some(:formula(_)) {

@@ -123,3 +123,15 @@ fn part_text(part: Part, names: [Text]) -> Text {
 
   "{if part.sign < 0 { "-" } else { "+" }} {share}{names[part.base]}"
 }
+
+// Returns some of the departments that samples can have.
+pub fn pins(seed: Int) -> List<Text> {
+  var rng = random.new(seed)
+  rng.sample(List.filled_by(7, at => "d{at}"), rng.between(1, 5))
+}
+
+// Returns the cells of those departments, given every cell's name.
+pub fn cells_of(names: [Str], departments: [Text]) -> Set<CellId> {
+  ids = List.filled_by(names.size, at => CellId(at))
+  Set.of(ids.filter(id => departments.any(each => names[Int(id)].starts_with("{each}."))))
+}
