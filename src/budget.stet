@@ -28,6 +28,16 @@ pub fn Budget.names(self) -> List<Str> {
   names
 }
 
+// Returns the departments that appear in any revision.
+pub fn Budget.departments(self) -> Set<Text> {
+  var departments = @model.departments()
+  for round in @rounds {
+    departments.extend(round.added.map(cell => Text(cell.department())))
+  }
+
+  departments
+}
+
 pub data Invalid { message: Text }
 
 const name_characters = ascii_set_where(c => c.is_letter() or c.is_digit() or c == '_' or c == '.')

@@ -27,6 +27,8 @@ data Options {
   nodes: NodeCount?,
   // formulas that a node can hold (by default, a quarter more than the fullest would ever have)
   capacity: Size?,
+  // keep these departments' formulas from moving, as in finance,payroll
+  pin: List<Text>,
   window: Window = 16,       // how many revisions' traffic a move is based on
   loss: Chance = 5,          // percent of packets that are lost
   repeats: Chance = 2,       // percent of packets that arrive twice
@@ -37,7 +39,7 @@ data Options {
   list_moves: Bool,          // name the formulas in each move
 }
 
-Options is cli.Cli
+Options is cli.Cli { pin as "--pin NAMES" }
 
 type Failure { exit_code: u8, message: Text }
 
@@ -49,6 +51,19 @@ fn read_budget(file: cli.FileOrDash) -> Budget {
   budget.parse(text) catch e { fail refusal(e.message) }
 }
 
+fn pins_for(given: Budget, lists: [Text]) -> Set<Text> {
+  pins = Set.of(lists.flat_map(list => list.split(',').map(name => Text(name))))
+  if pins.has("") { fail refusal("--pin has an empty name") }
+  if pins.is_empty() { return pins }
+
+  departments = given.departments()
+  if pins.keys().first_where(name => not departments.has(name)) is some(name) {
+    fail refusal("--pin names {name}, which isn't a department")
+  }
+
+  pins
+}
+
 fn scenario_for(given: Budget, options: Options) -> Scenario {
   model = given.model
   departments = model.departments().size
@@ -57,7 +72,7 @@ fn scenario_for(given: Budget, options: Options) -> Scenario {
     fail refusal("--nodes can't be above {departments}, the number of departments")
   }
 
-  directory = Directory.new(model, node_count)
+  directory = Directory.new(model, node_count, pins_for(given, options.pin))
   fullest = directory.peak_load(model, given.rounds)
   capacity = options.capacity else (fullest + fullest.ceil_div(4))
   if capacity < fullest {

@@ -284,3 +284,232 @@ test "a new department goes to the next node in turn, and being placed isn't a m
     expect stdout.contains(expected) and stdout.contains("\n0 formulas moved in 0 moves")
   })
 }
+
+fn expect_calm_run(file: Str, options: Str, stdout: Str) {
+  calm = "--loss 0 --repeats 0 --crashes 0 --delay 1 --window 4 --list-moves"
+  with_tool(() => {
+    expect run_command("run - {options} {calm}", input: file) == CommandResult { stdout }
+  })
+}
+
+fn raises(count: Size, also: fn(Int) -> Text) -> Text {
+  lines = List.filled_by(count, at => {
+    "edit parks.wages = {1010 + 10 * at}, parks.overtime = {101 + at}{also(at)}\n"
+  })
+
+  lines.join("")
+}
+
+const pension = """
+  parks.wages = 1000
+  parks.overtime = 100
+  payroll.pension = 10% of parks.wages + 5% of parks.overtime
+  parks.cost = parks.wages + parks.overtime + payroll.pension
+
+  """
+
+test "a pinned department's formula stays, though moving it would pay" with scenarios {
+  expected = """
+    revision  parks.cost  moved  messages  saved
+           0    1,205.00      0         6      0
+           1    1,217.05      0         6      0
+           2    1,229.10      0         6      0
+           3    1,241.15      0         6      0
+           4    1,253.20      0         6      0
+           5    1,265.25      0         6      0
+           6    1,277.30      0         6      0
+           7    1,289.35      0         6      0
+           8    1,301.40      0         6      0
+           9    1,313.45      0         6      0
+
+    node  formulas at first  at the end  capacity
+       0                  1           1         2
+       1                  1           1         2
+
+                     without moves  with moves  saved
+    messages                    60          60      0
+    packets                    110         110      0
+    mean wait in ms              4           4      0
+
+    0 formulas moved in 0 moves, and 0 carried a half-finished recalculation.
+    After 0 crashes and 0 lost packets, every total equals the single-machine calculation.
+
+    """
+  expect_calm_run(pension + raises(9, _ => ""), "--pin payroll", expected)
+}
+
+test "another formula can move to a pinned department's node" with scenarios {
+  expected = """
+    revision  parks.cost  moved  messages  saved
+           0    1,205.00      0         6      0
+           1    1,217.05      0         6      0
+           2    1,229.10      1         9     -3
+           3    1,241.15      0         3      3
+           4    1,253.20      0         3      3
+           5    1,265.25      0         3      3
+           6    1,277.30      0         3      3
+           7    1,289.35      0         3      3
+           8    1,301.40      0         3      3
+           9    1,313.45      0         3      3
+
+    node  formulas at first  at the end  capacity
+       0                  1           2         2
+       1                  1           0         2
+
+                     without moves  with moves  saved
+    messages                    60          42     18
+    packets                    110          81     29
+    mean wait in ms              4           2      2
+
+    1 formula moved in 1 move, and 0 carried a half-finished recalculation.
+    After 0 crashes and 0 lost packets, every total equals the single-machine calculation.
+
+    In revision 2, from node 1 to node 0:
+      payroll.pension
+
+    """
+  expect_calm_run(pension + raises(9, _ => ""), "--pin parks", expected)
+}
+
+fn pension_and_fee() -> Text {
+  model = """
+    parks.wages = 1000
+    parks.overtime = 100
+    payroll.pension = 10% of parks.wages + 5% of parks.overtime
+    parks.supplies = 50
+    parks.fuel = 20
+    fire.wages = 2000
+    finance.payroll.fee = 2% of parks.supplies + 2% of parks.fuel
+    city.reserve = 5
+    parks.cost = parks.wages + parks.overtime + payroll.pension + finance.payroll.fee
+
+    """
+  model + raises(9, at => ", parks.supplies = {51 + at}, parks.fuel = {21 + at}")
+}
+
+test "a formula leaves a pinned one behind, and its department is the start of its name"
+    with scenarios {
+  expected = """
+    revision  parks.cost  moved  messages  saved
+           0    1,206.40      0         9      0
+           1    1,218.49      0         9      0
+           2    1,230.58      1        12     -3
+           3    1,242.67      0         6      3
+           4    1,254.76      0         6      3
+           5    1,266.85      0         6      3
+           6    1,278.94      0         6      3
+           7    1,291.03      0         6      3
+           8    1,303.12      0         6      3
+           9    1,315.21      0         6      3
+
+    node  formulas at first  at the end  capacity
+       0                  1           2         3
+       1                  2           1         3
+
+                     without moves  with moves  saved
+    messages                    90          72     18
+    packets                    140         125     15
+    mean wait in ms              4           4      0
+
+    1 formula moved in 1 move, and 0 carried a half-finished recalculation.
+    After 0 crashes and 0 lost packets, every total equals the single-machine calculation.
+
+    In revision 2, from node 1 to node 0:
+      finance.payroll.fee
+
+    """
+  expect_calm_run(pension_and_fee(), "--pin payroll --nodes 2 --capacity 3", expected)
+}
+
+test "several departments can be pinned, in any order, twice or with no formulas" with scenarios {
+  expected = """
+    revision  parks.cost  moved  messages  saved
+           0    1,206.40      0         9      0
+           1    1,218.49      0         9      0
+           2    1,230.58      0         9      0
+           3    1,242.67      0         9      0
+           4    1,254.76      1        12     -3
+           5    1,266.85      0         7      2
+           6    1,278.94      0         7      2
+           7    1,291.03      0         7      2
+           8    1,303.12      0         7      2
+           9    1,315.21      0         7      2
+
+    node  formulas at first  at the end  capacity
+       0                  1           0         3
+       1                  2           3         3
+
+                     without moves  with moves  saved
+    messages                    90          83      7
+    packets                    140         129     11
+    mean wait in ms              4           3      1
+
+    1 formula moved in 1 move, and 0 carried a half-finished recalculation.
+    After 0 crashes and 0 lost packets, every total equals the single-machine calculation.
+
+    In revision 4, from node 0 to node 1:
+      parks.cost
+
+    """
+  pins = each("finance,fire,payroll,finance", "payroll,finance", "finance --pin payroll")
+  expect_calm_run(pension_and_fee(), "--pin {pins} --nodes 2 --capacity 3", expected)
+}
+
+test "a department that only comes with an amendment can be pinned" with scenarios {
+  model = """
+    parks.wages = 1000
+    parks.overtime = 100
+    fire.wages = 2000
+    parks.cost = parks.wages + parks.overtime
+    edit add audit.rate = 1%, add grants.match = 10% of parks.wages + 5% of parks.overtime, parks.cost = parks.wages + parks.overtime - grants.match
+
+    """
+  expected = """
+    revision  parks.cost  moved  messages  saved
+           0    1,100.00      0         3      0
+           1      995.00      0         6      0
+           2    1,004.95      0         6      0
+           3    1,014.90      0         6      0
+           4    1,024.85      0         6      0
+           5    1,034.80      0         6      0
+           6    1,044.75      0         6      0
+           7    1,054.70      0         6      0
+           8    1,064.65      0         6      0
+           9    1,074.60      0         6      0
+          10    1,084.55      0         6      0
+          11    1,094.50      0         6      0
+          12    1,104.45      0         6      0
+          13    1,114.40      0         6      0
+          14    1,124.35      0         6      0
+
+    node  formulas at first  at the end  capacity
+       0                  1           1         2
+       1                  0           1         2
+
+                     without moves  with moves  saved
+    messages                    87          87      0
+    packets                    160         160      0
+    mean wait in ms              3           3      0
+
+    0 formulas moved in 0 moves, and 0 carried a half-finished recalculation.
+    After 0 crashes and 0 lost packets, every total equals the single-machine calculation.
+
+    """
+  expect_calm_run(model + raises(13, _ => ""), "--pin grants", expected)
+}
+
+test "only run takes --pin, and only with departments" with scenarios {
+  with_tool(() => {
+    expect run_command("run - --pin payroll,library", input: pension)
+      == refused("--pin names library, which isn't a department")
+    expect run_command("run - --pin payroll.pension", input: pension)
+      == refused("--pin names payroll.pension, which isn't a department")
+    for option in ["--pin payroll,", "--pin ,payroll", "--pin parks,,payroll", "--pin="] {
+      expect run_command("run - {option}", input: pension) == refused("--pin has an empty name")
+    }
+
+    expect run_command("calculate small --pin parks").exit_code == 2
+    expect run_command("city --pin parks").exit_code == 2
+    expect run_command("run --help").stdout.contains("--pin NAMES")
+  })
+}
