@@ -10,6 +10,7 @@ pub fn compare(budget: Budget, scenario: Scenario) -> Comparison {
 
   var without_moves = copy scenario
   without_moves.policy.window = none
+  without_moves.directory = scenario.directory.without_pins()
   moving = simulation.run(budget, scenario)
   still = simulation.run(budget, without_moves)
 

@@ -100,6 +100,10 @@ pub fn Directory.first_home(self, cell: CellId) -> NodeId { @first_homes[Int(cel
 
 pub fn Directory.is_pinned(self, cell: CellId) -> Bool { @pinned.has(cell) }
 
+pub fn Directory.without_pins(self) -> Directory {
+  Directory { ..self, pinned_departments: Frozen.of(Set<Text>()), pinned: Frozen.of(Set<CellId>()) }
+}
+
 pub spec fn Directory.cell_count(self) -> Int { @first_homes.size }
 
 // Returns how many formulas each node holds.

@@ -116,7 +116,8 @@ fn Node.answer_request(edit self, from: NodeId, wanted: Size) {
   if @requests.get(from) is some(:open) and @id < from {
     @unanswered[from] = wanted
   } else {
-    @send(:node(from), :grant_room(@room.promise(from, wanted)))
+    spare = max(@room.free() - @lobby.pinned_count(), 0)
+    @send(:node(from), :grant_room(@room.promise(from, min(wanted, spare))))
   }
 }
 

@@ -528,11 +528,11 @@ test "a dropped formula keeps its place until its earlier revisions are done" {
 
 // `b.sum` has moved to node 0 and filled it, and left node 1 empty. The later rounds aren't
 // entered.
-fn with_node_0_full(later: Str) -> (Budget, Office) {
+fn with_node_0_full(later: Str, pins: [Text] = []) -> (Budget, Office) {
   given =
     budget.parse("a.x = 0\nb.sum = a.x\na.all = b.sum\n" + "edit a.x = 1\n".repeat(12) + later)
 
-  var office = Office.new(given.model, 2, spare: 1, window: 8)
+  var office = Office.new(given.model, 2, spare: 1, window: 8, pins)
   office.enter(given.rounds[..13])
   expect office.loads() == [[1, 2], []]
   (given, office)
@@ -813,4 +813,48 @@ test "a pinned formula's readers move without it, into just enough room" {
   expect office.loads() == [[2], [1, 4, 5, 6]]
   office.enter(given.rounds)
   expect office.loads() == [[2, 4, 5, 6], [1]] and office.desk.published == given.calculate()
+}
+
+// It would pay for `a.new` to go back to its input once `b.sum` has gone.
+test "a new pinned formula starts elsewhere if moves have filled its node, and stays there" {
+  later = "edit add a.new = a.x\nedit drop b.sum, a.all = a.new\n" + "edit a.x = 2\n".repeat(40)
+  var (given, office) = with_node_0_full(later, pins: ["a"])
+  office.enter(given.rounds[13..])
+  expect office.loads() == [[2], [3]] and office.desk.published == given.calculate()
+}
+
+// `b.sum` has moved to node 0, and left one place there. Department `c` is on node 0 too.
+fn with_one_place_on_node_0(later: Str) -> (Budget, Office) {
+  model = "a.x = 0\nb.sum = a.x\na.all = b.sum\n"
+  given = budget.parse(model + "edit a.x = 1\n".repeat(12) + "edit add c.x = 1\n" + later)
+  var office = Office.new(given.model, 2, spare: 2, window: 8, pins: ["a"])
+  office.enter(given.rounds[..14])
+  expect office.loads() == [[1, 2], []]
+  (given, office)
+}
+
+test "a pinned formula gets the last place, ahead of another that its round adds" {
+  var (given, office) = with_one_place_on_node_0("edit add c.new = a.x, add a.new = a.x")
+  office.enter(given.rounds[14..])
+  expect office.loads() == [[1, 2, 5], [4]] and office.desk.published == given.calculate()
+}
+
+// `a.new` is over the quota until `a.away`, which had to start on node 1, is retired there.
+test "a place that a pinned formula is waiting for isn't promised for a move" {
+  var (given, office) = with_node_0_full(
+    """
+      edit add a.away = a.x
+      edit drop b.sum, a.all = a.x
+      edit drop a.away, add a.new = a.x
+      """,
+    pins: ["a"],
+  )
+
+  office.enter(given.rounds[13..15])
+  office.enter(given.rounds[15..], blocked: (:node(1), :node(0)))
+  expect office.loads() == [[2], []]
+  request = Letter { from: :node(1), to: :node(0), as_of: 15, message: :request_room(1) }
+  expect office.nodes[0].receive(request).map(letter => letter.message) == [:grant_room(0)]
+  office.settle()
+  expect office.loads() == [[2, 4], []] and office.desk.published == given.calculate()
 }

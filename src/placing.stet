@@ -20,10 +20,10 @@ fn Node.add_cells(edit self, notice: Notice) {
   }
 
   @directory.add(notice.added, notice.pinned)
-  for location in notice.added {
-    if location.node != @id { continue }
+  own = notice.added.filter(location => location.node == @id)
+  for location in own.sorted_by(each => not @directory.is_pinned(each.cell)) {
     if notice.effects[location.cell].definition is some(:formula(_)) {
-      @lobby.add(location.cell, notice.revision)
+      @lobby.add(location.cell, notice.revision, @directory.is_pinned(location.cell))
     } else {
       @assumptions[location.cell] = Output.empty()
     }

@@ -174,3 +174,28 @@ test "an amendment's messages don't grow with the budget, and a removed link is 
     """
   expect messages_by_revision(each(6, 600), edits) == [7, 5, 6, 5, 3, 4]
 }
+
+test "through crashes and network faults, pins hold, and change no amount and no run without moves" (
+  seed: Int,
+  loss: SomeChance,
+  repeats: SomeChance,
+  max_delay: ShortTime,
+  pace: ShortTime,
+  crashes: SomeCrashes,
+) {
+  sample = amended(seed)
+  given = budgets.parse(sample.text)
+  pins = samples.pins(seed)
+  directory = Directory.new(given.model, sample.departments, Set.of(pins))
+  policy = Policy { capacity: sample.fullest + seed.floor_mod(2), window: 6 }
+  faults = Faults { loss, repeats, max_delay }
+  var scenario = Scenario { directory, policy, faults, crashes, pace, seed }
+  runs = comparison.compare(given, scenario)
+  expect runs.moving.totals() == sample.totals and runs.moving.loads.sum() == sample.formulas.size
+
+  moved = tally.combined(runs.moving.activity).handoffs.flat_map(handoff => handoff.formulas)
+  expect not Set.of(moved).has_any(samples.cells_of(given.names(), pins))
+
+  scenario.directory = Directory.new(given.model, sample.departments)
+  expect runs.still == comparison.compare(given, scenario).still
+}
