@@ -92,12 +92,22 @@ fn note_new_links(edit meter: Meter, notice: Notice) {
   }
 }
 
+// A pinned formula of any later revision can safely wait for this dropped one's place.
+fn Node.note_leaving(edit self, cell: CellId) {
+  last = @formula(cell).inputs.rounds.last() else panic("a spent formula is retired at once")
+  @leaving.push((last.revision, cell), (a, b) => a < b)
+}
+
 // Frees the place of a dropped formula that has finished its earlier revisions.
 fn Node.retire(edit self, cell: CellId) {
   proved require @room.formulas.get(cell) is some(formula) and formula.is_spent()
   claim @keeps_truth(old self) and @has_same_formulas(old self)
 
   _ = @room.move_out(cell)
+  while @leaving.peek() is some((_, first)) and not @room.formulas.has(first) {
+    @leaving.pop((a, b) => a < b)
+  }
+
   @retired = proof_only(@retired + [cell])
   home = @directory.first_home(cell)
   if home == @id { @lobby.refund() } else { @send(:node(home), :retired) }

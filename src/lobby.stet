@@ -106,15 +106,18 @@ pub fn Lobby.has_admitted(self) -> Bool {
 // Returns how many of its own departments' pinned formulas are waiting.
 pub fn Lobby.pinned_count(self) -> Int { @pinned_over_quota.size + @pinned_admitted.size }
 
-// Removes the next formula that may take a place.
-pub fn Lobby.take_next(edit self) -> Newcomer? {
+// Removes the next formula that may take a place. If a place will come free once revision
+// `free_after` is done, this leaves the pinned formulas of later revisions to wait for it.
+pub fn Lobby.take_next(edit self, free_after: Revision? = none) -> Newcomer? {
   claim every history: History {
     if (old self).is_true(history) {
       @is_true(history) and if result is some(newcomer) { newcomer.is_true(history) }
     }
   }
 
-  cell = try (@pinned_admitted.pop_front() else @admitted.pop_front())
+  is_pinned_next = @pinned_admitted.first() is some(first)
+    and not (free_after is some(revision) and revision < @waiting[first].revision)
+  cell = try if is_pinned_next { @pinned_admitted.pop_front() } else { @admitted.pop_front() }
   @waiting.swap_remove(cell) else panic("an admitted formula is waiting")
 }
 

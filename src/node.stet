@@ -24,6 +24,7 @@ pub type Node {
   pub readonly id: NodeId,
   pub readonly room: Room,
   lobby: Lobby,
+  leaving: Heap<(Revision, CellId)> = Heap(),  // dropped formulas, by their last open revisions
   assumptions: Map<CellId, Output>,
   pub readonly directory: Directory,
   latest: Revision = before_revisions,
@@ -398,7 +399,11 @@ fn Node.recalculate(edit self) {
     if heard is some(report) { @formula(cell).hear(report) }
     while @formula(cell).recalculate() is some((report, audience)) { @deliver(report, audience) }
 
-    if @formula(cell).is_spent() { @retire(cell) }
+    if @formula(cell).is_spent() {
+      @retire(cell)
+    } else if heard is none and @formula(cell).is_dropped() {
+      @note_leaving(cell)
+    }
   }
 }
 

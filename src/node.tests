@@ -648,6 +648,7 @@ fn play_amended(
     }
 
     expect node.room.promised.is_empty() and node.early.is_empty() and node.lobby.waiting.is_empty()
+    expect node.leaving.is_empty()
     expect node.room.formulas.all((_, formula) => not formula.inputs.is_waiting())
     expect node.lobby.quota_left
       == sample.fullest
@@ -857,4 +858,78 @@ test "a place that a pinned formula is waiting for isn't promised for a move" {
   expect office.nodes[0].receive(request).map(letter => letter.message) == [:grant_room(0)]
   office.settle()
   expect office.loads() == [[2, 4], []] and office.desk.published == given.calculate()
+}
+
+// `a.away` still fills node 1 when `b.new` is added, so that's passed on to node 0.
+test "a place that a pinned formula is waiting for isn't given to another node's new formula" {
+  later = """
+    edit add a.away = a.x, add b.stays = a.x
+    edit drop b.sum, a.all = a.x
+    edit a.x = 2
+    edit drop a.away, add a.new = a.x, add b.new = a.x
+    """
+  var (given, office) = with_node_0_full(later, pins: ["a"])
+  office.enter(given.rounds[13..15])
+  office.enter(given.rounds[15..], blocked: (:node(0), :node(1)))
+  expect office.nodes[0].lobby.waiting.keys() == [5, 6]
+  office.settle()
+  expect office.loads() == [[2, 5], [4, 6]] and office.desk.published == given.calculate()
+}
+
+// `b.sum` has an earlier revision to finish, for which it needs `b.own` from node 1.
+test "a pinned formula waits for the place of one that's dropped, unless that one waits for it" {
+  is_needed = each(false, true)
+  between = if is_needed { ", b.sum = b.own + a.new\nedit" } else { "," }
+  later = "edit add b.own = 1, b.sum = b.own\nedit add a.new = a.x{between} drop b.sum, a.all = a.x"
+  var (given, office) = with_node_0_full(later, pins: ["a"])
+
+  office.enter(given.rounds[13..], blocked: (:node(1), :node(0)))
+  office.settle()
+  expect office.loads() == if is_needed { [[2], [4]] } else { [[2, 4], []] }
+  expect office.desk.published == given.calculate()
+}
+
+// Returns whether a formula that's on a node could have given its place to one that `revision`
+// adds.
+fn could_make_way(
+  formula: Formula,
+  revision: Revision,
+  given: Budget,
+  pinned: Set<CellId>,
+) -> Bool {
+  cells_before = given.model.cells.size + given.rounds[..revision].sum(round => round.added.size)
+  is_dropped =
+    given.rounds[..=revision].any(round => round.redefined.get(formula.id) is some(:dropped))
+  is_dropped or (Int(formula.id) >= cells_before and not pinned.has(formula.id))
+}
+
+test "a pinned formula is passed on only by a node that's full of formulas with a prior claim" {
+  var passed_on = 0, waited = Set<Int>()
+  for seed in 0..600 {
+    given = budget.parse(amended(seed).text)
+    pinned = samples.cells_of(given.names(), samples.pins(seed))
+    var seen = Set<CellId>()
+    play_amended(seed, seed, seed % 3 / 2, 6 + seed % 5, now => {
+      for letter in now.letters() {
+        :newcomers(newcomers, _) = letter.message else continue
+        room = now.nodes[Int(node_at(letter.from))].room
+        for each in newcomers.filter(each => pinned.has(each.cell)) {
+          if not seen.add(each.cell) { continue }
+          expect room.formulas.size == room.capacity
+          expect not room.formulas.any(
+            (_, formula) => could_make_way(formula, each.revision, given, pinned)
+          )
+        }
+      }
+
+      for node in now.nodes {
+        if node.lobby.has_admitted() and node.room.promised.is_empty() { waited.add(seed) }
+      }
+    }, samples.pins(seed))
+
+    passed_on += seen.size
+  }
+
+  // Otherwise the runs above would show nothing.
+  expect passed_on >= 10 and waited.size >= 2
 }

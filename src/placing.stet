@@ -84,7 +84,7 @@ fn Node.start(edit self, newcomer: Newcomer) {
 
   @room.place(formula)
   @started = proof_only(@started + [cell])
-  @meter.note_arrival(cell)
+  @note_arrivals([cell])
   for report in reports {
     invariant every history: History, homes: Directory {
       if (old self).holds_truth(history, homes) and newcomer.is_true(history) {
@@ -101,7 +101,12 @@ fn Node.pass_on_newcomers(edit self) {
 
   next = NodeId((Int(@id) + 1) % @directory.node_count)
   var newcomers = List<Newcomer>()
-  while @lobby.take_next() is some(newcomer) { newcomers.push(newcomer) }
+  while @lobby.take_next(free_after: @leaving.peek()?.0) is some(newcomer) {
+    newcomers.push(newcomer)
+  }
+
+  if newcomers.is_empty() { return }
+
   locations = newcomers.map(newcomer => @directory.move(newcomer.cell, next))
   @send(:node(next), :newcomers(newcomers, locations))
 }
