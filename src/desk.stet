@@ -1,7 +1,7 @@
 // The analysts' desk. It numbers each round of edits, announces it to the nodes, and publishes a
 // revision's totals together once they're all in. It never works out a formula itself.
 import ./amendments { Effect }
-import ./directory { Directory, NodeId }
+import ./directory { Directory, NodeId, belongs_to }
 import ./inputs { Inputs, is_enough, to_await }
 import ./letters { Letter, Notice, before_revisions }
 import ./model { CellId, Edit, EditRound, Model, Revision, Row, Total }
@@ -71,6 +71,16 @@ pub fn Desk.submit(edit self, round: EditRound) -> List<Letter> {
       and notice.first_unpublished == @published.size
   }
 
+  // Every node is told of each cell that's added to a pinned department.
+  claim identical(@directory.pinned_departments, old @directory.pinned_departments)
+  claim every letter in result {
+    letter.message is :notice(notice) and every id: CellId {
+      if belongs_to(id, round.added, (old @directory).cell_count(), @directory.pinned_departments) {
+        notice.pinned.has(id)
+      }
+    }
+  }
+
   claim every history: History, homes: Directory {
     if (old self).follows(history, homes)
         and identical(history.rounds.get(@latest), some(round))
@@ -84,8 +94,17 @@ pub fn Desk.submit(edit self, round: EditRound) -> List<Letter> {
   effects =
     Frozen.of(if round.has_amendments() { amendments.amend(edit @model, round) } else { Map() })
   added = @directory.deal(round.added)
-  pinned = added.map(location => location.cell).filter(cell => @directory.is_pinned(cell))
+  pinned = @directory.pinned_among(added)
   touched = Frozen.of(@model.touched_by(round))
+  prove every history: History, homes: Directory {
+    if (old self).follows(history, homes) and identical(history.rounds.get(@latest), some(round)) {
+      history.cells_in(@latest) == @model.cells
+        and @directory.cell_count() == @model.cells.size
+        and history.confirms(@latest, touched)
+        and amendments.describe(effects, history.cells_in(as_of), history.cells_in(@latest))
+    }
+  }
+
   @total_count += @model.totals.size
   await_totals(edit @totals, @latest, @model.totals, touched, effects)
   publish_finished(edit @totals, edit @published)

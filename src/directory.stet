@@ -11,8 +11,8 @@ pub type Directory {
   pub readonly added_count: Size = 0,  // cells, since the opening budget
   first_homes: Frozen<List<NodeId>>,
   departments: Frozen<Set<Text>>,  // Only the desk hears of new ones.
-  pinned_departments: Frozen<Set<Text>>,
-  pinned: Frozen<Set<CellId>>,  // their cells
+  pub readonly pinned_departments: Frozen<Set<Text>>,
+  pub readonly pinned: Frozen<Set<CellId>>,  // their cells
   moved: Map<CellId, Location> = Map(),
 }
 
@@ -20,6 +20,8 @@ pub type Directory {
 pub fn Directory.new(model: Model, node_count: Size, pins: Set<Text> = Set()) -> Directory {
   require node_count >= 1
   claim result.knows_no_moves() and result.cell_count() == model.cells.size
+  claim result.pinned_departments.value == pins
+  claim every id: CellId { result.is_pinned(id) == belongs_to(id, model.cells, 0, pins) }
 
   departments = model.departments()
   first_homes = Frozen.of(model.cells.map(cell => dealt_to(cell, departments, node_count)))
@@ -32,8 +34,16 @@ pub fn Directory.new(model: Model, node_count: Size, pins: Set<Text> = Set()) ->
   }
 }
 
-// The cells' ids start at `first`.
+// Returns whether it's one of these cells, whose ids start at `first`, and is in one of these
+// departments.
+pub spec fn belongs_to(id: CellId, cells: [Cell], first: Int, departments: Set<Text>) -> Bool {
+  opaque
+  cells.get(Int(id) - first) is some(cell) and departments.has(cell.name.cut('.').0)
+}
+
 fn in_departments(cells: [Cell], first: Size, departments: Set<Text>) -> List<CellId> {
+  claim every id: CellId { result.has(id) == belongs_to(id, cells, first, departments) }
+
   if departments.is_empty() { return [] }
   ids_from(first, cells.size).filter(id => departments.has(cells[Int(id) - first].department()))
 }
@@ -52,6 +62,15 @@ pub fn Directory.deal(edit self, added: [Cell]) -> List<Location> {
       and @starts_on(location.cell, location.node)
   }
 
+  claim identical(@pinned_departments, old @pinned_departments)
+  claim every id: CellId {
+    is_added = belongs_to(id, added, (old self).cell_count(), @pinned_departments)
+    @is_pinned(id) == ((old self).is_pinned(id) or is_added)
+      and if is_added {
+        any location in result { location.cell == id }
+      }
+  }
+
   for cell in added {
     _ = @departments.edit_value(names => names.add(cell.department()))
   }
@@ -68,6 +87,10 @@ pub fn Directory.deal(edit self, added: [Cell]) -> List<Location> {
 
 // Adds a round's new cells, which have the next ids.
 pub fn Directory.add(edit self, locations: [Location], pinned: [CellId]) {
+  claim every id: CellId {
+    @is_pinned(id) == ((old self).is_pinned(id) or pinned.has(id))
+  }
+
   if not pinned.is_empty() { @pinned.edit_value(known => known.extend(pinned)) }
   if locations.is_empty() { return }
   @first_homes.edit_value(known => known.append(locations.map(location => location.node)))
@@ -99,6 +122,14 @@ pub fn Directory.home(self, cell: CellId) -> NodeId { @location(cell).node }
 pub fn Directory.first_home(self, cell: CellId) -> NodeId { @first_homes[Int(cell)] }
 
 pub fn Directory.is_pinned(self, cell: CellId) -> Bool { @pinned.has(cell) }
+
+pub fn Directory.pinned_among(self, locations: [Location]) -> List<CellId> {
+  claim every id: CellId {
+    result.has(id) == (@is_pinned(id) and any location in locations { location.cell == id })
+  }
+
+  locations.map(location => location.cell).filter(cell => @is_pinned(cell))
+}
 
 pub fn Directory.without_pins(self) -> Directory {
   Directory { ..self, pinned_departments: Frozen.of(Set<Text>()), pinned: Frozen.of(Set<CellId>()) }

@@ -190,6 +190,7 @@ fn Node.take_over(
   }
 
   claim @id == old @id and @latest == old @latest and identical(@early, old @early)
+  claim @keeps_pins(old self)
   claim every history: History, homes: Directory {
     if (old self).holds_truth(history, homes)
         and as_of <= @latest

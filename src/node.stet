@@ -50,7 +50,7 @@ pub type Node {
   claim every at, notice in @unpublished { notice.revision == @latest - @unpublished.size + 1 + at }
 
 pub fn Node.new(id: NodeId, model: Model, directory: Directory, policy: Policy) -> Node {
-  claim result.room.capacity == policy.capacity
+  claim result.room.capacity == policy.capacity and identical(result.directory, directory)
   claim every cell, output in result.assumptions { output == Output.new(model, cell) }
   claim every cell, formula in result.room.formulas { formula.output == Output.new(model, cell) }
   claim every cell: CellId {
@@ -130,6 +130,12 @@ pub fn Node.receive(edit self, take letter: Letter) -> List<Letter> {
     @has_forgotten_only_by(old letter, old self)
   }
 
+  // It learns a notice's pins, and never forgets one. `send` lets no handoff carry such a formula.
+  claim @keeps_pins(old self)
+  claim if (old letter).message is :notice(notice) and (old letter).as_of <= old @latest {
+    @knows_pins_of(notice)
+  }
+
   // The meter counts, and its window is looked at, once for each revision. So no letter can change
   // the counts by coming late or by two routes.
   claim never uses Meter.count except [Node.open_revision]
@@ -145,7 +151,10 @@ pub fn Node.receive(edit self, take letter: Letter) -> List<Letter> {
   // A sender's `as_of` never goes down, so holding letters back keeps each sender's in order.
   if @latest != was_latest {
     waiting = replace(edit @early, [])
+    spec opened = self
     for at, held in waiting {
+      invariant @latest > was_latest
+      invariant @keeps_pins(opened)
       invariant if every each in old @early { each.message is not :notice(_) } {
         @has_forgotten_only_by(old letter, old self)
       }
@@ -174,6 +183,11 @@ pub fn Node.receive(edit self, take letter: Letter) -> List<Letter> {
 fn Node.read_or_hold(edit self, take letter: Letter) {
   claim every id: CellId {
     @copies_of(id) == (old self).copies_of(id) + (old letter).copies_of(id)
+  }
+
+  claim @keeps_pins(old self)
+  claim if (old letter).message is :notice(notice) and (old letter).as_of <= old @latest {
+    @knows_pins_of(notice)
   }
 
   claim @has_forgotten_only_by(old letter, old self)
@@ -218,6 +232,7 @@ fn node_at(address: Address) -> NodeId {
 
 fn Node.open_revision(edit self, notice: Notice) {
   claim @forgotten() <= max((old self).forgotten(), notice.first_unpublished - 1)
+  claim @keeps_pins(old self) and @knows_pins_of(notice)
 
   // Each report that the revision takes here is counted once.
   claim every cell: CellId {
@@ -481,5 +496,10 @@ fn Node.deliver(edit self, report: Report, subscribers: [Subscriber]) {
 }
 
 fn Node.send(edit self, to: Address, take message: Message) {
+  // No move carries a pinned formula.
+  proved require if message is :handoff(formulas, _) {
+    every formula in formulas { not @directory.is_pinned(formula.id) }
+  }
+
   @outgoing.push(Letter { from: :node(@id), to, as_of: @latest, message })
 }

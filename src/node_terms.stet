@@ -43,6 +43,7 @@ spec fn Node.keeps_truth(self, before: Node) -> Bool {
     and @latest == before.latest
     and identical(@early, before.early)
     and identical(@unpublished, before.unpublished)
+    and identical(@directory.pinned, before.directory.pinned)
     and every history: History, homes: Directory {
       if before.holds_truth(history, homes) { @holds_truth(history, homes) }
     }
@@ -178,11 +179,24 @@ spec fn Node.sends_to(self, node: NodeId, cell: CellId) -> Bool {
     }
 }
 
-// A formula may move only if it was here, with all of its inputs, for all of that window.
+// A formula may move only if it isn't pinned, and was here, with all of its inputs, for all of that
+// window.
 spec fn Node.may_move(self, id: CellId, price: u32) -> Bool {
   @room.formulas.get(id) is some(formula)
     and price == (formula.reads.size + 3) / 4
     and @is_measured(id)
+    and not @directory.is_pinned(id)
+}
+
+// Returns whether every cell that was pinned still is.
+pub spec fn Node.keeps_pins(self, before: Node) -> Bool {
+  every id: CellId {
+    if before.directory.is_pinned(id) { @directory.is_pinned(id) }
+  }
+}
+
+spec fn Node.knows_pins_of(self, notice: Notice) -> Bool {
+  every id in notice.pinned { @directory.is_pinned(id) }
 }
 
 spec fn Node.is_measured(self, id: CellId) -> Bool {

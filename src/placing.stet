@@ -3,6 +3,7 @@
 part of node
 
 fn Node.add_cells(edit self, notice: Notice) {
+  claim @keeps_pins(old self) and @knows_pins_of(notice)
   claim identical(self, Node {
     ..old self,
     directory: @directory,
@@ -57,7 +58,7 @@ fn Node.start(edit self, newcomer: Newcomer) {
   proved require @room.free() > 0
   claim @has_same_formulas(old self)
   claim @id == old @id and @latest == old @latest and identical(@early, old @early)
-  claim identical(@unpublished, old @unpublished)
+  claim identical(@unpublished, old @unpublished) and identical(@directory, old @directory)
   claim every history: History, homes: Directory {
     if (old self).holds_truth(history, homes) and newcomer.is_true(history) {
       @holds_truth(history, homes)
@@ -113,6 +114,7 @@ fn Node.pass_on_newcomers(edit self) {
 
 fn Node.receive_newcomers(edit self, take newcomers: List<Newcomer>, locations: [Location]) {
   claim identical(self, Node { ..old self, lobby: @lobby, directory: @directory })
+  claim @keeps_pins(old self)
   claim every history: History {
     if (old @lobby).is_true(history)
         and every newcomer in old newcomers { newcomer.is_true(history) } {
