@@ -85,6 +85,7 @@ pub fn parse(text: Str) -> Budget {
   prove truth.cells_after(opening.cells, rounds[..0]) == opening.cells
   prove truth.opens_with(opening.cells, rounds)
   for (line_number, rest) in edit_lines {
+    // Each round so far suits the budget that the ones before it left.
     invariant are_rounds_for(opening.cells, rounds) and rounds.size > 0
     invariant model.cells == truth.cells_after(opening.cells, rounds)
 

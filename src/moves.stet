@@ -283,6 +283,7 @@ fn catch_up(edit formula: Formula, as_of: Revision, notices: Deque<Notice>) {
       }
     }
 
+    // Its work is kept, and only a missed amendment changes its definition.
     invariant formula.continues(old formula)
     invariant formula.is_same_formula(old formula) or is_amended_in(formula.id, as_of, notices)
     invariant if formula.is_dropped() {
