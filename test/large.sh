@@ -78,3 +78,32 @@ awk '/^edit/ {
 } { print }' city > amended
 compare amended --nodes 12 --loss 20 --repeats 10 --crashes 100
 tr -d , < out | awk '$1 == "messages" { is_enough = $4 * 5 >= $2 } END { exit !is_enough }'
+
+# With two offices pinned, none of their formulas moves, but others still do.
+compare amended --nodes 12 --loss 20 --repeats 10 --crashes 100 --pin finance,payroll --list-moves
+grep -q '^  purchasing\.' out
+[ "$(grep -cE '^  (finance|payroll)\.' out)" = 0 ]
+
+# 20,000 formulas move to a pinned department's node and fill it. One round then drops them, and adds
+# as many pinned ones, which all wait for those places.
+awk 'BEGIN {
+  print "a.x = 1"
+  for (i = 0; i < 20000; i++) printf "a.y%d = 1\nb.t%d = a.y%d\n", i, i, i
+  printf "a.all = a.x"
+  for (i = 0; i < 20000; i++) printf " + b.t%d", i
+  print "\nb.x = 1\nb.slow = b.x"
+  for (r = 1; r <= 10; r++) {
+    printf "edit a.x = %d", r
+    for (i = 0; i < 20000; i++) printf ", a.y%d = %d", i, r
+    print ""
+  }
+  printf "edit b.x = 2"
+  for (i = 0; i < 20000; i++) printf ", b.t%d = b.slow", i
+  printf "\nedit a.all = a.x"
+  for (i = 0; i < 20000; i++) printf " + a.t%d", i
+  for (i = 0; i < 20000; i++) printf ", drop b.t%d, add a.t%d = a.x", i, i
+  print ""
+}' > crowded
+compare crowded --pin a --capacity 20001 --window 4 --pace 3 --delay 10 --loss 0 --crashes 0
+grep -q '^20,000 formulas moved' out
+grep -qE '^ +0 +1 +20,001 +20,001$' out
