@@ -57,8 +57,9 @@ they're entered, and turn down moves that pay.
   that pays with the pinned one left behind. No room is asked for a pinned formula.
 - `--pin` may be given more than once. Names are matched exactly, with no spaces trimmed.
 - A dropped formula frees its place once its earlier revisions are done. While a node's departments
-  have as many formulas as a node can hold, counting those, their new ones wait in the order added. A
-  new formula also waits on a full node to see whether places that it promised for a move are used.
+  have as many formulas as a node can hold, counting those, their new ones wait in the order added, with a
+  round's pinned ones first. A new formula also waits on a full node to see whether places that it
+  promised for a move are used.
 - A move's price is the messages that it takes, plus one for every four inputs of each formula, rounded
   up. The last window's traffic has to show a larger saving than that. Revision 0 isn't measured.
 - A report counts as traffic once, in its own revision's window, however late or often it comes. A node

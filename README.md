@@ -10,6 +10,7 @@ repeated and reordered packets. No total ever mixes two rounds of edits.
     tmp/budget city > tmp/city.budget       # make up a city with about 3,600 formulas
     tmp/budget run tmp/city.budget          # recalculate it on the nodes
     tmp/budget run tmp/city.budget --nodes 10 --loss 30 --crashes 50 --list-moves
+    tmp/budget run tmp/city.budget --pin finance,payroll
     tmp/budget calculate tmp/city.budget    # the same totals, from one machine
 
 `run` prints a row for each revision, with its totals, the formulas that moved, the messages that it
@@ -26,6 +27,19 @@ took and the messages that it saved. The first `run` above ends like this:
 A message counts once, while packets include resends and acknowledgments. The wait is from a round of
 edits to its totals. `tmp/budget run --help` lists the options, and the same options always give the
 same run. The exit code is 2 for a mistake in the options or the file, and 3 if output was lost.
+
+### Pinning
+
+`--pin finance,payroll` keeps those departments' formulas on their own nodes, including any that are
+added or rewritten later. A formula's department is the part of its name before the first dot, and a
+department can be pinned if it appears in any revision. An unknown or empty name is refused. Other
+formulas still move when that pays, even to or from a pinned department's node. "Saved" is measured
+against the same run without moves, so it shows what a pin costs: the city above saves 1,018 messages
+with `--pin finance`, in place of 2,682.
+
+There's one exception. If other formulas have filled a node by the time that a round adds a pinned one,
+and none of them has been dropped, the new one starts on the next node with room, and stays there.
+Nothing is evicted for it. A larger `--capacity` leaves room for both.
 
 ## Budget files
 
@@ -61,10 +75,10 @@ line's kind. A file name of `-` reads standard input.
   its unfinished revisions keep their old definition. A new subscriber is sent the cell's value.
 - **Placing** (src/lobby.stet, src/placing.stet). A new formula starts on its department's node, or is
   passed on until a node has room. A quota for each node's departments keeps a later formula from
-  taking the last place that an earlier one needs.
+  taking the last place that an earlier one needs. Within that, a pinned formula goes first.
 - **Planning** (src/meter.stet, src/planner.stet). A node counts the reports that a window of
   revisions takes, and finds by a minimum cut the cluster that would have saved the most on another
-  node.
+  node. It leaves pinned formulas out of the cut, but still considers their readers.
 - **Moving** (src/moves.stet, src/room.stet). The destination reserves room, and then one letter
   carries the formulas with their subscribers, saved values and unfinished revisions. Reports that
   still come to the old node are forwarded.
@@ -127,6 +141,13 @@ These hold for every input, of calls that return. No proof rules out a panic or 
   from each touched cell that it holds or awaits, and nothing else. A formula that arrived or gained an
   input during that window or since can't be chosen to move.
 
+**Pins**
+- The opening budget's cells are pinned just if their departments are. The desk's notice names each cell
+  that its round adds to a pinned department. A node learns those as it opens the revision, and never
+  forgets a pin.
+- No node writes a handoff that carries a formula which it knows to be pinned.
+- What's proved or checked about totals holds with any pins.
+
 **Crashes and the network**
 - A restart rebuilds exactly the state that was synced, along with any later events that reached the
   disk before the crash.
@@ -155,6 +176,9 @@ It's proved that these checks are made, and that passing them means what's said 
   resends come due, letters are acknowledged, and nothing panics.
 - That each new formula is placed once, on its department's node if that has room, that a dropped one's
   place is freed, and that a lack of room never holds a revision up for good.
+- That a node hears of a pin before it holds the formula, and that `--pin` is read rightly. That a new
+  pinned formula starts elsewhere only as described above, that no message is spent on moving one, and
+  that its readers can move without it.
 - That an amendment's messages don't grow with the budget, and that traffic over a removed link
   predicts no saving.
 - That a predicted saving comes true if the edits go on as they were, and no other move interferes. The

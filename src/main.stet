@@ -27,7 +27,7 @@ data Options {
   nodes: NodeCount?,
   // formulas that a node can hold (by default, a quarter more than the fullest would ever have)
   capacity: Size?,
-  // keep these departments' formulas from moving, as in finance,payroll
+  // departments, with commas, whose formulas stay on their node (or where a new one finds room)
   pin: List<Text>,
   window: Window = 16,       // how many revisions' traffic a move is based on
   loss: Chance = 5,          // percent of packets that are lost
