@@ -39,7 +39,7 @@ with `--pin finance`, in place of 2,682.
 
 There's one exception. If other formulas have filled a node by the time that a round adds a pinned one,
 and none of them has been dropped, the new one starts on the next node with room, and stays there.
-Nothing is evicted for it. A larger `--capacity` leaves room for both.
+Nothing is evicted for it. With enough `--capacity`, that never happens.
 
 ## Budget files
 
