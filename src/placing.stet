@@ -103,6 +103,13 @@ fn Node.pass_on_newcomers(edit self) {
   next = NodeId((Int(@id) + 1) % @directory.node_count)
   var newcomers = List<Newcomer>()
   while @lobby.take_next(free_after: @leaving.peek()?.0) is some(newcomer) {
+    // Those that go on and those that stay are as true as they were.
+    invariant every history: History {
+      if (old @lobby).is_true(history) {
+        @lobby.is_true(history) and every each in newcomers { each.is_true(history) }
+      }
+    }
+
     newcomers.push(newcomer)
   }
 
