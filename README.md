@@ -90,63 +90,66 @@ To read a file without its claims and proofs, run `stet doc src/node.stet --code
 
 ## What's proved, checked and tested
 
-src/truth.stet defines each cell's real definition and value in each revision, and shares no code with
-the program. A report, a notice or a moving formula is *true* if it agrees with those.
+The proofs cover one machine at a time. That the machines work together is only tested, though `run`
+also checks every total before it prints any.
+
+A *cell* is an assumption or a formula, and its *subscribers* are the formulas that read it, and the
+desk if it's a total. Machines send each other *letters*. A *notice* announces a revision and the cells
+that it *touches*, which are those that it may change. A *report* gives a cell's value in a revision, or
+says that it's unchanged. A *handoff* carries formulas to another node. A letter is *true* if it agrees
+with the real definitions and values, which src/truth.stet states apart from the program's code.
 
 ### Proved
 
-These hold for every input, of calls that return. No proof rules out a panic or a stall.
+These hold for every input, unless the program panics or stalls. No proof rules that out.
 
 **One machine**
 - A formula is the exact sum of its terms, with their signs. Each percentage is first rounded to the
   nearest cent, with a half cent going away from zero. It shows `overflow` just when an input does, or
   a term or the sum is out of range.
-- `calculate` works out the real totals of each revision, for any budget that was read, by that
-  revision's own formulas and assumptions. Its totals are the formulas that are marked, and those that
-  nothing reads in it.
-- A cell that the desk confirms as unchanged can't have changed.
+- `calculate` works out each revision's real totals, from that revision's own formulas and assumptions.
+  The totals are the formulas that are marked, and those that nothing reads in that revision.
 
-**Revisions**
-- A formula awaits the inputs that a revision touches or gives it, and no others. Asked to recalculate,
-  it reports its oldest revision if it has heard from them all, and otherwise does nothing.
-- A node that has read only true letters writes only true ones, whichever overtook which, and while
-  formulas come and go. This takes two things for granted, which are only tested: that it's given its
-  own notices in order, and that it forgets no notice which touches or amends a formula that's on its
-  way there.
-- A cell starts with its readers as subscribers, and the desk if it's a total. Given a report and some
-  subscribers, a node queues it, holds it for a formula that awaits a place, or writes a letter, for
-  every one of them.
-- The desk publishes revisions in order, once each, as soon as the totals that it awaits are in, and
-  never takes one back. Given the budget's edits in order and only true reports, it writes every node a
-  true notice of each revision, and each row that it publishes has that revision's real totals.
+**Revisions and amendments**
+- A cell that a notice doesn't touch can't have changed. The notice has every change that its round
+  makes to a formula's terms or a cell's subscribers, and no other.
+- A formula waits for the inputs that a revision touches or newly gives it, and no others. It finishes
+  its revisions in order, each only after it has heard from all of those inputs.
+- A cell starts with the right subscribers. A node that passes a report on leaves out none of those
+  that it's addressed to.
+- The desk publishes revisions in order, once each, as soon as their totals are in, and never takes one
+  back. If it's given the edits in order and only true reports, its notices are true, and it publishes
+  the real totals.
 
-**Amendments**
-- A notice has every change that its round makes to a formula's terms or a cell's subscribers, and no
-  other.
-- On a node that has read only true letters, each formula that isn't dropped has exactly the terms and
-  subscribers of the latest revision that the node has heard of, and each assumption those subscribers.
-  An unfinished revision keeps its own terms. A report is addressed only to formulas that read its cell
-  in that revision, and to the desk if it's a total then. This takes the same two things for granted.
+The next three hold for a node that has read only true letters, whichever overtook which. They take two
+things for granted, which are only tested: that its notices come in order, and that it still has every
+notice that affects a formula on its way there.
+- It writes only true letters, even while formulas come and go.
+- Its cells have the terms and subscribers of the latest revision that it has heard of, unless they're
+  dropped. An unfinished revision keeps its own terms.
+- It addresses a report only to that revision's subscribers.
 
 **Moves**
-- No letter makes a node lose or double a formula. One that was there, came in a handoff or was just
-  placed is still there, leaves in exactly one handoff, or was dropped and has no revision unfinished.
-- A handoff takes each formula unaltered, and it's put in its new room with the same saved values and
-  unfinished work, and the same terms and subscribers unless it missed an amendment. Until it's
-  dropped, it opens each revision that touched or amended it on the way, of those whose notices the
-  node still keeps. A node forgets a notice only on the desk's word that it's published.
-- A node's formulas, together with the places that it has promised, never exceed its capacity.
-- A survey has just the reports that its node counted in the last window, with that node's present
-  readers of each. For each revision after the first, a node that may move formulas counts one report
-  from each touched cell that it holds or awaits, and nothing else. A formula that arrived or gained an
-  input during that window or since can't be chosen to move.
+- A node never loses or doubles a formula that it holds or is handed. The formula stays, leaves in
+  exactly one handoff, or has been dropped and has finished its work.
+- A formula arrives with the saved values and unfinished work that it left with. Its terms and
+  subscribers are the same too, unless it missed an amendment. It then catches up on the revisions that
+  it missed, from the notices that the node has kept.
+- A node forgets a notice only once the desk says that its revision is published.
+- A node's formulas, together with the places that it has promised, never exceed its capacity. A new
+  formula that's still waiting for a place isn't counted.
+- A node plans by its last window's traffic alone, and by the formulas that read those cells now. In
+  each revision after the first, it counts one report for each touched cell that it holds or waits for.
+- A formula that arrived or gained an input, during that window or since, can't be chosen to move.
 
 **Pins**
-- The opening budget's cells are pinned just if their departments are. The desk's notice names each cell
-  that its round adds to a pinned department. A node learns those as it opens the revision, and never
-  forgets a pin.
-- No node writes a handoff that carries a formula which it knows to be pinned.
+- No node hands off a formula that it knows to be pinned, and no node forgets a pin.
+- The opening budget's cells are pinned just if their departments are. A notice names every cell that
+  its round adds to a pinned department, and a node that reads it learns those pins.
 - What's proved or checked about totals holds with any pins.
+
+It isn't proved that a pinned formula is on its department's node. Where it starts is only tested, and
+a new one can start elsewhere, as "Pinning" says. The output doesn't point that out.
 
 **Crashes and the network**
 - A restart rebuilds exactly the state that was synced, along with any later events that reached the
@@ -159,13 +162,12 @@ These hold for every input, of calls that return. No proof rules out a panic or 
 ### Checked on every run
 
 It's proved that these checks are made, and that passing them means what's said here.
-- `run` compares every total with the single-machine calculation, so any totals that it lays out are the
-  real ones. If one differs it panics, and prints none.
-- The planner checks each cluster that it finds. No formula leaves a node unless the survey's traffic
-  would have taken fewer messages with the cluster moved, by more than the move's price. That goes by
-  where the node last heard that the other formulas are.
-- The order in which one machine works out the formulas comes from a library. It's checked to have
-  each cell after its inputs, at first and after each amendment.
+- `run` compares every total with the single-machine calculation, so the totals that go into its table
+  are the real ones. If one differs it panics, and prints none.
+- No formula moves unless that would have saved more messages in the last window than the move's price.
+  The node judges that by where it last heard that the other formulas are, so it's only a prediction.
+- One machine works out each formula after its inputs. That order comes from a library, and is checked
+  at first and after each amendment.
 
 ### Only tested
 
@@ -174,18 +176,19 @@ It's proved that these checks are made, and that passing them means what's said 
   random faults, against arithmetic that shares no code with the program.
 - That a run ends, with every revision published: that each report is sent and finds its formulas,
   resends come due, letters are acknowledged, and nothing panics.
-- That each new formula is placed once, on its department's node if that has room, that a dropped one's
-  place is freed, and that a lack of room never holds a revision up for good.
-- That a node hears of a pin before it holds the formula, and that `--pin` is read rightly. That a new
-  pinned formula starts elsewhere only as described above, that no message is spent on moving one, and
-  that its readers can move without it.
+- That the opening formulas start on their departments' nodes. That each new one is placed once, on its
+  department's node if that has room, that a dropped one's place is freed, and that a lack of room never
+  holds a revision up for good.
+- That `--pin` is read rightly, and that a node hears of a pin before it holds the formula. That no
+  message is spent on moving a pinned formula, and that its readers can move without it.
 - That an amendment's messages don't grow with the budget, and that traffic over a removed link
   predicts no saving.
+- That formulas do move when it pays, and that the best cluster is found.
 - That a predicted saving comes true if the edits go on as they were, and no other move interferes. The
   tests compare it with the letters that pass between the nodes.
 - That two nodes never send each other formulas at the same time.
-- That a budget means what its file says, which rounds are refused, the least `--capacity`, finding the
-  best cluster, the layout of the output, and its counts of moves, messages and crashes.
+- That a budget means what its file says, which rounds are refused, the least `--capacity`, the layout
+  of the output, and its counts of moves, messages and crashes.
 
 With the default options, 900,000 formulas and 100 revisions take 20 to 30 seconds and 2.2 GB. The
 default city with 100,000 revisions takes 25 to 40 seconds. An amendment in every round adds about a
