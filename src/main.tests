@@ -513,3 +513,84 @@ test "only run takes --pin, and only with departments" with scenarios {
     expect run_command("run --help").stdout.contains("--pin NAMES")
   })
 }
+
+// The two formulas of `payroll` move to the node of `parks` in revision 2, which then holds three.
+fn crowded_parks(later: Str) -> Text {
+  model = """
+    parks.wages = 1000
+    parks.overtime = 100
+    payroll.pension = 10% of parks.wages
+    payroll.tax = 5% of parks.overtime
+    total parks.cost = payroll.pension + payroll.tax
+
+    """
+  model + raises(8, _ => "") + later
+}
+
+test "run names a pinned formula that starts on another node, ahead of the moves" with scenarios {
+  expected = """
+    revision  parks.cost  parks.reserve  moved  messages  saved
+           0      105.00              -      0         7      0
+           1      106.05              -      0         7      0
+           2      107.10              -      2        10     -3
+           3      108.15              -      0         3      4
+           4      109.20              -      0         3      4
+           5      110.25              -      0         3      4
+           6      111.30              -      0         3      4
+           7      112.35              -      0         3      4
+           8      113.40              -      0         3      4
+           9      113.40          56.70      0         5     -2
+
+    node  formulas at first  at the end  capacity
+       0                  1           3         3
+       1                  2           1         3
+
+                     without moves  with moves  saved
+    messages                    66          47     19
+    packets                    114          88     26
+    mean wait in ms              3           2      1
+
+    2 formulas moved in 1 move, and 0 carried a half-finished recalculation.
+    After 0 crashes and 0 lost packets, every total equals the single-machine calculation.
+    In revision 9, parks.reserve started on node 1, though it is pinned to node 0.
+
+    In revision 2, from node 1 to node 0:
+      payroll.pension
+      payroll.tax
+
+    """
+  file = crowded_parks("edit add parks.reserve = 50% of parks.cost")
+  expect_calm_run(file, "--pin parks", expected)
+}
+
+// Checks what a run without faults prints after its summary.
+fn expect_after_summary(file: Str, options: Str, expected: Str) {
+  calm = "--loss 0 --repeats 0 --crashes 0 --delay 1"
+  with_tool(() => {
+    result = run_command("run - {options} {calm}", input: file)
+    expect result.exit_code == 0
+    expect result.stdout.cut_text("single-machine calculation.\n").1 == expected
+  })
+}
+
+test "such formulas are named in order, even if they're dropped, and again if they come back"
+    with scenarios {
+  file = crowded_parks("""
+    edit add parks.tools = 2% of parks.cost, add parks.reserve = 50% of parks.cost
+    edit drop parks.tools
+    edit add parks.tools = 3% of parks.cost, add parks.Vans = parks.cost, drop parks.reserve
+    """)
+  expected = """
+    In revision 9, parks.reserve started on node 1, though it is pinned to node 0.
+    In revision 9, parks.tools started on node 1, though it is pinned to node 0.
+    In revision 11, parks.Vans started on node 1, though it is pinned to node 0.
+    In revision 11, parks.tools started on node 1, though it is pinned to node 0.
+
+    """
+  expect_after_summary(file, "--pin parks --window 4 --capacity 3", expected)
+}
+
+test "a formula isn't named if it has room at home, or isn't pinned" with scenarios {
+  file = crowded_parks("edit add parks.reserve = 50% of parks.cost")
+  expect_after_summary(file, "--window 4 {each("--pin parks --capacity 4", "--capacity 3")}", "")
+}
