@@ -2,6 +2,8 @@ import ./amended_samples { amended }
 import ./budget as budgets
 import ./city
 import ./comparison
+import ./directory { NodeId }
+import ./model { CellId }
 import ./report
 import ./samples { Sample }
 
@@ -198,4 +200,80 @@ test "through crashes and network faults, pins hold, and change no amount and no
 
   scenario.directory = Directory.new(given.model, sample.departments)
   expect runs.still == comparison.compare(given, scenario).still
+}
+
+// Formulas of `b` and `c` are drawn to `a.x`. Meanwhile others come and go under a few names, in
+// those departments and in a new one.
+fn crowding(seed: Int) -> Budget {
+  var rng = random.new(seed), added = Set<Text>()
+  var text = "a.x = 0\na.y = 0\n"
+  for name in ["b.f", "b.g", "b.h", "c.f", "c.g"] { text.add("{name} = a.x + a.y\n") }
+  for revision in 1..40 {
+    text.add("edit a.x = {revision}, a.y = 1")
+    names = ["a.n", "a.N", "a.n2", "a.n10", "b.n", "c.n", "d.n", "d.m"]
+    for name in rng.sample(names, if revision > 6 { rng.below(3) } else { 0 }) {
+      if added.add(name) {
+        text.add(", add {name} = a.x")
+      } else {
+        added.swap_remove(name)
+        text.add(", drop {name}")
+      }
+    }
+
+    text.add("\n")
+  }
+
+  budgets.parse(text)
+}
+
+// Returns the line that's owed for each pinned formula that was ever away from home. It watches the
+// nodes at every step. One that comes and goes within a step is where they last heard that it was.
+fn lines_owed(given: Budget, scenario: Scenario, pins: [Text]) -> List<Text> {
+  pinned = samples.cells_of(given.names(), pins)
+  var world = World.new(given, scenario), seen = Set<(CellId, NodeId)>()
+  while not world.is_quiet(given) {
+    world.step(given, scenario.pace)
+    for node in world.nodes() {
+      seen.extend(node.room.formulas.map((id, _) => (id, node.id)))
+    }
+  }
+
+  revisions = given.model.cells.map(_ => 0)
+    + List.filled_by(given.rounds.size, at => given.rounds[at].added.map(_ => at)).join([])
+  var owed = List<(Int, Text, Text)>()
+  for cell in pinned {
+    heard = world.nodes().map(node => node.directory.location(cell))
+    place = heard.max_by(location => location.moves)?.node else panic("there's a node")
+    expect seen.all(((id, node)) => id != cell or node == place)
+
+    (revision, name) = (revisions[Int(cell)], given.names()[Int(cell)])
+    home = (given.departments().position(name.cut('.').0) else panic("it's listed")) % heard.size
+    if Int(place) == home { continue }
+    line =
+      "In revision {revision}, {name} started on node {place}, though it is pinned to node {home}."
+    owed.push((revision, Text(name), line))
+  }
+
+  owed.sorted().map(each => each.2)
+}
+
+test "through crashes and network faults, a pinned formula is at home, or is named once" {
+  var named = 0, runs_without = 0
+  for seed in 0..120 {
+    given = crowding(seed)
+    pins: List<Text> = if seed % 2 == 0 { ["a"] } else { ["a", "c", "d"] }
+    directory = Directory.new(given.model, 3, Set.of(pins))
+    policy = Policy { capacity: directory.peak_load(given.model, given.rounds), window: 4 }
+    faults = Faults { loss: 20, repeats: 20, max_delay: 1 + seed % 9 }
+    pace = 5 + seed % 7 * 5
+    scenario = Scenario { directory, policy, faults, crashes: seed % 5 * 10, pace, seed }
+
+    owed = lines_owed(given, scenario, pins)
+    output = report.run(given, comparison.compare(given, scenario))
+    expect output.cut_text("single-machine calculation.\n").1?.lines() == owed.map(line => line[..])
+    if owed.is_empty() { runs_without += 1 } else { named += owed.size }
+  }
+
+  // Otherwise the runs above would show nothing.
+  expect named >= 100 and runs_without >= 5
 }
