@@ -1,13 +1,7 @@
 # Notes
 
 ## Open questions
-**Where should a new pinned formula go when its node is full?** The ticket has it start on its
-department's node, and also lets other formulas move there, even into the last place. Once they have,
-starting there would overfill the node or stall a revision (rule 6), or take a move that saves nothing
-(rule 5). Those rules outrank the ticket, so in just that case it starts on the next node that has
-room, and stays there. The output doesn't point this out. The alternative is to keep places empty from
-the start for the pinned formulas that later rounds add. Nodes would then act on amendments before
-they're entered, and turn down moves that pay.
+None.
 
 ## Rules that must always hold
 1. Every total that I'm shown equals, to the cent, what one machine works out for that revision. It
@@ -21,6 +15,8 @@ they're entered, and turn down moves that pay.
 7. No amendment is lost or applied twice, and a removed link leaves no lasting traffic.
 8. No move ever carries a pinned department's formula, whatever crashes or arrives late.
 9. Pinning changes no amount.
+10. Every pinned formula is on its department's node, or the output says where it is, once, whatever
+    crashes or arrives late.
 
 ## Other rules
 - An amount has two decimal places and is within about 92 quadrillion either way. A percentage has
@@ -52,7 +48,8 @@ they're entered, and turn down moves that pay.
   turn that has. Being placed isn't a move, and evicts nothing.
 - A new pinned formula has first call on its node's places, ahead of moves that haven't been promised
   room, and of unpinned formulas that its own round or a later one adds. It waits for the place of a
-  formula there that was dropped in its round or before. Only if there's none does it start elsewhere.
+  formula there that was dropped in its round or before. Only if there's none does it start elsewhere,
+  on the next node in turn that has room, and it stays there. No places are held empty for it in advance.
 - A formula that depends on another node's reports only through a pinned one can still move there, if
   that pays with the pinned one left behind. No room is asked for a pinned formula.
 - `--pin` may be given more than once. Names are matched exactly, with no spaces trimmed.

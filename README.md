@@ -39,7 +39,13 @@ with `--pin finance`, in place of 2,682.
 
 There's one exception. If other formulas have filled a node by the time that a round adds a pinned one,
 and none of them has been dropped, the new one starts on the next node with room, and stays there.
-Nothing is evicted for it. With enough `--capacity`, that never happens.
+Nothing is evicted for it. With enough `--capacity`, that never happens. `run` names each such formula
+straight after its summary, in order of the revision that added it and then of name, by ASCII:
+
+    In revision 41, a.new started on node 1, though it is pinned to node 0.
+
+A formula that's dropped later keeps its line, and a name that's added again may get another. These
+lines cost no messages, and the exit code is still 0.
 
 ## Budget files
 
@@ -148,8 +154,8 @@ notice that affects a formula on its way there.
   its round adds to a pinned department, and a node that reads it learns those pins.
 - What's proved or checked about totals holds with any pins.
 
-It isn't proved that a pinned formula is on its department's node. Where it starts is only tested, and
-a new one can start elsewhere, as "Pinning" says. The output doesn't point that out.
+It isn't proved that a pinned formula is on its department's node. A new one can start elsewhere, as
+"Pinning" says. Where it starts is only tested, and so is that the output then names it, once.
 
 **Crashes and the network**
 - A restart rebuilds exactly the state that was synced, along with any later events that reached the

@@ -23,6 +23,7 @@ pub data Policy {
 pub type Node {
   pub readonly id: NodeId,
   pub readonly room: Room,
+  pub readonly strays: List<Stray> = [],  // all that ever started here
   lobby: Lobby,
   leaving: Heap<(Revision, CellId)> = Heap(),  // dropped formulas, by their last open revisions
   assumptions: Map<CellId, Output>,

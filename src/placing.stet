@@ -2,6 +2,10 @@
 // otherwise passed from node to node until one has. Reports follow it as they follow a move.
 part of node
 
+// A pinned formula that started on `node`, though its department is on `home`. It stays there.
+// `revision` is the one that added it.
+pub data Stray { cell: CellId, revision: Revision, node: NodeId, home: NodeId }
+
 fn Node.add_cells(edit self, notice: Notice) {
   claim @keeps_pins(old self) and @knows_pins_of(notice)
   claim identical(self, Node {
@@ -85,6 +89,11 @@ fn Node.start(edit self, newcomer: Newcomer) {
 
   @room.place(formula)
   @started = proof_only(@started + [cell])
+  home = @directory.first_home(cell)
+  if @directory.is_pinned(cell) and home != @id {
+    @strays.push(Stray { cell, revision, node: @id, home })
+  }
+
   @note_arrivals([cell])
   for report in reports {
     invariant every history: History, homes: Directory {

@@ -10,7 +10,8 @@ import ./tally
 // Returns a table with a row for each revision, and a column for each name that's ever a total.
 pub fn totals(given: Budget, revisions: [Row]) -> Text { right_aligned(grid(given, revisions)) }
 
-// Returns that table with what each revision moved and saved, and then a summary.
+// Returns that table with what each revision moved and saved, then a summary, and then any pinned
+// formulas that didn't start at home.
 pub fn run(given: Budget, runs: Comparison) -> Text {
   var rows = grid(given, runs.moving.totals())
   rows[0].append(["moved", "messages", "saved"])
@@ -20,6 +21,7 @@ pub fn run(given: Budget, runs: Comparison) -> Text {
   }
 
   [right_aligned(rows), loads(given.model, runs), savings(runs), summary(runs)].join("\n")
+    + strays(given, runs.moving)
 }
 
 // Returns each move, with the names of its formulas.
@@ -78,6 +80,18 @@ fn summary(runs: Comparison) -> Text {
     After {crashes} and {lost}, every total equals the single-machine calculation.
 
     """
+}
+
+fn strays(given: Budget, outcome: Outcome) -> Text {
+  names = given.names()
+  var text = ""
+  for stray in outcome.strays.sorted_by(each => (each.revision, names[Int(each.cell)])) {
+    name = names[Int(stray.cell)]
+    text.add("In revision {stray.revision}, {name} started on node {stray.node}, ")
+    text.add("though it is pinned to node {stray.home}.\n")
+  }
+
+  text
 }
 
 fn named(address: Address) -> Text {

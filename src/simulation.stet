@@ -8,7 +8,7 @@ import ./letters { Address }
 import ./machine { Machine, Settings, Time }
 import ./model { Row }
 import ./network { Faults, Network }
-import ./node { Node, Policy }
+import ./node { Node, Policy, Stray }
 import ./tally { Activity }
 
 pub type Pace = Int where 0 <= it <= 1000
@@ -30,6 +30,7 @@ pub data Outcome {
   revisions: List<Shown>,
   activity: List<Activity>,  // for each revision
   loads: List<Size>,         // how many formulas each node ended with
+  strays: List<Stray>,       // pinned formulas that started on another department's node
   crashes: Int,              // how many times a machine went down
   packets_sent: Int,
   packets_lost: Int,
@@ -61,6 +62,7 @@ pub fn run(budget: Budget, scenario: Scenario) -> Outcome {
     revisions: world.shown,
     activity: world.activity(budget),
     loads: world.nodes().map(node => node.room.formulas.size),
+    strays: world.nodes().flat_map(node => node.strays),
     crashes: world.times_crashed,
     packets_sent: world.network.sent,
     packets_lost: world.network.lost,
