@@ -594,3 +594,21 @@ test "a formula isn't named if it has room at home, or isn't pinned" with scenar
   file = crowded_parks("edit add parks.reserve = 50% of parks.cost")
   expect_after_summary(file, "--window 4 {each("--pin parks --capacity 4", "--capacity 3")}", "")
 }
+
+test "a carriage return inside a line is refused, even in a comment" with scenarios {
+  command = each("run", "calculate")
+  problem = "a carriage return has no line feed after it"
+  hidden =
+    "parks.wages = 1000\nparks.cost = parks.wages\n# the new contract\redit parks.wages = 1100\n"
+  all_hidden = "# Parks\rparks.wages = 1000\rparks.cost = parks.wages\r"
+  with_tool(() => {
+    expect run_command("{command} -", input: hidden) == refused("line 3: {problem}")
+    expect run_command("{command} -", input: all_hidden) == refused("line 1: {problem}")
+  })
+}
+
+test "a carriage return may come before a line feed, or last" with scenarios {
+  file = "parks.wages = 1000\r\nparks.cost = parks.wages # all of it\r\n"
+    + "# the new contract\r\nedit parks.wages = 1100\r"
+  expect_totals(file, "revision  parks.cost\n       0    1,000.00\n       1    1,100.00\n")
+}
