@@ -60,6 +60,11 @@ type Names { cells: Map<Text, (CellId, Kind)> = Map(), count: Size = 0 }
 pub fn parse(text: Str) -> Budget {
   claim if succeeds { are_rounds_for(result.model.cells, result.rounds) }
 
+  // An editor may start a new line after any CR, so nothing but an LF may follow one.
+  claim if succeeds {
+    every at in 1..text.size { text[at - 1] != '\r' or text[at] == '\n' }
+  }
+
   var declarations = List<Declaration>(), edit_lines = List<(Int, Str)>(), names = Names {}
   for index, line in text.lines() {
     var input = scan.new(line.cut('#').0)

@@ -120,3 +120,36 @@ test "amendments are taken or refused, and calculated, as a slow model does" (se
     expect problem(file).starts_with("line {file.lines().size}: ")
   }
 }
+
+table Ending | text: Str {
+  lf         | "\n"
+  cr_lf      | "\r\n"
+  cr         | "\r"
+  cr_cr_lf   | "\r\r\n"
+  lf_cr      | "\n\r"
+}
+
+table Line       | text: Str {
+  blank          | ""
+  comment        | "# é"
+  edits          | "edit a.x = 2"
+  edits_and_note | "edit a.x = 3 # note"
+  mistaken       | "a.z = +"
+}
+
+test "whatever ends its lines, a file means what an editor shows, or is refused for that" (
+  lines: List<(Line, Ending)>,
+) {
+  start = "a.x = 1\na.y = a.x\n"
+  file = start + lines.map(((line, ending)) => line.text + ending.text).join("")
+  shown = file.replace("\r\n", "\n").trim_suffix("\r")
+  if shown.cut('\r') is (before, some(_)) {
+    expect problem(file)
+      == "line {before.count("\n") + 1}: a carriage return has no line feed after it"
+  } else if lines.any(((line, _)) => line is :mistaken) {
+    expect problem(file) == problem(shown) and problem(file) != "none"
+  } else {
+    expect parse(file).calculate() == parse(shown).calculate()
+    expect parse(file).rounds.size == 1 + file.count("edit")
+  }
+}
