@@ -1,7 +1,10 @@
 # Notes
 
 ## Open questions
-None.
+**Should a comment be refused if it holds one of Unicode's other line breaks?** The ticket refuses a lone
+CR, and says that no line ending may hide an edit (rule 11). Some editors also start a new line at a form
+feed, a vertical tab, U+0085, U+2028 or U+2029. The ticket doesn't name those, so they aren't line
+endings here: they're part of a comment, along with whatever follows them on the line.
 
 ## Rules that must always hold
 1. Every total that I'm shown equals, to the cent, what one machine works out for that revision. It
@@ -17,6 +20,7 @@ None.
 9. Pinning changes no amount.
 10. Every pinned formula is on its department's node, or the output says where it is, once, whatever
     crashes or arrives late.
+11. No edit is hidden by a line ending.
 
 ## Other rules
 - An amount has two decimal places and is within about 92 quadrillion either way. A percentage has
@@ -38,7 +42,7 @@ None.
   the budget's size.
 - The desk enters at most one round of edits in a millisecond, even with `--pace 0` or after a crash.
   The time that a round spends in that queue is part of its wait.
-- A line ends with LF or CR LF. A CR alone doesn't end a line, or a comment.
+- A file that isn't UTF-8 is refused for that, even if it also has a lone CR.
 - Departments are dealt to the nodes in turn as they first appear, and one that's emptied keeps its
   node. There can't be more nodes than the opening budget has departments. Assumptions never move, and
   take no room.

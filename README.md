@@ -70,6 +70,9 @@ A formula is shown in a revision if it's marked `total`, or if nothing reads it 
 its column has `-`. Every round has to leave a budget that would pass as a file, and can't change a
 line's kind. A file name of `-` reads standard input.
 
+A line ends with LF or CR LF. A file with any other CR is refused, even in a comment, unless that's its
+last byte. The message has the first one's line, counted by LF, and comes ahead of other lines' mistakes.
+
 ## How it works
 
 - **Revisions** (src/desk.stet, src/inputs.stet). The desk numbers each round of edits, and tells the
@@ -110,6 +113,7 @@ with the real definitions and values, which src/truth.stet states apart from the
 These hold for every input, unless the program panics or stalls. No proof rules that out.
 
 **One machine**
+- No file is accepted in which a CR is followed by anything but an LF.
 - A formula is the exact sum of its terms, with their signs. Each percentage is first rounded to the
   nearest cent, with a half cent going away from zero. It shows `overflow` just when an input does, or
   a term or the sum is out of range.
@@ -193,8 +197,8 @@ It's proved that these checks are made, and that passing them means what's said 
 - That a predicted saving comes true if the edits go on as they were, and no other move interferes. The
   tests compare it with the letters that pass between the nodes.
 - That two nodes never send each other formulas at the same time.
-- That a budget means what its file says, which rounds are refused, the least `--capacity`, the layout
-  of the output, and its counts of moves, messages and crashes.
+- That a budget means what its file says, which other files and rounds are refused and which line is
+  blamed, the least `--capacity`, the layout of the output, and its counts of moves, messages and crashes.
 
 With the default options, 900,000 formulas and 100 revisions take 20 to 30 seconds and 2.2 GB. The
 default city with 100,000 revisions takes 25 to 40 seconds. An amendment in every round adds about a

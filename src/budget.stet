@@ -57,13 +57,16 @@ type Kind = amount | percentage
 // `count` includes the cells that were dropped.
 type Names { cells: Map<Text, (CellId, Kind)> = Map(), count: Size = 0 }
 
+// An editor may start a new line after any CR, so nothing but an LF may follow one.
+pub spec fn hides_no_line(text: Str) -> Bool {
+  every at in 1..text.size { text[at - 1] != '\r' or text[at] == '\n' }
+}
+
 pub fn parse(text: Str) -> Budget {
   claim if succeeds { are_rounds_for(result.model.cells, result.rounds) }
+  claim if succeeds { hides_no_line(text) }
 
-  // An editor may start a new line after any CR, so nothing but an LF may follow one.
-  claim if succeeds {
-    every at in 1..text.size { text[at - 1] != '\r' or text[at] == '\n' }
-  }
+  check_line_endings(text)
 
   var declarations = List<Declaration>(), edit_lines = List<(Int, Str)>(), names = Names {}
   for index, line in text.lines() {
@@ -81,7 +84,7 @@ pub fn parse(text: Str) -> Budget {
     }))
   }
 
-  cells = declarations.map(each => on_line(each.line_number, () => each.cell(names)))
+  cells = cells_of(declarations, names)
   opening = Frozen.of(Model.new(cells) catch Circular(circle) { fail in_a_circle(circle) })
   check_has_formulas(opening)
 
@@ -98,6 +101,30 @@ pub fn parse(text: Str) -> Budget {
   }
 
   Budget { model: opening, rounds }
+}
+
+fn check_line_endings(text: Str) {
+  claim succeeds == hides_no_line(text)
+
+  for at in 1..text.size {
+    if text[at - 1] == '\r' and text[at] != '\n' {
+      line_number = text.bytes[..at].count(byte => byte == '\n') + 1
+      fail Invalid { message: "line {line_number}: a carriage return has no line feed after it" }
+    }
+  }
+}
+
+fn cells_of(declarations: [Declaration], names: Names) -> List<Cell> {
+  claim if succeeds {
+    every cell in result { cell.definition is not :dropped }
+  }
+
+  var cells = List<Cell>()
+  for each in declarations {
+    cells.push(on_line(each.line_number, () => each.cell(names)))
+  }
+
+  cells
 }
 
 fn in_a_circle(circle: Circular) -> Invalid {
