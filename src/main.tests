@@ -285,10 +285,12 @@ test "a new department goes to the next node in turn, and being placed isn't a m
   })
 }
 
-fn expect_calm_run(file: Str, options: Str, stdout: Str) {
-  calm = "--loss 0 --repeats 0 --crashes 0 --delay 1 --window 4 --list-moves"
+const calm = "--loss 0 --repeats 0 --crashes 0 --delay 1"
+
+fn expect_calm_run(file: Str, options: Str, stdout: Str, window: Int = 4) {
+  command = "run - {options} {calm} --window {window} --list-moves"
   with_tool(() => {
-    expect run_command("run - {options} {calm}", input: file) == CommandResult { stdout }
+    expect run_command(command, input: file) == CommandResult { stdout }
   })
 }
 
@@ -565,7 +567,6 @@ test "run names a pinned formula that starts on another node, ahead of the moves
 
 // Checks what a run without faults prints after its summary.
 fn expect_after_summary(file: Str, options: Str, expected: Str) {
-  calm = "--loss 0 --repeats 0 --crashes 0 --delay 1"
   with_tool(() => {
     result = run_command("run - {options} {calm}", input: file)
     expect result.exit_code == 0
@@ -611,4 +612,103 @@ test "a carriage return may come before a line feed, or last" with scenarios {
   file = "parks.wages = 1000\r\nparks.cost = parks.wages # all of it\r\n"
     + "# the new contract\r\nedit parks.wages = 1100\r"
   expect_totals(file, "revision  parks.cost\n       0    1,000.00\n       1    1,100.00\n")
+}
+
+// Node 1 has two free places, and the three formulas of `finance` only pay if they all go there.
+const levies = """
+  finance.f1 = 1% of parks.wages
+  finance.f2 = 2% of parks.wages
+  finance.f3 = 3% of parks.wages
+  parks.wages = 1000
+  parks.fuel = 100
+  parks.land = 500
+  parks.k1 = parks.land
+  parks.k2 = parks.k1
+  parks.k3 = parks.k2
+  audit.levy = 10% of parks.fuel
+
+  """
+
+test "a formula moves though a cluster beside it is too large, whichever is written first"
+    with scenarios {
+  is_fuel_first = each(false, true)
+  edits = List.filled_by(11, at => {
+    (wages, fuel) = ("parks.wages = {1100 + 100 * at}", "parks.fuel = {101 + at}")
+    if is_fuel_first { "edit {fuel}, {wages}\n" } else { "edit {wages}, {fuel}\n" }
+  })
+
+  expected = """
+    revision  finance.f1  finance.f2  finance.f3  parks.k3  audit.levy  moved  messages  saved
+           0       10.00       20.00       30.00    500.00       10.00      0         9      0
+           1       11.00       22.00       33.00    500.00       10.10      0         8      0
+           2       12.00       24.00       36.00    500.00       10.20      0         8      0
+           3       13.00       26.00       39.00    500.00       10.30      0         8      0
+           4       14.00       28.00       42.00    500.00       10.40      0         8      0
+           5       15.00       30.00       45.00    500.00       10.50      0         8      0
+           6       16.00       32.00       48.00    500.00       10.60      0         8      0
+           7       17.00       34.00       51.00    500.00       10.70      0         8      0
+           8       18.00       36.00       54.00    500.00       10.80      1        11     -3
+           9       19.00       38.00       57.00    500.00       10.90      0         7      1
+          10       20.00       40.00       60.00    500.00       11.00      0         7      1
+          11       21.00       42.00       63.00    500.00       11.10      0         7      1
+
+    node  formulas at first  at the end  capacity
+       0                  4           3         5
+       1                  3           4         5
+
+                     without moves  with moves  saved
+    messages                    97          97      0
+    packets                    146         152     -6
+    mean wait in ms              3           3      0
+
+    1 formula moved in 1 move, and 0 carried a half-finished recalculation.
+    After 0 crashes and 0 lost packets, every total equals the single-machine calculation.
+
+    In revision 8, from node 0 to node 1:
+      audit.levy
+
+    """
+  expect_calm_run(levies + edits.join(""), "--nodes 2 --capacity 5", expected, window: 8)
+}
+
+test "two formulas move together though the cluster that's too large is busier" with scenarios {
+  edits = List.filled_by(11, at => {
+    fuel = if at == 2 { "" } else { "parks.fuel = {101 + at}, " }
+    "edit {fuel}parks.wages = {1100 + 100 * at}\n"
+  })
+
+  expected = """
+    revision  finance.f1  finance.f2  finance.f3  parks.k3  audit.levy  audit.duty  moved  messages  saved
+           0       10.00       20.00       30.00    500.00       10.00       20.00      0        10      0
+           1       11.00       22.00       33.00    500.00       10.10       20.20      0         9      0
+           2       12.00       24.00       36.00    500.00       10.20       20.40      0         9      0
+           3       13.00       26.00       39.00    500.00       10.20       20.40      0         6      0
+           4       14.00       28.00       42.00    500.00       10.40       20.80      0         9      0
+           5       15.00       30.00       45.00    500.00       10.50       21.00      0         9      0
+           6       16.00       32.00       48.00    500.00       10.60       21.20      0         9      0
+           7       17.00       34.00       51.00    500.00       10.70       21.40      0         9      0
+           8       18.00       36.00       54.00    500.00       10.80       21.60      2        12     -3
+           9       19.00       38.00       57.00    500.00       10.90       21.80      0         8      1
+          10       20.00       40.00       60.00    500.00       11.00       22.00      0         8      1
+          11       21.00       42.00       63.00    500.00       11.10       22.20      0         8      1
+
+    node  formulas at first  at the end  capacity
+       0                  5           3         5
+       1                  3           5         5
+
+                     without moves  with moves  saved
+    messages                   106         106      0
+    packets                    155         161     -6
+    mean wait in ms              3           3      0
+
+    2 formulas moved in 1 move, and 0 carried a half-finished recalculation.
+    After 0 crashes and 0 lost packets, every total equals the single-machine calculation.
+
+    In revision 8, from node 0 to node 1:
+      audit.levy
+      audit.duty
+
+    """
+  file = levies + "audit.duty = 20% of parks.fuel\n" + edits.join("")
+  expect_calm_run(file, "--nodes 2 --capacity 5", expected, window: 8)
 }
