@@ -121,3 +121,93 @@ test "a pin rules out one formula, and the cut finds the best cluster of the res
   expect others.has_all(best)
   expect free.best_gain(others) == survey.saving(there, best) - best.size
 }
+
+// Up to five groups of formulas, with few reports, so that some only pay together. No flow joins
+// two groups. The flows are in any order.
+fn grouped_survey(seed: Int) -> Survey {
+  var rng = random.new(seed), flows = List<Flow>()
+  for group in 0..rng.between(2, 5) {
+    formulas = List.filled_by(rng.between(1, 3), at => CellId(10 * group + at))
+    reports = u32(rng.between(2, 8))
+    flows.push(Flow {
+      source: CellId(10 * group + 8),
+      home: there,
+      reports,
+      readers_here: formulas,
+    })
+
+    for source in rng.sample(formulas + [CellId(10 * group + 9)], rng.below(3)) {
+      flows.push(Flow {
+        source,
+        home: if formulas.has(source) { here } else { NodeId(rng.below(3)) },
+        reports: u32(rng.between(1, 4)),
+        readers_here: rng.sample(formulas, rng.below(2)).filter(reader => reader != source),
+        other_nodes: Set.of(if formulas.has(source) { [there] } else { List<NodeId>() }),
+      })
+    }
+  }
+
+  rng.shuffle(edit flows)
+  Survey { ..survey_of(flows), node_count: rng.between(3, 6) }
+}
+
+fn subsets(cells: [CellId]) -> List<Set<CellId>> {
+  last = cells.last() else return [Set()]
+  subsets(cells[..cells.size - 1])
+    .flat_map(some_cells => [some_cells, some_cells.union(Set.of([last]))])
+}
+
+fn Survey.share_traffic(self, part: Set<CellId>, rest: Set<CellId>) -> Bool {
+  @flows.any(flow => {
+    ends = flow.readers_here + [flow.source]
+    ends.any(end => part.has(end)) and ends.any(end => rest.has(end))
+  })
+}
+
+// Returns the size of the smallest part of the best cluster that shares no traffic with the rest,
+// and pays by itself. It tries them all.
+fn Survey.smallest_paying_part(self) -> Size? {
+  best = @best_cluster(there, @fed_by(there))
+  subsets(best.keys())
+    .filter(part => not @share_traffic(part, best.difference(part)))
+    .filter(part => @saving(there, part) > @price(part))
+    .map(part => part.size)
+    .min()
+}
+
+test "a move is made whenever a separate part of the best cluster fits and pays" (seed: Int) {
+  survey = grouped_survey(seed)
+  least = survey.smallest_paying_part() else return
+  for room in least..=survey.movable.size { expect planned(survey, room) != [] }
+}
+
+// The formulas after `source` read it from over there. They save its reports only if they all move.
+fn fan(source: CellId, size: Size, reports: u32) -> Flow {
+  readers_here = List.filled_by(size, at => source + CellId(1 + at))
+  Flow { source, home: there, reports, readers_here }
+}
+
+type LittleRoom = Int where 1 <= it <= 4
+
+test "a cluster that's too large doesn't stop a group that would move without it" (
+  seed: Int,
+  room: LittleRoom,
+  is_first: Bool,
+) {
+  group = random_survey(seed).flows.filter(flow => flow.reports > 0)
+  alone = survey_of(group)
+  if planned(alone, room) == [] { return }
+
+  // If only a piece of the group fits, that piece has to pay without help from another.
+  best = alone.best_cluster(there, alone.fed_by(there))
+  if best.size > room and subsets(best.keys()).any(part => {
+    0 < part.size < best.size and not alone.share_traffic(part, best.difference(part))
+  }) {
+    return
+  }
+
+  for reports in u32(6)..10 {
+    large = [fan(100, room + 1, reports)]
+    expect planned(survey_of(if is_first { large + group } else { group + large }), room) != []
+  }
+}
