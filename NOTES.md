@@ -21,6 +21,7 @@ endings here: they're part of a comment, along with whatever follows them on the
 10. Every pinned formula is on its department's node, or the output says where it is, once, whatever
     crashes or arrives late.
 11. No edit is hidden by a line ending.
+12. A cluster that's too large for the room never blocks a separate one that pays and fits.
 
 ## Other rules
 - An amount has two decimal places and is within about 92 quadrillion either way. A percentage has

@@ -28,6 +28,17 @@ A message counts once, while packets include resends and acknowledgments. The wa
 edits to its totals. `tmp/budget run --help` lists the options, and the same options always give the
 same run. The exit code is 2 for a mistake in the options or the file, and 3 if output was lost.
 
+### When room is short
+
+A node asks for room for the cluster that would save most. If it's granted less, it sends the best of
+that cluster's busiest formulas, if those pay. Otherwise it splits the cluster into parts that share no
+traffic, where two formulas share traffic if one reads the other's recent reports, or both read the same
+cell's. If any of those parts fit and pay, alone or together, a move is made. It favors the parts that
+gain most, and of a part that's too large it tries only the busiest formulas.
+
+So the move needn't be the best one that fits. And formulas that would pay by themselves can still stay
+where they are, if they share traffic with a cluster that's too large.
+
 ### Pinning
 
 `--pin finance,payroll` keeps those departments' formulas on their own nodes, including any that are
@@ -193,7 +204,8 @@ It's proved that these checks are made, and that passing them means what's said 
   message is spent on moving a pinned formula, and that its readers can move without it.
 - That an amendment's messages don't grow with the budget, and that traffic over a removed link
   predicts no saving.
-- That formulas do move when it pays, and that the best cluster is found.
+- That formulas do move when it pays, that the best cluster is found, and that one that's too large for
+  the room doesn't block a separate one.
 - That a predicted saving comes true if the edits go on as they were, and no other move interferes. The
   tests compare it with the letters that pass between the nodes.
 - That two nodes never send each other formulas at the same time.

@@ -38,11 +38,7 @@ pub fn Survey.plan(self, to: NodeId, room: Size) -> Move? {
   claim if result is some(move) { @saving(to, move.cluster) > 0 }
 
   cluster = @propose(to, room)
-  if cluster.size <= room and @saving(to, cluster) > @price(cluster) {
-    Move { to, cluster }
-  } else {
-    none
-  }
+  if cluster.size <= room and @pays(to, cluster) { Move { to, cluster } } else { none }
 }
 
 // Returns whether the move would have saved more messages than its price. This and `receivers`
@@ -77,6 +73,10 @@ pub fn price_of_formula(input_count: Size) -> u32 {
   claim result == (input_count + 3) / 4
 
   u32(input_count.ceil_div(saved_values_per_message))
+}
+
+fn Survey.pays(self, to: NodeId, cluster: Set<CellId>) -> Bool {
+  @saving(to, cluster) > @price(cluster)
 }
 
 fn Survey.price(self, cluster: Set<CellId>) -> Int {
@@ -122,10 +122,84 @@ proof fn size_by_parts(nodes: Set<NodeId>, a: NodeId, b: NodeId, absent: NodeId)
   prove nodes.keys().count(node => node == b) == Int(nodes.has(b))
 }
 
-// If the best cluster doesn't fit, this settles for the best part of its busiest formulas.
+// If the best cluster doesn't fit, this settles for the best of its busiest formulas. If those
+// don't pay, it tries the same in each separate part, so that none is crowded out by a larger one.
 fn Survey.propose(self, to: NodeId, room: Size) -> Set<CellId> {
+  if room == 0 { return Set() }
+
   best = @best_cluster(to, @fed_by(to))
-  if best.size <= room { best } else { @best_cluster(to, Set.of(best.keys()[..room])) }
+  if best.size <= room { return best }
+
+  busiest = @best_cluster(to, Set.of(best.keys()[..room]))
+  if @pays(to, busiest) { return busiest }
+
+  busiest_of_each = @parts_of(to, best).flat_map(part => copy part.formulas.first_items(room))
+  parts = @parts_of(to, @best_cluster(to, Set.of(busiest_of_each)))
+  pack(parts.sorted_by(part => -part.gain), room, overhead: @price(Set()))
+}
+
+// Some of a cluster's formulas, which share no flow with the rest. `gain` is what moving them would
+// save, less their own prices, and is the same whichever other parts go too.
+type Part { formulas: List<CellId> = [], gain: Int = 0 }
+
+// Splits a cluster as finely as that allows. Each part has its formulas in the order given.
+fn Survey.parts_of(self, to: NodeId, cluster: Set<CellId>) -> List<Part> {
+  var joined = graph.UnionFind.new()
+  for flow in @flows {
+    ends = flow.ends_in(cluster)
+    for end in ends { _ = joined.union(ends[0], end) }
+  }
+
+  var parts = Map<Size, Part>()
+  for at, cell in cluster.keys() {
+    edit part = parts.get_or_insert(joined.find(at), Part {})
+    part.formulas.push(cell)
+    part.gain -= @movable[cell]
+  }
+
+  for flow in @flows {
+    end = flow.ends_in(cluster).first() else continue
+    saved =
+      flow.messages_per_report(@here, to, Set()) - flow.messages_per_report(@here, to, cluster)
+    parts[joined.find(end)].gain += Int(flow.reports) * saved
+  }
+
+  parts.values()
+}
+
+// Returns the positions of the cluster's formulas that make or read these reports.
+fn Flow.ends_in(self, cluster: Set<CellId>) -> List<Size> {
+  (@readers_here + [@source]).filter_map(cell => cluster.position(cell))
+}
+
+// Returns whole parts that fit in the room and together gain more than the overhead of a move, or
+// nothing if no choice of them does. It favors those that come first.
+fn pack(parts: [Part], room: Size, overhead: Int) -> Set<CellId> {
+  // For each gain that doesn't pay yet, the fewest formulas that reach it from the parts so far.
+  var fewest = Map.of_pairs([(0, List<CellId>())])
+  for at, part in parts {
+    for gain in reverse 0..=overhead {
+      others = fewest.get(gain) else continue
+      (size, together) = (others.size + part.formulas.size, gain + part.gain)
+      if size > room { continue }
+      if together > overhead {
+        return topped_up(others + part.formulas, parts[at + 1..], room)
+      }
+
+      if fewest.get(together) is some(rival) and rival.size <= size { continue }
+      fewest[together] = others + part.formulas
+    }
+  }
+
+  Set()
+}
+
+fn topped_up(take formulas: List<CellId>, parts: [Part], room: Size) -> Set<CellId> {
+  for part in parts {
+    if formulas.size + part.formulas.size <= room { formulas.extend(part.formulas) }
+  }
+
+  Set.of(formulas)
 }
 
 // Returns the movable formulas that depend on that node's reports, starting with the busiest

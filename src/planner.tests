@@ -211,3 +211,14 @@ test "a cluster that's too large doesn't stop a group that would move without it
     expect planned(survey_of(if is_first { large + group } else { group + large }), room) != []
   }
 }
+
+test "parts that only pay together are found, though a better one would take their room" {
+  // A move has to gain more than 4. The first part gains 4, and the others 3 each.
+  survey = survey_of([fan(100, 5, 9), fan(0, 3, 7), fan(10, 2, 5), fan(20, 2, 5)])
+  expect planned(survey, 4) == [11, 12, 21, 22] and planned(survey, 3) == []
+}
+
+test "the room that a large cluster can't use goes to the parts that gain most, while they fit" {
+  survey = survey_of([fan(100, 5, 16), fan(0, 1, 6), fan(10, 2, 12), fan(20, 3, 14), fan(30, 1, 2)])
+  expect planned(survey, 4) == [1, 21, 22, 23] and planned(survey, 2) == [11, 12]
+}
