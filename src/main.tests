@@ -712,3 +712,16 @@ test "two formulas move together though the cluster that's too large is busier" 
   file = levies + "audit.duty = 20% of parks.fuel\n" + edits.join("")
   expect_calm_run(file, "--nodes 2 --capacity 5", expected, window: 8)
 }
+
+// Node 0 has two free places, and node 1's five formulas only pay if they all go there. Node 2 asks
+// a millisecond after node 1, while those places are promised, and both wait as long to ask again.
+test "a formula moves though another node keeps asking for the room in vain" with scenarios {
+  own = List.filled_by(6, at => "a.k{at} = a.z\n").join("")
+  large = List.filled_by(5, at => "b.f{at} = a.u + a.v + a.w\n").join("")
+  model = "a.u = 1\na.v = 1\na.w = 1\na.x = 1\na.y = 1\na.z = 1\n{own}{large}c.g = a.x + a.y\n"
+  file = model + "edit a.u = 2, a.v = 2, a.w = 2, a.x = 2, a.y = 2\n".repeat(200)
+  with_tool(() => {
+    stdout = run_command("run - {calm} --pace 0 --window 4 --list-moves", input: file).stdout
+    expect stdout.ends_with(", from node 2 to node 0:\n  c.g\n")
+  })
+}
