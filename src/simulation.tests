@@ -277,3 +277,41 @@ test "through crashes and network faults, a pinned formula is at home, or is nam
   // Otherwise the runs above would show nothing.
   expect named >= 100 and runs_without >= 5
 }
+
+type Rivals = Int where 1 <= it <= 3
+type Turn = Int where 0 <= it <= 3
+type Jitter = Int where 1 <= it <= 3
+type QuickPace = Int where 1 <= it <= 2
+type PayingWindow = Int where 4 <= it <= 12
+
+// Node 0 has two free places. One department's formula would save on it, and the others each have
+// five that only pay together. All of them read only node 0's assumptions.
+fn rivalry(rivals: Rivals, turn: Turn) -> Budget {
+  var text = "a.z = 0\n" + List.filled_by(6, at => "a.k{at} = a.z\n").join("")
+  var edits = List<Text>()
+  for at in 0..=rivals {
+    inputs = List.filled_by(3, input => "a.x{at}_{input}")
+    for input in inputs { text.add("{input} = 0\n") }
+    edits.extend(inputs.map(input => "{input} = 1"))
+    size = if at == turn % (rivals + 1) { 1 } else { 5 }
+    for formula in 0..size { text.add("d{at}.f{formula} = {inputs.join(" + ")}\n") }
+  }
+
+  budgets.parse(text + "edit {edits.join(", ")}\n".repeat(120))
+}
+
+test "however requests for room fall together, a formula that pays and fits soon moves" (
+  rivals: Rivals,
+  turn: Turn,
+  window: PayingWindow,
+  max_delay: Jitter,
+  pace: QuickPace,
+  seed: Int,
+) {
+  given = rivalry(rivals, turn)
+  directory = Directory.new(given.model, rivals + 2)
+  policy = Policy { capacity: 8, window }
+  faults = Faults { loss: 0, repeats: 0, max_delay }
+  outcome = run(given, Scenario { directory, policy, faults, crashes: 0, pace, seed })
+  expect outcome.loads[0] == 7 and outcome.loads[1 + turn % (rivals + 1)] == 0
+}
