@@ -75,6 +75,8 @@ endings here: they're part of a comment, along with whatever follows them on the
   takes several windows to arrive, three or more nodes can also chase each other's formulas on old news.
 - A formula that has moved stays for at least one whole window. No formula is evicted to make room, and
   a node whose request came to nothing waits four windows before it asks the same node again.
+- A request for room is cut short by places that are promised to another node. If no move comes of those,
+  the same node's next request isn't cut short that way, and waits to see whether they're used.
 - If two nodes ask each other for room at once, the one with the lower number moves first.
 - A handoff counts as one message, however many formulas it carries. The messages for a move, or for
   finding a new formula a place, count toward the latest revision that their sender had heard of.

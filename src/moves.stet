@@ -110,14 +110,31 @@ fn Node.other_nodes_reading(self, cell: CellId) -> Set<NodeId> {
 
 // Two nodes that moved formulas toward each other at once might only swap them. So the one with the
 // lower number goes first, and the other plans afresh when it has seen that move.
+//
+// Promised places may go unused, if the cluster is too large for them. So that they can't shut the
+// same node out each time that it asks, its next request waits to see.
 fn Node.answer_request(edit self, from: NodeId, wanted: Size) {
   claim @keeps_truth(old self) and @has_same_formulas(old self)
 
-  if @requests.get(from) is some(:open) and @id < from {
+  spare = max(@room.free() - @lobby.pinned_count(), 0)
+  is_crossing = @requests.get(from) is some(:open) and @id < from
+  is_crowded = spare < wanted and not @room.promised.is_empty()
+  if is_crossing or (is_crowded and @crowded_out.has(from)) {
     @unanswered[from] = wanted
   } else {
-    spare = max(@room.free() - @lobby.pinned_count(), 0)
+    if is_crowded { @crowded_out.add(from) } else { @crowded_out.swap_remove(from) }
     @send(:node(from), :grant_room(@room.promise(from, min(wanted, spare))))
+  }
+}
+
+fn Node.answer_waiting_requests(edit self) {
+  claim @keeps_truth(old self) and @has_same_formulas(old self)
+
+  if @unanswered.is_empty() or not @room.promised.is_empty() { return }
+  for from, wanted in replace(edit @unanswered, Map()) {
+    invariant @keeps_truth(old self) and @has_same_formulas(old self)
+
+    @answer_request(from, wanted)
   }
 }
 
@@ -224,6 +241,7 @@ fn Node.take_over(
 
   for location in locations { @directory.learn(location) }
   @announce(locations, from)
+  @crowded_out.clear()  // The promised places were put to use.
 }
 
 // An amendment that a formula missed may need no report, or may have dropped it.

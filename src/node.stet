@@ -34,7 +34,8 @@ pub type Node {
   policy: Policy,
   meter: Meter = Meter.new(),
   requests: Map<NodeId, Request> = Map(),
-  unanswered: Map<NodeId, Size> = Map(),  // others' requests, which crossed with its own
+  unanswered: Map<NodeId, Size> = Map(),  // others' requests, which wait for a move to end
+  crowded_out: Set<NodeId> = Set(),       // last granted too little, while room was promised
 
   // For formulas that were on their way here. Every formula feeds a total, so a revision that
   // touches one can't be published until it has arrived. One that only amends it can.
@@ -224,6 +225,7 @@ fn Node.read_or_hold(edit self, take letter: Letter) {
 
   @recalculate()
   @place_newcomers()
+  @answer_waiting_requests()
 }
 
 fn node_at(address: Address) -> NodeId {
