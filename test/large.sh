@@ -44,6 +44,11 @@ awk 'BEGIN {
 timeout 40 "$PROGRAM" run long > out
 grep -q '^  100000  112,000.00 ' out
 
+# The same with as many crashes as revisions.
+timeout 30 "$PROGRAM" run long --crashes 100000 > out
+grep -q '^  100000  112,000.00 ' out
+grep -q '^After 70,475 crashes and 45,530 lost packets' out
+
 # The same on a network so slow that tens of thousands of revisions are unfinished at once.
 timeout 30 "$PROGRAM" run long --pace 1 --delay 1000 --loss 60 > out
 grep -q '^  100000  112,000.00 ' out
