@@ -82,6 +82,7 @@ endings here: they're part of a comment, along with whatever follows them on the
   finding a new formula a place, count toward the latest revision that their sender had heard of.
 - A crashed machine loses its memory and whatever it hadn't synced. Its disk survives, and it always
   comes back.
+- With as many crashes as revisions, a run's time grows about in proportion to its length.
 - A crash hits the desk or a node at random, and lasts up to 50 ms. If that machine is already down,
   the crash is skipped and isn't counted. The run without moves has the same crashes and the same
   chances of faults, but loses different packets.

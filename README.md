@@ -102,8 +102,10 @@ last byte. The message has the first one's line, counted by LF, and comes ahead 
 - **Moving** (src/moves.stet, src/room.stet). The destination reserves room, and then one letter
   carries the formulas with their subscribers, saved values and unfinished revisions. Reports that
   still come to the old node are forwarded.
-- **Faults** (src/machine.stet, src/link.stet). Each machine syncs a journal before it sends anything,
-  and replays it after a crash. Letters are numbered, and sent again until they're acknowledged.
+- **Faults** (src/machine.stet, src/link.stet). Each machine syncs its events to a journal, and only
+  then applies them to the state on its disk and sends anything. A crash loses the events that weren't
+  synced and the resend timers, and a restart replays just what's left in the journal. Letters are
+  numbered, and sent again until they're acknowledged.
 
 src/node.stet has a node's rules, and src/simulation.stet has the clock, the crashes and the analysts.
 To read a file without its claims and proofs, run `stet doc src/node.stet --code`.
@@ -209,9 +211,10 @@ It's proved that these checks are made, and that passing them means what's said 
 - That a predicted saving comes true if the edits go on as they were, and no other move interferes. The
   tests compare it with the letters that pass between the nodes.
 - That two nodes never send each other formulas at the same time.
+- That crashes don't cost more as a run goes on.
 - That a budget means what its file says, which other files and rounds are refused and which line is
   blamed, the least `--capacity`, the layout of the output, and its counts of moves, messages and crashes.
 
-With the default options, 900,000 formulas and 100 revisions take 20 to 30 seconds and 2.2 GB. The
-default city with 100,000 revisions takes 25 to 40 seconds. An amendment in every round adds about a
-quarter to either time.
+With the default options, 900,000 formulas and 100 revisions take 10 to 20 seconds and 1.6 GB. The
+default city with 100,000 revisions takes about 15 seconds, even with as many crashes. An amendment in
+every round adds about a quarter to either time.

@@ -16,7 +16,6 @@ pub type Desk {
   model: Frozen<Model>,               // as of the latest revision
   pub readonly directory: Directory,  // This is only asked about assumptions, which never move.
   totals: Totals = Inputs.new(),
-  total_count: Int = 0,  // in all the revisions so far
 }
   // The revisions so far are published or open, in order and with none missed out.
   claim @published.size + @totals.rounds.size == @latest + 1
@@ -55,9 +54,6 @@ pub fn Desk.new(model: Frozen<Model>, directory: Directory) -> Desk {
 
   Desk { model, directory }
 }
-
-// Returns at most how many totals it holds or awaits.
-pub fn Desk.entry_count(self) -> Int { @total_count }
 
 // Opens the next revision, without waiting for the earlier ones to finish.
 pub fn Desk.submit(edit self, round: EditRound) -> List<Letter> {
@@ -105,7 +101,6 @@ pub fn Desk.submit(edit self, round: EditRound) -> List<Letter> {
     }
   }
 
-  @total_count += @model.totals.size
   await_totals(edit @totals, @latest, @model.totals, touched, effects)
   publish_finished(edit @totals, edit @published)
 

@@ -8,7 +8,6 @@ pub data Location { cell: CellId, node: NodeId, moves: Int }
 
 pub type Directory {
   pub readonly node_count: Size,
-  pub readonly added_count: Size = 0,  // cells, since the opening budget
   first_homes: Frozen<List<NodeId>>,
   departments: Frozen<Set<Text>>,  // Only the desk hears of new ones.
   pub readonly pinned_departments: Frozen<Set<Text>>,
@@ -94,7 +93,6 @@ pub fn Directory.add(edit self, locations: [Location], pinned: [CellId]) {
   if not pinned.is_empty() { @pinned.edit_value(known => known.extend(pinned)) }
   if locations.is_empty() { return }
   @first_homes.edit_value(known => known.append(locations.map(location => location.node)))
-  @added_count += locations.size
 }
 
 // Returns whether these are the first of the cells that `homes` has, and none has moved.

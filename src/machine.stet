@@ -1,6 +1,7 @@
 // A machine that runs the desk or a node, and survives crashes. It writes each event to a journal,
-// and lets nothing out until the journal is synced. After a crash it replays the journal over its
-// last checkpoint, which rebuilds the same state and the same letters under the same numbers.
+// and acts on it only once that's synced, by bringing the state on its disk up to date in place. So
+// a crash leaves nothing to undo, and a restart only replays the events of the sync that it cut
+// short. Neither copies the state, which grows with the run.
 import ./desk { Desk }
 import ./letters { Address, Letter }
 import ./link { Receiver, Sender }
@@ -22,28 +23,6 @@ type State {
   tally: Tally = Tally.new(),
   senders: Map<Address, Sender<Frozen<Letter>>> = Map(),
   receivers: Map<Address, Receiver<Frozen<Letter>>> = Map(),
-  work: Int = 0,  // all that its events have cost, which says when a checkpoint is due
-}
-
-// A unit of work is about what it takes to copy one entry, or to go through one touched cell.
-const work_per_event = 8
-
-fn work_of(letter: Letter) -> Int {
-  if letter.message is :notice(notice) { notice.touched.size + notice.effects.size } else { 0 }
-}
-
-// Returns how many entries it holds besides the opening model: the cells added since, its history,
-// and all that's under way.
-fn State.entry_count(self) -> Int {
-  in_role = match @role {
-    :desk(desk) => desk.entry_count() + desk.directory.added_count * work_per_event
-    :node(node) => node.entry_count() + node.directory.added_count * work_per_event
-  }
-
-  in_role
-    + @tally.entry_count()
-    + @senders.map((_, sender) => sender.unacknowledged.size).sum()
-    + @receivers.map((_, receiver) => receiver.ahead.size).sum()
 }
 
 type LetterId { to: Address, number: Int }
@@ -61,6 +40,13 @@ spec fn State.has_letter_in(self, packet: Packet, from: Address) -> Bool {
 
 spec fn State.has_accepted(self, from: Address, number: Int) -> Bool {
   @receivers.get(from) is some(receiver) and receiver.has_accepted(number)
+}
+
+// Returns whether it has accepted the letter that the event brings, if any.
+spec fn State.has_taken(self, event: Event) -> Bool {
+  if event is :arrived(packet) and packet.contents is :letter(number, _) {
+    @has_accepted(packet.from, number)
+  }
 }
 
 spec fn Event.acknowledges(self, id: LetterId) -> Bool {
@@ -96,7 +82,6 @@ fn State.apply(edit self, event: Event) -> List<LetterId> {
     }
   }
 
-  @work += work_per_event
   var written = List<Letter>()
   match event {
     :submitted(round) => {
@@ -106,7 +91,6 @@ fn State.apply(edit self, event: Event) -> List<LetterId> {
     :arrived(packet) => match packet.contents {
       :acknowledged(numbers) => @senders[packet.from].acknowledge(numbers)
       :letter(number, letter) => {
-        @work += work_of(letter)
         edit receiver = @receivers.get_or_insert_by(packet.from, () => Receiver.new())
         for ready in receiver.accept(number, letter) { written.append(@role.receive(ready)) }
       }
@@ -141,7 +125,6 @@ fn State.post(edit self, take letters: List<Letter>) -> List<LetterId> {
   var ids = List<LetterId>()
   for letter in take letters {
     @tally.count(letter)
-    @work += work_of(letter)
     to = letter.to
     number = @senders.get_or_insert_by(to, () => Sender.new()).add(Frozen.of(letter))
     ids.push(LetterId { to, number })
@@ -160,20 +143,35 @@ fn Role.receive(edit self, letter: Letter) -> List<Letter> {
   }
 }
 
-type Disk { checkpoint: State, next_checkpoint_at: Int, journal: List<Event> = [] }
-
-// The next checkpoint is due when the journal holds as much work as it takes to copy this one. So
-// copying adds a constant share to a run of any length, and a replay costs about as much as a copy.
-fn Disk.new(take checkpoint: State, settings: Settings) -> Disk {
-  claim identical(result.checkpoint, old checkpoint) and result.journal.is_empty()
-
-  copying = settings.events_per_checkpoint * work_per_event + checkpoint.entry_count()
-  next_checkpoint_at = checkpoint.work + copying
-  Disk { checkpoint, next_checkpoint_at }
-}
+// The journal has the events that are on disk, but that the checkpoint doesn't reflect yet.
+type Disk { checkpoint: State, journal: List<Event> = [] }
 
 // Returns the state that a restart would rebuild.
 spec fn Disk.state(self) -> State? { replayed(@checkpoint, @journal) }
+
+// Applies the journal to the checkpoint, and returns the letters that its events caused.
+fn Disk.replay(edit self) -> List<LetterId> {
+  claim @journal.is_empty() and identical(some(@checkpoint), (old self).state())
+  claim every id: LetterId {
+    if @checkpoint.kept(id) is not none { (old @checkpoint).kept(id) is not none or result.has(id) }
+  }
+
+  claim every event in old @journal { @checkpoint.has_taken(event) }
+
+  var ids = List<LetterId>()
+  events = replace(edit @journal, [])
+  for at, event in events {
+    invariant identical(replayed(old @checkpoint, events[..at]), some(@checkpoint))
+    invariant every each in events[..at] { @checkpoint.has_taken(each) }
+    invariant every id: LetterId {
+      if @checkpoint.kept(id) is not none { (old @checkpoint).kept(id) is not none or ids.has(id) }
+    }
+
+    ids.append(@checkpoint.apply(event))
+  }
+
+  ids
+}
 
 spec fn replayed(checkpoint: State, events: [Event]) -> State? {
   last = events.last() else return checkpoint
@@ -189,7 +187,6 @@ fn State.after(self, event: Event) -> State? {
 
 // What a crash destroys.
 type Memory {
-  state: State,
   unsynced: List<Event> = [],
   unsent: List<LetterId> = [],
   resends: Deque<(Time, LetterId)> = Deque(),
@@ -206,36 +203,21 @@ spec fn Memory.is_due(self, id: LetterId, now: Time) -> Bool {
   }
 }
 
-pub data Settings {
-  resend_after: Time,
-  events_per_checkpoint: Int,  // if they're small events, and the machine holds only the model
-}
-
-pub type Machine { address: Address, settings: Settings, disk: Disk, memory: Memory? }
-  // What's in memory is just what the disk and the unsynced events would rebuild.
-  claim if @memory is some(memory) {
-    identical(replayed(@disk.checkpoint, @disk.journal + memory.unsynced), some(memory.state))
-  }
-
-  claim if @memory is some(memory) {
-    every event in memory.unsynced {
-      if event is :arrived(packet) and packet.contents is :letter(number, _) {
-        memory.state.has_accepted(packet.from, number)
-      }
-    }
-  }
+pub type Machine { address: Address, resend_after: Time, disk: Disk, memory: Memory? }
+  // While it's up, the checkpoint reflects every event that was synced.
+  claim if @memory is not none { @disk.journal.is_empty() }
 
   // No letter that awaits an acknowledgment is forgotten, even after a crash.
   claim if @memory is some(memory) {
     every id: LetterId {
-      if memory.state.kept(id) is not none { memory.will_send(id) }
+      if @disk.checkpoint.kept(id) is not none { memory.will_send(id) }
     }
   }
 
 // Returns whether a crash now would lose nothing.
 pub spec fn Machine.is_synced(self) -> Bool {
   if @memory is some(memory) {
-    memory.unsynced.is_empty() and identical(@disk.state(), some(memory.state))
+    memory.unsynced.is_empty() and identical(@disk.state(), some(@disk.checkpoint))
   }
 }
 
@@ -245,51 +227,58 @@ spec fn is_sent(packets: [Packet], id: LetterId) -> Bool {
   }
 }
 
-pub fn Machine.new(take role: Role, settings: Settings) -> Machine {
+pub fn Machine.new(take role: Role, resend_after: Time) -> Machine {
   address: Address = if role is :node(node) { :node(node.id) } else { :desk }
-  state = State { role }
-  Machine { address, settings, disk: Disk.new(state, settings), memory: Memory { state } }
+  Machine { address, resend_after, disk: Disk { checkpoint: State { role } }, memory: Memory {} }
 }
 
-// Returns none while the machine is down.
-pub fn Machine.role(self) -> read Role? { (try @memory).state.role }
+// Returns its state as of the last sync, or none while it's down.
+fn Machine.state(self) -> read State? {
+  if @memory is none { none } else { @disk.checkpoint }
+}
 
-pub fn Machine.tally(self) -> read Tally? { (try @memory).state.tally }
+pub fn Machine.role(self) -> read Role? { (try @state()).role }
+
+pub fn Machine.tally(self) -> read Tally? { (try @state()).tally }
 
 // Returns whether it's up, and every letter that it wrote has been acknowledged.
 pub fn Machine.is_idle(self) -> Bool {
-  @memory is some(memory)
-    and memory.state.senders.all((_, sender) => sender.unacknowledged.is_empty())
+  @state() is some(state) and state.senders.all((_, sender) => sender.unacknowledged.is_empty())
 }
 
-// A machine that's down misses the event.
+// The event takes effect at the next flush. A machine that's down misses it.
 pub fn Machine.handle(edit self, take event: Event) {
   claim identical(@disk, old @disk)
   claim match old @memory {
-    some(before) =>
-      @memory is some(memory) and identical(some(memory.state), before.state.after(old event))
+    some(before) => @memory is some(memory)
+      and identical(memory, Memory { ..before, unsynced: memory.unsynced })
+      and identical(memory.unsynced, before.unsynced + [old event])
     none => @memory is none
   }
 
   edit memory = @memory else return
-  memory.unsent.append(memory.state.apply(event))
   memory.unsynced.push(event)
 }
 
-// Syncs the journal, and returns the packets to send. This is the only way out of a machine.
+// Syncs the journal, acts on it, and returns the packets to send. This is the only way out of a
+// machine.
 pub fn Machine.flush(edit self, now: Time) -> List<Packet> {
   // Nothing leaves until its cause is on disk. A restart would rebuild the state that keeps each
   // letter that's sent, and has accepted each one that's acknowledged.
   claim @is_synced()
   claim match old @memory {
-    some(before) => @memory is some(memory) and identical(memory.state, before.state)
+    some(before) => @memory is not none
+      and identical(some(@disk.checkpoint), replayed(old @disk.checkpoint, before.unsynced))
     none => result.is_empty() and identical(self, old self)
   }
 
   // It sends each letter that's new or overdue, and only those that it keeps.
   claim if (old @memory) is some(before) {
     every id: LetterId {
-      if before.is_due(id, now) and before.state.kept(id) is not none { is_sent(result, id) }
+      is_new = (old @disk.checkpoint).kept(id) is none
+      if (is_new or before.is_due(id, now)) and @disk.checkpoint.kept(id) is not none {
+        is_sent(result, id)
+      }
     }
   }
 
@@ -302,11 +291,11 @@ pub fn Machine.flush(edit self, now: Time) -> List<Packet> {
 
   edit memory = @memory else return []
   var packets = acknowledgments(memory.unsynced)
-  @disk.journal.append(replace(edit memory.unsynced, []))
-  if memory.state.work >= @disk.next_checkpoint_at { @disk = Disk.new(memory.state, @settings) }
+  @disk.journal = replace(edit memory.unsynced, [])
+  memory.unsent.append(@disk.replay())
 
   memory.take_due_resends(now)
-  packets.append(memory.send_letters(@address, now + @settings.resend_after))
+  packets.append(memory.send_letters(@disk.checkpoint, @address, now + @resend_after))
   packets
 }
 
@@ -328,19 +317,19 @@ fn Memory.take_due_resends(edit self, now: Time) {
   prove @resends.is_empty() or (old @resends)[old @resends.size - @resends.size].0 > now
 }
 
-fn Memory.send_letters(edit self, from: Address, resend_at: Time) -> List<Packet> {
+fn Memory.send_letters(edit self, state: State, from: Address, resend_at: Time) -> List<Packet> {
   claim identical(self, Memory { ..old self, unsent: @unsent, resends: @resends })
   claim every id: LetterId {
-    if (old self).will_send(id) and @state.kept(id) is not none { @will_send(id) }
+    if (old self).will_send(id) and state.kept(id) is not none { @will_send(id) }
   }
 
-  claim every id in old @unsent { @state.kept(id) is none or is_sent(result, id) }
-  claim every packet in result { @state.has_letter_in(packet, from) }
+  claim every id in old @unsent { state.kept(id) is none or is_sent(result, id) }
+  claim every packet in result { state.has_letter_in(packet, from) }
 
   var packets = List<Packet>()
   ids = replace(edit @unsent, [])
   for id in ids {
-    letter = @state.senders[id.to].unacknowledged.get(id.number) else continue
+    letter = state.senders[id.to].unacknowledged.get(id.number) else continue
     packets.push(Packet { from, to: id.to, contents: :letter(id.number, letter) })
     @resends.push_back((resend_at, id))
   }
@@ -383,17 +372,11 @@ pub fn Machine.crash(edit self, written: fn(Size) -> Size) {
 }
 
 pub fn Machine.restart(edit self) {
-  claim identical(@disk, old @disk) and @memory is not none and @is_synced()
+  claim identical(some(@disk.checkpoint), (old @disk).state())
+  claim @memory is not none and @is_synced()
 
-  var memory = Memory { state: @disk.checkpoint }
-  for at, event in @disk.journal {
-    invariant identical(replayed(@disk.checkpoint, @disk.journal[..at]), some(memory.state))
-
-    _ = memory.state.apply(event)
-  }
-
-  memory.unsent = memory.state.kept_ids()
-  @memory = memory
+  _ = @disk.replay()
+  @memory = Memory { unsent: @disk.checkpoint.kept_ids() }
 }
 
 fn State.kept_ids(self) -> List<LetterId> {

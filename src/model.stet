@@ -34,7 +34,7 @@ pub fn EditRound.has_amendments(self) -> Bool { not @added.is_empty() or not @re
 
 pub data Total { cell: CellId, value: Value }
 
-// One revision's totals, in the order of their cells. The desk's checkpoints share them.
+// One revision's totals, in the order of their cells.
 pub type Row = Frozen<List<Total>>
 
 // Each of these formulas reads the next, and the last reads the first.

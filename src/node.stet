@@ -103,15 +103,6 @@ pub fn Node.new(id: NodeId, model: Model, directory: Directory, policy: Policy) 
   Node { id, lobby: Lobby.new(room.free()), room, assumptions, directory, policy }
 }
 
-// Returns how many letters, notices and unfinished rounds it holds.
-pub fn Node.entry_count(self) -> Int {
-  rounds = @room.formulas.map((_, formula) => formula.inputs.rounds.size).sum()
-  @early.size
-    + @unpublished.size
-    + rounds
-    + @lobby.waiting.map((_, each) => 1 + each.reports.size).sum()
-}
-
 // Returns the letters to send.
 pub fn Node.receive(edit self, take letter: Letter) -> List<Letter> {
   // A node that has been told the truth tells only the truth, whichever letters overtook which.

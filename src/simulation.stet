@@ -5,7 +5,7 @@ import ./budget { Budget }
 import ./desk { Desk }
 import ./directory { Directory }
 import ./letters { Address }
-import ./machine { Machine, Settings, Time }
+import ./machine { Machine, Time }
 import ./model { Row }
 import ./network { Faults, Network }
 import ./node { Node, Policy, Stray }
@@ -70,14 +70,14 @@ pub fn run(budget: Budget, scenario: Scenario) -> Outcome {
 }
 
 fn World.new(budget: Budget, scenario: Scenario) -> World {
-  // Copying a cell takes about as long as handling an event.
-  events_per_checkpoint = budget.model.cells.size
-  settings = Settings { resend_after: 2 * scenario.faults.max_delay, events_per_checkpoint }
+  resend_after = 2 * scenario.faults.max_delay
   directory = scenario.directory
-  var machines: List<Machine> = [Machine.new(:desk(Desk.new(budget.model, directory)), settings)]
+  var machines: List<Machine> = [
+    Machine.new(:desk(Desk.new(budget.model, directory)), resend_after),
+  ]
   for id in directory.nodes() {
     machines.push(
-      Machine.new(:node(Node.new(id, budget.model, directory, scenario.policy)), settings)
+      Machine.new(:node(Node.new(id, budget.model, directory, scenario.policy)), resend_after)
     )
   }
 
@@ -134,8 +134,8 @@ fn World.is_quiet(self, budget: Budget) -> Bool {
     and @machines.all(machine => machine.is_idle())
 }
 
-// Crashes strike after the machines have worked and before they've synced, where there's most to
-// lose.
+// Crashes strike after the machines have taken in their events and before they've synced, where
+// there's most to lose.
 fn World.step(edit self, budget: Budget, pace: Pace) {
   @restart_machines()
   for packet in @network.take_arrivals(@now) {

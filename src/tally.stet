@@ -34,8 +34,6 @@ pub fn Tally.count(edit self, letter: Letter) {
   }
 }
 
-pub fn Tally.entry_count(self) -> Int { @by_revision.size }
-
 pub fn Tally.of_revision(self, revision: Revision) -> Activity {
   @by_revision.get(revision) else Activity {}
 }
