@@ -70,9 +70,9 @@ endings here: they're part of a comment, along with whatever follows them on the
 - Once a node has heard of an amendment, traffic over links that it removed counts toward no predicted
   saving. So that a new link can't inherit that traffic, a formula that gains an input stays where it
   is for a whole window, and draws no other formula to its node in that time.
-- "Saved" is measured against the same run with moves turned off, which `--pin` doesn't change. A
-  saving is only predicted, so it can be negative, as when a run ends soon after a move. If a packet
-  takes several windows to arrive, three or more nodes can also chase each other's formulas on old news.
+- `--pin` doesn't change the run without moves that "saved" is measured against. If a packet takes
+  several windows to arrive, three or more nodes can chase each other's formulas on old news, and save
+  less than nothing.
 - A formula that has moved stays for at least one whole window. No formula is evicted to make room, and
   a node whose request came to nothing waits four windows before it asks the same node again.
 - A request for room is cut short by places that are promised to another node. If no move comes of those,

@@ -28,6 +28,11 @@ A message counts once, while packets include resends and acknowledgments. The wa
 edits to its totals. `tmp/budget run --help` lists the options, and the same options always give the
 same run. The exit code is 2 for a mistake in the options or the file, and 3 if output was lost.
 
+"Saved" is measured against the same run without moves, and it can be negative. A move costs messages at
+once, for the handoff and for the reports that have to be forwarded, and only earns them back in later
+revisions. So a run that ends soon after a large move can show a loss. A saving is also only predicted
+from recent traffic, and may never come if the analysts turn to something else.
+
 ### When room is short
 
 A node asks for room for the cluster that would save most. If it's granted less, it sends the best of
@@ -44,9 +49,15 @@ where they are, if they share traffic with a cluster that's too large.
 `--pin finance,payroll` keeps those departments' formulas on their own nodes, including any that are
 added or rewritten later. A formula's department is the part of its name before the first dot, and a
 department can be pinned if it appears in any revision. An unknown or empty name is refused. Other
-formulas still move when that pays, even to or from a pinned department's node. "Saved" is measured
-against the same run without moves, so it shows what a pin costs: the city above saves 1,018 messages
-with `--pin finance`, in place of 2,682.
+formulas still move when that pays, even to or from a pinned department's node.
+
+To see what a pin costs, compare "saved" with and without it, over a run that goes on well past its
+large moves, which the "moved" column shows. A shorter run can make a pin look like a gain. These are the
+messages saved for `city --departments 100 --programs 1000`, whose 100 revisions end just after one:
+
+    revisions    no pins  --pin finance,payroll
+          100    -13,646                -11,449
+          400  1,149,612                662,694
 
 There's one exception. If other formulas have filled a node by the time that a round adds a pinned one,
 and none of them has been dropped, the new one starts on the next node with room, and stays there.
