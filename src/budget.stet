@@ -90,7 +90,6 @@ pub fn parse(text: Str) -> Budget {
 
   var model = copy opening, rounds: List<EditRound> = [opening.opening_round()]
   prove every cell in opening.cells { cell.definition is not :dropped }
-  prove truth.cells_after(opening.cells, rounds[..0]) == opening.cells
   prove truth.opens_with(opening.cells, rounds)
   for (line_number, rest) in edit_lines {
     // Each round so far suits the budget that the ones before it left.

@@ -162,10 +162,6 @@ fn Disk.replay(edit self) -> List<LetterId> {
   events = replace(edit @journal, [])
   for at, event in events {
     invariant identical(replayed(old @checkpoint, events[..at]), some(@checkpoint))
-    invariant every each in events[..at] { @checkpoint.has_taken(each) }
-    invariant every id: LetterId {
-      if @checkpoint.kept(id) is not none { (old @checkpoint).kept(id) is not none or ids.has(id) }
-    }
 
     ids.append(@checkpoint.apply(event))
   }

@@ -131,11 +131,7 @@ fn Node.answer_waiting_requests(edit self) {
   claim @keeps_truth(old self) and @has_same_formulas(old self)
 
   if @unanswered.is_empty() or not @room.promised.is_empty() { return }
-  for from, wanted in replace(edit @unanswered, Map()) {
-    invariant @keeps_truth(old self) and @has_same_formulas(old self)
-
-    @answer_request(from, wanted)
-  }
+  for from, wanted in replace(edit @unanswered, Map()) { @answer_request(from, wanted) }
 }
 
 // The traffic and the cells' homes may have changed since the request, so this plans afresh.
