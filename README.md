@@ -95,6 +95,12 @@ line's kind. A file name of `-` reads standard input.
 A line ends with LF or CR LF. A file with any other CR is refused, even in a comment, unless that's its
 last byte. The message has the first one's line, counted by LF, and comes ahead of other lines' mistakes.
 
+Nothing else ends a line. A form feed, a vertical tab, U+0085, U+2028 or U+2029 in a comment is part of
+that comment, and so is what follows it, even if your editor shows that on a new line.
+
+The last line needs no line end, so a file that's cut short inside a number is taken as whole. If
+`edit parks.wages = 1250` is cut to `edit parks.wages = 12`, the totals use 12.00.
+
 ## How it works
 
 - **Revisions** (src/desk.stet, src/inputs.stet). The desk numbers each round of edits, and tells the
