@@ -132,6 +132,46 @@ fn expect_totals(file: Str, table: Str) {
   })
 }
 
+test "each percentage is rounded before it's added, with a half cent going away from zero"
+    with scenarios {
+  file = """
+    parks.fees = 0.05
+    parks.halves = 50% of parks.fees + 50% of parks.fees
+    parks.refund = -10% of parks.fees
+    edit parks.fees = -0.05
+    edit parks.fees = 0.04
+    """
+  expected = """
+    revision  parks.halves  parks.refund
+           0          0.06         -0.01
+           1         -0.06          0.01
+           2          0.04          0.00
+
+    """
+  expect_totals(file, expected)
+}
+
+test "an overflow spoils the formulas that read it, but a sum may pass the limit on its way"
+    with scenarios {
+  file = """
+    city.debt = 92233720368547758.07
+    city.fee = 0
+    total city.owed = city.debt + city.fee
+    city.interest = 0% of city.owed
+    city.net = city.debt + city.fee - city.debt
+    edit city.fee = 0.01
+    edit city.debt = 100
+    """
+  expected = """
+    revision                  city.owed  city.interest  city.net
+           0  92,233,720,368,547,758.07           0.00      0.00
+           1                   overflow       overflow      0.01
+           2                     100.01           0.00      0.01
+
+    """
+  expect_totals(file, expected)
+}
+
 test "a round can add, rewrite and drop cells together" with scenarios {
   file = """
     parks.wages = 1000
@@ -245,6 +285,11 @@ test "both commands refuse a mistaken round, even if a later one would mend it" 
         "edit add parks.pool = 500\nedit add parks.pool = 600",
         "line 7: parks.pool is defined twice",
       ),
+      (
+        "edit parks.wages = 1100, add total parks.pool = 500",
+        "line 6: parks.pool is an assumption, and only a formula can be a total",
+      ),
+      ("edit parks.wages = 1100 payroll.rate = 12%", "line 6: expected the end"),
     ] {
       expect run_command("{command} -", input: parks + edits) == refused(message)
     }
@@ -282,6 +327,42 @@ test "a new department goes to the next node in turn, and being placed isn't a m
   with_tool(() => {
     stdout = run_command("run - --list-moves", input: file).stdout
     expect stdout.contains(expected) and stdout.contains("\n0 formulas moved in 0 moves")
+  })
+}
+
+test "a new formula takes a dropped one's place through faults, with no room to spare"
+    with scenarios {
+  file = """
+    parks.wages = 1000
+    payroll.pension = 10% of parks.wages
+    parks.cost = parks.wages + payroll.pension
+    edit parks.wages = 1100
+    edit drop payroll.pension, add payroll.plan = 12% of parks.wages, parks.cost = parks.wages + payroll.plan
+    edit parks.wages = 1200
+    """
+  expected = """
+    revision  parks.cost  moved  messages  saved
+           0    1,100.00      0         5      0
+           1    1,210.00      0         5      0
+           2    1,232.00      0         5      0
+           3    1,344.00      0         5      0
+
+    node  formulas at first  at the end  capacity
+       0                  1           1         1
+       1                  1           1         1
+
+                     without moves  with moves  saved
+    messages                    20          20      0
+    packets                    106         106      0
+    mean wait in ms            172         172      0
+
+    0 formulas moved in 0 moves, and 0 carried a half-finished recalculation.
+    After 5 crashes and 44 lost packets, every total equals the single-machine calculation.
+
+    """
+  options = "--capacity 1 --loss 40 --repeats 20 --crashes 5 --seed 7"
+  with_tool(() => {
+    expect run_command("run - {options}", input: file) == CommandResult { stdout: expected }
   })
 }
 
@@ -614,6 +695,13 @@ test "a carriage return may come before a line feed, or last" with scenarios {
   expect_totals(file, "revision  parks.cost\n       0    1,000.00\n       1    1,100.00\n")
 }
 
+test "no other character ends a comment, and the last line needs no line end" with scenarios {
+  others = ["\u{b}", "\u{c}", "\u{85}", "\u{2028}", "\u{2029}"]
+  comments = others.map(other => "# pasted{other}edit parks.wages = 1\n").join("")
+  file = "parks.wages = 1000\nparks.cost = parks.wages\n{comments}edit parks.wages = 12"
+  expect_totals(file, "revision  parks.cost\n       0    1,000.00\n       1       12.00\n")
+}
+
 // Node 1 has two free places, and the three formulas of `finance` only pay if they all go there.
 const levies = """
   finance.f1 = 1% of parks.wages
@@ -724,4 +812,80 @@ test "a formula moves though another node keeps asking for the room in vain" wit
     stdout = run_command("run - {calm} --pace 0 --window 4 --list-moves", input: file).stdout
     expect stdout.ends_with(", from node 2 to node 0:\n  c.g\n")
   })
+}
+
+// The one free place on node 0 is promised to node 1, which can't use it, whenever node 2 asks.
+test "a request that was shut out once waits the next time, and gets the place" with scenarios {
+  model = """
+    parks.u = 1
+    parks.v = 1
+    parks.w = 1
+    parks.x = 1
+    parks.y = 1
+    parks.z = 1
+    parks.k1 = parks.z
+    parks.k2 = parks.k1
+    parks.k3 = parks.k2
+    finance.f1 = parks.u + parks.v + parks.w
+    finance.f2 = parks.u + parks.v - parks.w
+    audit.levy = parks.x + parks.y
+
+    """
+  edits = List.filled_by(30, at => {
+    items = ["u", "v", "w", "x", "y"].map(name => "parks.{name} = {at + 2}")
+    "edit {items.join(", ")}\n"
+  })
+
+  expected = """
+    revision  parks.k3  finance.f1  finance.f2  audit.levy  moved  messages  saved
+           0      1.00        3.00        1.00        2.00      0        12      0
+           1      1.00        6.00        2.00        4.00      0        11      0
+           2      1.00        9.00        3.00        6.00      0        11      0
+           3      1.00       12.00        4.00        8.00      0        11      0
+           4      1.00       15.00        5.00       10.00      0        11      0
+           5      1.00       18.00        6.00       12.00      0        13     -2
+           6      1.00       21.00        7.00       14.00      0        12     -1
+           7      1.00       24.00        8.00       16.00      0        13     -2
+           8      1.00       27.00        9.00       18.00      0        11      0
+           9      1.00       30.00       10.00       20.00      0        11      0
+          10      1.00       33.00       11.00       22.00      0        11      0
+          11      1.00       36.00       12.00       24.00      0        11      0
+          12      1.00       39.00       13.00       26.00      0        11      0
+          13      1.00       42.00       14.00       28.00      0        11      0
+          14      1.00       45.00       15.00       30.00      0        11      0
+          15      1.00       48.00       16.00       32.00      0        11      0
+          16      1.00       51.00       17.00       34.00      0        11      0
+          17      1.00       54.00       18.00       36.00      0        11      0
+          18      1.00       57.00       19.00       38.00      0        11      0
+          19      1.00       60.00       20.00       40.00      0        11      0
+          20      1.00       63.00       21.00       42.00      0        11      0
+          21      1.00       66.00       22.00       44.00      0        11      0
+          22      1.00       69.00       23.00       46.00      0        11      0
+          23      1.00       72.00       24.00       48.00      0        11      0
+          24      1.00       75.00       25.00       50.00      0        11      0
+          25      1.00       78.00       26.00       52.00      0        13     -2
+          26      1.00       81.00       27.00       54.00      0        13     -2
+          27      1.00       84.00       28.00       56.00      0        11      0
+          28      1.00       87.00       29.00       58.00      0        12     -1
+          29      1.00       90.00       30.00       60.00      1        14     -3
+          30      1.00       93.00       31.00       62.00      0        14     -3
+
+    node  formulas at first  at the end  capacity
+       0                  3           4         4
+       1                  2           2         4
+       2                  1           0         4
+
+                     without moves  with moves  saved
+    messages                   342         358    -16
+    packets                    560         585    -25
+    mean wait in ms             18          18      0
+
+    1 formula moved in 1 move, and 1 carried a half-finished recalculation.
+    After 0 crashes and 0 lost packets, every total equals the single-machine calculation.
+
+    In revision 29, from node 2 to node 0:
+      audit.levy
+
+    """
+  expect_calm_run(model + edits.join(""), "--capacity 4 --pace 0", expected)
 }
