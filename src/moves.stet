@@ -1,13 +1,9 @@
 // How a cluster of formulas moves. The sender asks for room, and its formulas keep working until
 // that's granted. It then hands them over in one letter, and forwards any reports that still come
 // for them. The receiver tells every other node where they now live.
+//
+// src/requests.stet says when a node may ask, and when it's answered.
 part of node
-
-// A request for room that's still open, or that led to nothing.
-type Request = open | failed(retry_from: Revision)
-
-// So that a full node isn't asked at every review.
-const windows_between_retries = 4
 
 // Nodes take turns through the window, so that their moves seldom overlap.
 fn Node.review_if_due(edit self) {
@@ -27,18 +23,10 @@ fn Node.review_if_due(edit self) {
 
   @meter.end_window()
   survey = @survey()
-  for to in @directory.nodes().filter(other => @may_ask(other)) {
+  for to in @directory.nodes().filter(other => @requests.may_ask(other, @latest)) {
     move = survey.plan(to, @policy.capacity) else continue
-    @requests[to] = :open
+    @requests.open(to)
     @send(:node(to), :request_room(move.cluster.size))
-  }
-}
-
-fn Node.may_ask(self, other: NodeId) -> Bool {
-  match @requests.get(other) {
-    none => other != @id
-    some(:open) => false
-    some(:failed(retry_from)) => @latest >= retry_from
   }
 }
 
@@ -108,30 +96,13 @@ fn Node.other_nodes_reading(self, cell: CellId) -> Set<NodeId> {
   nodes
 }
 
-// Two nodes that moved formulas toward each other at once might only swap them. So the one with the
-// lower number goes first, and the other plans afresh when it has seen that move.
-//
-// Promised places may go unused, if the cluster is too large for them. So that they can't shut the
-// same node out each time that it asks, its next request waits to see.
-fn Node.answer_request(edit self, from: NodeId, wanted: Size) {
+// Places that the lobby's pinned formulas are waiting for aren't promised for a move.
+fn Node.answer_requests(edit self, occasion: Occasion) {
   claim @keeps_truth(old self) and @has_same_formulas(old self)
 
-  spare = max(@room.free() - @lobby.pinned_count(), 0)
-  is_crossing = @requests.get(from) is some(:open) and @id < from
-  is_crowded = spare < wanted and not @room.promised.is_empty()
-  if is_crossing or (is_crowded and @crowded_out.has(from)) {
-    @unanswered[from] = wanted
-  } else {
-    if is_crowded { @crowded_out.add(from) } else { @crowded_out.swap_remove(from) }
-    @send(:node(from), :grant_room(@room.promise(from, min(wanted, spare))))
+  for grant in @requests.answer(occasion, edit @room, reserved: @lobby.pinned_count()) {
+    @send(:node(grant.to), :grant_room(grant.places))
   }
-}
-
-fn Node.answer_waiting_requests(edit self) {
-  claim @keeps_truth(old self) and @has_same_formulas(old self)
-
-  if @unanswered.is_empty() or not @room.promised.is_empty() { return }
-  for from, wanted in replace(edit @unanswered, Map()) { @answer_request(from, wanted) }
 }
 
 // The traffic and the cells' homes may have changed since the request, so this plans afresh.
@@ -139,15 +110,15 @@ fn Node.use_grant(edit self, from: NodeId, granted: Size) {
   claim @keeps_truth(old self) and @has_same_formulas(old self)
 
   if @survey().plan(from, granted) is some(move) {
-    @requests.swap_remove(from)
+    @requests.close(from)
     @hand_off(move)
   } else {
     window = @policy.window else panic("only a node that reviews its traffic asks for room")
-    @requests[from] = :failed(@latest + windows_between_retries * window)
+    @requests.close_as_failed(from, @latest, window)
     if granted > 0 { @send(:node(from), :release_room) }
   }
 
-  if @unanswered.swap_remove(from) is some(wanted) { @answer_request(from, wanted) }
+  @answer_requests(:closed(from))
 }
 
 fn Node.hand_off(edit self, move: Move) {
@@ -228,6 +199,7 @@ fn Node.take_over(
   @note_arrivals(formulas.map(formula => formula.id))
   spec caught_up = formulas
   @room.move_in(from, formulas)
+  @requests.note_promise_used()
   prove every history: History {
     if all_follow(old @room, history, @latest)
         and every formula in caught_up { formula.follows(history, @latest) } {
@@ -237,7 +209,6 @@ fn Node.take_over(
 
   for location in locations { @directory.learn(location) }
   @announce(locations, from)
-  @crowded_out.clear()  // The promised places were put to use.
 }
 
 // An amendment that a formula missed may need no report, or may have dropped it.

@@ -10,6 +10,7 @@ import ./lobby { Lobby, Newcomer }
 import ./meter { Meter }
 import ./model { CellId, Model, Revision }
 import ./planner { Flow, Move, Survey }
+import ./requests { Occasion, Requests }
 import ./room { Room }
 import ./truth { History }
 
@@ -33,9 +34,7 @@ pub type Node {
 
   policy: Policy,
   meter: Meter = Meter.new(),
-  requests: Map<NodeId, Request> = Map(),
-  unanswered: Map<NodeId, Size> = Map(),  // others' requests, which wait for a move to end
-  crowded_out: Set<NodeId> = Set(),       // last granted too little, while room was promised
+  requests: Requests,
 
   // For formulas that were on their way here. Every formula feeds a total, so a revision that
   // touches one can't be published until it has arrived. One that only amends it can.
@@ -100,7 +99,8 @@ pub fn Node.new(id: NodeId, model: Model, directory: Directory, policy: Policy) 
   }
 
   room = Room.new(policy.capacity, formulas)
-  Node { id, lobby: Lobby.new(room.free()), room, assumptions, directory, policy }
+  lobby = Lobby.new(room.free())
+  Node { id, room, lobby, assumptions, directory, policy, requests: Requests.new(id) }
 }
 
 // Returns the letters to send.
@@ -204,7 +204,7 @@ fn Node.read_or_hold(edit self, take letter: Letter) {
   match take letter.message {
     :notice(notice) => @open_revision(notice)
     :report(report, subscribers) => @deliver(report, subscribers)
-    :request_room(wanted) => @answer_request(node_at(letter.from), wanted)
+    :request_room(wanted) => @answer_requests(:asked(node_at(letter.from), wanted))
     :grant_room(granted) => @use_grant(node_at(letter.from), granted)
     :release_room => @room.move_in(node_at(letter.from), [])
     :handoff(formulas, locations) =>
@@ -216,7 +216,7 @@ fn Node.read_or_hold(edit self, take letter: Letter) {
 
   @recalculate()
   @place_newcomers()
-  @answer_waiting_requests()
+  @answer_requests(:letter_read)
 }
 
 fn node_at(address: Address) -> NodeId {

@@ -4,6 +4,7 @@ import ./budget { Budget }
 import ./desk { Desk }
 import ./model { EditRound }
 import ./money { Money }
+import ./requests { are_all_closed }
 import ./samples
 
 // The desk and the nodes, with a queue of letters from each machine to each other. A test chooses
@@ -134,7 +135,7 @@ test "while formulas move, none is lost or doubled, no node is overfull, and tot
   expect office.desk.published == sample.totals
   for node in office.nodes {
     expect node.room.promised.is_empty() and node.early.is_empty()
-    expect node.unanswered.is_empty() and node.requests.all((_, request) => request is not :open)
+    expect are_all_closed(node.requests)
     expect node.room.formulas.all((_, formula) => not formula.inputs.is_waiting())
     expect office.nodes.all(
       other => node.room.formulas.all((id, _) => other.directory.home(id) == node.id)
@@ -323,7 +324,7 @@ fn Office.enter_without_moves(edit self, rounds: [EditRound]) {
     @post(@desk.submit(edits))
     while @queues.keys().first() is some(route) {
       if @queues[route][0].message is :request_room(_) {
-        @nodes[Int(node_at(route.0))].requests.swap_remove(node_at(route.1))
+        @nodes[Int(node_at(route.0))].requests.close(node_at(route.1))
         @queues[route].pop_front()
         @queues.retain((_, queue) => not queue.is_empty())
       } else {
