@@ -75,23 +75,6 @@ fn Node.amend_assumptions(edit self, notice: Notice) {
   }
 }
 
-// Reports are counted by their source. So a new link could otherwise take the credit for traffic
-// that went over a removed one.
-fn note_new_links(edit meter: Meter, notice: Notice) {
-  claim every _, effect in notice.effects.value { has_noted(meter, effect.gained) }
-  claim identical(meter.current.seen, old meter.current.seen)
-
-  for _, effect in notice.effects.value {
-    spec before = meter
-    for at, subscriber in effect.gained {
-      invariant has_noted(meter, effect.gained[..at])
-      invariant every id in before.current.arrivals { meter.current.arrivals.has(id) }
-
-      if subscriber is :formula(reader) { meter.note_arrival(reader) }
-    }
-  }
-}
-
 // A pinned formula of any later revision can safely wait for this dropped one's place.
 fn Node.note_leaving(edit self, cell: CellId) {
   last = @formula(cell).inputs.rounds.last() else panic("a spent formula is retired at once")

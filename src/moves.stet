@@ -30,72 +30,6 @@ fn Node.review_if_due(edit self) {
   }
 }
 
-fn Node.survey(self) -> Survey {
-  claim @is_surveyed_by(result)
-
-  recent = @meter.recent()
-  var readers_here = Map<CellId, List<CellId>>(), movable = Map<CellId, u32>()
-  var pinned = Set<CellId>()
-  for id, formula in @room.formulas {
-    invariant every each, price in movable { @may_move(each, price) }
-    invariant every each: CellId, input: CellId {
-      (readers_here.get(input) is some(readers) and readers.has(each))
-        == (recent.has(input) and @has_reader(each, input) and not _rest.has(each))
-    }
-
-    spec before = readers_here
-    for at, input in formula.reads {
-      invariant every each, price in movable { @may_move(each, price) }
-      invariant every each: CellId, cell: CellId {
-        (readers_here.get(cell) is some(readers) and readers.has(each))
-          == ((before.get(cell) is some(earlier) and earlier.has(each))
-            or (each == id and recent.has(cell) and formula.reads[..at].has(cell)))
-      }
-
-      if not recent.has(input) { continue }
-      readers_here.get_or_insert(input, []).push(id)
-      if not @meter.has_measured(id) { continue }
-      if @directory.is_pinned(id) {
-        pinned.add(id)
-      } else {
-        movable[id] = planner.price_of_formula(formula.reads.size)
-      }
-    }
-  }
-
-  flows = recent.map((source, reports) => Flow {
-    source,
-    home: @directory.home(source),
-    reports,
-    readers_here: readers_here.get(source) else [],
-    other_nodes: @other_nodes_reading(source),
-  })
-
-  Survey { here: @id, node_count: @directory.node_count, flows, movable, pinned }
-}
-
-// Only a cell's own node knows its subscribers. Leaving one out can only lower a saving.
-fn Node.other_nodes_reading(self, cell: CellId) -> Set<NodeId> {
-  claim every node: NodeId { result.has(node) == @sends_to(node, cell) }
-
-  output = @assumptions.get(cell) else @room.formula(cell)?.output else return Set()
-  var nodes = Set<NodeId>()
-  for at, subscriber in output.subscribers {
-    invariant every node: NodeId {
-      nodes.has(node) == any each in output.subscribers[..at] {
-        each is :formula(reader) and @is_measured(reader) and @directory.places(reader, node)
-      }
-    }
-
-    if subscriber is :formula(reader) and @meter.has_measured(reader) {
-      nodes.add(@directory.home(reader))
-    }
-  }
-
-  nodes.swap_remove(@id)
-  nodes
-}
-
 // Places that the lobby's pinned formulas are waiting for aren't promised for a move.
 fn Node.answer_requests(edit self, occasion: Occasion) {
   claim @keeps_truth(old self) and @has_same_formulas(old self)

@@ -1,6 +1,6 @@
 // The rules that each node follows. A node only reacts to letters, and the same letters in the same
 // order always get the same replies.
-part amending, moves, node_terms, placing
+part amending, moves, node_terms, placing, surveying
 
 import ./cells { Formula, Output, Subscriber }
 import ./directory { Directory, Location, NodeId }
@@ -296,29 +296,6 @@ fn Node.open_revision(edit self, notice: Notice) {
     @meter.count(@reporting(notice.touched))
     note_new_links(edit @meter, notice)
   }
-}
-
-// Returns the cells whose reports this node makes or awaits. Each touched cell reports once, so
-// that's a revision's whole traffic here, however long it takes to come.
-fn Node.reporting(self, touched: Set<CellId>) -> Set<CellId> {
-  claim every cell: CellId { result.has(cell) == @sees_report(cell, touched) }
-
-  var cells = Set<CellId>()
-  for cell in touched {
-    invariant every each: CellId {
-      cells.has(each)
-        == (touched.has(each)
-          and any id in touched { not _rest.has(id) and @makes_or_reads(id, each) })
-    }
-
-    if @assumptions.has(cell) { cells.add(cell) }
-    if @room.formula(cell) is some(formula) {
-      cells.add(cell)
-      cells.extend(formula.reads.filter(input => touched.has(input)))
-    }
-  }
-
-  cells
 }
 
 // This leaves out the formulas that are amended.
