@@ -1,35 +1,6 @@
-// How a node applies a revision's amendments to the cells that it holds.
+// How a node amends its assumptions, and retires a formula that's dropped. A formula is amended as
+// it takes a notice, in src/notices.stet.
 part of node
-
-// A formula that's on its way here is amended when it arrives, from the notices that are kept.
-fn Node.open_formulas(edit self, notice: Notice) {
-  claim @has_same_formulas(old self)
-  claim identical(self, Node { ..old self, room: @room, due: @due })
-  claim every history: History, homes: Directory {
-    if all_follow(old @room, history, notice.revision - 1)
-        and (old self).has_true_mail(history, homes)
-        and notice.is_news_of(history) {
-      all_follow(@room, history, notice.revision) and @has_true_mail(history, homes)
-    }
-  }
-
-  open_touched(edit @room, notice)
-  for cell, effect in notice.effects.value {
-    invariant every history: History, homes: Directory {
-      if all_follow(old @room, history, notice.revision - 1)
-          and (old self).has_true_mail(history, homes)
-          and notice.is_news_of(history) {
-        @has_true_mail(history, homes) and every id, formula in @room.formulas {
-          formula.follows(history, notice.revision - Int(_rest.has(id)))
-        }
-      }
-    }
-
-    edit formula = @room.formula(cell) else continue
-    formula.amend(notice.revision, notice.touched, effect)
-    @due.push_back((cell, none))
-  }
-}
 
 // An assumption has no unfinished revisions, so its amendments take effect at once.
 fn Node.amend_assumptions(edit self, notice: Notice) {

@@ -167,90 +167,3 @@ fn Node.announce(edit self, locations: [Location], except_to: NodeId) {
     if other != @id and other != except_to { @send(:node(other), :moved(copy locations)) }
   }
 }
-
-// The formula left as of the sender's latest revision, so it has missed any notices since.
-fn catch_up(edit formula: Formula, as_of: Revision, notices: Deque<Notice>) {
-  proved require every at, notice in notices { notice.revision == notices[0].revision + at }
-  claim formula.continues(old formula)
-  claim formula.is_same_formula(old formula) or is_amended_in(formula.id, as_of, notices)
-
-  // It opens a round for each missed revision that touched or amended it, in order, and no others.
-  // One that's dropped stops there.
-  spec all = (old formula).inputs.revisions() + missed((old formula).id, as_of, notices.items())
-  claim if formula.is_dropped() {
-    formula.inputs.revisions().is_prefix_of(all)
-  } else {
-    formula.inputs.revisions() == all
-  }
-
-  claim every history: History, latest: Revision {
-    if are_latest(notices, latest, history)
-        and as_of <= latest
-        and (old formula).follows(history, max(as_of, latest - notices.size)) {
-      formula.follows(history, latest)
-    }
-  }
-
-  first = notices.size.partition_point(at => notices[at].revision <= as_of)
-  prove every at, notice in notices { (notice.revision > as_of) == (at >= first) }
-  for at in first..notices.size {
-    invariant every history: History, latest: Revision {
-      if are_latest(notices, latest, history)
-          and as_of <= latest
-          and (old formula).follows(history, max(as_of, latest - notices.size)) {
-        formula.follows(history, max(as_of, latest - notices.size + at))
-      }
-    }
-
-    // Its work is kept, and only a missed amendment changes its definition.
-    invariant formula.continues(old formula)
-    invariant formula.is_same_formula(old formula) or is_amended_in(formula.id, as_of, notices)
-    invariant if formula.is_dropped() {
-      formula.inputs.revisions().is_prefix_of(all)
-    } else {
-      formula.inputs.revisions()
-        == (old formula).inputs.revisions() + missed(formula.id, as_of, notices.items()[..at])
-    }
-
-    if formula.is_dropped() { break }
-    take_notice(edit formula, notices[at])
-  }
-}
-
-fn take_notice(edit formula: Formula, notice: Notice) {
-  claim formula.continues(old formula)
-  claim formula.is_same_formula(old formula) or notice.effects.has(formula.id)
-  claim formula.inputs.revisions()
-    == (old formula).inputs.revisions()
-      + if (notice.touched.has(formula.id) or notice.effects.has(formula.id))
-          and not formula.is_dropped() {
-            [notice.revision]
-          } else {
-            []
-          }
-
-  claim every history: History {
-    if (old formula).follows(history, notice.revision - 1) and notice.is_news_of(history) {
-      formula.follows(history, notice.revision)
-    }
-  }
-
-  if notice.effects.get(formula.id) is some(effect) {
-    formula.amend(notice.revision, notice.touched, effect)
-  } else if notice.touched.has(formula.id) {
-    formula.open(notice.revision, notice.touched)
-  }
-}
-
-spec fn missed(formula: CellId, as_of: Revision, notices: [Notice]) -> [Revision] {
-  notices
-    .filter(
-      notice => notice.revision > as_of
-        and (notice.touched.has(formula) or notice.effects.has(formula))
-    )
-    .map(notice => notice.revision)
-}
-
-spec fn is_amended_in(formula: CellId, as_of: Revision, notices: Deque<Notice>) -> Bool {
-  any notice in notices { notice.revision > as_of and notice.effects.has(formula) }
-}

@@ -1,6 +1,6 @@
 // The rules that each node follows. A node only reacts to letters, and the same letters in the same
 // order always get the same replies.
-part amending, moves, node_terms, placing, surveying
+part amending, moves, node_terms, notices, placing, surveying
 
 import ./cells { Formula, Output, Subscriber }
 import ./directory { Directory, Location, NodeId }
@@ -295,44 +295,6 @@ fn Node.open_revision(edit self, notice: Notice) {
   if notice.revision > 0 and @policy.window is not none {
     @meter.count(@reporting(notice.touched))
     note_new_links(edit @meter, notice)
-  }
-}
-
-// This leaves out the formulas that are amended.
-fn open_touched(edit room: Room, notice: Notice) {
-  claim every id: CellId { room.formulas.has(id) == (old room).formulas.has(id) }
-  claim every history: History {
-    if all_follow(old room, history, notice.revision - 1) and notice.is_news_of(history) {
-      every id, formula in room.formulas {
-        formula.follows(history, notice.revision - Int(notice.effects.has(id)))
-      }
-    }
-  }
-
-  for cell in notice.touched.value {
-    invariant every history: History {
-      if all_follow(old room, history, notice.revision - 1) and notice.is_news_of(history) {
-        every id, formula in room.formulas {
-          is_opened = notice.touched.has(id) and not notice.effects.has(id) and not _rest.has(id)
-          formula.follows(history, if is_opened { notice.revision } else { notice.revision - 1 })
-        }
-      }
-    }
-
-    if notice.effects.has(cell) { continue }
-    if edit room.formula(cell) is some(formula) { formula.open(notice.revision, notice.touched) }
-  }
-
-  prove every history: History, id: CellId {
-    if room.formulas.get(id) is some(formula)
-        and formula.follows(history, notice.revision - 1)
-        and notice.is_news_of(history)
-        and not notice.effects.has(formula.id)
-        and not notice.touched.has(formula.id) {
-      formula.follows(history, notice.revision)
-    }
-  } by {
-    room.formulas[id].may_skip(history, notice.revision, notice.touched)
   }
 }
 
