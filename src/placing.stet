@@ -41,7 +41,7 @@ fn Node.place_newcomers(edit self) {
   if not @lobby.has_admitted() { return }
 
   var guests = List<Location>()
-  while @room.free() > 0 and @lobby.take_next() is some(newcomer) {
+  while @room.free() > 0 and @lobby.take_to_place() is some(newcomer) {
     invariant @keeps_truth(old self) and @has_same_formulas(old self)
 
     location = @directory.location(newcomer.cell)
@@ -109,21 +109,10 @@ fn Node.start(edit self, newcomer: Newcomer) {
 fn Node.pass_on_newcomers(edit self) {
   claim @keeps_truth(old self) and @has_same_formulas(old self)
 
-  next = NodeId((Int(@id) + 1) % @directory.node_count)
-  var newcomers = List<Newcomer>()
-  while @lobby.take_next(free_after: @leaving.peek()?.0) is some(newcomer) {
-    // Those that go on and those that stay are as true as they were.
-    invariant every history: History {
-      if (old @lobby).is_true(history) {
-        @lobby.is_true(history) and every each in newcomers { each.is_true(history) }
-      }
-    }
-
-    newcomers.push(newcomer)
-  }
-
+  newcomers = @lobby.take_to_pass_on(free_after: @leaving.peek()?.0)
   if newcomers.is_empty() { return }
 
+  next = NodeId((Int(@id) + 1) % @directory.node_count)
   locations = newcomers.map(newcomer => @directory.move(newcomer.cell, next))
   @send(:node(next), :newcomers(newcomers, locations))
 }
