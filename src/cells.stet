@@ -239,8 +239,8 @@ pub fn Formula.amend(edit self, revision: Revision, touched: Set<CellId>, effect
   claim @is_dropped() == (effect.definition is some(:dropped))
 
   if @is_dropped() { panic("no revision amends a dropped formula") }
-  @pin_open_rounds()
-  spec pinned = self
+  @keep_definition_for_open_rounds()
+  spec unamended = self
   @output.resubscribe(effect)
   var relinked = List<CellId>()
   match effect.definition {
@@ -264,7 +264,7 @@ pub fn Formula.amend(edit self, revision: Revision, touched: Set<CellId>, effect
   task = Task { terms: @current_terms(), audience, is_amended: true }
   awaited = to_await(@reads, touched, relinked)
   prove every history: History {
-    if pinned.follows(history, revision - 1)
+    if unamended.follows(history, revision - 1)
         and history.confirms(revision, touched)
         and effect.describes(@id, history.cells_in(revision - 1), history.cells_in(revision)) {
       is_enough(awaited, relinked, :formula(@id), revision, history)
@@ -274,8 +274,8 @@ pub fn Formula.amend(edit self, revision: Revision, touched: Set<CellId>, effect
   }
 
   @inputs.open(revision, Frozen.of(task), awaited, relinked)
-  prove every at, round in pinned.inputs.rounds {
-    @task_of(@inputs.rounds[at]) == pinned.task_of(round)
+  prove every at, round in unamended.inputs.rounds {
+    @task_of(@inputs.rounds[at]) == unamended.task_of(round)
   }
 }
 
@@ -289,7 +289,7 @@ fn in_only_one(a: [CellId], b: [CellId]) -> List<CellId> {
 fn Formula.current_terms(self) -> [Term] { @terms else panic("a dropped formula has no new work") }
 
 // Gives its present definition to the open rounds that have none, which are the last ones.
-fn Formula.pin_open_rounds(edit self) {
+fn Formula.keep_definition_for_open_rounds(edit self) {
   claim @continues(old self) and @inputs.rounds.size == old @inputs.rounds.size
   claim @inputs.revisions() == (old @inputs).revisions()
   claim every round in @inputs.rounds { round.task is not none }

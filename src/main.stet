@@ -6,7 +6,7 @@ import ./city
 import ./comparison
 import ./directory { Directory }
 import ./network { Chance, Delay, Faults }
-import ./node { Policy, Window }
+import ./node { Policy, WindowLength }
 import ./report
 import ./simulation { CrashCount, Pace, Scenario }
 
@@ -29,14 +29,14 @@ data Options {
   capacity: Size?,
   // departments, with commas, whose formulas stay on their node (or where a new one finds room)
   pin: List<Text>,
-  window: Window = 16,       // how many revisions' traffic a move is based on
-  loss: Chance = 5,          // percent of packets that are lost
-  repeats: Chance = 2,       // percent of packets that arrive twice
-  delay: Delay = 10,         // the most milliseconds that a packet takes
-  crashes: CrashCount = 10,  // crashes to try (one is skipped if its machine is down)
-  pace: Pace = 20,           // milliseconds between rounds of edits
-  seed: Int = 1,             // chooses the faults
-  list_moves: Bool,          // name the formulas in each move
+  window: WindowLength = 16,  // how many revisions' traffic a move is based on
+  loss: Chance = 5,           // percent of packets that are lost
+  repeats: Chance = 2,        // percent of packets that arrive twice
+  delay: Delay = 10,          // the most milliseconds that a packet takes
+  crashes: CrashCount = 10,   // crashes to try (one is skipped if its machine is down)
+  pace: Pace = 20,            // milliseconds between rounds of edits
+  seed: Int = 1,              // chooses the faults
+  list_moves: Bool,           // name the formulas in each move
 }
 
 Options is cli.Cli { pin as "--pin NAMES" }

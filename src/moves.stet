@@ -102,7 +102,7 @@ fn Node.take_over(
   }
 
   claim every id, formula in old @room.formulas { identical(@room.formulas.get(id), some(formula)) }
-  claim every sent in old formulas { @meter.current.arrivals.has(sent.id) }
+  claim every sent in old formulas { @meter.current.unmeasured.has(sent.id) }
   claim every id: CellId {
     @copies_of(id) == (old self).copies_of(id) + (old formulas).count(formula => formula.id == id)
   }
@@ -130,7 +130,13 @@ fn Node.take_over(
     }
   }
 
-  @note_arrivals(formulas.map(formula => formula.id))
+  for at, formula in formulas {
+    invariant every each in formulas[..at] { @meter.current.unmeasured.has(each.id) }
+
+    @meter.mark_unmeasured(formula.id)
+    @queue_without_report(formula.id)
+  }
+
   spec caught_up = formulas
   @room.move_in(from, formulas)
   @requests.note_promise_used()
@@ -143,20 +149,6 @@ fn Node.take_over(
 
   for location in locations { @directory.learn(location) }
   @announce(locations, from)
-}
-
-// An amendment that a formula missed may need no report, or may have dropped it.
-fn Node.note_arrivals(edit self, ids: [CellId]) {
-  claim identical(self, Node { ..old self, meter: @meter, due: @due })
-  claim every id in ids { @meter.current.arrivals.has(id) }
-  claim every history: History, homes: Directory {
-    if (old self).has_true_mail(history, homes) { @has_true_mail(history, homes) }
-  }
-
-  for id in ids {
-    @meter.note_arrival(id)
-    @due.push_back((id, none))
-  }
 }
 
 fn Node.announce(edit self, locations: [Location], except_to: NodeId) {

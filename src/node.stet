@@ -14,11 +14,11 @@ import ./requests { Occasion, Requests }
 import ./room { Room }
 import ./truth { History }
 
-pub type Window = Int where 1 <= it <= 100_000
+pub type WindowLength = Int where 1 <= it <= 100_000
 
 pub data Policy {
-  capacity: Size,   // the most formulas that a node may hold
-  window: Window?,  // how many revisions count as recent. With none, formulas never move.
+  capacity: Size,         // the most formulas that a node may hold
+  window: WindowLength?,  // how many revisions count as recent. With none, formulas never move.
 }
 
 pub type Node {
@@ -238,7 +238,7 @@ fn Node.open_revision(edit self, notice: Notice) {
 
   // A formula that gains an input isn't measured until it has had that input for a whole window.
   claim if notice.revision > 0 and @policy.window is not none {
-    every _, effect in notice.effects.value { has_noted(@meter, effect.gained) }
+    every _, effect in notice.effects.value { are_unmeasured(@meter, effect.gained) }
   }
 
   claim @has_same_formulas(old self)
@@ -335,6 +335,17 @@ fn Node.apply_edits(edit self, notice: Notice) {
     news = output.update(change.value, notice.effects.has(change.cell))
     @deliver(Report { cell: change.cell, revision: notice.revision, news }, output.subscribers)
   }
+}
+
+// Has `recalculate` look at a formula that has just come here or been amended. Its new revision may
+// need no report, or may have dropped it.
+fn Node.queue_without_report(edit self, cell: CellId) {
+  claim identical(self, Node { ..old self, due: @due })
+  claim every history: History, homes: Directory {
+    if (old self).has_true_mail(history, homes) { @has_true_mail(history, homes) }
+  }
+
+  @due.push_back((cell, none))
 }
 
 // Works out all that can be worked out on this node.

@@ -19,7 +19,7 @@ fn Office.new(
   model: Frozen<Model>,
   node_count: Size,
   spare: Size = 0,
-  window: Window? = none,
+  window: WindowLength? = none,
   pins: [Text] = [],
 ) -> Office {
   directory = Directory.new(model, node_count, Set.of(pins))
@@ -583,7 +583,7 @@ fn amended_office(
   sample: Amended,
   given: Budget,
   spare: Size,
-  window: Window?,
+  window: WindowLength?,
   pins: [Text],
 ) -> Office {
   directory = Directory.new(given.model, sample.departments)
@@ -613,7 +613,7 @@ fn play_amended(
   seed: Int,
   order: Int,
   spare: Size,
-  window: Window?,
+  window: WindowLength?,
   look: fn(Office),
   pins: [Text] = [],
 ) {

@@ -200,11 +200,11 @@ spec fn Node.knows_pins_of(self, notice: Notice) -> Bool {
 }
 
 spec fn Node.is_measured(self, id: CellId) -> Bool {
-  not @meter.last.arrivals.has(id) and not @meter.current.arrivals.has(id)
+  not @meter.last.unmeasured.has(id) and not @meter.current.unmeasured.has(id)
 }
 
-spec fn has_noted(meter: Meter, subscribers: [Subscriber]) -> Bool {
+spec fn are_unmeasured(meter: Meter, subscribers: [Subscriber]) -> Bool {
   every subscriber in subscribers {
-    if subscriber is :formula(reader) { meter.current.arrivals.has(reader) }
+    if subscriber is :formula(reader) { meter.current.unmeasured.has(reader) }
   }
 }

@@ -80,7 +80,7 @@ fn Node.open_formulas(edit self, notice: Notice) {
 
     edit formula = @room.formula(cell) else continue
     if not notice.touched.has(cell) { take_notice(edit formula, notice) }
-    @due.push_back((cell, none))
+    @queue_without_report(cell)
   }
 }
 

@@ -60,6 +60,7 @@ fn Node.place_newcomers(edit self) {
 // The revision that added it can't be published yet, so every node still has the notices since.
 fn Node.start(edit self, newcomer: Newcomer) {
   proved require @room.free() > 0
+  claim @meter.current.unmeasured.has(newcomer.cell)
   claim @has_same_formulas(old self)
   claim @id == old @id and @latest == old @latest and identical(@early, old @early)
   claim identical(@unpublished, old @unpublished) and identical(@directory, old @directory)
@@ -94,7 +95,8 @@ fn Node.start(edit self, newcomer: Newcomer) {
     @strays.push(Stray { cell, revision, node: @id, home })
   }
 
-  @note_arrivals([cell])
+  @meter.mark_unmeasured(cell)
+  @queue_without_report(cell)
   for report in reports {
     invariant every history: History, homes: Directory {
       if (old self).holds_truth(history, homes) and newcomer.is_true(history) {

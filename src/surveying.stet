@@ -27,16 +27,16 @@ fn Node.reporting(self, touched: Set<CellId>) -> Set<CellId> {
 // Reports are counted by their source. So a new link could otherwise take the credit for traffic
 // that went over a removed one.
 fn note_new_links(edit meter: Meter, notice: Notice) {
-  claim every _, effect in notice.effects.value { has_noted(meter, effect.gained) }
+  claim every _, effect in notice.effects.value { are_unmeasured(meter, effect.gained) }
   claim identical(meter.current.seen, old meter.current.seen)
 
   for _, effect in notice.effects.value {
     spec before = meter
     for at, subscriber in effect.gained {
-      invariant has_noted(meter, effect.gained[..at])
-      invariant every id in before.current.arrivals { meter.current.arrivals.has(id) }
+      invariant are_unmeasured(meter, effect.gained[..at])
+      invariant every id in before.current.unmeasured { meter.current.unmeasured.has(id) }
 
-      if subscriber is :formula(reader) { meter.note_arrival(reader) }
+      if subscriber is :formula(reader) { meter.mark_unmeasured(reader) }
     }
   }
 }
