@@ -63,6 +63,6 @@ fn Node.retire(edit self, cell: CellId) {
   }
 
   @retired = proof_only(@retired + [cell])
-  home = @directory.first_home(cell)
+  home = @directory.home(cell)
   if home == @id { @lobby.refund() } else { @send(:node(home), :retired) }
 }

@@ -13,8 +13,12 @@ type Totals = Inputs<Frozen<List<CellId>>>
 pub type Desk {
   pub readonly latest: Revision = before_revisions,
   pub readonly published: List<Row> = [],
-  model: Frozen<Model>,               // as of the latest revision
-  pub readonly directory: Directory,  // This is only asked about assumptions, which never move.
+  model: Frozen<Model>,  // as of the latest revision
+
+  // It deals new cells to the nodes, with their pins, and says where each edit goes. The desk hears
+  // of no moves, so this has every cell at home, which is sure to be right only for assumptions.
+  pub readonly directory: Directory,
+
   totals: Totals = Inputs.new(),
 }
   // The revisions so far are published or open, in order and with none missed out.
@@ -161,7 +165,7 @@ fn edits_for(node: NodeId, edits: [Edit], directory: Directory) -> List<Edit> {
     }
   }
 
-  edits.filter(change => directory.home(change.cell) == node)
+  edits.filter(change => directory.node_of(change.cell) == node)
 }
 
 pub fn Desk.receive(edit self, letter: Letter) {

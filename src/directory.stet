@@ -1,4 +1,5 @@
-// Where each cell lives, and whether it's pinned, as far as one machine knows.
+// Where each cell is, and whether it's pinned, as far as one machine knows. A cell's home is its
+// department's node, wherever the cell is now.
 import ./model { Cell, CellId, EditRound, Model, ids_from }
 
 pub type NodeId = distinct Int
@@ -8,7 +9,7 @@ pub data Location { cell: CellId, node: NodeId, moves: Int }
 
 pub type Directory {
   pub readonly node_count: Size,
-  first_homes: Frozen<List<NodeId>>,
+  homes: Frozen<List<NodeId>>,
   departments: Frozen<Set<Text>>,  // Only the desk hears of new ones.
   pub readonly pinned_departments: Frozen<Set<Text>>,
   pub readonly pinned: Frozen<Set<CellId>>,  // their cells
@@ -23,10 +24,10 @@ pub fn Directory.new(model: Model, node_count: Size, pins: Set<Text> = Set()) ->
   claim every id: CellId { result.is_pinned(id) == belongs_to(id, model.cells, 0, pins) }
 
   departments = model.departments()
-  first_homes = Frozen.of(model.cells.map(cell => dealt_to(cell, departments, node_count)))
+  homes = Frozen.of(model.cells.map(cell => dealt_to(cell, departments, node_count)))
   Directory {
     node_count,
-    first_homes,
+    homes,
     departments: Frozen.of(departments),
     pinned_departments: Frozen.of(pins),
     pinned: Frozen.of(Set.of(in_departments(model.cells, 0, pins))),
@@ -75,12 +76,12 @@ pub fn Directory.deal(edit self, added: [Cell]) -> List<Location> {
   }
 
   locations = List.filled_by(added.size, at => Location {
-    cell: CellId(@first_homes.size + at),
+    cell: CellId(@homes.size + at),
     node: dealt_to(added[at], @departments, @node_count),
     moves: 0,
   })
 
-  @add(locations, in_departments(added, @first_homes.size, @pinned_departments))
+  @add(locations, in_departments(added, @homes.size, @pinned_departments))
   locations
 }
 
@@ -92,20 +93,20 @@ pub fn Directory.add(edit self, locations: [Location], pinned: [CellId]) {
 
   if not pinned.is_empty() { @pinned.edit_value(known => known.extend(pinned)) }
   if locations.is_empty() { return }
-  @first_homes.edit_value(known => known.append(locations.map(location => location.node)))
+  @homes.edit_value(known => known.append(locations.map(location => location.node)))
 }
 
-// Returns whether these are the first of the cells that `homes` has, and none has moved.
-pub spec fn Directory.is_start_of(self, homes: Directory) -> Bool {
-  @knows_no_moves() and @first_homes.is_prefix_of(homes.first_homes)
+// Returns whether these are the first of the cells that `whole` has, and none has moved.
+pub spec fn Directory.is_start_of(self, whole: Directory) -> Bool {
+  @knows_no_moves() and @homes.is_prefix_of(whole.homes)
 }
 
 pub spec fn Directory.starts_on(self, cell: CellId, node: NodeId) -> Bool {
-  @first_homes.get(Int(cell)) == node
+  @homes.get(Int(cell)) == node
 }
 
 pub spec fn Directory.place_of(self, cell: CellId) -> NodeId? {
-  if @moved.get(cell) is some(location) { location.node } else { @first_homes.get(Int(cell)) }
+  if @moved.get(cell) is some(location) { location.node } else { @homes.get(Int(cell)) }
 }
 
 pub spec fn Directory.places(self, cell: CellId, node: NodeId) -> Bool { @place_of(cell) == node }
@@ -114,10 +115,11 @@ pub spec fn Directory.knows_no_moves(self) -> Bool { @moved.is_empty() }
 
 pub fn Directory.nodes(self) -> List<NodeId> { List.filled_by(@node_count, at => NodeId(at)) }
 
-pub fn Directory.home(self, cell: CellId) -> NodeId { @location(cell).node }
+// Returns where a cell is now.
+pub fn Directory.node_of(self, cell: CellId) -> NodeId { @location(cell).node }
 
 // Returns the node of a cell's department.
-pub fn Directory.first_home(self, cell: CellId) -> NodeId { @first_homes[Int(cell)] }
+pub fn Directory.home(self, cell: CellId) -> NodeId { @homes[Int(cell)] }
 
 pub fn Directory.is_pinned(self, cell: CellId) -> Bool { @pinned.has(cell) }
 
@@ -133,13 +135,13 @@ pub fn Directory.without_pins(self) -> Directory {
   Directory { ..self, pinned_departments: Frozen.of(Set<Text>()), pinned: Frozen.of(Set<CellId>()) }
 }
 
-pub spec fn Directory.cell_count(self) -> Int { @first_homes.size }
+pub spec fn Directory.cell_count(self) -> Int { @homes.size }
 
 // Returns how many formulas each node holds.
 pub fn Directory.loads(self, model: Model) -> List<Size> {
   var loads = List<Size>.filled(@node_count, 0)
   for cell in model.ids() {
-    if model.cell(cell).definition is :formula(_) { loads[Int(@home(cell))] += 1 }
+    if model.cell(cell).definition is :formula(_) { loads[Int(@node_of(cell))] += 1 }
   }
 
   loads
@@ -153,7 +155,7 @@ pub fn Directory.peak_load(self, model: Model, rounds: [EditRound] = []) -> Size
   var dealer = copy self
   for round in rounds {
     for cell, definition in round.redefined {
-      if definition is :dropped and is_formula[Int(cell)] { loads[Int(dealer.home(cell))] -= 1 }
+      if definition is :dropped and is_formula[Int(cell)] { loads[Int(dealer.node_of(cell))] -= 1 }
     }
 
     for at, location in dealer.deal(round.added) {
@@ -168,7 +170,7 @@ pub fn Directory.peak_load(self, model: Model, rounds: [EditRound] = []) -> Size
 }
 
 pub fn Directory.location(self, cell: CellId) -> Location {
-  @moved.get(cell) else Location { cell, node: @first_homes[Int(cell)], moves: 0 }
+  @moved.get(cell) else Location { cell, node: @homes[Int(cell)], moves: 0 }
 }
 
 // Only the node that holds a cell may move it, since only that one is sure of its count.

@@ -4,7 +4,7 @@ fn two_nodes() -> Directory {
   Directory.new(budget.parse("a.x = 1\nb.x = a.x\nc.x = a.x\nb.y = a.x").model, 2)
 }
 
-expect [0, 1, 2, 3].map(at => two_nodes().home(CellId(at))) == [0, 1, 0, 1]
+expect [0, 1, 2, 3].map(at => two_nodes().node_of(CellId(at))) == [0, 1, 0, 1]
 
 test "news of moves can come in any order" {
   var mover = two_nodes(), listener = two_nodes()
@@ -12,7 +12,7 @@ test "news of moves can come in any order" {
   back = mover.move(1, 1)
   listener.learn(back)
   listener.learn(away)
-  expect listener.home(1) == 1
+  expect listener.node_of(1) == 1
 }
 
 test "a pin covers its department's cells, old and new, and goes by the start of a name" {

@@ -143,35 +143,36 @@ fn Role.receive(edit self, letter: Letter) -> List<Letter> {
   }
 }
 
-// The journal has the events that are on disk, but that the checkpoint doesn't reflect yet.
-type Disk { checkpoint: State, journal: List<Event> = [] }
+// `state` is the machine's only copy, and is updated in place. The journal has the events that are
+// on disk, but that it doesn't reflect yet.
+type Disk { state: State, journal: List<Event> = [] }
 
 // Returns the state that a restart would rebuild.
-spec fn Disk.state(self) -> State? { replayed(@checkpoint, @journal) }
+spec fn Disk.rebuilt(self) -> State? { replayed(@state, @journal) }
 
-// Applies the journal to the checkpoint, and returns the letters that its events caused.
+// Applies the journal to the state, and returns the letters that its events caused.
 fn Disk.replay(edit self) -> List<LetterId> {
-  claim @journal.is_empty() and identical(some(@checkpoint), (old self).state())
+  claim @journal.is_empty() and identical(some(@state), (old self).rebuilt())
   claim every id: LetterId {
-    if @checkpoint.kept(id) is not none { (old @checkpoint).kept(id) is not none or result.has(id) }
+    if @state.kept(id) is not none { (old @state).kept(id) is not none or result.has(id) }
   }
 
-  claim every event in old @journal { @checkpoint.has_taken(event) }
+  claim every event in old @journal { @state.has_taken(event) }
 
   var ids = List<LetterId>()
   events = replace(edit @journal, [])
   for at, event in events {
-    invariant identical(replayed(old @checkpoint, events[..at]), some(@checkpoint))
+    invariant identical(replayed(old @state, events[..at]), some(@state))
 
-    ids.append(@checkpoint.apply(event))
+    ids.append(@state.apply(event))
   }
 
   ids
 }
 
-spec fn replayed(checkpoint: State, events: [Event]) -> State? {
-  last = events.last() else return checkpoint
-  (try replayed(checkpoint, events[..events.size - 1])).after(last)
+spec fn replayed(start: State, events: [Event]) -> State? {
+  last = events.last() else return start
+  (try replayed(start, events[..events.size - 1])).after(last)
 }
 
 // This is for claims, which can't call `apply`. To them it's none if that would panic.
@@ -200,20 +201,20 @@ spec fn Memory.is_due(self, id: LetterId, now: Time) -> Bool {
 }
 
 pub type Machine { address: Address, resend_after: Time, disk: Disk, memory: Memory? }
-  // While it's up, the checkpoint reflects every event that was synced.
+  // While it's up, the state reflects every event that was synced.
   claim if @memory is not none { @disk.journal.is_empty() }
 
   // No letter that awaits an acknowledgment is forgotten, even after a crash.
   claim if @memory is some(memory) {
     every id: LetterId {
-      if @disk.checkpoint.kept(id) is not none { memory.will_send(id) }
+      if @disk.state.kept(id) is not none { memory.will_send(id) }
     }
   }
 
 // Returns whether a crash now would lose nothing.
 pub spec fn Machine.is_synced(self) -> Bool {
   if @memory is some(memory) {
-    memory.unsynced.is_empty() and identical(@disk.state(), some(@disk.checkpoint))
+    memory.unsynced.is_empty() and identical(@disk.rebuilt(), some(@disk.state))
   }
 }
 
@@ -225,21 +226,22 @@ spec fn is_sent(packets: [Packet], id: LetterId) -> Bool {
 
 pub fn Machine.new(take role: Role, resend_after: Time) -> Machine {
   address: Address = if role is :node(node) { :node(node.id) } else { :desk }
-  Machine { address, resend_after, disk: Disk { checkpoint: State { role } }, memory: Memory {} }
+  Machine { address, resend_after, disk: Disk { state: State { role } }, memory: Memory {} }
 }
 
 // Returns its state as of the last sync, or none while it's down.
-fn Machine.state(self) -> read State? {
-  if @memory is none { none } else { @disk.checkpoint }
+fn Machine.state_if_up(self) -> read State? {
+  if @memory is none { none } else { @disk.state }
 }
 
-pub fn Machine.role(self) -> read Role? { (try @state()).role }
+pub fn Machine.role(self) -> read Role? { (try @state_if_up()).role }
 
-pub fn Machine.tally(self) -> read Tally? { (try @state()).tally }
+pub fn Machine.tally(self) -> read Tally? { (try @state_if_up()).tally }
 
 // Returns whether it's up, and every letter that it wrote has been acknowledged.
 pub fn Machine.is_idle(self) -> Bool {
-  @state() is some(state) and state.senders.all((_, sender) => sender.unacknowledged.is_empty())
+  @state_if_up() is some(state)
+    and state.senders.all((_, sender) => sender.unacknowledged.is_empty())
 }
 
 // The event takes effect at the next flush. A machine that's down misses it.
@@ -264,22 +266,22 @@ pub fn Machine.flush(edit self, now: Time) -> List<Packet> {
   claim @is_synced()
   claim match old @memory {
     some(before) => @memory is not none
-      and identical(some(@disk.checkpoint), replayed(old @disk.checkpoint, before.unsynced))
+      and identical(some(@disk.state), replayed(old @disk.state, before.unsynced))
     none => result.is_empty() and identical(self, old self)
   }
 
   // It sends each letter that's new or overdue, and only those that it keeps.
   claim if (old @memory) is some(before) {
     every id: LetterId {
-      is_new = (old @disk.checkpoint).kept(id) is none
-      if (is_new or before.is_due(id, now)) and @disk.checkpoint.kept(id) is not none {
+      is_new = (old @disk.state).kept(id) is none
+      if (is_new or before.is_due(id, now)) and @disk.state.kept(id) is not none {
         is_sent(result, id)
       }
     }
   }
 
   claim every packet in result {
-    @disk.state() is some(saved) and match packet.contents {
+    @disk.rebuilt() is some(saved) and match packet.contents {
       :letter(_, _) => saved.has_letter_in(packet, @address)
       :acknowledged(numbers) => every number in numbers { saved.has_accepted(packet.to, number) }
     }
@@ -291,7 +293,7 @@ pub fn Machine.flush(edit self, now: Time) -> List<Packet> {
   memory.unsent.append(@disk.replay())
 
   memory.take_due_resends(now)
-  packets.append(memory.send_letters(@disk.checkpoint, @address, now + @resend_after))
+  packets.append(memory.send_letters(@disk.state, @address, now + @resend_after))
   packets
 }
 
@@ -355,7 +357,7 @@ fn acknowledgments(events: [Event]) -> List<Packet> {
 // the first ones reached the disk.
 pub fn Machine.crash(edit self, written: fn(Size) -> Size) {
   // Nothing that was synced is lost, and nothing is made up.
-  claim @memory is none and identical(@disk.checkpoint, old @disk.checkpoint)
+  claim @memory is none and identical(@disk.state, old @disk.state)
   claim match old @memory {
     some(before) => any count in 0..=before.unsynced.size {
       identical(@disk.journal, old @disk.journal + before.unsynced[..count])
@@ -368,11 +370,11 @@ pub fn Machine.crash(edit self, written: fn(Size) -> Size) {
 }
 
 pub fn Machine.restart(edit self) {
-  claim identical(some(@disk.checkpoint), (old @disk).state())
+  claim identical(some(@disk.state), (old @disk).rebuilt())
   claim @memory is not none and @is_synced()
 
   _ = @disk.replay()
-  @memory = Memory { unsent: @disk.checkpoint.kept_ids() }
+  @memory = Memory { unsent: @disk.state.kept_ids() }
 }
 
 fn State.kept_ids(self) -> List<LetterId> {

@@ -78,7 +78,7 @@ test "however long a run is, a restart replays one sync's events, and is as if i
 
         var model = State { role: roles[at] }
         for event in kept[at] + arrived { _ = model.apply(event) }
-        state = machine.disk.checkpoint
+        state = machine.disk.state
         expect state.senders == model.senders and state.receivers == model.receivers
         expect state.tally == model.tally
       }

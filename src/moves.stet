@@ -39,7 +39,7 @@ fn Node.answer_requests(edit self, occasion: Occasion) {
   }
 }
 
-// The traffic and the cells' homes may have changed since the request, so this plans afresh.
+// The traffic may have changed since the request, and cells may have moved, so this plans afresh.
 fn Node.use_grant(edit self, from: NodeId, granted: Size) {
   claim @keeps_truth(old self) and @has_same_formulas(old self)
 

@@ -90,7 +90,7 @@ pub fn Node.new(id: NodeId, model: Model, directory: Directory, policy: Policy) 
         and output.latest is none
     }
 
-    if directory.home(cell) != id { continue }
+    if directory.node_of(cell) != id { continue }
     match model.cell(cell).definition {
       :assumption(_) => assumptions[cell] = Output.new(model, cell)
       :formula(_) => formulas[cell] = Formula.new(model, cell)
@@ -412,7 +412,8 @@ fn Node.deliver(edit self, report: Report, subscribers: [Subscriber]) {
     match subscriber {
       :formula(cell) if @room.formulas.has(cell) => @due.push_back((cell, report))
       :formula(cell) if @lobby.waiting.has(cell) => @lobby.hold(cell, report)
-      :formula(cell) => elsewhere.get_or_insert(:node(@directory.home(cell)), []).push(subscriber)
+      :formula(cell) =>
+        elsewhere.get_or_insert(:node(@directory.node_of(cell)), []).push(subscriber)
       :desk => elsewhere[:desk] = [subscriber]
     }
   }

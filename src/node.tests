@@ -138,7 +138,7 @@ test "while formulas move, none is lost or doubled, no node is overfull, and tot
     expect are_all_closed(node.requests)
     expect node.room.formulas.all((_, formula) => not formula.inputs.is_waiting())
     expect office.nodes.all(
-      other => node.room.formulas.all((id, _) => other.directory.home(id) == node.id)
+      other => node.room.formulas.all((id, _) => other.directory.node_of(id) == node.id)
     )
   }
 }
@@ -372,8 +372,8 @@ test "a survey has the reports that its node saw in one window, and no older one
   homes = Directory.new(model, sample.departments)
   for node in steady_office(given, sample.departments).nodes {
     seen = touched.keys().filter(cell => {
-      homes.home(cell) == node.id
-        or model.readers_of(cell).any(reader => homes.home(reader) == node.id)
+      homes.node_of(cell) == node.id
+        or model.readers_of(cell).any(reader => homes.node_of(reader) == node.id)
     })
 
     expect node.survey().flows.map(flow => (flow.source, Int(flow.reports))).sorted()
@@ -547,7 +547,7 @@ test "a new formula starts on another node if its own is full, and nothing is ev
   var (given, office) = with_node_0_full("edit add a.new = a.x, add b.new = a.new\nedit a.x = 2")
   office.enter(given.rounds[13..])
   expect office.loads() == [[1, 2], [3, 4]] and office.desk.published == given.calculate()
-  expect office.nodes[0].directory.home(3) == 1
+  expect office.nodes[0].directory.node_of(3) == 1
 }
 
 // Node 1 has two places, and hears of `b.p` and `b.q` before `a.new` gets there. If they took both,
@@ -652,11 +652,9 @@ fn play_amended(
     expect node.leaving.is_empty()
     expect node.room.formulas.all((_, formula) => not formula.inputs.is_waiting())
     expect node.lobby.quota_left
-      == sample.fullest
-        + spare
-        - sample.formulas.count(id => node.directory.first_home(id) == node.id)
+      == sample.fullest + spare - sample.formulas.count(id => node.directory.home(id) == node.id)
     expect office.nodes.all(
-      other => node.room.formulas.all((id, _) => other.directory.home(id) == node.id)
+      other => node.room.formulas.all((id, _) => other.directory.node_of(id) == node.id)
     )
   }
 
@@ -698,7 +696,7 @@ test "that's so while formulas are amended on their way, are passed on, or wait 
 test "if nothing moves, every formula starts on its department's node" (seed: Int, order: Int) {
   play_amended(seed, order, 0, none, now => {
     for node in now.nodes {
-      expect node.room.formulas.all((id, _) => node.directory.first_home(id) == node.id)
+      expect node.room.formulas.all((id, _) => node.directory.home(id) == node.id)
     }
   })
 }
@@ -721,7 +719,7 @@ fn moved_after(model: Str, amendment: Str, revision: Revision) -> List<CellId> {
   office.enter(given.rounds[12..], blocked: (:node(0), :node(1)))
   office.settle()
   expect office.desk.published == given.calculate()
-  office.loads()[0].filter(id => office.nodes[0].directory.first_home(id) == 1)
+  office.loads()[0].filter(id => office.nodes[0].directory.home(id) == 1)
 }
 
 test "traffic over a removed link predicts no saving, even if room was already asked for" {
@@ -774,7 +772,7 @@ test "only links that have lasted since the start of the last window can favor a
         }
 
         expect flow.other_nodes.all(
-          other => lasting.any(link => node.directory.home(link.1) == other)
+          other => lasting.any(link => node.directory.node_of(link.1) == other)
         )
       }
     },

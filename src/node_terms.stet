@@ -162,7 +162,7 @@ spec fn Node.is_surveyed_by(self, survey: Survey) -> Bool {
 
 spec fn Node.has_flow(self, flow: Flow) -> Bool {
   flow.reports == @meter.last.times_seen(flow.source)
-    and @directory.places(flow.source, flow.home)
+    and @directory.places(flow.source, flow.source_node)
     and (every id: CellId { flow.readers_here.has(id) == @has_reader(id, flow.source) })
     and every node: NodeId { flow.other_nodes.has(node) == @sends_to(node, flow.source) }
 }

@@ -90,7 +90,7 @@ fn Node.start(edit self, newcomer: Newcomer) {
 
   @room.place(formula)
   @started = proof_only(@started + [cell])
-  home = @directory.first_home(cell)
+  home = @directory.home(cell)
   if @directory.is_pinned(cell) and home != @id {
     @strays.push(Stray { cell, revision, node: @id, home })
   }

@@ -9,7 +9,7 @@ import ./model { CellId }
 // yet.
 pub data Flow {
   source: CellId,
-  home: NodeId,
+  source_node: NodeId,
   reports: u32,
   readers_here: List<CellId>,
   other_nodes: Set<NodeId> = Set(),  // with readers
@@ -54,7 +54,7 @@ pub spec fn Survey.justifies(self, move: Move) -> Bool {
 
 // Returns how many nodes each report goes to, with the cluster at `to`.
 spec fn Flow.receivers(self, here: NodeId, to: NodeId, cluster: Set<CellId>) -> Int {
-  sender = if cluster.has(@source) { to } else { @home }
+  sender = if cluster.has(@source) { to } else { @source_node }
   is_read_here = @other_nodes.has(here) or any reader in @readers_here { not cluster.has(reader) }
   is_read_there = @other_nodes.has(to) or any reader in @readers_here { cluster.has(reader) }
   (if is_read_here and sender != here { 1 } else { 0 })
@@ -102,7 +102,7 @@ fn Flow.messages_per_report(self, here: NodeId, to: NodeId, cluster: Set<CellId>
   var nodes = copy @other_nodes
   if @readers_here.any(reader => cluster.has(reader)) { nodes.add(to) }
   if @readers_here.any(reader => not cluster.has(reader)) { nodes.add(here) }
-  sender = if cluster.has(@source) { to } else { @home }
+  sender = if cluster.has(@source) { to } else { @source_node }
   nodes.swap_remove(sender)
   prove nodes.keys().count(node => node != here and node != to and node != sender)
     == @other_nodes.keys().count(node => node != here and node != to and node != sender)
@@ -208,7 +208,9 @@ fn topped_up(take formulas: List<CellId>, parts: [Part], room: Size) -> Set<Cell
 fn Survey.fed_by(self, node: NodeId) -> Set<CellId> {
   flow_of = Map.of(@flows, flow => (flow.source, flow))
   var found = Set<CellId>()
-  for first in @flows.filter(flow => flow.home == node).sorted_by(flow => -Int(flow.reports)) {
+  for first in @flows
+      .filter(flow => flow.source_node == node)
+      .sorted_by(flow => -Int(flow.reports)) {
     var pending = copy first.readers_here
     while pending.pop() is some(cell) {
       if not @movable.has(cell) and not @pinned.has(cell) { continue }
@@ -239,8 +241,8 @@ fn Survey.best_cluster(self, to: NodeId, candidates: Set<CellId>) -> Set<CellId>
   var vertex_count = first_candidate_vertex + candidates.size
   for flow in @flows {
     var ends = flow.readers_here.map(reader => vertex_of(reader, candidates))
-    if flow.home == @here { ends.push(vertex_of(flow.source, candidates)) }
-    if flow.home == to or flow.other_nodes.has(to) { ends.push(there_vertex) }
+    if flow.source_node == @here { ends.push(vertex_of(flow.source, candidates)) }
+    if flow.source_node == to or flow.other_nodes.has(to) { ends.push(there_vertex) }
     if ends.all(end => end < first_candidate_vertex) { continue }
 
     (entry, exit) = (vertex_count, vertex_count + 1)

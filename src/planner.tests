@@ -7,9 +7,15 @@ const elsewhere = NodeId(2)
 // Cell `first` is over there, and feeds two formulas here, whose result goes back.
 fn round_trip(first: CellId, reports: u32) -> List<Flow> {
   [
-    Flow { source: first, home: there, reports, readers_here: [first + 1] },
-    Flow { source: first + 1, home: here, reports, readers_here: [first + 2] },
-    Flow { source: first + 2, home: here, reports, readers_here: [], other_nodes: Set.of([there]) },
+    Flow { source: first, source_node: there, reports, readers_here: [first + 1] },
+    Flow { source: first + 1, source_node: here, reports, readers_here: [first + 2] },
+    Flow {
+      source: first + 2,
+      source_node: here,
+      reports,
+      readers_here: [],
+      other_nodes: Set.of([there]),
+    },
   ]
 }
 
@@ -53,7 +59,7 @@ test "a formula stays if it isn't movable, or if its other inputs are busier" {
     Survey { ..survey_of(round_trip(0, 10)), movable: Map.of_pairs([(CellId(1), u32(1))]) },
     9,
   ) == []
-  local = Flow { source: 9, home: here, reports: 20, readers_here: [1, 2] }
+  local = Flow { source: 9, source_node: here, reports: 20, readers_here: [1, 2] }
   expect planned(survey_of(round_trip(0, 10) + [local]), 9) == []
 }
 
@@ -79,12 +85,12 @@ fn random_survey(seed: Int) -> Survey {
   var rng = random.new(seed)
   formulas = List.filled_by(6, at => CellId(at))
   survey_of(List.filled_by(12, at => {
-    home = if at < 6 { here } else { NodeId(rng.below(3)) }
-    others = if home == here { rng.sample([there, elsewhere], rng.below(3)) } else { [] }
+    source_node = if at < 6 { here } else { NodeId(rng.below(3)) }
+    others = if source_node == here { rng.sample([there, elsewhere], rng.below(3)) } else { [] }
     readers_here = rng.sample(formulas, rng.below(3)).filter(reader => reader != CellId(at))
     Flow {
       source: CellId(at),
-      home,
+      source_node,
       reports: u32(rng.below(9)),
       readers_here,
       other_nodes: Set.of(others),
@@ -131,7 +137,7 @@ fn grouped_survey(seed: Int) -> Survey {
     reports = u32(rng.between(2, 8))
     flows.push(Flow {
       source: CellId(10 * group + 8),
-      home: there,
+      source_node: there,
       reports,
       readers_here: formulas,
     })
@@ -139,7 +145,7 @@ fn grouped_survey(seed: Int) -> Survey {
     for source in rng.sample(formulas + [CellId(10 * group + 9)], rng.below(3)) {
       flows.push(Flow {
         source,
-        home: if formulas.has(source) { here } else { NodeId(rng.below(3)) },
+        source_node: if formulas.has(source) { here } else { NodeId(rng.below(3)) },
         reports: u32(rng.between(1, 4)),
         readers_here: rng.sample(formulas, rng.below(2)).filter(reader => reader != source),
         other_nodes: Set.of(if formulas.has(source) { [there] } else { List<NodeId>() }),
@@ -184,7 +190,7 @@ test "a move is made whenever a separate part of the best cluster fits and pays"
 // The formulas after `source` read it from over there. They save its reports only if they all move.
 fn fan(source: CellId, size: Size, reports: u32) -> Flow {
   readers_here = List.filled_by(size, at => source + CellId(1 + at))
-  Flow { source, home: there, reports, readers_here }
+  Flow { source, source_node: there, reports, readers_here }
 }
 
 type LittleRoom = Int where 1 <= it <= 4

@@ -35,7 +35,7 @@ pub fn Room.place(edit self, take formula: Formula) {
     other == (old formula).id or identical(@formulas.get(other), (old @formulas).get(other))
   }
 
-  if @formulas.put(formula.id, formula) is not none { panic("a formula has one home") }
+  if @formulas.put(formula.id, formula) is not none { panic("a formula is in one place") }
 }
 
 // Returns how many of the wanted places are now kept for that node.
@@ -70,7 +70,7 @@ pub fn Room.move_in(edit self, sender: NodeId, take arrivals: List<Formula>) {
   granted = @promised.swap_remove(sender) else panic("a move is granted first")
   if arrivals.size > granted { panic("a move keeps within its grant") }
   for formula in take arrivals {
-    if @formulas.put(formula.id, formula) is not none { panic("a formula has one home") }
+    if @formulas.put(formula.id, formula) is not none { panic("a formula is in one place") }
   }
 }
 

@@ -76,7 +76,7 @@ fn Node.survey(self) -> Survey {
 
   flows = recent.map((source, reports) => Flow {
     source,
-    home: @directory.home(source),
+    source_node: @directory.node_of(source),
     reports,
     readers_here: readers_here.get(source) else [],
     other_nodes: @other_nodes_reading(source),
@@ -99,7 +99,7 @@ fn Node.other_nodes_reading(self, cell: CellId) -> Set<NodeId> {
     }
 
     if subscriber is :formula(reader) and @meter.has_measured(reader) {
-      nodes.add(@directory.home(reader))
+      nodes.add(@directory.node_of(reader))
     }
   }
 
