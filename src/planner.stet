@@ -122,20 +122,40 @@ proof fn size_by_parts(nodes: Set<NodeId>, a: NodeId, b: NodeId, absent: NodeId)
   prove nodes.keys().count(node => node == b) == Int(nodes.has(b))
 }
 
-// If the best cluster doesn't fit, this settles for the best of its busiest formulas. If those
-// don't pay, it tries the same in each separate part, so that none is crowded out by a larger one.
+// Returns the best cluster if that fits. If not, it settles for the best of that cluster's busiest
+// formulas, or if those don't pay, for some of its separate parts.
 fn Survey.propose(self, to: NodeId, room: Size) -> Set<CellId> {
   if room == 0 { return Set() }
 
-  best = @best_cluster(to, @fed_by(to))
+  candidates = @fed_by_busiest_first(to)
+  best = @best_cluster(to, Set.of(candidates))
   if best.size <= room { return best }
 
-  busiest = @best_cluster(to, Set.of(best.keys()[..room]))
-  if @pays(to, busiest) { return busiest }
+  busiest_first = candidates.filter(cell => best.has(cell))
+  busiest = @best_cluster(to, Set.of(busiest_first.first_items(room)))
+  if @pays(to, busiest) { busiest } else { @parts_that_fit(to, busiest_first, room) }
+}
 
-  busiest_of_each = @parts_of(to, best).flat_map(part => copy part.formulas.first_items(room))
-  parts = @parts_of(to, @best_cluster(to, Set.of(busiest_of_each)))
+// Gives each separate part of a cluster its own chance, so that none is crowded out by a larger
+// one.
+fn Survey.parts_that_fit(self, to: NodeId, busiest_first: [CellId], room: Size) -> Set<CellId> {
+  trimmed = @best_cluster(to, @busiest_of_each_part(to, busiest_first, room))
+
+  // A part that lost formulas has a new gain, and may have fallen into smaller parts that can go
+  // separately. So what's left is split afresh.
+  parts = @parts_of(to, trimmed)
   pack(parts.sorted_by(part => -part.gain), room, overhead: @price(Set()))
+}
+
+// Cuts each of a cluster's parts down to as many formulas as would fit.
+fn Survey.busiest_of_each_part(
+  self,
+  to: NodeId,
+  busiest_first: [CellId],
+  room: Size,
+) -> Set<CellId> {
+  parts = @parts_of(to, Set.of(busiest_first))
+  Set.of(parts.flat_map(part => copy part.formulas.first_items(room)))
 }
 
 // Some of a cluster's formulas, which share no flow with the rest. `gain` is what moving them would
@@ -205,7 +225,7 @@ fn topped_up(take formulas: List<CellId>, parts: [Part], room: Size) -> Set<Cell
 // Returns the movable formulas that depend on that node's reports, starting with the busiest
 // report's. No others are considered, so formulas only move toward their inputs. The search goes on
 // through a pinned formula, since it may pay for its readers to move without it.
-fn Survey.fed_by(self, node: NodeId) -> Set<CellId> {
+fn Survey.fed_by_busiest_first(self, node: NodeId) -> List<CellId> {
   flow_of = Map.of(@flows, flow => (flow.source, flow))
   var found = Set<CellId>()
   for first in @flows
@@ -218,7 +238,7 @@ fn Survey.fed_by(self, node: NodeId) -> Set<CellId> {
     }
   }
 
-  found.difference(@pinned)
+  found.into_list().filter(cell => not @pinned.has(cell))
 }
 
 // The vertices of the cut. The candidates come next, and then two for each flow.

@@ -98,6 +98,8 @@ fn random_survey(seed: Int) -> Survey {
   }))
 }
 
+fn Survey.candidates(self) -> Set<CellId> { Set.of(@fed_by_busiest_first(there)) }
+
 fn Survey.best_gain(self, candidates: Set<CellId>) -> Int? {
   gains = List.filled_by(1 << candidates.size, bits => {
     cluster = candidates.filter(cell => ((bits >> (candidates.position(cell) else 0)) & 1) == 1)
@@ -110,7 +112,7 @@ fn Survey.best_gain(self, candidates: Set<CellId>) -> Int? {
 test "the cut finds as good a cluster as trying them all" (seed: Int) {
   survey = random_survey(seed)
   best = survey.propose(there, 6)
-  expect survey.best_gain(survey.fed_by(there)) == survey.saving(there, best) - best.size
+  expect survey.best_gain(survey.candidates()) == survey.saving(there, best) - best.size
 }
 
 type FormulaHere = Int where 0 <= it <= 5
@@ -123,7 +125,7 @@ test "a pin rules out one formula, and the cut finds the best cluster of the res
   if not free.movable.has(CellId(pinned)) { return }
   survey = free.with_pin(CellId(pinned))
   best = survey.propose(there, 6)
-  others = free.fed_by(there).filter(cell => cell != CellId(pinned))
+  others = free.candidates().filter(cell => cell != CellId(pinned))
   expect others.has_all(best)
   expect free.best_gain(others) == survey.saving(there, best) - best.size
 }
@@ -173,7 +175,7 @@ fn Survey.share_traffic(self, part: Set<CellId>, rest: Set<CellId>) -> Bool {
 // Returns the size of the smallest part of the best cluster that shares no traffic with the rest,
 // and pays by itself. It tries them all.
 fn Survey.smallest_paying_part(self) -> Size? {
-  best = @best_cluster(there, @fed_by(there))
+  best = @best_cluster(there, @candidates())
   subsets(best.keys())
     .filter(part => not @share_traffic(part, best.difference(part)))
     .filter(part => @saving(there, part) > @price(part))
@@ -205,7 +207,7 @@ test "a cluster that's too large doesn't stop a group that would move without it
   if planned(alone, room) == [] { return }
 
   // If only a piece of the group fits, that piece has to pay without help from another.
-  best = alone.best_cluster(there, alone.fed_by(there))
+  best = alone.best_cluster(there, alone.candidates())
   if best.size > room and subsets(best.keys()).any(part => {
     0 < part.size < best.size and not alone.share_traffic(part, best.difference(part))
   }) {
