@@ -52,7 +52,11 @@ type WrittenRate = whole | fixed(Percent) | cell(Str)
 // One of the parts of an `edit` line.
 type Item = add(Declaration) | set(Str, Written) | drop(Str)
 
-type Kind = amount | percentage
+table Kind   | phrase: Str {
+  amount     | "an amount"
+  percentage | "a percentage"
+  formula    | "a formula"
+}
 
 // `count` includes the cells that were dropped.
 type Names { cells: Map<Text, (CellId, Kind)> = Map(), count: Size = 0 }
@@ -120,7 +124,7 @@ fn cells_of(declarations: [Declaration], names: Names) -> List<Cell> {
 
   var cells = List<Cell>()
   for each in declarations {
-    cells.push(on_line(each.line_number, () => each.cell(names)))
+    cells.push(on_line(each.line_number, () => each.cell(names, is_in_round: false)))
   }
 
   cells
@@ -146,7 +150,7 @@ fn on_line<T>(line_number: Int, read_line: fn() -> T fails Invalid | scan.ParseE
 }
 
 fn Written.kind(self) -> Kind {
-  if self is :assumption(:percent(_)) { :percentage } else { :amount }
+  if self is :assumption(value) { kind_of(:assumption(value)) } else { :formula }
 }
 
 fn parse_name(edit input: scan.Scanner) -> Str {
@@ -172,22 +176,20 @@ fn Names.entry(self, name: Str) -> (CellId, Kind) {
   @cells.get(name) else fail Invalid { message: "{name} isn't defined" }
 }
 
+// Returns a cell that a formula reads. Another formula's value is an amount.
 fn Names.find(self, name: Str, wanted: Kind) -> CellId {
   (id, kind) = @entry(name)
-  if kind == wanted { return id }
-  fail Invalid {
-    message: match kind {
-      :amount => "{name} is an amount, not a percentage"
-      :percentage => "{name} is a percentage, not an amount"
-    },
-  }
+  check_kind(name, if kind is :formula { :amount } else { kind }, wanted)
+  id
 }
 
-fn Declaration.cell(self, names: Names) -> Cell {
+fn Declaration.cell(self, names: Names, is_in_round: Bool) -> Cell {
   claim if succeeds { result.definition is not :dropped }
 
   if @is_marked_total and @written is :assumption(_) {
-    fail Invalid { message: "only a formula can be a total" }
+    // An `edit` line may have many names, so there the message says which is at fault.
+    culprit = if is_in_round { "{@name} is an assumption, and " } else { "" }
+    fail Invalid { message: "{culprit}only a formula can be a total" }
   }
 
   Cell { name: @name, definition: @written.look_up(names), is_marked_total: @is_marked_total }
@@ -345,7 +347,7 @@ fn round_of(items: [Item], names: Names, model: Model) -> EditRound {
     (name, definition) = match item {
       :add(declaration) => {
         cell = CellId(model.cells.size + added.size)
-        added.push(declaration.added_cell(names))
+        added.push(declaration.cell(names, is_in_round: true))
         if declaration.written is :assumption(value) { edits[cell] = Edit { cell, value } }
         continue
       }
@@ -358,7 +360,8 @@ fn round_of(items: [Item], names: Names, model: Model) -> EditRound {
       fail Invalid { message: "{name} is edited twice in one revision" }
     }
 
-    check_kind(name, model.cell(cell).definition, definition)
+    kind = kind_of(model.cell(cell).definition)
+    if definition is not :dropped { check_kind(name, kind, kind_of(definition)) }
     match definition {
       :assumption(value) => edits[cell] = Edit { cell, value }
       :formula(_) | :dropped => redefined[cell] = definition
@@ -368,28 +371,13 @@ fn round_of(items: [Item], names: Names, model: Model) -> EditRound {
   EditRound { edits: edits.values(), added, redefined }
 }
 
-// An `edit` line may have many names, so this says which is at fault.
-fn Declaration.added_cell(self, names: Names) -> Cell {
-  if @is_marked_total and @written is :assumption(_) {
-    fail Invalid { message: "{@name} is an assumption, and only a formula can be a total" }
-  }
-
-  @cell(names)
-}
-
-fn check_kind(name: Str, was: Definition, now: Definition) {
-  if now is not :dropped and line_kind(was) != line_kind(now) {
-    fail Invalid { message: "{name} is {line_kind(was).phrase}, not {line_kind(now).phrase}" }
+fn check_kind(name: Str, kind: Kind, wanted: Kind) {
+  if kind != wanted {
+    fail Invalid { message: "{name} is {kind.phrase}, not {wanted.phrase}" }
   }
 }
 
-table LineKind | phrase: Str {
-  amount       | "an amount"
-  percentage   | "a percentage"
-  formula      | "a formula"
-}
-
-fn line_kind(definition: Definition) -> LineKind {
+fn kind_of(definition: Definition) -> Kind {
   match definition {
     :assumption(:percent(_)) => :percentage
     :assumption(_) => :amount

@@ -37,6 +37,7 @@ test "a mistake is reported with its line" {
     ("a.y = a.x +", "expected a name such as parks.wages"),
     ("a.y = a.rate", "a.rate is a percentage, not an amount"),
     ("a.y = a.x of a.x", "a.x is an amount, not a percentage"),
+    ("a.y = a.sum of a.x", "a.sum is an amount, not a percentage"),
     ("a.y = 5% a.x", "expected `of`"),
     ("a.y = a.x + 5", "an amount in a formula needs a name and a line of its own"),
     ("a.y = 0.001", "expected an amount in range, with at most 2 decimal places"),
