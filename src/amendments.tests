@@ -1,8 +1,8 @@
 import ./amended_samples { amended }
-import ./budget
+import ./budget_file
 
 test "a rewrite affects only the links that come and go, and the totals that they make" {
-  given = budget.parse("""
+  given = budget_file.parse("""
     a.x = 1
     a.p = a.x
     a.q = a.x
@@ -20,7 +20,7 @@ test "a rewrite affects only the links that come and go, and the totals that the
 
 test "the effects turn each revision's links into the next one's" (seed: Int) {
   sample = amended(seed)
-  given = budget.parse(sample.text)
+  given = budget_file.parse(sample.text)
   var model = copy given.model, links = copy sample.links[0]
   for revision, round in given.rounds {
     for cell, effect in amend(edit model, round) {

@@ -1,4 +1,4 @@
-import ./budget
+import ./budget_file
 import ./model { Definition }
 import ./money { Money }
 
@@ -18,7 +18,7 @@ fn Formula.next_report(edit self) -> Report? { (try @recalculate()).0 }
 
 // Returns a + b, after revision 0 has made it 1 + 2.
 fn settled_sum() -> Formula {
-  var formula = Formula.new(budget.parse("x.a = 1\nx.b = 2\nx.sum = x.a + x.b").model, sum)
+  var formula = Formula.new(budget_file.parse("x.a = 1\nx.b = 2\nx.sum = x.a + x.b").model, sum)
   formula.open(0, Set.of([a, b]))
   formula.hear(changed(a, 0, 1))
   formula.hear(changed(b, 0, 2))

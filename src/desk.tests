@@ -1,4 +1,4 @@
-import ./budget
+import ./budget_file
 import ./inputs { Report }
 import ./money { Money }
 import ./samples
@@ -9,7 +9,7 @@ fn total(cell: CellId, revision: Revision, amount: Money) -> Letter {
 }
 
 test "a revision waits for all of its totals, and for the revisions before it" {
-  given = budget.parse("""
+  given = budget_file.parse("""
     a.x = 1
     a.y = 2
     a.unread = 0

@@ -1,6 +1,6 @@
 import random
 import ./amended_samples { amended }
-import ./budget
+import ./budget_file
 import ./directory { Directory }
 import ./node { Policy }
 
@@ -8,7 +8,7 @@ const resend_after: Time = 10
 
 // Returns a node's machine, and the desk's packet that gives it revision 0 to work out.
 fn node_and_notice() -> (Machine, Packet) {
-  given = budget.parse("a.x = 1\na.y = a.x")
+  given = budget_file.parse("a.x = 1\na.y = a.x")
   directory = Directory.new(given.model, 1)
   var desk = Machine.new(:desk(Desk.new(given.model, directory)), resend_after)
   desk.handle(:submitted(Frozen.of(given.rounds[0])))
@@ -54,7 +54,7 @@ test "an event that a crash catches unsynced counts only if it reached the disk"
 test "however long a run is, a restart replays one sync's events, and is as if it replayed them all" (
   seed: Int,
 ) {
-  given = budget.parse(amended(seed).text)
+  given = budget_file.parse(amended(seed).text)
   directory = Directory.new(given.model, 1)
   policy = Policy { capacity: directory.peak_load(given.model, given.rounds), window: none }
   roles: List<Role> = [

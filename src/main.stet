@@ -2,6 +2,7 @@ import cli
 import io
 import system
 import ./budget { Budget }
+import ./budget_file
 import ./city
 import ./comparison
 import ./directory { Directory }
@@ -48,7 +49,7 @@ fn refusal(message: Str) -> Failure { Failure { exit_code: 2, message } }
 fn read_budget(file: cli.FileOrDash) -> Budget {
   bytes = io.reader_or_stdin(file.path()).read_all() catch e { fail refusal("{e}") }
   text = bytes.utf8() else fail refusal("the budget isn't UTF-8")
-  budget.parse(text) catch e { fail refusal(e.message) }
+  budget_file.parse(text) catch e { fail refusal(e.message) }
 }
 
 fn pins_for(given: Budget, lists: [Text]) -> Set<Text> {

@@ -1,6 +1,7 @@
 import random
 import ./amended_samples { Amended, amended }
 import ./budget { Budget }
+import ./budget_file
 import ./desk { Desk }
 import ./model { EditRound }
 import ./money { Money }
@@ -77,20 +78,20 @@ fn Office.play(
 
 test "the single-machine calculation agrees with plain arithmetic" (seed: Int) {
   sample = samples.sample(seed)
-  given = budget.parse(sample.text)
+  given = budget_file.parse(sample.text)
   expect given.calculate() == sample.totals
 }
 
 test "whichever letters are held up, each revision's totals are exact" (seed: Int, order: Int) {
   sample = samples.sample(seed)
-  given = budget.parse(sample.text)
+  given = budget_file.parse(sample.text)
   var office = Office.new(given.model, sample.departments)
   office.play(given, order, _ => {})
   expect office.desk.published == sample.totals
 }
 
 test "a node gets one report for all of its readers, and none from an untouched cell" {
-  given = budget.parse("a.x = 1\na.y = 2\nb.p = a.x + a.y\nb.q = a.x\nedit a.x = 5")
+  given = budget_file.parse("a.x = 1\na.y = 2\nb.p = a.x + a.y\nb.q = a.x\nedit a.x = 5")
   var office = Office.new(given.model, 2)
   _ = office.nodes[0].receive(office.desk.submit(given.rounds[0])[0])
   sent = office.nodes[0].receive(office.desk.submit(given.rounds[1])[0])
@@ -122,7 +123,7 @@ test "while formulas move, none is lost or doubled, no node is overfull, and tot
   window: ShortWindow,
 ) {
   sample = samples.sample(seed)
-  given = budget.parse(sample.text)
+  given = budget_file.parse(sample.text)
   model = given.model
   var office = Office.new(model, sample.departments, spare, window)
   capacity = office.nodes.map(node => node.room.formulas.size + spare).max()
@@ -149,7 +150,7 @@ test "no revision that touches a formula is published while it's on its way" {
   var overtaken = 0
   for seed in 0..100 {
     sample = samples.sample(seed)
-    given = budget.parse(sample.text)
+    given = budget_file.parse(sample.text)
     var office = Office.new(given.model, sample.departments, spare: 8, window: 4)
     for revision, edits in given.rounds {
       office.post(office.desk.submit(edits))
@@ -184,7 +185,7 @@ test "formulas are never on their way in both directions between two nodes" {
   var crossed_requests = 0
   for seed in 0..200 {
     sample = samples.sample(seed)
-    given = budget.parse(sample.text)
+    given = budget_file.parse(sample.text)
     var office = Office.new(given.model, sample.departments, spare: 8, window: 4 + seed % 5)
     office.play(given, seed, now => {
       expect not now.has_crossing(message => message is :handoff(_, _))
@@ -220,7 +221,7 @@ fn subscriptions_in(office: Office) -> Map<CellId, List<Subscriber>> {
 fn round_trip(edit_line: fn(Int) -> Text) -> Budget {
   model =
     "a.x = 0\na.y = 0\na.other = 0\nb.sum = a.x + a.y + b.own\na.all = b.sum + a.other\nb.own = 0\n"
-  budget.parse(model + List.filled_by(12, at => "edit {edit_line(at + 1)}\n").join(""))
+  budget_file.parse(model + List.filled_by(12, at => "edit {edit_line(at + 1)}\n").join(""))
 }
 
 const sum = CellId(3)
@@ -366,7 +367,7 @@ fn steady_office(given: Budget, node_count: Size) -> Office {
 
 test "a survey has the reports that its node saw in one window, and no older ones" (seed: Int) {
   sample = samples.sample(seed)
-  given = budget.parse(sample.text)
+  given = budget_file.parse(sample.text)
   model = given.model
   touched = model.touched_by(given.rounds[given.rounds.size - 1])
   homes = Directory.new(model, sample.departments)
@@ -387,7 +388,7 @@ test "whichever letters are held up, a formula is judged by one window's real re
   window: ShortWindow,
 ) {
   sample = samples.sample(seed)
-  given = budget.parse(sample.text)
+  given = budget_file.parse(sample.text)
   touched = given.rounds.map(edits => given.model.touched_by(edits))
   var office = Office.new(given.model, sample.departments, spare: 8, window)
   office.play(given, order, now => {
@@ -410,7 +411,7 @@ test "if the edits go on as they were, each planned move really saves more than 
   var moves = 0
   for seed in 0..40 {
     sample = samples.sample(seed)
-    given = budget.parse(sample.text)
+    given = budget_file.parse(sample.text)
     edits = given.rounds[given.rounds.size - 1]
     before = steady_office(given, sample.departments)
     for node in before.nodes {
@@ -441,7 +442,7 @@ test "if the edits go on as they were, each planned move really saves more than 
 // node that overlooks `c.z`, and all that waits for it.
 test "a slow input doesn't make a formula move to where it takes more messages" {
   model = "a.x = 0\nb.w = 0\nc.z = 0\nb.near = a.x + c.z\nb.all = b.near + b.w + c.z\n"
-  given = budget.parse(model + "edit a.x = 1, b.w = 1, c.z = 1\n".repeat(24))
+  given = budget_file.parse(model + "edit a.x = 1, b.w = 1, c.z = 1\n".repeat(24))
   var office = Office.new(given.model, 3, spare: 2, window: 8)
   at_first = office.traffic(given.rounds[0])
   office.enter(given.rounds, blocked: (:node(2), :node(1)))
@@ -451,7 +452,8 @@ test "a slow input doesn't make a formula move to where it takes more messages" 
 
 test "a report that's also forwarded doesn't make a move look twice as good" {
   model = "a.x = 0\nb.moves = a.x + c.y + c.z\nc.y = 0\nc.z = 0\nc.stays = a.x\n"
-  given = budget.parse(model + "edit c.y = 1, c.z = 1\n".repeat(8) + "edit a.x = 1\n".repeat(16))
+  given =
+    budget_file.parse(model + "edit c.y = 1, c.z = 1\n".repeat(8) + "edit a.x = 1\n".repeat(16))
   var office = Office.new(given.model, 3, spare: 2, window: 4)
 
   // Node 0 doesn't hear that `b.moves` has gone to node 2, so `a.x` gets there by two routes.
@@ -466,7 +468,7 @@ test "a report that's also forwarded doesn't make a move look twice as good" {
 // The two formulas are best off together, on either node.
 test "two nodes that ask each other for room at once don't just swap formulas" {
   model = "a.x = 0\nb.y = 0\na.p = a.x + b.y\nb.q = a.p + a.x + b.y\n"
-  given = budget.parse(model + "edit a.x = 1, b.y = 1\n".repeat(16))
+  given = budget_file.parse(model + "edit a.x = 1, b.y = 1\n".repeat(16))
   var office = Office.new(given.model, 2, spare: 1, window: 8)
   at_first = office.traffic(given.rounds[0])
 
@@ -482,7 +484,7 @@ test "two nodes that ask each other for room at once don't just swap formulas" {
 
 // Node 1 hands `b.sum` to node 0 in revision 4, and that letter is held up for the later rounds.
 fn amended_on_its_way(later: Str) -> (Budget, Office) {
-  given = budget.parse(
+  given = budget_file.parse(
     "a.x = 0\na.y = 0\na.other = 0\nb.sum = a.x + a.y + b.own\na.all = b.sum + a.other\nb.own = 0\n"
       + "edit a.x = 1, a.y = 20\n".repeat(3)
       + "edit a.other = 7\n"
@@ -519,7 +521,7 @@ test "a formula is dropped on its way, though the revision that drops it was pub
 }
 
 test "a dropped formula keeps its place until its earlier revisions are done" {
-  given = budget.parse("a.x = 1\na.p = a.x\nb.q = a.x\nedit a.x = 2\nedit drop b.q")
+  given = budget_file.parse("a.x = 1\na.p = a.x\nb.q = a.x\nedit a.x = 2\nedit drop b.q")
   var office = Office.new(given.model, 2)
   office.enter(given.rounds, blocked: (:node(0), :node(1)))
   expect office.nodes[1].room.formulas.size == 1
@@ -531,7 +533,7 @@ test "a dropped formula keeps its place until its earlier revisions are done" {
 // entered.
 fn with_node_0_full(later: Str, pins: [Text] = []) -> (Budget, Office) {
   given =
-    budget.parse("a.x = 0\nb.sum = a.x\na.all = b.sum\n" + "edit a.x = 1\n".repeat(12) + later)
+    budget_file.parse("a.x = 0\nb.sum = a.x\na.all = b.sum\n" + "edit a.x = 1\n".repeat(12) + later)
 
   var office = Office.new(given.model, 2, spare: 1, window: 8, pins)
   office.enter(given.rounds[..13])
@@ -567,7 +569,7 @@ test "later formulas can't take the place that an earlier one needs" {
 }
 
 test "a new formula waits for the place of a dropped one, and no round waits for that" {
-  given = budget.parse(
+  given = budget_file.parse(
     "a.x = 1\nb.p = a.x\nedit drop b.p, add b.q = a.x\nedit a.x = 2\nedit drop b.q, add b.p = -a.x"
   )
 
@@ -618,7 +620,7 @@ fn play_amended(
   pins: [Text] = [],
 ) {
   sample = amended(seed)
-  given = budget.parse(sample.text)
+  given = budget_file.parse(sample.text)
   var office = amended_office(sample, given, spare, window, pins)
   pinned = samples.cells_of(given.names(), pins)
   office.play(given, order, now => {
@@ -704,7 +706,7 @@ test "if nothing moves, every formula starts on its department's node" (seed: In
 // Node 1 looks at its traffic in revisions 4 and 12. Returns the formulas that then are on node 0.
 fn moved_after(model: Str, amendment: Str, revision: Revision) -> List<CellId> {
   edit_line = "edit a.x = 1\n"
-  given = budget.parse(
+  given = budget_file.parse(
     model
       + "edit a.quiet = 1\n".repeat(4)
       + edit_line.repeat(revision - 5)
@@ -735,7 +737,7 @@ test "traffic over a removed link predicts no saving, even if room was already a
 
 test "a formula that's added or given a new input can move once it's been measured" {
   amendment = each("b.p = a.x", "drop b.p, add b.q = a.x")
-  given = budget.parse(
+  given = budget_file.parse(
     "a.x = 0\nb.own = 0\nb.p = b.own\nedit {amendment}\n" + "edit a.x = 1\n".repeat(11)
   )
   var office = Office.new(given.model, 2, window: 8)
@@ -795,7 +797,7 @@ test "no message is spent on a formula that's pinned, whether it's opening, rewr
     "b.p = b.own\nedit drop b.p, add b.q = a.x",
   )
 
-  given = budget.parse("a.x = 0\nb.own = 0\n{model}\n" + "edit a.x = 1\n".repeat(24))
+  given = budget_file.parse("a.x = 0\nb.own = 0\n{model}\n" + "edit a.x = 1\n".repeat(24))
   pin = each("a", "b")
   var office = Office.new(given.model, 2, window: 8, pins: [Text(pin)]), has_asked = false
   office.play(given, 1, now => {
@@ -808,7 +810,7 @@ test "no message is spent on a formula that's pinned, whether it's opening, rewr
 test "a pinned formula's readers move without it, into just enough room" {
   model = "a.x = 0\nb.base = a.x\na.all = d.p + d.q + d.r\nc.x = 0\n"
   readers = "d.p = b.base\nd.q = b.base\nd.r = b.base\n"
-  given = budget.parse(model + readers + "edit a.x = 1\n".repeat(12))
+  given = budget_file.parse(model + readers + "edit a.x = 1\n".repeat(12))
   var office = Office.new(given.model, 2, window: 8, pins: ["b"])
   expect office.loads() == [[2], [1, 4, 5, 6]]
   office.enter(given.rounds)
@@ -826,7 +828,7 @@ test "a new pinned formula starts elsewhere if moves have filled its node, and s
 // `b.sum` has moved to node 0, and left one place there. Department `c` is on node 0 too.
 fn with_one_place_on_node_0(later: Str) -> (Budget, Office) {
   model = "a.x = 0\nb.sum = a.x\na.all = b.sum\n"
-  given = budget.parse(model + "edit a.x = 1\n".repeat(12) + "edit add c.x = 1\n" + later)
+  given = budget_file.parse(model + "edit a.x = 1\n".repeat(12) + "edit add c.x = 1\n" + later)
   var office = Office.new(given.model, 2, spare: 2, window: 8, pins: ["a"])
   office.enter(given.rounds[..14])
   expect office.loads() == [[1, 2], []]
@@ -905,7 +907,7 @@ fn could_make_way(
 test "a pinned formula is passed on only by a node that's full of formulas with a prior claim" {
   var passed_on = 0, waited = Set<Int>()
   for seed in 0..600 {
-    given = budget.parse(amended(seed).text)
+    given = budget_file.parse(amended(seed).text)
     pinned = samples.cells_of(given.names(), samples.pins(seed))
     var seen = Set<CellId>()
     play_amended(seed, seed, seed % 3 / 2, 6 + seed % 5, now => {

@@ -1,5 +1,5 @@
 import ./amended_samples { amended }
-import ./budget as budgets
+import ./budget_file
 import ./city
 import ./comparison
 import ./directory { NodeId }
@@ -19,7 +19,7 @@ fn totals_shown(
   pace: Pace,
   seed: Int,
 ) -> List<Row> {
-  given = budgets.parse(sample.text)
+  given = budget_file.parse(sample.text)
   directory = Directory.new(given.model, sample.departments)
   policy = Policy { capacity: directory.peak_load(given.model) + 4, window: 6 }
   run(given, Scenario { directory, policy, faults, crashes, pace, seed }).totals()
@@ -45,7 +45,7 @@ test "the harshest settings still give exact totals" {
 }
 
 fn small_city(seed: Int) -> Budget {
-  budgets.parse(city.generate(city.Plan { departments: 3, programs: 3, revisions: 50, seed }))
+  budget_file.parse(city.generate(city.Plan { departments: 3, programs: 3, revisions: 50, seed }))
 }
 
 fn stormy(given: Budget, spare: Size, seed: Int) -> Scenario {
@@ -93,7 +93,7 @@ test "the summary counts the times that a machine went down, and each is back wi
   crashes: SomeCrashes,
   pace: ShortTime,
 ) {
-  given = budgets.parse(samples.sample(seed).text)
+  given = budget_file.parse(samples.sample(seed).text)
   directory = Directory.new(given.model, min(2, given.model.departments().size))
   policy = Policy { capacity: directory.peak_load(given.model), window: 6 }
   faults = Faults { loss: 5, repeats: 5, max_delay: 3 }
@@ -137,7 +137,7 @@ test "through crashes and network faults, an amended budget is exact, with no ro
   crashes: SomeCrashes,
 ) {
   sample = amended(seed)
-  given = budgets.parse(sample.text)
+  given = budget_file.parse(sample.text)
   directory = Directory.new(given.model, sample.departments)
   policy = Policy { capacity: sample.fullest, window: 6 }
   faults = Faults { loss, repeats, max_delay }
@@ -149,7 +149,7 @@ test "through crashes and network faults, an amended budget is exact, with no ro
 // assumption and one formula have that many readers.
 fn messages_by_revision(size: Size, edits: Str) -> List<Int> {
   names = List.filled_by(size, at => "d{at % 3}.f{at}")
-  given = budgets.parse(
+  given = budget_file.parse(
     "d0.rate = 5%\nd1.x = 100\nd2.base = d1.x\n"
       + names.map(name => "{name} = d0.rate of d2.base\n").join("")
       + "d0.all = {names.join(" + ")}\n"
@@ -186,7 +186,7 @@ test "through crashes and network faults, pins hold, and change no amount and no
   crashes: SomeCrashes,
 ) {
   sample = amended(seed)
-  given = budgets.parse(sample.text)
+  given = budget_file.parse(sample.text)
   pins = samples.pins(seed)
   directory = Directory.new(given.model, sample.departments, Set.of(pins))
   policy = Policy { capacity: sample.fullest + seed.floor_mod(2), window: 6 }
@@ -223,7 +223,7 @@ fn crowding(seed: Int) -> Budget {
     text.add("\n")
   }
 
-  budgets.parse(text)
+  budget_file.parse(text)
 }
 
 // Returns the line that's owed for each pinned formula that was ever away from home. It watches the
@@ -297,7 +297,7 @@ fn rivalry(rivals: Rivals, turn: Turn) -> Budget {
     for formula in 0..size { text.add("d{at}.f{formula} = {inputs.join(" + ")}\n") }
   }
 
-  budgets.parse(text + "edit {edits.join(", ")}\n".repeat(120))
+  budget_file.parse(text + "edit {edits.join(", ")}\n".repeat(120))
 }
 
 test "however requests for room fall together, a formula that pays and fits soon moves" (
