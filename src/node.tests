@@ -8,12 +8,16 @@ import ./money { Money }
 import ./requests { are_all_closed }
 import ./samples
 
+type Route = (Address, Address)
+
 // The desk and the nodes, with a queue of letters from each machine to each other. A test chooses
 // which queue moves next, so any letter can be held up for as long as it likes.
 type Office {
   desk: Desk,
   nodes: List<Node>,
-  queues: Map<(Address, Address), Deque<Letter>> = Map(),
+  queues: Map<Route, Deque<Letter>> = Map(),
+  between_nodes: Int = 0,  // how many letters have been passed on from one node to another
+  withdraws_requests: Bool = false,  // for room, so that nothing moves
 }
 
 fn Office.new(
@@ -37,12 +41,27 @@ fn Office.post(edit self, letters: [Letter]) {
   }
 }
 
-fn Office.pass_on(edit self, route: (Address, Address)) {
+fn Office.pass_on(edit self, route: Route) {
   letter = @queues[route].pop_front() else panic("an empty queue is removed")
   if @queues[route].is_empty() { @queues.swap_remove(route) }
+  if route is (:node(from), :node(to)) {
+    if @withdraws_requests and letter.message is :request_room(_) {
+      return @nodes[Int(from)].requests.close(to)
+    }
+
+    @between_nodes += 1
+  }
+
   match letter.to {
     :desk => @desk.receive(letter)
     :node(id) => @post(@nodes[Int(id)].receive(letter))
+  }
+}
+
+// Passes on letters until each queue is empty, or is waiting behind one that's held up.
+fn Office.settle_up_to(edit self, is_held_up: fn(Letter) -> Bool) {
+  while @queues.keys().first_where(each => not is_held_up(@queues[each][0])) is some(route) {
+    @pass_on(route)
   }
 }
 
@@ -55,7 +74,7 @@ fn Office.play(
   after_each_step: fn(Office),
   handoff_delay: Int = 0,
 ) {
-  var rng = random.new(seed), starved: (Address, Address)? = none
+  var rng = random.new(seed), starved: Route? = none
   patience = rng.between(1, 60)
   loop {
     if rng.below(40) == 0 { starved = rng.choice(@queues.keys()) }
@@ -101,12 +120,20 @@ test "a node gets one report for all of its readers, and none from an untouched 
 
 // Returns each formula that's on a node or in a letter.
 fn Office.formulas(self) -> List<Formula> {
-  var formulas = @nodes.flat_map(node => node.room.formulas.values())
-  for _, queue in @queues {
-    for letter in queue { formulas.extend(carried(letter)) }
-  }
+  @nodes.flat_map(node => node.room.formulas.values() + node.early.flat_map(carried))
+    + @letters().flat_map(carried)
+}
 
-  formulas + @nodes.flat_map(node => node.early.flat_map(carried))
+// Checks that nothing is left half done, and that every node knows where each formula is.
+fn Office.expect_at_rest(self) {
+  for node in @nodes {
+    expect node.room.promised.is_empty() and are_all_closed(node.requests)
+    expect node.early.is_empty() and node.lobby.waiting.is_empty() and node.leaving.is_empty()
+    expect node.room.formulas.all((_, formula) => not formula.inputs.is_waiting())
+    expect @nodes.all(
+      other => node.room.formulas.all((id, _) => other.directory.node_of(id) == node.id)
+    )
+  }
 }
 
 fn carried(letter: Letter) -> List<Formula> {
@@ -134,14 +161,7 @@ test "while formulas move, none is lost or doubled, no node is overfull, and tot
   })
 
   expect office.desk.published == sample.totals
-  for node in office.nodes {
-    expect node.room.promised.is_empty() and node.early.is_empty()
-    expect are_all_closed(node.requests)
-    expect node.room.formulas.all((_, formula) => not formula.inputs.is_waiting())
-    expect office.nodes.all(
-      other => node.room.formulas.all((id, _) => other.directory.node_of(id) == node.id)
-    )
-  }
+  office.expect_at_rest()
 }
 
 // The claim on `Node.receive` takes this for granted. `play` seldom delays a handoff for long
@@ -154,8 +174,8 @@ test "no revision that touches a formula is published while it's on its way" {
     var office = Office.new(given.model, sample.departments, spare: 8, window: 4)
     for revision, edits in given.rounds {
       office.post(office.desk.submit(edits))
-      office.settle_up_to_handoffs()
-      for letter in office.queues.values().flat_map(queue => Deque.into_list(queue)) {
+      office.settle_up_to(letter => letter.message is :handoff(_, _))
+      for letter in office.letters() {
         for published in (letter.as_of + 1)..office.desk.published.size {
           touched = given.model.touched_by(given.rounds[published])
           expect carried(letter).all(formula => not touched.has(formula.id))
@@ -172,12 +192,6 @@ test "no revision that touches a formula is published while it's on its way" {
 
   // Otherwise the runs above would show nothing.
   expect overtaken >= 10
-}
-
-fn Office.settle_up_to_handoffs(edit self) {
-  while @queues.keys().first_where(each => carried(@queues[each][0]).is_empty()) is some(route) {
-    @pass_on(route)
-  }
 }
 
 // A move is planned as if the destination's formulas will stay there.
@@ -199,7 +213,7 @@ test "formulas are never on their way in both directions between two nodes" {
 
 // Returns whether two nodes each have such a letter from the other still to read.
 fn Office.has_crossing(self, is_wanted: fn(Message) -> Bool) -> Bool {
-  var routes = Set<(Address, Address)>()
+  var routes = Set<Route>()
   for route, queue in @queues {
     if queue.any(letter => is_wanted(letter.message)) { routes.add(route) }
   }
@@ -218,20 +232,25 @@ fn subscriptions_in(office: Office) -> Map<CellId, List<Subscriber>> {
 }
 
 // Node 1 has a formula that reads node 0's assumptions, and reports back to a total there.
-fn round_trip(edit_line: fn(Int) -> Text) -> Budget {
+fn round_trip(edits: Str) -> Budget {
   model =
     "a.x = 0\na.y = 0\na.other = 0\nb.sum = a.x + a.y + b.own\na.all = b.sum + a.other\nb.own = 0\n"
-  budget_file.parse(model + List.filled_by(12, at => "edit {edit_line(at + 1)}\n").join(""))
+  budget_file.parse(model + edits)
+}
+
+// Returns the lines for revisions 1 to 12.
+fn twelve_edits(items: fn(Revision) -> Text) -> Text {
+  List.filled_by(12, at => "edit {items(at + 1)}\n").join("")
 }
 
 const sum = CellId(3)
 
 // Passes on letters until none are left, apart from those on the route that's blocked.
-fn Office.settle(edit self, blocked: (Address, Address)? = none) {
-  while @queues.keys().first_where(route => blocked != route) is some(route) { @pass_on(route) }
+fn Office.settle(edit self, blocked: Route? = none) {
+  @settle_up_to(letter => blocked == (letter.from, letter.to))
 }
 
-fn Office.enter(edit self, rounds: [EditRound], blocked: (Address, Address)? = none) {
+fn Office.enter(edit self, rounds: [EditRound], blocked: Route? = none) {
   for edits in rounds {
     @post(@desk.submit(edits))
     @settle(blocked)
@@ -241,16 +260,16 @@ fn Office.enter(edit self, rounds: [EditRound], blocked: (Address, Address)? = n
 test "a formula moves to its inputs only if they're busy and there's room" {
   edited = each("a.x", "a.other")
   spare = each(0, 1)
-  given = round_trip(revision => "{edited} = {revision}")
+  given = round_trip(twelve_edits(revision => "{edited} = {revision}"))
   var office = Office.new(given.model, 2, spare, window: 8)
   office.enter(given.rounds)
   expect office.nodes[0].room.formulas.has(sum) == (edited == "a.x" and spare == 1)
 }
 
 test "a formula moves with a half-finished revision, and catches up on those that it missed" {
-  given = round_trip(revision => {
+  given = round_trip(twelve_edits(revision => {
     "a.x = {revision}, a.y = {revision * 100}{if revision == 6 { ", b.own = 5000" } else { "" }}"
-  })
+  }))
 
   var office = Office.new(given.model, 2, spare: 1, window: 8)
   there = (Address.node(0), Address.node(1))
@@ -277,16 +296,11 @@ test "a formula moves with a half-finished revision, and catches up on those tha
 }
 
 test "a formula catches up though its new node has forgotten revisions that didn't touch it" {
-  given = round_trip(revision => {
+  given = round_trip(twelve_edits(revision => {
     if 4 <= revision <= 9 { "a.other = {revision}" } else { "a.x = {revision}, a.y = {revision}" }
-  })
+  }))
 
-  // Node 1 asks for room in revision 4, and its handoff is then held up to the end.
-  var office = Office.new(given.model, 2, spare: 1, window: 8)
-  office.enter(given.rounds[..4])
-  office.enter(given.rounds[4..5], blocked: (:node(0), :node(1)))
-  office.enter(given.rounds[5..], blocked: (:node(1), :node(0)))
-  expect office.nodes.all(node => not node.room.formulas.has(sum))
+  var office = with_sum_on_its_way(given)
   expect office.nodes[0].unpublished.map(notice => notice.revision) == [10, 11, 12]
 
   office.settle()
@@ -295,13 +309,13 @@ test "a formula catches up though its new node has forgotten revisions that didn
 }
 
 test "a node that was refused room waits four windows before it asks again" {
-  given = round_trip(revision => "a.x = {revision}, a.y = {revision}")
+  given = round_trip(twelve_edits(revision => "a.x = {revision}, a.y = {revision}"))
   var office = Office.new(given.model, 2, spare: 0, window: 2)
   var asked_in = List<Revision>()
   for edits in given.rounds {
     office.post(office.desk.submit(edits))
     office.settle(blocked: (:node(1), :node(0)))
-    for letter in office.queues.values().flat_map(queue => Deque.into_list(queue)) {
+    for letter in office.letters() {
       if letter.message is :request_room(_) { asked_in.push(letter.as_of) }
     }
 
@@ -312,64 +326,45 @@ test "a node that was refused room waits four windows before it asks again" {
 }
 
 test "a formula that has just arrived can't move on until it's been measured" {
-  given = round_trip(revision => "a.x = {revision}")
+  given = round_trip(twelve_edits(revision => "a.x = {revision}"))
   var office = Office.new(given.model, 2, spare: 1, window: 8)
   office.enter(given.rounds[..9])
   node = office.nodes[0]
   expect node.room.formulas.has(sum) and node.survey().movable.keys() == [4]
 }
 
-// Enters each round, and withdraws every request for room, so that nothing moves.
-fn Office.enter_without_moves(edit self, rounds: [EditRound]) {
-  for edits in rounds {
-    @post(@desk.submit(edits))
-    while @queues.keys().first() is some(route) {
-      if @queues[route][0].message is :request_room(_) {
-        @nodes[Int(node_at(route.0))].requests.close(node_at(route.1))
-        @queues[route].pop_front()
-        @queues.retain((_, queue) => not queue.is_empty())
-      } else {
-        @pass_on(route)
-      }
-    }
-  }
-}
-
 // Returns how many letters go from one node to another in a revision with these edits.
 fn Office.traffic(take self, edits: EditRound) -> Int {
   for edit node in @nodes { node.policy.window = none }
-  @post(@desk.submit(edits))
-  @settle_counting()
+  @between_nodes = 0
+  @enter([edits])
+  @between_nodes
 }
 
-// Passes on every letter, and returns how many went from one node to another.
-fn Office.settle_counting(edit self) -> Int {
-  var letters = 0
-  while @queues.keys().first() is some(route) {
-    if route is (:node(_), :node(_)) { letters += 1 }
-    @pass_on(route)
-  }
-
-  letters
-}
+fn last_round(given: Budget) -> read EditRound { given.rounds[given.rounds.size - 1] }
 
 const steady_window = 8
 
 // After a sample's own edits, its last ones are repeated until they fill every node's last window.
 fn steady_office(given: Budget, node_count: Size) -> Office {
   var office = Office.new(given.model, node_count, spare: 24, window: steady_window)
-  office.enter_without_moves(given.rounds)
-  office.enter_without_moves(
-    List.filled(2 * steady_window + 1, given.rounds[given.rounds.size - 1])
-  )
+  office.withdraws_requests = true
+  office.enter(given.rounds + List.filled(2 * steady_window + 1, last_round(given)))
+  office.withdraws_requests = false
   office
+}
+
+// Returns the revision in which that node's last whole window ended.
+fn Office.last_review(self, node: Node, window: WindowLength) -> Revision {
+  turn = Int(node.id) * window / @nodes.size
+  node.latest - (node.latest - turn).floor_mod(window)
 }
 
 test "a survey has the reports that its node saw in one window, and no older ones" (seed: Int) {
   sample = samples.sample(seed)
   given = budget_file.parse(sample.text)
   model = given.model
-  touched = model.touched_by(given.rounds[given.rounds.size - 1])
+  touched = model.touched_by(last_round(given))
   homes = Directory.new(model, sample.departments)
   for node in steady_office(given, sample.departments).nodes {
     seen = touched.keys().filter(cell => {
@@ -393,8 +388,7 @@ test "whichever letters are held up, a formula is judged by one window's real re
   var office = Office.new(given.model, sample.departments, spare: 8, window)
   office.play(given, order, now => {
     for node in now.nodes {
-      turn = Int(node.id) * window / now.nodes.size
-      last = node.latest - (node.latest - turn).floor_mod(window)
+      last = now.last_review(node, window)
       survey = node.survey()
       counted = Map.of(survey.flows, flow => (flow.source, Int(flow.reports)))
       for formula, _ in survey.movable {
@@ -412,7 +406,7 @@ test "if the edits go on as they were, each planned move really saves more than 
   for seed in 0..40 {
     sample = samples.sample(seed)
     given = budget_file.parse(sample.text)
-    edits = given.rounds[given.rounds.size - 1]
+    edits = last_round(given)
     before = steady_office(given, sample.departments)
     for node in before.nodes {
       for to in node.directory.nodes().filter(other => other != node.id) {
@@ -426,7 +420,8 @@ test "if the edits go on as they were, each planned move really saves more than 
         }
 
         after.post([request])
-        cost = after.settle_counting()
+        after.settle()
+        cost = after.between_nodes - before.between_nodes
         expect move.cluster.all(cell => after.nodes[Int(to)].room.formulas.has(cell))
         expect (before.traffic(edits) - after.traffic(edits)) * steady_window > cost
         moves += 1
@@ -482,22 +477,22 @@ test "two nodes that ask each other for room at once don't just swap formulas" {
   expect office.traffic(given.rounds[1]) < at_first
 }
 
-// Node 1 hands `b.sum` to node 0 in revision 4, and that letter is held up for the later rounds.
-fn amended_on_its_way(later: Str) -> (Budget, Office) {
-  given = budget_file.parse(
-    "a.x = 0\na.y = 0\na.other = 0\nb.sum = a.x + a.y + b.own\na.all = b.sum + a.other\nb.own = 0\n"
-      + "edit a.x = 1, a.y = 20\n".repeat(3)
-      + "edit a.other = 7\n"
-      + later
-      + "\nedit a.other = 300".repeat(3)
-  )
-
+// Plays a `round_trip`. Node 1 hands `b.sum` to node 0 in revision 4, and that letter is held up
+// for the later rounds.
+fn with_sum_on_its_way(given: Budget) -> Office {
   var office = Office.new(given.model, 2, spare: 1, window: 8)
   office.enter(given.rounds[..4])
   office.enter(given.rounds[4..5], blocked: (:node(0), :node(1)))
   office.enter(given.rounds[5..], blocked: (:node(1), :node(0)))
   expect office.nodes.all(node => not node.room.formulas.has(sum))
-  (given, office)
+  office
+}
+
+// The later rounds start in revision 5.
+fn amended_on_its_way(later: Str) -> (Budget, Office) {
+  earlier = "edit a.x = 1, a.y = 20\n".repeat(3) + "edit a.other = 7\n"
+  given = round_trip(earlier + later + "\nedit a.other = 300".repeat(3))
+  (given, with_sum_on_its_way(given))
 }
 
 test "an amendment takes effect on a formula that's on its way" {
@@ -529,13 +524,13 @@ test "a dropped formula keeps its place until its earlier revisions are done" {
   expect office.nodes[1].room.formulas.is_empty() and office.desk.published == given.calculate()
 }
 
-// `b.sum` has moved to node 0 and filled it, and left node 1 empty. The later rounds aren't
-// entered.
-fn with_node_0_full(later: Str, pins: [Text] = []) -> (Budget, Office) {
+// `b.sum` has moved to node 0, which then has `free` places left, and node 1 is empty. The later
+// rounds, from revision 13, aren't entered.
+fn with_sum_on_node_0(later: Str, pins: [Text] = [], free: Size = 0) -> (Budget, Office) {
   given =
     budget_file.parse("a.x = 0\nb.sum = a.x\na.all = b.sum\n" + "edit a.x = 1\n".repeat(12) + later)
 
-  var office = Office.new(given.model, 2, spare: 1, window: 8, pins)
+  var office = Office.new(given.model, 2, spare: 1 + free, window: 8, pins)
   office.enter(given.rounds[..13])
   expect office.loads() == [[1, 2], []]
   (given, office)
@@ -546,7 +541,7 @@ fn Office.loads(self) -> List<List<CellId>> {
 }
 
 test "a new formula starts on another node if its own is full, and nothing is evicted" {
-  var (given, office) = with_node_0_full("edit add a.new = a.x, add b.new = a.new\nedit a.x = 2")
+  var (given, office) = with_sum_on_node_0("edit add a.new = a.x, add b.new = a.new\nedit a.x = 2")
   office.enter(given.rounds[13..])
   expect office.loads() == [[1, 2], [3, 4]] and office.desk.published == given.calculate()
   expect office.nodes[0].directory.node_of(3) == 1
@@ -555,7 +550,7 @@ test "a new formula starts on another node if its own is full, and nothing is ev
 // Node 1 has two places, and hears of `b.p` and `b.q` before `a.new` gets there. If they took both,
 // `b.sum` would wait for `a.new`, and `a.new` for the place of `b.sum`.
 test "later formulas can't take the place that an earlier one needs" {
-  var (given, office) = with_node_0_full("""
+  var (given, office) = with_sum_on_node_0("""
     edit add a.new = a.x, b.sum = a.new
     edit drop a.new, drop b.sum, a.all = a.x, add b.p = a.x, add b.q = a.x
     """)
@@ -636,6 +631,7 @@ fn play_amended(
 
   expect office.desk.published == sample.totals
   expect office.formulas().map(formula => formula.id).sorted() == sample.formulas
+  office.expect_at_rest()
 
   // Every link that's left has one subscription, and there are no others.
   var links = List<(CellId, CellId)>()
@@ -650,14 +646,8 @@ fn play_amended(
       }))
     }
 
-    expect node.room.promised.is_empty() and node.early.is_empty() and node.lobby.waiting.is_empty()
-    expect node.leaving.is_empty()
-    expect node.room.formulas.all((_, formula) => not formula.inputs.is_waiting())
     expect node.lobby.quota_left
       == sample.fullest + spare - sample.formulas.count(id => node.directory.home(id) == node.id)
-    expect office.nodes.all(
-      other => node.room.formulas.all((id, _) => other.directory.node_of(id) == node.id)
-    )
   }
 
   expect links.sorted() == sample.links[sample.links.size - 1].keys().sorted()
@@ -674,7 +664,7 @@ test "whichever letters are held up, amendments apply once, and every revision i
   play_amended(seed, order, spare, window, _ => {})
 }
 
-test "that's so while formulas are amended on their way, are passed on, or wait for room" {
+test "amendments apply once while formulas are on their way, are passed on, or wait for room" {
   var amended_on_the_way = Set<Int>(), passed_on = Set<Int>(), kept_waiting = Set<Int>()
   for seed in 0..400 {
     play_amended(seed, seed, seed % 3 / 2, 6 + seed % 5, now => {
@@ -760,8 +750,7 @@ test "only links that have lasted since the start of the last window can favor a
     window,
     now => for node in now.nodes {
       if node.latest < 0 { continue }
-      turn = Int(node.id) * window / now.nodes.size
-      last = node.latest - (node.latest - turn).floor_mod(window)
+      last = now.last_review(node, window)
       links = sample.links[node.latest]
       since = sample.links[max(0, last - window)..=node.latest]
       survey = node.survey()
@@ -820,30 +809,24 @@ test "a pinned formula's readers move without it, into just enough room" {
 // It would pay for `a.new` to go back to its input once `b.sum` has gone.
 test "a new pinned formula starts elsewhere if moves have filled its node, and stays there" {
   later = "edit add a.new = a.x\nedit drop b.sum, a.all = a.new\n" + "edit a.x = 2\n".repeat(40)
-  var (given, office) = with_node_0_full(later, pins: ["a"])
+  var (given, office) = with_sum_on_node_0(later, pins: ["a"])
   office.enter(given.rounds[13..])
   expect office.loads() == [[2], [3]] and office.desk.published == given.calculate()
 }
 
-// `b.sum` has moved to node 0, and left one place there. Department `c` is on node 0 too.
-fn with_one_place_on_node_0(later: Str) -> (Budget, Office) {
-  model = "a.x = 0\nb.sum = a.x\na.all = b.sum\n"
-  given = budget_file.parse(model + "edit a.x = 1\n".repeat(12) + "edit add c.x = 1\n" + later)
-  var office = Office.new(given.model, 2, spare: 2, window: 8, pins: ["a"])
-  office.enter(given.rounds[..14])
-  expect office.loads() == [[1, 2], []]
-  (given, office)
-}
-
+// Department `c` is on node 0 too.
 test "a pinned formula gets the last place, ahead of another that its round adds" {
-  var (given, office) = with_one_place_on_node_0("edit add c.new = a.x, add a.new = a.x")
+  later = "edit add c.x = 1\nedit add c.new = a.x, add a.new = a.x"
+  var (given, office) = with_sum_on_node_0(later, pins: ["a"], free: 1)
+  office.enter(given.rounds[13..14])
+  expect office.loads() == [[1, 2], []]
   office.enter(given.rounds[14..])
   expect office.loads() == [[1, 2, 5], [4]] and office.desk.published == given.calculate()
 }
 
 // `a.new` is over the quota until `a.away`, which had to start on node 1, is retired there.
 test "a place that a pinned formula is waiting for isn't promised for a move" {
-  var (given, office) = with_node_0_full(
+  var (given, office) = with_sum_on_node_0(
     """
       edit add a.away = a.x
       edit drop b.sum, a.all = a.x
@@ -869,7 +852,7 @@ test "a place that a pinned formula is waiting for isn't given to another node's
     edit a.x = 2
     edit drop a.away, add a.new = a.x, add b.new = a.x
     """
-  var (given, office) = with_node_0_full(later, pins: ["a"])
+  var (given, office) = with_sum_on_node_0(later, pins: ["a"])
   office.enter(given.rounds[13..15])
   office.enter(given.rounds[15..], blocked: (:node(0), :node(1)))
   expect office.nodes[0].lobby.waiting.keys() == [5, 6]
@@ -882,7 +865,7 @@ test "a pinned formula waits for the place of one that's dropped, unless that on
   is_needed = each(false, true)
   between = if is_needed { ", b.sum = b.own + a.new\nedit" } else { "," }
   later = "edit add b.own = 1, b.sum = b.own\nedit add a.new = a.x{between} drop b.sum, a.all = a.x"
-  var (given, office) = with_node_0_full(later, pins: ["a"])
+  var (given, office) = with_sum_on_node_0(later, pins: ["a"])
 
   office.enter(given.rounds[13..], blocked: (:node(1), :node(0)))
   office.settle()
