@@ -15,7 +15,7 @@ pub spec fn Node.may_believe(self, letter: Letter, history: History, homes: Dire
     :notice(_) => letter.to == :node(@id) and letter.as_of <= @latest
 
     // The revisions that were forgotten while a formula was on its way didn't touch or amend it.
-    // That's up to all the machines together, so no one node can prove it, and node.tests tries it.
+    // That's up to all the machines together, so no one node can prove it. notices.tests tries it.
     :handoff(formulas, _) => letter.as_of >= @forgotten()
       or every formula in formulas { formula.follows(history, @forgotten()) }
     else => true
