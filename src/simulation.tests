@@ -4,6 +4,7 @@ import ./city
 import ./comparison
 import ./directory { NodeId }
 import ./model { CellId }
+import ./node { WindowLength }
 import ./report
 import ./samples { Sample }
 
@@ -11,6 +12,34 @@ import ./samples { Sample }
 type SomeChance = Int where 0 <= it <= 50
 type ShortTime = Int where 1 <= it <= 12
 type SomeCrashes = Int where 0 <= it <= 60
+
+// `spare` is the room beyond what the fullest node would ever need if nothing moved.
+fn scenario_for(
+  given: Budget,
+  node_count: Size,
+  faults: Faults,
+  crashes: CrashCount,
+  pace: Pace,
+  seed: Int,
+  spare: Size = 0,
+  window: WindowLength? = 6,
+  pins: [Text] = [],
+) -> Scenario {
+  directory = Directory.new(given.model, node_count, Set.of(pins))
+  policy = Policy { capacity: directory.peak_load(given.model, given.rounds) + spare, window }
+  Scenario { directory, policy, faults, crashes, pace, seed }
+}
+
+fn small_city(seed: Int) -> Budget {
+  budget_file.parse(city.generate(city.Plan { departments: 3, programs: 3, revisions: 50, seed }))
+}
+
+fn stormy(given: Budget, spare: Size, seed: Int) -> Scenario {
+  faults = Faults { loss: 15, repeats: 15, max_delay: 8 }
+  scenario_for(given, 5, faults, crashes: 40, pace: 25, seed, spare)
+}
+
+// --- Crashes and network faults ---
 
 fn totals_shown(
   sample: Sample,
@@ -20,9 +49,8 @@ fn totals_shown(
   seed: Int,
 ) -> List<Row> {
   given = budget_file.parse(sample.text)
-  directory = Directory.new(given.model, sample.departments)
-  policy = Policy { capacity: directory.peak_load(given.model) + 4, window: 6 }
-  run(given, Scenario { directory, policy, faults, crashes, pace, seed }).totals()
+  scenario = scenario_for(given, sample.departments, faults, crashes, pace, seed, spare: 4)
+  run(given, scenario).totals()
 }
 
 test "through crashes and network faults, every revision is shown once, exactly and in order" (
@@ -44,16 +72,38 @@ test "the harshest settings still give exact totals" {
   expect totals_shown(sample, faults, each(0, 2000), each(0, 100), 1) == sample.totals
 }
 
-fn small_city(seed: Int) -> Budget {
-  budget_file.parse(city.generate(city.Plan { departments: 3, programs: 3, revisions: 50, seed }))
+test "the summary counts the times that a machine went down, and each is back within 50 ms" (
+  seed: Int,
+  crashes: SomeCrashes,
+  pace: ShortTime,
+) {
+  given = budget_file.parse(samples.sample(seed).text)
+  node_count = min(2, given.model.departments().size)
+  faults = Faults { loss: 5, repeats: 5, max_delay: 3 }
+  scenario = scenario_for(given, node_count, faults, crashes, pace, seed)
+
+  var world = World.new(given, scenario), last_up = List.filled(world.machines.size, 0), seen = 0
+  while not world.is_quiet(given) {
+    world.restart_machines()  // A step could otherwise restart a machine and crash it unseen.
+    were_up = world.machines.map(machine => machine.role() is not none)
+    world.step(given, pace)
+    for at, was_up in were_up {
+      if was_up { last_up[at] = world.now }
+      if was_up and world.machines[at].role() is none { seen += 1 }
+      expect world.now - last_up[at] < 50
+    }
+  }
+
+  expect (seen > 0) == (crashes > 0) and seen <= crashes
+  expect report.run(given, comparison.compare(given, scenario)).contains("After {seen} crash")
 }
 
-fn stormy(given: Budget, spare: Size, seed: Int) -> Scenario {
-  directory = Directory.new(given.model, 5)
-  policy = Policy { capacity: directory.peak_load(given.model) + spare, window: 6 }
-  faults = Faults { loss: 15, repeats: 15, max_delay: 8 }
-  Scenario { directory, policy, faults, crashes: 40, pace: 25, seed }
+test "a seed repeats its run" {
+  given = small_city(1)
+  expect run(given, stormy(given, 5, 1)) == run(given, stormy(given, 5, 1))
 }
+
+// --- Moves ---
 
 // Returns whether a crash is about to hit a node that has promised room for a move.
 fn World.is_crash_due_in_move(self) -> Bool {
@@ -88,38 +138,6 @@ test "crashes in the middle of moves lose no formula, overfill no node and chang
   expect crashes_in_moves >= 10 and unfinished_moved >= 100
 }
 
-test "the summary counts the times that a machine went down, and each is back within 50 ms" (
-  seed: Int,
-  crashes: SomeCrashes,
-  pace: ShortTime,
-) {
-  given = budget_file.parse(samples.sample(seed).text)
-  directory = Directory.new(given.model, min(2, given.model.departments().size))
-  policy = Policy { capacity: directory.peak_load(given.model), window: 6 }
-  faults = Faults { loss: 5, repeats: 5, max_delay: 3 }
-  scenario = Scenario { directory, policy, faults, crashes, pace, seed }
-
-  var world = World.new(given, scenario), last_up = List.filled(world.machines.size, 0), seen = 0
-  while not world.is_quiet(given) {
-    world.restart_machines()  // A step could otherwise restart a machine and crash it unseen.
-    were_up = world.machines.map(machine => machine.role() is not none)
-    world.step(given, pace)
-    for at, was_up in were_up {
-      if was_up { last_up[at] = world.now }
-      if was_up and world.machines[at].role() is none { seen += 1 }
-      expect world.now - last_up[at] < 50
-    }
-  }
-
-  expect (seen > 0) == (crashes > 0) and seen <= crashes
-  expect report.run(given, comparison.compare(given, scenario)).contains("After {seen} crash")
-}
-
-test "a seed repeats its run" {
-  given = small_city(1)
-  expect run(given, stormy(given, 5, 1)) == run(given, stormy(given, 5, 1))
-}
-
 test "when the same cells are edited again and again, formulas settle and messages drop" {
   var given = small_city(each(0..5))
   given.rounds = [given.rounds[0]] + List.filled(120, given.rounds[1])
@@ -127,6 +145,45 @@ test "when the same cells are edited again and again, formulas settle and messag
   expect activity[80..].all(each => each.handoffs.is_empty())
   expect activity[120].messages < activity[1].messages
 }
+
+type Rivals = Int where 1 <= it <= 3
+type Turn = Int where 0 <= it <= 3
+type Jitter = Int where 1 <= it <= 3
+type QuickPace = Int where 1 <= it <= 2
+type PayingWindow = Int where 4 <= it <= 12
+
+// Node 0 has two free places. One department's formula would save on it, and the others each have
+// five that only pay together. All of them read only node 0's assumptions.
+fn rivalry(rivals: Rivals, turn: Turn) -> Budget {
+  var text = "a.z = 0\n" + List.filled_by(6, at => "a.k{at} = a.z\n").join("")
+  var edits = List<Text>()
+  for at in 0..=rivals {
+    inputs = List.filled_by(3, input => "a.x{at}_{input}")
+    for input in inputs { text.add("{input} = 0\n") }
+    edits.extend(inputs.map(input => "{input} = 1"))
+    size = if at == turn % (rivals + 1) { 1 } else { 5 }
+    for formula in 0..size { text.add("d{at}.f{formula} = {inputs.join(" + ")}\n") }
+  }
+
+  budget_file.parse(text + "edit {edits.join(", ")}\n".repeat(120))
+}
+
+test "however requests for room fall together, a formula that pays and fits soon moves" (
+  rivals: Rivals,
+  turn: Turn,
+  window: PayingWindow,
+  max_delay: Jitter,
+  pace: QuickPace,
+  seed: Int,
+) {
+  given = rivalry(rivals, turn)
+  faults = Faults { loss: 0, repeats: 0, max_delay }
+  outcome =
+    run(given, scenario_for(given, rivals + 2, faults, crashes: 0, pace, seed, spare: 2, window))
+  expect outcome.loads[0] == 7 and outcome.loads[1 + turn % (rivals + 1)] == 0
+}
+
+// --- Amendments ---
 
 test "through crashes and network faults, an amended budget is exact, with no room to spare" (
   seed: Int,
@@ -138,10 +195,11 @@ test "through crashes and network faults, an amended budget is exact, with no ro
 ) {
   sample = amended(seed)
   given = budget_file.parse(sample.text)
-  directory = Directory.new(given.model, sample.departments)
-  policy = Policy { capacity: sample.fullest, window: 6 }
   faults = Faults { loss, repeats, max_delay }
-  outcome = run(given, Scenario { directory, policy, faults, crashes, pace, seed })
+  scenario = scenario_for(given, sample.departments, faults, crashes, pace, seed)
+  expect scenario.policy.capacity == sample.fullest
+
+  outcome = run(given, scenario)
   expect outcome.totals() == sample.totals and outcome.loads.sum() == sample.formulas.size
 }
 
@@ -156,10 +214,8 @@ fn messages_by_revision(size: Size, edits: Str) -> List<Int> {
       + edits.replace("PARTS", names.join(" + "))
   )
 
-  directory = Directory.new(given.model, 3)
-  policy = Policy { capacity: directory.peak_load(given.model, given.rounds), window: none }
   faults = Faults { loss: 10, repeats: 10, max_delay: 5 }
-  outcome = run(given, Scenario { directory, policy, faults, crashes: 3, pace: 2, seed: 1 })
+  outcome = run(given, scenario_for(given, 3, faults, crashes: 3, pace: 2, seed: 1, window: none))
   expect outcome.totals() == given.calculate()
   outcome.activity[1..].map(activity => activity.messages)
 }
@@ -177,6 +233,8 @@ test "an amendment's messages don't grow with the budget, and a removed link is 
   expect messages_by_revision(each(6, 600), edits) == [7, 5, 6, 5, 3, 4]
 }
 
+// --- Pins ---
+
 test "through crashes and network faults, pins hold, and change no amount and no run without moves" (
   seed: Int,
   loss: SomeChance,
@@ -188,10 +246,12 @@ test "through crashes and network faults, pins hold, and change no amount and no
   sample = amended(seed)
   given = budget_file.parse(sample.text)
   pins = samples.pins(seed)
-  directory = Directory.new(given.model, sample.departments, Set.of(pins))
-  policy = Policy { capacity: sample.fullest + seed.floor_mod(2), window: 6 }
+  spare = seed.floor_mod(2)
   faults = Faults { loss, repeats, max_delay }
-  var scenario = Scenario { directory, policy, faults, crashes, pace, seed }
+  var scenario =
+    scenario_for(given, sample.departments, faults, crashes, pace, seed, spare, pins: pins)
+  expect scenario.policy.capacity == sample.fullest + spare
+
   runs = comparison.compare(given, scenario)
   expect runs.moving.totals() == sample.totals and runs.moving.loads.sum() == sample.formulas.size
 
@@ -262,11 +322,10 @@ test "through crashes and network faults, a pinned formula is at home, or is nam
   for seed in 0..120 {
     given = crowding(seed)
     pins: List<Text> = if seed % 2 == 0 { ["a"] } else { ["a", "c", "d"] }
-    directory = Directory.new(given.model, 3, Set.of(pins))
-    policy = Policy { capacity: directory.peak_load(given.model, given.rounds), window: 4 }
     faults = Faults { loss: 20, repeats: 20, max_delay: 1 + seed % 9 }
     pace = 5 + seed % 7 * 5
-    scenario = Scenario { directory, policy, faults, crashes: seed % 5 * 10, pace, seed }
+    scenario =
+      scenario_for(given, 3, faults, crashes: seed % 5 * 10, pace, seed, window: 4, pins: pins)
 
     owed = lines_owed(given, scenario, pins)
     output = report.run(given, comparison.compare(given, scenario))
@@ -276,42 +335,4 @@ test "through crashes and network faults, a pinned formula is at home, or is nam
 
   // Otherwise the runs above would show nothing.
   expect named >= 100 and runs_without >= 5
-}
-
-type Rivals = Int where 1 <= it <= 3
-type Turn = Int where 0 <= it <= 3
-type Jitter = Int where 1 <= it <= 3
-type QuickPace = Int where 1 <= it <= 2
-type PayingWindow = Int where 4 <= it <= 12
-
-// Node 0 has two free places. One department's formula would save on it, and the others each have
-// five that only pay together. All of them read only node 0's assumptions.
-fn rivalry(rivals: Rivals, turn: Turn) -> Budget {
-  var text = "a.z = 0\n" + List.filled_by(6, at => "a.k{at} = a.z\n").join("")
-  var edits = List<Text>()
-  for at in 0..=rivals {
-    inputs = List.filled_by(3, input => "a.x{at}_{input}")
-    for input in inputs { text.add("{input} = 0\n") }
-    edits.extend(inputs.map(input => "{input} = 1"))
-    size = if at == turn % (rivals + 1) { 1 } else { 5 }
-    for formula in 0..size { text.add("d{at}.f{formula} = {inputs.join(" + ")}\n") }
-  }
-
-  budget_file.parse(text + "edit {edits.join(", ")}\n".repeat(120))
-}
-
-test "however requests for room fall together, a formula that pays and fits soon moves" (
-  rivals: Rivals,
-  turn: Turn,
-  window: PayingWindow,
-  max_delay: Jitter,
-  pace: QuickPace,
-  seed: Int,
-) {
-  given = rivalry(rivals, turn)
-  directory = Directory.new(given.model, rivals + 2)
-  policy = Policy { capacity: 8, window }
-  faults = Faults { loss: 0, repeats: 0, max_delay }
-  outcome = run(given, Scenario { directory, policy, faults, crashes: 0, pace, seed })
-  expect outcome.loads[0] == 7 and outcome.loads[1 + turn % (rivals + 1)] == 0
 }
