@@ -18,16 +18,17 @@ pub data Amended {
 type Share = all | fixed(Int) | by_rate(Text)
 type Part { sign: Int, share: Share, base: Text }
 type Content = amount(Int) | rate(Int) | formula(List<Part>)
+type Kind = amount | rate | formula
 type Line { id: CellId, content: Content, is_marked: Bool }
 type Change = add(Content, Bool) | set(Content) | drop
 type Item { name: Text, change: Change }
 type Book { lines: Map<Text, Line> = Map(), count: Int = 0, departments: Set<Text> = Set() }
 
-fn Content.kind(self) -> Int {
+fn Content.kind(self) -> Kind {
   match self {
-    :amount(_) => 0
-    :rate(_) => 1
-    :formula(_) => 2
+    :amount(_) => :amount
+    :rate(_) => :rate
+    :formula(_) => :formula
   }
 }
 
@@ -176,44 +177,53 @@ fn one_of(edit rng: random.Rng, names: [Text]) -> Text {
 }
 
 // It's usually one that this budget could take.
-fn Book.random_content(self, edit rng: random.Rng, kind: Int) -> Content {
-  if kind == 0 { return :amount(pick_amount(edit rng)) }
-  if kind == 1 { return :rate(pick(edit rng, rates)) }
-  :formula(List.filled_by(rng.between(1, 3), _ => {
-    share: Share = match rng.below(6) {
-      0 => :fixed(pick(edit rng, rates).abs())
-      1 => :by_rate(one_of(edit rng, @named(content => content is :rate(_))))
-      else => :all
-    }
+fn Book.random_content(self, edit rng: random.Rng, kind: Kind) -> Content {
+  match kind {
+    :amount => :amount(pick_amount(edit rng))
+    :rate => :rate(pick(edit rng, rates))
+    :formula => :formula(List.filled_by(rng.between(1, 3), _ => @random_part(edit rng)))
+  }
+}
 
-    base = one_of(edit rng, @named(content => content is not :rate(_)))
-    Part { sign: pick(edit rng, [1, 1, -1]), share, base }
-  }))
+fn Book.random_part(self, edit rng: random.Rng) -> Part {
+  share: Share = match rng.below(6) {
+    0 => :fixed(pick(edit rng, rates).abs())
+    1 => :by_rate(one_of(edit rng, @named(content => content is :rate(_))))
+    else => :all
+  }
+
+  base = one_of(edit rng, @named(content => content is not :rate(_)))
+  Part { sign: pick(edit rng, [1, 1, -1]), share, base }
 }
 
 fn Book.random_edit(self, edit rng: random.Rng, name: Str) -> Item {
   kind = if @lines.get(name) is some(line) and rng.below(40) > 0 {
     line.content.kind()
   } else {
-    rng.below(3)
+    pick(edit rng, Kind.all)
   }
 
   Item { name, change: :set(@random_content(edit rng, kind)) }
 }
 
-fn Book.random_addition(self, edit rng: random.Rng, name: Str, kind: Int) -> Item {
-  Item { name, change: :add(@random_content(edit rng, kind), kind == 2 and rng.below(6) == 0) }
+fn Book.random_addition(self, edit rng: random.Rng, name: Str, kind: Kind) -> Item {
+  Item {
+    name,
+    change: :add(@random_content(edit rng, kind), kind is :formula and rng.below(6) == 0),
+  }
 }
 
 fn Book.random_drop(self, edit rng: random.Rng, name: Str) -> List<Item> {
   [Item { name, change: :drop }] + @readers(name).map(reader => @random_edit(edit rng, reader))
 }
 
+const added_kinds = [Kind.amount, :rate, :formula, :formula, :formula]
+
 fn Book.random_amendment(self, edit rng: random.Rng) -> List<Item> {
   match rng.below(9) {
     0 | 1 => [@random_edit(edit rng, one_of(edit rng, @formulas()))]
     2 | 3 | 4 => {
-      addition = @random_addition(edit rng, random_name(edit rng), pick(edit rng, [0, 1, 2, 2, 2]))
+      addition = @random_addition(edit rng, random_name(edit rng), pick(edit rng, added_kinds))
       grown = @after([addition]) else return [addition]
       [addition]
         + rng.sample(@formulas(), rng.below(2)).map(name => grown.random_edit(edit rng, name))
@@ -221,7 +231,7 @@ fn Book.random_amendment(self, edit rng: random.Rng) -> List<Item> {
     5 | 6 => {
       name = one_of(edit rng, @formulas())
       successor = "{name.cut('.').0}.c{rng.below(12)}"
-      @random_drop(edit rng, name) + [@random_addition(edit rng, successor, 2)]
+      @random_drop(edit rng, name) + [@random_addition(edit rng, successor, :formula)]
     }
     else => @random_drop(edit rng, one_of(edit rng, @lines.keys()))
   }
@@ -234,10 +244,10 @@ pub fn amended(seed: Int) -> Amended {
   size = assumptions + rng.between(1, 12)
   while book.lines.size < size {
     at = book.lines.size
-    kind = if at == 0 { 1 } else if at < assumptions { 0 } else { 2 }
+    kind: Kind = if at == 0 { :rate } else if at < assumptions { :amount } else { :formula }
     item = book.random_addition(edit rng, "d{rng.below(departments)}.c{at}", kind)
     :add(content, is_marked) = item.change else panic("it's an addition")
-    if kind == 2 and book.after([item]) is none { continue }
+    if kind is :formula and book.after([item]) is none { continue }
     book.lines[item.name] = Line { id: CellId(at), content, is_marked }
     book.count += 1
     book.departments.add(item.name.cut('.').0)

@@ -14,7 +14,7 @@ const rate_count = 2
 const amounts = [0, 1, -1, 3, 250, -250, 99_999, 1_234_567_891]
 pub const rates = [0, 1, 125_000, 500_000, -500_000, 1_000_000, 2_500_000]
 
-pub fn pick(edit rng: random.Rng, choices: [Int]) -> Int { choices[rng.below(choices.size)] }
+pub fn pick<T: Copy>(edit rng: random.Rng, choices: [T]) -> T { choices[rng.below(choices.size)] }
 
 pub fn pick_amount(edit rng: random.Rng) -> Int {
   if rng.below(200) == 0 { Int.max_value() } else { pick(edit rng, amounts) }
