@@ -23,6 +23,9 @@ pub data Notice {
   first_unpublished: Revision,
 }
 
+// Returns whether the revision touches or amends that cell.
+pub fn Notice.reaches(self, cell: CellId) -> Bool { @touched.has(cell) or @effects.has(cell) }
+
 pub type Message =
   | notice(Notice)
   | report(Report, List<Subscriber>)

@@ -3,16 +3,11 @@
 part of node
 
 fn take_notice(edit formula: Formula, notice: Notice) {
+  proved require notice.reaches(formula.id)
   claim formula.continues(old formula)
   claim formula.is_same_formula(old formula) or notice.effects.has(formula.id)
   claim formula.inputs.revisions()
-    == (old formula).inputs.revisions()
-      + if (notice.touched.has(formula.id) or notice.effects.has(formula.id))
-          and not formula.is_dropped() {
-            [notice.revision]
-          } else {
-            []
-          }
+    == (old formula).inputs.revisions() + if formula.is_dropped() { [] } else { [notice.revision] }
 
   claim every history: History {
     if (old formula).follows(history, notice.revision - 1) and notice.is_news_of(history) {
@@ -22,7 +17,7 @@ fn take_notice(edit formula: Formula, notice: Notice) {
 
   if notice.effects.get(formula.id) is some(effect) {
     formula.amend(notice.revision, notice.touched, effect)
-  } else if notice.touched.has(formula.id) {
+  } else {
     formula.open(notice.revision, notice.touched)
   }
 }
@@ -129,7 +124,7 @@ fn catch_up(edit formula: Formula, as_of: Revision, notices: Deque<Notice>) {
     }
 
     if formula.is_dropped() { break }
-    take_notice(edit formula, notices[at])
+    if notices[at].reaches(formula.id) { take_notice(edit formula, notices[at]) }
   }
 }
 
