@@ -216,7 +216,7 @@ fn Node.read_or_hold(edit self, take letter: Letter) {
 
   @recalculate()
   @place_newcomers()
-  @answer_requests(:letter_read)
+  if @requests.has_waiting() { @answer_requests(:letter_read) }
 }
 
 fn node_at(address: Address) -> NodeId {

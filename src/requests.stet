@@ -41,6 +41,8 @@ pub fn Requests.close_as_failed(edit self, to: NodeId, now: Revision, window: Si
   @attempts[to] = :failed(now + windows_between_retries * window)
 }
 
+pub fn Requests.has_waiting(self) -> Bool { not @waiting.is_empty() }
+
 // These are the only times that a request is judged.
 pub type Occasion =
   // It has just arrived.
@@ -57,10 +59,8 @@ fn Requests.take_due(edit self, occasion: Occasion, room: Room) -> List<(NodeId,
   match occasion {
     :asked(from, wanted) => [(from, wanted)]
     :closed(other) => [(other, @waiting.swap_remove(other) else return [])]
-    :letter_read => {
-      if @waiting.is_empty() or not room.promised.is_empty() { return [] }
-      replace(edit @waiting, Map()).into_list()
-    }
+    :letter_read if room.promised.is_empty() => replace(edit @waiting, Map()).into_list()
+    :letter_read => []
   }
 }
 

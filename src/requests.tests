@@ -1,6 +1,6 @@
 // Returns whether none of its own requests is open, and no other node's is waiting.
 pub fn are_all_closed(requests: Requests) -> Bool {
-  requests.waiting.is_empty() and requests.attempts.all((_, attempt) => attempt is not :open)
+  not requests.has_waiting() and requests.attempts.all((_, attempt) => attempt is not :open)
 }
 
 test "of two requests that cross, the higher node's waits until the lower node's is closed" {
