@@ -60,6 +60,7 @@ These are the ones that neither SPEC.md nor README.md gives.
   up.
 - A report counts as traffic once, in its own revision's window, however late or often it comes.
   Revision 0 isn't measured, and nor is the first value that an untouched cell sends over a new link.
+- Once a node has heard of an amendment, traffic over links that it removed counts toward no saving.
 - A formula that has moved or gained an input stays where it is for at least one whole window. In that
   time, one that gained an input draws no other formula to its node, so that a new link can't inherit
   a removed one's traffic.

@@ -102,6 +102,55 @@ test "run shows the formulas that moved and the messages that they saved" with s
   })
 }
 
+test "README.md's first run prints what it shows" with scenarios {
+  file = """
+    parks.wages = 1000
+    payroll.rate = 12.5%
+    payroll.pension = payroll.rate of parks.wages
+    parks.cost = parks.wages + payroll.pension
+    edit parks.wages = 1200
+    edit parks.wages = 1400
+    edit parks.wages = 1600
+    edit parks.wages = 1800
+    edit parks.wages = 2000
+    edit parks.wages = 2200
+    edit parks.wages = 2400
+    edit parks.wages = 2600
+    """
+  expected = """
+    revision  parks.cost  moved  messages  saved
+           0    1,125.00      0         5      0
+           1    1,350.00      0         5      0
+           2    1,575.00      0         5      0
+           3    1,800.00      0         5      0
+           4    2,025.00      1         8     -3
+           5    2,250.00      0         3      2
+           6    2,475.00      0         3      2
+           7    2,700.00      0         3      2
+           8    2,925.00      0         3      2
+
+    node  formulas at first  at the end  capacity
+       0                  1           2         2
+       1                  1           0         2
+
+                     without moves  with moves  saved
+    messages                    45          40      5
+    packets                    103          91     12
+    mean wait in ms             37          30      7
+
+    1 formula moved in 1 move, and 0 carried a half-finished recalculation.
+    After 10 crashes and 3 lost packets, every total equals the single-machine calculation.
+
+    In revision 4, from node 1 to node 0:
+      payroll.pension
+
+    """
+  with_tool(() => {
+    expect run_command("run - --window 3 --pace 100 --list-moves", input: file)
+      == CommandResult { stdout: expected }
+  })
+}
+
 test "impossible options are refused" with scenarios {
   with_tool(() => {
     expect run_command("run small --nodes 3")
