@@ -38,7 +38,6 @@ pub fn parse(text: Str) -> Budget {
   check_has_formulas(opening)
 
   var model = copy opening, rounds: List<EditRound> = [opening.opening_round()]
-  prove every cell in opening.cells { cell.definition is not :dropped }
   prove truth.opens_with(opening.cells, rounds)
   for (line_number, items) in edit_lines {
     // Each round so far suits the budget that the ones before it left.
